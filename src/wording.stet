@@ -1,0 +1,12 @@
+// What a post says.
+
+// A form shows the message that follows each `where`.
+pub type Title = Text
+  where not it.is_blank() and it.char_count() <= 120, "Enter a title of up to 120 characters."
+
+pub type Body = Text
+  where not it.is_blank() and it.char_count() <= 10_000, "Write a post of up to 10,000 characters."
+
+// A thread's title is part of its opening post, so that the patrol checks titles too. A reply has
+// none.
+pub data Wording { title: Title? = none, body: Body }
