@@ -1,0 +1,99 @@
+// A post, and where it stands with the patrol. What it says is saved apart from this, as a Wording.
+import ./standing { Standing }
+
+// A thread's id, and the post's number in that thread. Both count from 1.
+pub type PostKey = (Int, Int)
+
+pub type Reason = spam | abuse | off_topic | personal_details
+
+// `decision_id` says which press hid the post.
+pub data Hiding { reason: Reason, decision_id: Int }
+
+pub data Post {
+  author_id: Text,
+  posted_at: Moment,
+  revision: Int = 1,              // Each edit adds one.
+  standing: Standing,             // the author's, when they wrote this revision
+  checked_by: List<Text> = [],    // the moderators who have checked this revision
+  waiting_since: Moment,          // when the post last joined the patrol
+  cleared_revision: Int? = none,  // the last one before this that was cleared
+  hiding: Hiding? = none,
+}
+  where not checked_by.has(author_id)
+    and checked_by.size <= standing.checks_needed()
+    and (checked_by.size < 2 or checked_by[0] != checked_by[1])
+
+pub fn Post.new(author_id: Str, standing: Standing, now: Moment) -> Post {
+  claim result.is_waiting()
+
+  Post { author_id, standing, posted_at: now, waiting_since: now }
+}
+
+pub fn Post.is_cleared(self) -> Bool {
+  // Nobody vouches for themselves, and no moderator vouches for a newcomer alone.
+  claim if result {
+    any id in @checked_by { id != @author_id }
+  }
+
+  claim if result and @standing is :newcomer {
+    any first in @checked_by {
+      any second in @checked_by {
+        first != second and first != @author_id and second != @author_id
+      }
+    }
+  }
+
+  // Nor does a post wait for more moderators than that.
+  claim if @checked_by.size >= 2 or (@checked_by.size == 1 and @standing is not :newcomer) {
+    result
+  }
+
+  @checked_by.size >= @standing.checks_needed()
+}
+
+pub fn Post.is_waiting(self) -> Bool { @hiding is none and not @is_cleared() }
+
+// Whether the post helps its author to become a regular. Editing a cleared post doesn't cost them.
+pub fn Post.earns_trust(self) -> Bool {
+  @hiding is none and (@is_cleared() or @cleared_revision is not none)
+}
+
+// The post after its author has changed its wording.
+pub fn Post.edited(self, standing: Standing, now: Moment) -> Post {
+  claim result.revision > @revision and result.checked_by.is_empty() and not result.is_cleared()
+
+  // Nobody can send their post to the back of the queue by editing it.
+  claim if @is_waiting() { result.waiting_since == @waiting_since }
+
+  Post {
+    ..self,
+    revision: @revision + 1,
+    standing,
+    checked_by: [],
+    waiting_since: if @is_cleared() { now } else { @waiting_since },
+    cleared_revision: if @is_cleared() { some(@revision) } else { @cleared_revision },
+  }
+}
+
+// Whether a moderator's press covers a post, or else why it doesn't.
+pub type Coverage = covered | edited | own_post | already_done
+
+pub fn Post.coverage_of_check(self, moderator_id: Str, seen_revision: Int) -> Coverage {
+  if @author_id == moderator_id { return :own_post }
+  if @revision != seen_revision { return :edited }
+  if not @is_waiting() or @checked_by.has(moderator_id) { return :already_done }
+  :covered
+}
+
+// The post after a moderator has pressed Clear, with `seen_revision` on their screen.
+pub fn Post.checked(self, moderator_id: Str, seen_revision: Int) -> Post {
+  claim if seen_revision != @revision or moderator_id == @author_id { result == self }
+  claim if seen_revision == @revision and moderator_id != @author_id and @is_waiting() {
+    result.checked_by.has(moderator_id)
+  }
+
+  if @coverage_of_check(moderator_id, seen_revision) is not :covered { return self }
+  var checked_by = copy @checked_by
+  checked_by.push(moderator_id)
+  Post { ..self, checked_by }
+}

@@ -1,0 +1,37 @@
+const monday = Moment.from_seconds(1_800_000_000)
+
+test "a regular's post needs one moderator" {
+  post = Post("ann", each(:regular, :moderator), monday)
+  expect post.is_waiting()
+  expect post.checked("mo", 1).is_cleared()
+}
+
+test "a newcomer's post needs two different moderators" {
+  once = Post("ann", :newcomer, monday).checked("mo", 1)
+  expect once.is_waiting()
+  expect once.coverage_of_check("mo", 1) is :already_done
+  expect once.checked("mo", 1).is_waiting()
+  expect once.checked("pat", 1).is_cleared()
+}
+
+test "a moderator's check doesn't count on their own post" {
+  post = Post("mo", :moderator, monday)
+  expect post.coverage_of_check("mo", 1) is :own_post
+  expect post.checked("mo", 1).is_waiting()
+}
+
+test "an edit starts the checks again, and a check of the old wording doesn't count" {
+  post = Post("ann", :newcomer, monday).checked("mo", 1).edited(:newcomer, monday + 1h)
+  expect post.coverage_of_check("pat", 1) is :edited
+  expect post.checked("pat", 1).checked_by.is_empty()
+  expect post.checked("pat", 2).is_waiting()
+}
+
+test "an edited post keeps its place in the queue, unless it had been cleared" {
+  post = Post("ann", :regular, monday)
+  expect post.edited(:regular, monday + 1h).waiting_since == monday
+
+  back = post.checked("mo", 1).edited(:regular, monday + 1h).edited(:regular, monday + 2h)
+  expect back.waiting_since == monday + 1h
+  expect back.cleared_revision == some(1) and back.earns_trust()
+}
