@@ -1,2 +1,62 @@
 // Who may see and do what. Queries and mutations get their rows from these functions, and don't
 // test the user themselves.
+import calls
+import server/backend { User }
+import server/private_rows
+import ./post { Post, PostKey }
+import ./roles { Role }
+import ./state { State }
+import ./wording { Version }
+
+// ## Reading
+
+// Every member may know that a post exists, even if they may not read it.
+pub fn find_post(db: State, key: PostKey) -> Post {
+  db.posts.get(key) else fail calls.not_found("There's no such post.")
+}
+
+pub fn may_read_history(user: User, post: Post) -> Bool {
+  roles.is_moderator(user.role) or post.author_id == user.id
+}
+
+// This is the only way to a post's words. It gives none if the user may not read them.
+pub fn version(db: State, user: User, key: PostKey, revision: Int) -> Version? {
+  claim (result is not none)
+    == (db.wordings.row((key.0, key.1, revision)) is not none
+      and db.posts.row(key) is some(saved)
+      and (user.role >= Role.moderator.rank()
+        or saved.author_id == user.id
+        or (saved.hiding is none and saved.revision == revision)))
+
+  post = try db.posts.get(key)
+  is_public = post.hiding is none and revision == post.revision
+  if not is_public and not may_read_history(user, post) { return none }
+  stored = try db.wordings.get((key.0, key.1, revision))
+  copy try stored.read(private_rows.read_as(stored.owner))
+}
+
+// ## Writing
+
+pub fn edit_refusal(user_id: Str, post: Post) -> Str? {
+  if post.author_id != user_id { return "You can only edit your own posts." }
+  if post.hiding is not none {
+    return "A moderator has hidden this post, so it can't be edited."
+  }
+
+  none
+}
+
+pub fn post_to_edit(db: State, user_id: Str, key: PostKey) -> Post {
+  post = find_post(db, key)
+  if edit_refusal(user_id, post) is some(reason) { fail calls.forbidden(reason) }
+  post
+}
+
+pub fn opening_post(db: State, thread_id: Int) -> Post {
+  db.posts.get((thread_id, 1)) else fail calls.not_found("There's no such thread.")
+}
+
+pub fn reply_refusal(db: State, thread_id: Int) -> Text? {
+  if opening_post(db, thread_id).hiding is none { return none }
+  "A moderator has hidden this thread, so it takes no more replies."
+}

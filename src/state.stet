@@ -4,22 +4,58 @@ import server/members
 import server/private_rows { Private }
 import server/saved_state
 import server/store
+import ./post { Post, PostKey }
+import ./post_rules
 import ./roles { Role }
-import ./wording { Wording }
+import ./standing { Standing, cleared_posts_for_regular, standing_for }
+import ./wording { Version }
 
-// A form shows the message that follows each `where`.
 pub type UserName = Text
   where not it.is_blank() and it.char_count() <= 100, "Enter a name of up to 100 characters."
+
+pub data Thread { last_posted_at: Moment }
+
+pub data ThreadIndexes { activity: store.Index<Moment> }
+
+pub ThreadIndexes is store.Indexes<Int, Thread> {
+  fn add_keys(edit self, _id: Int, thread: Thread) { @activity.add(thread.last_posted_at) }
+}
+
+pub data PostIndexes {
+  waiting: store.Index<Moment>,  // the team's unread marks, oldest first
+  trust_earned_by: store.Index<Text>,
+}
+
+pub PostIndexes is store.Indexes<PostKey, Post> {
+  fn add_keys(edit self, _key: PostKey, post: Post) {
+    if post.is_waiting() { @waiting.add(post.waiting_since) }
+    if post.earns_trust() { @trust_earned_by.add(post.author_id) }
+  }
+}
 
 pub type State {
   // By user id. Show these to others, and not email addresses.
   pub names: store.Table<Text, UserName> = store.Table(),
+  pub threads: store.Table<Int, Thread, store.InMemory, ThreadIndexes> = store.Table(),
+  pub posts: store.Table<PostKey, Post, store.InMemory, PostIndexes> = store.Table(),
 
   // By thread, post number and revision. Each is owned by its author, and read through access.stet.
-  pub wordings: store.Table<(Int, Int, Int), Private<Wording>> = store.Table(),
+  pub wordings: store.Table<(Int, Int, Int), Private<Version>> = store.Table(),
 }
 
 pub State is store.Tables
+
+pub fn State.cleared_count(self, user_id: Str) -> Int {
+  @posts.count_by(it => it.trust_earned_by, user_id)
+}
+
+pub fn State.standing_of(self, user_id: Str, rank: Int) -> Standing {
+  standing_for(
+    roles.is_moderator(rank),
+    :automatic,
+    has_enough_cleared: @cleared_count(user_id) >= cleared_posts_for_regular,
+  )
+}
 
 pub const database = saved_state.Database<State>.new()
 
@@ -28,9 +64,7 @@ pub const store_options: saved_state.Options = saved_state.Options {
   members: members.Options {
     token_transport: :cookie,
     names: :confirmed_emails,
-    // So that an admin who leaves can be removed by another. Any admin can then demote or disable
-    // the rest, so say that in your README.
-    top_role: Role.admin.rank(),
+    top_role: Role.admin.rank(),  // so that an admin who leaves can be removed by another
   },
 }
 
@@ -42,20 +76,34 @@ pub State is saved_state.Stored {
   // This runs after every change, whichever mutation, job or sign-up made it. If a rule is broken,
   // nothing is saved.
   fn rules(before: State, after: State, edit tx: saved_state.Tx) {
-    State { names, wordings } = after
+    State { names, threads: _, posts, wordings } = after
+    (user_id, is_moderator) = (copy tx.user_id, roles.is_moderator(tx.role))
 
-    only_own_name = names.all_changes(before.names, (member_id, _, _) => member_id == tx.user_id)
-    tx.guard_rule(
-      "only moderators can set someone else's name",
-      only_own_name or tx.role >= Role.moderator.rank(),
-    )
+    only_own_name = names.all_changes(before.names, (member_id, _, _) => member_id == user_id)
+    tx.guard_rule("only moderators can set someone else's name", only_own_name or is_moderator)
 
-    own_words = wordings.all_new_values(before.wordings, row => row.owner, id => id == tx.user_id)
+    own_words = wordings.all_new_values(before.wordings, row => row.owner, id => id == user_id)
+      and posts.all_new_values(before.posts, post => post.author_id, id => id == user_id)
     kept_own_words = tx.keeps_rule("nobody writes in another's name", own_words)
     proved require kept_own_words
 
     words_stay = wordings.all_old_rows(before.wordings, _ => false)
     kept_words_stay = tx.keeps_rule("no wording is lost or rewritten", words_stay)
     proved require kept_words_stay
+
+    own_edits = posts.all_changes(
+      before.posts,
+      (_, was, now) => post_rules.only_author_edits(was, now, user_id),
+    )
+    kept_own_edits = tx.keeps_rule("a post stays, and only its author can edit it", own_edits)
+    proved require kept_own_edits
+
+    standing = before.standing_of(user_id, tx.role)
+    unchecked = posts.all_changes(
+      before.posts,
+      (_, was, now) => post_rules.starts_unchecked(was, now, standing),
+    )
+    kept_unchecked = tx.keeps_rule("a new wording needs all of its author's checks", unchecked)
+    proved require kept_unchecked
   }
 }

@@ -1,15 +1,18 @@
 // These tests break each rule in `State.rules` on purpose. The mutations never do, so nothing else
 // would notice if a rule were weakened or removed.
 
-// Ann has started a thread.
+// Ann is a newcomer. She has started a thread, and Mo has checked it.
 fn sample_state() -> State {
   var sample = State {}
   sample.wordings.insert((1, 1, 1), words_by("ann"))
+  sample.posts.insert((1, 1), anns_post())
   sample
 }
 
-fn words_by(author_id: Str, body: Str = "Hello") -> Private<Wording> {
-  Private(author_id, Wording { body })
+fn anns_post() -> Post { Post("ann", :newcomer, Moment.epoch()).checked("mo", 1) }
+
+fn words_by(author_id: Str, body: Str = "Hello") -> Private<Version> {
+  Private(author_id, Version { wording: wording.Wording { body }, written_at: Moment.epoch() })
 }
 
 const moderator = Role.moderator.rank()
@@ -22,6 +25,10 @@ fn is_allowed(user_id: Str, role: Int = 0, make_edit: fn(edit State)) -> Bool {
   tx.broken_rule is none
 }
 
+fn may_save(user_id: Str, role: Int, post: Post) -> Bool {
+  is_allowed(user_id, role, db => db.posts.put((1, 1), post))
+}
+
 test "only moderators can set someone else's name" {
   expect is_allowed("ann", db => db.names.put("ann", "Ann"))
   expect not is_allowed("bo", db => db.names.put("ann", "Ann"))
@@ -31,9 +38,25 @@ test "only moderators can set someone else's name" {
 test "nobody writes in another's name" {
   expect is_allowed("ann", db => db.wordings.put((1, 1, 2), words_by("ann")))
   expect not is_allowed("mo", moderator, db => db.wordings.put((1, 1, 2), words_by("ann")))
+  expect not is_allowed("bo", db => db.posts.put((1, 2), Post("ann", :newcomer, Moment.epoch())))
 }
 
 test "no wording is lost or rewritten" {
   expect not is_allowed("ann", db => db.wordings.put((1, 1, 1), words_by("ann", "Goodbye")))
   expect not is_allowed("ann", db => db.wordings.remove((1, 1, 1)))
+}
+
+test "a post stays, and only its author can edit it" {
+  edited = anns_post().edited(:newcomer, Moment.epoch())
+  expect may_save("ann", 0, edited)
+  expect not may_save("bo", 0, edited)
+  expect not may_save("bo", 0, Post { ..edited, author_id: "bo" })
+  expect not is_allowed(each("ann", "mo"), moderator, db => db.posts.remove((1, 1)))
+}
+
+test "a new wording needs all of its author's checks" {
+  expect not may_save("ann", 0, Post { ..anns_post(), revision: 2 })
+  expect not may_save("ann", 0, anns_post().edited(:regular, Moment.epoch()))
+  expect not may_save("mo", moderator, Post { ..anns_post(), standing: :regular })
+  expect not is_allowed("bo", db => db.posts.put((1, 2), Post("bo", :regular, Moment.epoch())))
 }

@@ -10,3 +10,6 @@ pub type Body = Text
 // A thread's title is part of its opening post, so that the patrol checks titles too. A reply has
 // none.
 pub data Wording { title: Title? = none, body: Body }
+
+// One of a post's wordings, as it's saved.
+pub data Version { wording: Wording, written_at: Moment }
