@@ -35,6 +35,16 @@ pub fn version(db: State, user: User, key: PostKey, revision: Int) -> Version? {
   copy try stored.read(private_rows.read_as(stored.owner))
 }
 
+pub fn current_version(db: State, user: User, key: PostKey) -> Version? {
+  version(db, user, key, try db.posts.get(key)?.revision)
+}
+
+// A thread's title is hidden along with its opening post.
+pub fn title(db: State, user: User, thread_id: Int) -> Text? {
+  opening = try current_version(db, user, (thread_id, 1))
+  try opening.wording.title
+}
+
 // ## Writing
 
 pub fn edit_refusal(user_id: Str, post: Post) -> Str? {

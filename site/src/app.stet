@@ -2,8 +2,9 @@
 // import that file here.
 import calls { CallError }
 import site
-import ./layout { Layout }
 import ./account_screen
+import ./forum_screen
+import ./layout { Layout }
 import ./new_thread_screen
 import ./people_screen
 import ./reset_screens

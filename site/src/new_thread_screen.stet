@@ -2,7 +2,7 @@
 import ../../src/posting
 import ./layout { Field, ReadingPage }
 
-view NewThreadScreen() at "/" in ReadingPage {
+view NewThreadScreen() at "/new" in ReadingPage {
   <title>"New thread"</title>
   <h1>"New thread"</h1>
   <form
