@@ -17,3 +17,12 @@ main.reading { max-width: 54rem }
 .sign-in-again > .row { order: -1 }
 .sign-in-again::backdrop { background: var(--background) }
 fieldset[name=code] { display: contents }
+
+/* A post, in a thread or on the patrol. */
+.post { display: grid; grid-template-columns: minmax(0, 1fr); gap: .6rem; padding: 1rem 1.1rem; scroll-margin-top: 5rem }
+.post > :is(header, footer) { display: flex; flex-wrap: wrap; align-items: center; gap: .25rem .5rem }
+.post > footer:empty { display: none }
+.post-number { margin-inline-start: auto; color: var(--muted-foreground); font-size: .85rem; text-decoration: none }
+.post-body { font-size: 1rem; line-height: 1.55; white-space: pre-wrap }
+h1, .author, .post-body { overflow-wrap: anywhere }
+textarea { min-height: 7rem }

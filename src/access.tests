@@ -1,10 +1,12 @@
+import calls { Edit }
 import server/access_test { Customer }
 import server/scenarios { anonymous }
 import server/two_worlds
 import ./account { joined, signed_in }
 import ./main { play }
 import ./people { invited }
-import ./posting { rewording }
+import ./posting
+import ./wording { Wording }
 
 // This fails if a user can see or change what's another's, or use what's only for staff. It finds
 // each export by itself, so keep it when you replace the example. If the app is meant to share
@@ -15,6 +17,7 @@ test "each route keeps users apart" with scenarios {
     :shared("/_calls/account/join"),
     :shared("/_calls/reset/*"),
     :shared("/_calls/forum/list"),
+    :shared("/_calls/threads/read"),
     :shared("/_calls/posting/start_thread"),
     :shared("/_calls/posting/reply"),
   ])
@@ -50,8 +53,9 @@ fn set_up_users(name: Str) -> Customer {
   ((clerk, _), (leaver, leaver_id)) =
     (invited("clerk-{name}", :moderator), invited("left-{name}", :moderator))
   thread_id = user.send(Server.posting.start_thread("Plot of {name}", "Hello from {name}"))
-  number = user.send(Server.posting.reply(thread_id, "More from {name}"))
-  _ = user.send(rewording(thread_id, number, "More from {name}", "Less from {name}"))
+  opening = Wording { title: "Plot of {name}", body: "Hello from {name}" }
+  change = Edit.of(opening, Wording { ..opening, body: "Good day from {name}" })
+  _ = user.send(Server.posting.reword(thread_id, 1, change))
   Customer {
     people: [user],
     staff: [copy admin, copy clerk],  // They may see every user's data.

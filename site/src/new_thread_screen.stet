@@ -1,6 +1,8 @@
 // The form that starts a thread.
+import router
 import ../../src/posting
 import ./layout { Field, ReadingPage }
+import ./post_forms { BodyField }
 
 view NewThreadScreen() at "/new" in ReadingPage {
   <title>"New thread"</title>
@@ -8,12 +10,12 @@ view NewThreadScreen() at "/new" in ReadingPage {
   <form
     class="card"
     on.submit={
-      _ = await Server.posting.start_thread(form)
-      form.reset()
+      id = await Server.posting.start_thread(form)
+      router.replace("/threads/{id}")
     }
   >
     <Field label="Title" name="title" required autofocus autocomplete="off"/>
-    <div><label>"Your post" <textarea name="body" required></textarea></label></div>
+    <BodyField label="Your post" name="body"/>
     <footer><button class="primary">"Start thread"</button></footer>
   </form>
 }

@@ -1,0 +1,55 @@
+// Reading a thread.
+import server/backend { User }
+import ../share/paging { page_of, posts_per_page }
+import ./access
+import ./account
+import ./post { Post, PostKey }
+import ./standing { Standing }
+import ./state { State }
+import ./wording { Wording }
+
+pub data ShownPost {
+  key number: Int,
+  author: Text,
+  standing: Standing,
+  posted_at: Moment,
+  is_edited: Bool,
+  wording: Wording?,  // none if it's hidden from this user
+  may_edit: Bool,
+}
+
+pub data ThreadPage {
+  title: Text,
+  posts: List<ShownPost>,
+  page: Int,
+  page_count: Int,
+  reply_refusal: Text?,
+}
+
+// A page that the thread doesn't have gives the nearest one that it does.
+export query read(user: User, db: State, thread_id: Int, wanted_page: Int) -> ThreadPage {
+  reply_refusal = access.reply_refusal(db, thread_id)
+  page_count = page_of(db.posts.count_under(thread_id))
+  page = wanted_page.clamp(1, page_count)
+  last = page * posts_per_page
+  rows = db.posts.all().after((thread_id, last - posts_per_page)).through((thread_id, last))
+  ThreadPage {
+    title: access.title(db, user, thread_id) else "Hidden thread",
+    posts: rows.map(row => shown(db, user, row.key(), row.value())),
+    page,
+    page_count,
+    reply_refusal,
+  }
+}
+
+fn shown(db: State, user: User, key: PostKey, post: Post) -> ShownPost {
+  ShownPost {
+    number: key.1,
+    author: account.name_of(db, post.author_id),
+    standing: post.standing,
+    posted_at: post.posted_at,
+    is_edited: post.revision > 1,
+    wording: access.current_version(db, user, key)?.wording,
+    may_edit: access.edit_refusal(user.id, post) is none,
+  }
+}

@@ -1,0 +1,64 @@
+import test_tabs { css }
+import server/scenarios { becomes_true, wait }
+import ./account { joined }
+import ./main { play }
+import ./posting
+
+with scenarios
+
+test "one member starts a thread, another replies, and each can edit only their own"
+    with test_tabs {
+  play(() => {
+    ann = joined("ann").open_tab("/")
+    ann.click("New thread")
+    ann.type("Title", "Slugs")
+    ann.type("Your post", "They ate the lot.")
+    ann.click("Start thread")
+
+    bo = joined("bo").open_tab(ann.address())
+    bo.type("Your reply", "Try beer.")
+    bo.click("Post reply")
+    expect bo.value("Your reply") == ""
+    expect bo.is_visible("Edit post 2") and not bo.is_visible("Edit post 1")
+
+    wait(1s)
+    ann.click("Edit post 1")
+    ann.type("Title", "Snails")
+    ann.type("Your post", " ")
+    ann.click("Save")
+    expect ann.is_visible("Write a post of up to 10,000 characters.")
+    ann.type("Your post", "They had shells.")
+    ann.click("Save")
+    expect becomes_true(2s, () => bo.texts(css("h1")) == ["Snails"])
+    expect bo.texts(css(".post-body")) == ["They had shells.", "Try beer."]
+    expect bo.texts(css(".author")) == ["ann", "bo"]
+  })
+}
+
+test "a reply is posted once, whatever the network does" with test_tabs {
+  play(() => {
+    ann = joined("ann")
+    tab = ann.open_tab("/threads/{ann.send(Server.posting.start_thread("Slugs", "Help"))}")
+    tab.type("Your reply", "Anyone?")
+    tab.set_network(each(:lost_request(1), :lost_reply(1), :repeat(5s)))
+    tab.click("Post reply")
+    wait(45s)
+    expect tab.texts(css(".post-body")) == ["Help", "Anyone?"]
+  })
+}
+
+test "the twenty-sixth post begins a second page, and its author is taken there" with test_tabs {
+  play(() => {
+    ann = joined("ann")
+    id = ann.send(Server.posting.start_thread("Counting", "1"))
+    _ = ann.send(Server.posting.start_thread("Another thread", "Not this one."))
+    for number in 2..=25 { _ = ann.send(Server.posting.reply(id, "{number}")) }
+    tab = ann.open_tab("/threads/{id}?page=99")
+    expect tab.count(css(".post")) == 25 and not tab.is_visible("Next")
+    tab.type("Your reply", "26")
+    tab.click("Post reply")
+    expect tab.texts(css(".post-body")) == ["26"] and tab.is_visible("Page 2 of 2")
+    tab.visit("/threads/7")
+    expect tab.is_visible("There's no such thread.")
+  })
+}
