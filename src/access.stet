@@ -70,3 +70,21 @@ pub fn reply_refusal(db: State, thread_id: Int) -> Text? {
   if opening_post(db, thread_id).hiding is none { return none }
   "A moderator has hidden this thread, so it takes no more replies."
 }
+
+// ## Patrolling
+
+pub fn check_moderator(rank: Int) {
+  if not roles.is_moderator(rank) { fail calls.forbidden("Only moderators can patrol.") }
+}
+
+// Every unchecked post, beginning with the one that has waited longest.
+pub fn waiting_posts(db: State, user: User) -> List<(PostKey, Post)> {
+  check_moderator(user.role)
+  db.posts.all_by(it => it.waiting).to_list()
+}
+
+// A thread's unchecked posts, in the thread's order.
+pub fn waiting_posts_in(db: State, user: User, thread_id: Int) -> List<(PostKey, Post)> {
+  check_moderator(user.role)
+  db.posts.all_with_key(it => it.waiting_in, thread_id).to_list()
+}

@@ -85,6 +85,10 @@ pub fn Post.coverage_of_check(self, moderator_id: Str, seen_revision: Int) -> Co
   :covered
 }
 
+pub fn Post.waits_for(self, moderator_id: Str) -> Bool {
+  @coverage_of_check(moderator_id, @revision) is :covered
+}
+
 // The post after a moderator has pressed Clear, with `seen_revision` on their screen.
 pub fn Post.checked(self, moderator_id: Str, seen_revision: Int) -> Post {
   claim if seen_revision != @revision or moderator_id == @author_id { result == self }

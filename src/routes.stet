@@ -4,6 +4,7 @@ import server/http
 import ./account
 import ./account_mail
 import ./forum
+import ./patrol
 import ./people
 import ./posting
 import ./reset
@@ -21,6 +22,7 @@ pub fn config() -> http.Config {
 pub fn add(edit router: backend.Router) {
   account.add_routes(edit router)
   forum.add_routes(edit router)
+  patrol.add_routes(edit router)
   people.add_routes(edit router)
   posting.add_routes(edit router)
   reset.add_routes(edit router)

@@ -23,12 +23,17 @@ pub ThreadIndexes is store.Indexes<Int, Thread> {
 
 pub data PostIndexes {
   waiting: store.Index<Moment>,  // the team's unread marks, oldest first
+  waiting_in: store.Index<Int>,  // the same, by thread
   trust_earned_by: store.Index<Text>,
 }
 
 pub PostIndexes is store.Indexes<PostKey, Post> {
-  fn add_keys(edit self, _key: PostKey, post: Post) {
-    if post.is_waiting() { @waiting.add(post.waiting_since) }
+  fn add_keys(edit self, key: PostKey, post: Post) {
+    if post.is_waiting() {
+      @waiting.add(post.waiting_since)
+      @waiting_in.add(key.0)
+    }
+
     if post.earns_trust() { @trust_earned_by.add(post.author_id) }
   }
 }
