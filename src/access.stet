@@ -88,3 +88,7 @@ pub fn waiting_posts_in(db: State, user: User, thread_id: Int) -> List<(PostKey,
   check_moderator(user.role)
   db.posts.all_with_key(it => it.waiting_in, thread_id).to_list()
 }
+
+pub fn own_post_refusal() -> calls.CallError {
+  calls.forbidden("Your own post is for another moderator to judge.")
+}

@@ -1,8 +1,10 @@
 // The people in most scenes, and the calls that they make most often.
 import server/scenarios { TestClient }
+import ./deciding
+import ./decision { SeenPost }
+import ./patrol
 import ./people { invited }
 import ./posting
-import ./patrol
 
 pub fn moderator(name: Str) -> TestClient { invited(name, :moderator).0 }
 
@@ -20,4 +22,14 @@ pub fn reply_by(author: TestClient, thread_id: Int, body: Str) {
 // The bodies of the posts that a moderator is offered in a thread.
 pub fn offered_to(client: TestClient, thread_id: Int) -> List<Text> {
   client.send(Server.patrol.run(thread_id)).posts.map(post => Text(post.wording.body))
+}
+
+// What a moderator who opened the thread now would have on their screen.
+pub fn seen_by(client: TestClient, thread_id: Int) -> List<SeenPost> {
+  posts = client.send(Server.patrol.run(thread_id)).posts
+  posts.map(post => SeenPost { number: post.number, revision: post.revision })
+}
+
+pub fn clear_by(client: TestClient, thread_id: Int) {
+  _ = client.send(Server.deciding.clear(thread_id, seen_by(client, thread_id)))
 }

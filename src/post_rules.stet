@@ -20,3 +20,11 @@ pub fn starts_unchecked(was: Post?, now: Post?, standing: Standing) -> Bool {
 
   post.checked_by.is_empty() and post.standing == standing
 }
+
+// While its wording stays, a post gains or loses no check but the acting moderator's own.
+pub fn only_own_check(was: Post?, now: Post?, user_id: Str, is_moderator: Bool) -> Bool {
+  (some(earlier), some(post)) = (was, now) else return true
+  if post.revision != earlier.revision { return true }
+  post.checked_by.all(id => earlier.checked_by.has(id) or (is_moderator and id == user_id))
+    and earlier.checked_by.all(id => post.checked_by.has(id) or (is_moderator and id == user_id))
+}

@@ -4,6 +4,7 @@ import server/members
 import server/private_rows { Private }
 import server/saved_state
 import server/store
+import ./decision { Decision }
 import ./post { Post, PostKey }
 import ./post_rules
 import ./roles { Role }
@@ -43,6 +44,7 @@ pub type State {
   pub names: store.Table<Text, UserName> = store.Table(),
   pub threads: store.Table<Int, Thread, store.InMemory, ThreadIndexes> = store.Table(),
   pub posts: store.Table<PostKey, Post, store.InMemory, PostIndexes> = store.Table(),
+  pub decisions: store.Table<Int, Decision> = store.Table(),
 
   // By thread, post number and revision. Each is owned by its author, and read through access.stet.
   pub wordings: store.Table<(Int, Int, Int), Private<Version>> = store.Table(),
@@ -81,7 +83,7 @@ pub State is saved_state.Stored {
   // This runs after every change, whichever mutation, job or sign-up made it. If a rule is broken,
   // nothing is saved.
   fn rules(before: State, after: State, edit tx: saved_state.Tx) {
-    State { names, threads: _, posts, wordings } = after
+    State { names, threads: _, posts, decisions: _, wordings } = after
     (user_id, is_moderator) = (copy tx.user_id, roles.is_moderator(tx.role))
 
     only_own_name = names.all_changes(before.names, (member_id, _, _) => member_id == user_id)
@@ -110,5 +112,13 @@ pub State is saved_state.Stored {
     )
     kept_unchecked = tx.keeps_rule("a new wording needs all of its author's checks", unchecked)
     proved require kept_unchecked
+
+    own_checks = posts.all_changes(
+      before.posts,
+      (_, was, now) => post_rules.only_own_check(was, now, user_id, is_moderator),
+    )
+    kept_own_checks =
+      tx.keeps_rule("a moderator gives or takes back only their own check", own_checks)
+    proved require kept_own_checks
   }
 }

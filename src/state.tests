@@ -60,3 +60,11 @@ test "a new wording needs all of its author's checks" {
   expect not may_save("mo", moderator, Post { ..anns_post(), standing: :regular })
   expect not is_allowed("bo", db => db.posts.put((1, 2), Post("bo", :regular, Moment.epoch())))
 }
+
+test "a check is given or taken back only by the moderator whose it is" {
+  expect may_save("pat", moderator, anns_post().checked("pat", 1))
+  expect not may_save("bo", 0, anns_post().checked("bo", 1))
+  expect not may_save("mo", moderator, anns_post().checked("pat", 1))
+  expect may_save("mo", moderator, Post { ..anns_post(), checked_by: [] })
+  expect not may_save("pat", moderator, Post { ..anns_post(), checked_by: [] })
+}

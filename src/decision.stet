@@ -1,0 +1,15 @@
+// The record of one press on the patrol.
+
+// A post as it was on a moderator's screen. The revision says which wording they read.
+pub data SeenPost { number: Int, revision: Int }
+
+pub type Verdict = cleared
+
+// `posts` has only those that the press covered.
+pub data Decision {
+  moderator_id: Text,
+  at: Moment,
+  verdict: Verdict,
+  thread_id: Int,
+  posts: List<SeenPost>,
+}
