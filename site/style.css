@@ -22,6 +22,10 @@ fieldset[name=code] { display: contents }
 .post { display: grid; grid-template-columns: minmax(0, 1fr); gap: .6rem; padding: 1rem 1.1rem; scroll-margin-top: 5rem }
 .post > :is(header, footer) { display: flex; flex-wrap: wrap; align-items: center; gap: .25rem .5rem }
 .post > footer:empty { display: none }
+.post > footer { margin: 0 -.5rem -.35rem }
+.post.is-waiting { border-inline-start: 3px solid var(--warning-mark) }
+.post.is-hidden { border-style: dashed; background: var(--muted); color: var(--muted-foreground); box-shadow: none }
+.hidden-notice { font-style: italic }
 .post-number { margin-inline-start: auto; color: var(--muted-foreground); font-size: .85rem; text-decoration: none }
 .post-body { font-size: 1rem; line-height: 1.55; white-space: pre-wrap }
 h1, .author, .post-body { overflow-wrap: anywhere }

@@ -92,3 +92,12 @@ pub fn waiting_posts_in(db: State, user: User, thread_id: Int) -> List<(PostKey,
 pub fn own_post_refusal() -> calls.CallError {
   calls.forbidden("Your own post is for another moderator to judge.")
 }
+
+pub fn may_judge(user: User, post: Post) -> Bool {
+  roles.is_moderator(user.role) and post.author_id != user.id
+}
+
+// Members aren't told what has been checked, or a spammer would know when nobody is looking.
+pub fn is_shown_as_waiting(user: User, post: Post) -> Bool {
+  roles.is_moderator(user.role) and post.is_waiting()
+}

@@ -1,4 +1,5 @@
 // The people in most scenes, and the calls that they make most often.
+import calls { ExportCall }
 import server/scenarios { TestClient }
 import ./deciding
 import ./decision { SeenPost }
@@ -32,4 +33,9 @@ pub fn seen_by(client: TestClient, thread_id: Int) -> List<SeenPost> {
 
 pub fn clear_by(client: TestClient, thread_id: Int) {
   _ = client.send(Server.deciding.clear(thread_id, seen_by(client, thread_id)))
+}
+
+// The call that hides a post, as it was first written, for being spam.
+pub fn hiding_of(thread_id: Int, number: Int) -> ExportCall<deciding.Outcome> {
+  Server.deciding.hide(thread_id, [SeenPost { number, revision: 1 }], :spam)
 }

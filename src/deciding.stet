@@ -1,9 +1,11 @@
 // What a moderator does with a run of posts. A press names each post and the revision that was on
 // the screen. It covers those that still stand as they did, and says what became of the rest.
+import calls { Seen }
 import server/backend { Tx }
+import ../share/reasons { Reason }
 import ./access
 import ./decision { Decision, SeenPost, Verdict }
-import ./post { Coverage, Post, PostKey }
+import ./post { Coverage, Hiding, Post, PostKey }
 import ./state { State }
 
 pub data Outcome {
@@ -73,9 +75,55 @@ spec fn is_checked_if_seen(
   now == if was_seen { post.checked(moderator_id, post.revision) } else { post }
 }
 
+// Without `even_if_edited`, a spammer could stay in view by editing faster than anyone can press.
+export mutation hide(
+  edit db: State,
+  edit tx: Tx,
+  thread_id: Int,
+  run: List<SeenPost>,
+  reason: Reason,
+  even_if_edited: Bool = false,
+) -> Outcome {
+  access.check_moderator(tx.role)
+  hiding = Hiding { reason, decision_id: next_decision_id(db) }
+  var outcome = Outcome {}
+  for seen in run {
+    post = access.find_post(db, (thread_id, seen.number))
+    revision = if even_if_edited { post.revision } else { seen.revision }
+    coverage = post.coverage_of_hiding(tx.user_id, revision)
+    outcome.count(SeenPost { ..seen, revision }, coverage)
+    if coverage is :covered {
+      db.posts.put((thread_id, seen.number), Post { ..post, hiding })
+    }
+  }
+
+  outcome.decision_id = record(edit db, tx, :hid(reason), thread_id, outcome.covered)
+  outcome
+}
+
+// Restoring isn't a check. The post goes back on the patrol, unless it had been cleared.
+export mutation restore(
+  edit db: State,
+  edit tx: Tx,
+  thread_id: Int,
+  number: Int,
+  seen: Seen<Hiding>,
+) {
+  access.check_moderator(tx.role)
+  post = access.find_post(db, (thread_id, number))
+  if post.author_id == tx.user_id { fail access.own_post_refusal() }
+  hiding = post.hiding else fail calls.invalid("That post has been restored already.")
+  seen.check_unchanged(hiding, message: "That post has been hidden again since you saw it.")
+
+  db.posts.put((thread_id, number), Post { ..post, hiding: none })
+  _ = record(edit db, tx, :restored, thread_id, [SeenPost { number, revision: post.revision }])
+}
+
+fn next_decision_id(db: State) -> Int { db.decisions.size() + 1 }
+
 fn record(edit db: State, tx: Tx, verdict: Verdict, thread_id: Int, posts: [SeenPost]) -> Int? {
   if posts.is_empty() { return none }
-  id = db.decisions.size() + 1
+  id = next_decision_id(db)
   db.decisions.insert(id, Decision {
     moderator_id: tx.user_id,
     at: tx.now,

@@ -1,10 +1,13 @@
 import tasks
+import test_tabs { css }
 import server/scenarios { kill, start, wait }
 import ./account { joined }
-import ./cast { clear_by, moderator, offered_to, reply_by, seen_by, thread_by }
+import ./cast { clear_by, hiding_of, moderator, offered_to, reply_by, seen_by, thread_by }
+import ./forum
 import ./main { play }
 import ./patrol
 import ./posting { rewording }
+import ./threads
 
 with scenarios
 
@@ -90,5 +93,74 @@ test "a run is cleared whole or not at all, even if the server crashes or its di
     expect offered_to(mo, id).size != 1
     expect same_call.send(clearing).covered.size == 2
     expect offered_to(mo, id).is_empty()
+  })
+}
+
+// ## Hiding
+
+test "a hidden post is left to its author and the moderators, until it's restored" with test_tabs {
+  play(() => {
+    (mo, ann) = (moderator("mo"), joined("ann"))
+    id = thread_by(ann, "Slugs", ["Help", "Buy pellets!"])
+    (tab, author, reader) =
+      (mo.open_tab("/threads/1"), ann.open_tab("/threads/1"), joined("bo").open_tab("/threads/1"))
+    expect not reader.is_visible("Hide post 2") and not reader.is_visible("Unchecked")
+    tab.click("Hide post 2")
+    tab.click("Spam")
+    wait(2s)
+    expect reader.texts(css(".post-body")) == ["Help"]
+    expect reader.is_visible("Hidden by a moderator: spam.")
+    expect author.texts(css(".post-body")) == ["Help", "Buy pellets!"]
+    expect not author.is_visible("Edit post 2") and not author.is_visible("Restore post 2")
+    expect offered_to(mo, id) == ["Help"]
+
+    tab.click("Restore post 2")
+    wait(2s)
+    expect reader.texts(css(".post-body")) == ["Help", "Buy pellets!"]
+    expect offered_to(mo, id) == ["Help", "Buy pellets!"]
+  })
+}
+
+test "the server refuses whatever the page doesn't offer for a hidden thread" {
+  play(() => {
+    (mo, pat, bo) = (moderator("mo"), moderator("pat"), joined("bo"))
+    id = thread_by(pat, "Pills", ["Cheap", "Very cheap"])
+    for client in [copy bo, copy pat] {
+      expect client.send(hiding_of(id, 1)) fails e and e.kind is :forbidden
+    }
+
+    for number in 1..=2 { _ = mo.send(hiding_of(id, number)) }
+
+    expect bo.send(Server.forum.list("", none)).threads.is_empty()
+    expect bo.send(Server.threads.read(id, 1)).title == "Hidden thread"
+    expect bo.send(Server.posting.reply(id, "Hi")) fails e and e.message.contains("no more replies")
+    expect pat.send(rewording(id, 2, "Very cheap", "Sorry")) fails e
+      and e.message.contains("can't be edited")
+    restoring = Server.deciding.restore(id, 1, Seen.of(Hiding { reason: :spam, decision_id: 1 }))
+    for client in [bo, pat] {
+      expect client.send(restoring) fails e and e.kind is :forbidden
+    }
+
+    mo.send(restoring)
+    _ = mo.send(hiding_of(id, 1))
+    expect mo.send(restoring) fails e and e.message.contains("hidden again")
+  })
+}
+
+test "a post that's edited just before it's hidden stays, unless the moderator insists"
+    with test_tabs {
+  play(() => {
+    (mo, ann) = (moderator("mo"), joined("ann"))
+    id = thread_by(ann, "Slugs", ["Help", "Pellets!"])
+    tab = mo.open_tab("/threads/1")
+    tab.click("Hide post 2")
+    tab.set_network(:late_request(2s))
+    tab.click("Spam")
+    _ = ann.send(rewording(id, 2, "Pellets!", "Pellets!!"))
+    tab.set_network(:ok)
+    wait(5s)
+    expect offered_to(mo, id) == ["Help", "Pellets!!"]
+    tab.click("Hide anyway")
+    expect offered_to(mo, id) == ["Help"]
   })
 }

@@ -1,9 +1,10 @@
 // The record of one press on the patrol.
+import ../share/reasons { Reason }
 
 // A post as it was on a moderator's screen. The revision says which wording they read.
 pub data SeenPost { number: Int, revision: Int }
 
-pub type Verdict = cleared
+pub type Verdict = cleared | hid(Reason) | restored
 
 // `posts` has only those that the press covered.
 pub data Decision {

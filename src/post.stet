@@ -1,10 +1,9 @@
 // A post, and where it stands with the patrol. What it says is saved apart from this, as a Wording.
+import ../share/reasons { Reason }
 import ./standing { Standing }
 
 // A thread's id, and the post's number in that thread. Both count from 1.
 pub type PostKey = (Int, Int)
-
-pub type Reason = spam | abuse | off_topic | personal_details
 
 // `decision_id` says which press hid the post.
 pub data Hiding { reason: Reason, decision_id: Int }
@@ -100,4 +99,11 @@ pub fn Post.checked(self, moderator_id: Str, seen_revision: Int) -> Post {
   var checked_by = copy @checked_by
   checked_by.push(moderator_id)
   Post { ..self, checked_by }
+}
+
+pub fn Post.coverage_of_hiding(self, moderator_id: Str, seen_revision: Int) -> Coverage {
+  if @author_id == moderator_id { return :own_post }
+  if @hiding is not none { return :already_done }
+  if @revision != seen_revision { return :edited }
+  :covered
 }

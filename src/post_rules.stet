@@ -28,3 +28,9 @@ pub fn only_own_check(was: Post?, now: Post?, user_id: Str, is_moderator: Bool) 
   post.checked_by.all(id => earlier.checked_by.has(id) or (is_moderator and id == user_id))
     and earlier.checked_by.all(id => post.checked_by.has(id) or (is_moderator and id == user_id))
 }
+
+pub fn only_moderator_hides(was: Post?, now: Post?, user_id: Str, is_moderator: Bool) -> Bool {
+  post = now else return true
+  earlier = was else return post.hiding is none
+  post.hiding == earlier.hiding or (is_moderator and post.author_id != user_id)
+}

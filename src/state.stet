@@ -120,5 +120,13 @@ pub State is saved_state.Stored {
     kept_own_checks =
       tx.keeps_rule("a moderator gives or takes back only their own check", own_checks)
     proved require kept_own_checks
+
+    fair_hiding = posts.all_changes(
+      before.posts,
+      (_, was, now) => post_rules.only_moderator_hides(was, now, user_id, is_moderator),
+    )
+    kept_fair_hiding =
+      tx.keeps_rule("only a moderator hides or restores a post, and never their own", fair_hiding)
+    proved require kept_fair_hiding
   }
 }

@@ -68,3 +68,10 @@ test "a check is given or taken back only by the moderator whose it is" {
   expect may_save("mo", moderator, Post { ..anns_post(), checked_by: [] })
   expect not may_save("pat", moderator, Post { ..anns_post(), checked_by: [] })
 }
+
+test "only a moderator hides or restores a post, and never their own" {
+  hidden = Post { ..anns_post(), hiding: post.Hiding { reason: :spam, decision_id: 1 } }
+  expect may_save("mo", moderator, hidden)
+  expect not may_save("bo", 0, hidden)
+  expect not may_save("ann", moderator, hidden)
+}

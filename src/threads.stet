@@ -3,7 +3,7 @@ import server/backend { User }
 import ../share/paging { page_of, posts_per_page }
 import ./access
 import ./account
-import ./post { Post, PostKey }
+import ./post { Hiding, Post, PostKey }
 import ./standing { Standing }
 import ./state { State }
 import ./wording { Wording }
@@ -13,9 +13,12 @@ pub data ShownPost {
   author: Text,
   standing: Standing,
   posted_at: Moment,
-  is_edited: Bool,
+  revision: Int,
   wording: Wording?,  // none if it's hidden from this user
+  hiding: Hiding?,
+  is_waiting: Bool,
   may_edit: Bool,
+  may_judge: Bool,
 }
 
 pub data ThreadPage {
@@ -48,8 +51,11 @@ fn shown(db: State, user: User, key: PostKey, post: Post) -> ShownPost {
     author: account.name_of(db, post.author_id),
     standing: post.standing,
     posted_at: post.posted_at,
-    is_edited: post.revision > 1,
+    revision: post.revision,
     wording: access.current_version(db, user, key)?.wording,
+    hiding: post.hiding,
+    is_waiting: access.is_shown_as_waiting(user, post),
     may_edit: access.edit_refusal(user.id, post) is none,
+    may_judge: access.may_judge(user, post),
   }
 }

@@ -2,6 +2,8 @@
 import avatar { Avatar }
 import icons { Icon }
 import router
+import widgets/dialog
+import widgets/toasts
 import ../../src/account
 import ./sign_in { SignInAgain }
 
@@ -42,6 +44,8 @@ pub view Shell(children: view()) in Layout {
       </div>
     </header>
     children()
+    <dialog.ConfirmDialog/>
+    <toasts.ToastList/>
   </div>
 }
 

@@ -1,9 +1,8 @@
 // A thread, a page at a time.
-import icons { Icon }
-import ../../src/threads { ShownPost }
+import ../../src/threads
 import ./layout { ReadingPage }
-import ./post_forms { PostEditor, ReplyForm }
-import ./post_parts { Byline, PostBody, post_link }
+import ./post_forms { ReplyForm }
+import ./thread_post { ThreadPost }
 
 view ThreadScreen(id: Int, page: Int = 1) at "/threads/{id}" in ReadingPage {
   live thread = await Server.threads.read(id, page)
@@ -21,41 +20,6 @@ view ThreadScreen(id: Int, page: Int = 1) at "/threads/{id}" in ReadingPage {
   } else {
     <ReplyForm thread_id={id} body={edit @reply}/>
   }
-}
-
-view ThreadPost(thread_id: Int, post: ShownPost) {
-  var is_editing = false
-
-  <article class="card post" id="post-{post.number}" tabindex="-1">
-    <header>
-      <Byline author={post.author} standing={post.standing} posted_at={post.posted_at}/>
-      if post.is_edited { <small class="muted">"· edited"</small> }
-      <a class="post-number" href={post_link(thread_id, post.number)}>"#{post.number}"</a>
-    </header>
-    if post.wording is some(wording) {
-      if @is_editing {
-        <PostEditor
-          thread_id={thread_id}
-          number={post.number}
-          wording={wording}
-          on.close={@is_editing = false}
-        />
-      } else {
-        <PostBody text={wording.body}/>
-        <footer>
-          if post.may_edit {
-            <button
-              class="ghost small"
-              aria-label="Edit post {post.number}"
-              on.click={@is_editing = true}
-            >
-              <Icon name={icons.pencil}/>"Edit"
-            </button>
-          }
-        </footer>
-      }
-    }
-  </article>
 }
 
 view PageLinks(thread_id: Int, page: Int, page_count: Int) {

@@ -1,0 +1,56 @@
+// Sends a moderator's press, and tells them what came of it.
+import icons { Icon }
+import widgets/dialog
+import widgets/menus { Menu, MenuItem }
+import widgets/toasts
+import ../../share/reasons { Reason }
+import ../../src/deciding { Outcome }
+import ../../src/decision { SeenPost }
+
+pub fn hide(thread_id: Int, run: List<SeenPost>, reason: Reason) {
+  outcome = await Server.deciding.hide(thread_id, run, reason)
+  report("Hid", outcome)
+  if not outcome.edited.is_empty() { offer_to_hide_anyway(thread_id, outcome.edited, reason) }
+}
+
+action offer_to_hide_anyway(thread_id: Int, edited: List<SeenPost>, reason: Reason) {
+  queue if running
+
+  is_wanted = await dialog.confirm(
+    "Hide {edited.size.with_noun("edited post", "edited posts")} anyway?",
+    detail: "The wording has changed since you read it.",
+    accept: "Hide anyway",
+    decline: "Read it first",
+    is_destructive: true,
+  )
+  if is_wanted {
+    report("Hid", await Server.deciding.hide(thread_id, edited, reason, true))
+  }
+}
+
+fn report(verb: Str, outcome: Outcome) { toasts.show(summary(verb, outcome)) }
+
+fn summary(verb: Str, outcome: Outcome) -> Text {
+  var sentences = List<Text>()
+  if not outcome.covered.is_empty() { sentences.push("{verb} {posts(outcome.covered.size)}.") }
+  if not outcome.edited.is_empty() {
+    sentences.push("Left out {posts(outcome.edited.size)} that had just been edited.")
+  }
+
+  if outcome.already_done > 0 {
+    sentences.push("{posts(outcome.already_done)} had been dealt with already.")
+  }
+
+  sentences.join(" ")
+}
+
+pub fn posts(count: Int) -> Text { count.with_noun("post", "posts") }
+
+pub view HideMenu(text: Str, on.pick: Reason, ...Menu) {
+  <Menu popup_label="Why hide it?" ...>
+    view label() { <Icon name={icons.eye_off}/>{text} }
+    for reason in Reason.all {
+      <MenuItem on.click={on.pick(reason)}>{reason.label}</MenuItem>
+    }
+  </Menu>
+}

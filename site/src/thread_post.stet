@@ -1,0 +1,84 @@
+// One post in a thread, with whatever this person may do to it.
+import calls
+import icons { Icon }
+import ../../src/decision { SeenPost }
+import ../../src/deciding
+import ../../src/post { Hiding }
+import ../../src/threads { ShownPost }
+import ./post_forms { PostEditor }
+import ./post_parts { Byline, PostBody, post_link }
+import ./presses { HideMenu }
+
+pub view ThreadPost(thread_id: Int, post: ShownPost) {
+  var is_editing = false
+
+  <article
+    class="card post"
+    class.is-waiting={post.is_waiting}
+    class.is-hidden={post.hiding is not none}
+    id="post-{post.number}"
+    tabindex="-1"
+  >
+    <header>
+      <Byline author={post.author} standing={post.standing} posted_at={post.posted_at}/>
+      if post.revision > 1 { <small class="muted">"· edited"</small> }
+      if post.is_waiting { <span class="badge warning">"Unchecked"</span> }
+      <a class="post-number" href={post_link(thread_id, post.number)}>"#{post.number}"</a>
+    </header>
+    if post.hiding is some(hiding) {
+      <HiddenNotice thread_id={thread_id} post={post} hiding={hiding}/>
+    }
+    if post.wording is some(wording) {
+      if @is_editing {
+        <PostEditor
+          thread_id={thread_id}
+          number={post.number}
+          wording={wording}
+          on.close={@is_editing = false}
+        />
+      } else {
+        <PostBody text={wording.body}/>
+        <PostButtons thread_id={thread_id} post={post} on.edit_post={@is_editing = true}/>
+      }
+    }
+  </article>
+}
+
+view PostButtons(thread_id: Int, post: ShownPost, on.edit_post) {
+  <footer>
+    if post.may_edit {
+      <button class="ghost small" aria-label="Edit post {post.number}" on.click={on.edit_post()}>
+        <Icon name={icons.pencil}/>"Edit"
+      </button>
+    }
+    if post.may_judge and post.hiding is none {
+      seen = SeenPost { number: post.number, revision: post.revision }
+      <HideMenu
+        text="Hide"
+        class="ghost small"
+        aria-label="Hide post {post.number}"
+        on.pick={await presses.hide(thread_id, [seen], value)}
+      />
+    }
+  </footer>
+}
+
+view HiddenNotice(thread_id: Int, post: ShownPost, hiding: Hiding) {
+  live decision = calls.deciding_on(hiding)
+
+  <div class="row">
+    <p class="hidden-notice">
+      "Hidden by a moderator: {hiding.reason.label.lower_ascii()}."
+      if post.wording is not none { " Only its author and the moderators can read it." }
+    </p>
+    if post.may_judge {
+      <button
+        class="small end"
+        aria-label="Restore post {post.number}"
+        on.click={await Server.deciding.restore(thread_id, post.number, @decision.seen)}
+      >
+        "Restore"
+      </button>
+    }
+  </div>
+}
