@@ -24,9 +24,10 @@ fieldset[name=code] { display: contents }
 .post > footer:empty { display: none }
 .post > footer { margin: 0 -.5rem -.35rem }
 .post.is-waiting { border-inline-start: 3px solid var(--warning-mark) }
-.post.is-hidden { border-style: dashed; background: var(--muted); color: var(--muted-foreground); box-shadow: none }
+.post:is(.is-hidden, .is-stale) { border-style: dashed; background: var(--muted); color: var(--muted-foreground); box-shadow: none }
 .hidden-notice { font-style: italic }
 .post-number { margin-inline-start: auto; color: var(--muted-foreground); font-size: .85rem; text-decoration: none }
 .post-body { font-size: 1rem; line-height: 1.55; white-space: pre-wrap }
-h1, .author, .post-body { overflow-wrap: anywhere }
+#run { scroll-margin-top: 6rem }
+h1, .author, .post-title, .post-body { overflow-wrap: anywhere }
 textarea { min-height: 7rem }

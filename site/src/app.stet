@@ -6,8 +6,10 @@ import ./account_screen
 import ./forum_screen
 import ./layout { Layout }
 import ./new_thread_screen
+import ./patrol_screen
 import ./people_screen
 import ./reset_screens
+import ./run_screen
 import ./sign_in { SignInForm }
 import ./thread_screen
 

@@ -5,6 +5,7 @@ import router
 import widgets/dialog
 import widgets/toasts
 import ../../src/account
+import ../../src/patrol
 import ./sign_in { SignInAgain }
 
 // Goes around every screen, including the sign-in form.
@@ -50,6 +51,14 @@ pub view Shell(children: view()) in Layout {
 }
 
 view ModeratorLinks(section: Str) {
+  live for_me = Server.patrol.count_for_me()
+
+  <a href="/patrol" aria-current={if section == "patrol" { "page" }}>
+    <Icon name={icons.shield_check}/>"Patrol"
+    if @for_me is some(count) and count > 0 {
+      <span class="badge warning patrol-count">{count}</span>
+    }
+  </a>
   <a href="/people" aria-current={if section == "people" { "page" }}>
     <Icon name={icons.users}/>"People"
   </a>

@@ -7,6 +7,11 @@ import ../../share/reasons { Reason }
 import ../../src/deciding { Outcome }
 import ../../src/decision { SeenPost }
 
+pub fn clear(thread_id: Int, run: List<SeenPost>) {
+  outcome = await Server.deciding.clear(thread_id, run)
+  report(if outcome.still_waiting > 0 { "Checked" } else { "Cleared" }, outcome)
+}
+
 pub fn hide(thread_id: Int, run: List<SeenPost>, reason: Reason) {
   outcome = await Server.deciding.hide(thread_id, run, reason)
   report("Hid", outcome)
@@ -33,6 +38,11 @@ fn report(verb: Str, outcome: Outcome) { toasts.show(summary(verb, outcome)) }
 fn summary(verb: Str, outcome: Outcome) -> Text {
   var sentences = List<Text>()
   if not outcome.covered.is_empty() { sentences.push("{verb} {posts(outcome.covered.size)}.") }
+  if outcome.still_waiting > 0 {
+    which = if outcome.covered.size == 1 { "it" } else { "{outcome.still_waiting} of them" }
+    sentences.push("A second moderator has to see {which}.")
+  }
+
   if not outcome.edited.is_empty() {
     sentences.push("Left out {posts(outcome.edited.size)} that had just been edited.")
   }

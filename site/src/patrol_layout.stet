@@ -1,0 +1,54 @@
+// The patrol's frame, which keeps the queue beside whatever is open.
+import router
+import widgets/relative_time { RelativeTime }
+import ../../src/patrol { QueuedThread }
+import ./layout { Shell }
+
+pub view PatrolLayout(children: view()) in Shell {
+  live threads = await Server.patrol.queue()
+  live open_id = router.segments().get(1)?.to_int()
+
+  <main class="patrol" class.has-run={@open_id is not none}>
+    <div class="work stack">children()</div>
+    <nav class="queue" aria-label="Queue">
+      <h2>"Oldest first" <small>{@threads.size.with_noun("thread", "threads")}</small></h2>
+      if @threads.is_empty() { <p class="empty">"The queue is empty."</p> }
+      <ol>
+        for thread in @threads {
+          <QueueRow thread={thread} is_open={@open_id == thread.id}/>
+        }
+      </ol>
+    </nav>
+  </main>
+}
+
+view QueueRow(thread: QueuedThread, is_open: Bool) {
+  <li>
+    <a
+      href="/patrol/{thread.id}"
+      class.for-others={thread.for_me == 0}
+      aria-current={if is_open { "page" }}
+    >
+      <strong class="queued-title">{thread.title}</strong>
+      <small class="muted queued-age">
+        "{thread.waiting} unchecked, oldest "
+        <RelativeTime at={thread.waiting_since} is_past={true}/>
+      </small>
+      <span class="tags">
+        if thread.for_me > 0 {
+          <span class="badge warning">"{thread.for_me} for you"</span>
+        } else {
+          <span class="badge">"Needs a teammate"</span>
+        }
+        if thread.from_newcomers > 0 {
+          <span class="badge hue-3">"{thread.from_newcomers} from newcomers"</span>
+        }
+      </span>
+    </a>
+  </li>
+}
+
+// The first of these threads that has something for this moderator to do.
+pub fn next_stop(threads: [QueuedThread]) -> Int? {
+  threads.first_where(thread => thread.for_me > 0)?.id
+}

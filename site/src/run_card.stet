@@ -1,0 +1,96 @@
+// One post in a run.
+import extra/diff_view
+import extra/prose_diff { Paragraph, Span }
+import ../../share/reasons { Reason }
+import ../../src/decision { SeenPost }
+import ../../src/patrol { RunPost }
+import ../../src/wording { Wording }
+import ./post_parts { Byline, PostBody, post_link }
+import ./presses { HideMenu }
+
+pub fn as_seen(post: RunPost) -> SeenPost {
+  SeenPost { number: post.number, revision: post.revision }
+}
+
+// What has become of a post since it was drawn.
+pub type Freshness = current | edited | dealt_with
+
+pub fn freshness_of(post: RunPost, latest_run: [RunPost]) -> Freshness {
+  latest = latest_run.first_where(it => it.number == post.number) else return :dealt_with
+  if latest.revision == post.revision { :current } else { :edited }
+}
+
+pub view RunCard(
+  thread_id: Int,
+  post: RunPost,
+  freshness: Freshness,
+  is_ticked: Bool,
+  on.tick: Bool,
+  on.hide: Reason,
+) {
+  <article
+    class="card post"
+    class.is-waiting={freshness is :current and is_ticked}
+    class.is-stale={freshness is not :current}
+  >
+    <header>
+      <input
+        type="checkbox"
+        aria-label="Include post {post.number}"
+        data-never-store=""
+        checked={freshness is :current and is_ticked}
+        disabled={freshness is not :current}
+        on.change={on.tick(checked)}
+      />
+      <Byline author={post.author} standing={post.standing} posted_at={post.posted_at}/>
+      <a class="post-number" href={post_link(thread_id, post.number)}>"#{post.number}"</a>
+      <HideMenu
+        text="Hide"
+        class="ghost small"
+        aria-label="Hide post {post.number}"
+        on.pick={on.hide(value)}
+      />
+    </header>
+    if post.cleared_wording is some(cleared) {
+      <Changes before={cleared} after={post.wording}/>
+    } else {
+      if post.wording.title is some(title) { <h2 class="post-title">{title}</h2> }
+      <PostBody text={post.wording.body}/>
+    }
+    if remark_on(post, freshness) is some(remark) { <small class="muted remark">{remark}</small> }
+  </article>
+}
+
+fn remark_on(post: RunPost, freshness: Freshness) -> Text? {
+  if freshness is :edited {
+    return "Edited since you opened it, so your press leaves it out."
+  }
+
+  if freshness is :dealt_with { return "A teammate has dealt with this one." }
+  if post.checked_by.first() is some(name) {
+    return "{name} has checked this. Your check clears it."
+  }
+
+  if post.checks_needed > 1 { return "Needs two moderators. Yours is the first check." }
+  if post.cleared_wording is not none {
+    return "Edited since it was cleared. The changes are marked."
+  }
+
+  none
+}
+
+// The whole of the later wording is drawn, since that's what a check vouches for.
+pub view Changes(before: Wording, after: Wording) {
+  <diff_view.Prose
+    class="changes"
+    before={paragraphs(before)}
+    after={paragraphs(after)}
+    whole_text={true}
+  />
+}
+
+fn paragraphs(wording: Wording) -> List<Paragraph> {
+  body = prose_diff.from_text(wording.body)
+  title = wording.title else return body
+  [Paragraph { kind: :heading(3), spans: [Span { text: title }] }] + body
+}

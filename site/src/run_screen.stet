@@ -1,0 +1,134 @@
+// A thread's run of unchecked posts, to clear or hide with one press.
+//
+// The run holds still while it's read. Replies and edits that arrive meanwhile are announced, but
+// aren't drawn until the moderator asks, so nothing can slip in just ahead of their press.
+import icons { Icon }
+import router
+import ../../share/reasons { Reason }
+import ../../src/decision { SeenPost }
+import ../../src/patrol
+import ./patrol_layout { PatrolLayout, next_stop }
+import ./presses { posts }
+import ./run_card { RunCard, as_seen, freshness_of }
+
+// How long a run has to be on the screen before it can be cleared. Otherwise the second half of a
+// double click would clear the next run unread.
+const settling_time = 700ms
+
+// This is kept from one thread to the next, since spam comes in waves.
+var usual_reason = Reason.against_rules
+
+view RunScreen(id: Int) at "/patrol/{id}" in PatrolLayout {
+  live run = await Server.patrol.run(id)
+  live threads = await Server.patrol.queue()
+  var shown = @run.posts
+  var unticked = Set<Int>()
+  var has_settled = false
+
+  live still_open = @shown.filter(post => freshness_of(post, @run.posts) is :current)
+  live chosen = @still_open.filter(post => not @unticked.has(post.number)).map(as_seen)
+  live arrivals = @run.posts.size - @still_open.size
+  live may_press = @has_settled and not @chosen.is_empty() and not press.running
+
+  task settle {
+    restart on @shown
+
+    @has_settled = false
+    await sleep(settling_time)
+    @has_settled = true
+  }
+
+  action press(seen: List<SeenPost>, hide_for: Reason?) {
+    skip if running
+
+    if hide_for is some(reason) {
+      await presses.hide(id, seen, reason)
+    } else {
+      await presses.clear(id, seen)
+    }
+
+    if @run.posts.is_empty() { return go_to(next_stop(@threads)) }
+    if @still_open.is_empty() {
+      @shown = @run.posts
+      Window.scroll_to("run")
+    } else {
+      @shown = @still_open
+    }
+  }
+
+  fn skip_thread() {
+    position = @threads.find_where(thread => thread.id == id) else -1
+    go_to(next_stop(@threads[position + 1..]))
+  }
+
+  <title>"Patrol: {@run.title} · Lantern"</title>
+  <div class="stack" id="run">
+    <RunHeader thread_id={id} run={@run}/>
+    for post in @shown {
+      <RunCard
+        thread_id={id}
+        post={post}
+        freshness={freshness_of(post, @run.posts)}
+        is_ticked={not @unticked.has(post.number)}
+        on.tick={
+          if value {
+            _ = @unticked.swap_remove(post.number)
+          } else {
+            _ = @unticked.add(post.number)
+          }
+        }
+        on.hide={press([as_seen(post)], value)}
+      />
+    }
+    if @run.posts.is_empty() {
+      <p class="empty">"There's nothing here for you to check."</p>
+    }
+    <div class="row">
+      if not @still_open.is_empty() {
+        <button class="primary" disabled={not @may_press} on.click={press(@chosen, none)}>
+          <Icon name={icons.check_check}/>"Clear {posts(@chosen.size)}"
+        </button>
+        <button disabled={not @may_press} on.click={press(@chosen, @usual_reason)}>
+          <Icon name={icons.eye_off}/>"Hide {posts(@chosen.size)}"
+        </button>
+        <ReasonPicker/>
+      }
+      <button class="ghost end" on.click={skip_thread()}>
+        "Next thread"<Icon name={icons.arrow_right}/>
+      </button>
+    </div>
+    if @arrivals > 0 {
+      <Arrivals count={@arrivals} on.show={@shown = @run.posts}/>
+    }
+  </div>
+}
+
+fn go_to(thread_id: Int?) {
+  if thread_id is some(id) { router.push("/patrol/{id}") } else { router.push("/patrol") }
+}
+
+view RunHeader(thread_id: Int, run: patrol.Run) {
+  <hgroup>
+    <h1>{run.title}</h1>
+    <p>
+      <a href="/threads/{thread_id}">"Read the whole thread"</a>
+      if run.more > 0 { " · {run.more} more after this run" }
+      if run.for_teammates > 0 { " · {posts(run.for_teammates)} left for a teammate" }
+    </p>
+  </hgroup>
+}
+
+view ReasonPicker() {
+  <select aria-label="Reason for hiding" value={edit @usual_reason}>
+    for reason in Reason.all {
+      <option value={reason.name}>"as {reason.label.lower_ascii()}"</option>
+    }
+  </select>
+}
+
+view Arrivals(count: Int, on.show) {
+  <div class="alert warning row" role="status">
+    <p>"Not on your screen yet: {count.with_noun("new or edited post", "new or edited posts")}."</p>
+    <button class="small end" on.click={on.show()}>"Show the latest"</button>
+  </div>
+}

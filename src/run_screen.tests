@@ -1,0 +1,132 @@
+import test_tabs { BrowserTab, css }
+import server/scenarios { TestClient, wait }
+import ./account { joined }
+import ./cast { clear_by, moderator, offered_to, reply_by, thread_by }
+import ./main { play }
+import ./posting { rewording }
+
+with scenarios, test_tabs
+
+fn open_run(client: TestClient, thread_id: Int) -> BrowserTab {
+  tab = client.open_tab("/patrol/{thread_id}")
+  wait(1s)
+  tab
+}
+
+// Gives the page time to settle afterward, as someone who reads it would.
+fn press(tab: BrowserTab, label: Str) {
+  tab.click(label)
+  wait(2s)
+}
+
+test "a moderator works through the queue, oldest thread first" {
+  play(() => {
+    (mo, pat, ann) = (moderator("mo"), moderator("pat"), joined("ann"))
+    slugs = thread_by(pat, "Slugs", ["Help", "Beer?"])
+    wait(1h)
+    _ = thread_by(ann, "Pills", ["Cheap", "Very cheap"])
+    reply_by(ann, slugs, "Wool?")
+    reply_by(mo, slugs, "Frogs!")
+
+    tab = mo.open_tab("/patrol")
+    expect tab.texts(css(".queued-title")) == ["Slugs", "Pills"]
+    expect tab.texts(css(".queued-age"))
+      == ["4 unchecked, oldest 1 hour ago", "2 unchecked, oldest now"]
+    expect tab.is_visible("You can check 5 posts.") and tab.texts(css(".patrol-count")) == ["5"]
+    press(tab, "Start patrolling")
+    expect tab.texts(css(".post-body")) == ["Help", "Beer?", "Wool?"]
+    press(tab, "Clear 3 posts")
+    expect tab.is_visible("Checked 3 posts. A second moderator has to see 1 of them.")
+
+    // What's left of Slugs is newer than Pills.
+    expect tab.texts(css(".queued-title")) == ["Pills", "Slugs"]
+    expect tab.texts(css(".queue .badge"))
+      == ["2 for you", "2 from newcomers", "Needs a teammate", "1 from newcomers"]
+    press(tab, "Hide 2 posts")
+    expect tab.is_visible("You've done your part. What's left needs a teammate.")
+
+    teammate = open_run(pat, slugs)
+    expect teammate.texts(css(".post-body")) == ["Wool?", "Frogs!"]
+    expect teammate.texts(css(".remark")) == ["mo has checked this. Your check clears it."]
+    press(teammate, "Clear 2 posts")
+    expect tab.is_visible("Every post has been looked at.")
+    expect ann.open_tab("/patrol").is_visible("Only moderators can patrol.")
+  })
+}
+
+test "what arrives while a run is open stays off the screen, and out of the press" {
+  play(() => {
+    (mo, pat) = (moderator("mo"), moderator("pat"))
+    id = thread_by(pat, "Slugs", ["Help", "Beer?"])
+    tab = open_run(mo, id)
+    _ = pat.send(rewording(id, 2, "Beer?", "Salt?"))
+    reply_by(pat, id, "Anyone?")
+    wait(2s)
+    expect tab.texts(css(".post-body")) == ["Help", "Beer?"]
+    expect tab.is_visible("Not on your screen yet: 2 new or edited posts.")
+    press(tab, "Clear 1 post")
+    expect offered_to(mo, id) == ["Salt?", "Anyone?"]
+    expect tab.texts(css(".post-body")) == ["Salt?", "Anyone?"]
+  })
+}
+
+test "an edit that overtakes a press is left out of it" {
+  play(() => {
+    (mo, pat) = (moderator("mo"), moderator("pat"))
+    id = thread_by(pat, "Slugs", ["Help", "Beer?"])
+    tab = open_run(mo, id)
+    tab.set_network(:late_request(2s))
+    tab.click("Clear 2 posts")
+    _ = pat.send(rewording(id, 2, "Beer?", "Salt?"))
+    tab.set_network(:ok)
+    wait(3s)
+    expect tab.is_visible("Cleared 1 post. Left out 1 post that had just been edited.")
+    expect offered_to(mo, id) == ["Salt?"]
+  })
+}
+
+test "an unticked post stays unchecked, and a teammate's work shows as it's done" {
+  play(() => {
+    (mo, pat, quin) = (moderator("mo"), moderator("pat"), moderator("quin"))
+    id = thread_by(quin, "Slugs", ["Help", "Beer?"])
+    tab = open_run(mo, id)
+    press(tab, "Include post 2")
+    tab.set_network(each(:ok, :lost_reply(1)))
+    press(tab, "Clear 1 post")
+    wait(45s)
+    expect offered_to(pat, id) == ["Beer?"] and tab.is_disabled("Clear 0 posts")
+
+    clear_by(pat, id)
+    reply_by(quin, id, "Anyone?")
+    wait(2s)
+    expect tab.texts(css(".remark")) == ["A teammate has dealt with this one."]
+    press(tab, "Show the latest")
+    expect tab.texts(css(".post-body")) == ["Anyone?"]
+  })
+}
+
+test "a run that has only just appeared can't be cleared, and can be skipped" {
+  play(() => {
+    (mo, pat) = (moderator("mo"), moderator("pat"))
+    for title in ["Slugs", "Seeds", "Sheds"] { _ = thread_by(pat, title, ["Help"]) }
+    tab = open_run(mo, 1)
+    tab.click("Clear 1 post")
+    expect tab.address() == "/patrol/2" and tab.is_disabled("Clear 1 post")
+    wait(1s)
+    press(tab, "Next thread")
+    expect tab.address() == "/patrol/3"
+  })
+}
+
+test "an edit of a cleared post is shown with its changes marked" {
+  play(() => {
+    (mo, pat) = (moderator("mo"), moderator("pat"))
+    id = thread_by(pat, "Slugs", ["Help", "Try a ring of wool round each plant"])
+    clear_by(mo, id)
+    _ = pat.send(
+      rewording(id, 2, "Try a ring of wool round each plant", "Try a ring of salt round each plant")
+    )
+    tab = open_run(mo, id)
+    expect tab.has_text(css(".changes del"), "wool") and tab.has_text(css(".changes ins"), "salt")
+  })
+}
