@@ -5,12 +5,14 @@
 
 :root { --font-heading: Charter, "Bitstream Charter", "Iowan Old Style", Georgia, serif }
 
-.brand svg, .sign-in hgroup svg { color: var(--warning-mark) }
+.brand svg { color: #ffd37a }
+.patrol-count { padding-inline: .4rem; background: var(--warning-soft); color: var(--warning) }
 .account-link { display: flex; align-items: center; gap: .5rem; color: inherit; text-decoration: none }
 main.reading { max-width: 54rem }
+main.reading form { max-width: none }
 
 .sign-in { width: 100%; max-width: 24rem; margin-inline: auto }
-.sign-in hgroup svg { width: 2.5rem; height: 2.5rem }
+.sign-in hgroup svg { width: 2.5rem; height: 2.5rem; color: var(--warning-mark) }
 .signed-out { visibility: hidden }
 .sign-in-again { width: 26rem; border: 0; background: none; box-shadow: none }
 .sign-in-again[open] { display: grid; gap: 1rem }
@@ -20,14 +22,15 @@ fieldset[name=code] { display: contents }
 
 /* A post, in a thread or on the patrol. */
 .post { display: grid; grid-template-columns: minmax(0, 1fr); gap: .6rem; padding: 1rem 1.1rem; scroll-margin-top: 5rem }
-.post > :is(header, footer) { display: flex; flex-wrap: wrap; align-items: center; gap: .25rem .5rem }
+.post > :is(header, footer) { display: flex; flex-wrap: wrap; align-items: center; gap: .25rem .5rem; margin: 0 }
 .post > footer:empty { display: none }
-.post > footer { margin: 0 -.5rem -.35rem }
+.post > footer { margin: -.35rem -.5rem -.5rem }
 .post.is-waiting { border-inline-start: 3px solid var(--warning-mark) }
 .post:is(.is-hidden, .is-stale) { border-style: dashed; background: var(--muted); color: var(--muted-foreground); box-shadow: none }
 .hidden-notice { font-style: italic }
 .post-number { margin-inline-start: auto; color: var(--muted-foreground); font-size: .85rem; text-decoration: none }
 .post-body { font-size: 1rem; line-height: 1.55; white-space: pre-wrap }
-#run { scroll-margin-top: 6rem }
+.changes { font-size: 1rem }
+#run { --gap: .8rem; scroll-margin-top: 6rem }
 h1, .author, .post-title, .post-body { overflow-wrap: anywhere }
 textarea { min-height: 7rem }

@@ -4,7 +4,7 @@
   align-items: start;
   gap: 2rem;
   width: 100%;
-  max-width: 78rem;
+  max-width: 74rem;
   margin-inline: auto;
   padding: 1.5rem;
 }

@@ -10,7 +10,7 @@ pub view PatrolLayout(children: view()) in Shell {
 
   <main class="patrol" class.has-run={@open_id is not none}>
     <div class="work stack">children()</div>
-    <nav class="queue" aria-label="Queue">
+    <aside class="queue" aria-label="Queue">
       <h2>"Oldest first" <small>{@threads.size.with_noun("thread", "threads")}</small></h2>
       if @threads.is_empty() { <p class="empty">"The queue is empty."</p> }
       <ol>
@@ -18,7 +18,7 @@ pub view PatrolLayout(children: view()) in Shell {
           <QueueRow thread={thread} is_open={@open_id == thread.id}/>
         }
       </ol>
-    </nav>
+    </aside>
   </main>
 }
 
