@@ -1,8 +1,9 @@
 // Who may see and do what. Queries and mutations get their rows from these functions, and don't
 // test the user themselves.
 import calls
-import server/backend { User }
+import server/backend { Tx, User }
 import server/private_rows
+import ./decision { Decision }
 import ./post { Post, PostKey }
 import ./roles { Role }
 import ./state { State }
@@ -100,4 +101,23 @@ pub fn may_judge(user: User, post: Post) -> Bool {
 // Members aren't told what has been checked, or a spammer would know when nobody is looking.
 pub fn is_shown_as_waiting(user: User, post: Post) -> Bool {
   roles.is_moderator(user.role) and post.is_waiting()
+}
+
+pub fn undo_refusal(user_id: Str, decision: Decision) -> Str? {
+  if decision.moderator_id != user_id { return "You can only undo what you did yourself." }
+  if decision.is_undone { return "That has been undone already." }
+  if decision.verdict is :restored { return "To undo that, hide the post again." }
+  none
+}
+
+pub fn decision_to_undo(db: State, tx: Tx, id: Int) -> Decision {
+  check_moderator(tx.role)
+  decision = db.decisions.get(id) else fail calls.not_found("There's nothing to undo.")
+  if undo_refusal(tx.user_id, decision) is some(reason) { fail calls.forbidden(reason) }
+  decision
+}
+
+pub fn latest_decisions(db: State, user: User, limit: Int) -> List<(Int, Decision)> {
+  check_moderator(user.role)
+  db.decisions.all().reversed().limit(limit).to_list()
 }

@@ -13,4 +13,5 @@ pub data Decision {
   verdict: Verdict,
   thread_id: Int,
   posts: List<SeenPost>,
+  is_undone: Bool = false,
 }

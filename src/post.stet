@@ -101,6 +101,13 @@ pub fn Post.checked(self, moderator_id: Str, seen_revision: Int) -> Post {
   Post { ..self, checked_by }
 }
 
+// The post after a moderator has taken back their check of `seen_revision`.
+pub fn Post.unchecked(self, moderator_id: Str, seen_revision: Int) -> Post {
+  if @cleared_revision == some(seen_revision) { return Post { ..self, cleared_revision: none } }
+  if @revision != seen_revision { return self }
+  Post { ..self, checked_by: @checked_by.filter(id => id != moderator_id) }
+}
+
 pub fn Post.coverage_of_hiding(self, moderator_id: Str, seen_revision: Int) -> Coverage {
   if @author_id == moderator_id { return :own_post }
   if @hiding is not none { return :already_done }

@@ -6,6 +6,7 @@ import ./account_mail
 import ./deciding
 import ./forum
 import ./patrol
+import ./patrol_log
 import ./people
 import ./posting
 import ./reset
@@ -25,6 +26,7 @@ pub fn add(edit router: backend.Router) {
   deciding.add_routes(edit router)
   forum.add_routes(edit router)
   patrol.add_routes(edit router)
+  patrol_log.add_routes(edit router)
   people.add_routes(edit router)
   posting.add_routes(edit router)
   reset.add_routes(edit router)

@@ -83,7 +83,7 @@ pub State is saved_state.Stored {
   // This runs after every change, whichever mutation, job or sign-up made it. If a rule is broken,
   // nothing is saved.
   fn rules(before: State, after: State, edit tx: saved_state.Tx) {
-    State { names, threads: _, posts, decisions: _, wordings } = after
+    State { names, threads: _, posts, decisions, wordings } = after
     (user_id, is_moderator) = (copy tx.user_id, roles.is_moderator(tx.role))
 
     only_own_name = names.all_changes(before.names, (member_id, _, _) => member_id == user_id)
@@ -128,5 +128,15 @@ pub State is saved_state.Stored {
     kept_fair_hiding =
       tx.keeps_rule("only a moderator hides or restores a post, and never their own", fair_hiding)
     proved require kept_fair_hiding
+
+    true_log = decisions.all_changes(before.decisions, (_, was, now) => {
+      entry = now else return false
+      entry.moderator_id == user_id
+        and (was is not some(earlier) or entry == Decision { ..earlier, is_undone: true })
+    })
+
+    kept_true_log =
+      tx.keeps_rule("a moderator can only add to the log, or mark their own entry undone", true_log)
+    proved require kept_true_log
   }
 }

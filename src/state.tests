@@ -6,7 +6,12 @@ fn sample_state() -> State {
   var sample = State {}
   sample.wordings.insert((1, 1, 1), words_by("ann"))
   sample.posts.insert((1, 1), anns_post())
+  sample.decisions.insert(1, mos_press())
   sample
+}
+
+fn mos_press() -> Decision {
+  Decision { moderator_id: "mo", at: Moment.epoch(), verdict: :cleared, thread_id: 1, posts: [] }
 }
 
 fn anns_post() -> Post { Post("ann", :newcomer, Moment.epoch()).checked("mo", 1) }
@@ -74,4 +79,16 @@ test "only a moderator hides or restores a post, and never their own" {
   expect may_save("mo", moderator, hidden)
   expect not may_save("bo", 0, hidden)
   expect not may_save("ann", moderator, hidden)
+}
+
+test "a moderator can only add to the log, or mark their own entry undone" {
+  undone = Decision { ..mos_press(), is_undone: true }
+  expect is_allowed("mo", moderator, db => db.decisions.put(each(1, 2), undone))
+  expect not is_allowed("pat", moderator, db => db.decisions.put(each(1, 2), undone))
+  expect not is_allowed("mo", moderator, db => db.decisions.put(1, Decision {
+    ..undone,
+    thread_id: 2,
+  }))
+
+  expect not is_allowed("mo", moderator, db => db.decisions.remove(1))
 }

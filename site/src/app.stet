@@ -5,6 +5,7 @@ import site
 import ./account_screen
 import ./forum_screen
 import ./layout { Layout }
+import ./log_screen
 import ./new_thread_screen
 import ./patrol_screen
 import ./people_screen

@@ -59,6 +59,9 @@ view ModeratorLinks(section: Str) {
       <span class="badge warning patrol-count">{count}</span>
     }
   </a>
+  <a href="/log" aria-current={if section == "log" { "page" }}>
+    <Icon name={icons.scroll_text}/>"Log"
+  </a>
   <a href="/people" aria-current={if section == "people" { "page" }}>
     <Icon name={icons.users}/>"People"
   </a>

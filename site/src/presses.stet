@@ -6,6 +6,7 @@ import widgets/toasts
 import ../../share/reasons { Reason }
 import ../../src/deciding { Outcome }
 import ../../src/decision { SeenPost }
+import ../../src/patrol_log
 
 pub fn clear(thread_id: Int, run: List<SeenPost>) {
   outcome = await Server.deciding.clear(thread_id, run)
@@ -33,7 +34,14 @@ action offer_to_hide_anyway(thread_id: Int, edited: List<SeenPost>, reason: Reas
   }
 }
 
-fn report(verb: Str, outcome: Outcome) { toasts.show(summary(verb, outcome)) }
+// Only the latest press has a toast. The log can undo the earlier ones.
+action report(verb: Text, outcome: Outcome) {
+  restart if running
+
+  text = summary(verb, outcome)
+  id = outcome.decision_id else return toasts.show(text)
+  if await toasts.show_with_button(text, "Undo") { await Server.patrol_log.undo(id) }
+}
 
 fn summary(verb: Str, outcome: Outcome) -> Text {
   var sentences = List<Text>()

@@ -1,0 +1,54 @@
+// What the team has done, and a way to take back a slip.
+import server/backend { Tx, User }
+import ./access
+import ./account
+import ./decision { Decision, Verdict }
+import ./patrol
+import ./post { Post }
+import ./state { State }
+
+pub data Entry {
+  key id: Int,
+  at: Moment,
+  moderator: Text,
+  verdict: Verdict,
+  thread_id: Int,
+  title: Text,
+  numbers: List<Int>,
+  is_undone: Bool,
+  may_undo: Bool,
+}
+
+const most_entries = 200
+
+export query latest(user: User, db: State) -> List<Entry> {
+  access.latest_decisions(db, user, most_entries).map(((id, decision)) => Entry {
+    id,
+    at: decision.at,
+    moderator: account.name_of(db, decision.moderator_id),
+    verdict: decision.verdict,
+    thread_id: decision.thread_id,
+    title: patrol.title_of(db, user, decision.thread_id),
+    numbers: decision.posts.map(seen => seen.number),
+    is_undone: decision.is_undone,
+    may_undo: access.undo_refusal(user.id, decision) is none,
+  })
+}
+
+// Takes back one press, and leaves alone whatever anyone has done to its posts since.
+export mutation undo(edit db: State, edit tx: Tx, id: Int) {
+  decision = access.decision_to_undo(db, tx, id)
+  for seen in decision.posts {
+    key = (decision.thread_id, seen.number)
+    post = access.find_post(db, key)
+    if post.author_id == tx.user_id { panic("no press covers its moderator's own post") }
+
+    if decision.verdict is :cleared {
+      db.posts.put(key, post.unchecked(tx.user_id, seen.revision))
+    } else if post.hiding?.decision_id == id {
+      db.posts.put(key, Post { ..post, hiding: none })
+    }
+  }
+
+  db.decisions.put(id, Decision { ..decision, is_undone: true })
+}

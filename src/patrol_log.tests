@@ -1,0 +1,54 @@
+import calls { Seen }
+import test_tabs { css }
+import server/scenarios { wait }
+import ./account { joined }
+import ./cast { clear_by, hiding_of, moderator, offered_to, thread_by }
+import ./deciding
+import ./main { play }
+import ./post { Hiding }
+
+with scenarios
+
+test "a toast takes back the press that it reports" with test_tabs {
+  play(() => {
+    (mo, pat) = (moderator("mo"), moderator("pat"))
+    id = thread_by(pat, "Slugs", ["Help", "Beer?"])
+    tab = mo.open_tab("/patrol/{id}")
+    wait(1s)
+    tab.click(each("Clear 2 posts", "Hide 2 posts"))
+    wait(2s)
+    expect offered_to(mo, id).is_empty()
+    tab.click("Undo")
+    expect offered_to(mo, id) == ["Help", "Beer?"]
+  })
+}
+
+test "the log lists the team's presses, and undoing one leaves a teammate's check" with test_tabs {
+  play(() => {
+    (mo, pat) = (moderator("mo"), moderator("pat"))
+    id = thread_by(joined("ann"), "Hello", ["I'm new."])
+    tab = mo.open_tab("/log")
+    expect tab.is_visible("Nothing has been cleared or hidden yet.")
+    clear_by(mo, id)
+    clear_by(pat, id)
+    wait(2s)
+    tab.click("Undo in Hello")
+    expect tab.texts(css("tbody td")).filter(cell => not cell.is_empty())
+      == ["Hello", "#1", "Checked", "pat", "now", "Hello", "#1", "Checked", "mo", "now", "Undone"]
+    expect mo.send(Server.patrol.run(id)).posts[0].checked_by == ["pat"]
+    expect mo.send(Server.patrol_log.undo(1)) fails e and e.message.contains("undone already")
+    expect mo.send(Server.patrol_log.undo(2)) fails e and e.message.contains("did yourself")
+  })
+}
+
+test "a late undo doesn't bring back a post that a teammate has hidden since" {
+  play(() => {
+    (mo, pat) = (moderator("mo"), moderator("pat"))
+    id = thread_by(joined("ann"), "Pills", ["Cheap"])
+    _ = mo.send(hiding_of(id, 1))
+    pat.send(Server.deciding.restore(id, 1, Seen.of(Hiding { reason: :spam, decision_id: 1 })))
+    _ = pat.send(hiding_of(id, 1))
+    mo.send(Server.patrol_log.undo(1))
+    expect offered_to(mo, id).is_empty()
+  })
+}
