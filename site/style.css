@@ -34,3 +34,6 @@ fieldset[name=code] { display: contents }
 #run { --gap: .8rem; scroll-margin-top: 6rem }
 h1, .author, .post-title, .post-body { overflow-wrap: anywhere }
 textarea { min-height: 7rem }
+
+.count-chart { color: light-dark(#e39b1b, #e8ad45) }
+.wait-chart { color: var(--chart-1) }

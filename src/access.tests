@@ -55,7 +55,7 @@ test "other members can't tell what a hidden thread said" with scenarios {
 // List what a lower role may use after `except`, so that a route that's added later is refused too.
 const only_for_admins = """
   /_calls/people/* except /_calls/people/list /_calls/people/invite /_calls/people/withdraw
-  /_calls/people/set_disabled
+  /_calls/people/set_disabled /_calls/people/team_size
   """
 
 // This is called for each of two users, on one server. If the test can't make an export work, it
@@ -73,7 +73,8 @@ fn set_up_users(name: Str) -> Customer {
     people: [user],
     staff: [copy admin, copy clerk],  // They may see every user's data.
     staff_only: [
-      "/_calls/people/*", "/_calls/patrol/*", "/_calls/patrol_log/*", "/_calls/deciding/*",
+      "/_calls/people/*", "/_calls/backlog/*", "/_calls/patrol/*", "/_calls/patrol_log/*",
+      "/_calls/deciding/*",
     ],
     refused: [(signed_out, "/_calls/account/my_name"), (clerk, only_for_admins)],
     leavers: [(leaver, admin.new_call(Server.people.set_disabled(leaver_id, true)))],

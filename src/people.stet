@@ -49,6 +49,14 @@ export query list(staff: Staff) -> List<Person> {
   })
 }
 
+// How many moderators can sign in.
+export query team_size(_: Staff) -> Int {
+  everyone = database.members().list().items
+  everyone.count(
+    member => roles.is_moderator(member.role) and not member.disabled and not member.invited
+  )
+}
+
 // Adds a member, and mails them a link. Until they've used it, inviting them again sends a new one.
 // Checking the mail settings needs a port, which a transaction can't use. So this returns `After`,
 // and Invitation's `save` is the transaction.

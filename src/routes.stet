@@ -3,6 +3,7 @@ import server/backend
 import server/http
 import ./account
 import ./account_mail
+import ./backlog
 import ./deciding
 import ./forum
 import ./patrol
@@ -23,6 +24,7 @@ pub fn config() -> http.Config {
 // A file's add_routes serves its queries and mutations.
 pub fn add(edit router: backend.Router) {
   account.add_routes(edit router)
+  backlog.add_routes(edit router)
   deciding.add_routes(edit router)
   forum.add_routes(edit router)
   patrol.add_routes(edit router)

@@ -39,6 +39,8 @@ pub PostIndexes is store.Indexes<PostKey, Post> {
   }
 }
 
+pub data Backlog { waiting: Int = 0, oldest_since: Moment? = none }
+
 pub type State {
   // By user id. Show these to others, and not email addresses.
   pub names: store.Table<Text, UserName> = store.Table(),
@@ -48,6 +50,10 @@ pub type State {
 
   // By thread, post number and revision. Each is owned by its author, and read through access.stet.
   pub wordings: store.Table<(Int, Int, Int), Private<Version>> = store.Table(),
+
+  // The backlog as each hour left it, by the hour's start. An hour in which it didn't change has
+  // none.
+  pub backlogs: store.Table<Moment, Backlog> = store.Table(),
 }
 
 pub State is store.Tables
@@ -62,6 +68,19 @@ pub fn State.standing_of(self, user_id: Str, rank: Int) -> Standing {
     :automatic,
     has_enough_cleared: @cleared_count(user_id) >= cleared_posts_for_regular,
   )
+}
+
+pub fn State.backlog(self) -> Backlog {
+  oldest = @posts.all_by(it => it.waiting).limit(1).values()
+  Backlog {
+    waiting: @posts.all_by(it => it.waiting).count(),
+    oldest_since: oldest.first()?.waiting_since,
+  }
+}
+
+pub fn State.backlog_after(self, hour: Moment) -> Backlog {
+  latest = @backlogs.all().through(hour).reversed().limit(1).values()
+  latest.first() else Backlog {}
 }
 
 pub const database = saved_state.Database<State>.new()
@@ -80,10 +99,16 @@ pub State is saved_state.Stored {
   keeps_jobs = true
   staff_role = Role.moderator.rank()  // The lowest rank for an export that takes `Staff`.
 
+  // The chart's history is kept here, so that no mutation can forget to.
+  fn add_to_change(_before: State, edit after: State, edit tx: saved_state.Tx) {
+    (hour, backlog) = (tx.now.round_down(1h), after.backlog())
+    if backlog != after.backlog_after(hour) { after.backlogs.put(hour, backlog) }
+  }
+
   // This runs after every change, whichever mutation, job or sign-up made it. If a rule is broken,
   // nothing is saved.
   fn rules(before: State, after: State, edit tx: saved_state.Tx) {
-    State { names, threads: _, posts, decisions, wordings } = after
+    State { names, threads: _, posts, decisions, wordings, backlogs: _ } = after
     (user_id, is_moderator) = (copy tx.user_id, roles.is_moderator(tx.role))
 
     only_own_name = names.all_changes(before.names, (member_id, _, _) => member_id == user_id)

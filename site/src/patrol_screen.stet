@@ -1,11 +1,15 @@
 // Where a moderator begins.
 import icons { Icon }
+import ../../src/backlog { Period }
 import ../../src/patrol
+import ../../src/people
+import ./backlog_panel { BacklogPanel }
 import ./patrol_layout { PatrolLayout, next_stop }
 import ./presses
 
-view PatrolScreen() at "/patrol" in PatrolLayout {
+view PatrolScreen(edit period: Period = :day) at "/patrol" in PatrolLayout {
   live threads = await Server.patrol.queue()
+  live points = await Server.backlog.history(@period)
   live for_me = @threads.sum(thread => thread.for_me)
 
   <title>"Patrol · Lantern"</title>
@@ -28,4 +32,22 @@ view PatrolScreen() at "/patrol" in PatrolLayout {
       </a>
     }
   </header>
+  <TeamWarning/>
+  <BacklogPanel points={@points} period={edit @period}/>
+}
+
+view TeamWarning() {
+  var is_alone = false
+
+  // This goes through every account, so it's asked once and not followed.
+  task ask { @is_alone = (await Server.people.team_size()) < 2 }
+
+  if @is_alone {
+    <div class="alert warning">
+      <p>
+        "You're the only moderator. Newcomers' posts and your own will stay unchecked until you "
+        <a href="/people">"add another"</a>"."
+      </p>
+    </div>
+  }
 }

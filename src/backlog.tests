@@ -1,0 +1,65 @@
+import test_tabs { BrowserTab, css }
+import server/scenarios { kill, start, wait }
+import ./account { joined, signed_in }
+import ./cast { clear_by, moderator, thread_by }
+import ./main { play }
+
+with scenarios, test_tabs
+
+// The heights of a chart's last five bars, as percentages of its scale.
+fn last_bars(tab: BrowserTab, chart: Str) -> List<Text> {
+  [5, 4, 3, 2, 1].map(place => {
+    height = tab.attribute(css("{chart} g:nth-last-child({place}) .bar"), "height")
+    (height?.to_float() else panic("no such bar")).to_fixed(0)
+  })
+}
+
+test "the charts follow the backlog through quiet hours, a clearing and a restart" {
+  play(() => {
+    // Three posts come at 9:00 and one at 10:30. The three are cleared at 11:30, and it's now
+    // 12:30.
+    (mo, pat) = (moderator("mo"), moderator("pat"))
+    slugs = thread_by(pat, "Slugs", ["Help", "Beer?", "Wool?"])
+    wait(90m)
+    _ = thread_by(pat, "Seeds", ["Swap?"])
+    wait(1h)
+    clear_by(mo, slugs)
+    kill()
+    start([])
+    wait(1h)
+
+    tab = mo.open_tab("/patrol")
+    expect tab.texts(css(".stats dd")) == ["1", "2h 0m", "2h 0m"]
+    expect tab.texts(css(".count-chart .ticks span")) == ["4", "2", "0"]
+    expect last_bars(tab, ".count-chart") == ["0", "75", "100", "25", "25"]
+
+    // A scene starts a moment after 9:00, so the waits were 0, 59, 119, 89 and 120 minutes.
+    expect tab.texts(css(".wait-chart .ticks span")) == ["2h", "1h", "0"]
+    expect last_bars(tab, ".wait-chart") == ["0", "49", "99", "74", "100"]
+  })
+}
+
+test "a post that's older than the chart counts in every hour of it" {
+  play(() => {
+    mo = moderator("mo")
+    _ = thread_by(joined("ann"), "Hello", ["I'm new."])
+    wait(50h)
+    tab = mo.open_tab("/patrol")
+    expect tab.texts(css(".stats dd")) == ["1", "2d 2h", "2d 2h"]
+    expect tab.count(css(".count-chart g[data-tip^='1 unchecked']")) == 24
+    tab.click("7 days")
+    expect tab.count(css(".count-chart g[data-tip^='1 unchecked']")) == 51
+    expect tab.count(css(".count-chart g[data-tip^='0 unchecked']")) == 117
+  })
+}
+
+test "a lone moderator is told that the patrol needs two" {
+  play(() => {
+    tab = signed_in("admin").open_tab("/patrol")
+    expect tab.texts(css(".stats dd")) == ["0", "0m", "0m"]
+    expect tab.has_text(css("main"), "You're the only moderator.")
+    _ = moderator("mo")
+    tab.reload()
+    expect not tab.has_text(css("main"), "You're the only moderator.")
+  })
+}
