@@ -52,6 +52,8 @@ test "other members can't tell what a hidden thread said" with scenarios {
   })
 }
 
+const only_for_moderators = ["backlog", "deciding", "patrol", "patrol_log", "people", "presence"]
+
 // List what a lower role may use after `except`, so that a route that's added later is refused too.
 const only_for_admins = """
   /_calls/people/* except /_calls/people/list /_calls/people/invite /_calls/people/withdraw
@@ -72,10 +74,7 @@ fn set_up_users(name: Str) -> Customer {
   Customer {
     people: [user],
     staff: [copy admin, copy clerk],  // They may see every user's data.
-    staff_only: [
-      "/_calls/people/*", "/_calls/backlog/*", "/_calls/patrol/*", "/_calls/patrol_log/*",
-      "/_calls/deciding/*",
-    ],
+    staff_only: only_for_moderators.map(file => "/_calls/{file}/*"),
     refused: [(signed_out, "/_calls/account/my_name"), (clerk, only_for_admins)],
     leavers: [(leaver, admin.new_call(Server.people.set_disabled(leaver_id, true)))],
   }

@@ -40,6 +40,7 @@ pub PostIndexes is store.Indexes<PostKey, Post> {
 }
 
 pub data Backlog { waiting: Int = 0, oldest_since: Moment? = none }
+pub data Visit { thread_id: Int, until: Moment }
 
 pub type State {
   // By user id. Show these to others, and not email addresses.
@@ -47,6 +48,7 @@ pub type State {
   pub threads: store.Table<Int, Thread, store.InMemory, ThreadIndexes> = store.Table(),
   pub posts: store.Table<PostKey, Post, store.InMemory, PostIndexes> = store.Table(),
   pub decisions: store.Table<Int, Decision> = store.Table(),
+  pub visits: store.Table<Text, Visit> = store.Table(),  // by moderator
 
   // By thread, post number and revision. Each is owned by its author, and read through access.stet.
   pub wordings: store.Table<(Int, Int, Int), Private<Version>> = store.Table(),
@@ -108,7 +110,7 @@ pub State is saved_state.Stored {
   // This runs after every change, whichever mutation, job or sign-up made it. If a rule is broken,
   // nothing is saved.
   fn rules(before: State, after: State, edit tx: saved_state.Tx) {
-    State { names, threads: _, posts, decisions, wordings, backlogs: _ } = after
+    State { names, threads: _, posts, decisions, visits: _, wordings, backlogs: _ } = after
     (user_id, is_moderator) = (copy tx.user_id, roles.is_moderator(tx.role))
 
     only_own_name = names.all_changes(before.names, (member_id, _, _) => member_id == user_id)

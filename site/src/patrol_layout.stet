@@ -1,12 +1,23 @@
 // The patrol's frame, which keeps the queue beside whatever is open.
 import router
+import tab
 import widgets/relative_time { RelativeTime }
 import ../../src/patrol { QueuedThread }
+import ../../src/presence { Teammate }
 import ./layout { Shell }
+import ./teammates { Readers, keep_announcing }
 
 pub view PatrolLayout(children: view()) in Shell {
   live threads = await Server.patrol.queue()
+  live readers = await Server.presence.teammates()
   live open_id = router.segments().get(1)?.to_int()
+
+  task announce {
+    run while tab.visible
+    restart on @open_id
+
+    await keep_announcing(@open_id)
+  }
 
   <main class="patrol" class.has-run={@open_id is not none}>
     <div class="work stack">children()</div>
@@ -15,14 +26,14 @@ pub view PatrolLayout(children: view()) in Shell {
       if @threads.is_empty() { <p class="empty">"The queue is empty."</p> }
       <ol>
         for thread in @threads {
-          <QueueRow thread={thread} is_open={@open_id == thread.id}/>
+          <QueueRow readers={@readers} thread={thread} is_open={@open_id == thread.id}/>
         }
       </ol>
     </aside>
   </main>
 }
 
-view QueueRow(thread: QueuedThread, is_open: Bool) {
+view QueueRow(thread: QueuedThread, readers: List<Teammate>, is_open: Bool) {
   <li>
     <a
       href="/patrol/{thread.id}"
@@ -43,12 +54,8 @@ view QueueRow(thread: QueuedThread, is_open: Bool) {
         if thread.from_newcomers > 0 {
           <span class="badge hue-3">"{thread.from_newcomers} from newcomers"</span>
         }
+        <Readers thread_id={thread.id} teammates={readers}/>
       </span>
     </a>
   </li>
-}
-
-// The first of these threads that has something for this moderator to do.
-pub fn next_stop(threads: [QueuedThread]) -> Int? {
-  threads.first_where(thread => thread.for_me > 0)?.id
 }

@@ -3,12 +3,15 @@ import icons { Icon }
 import ../../src/backlog { Period }
 import ../../src/patrol
 import ../../src/people
+import ../../src/presence
 import ./backlog_panel { BacklogPanel }
-import ./patrol_layout { PatrolLayout, next_stop }
+import ./patrol_layout { PatrolLayout }
 import ./presses
+import ./teammates { next_stop }
 
 view PatrolScreen(edit period: Period = :day) at "/patrol" in PatrolLayout {
   live threads = await Server.patrol.queue()
+  live readers = await Server.presence.teammates()
   live points = await Server.backlog.history(@period)
   live for_me = @threads.sum(thread => thread.for_me)
 
@@ -26,7 +29,7 @@ view PatrolScreen(edit period: Period = :day) at "/patrol" in PatrolLayout {
         }
       </p>
     </hgroup>
-    if next_stop(@threads) is some(id) {
+    if next_stop(@threads, @readers) is some(id) {
       <a class="button primary end" href="/patrol/{id}">
         "Start patrolling"<Icon name={icons.arrow_right}/>
       </a>

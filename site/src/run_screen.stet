@@ -7,9 +7,11 @@ import router
 import ../../share/reasons { Reason }
 import ../../src/decision { SeenPost }
 import ../../src/patrol
-import ./patrol_layout { PatrolLayout, next_stop }
+import ../../src/presence
+import ./patrol_layout { PatrolLayout }
 import ./presses { posts }
 import ./run_card { RunCard, as_seen, freshness_of }
+import ./teammates { Readers, next_stop }
 
 // How long a run has to be on the screen before it can be cleared. Otherwise the second half of a
 // double click would clear the next run unread.
@@ -21,6 +23,7 @@ var usual_reason = Reason.against_rules
 view RunScreen(id: Int) at "/patrol/{id}" in PatrolLayout {
   live run = await Server.patrol.run(id)
   live threads = await Server.patrol.queue()
+  live readers = await Server.presence.teammates()
   var shown = @run.posts
   var unticked = Set<Int>()
   var has_settled = false
@@ -47,7 +50,7 @@ view RunScreen(id: Int) at "/patrol/{id}" in PatrolLayout {
       await presses.clear(id, seen)
     }
 
-    if @run.posts.is_empty() { return go_to(next_stop(@threads)) }
+    if @run.posts.is_empty() { return go_to(next_stop(@threads, @readers)) }
     if @still_open.is_empty() {
       @shown = @run.posts
       Window.scroll_to("run")
@@ -58,12 +61,14 @@ view RunScreen(id: Int) at "/patrol/{id}" in PatrolLayout {
 
   fn skip_thread() {
     position = @threads.find_where(thread => thread.id == id) else -1
-    go_to(next_stop(@threads[position + 1..]))
+    go_to(next_stop(@threads[position + 1..], @readers))
   }
 
   <title>"Patrol: {@run.title} · Lantern"</title>
   <div class="stack" id="run">
-    <RunHeader thread_id={id} run={@run}/>
+    <header class="row">
+      <RunHeader thread_id={id} run={@run}/><Readers thread_id={id} teammates={@readers}/>
+    </header>
     for post in @shown {
       <RunCard
         thread_id={id}
