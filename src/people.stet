@@ -4,6 +4,8 @@
 //
 // Nothing here sets a password or an address, since whoever can do that can sign in as anyone, and
 // read what's private to them. People choose their own passwords, by a link that's mailed to them.
+import calls
+import fields
 import server/backend { After, Staff, Tx }
 import server/members
 import server/password_reset
@@ -12,6 +14,7 @@ import ./account { UserName }
 import ./account_mail
 import ./roles
 import ./roles { Role }
+import ./standing { Standing, Trust }
 import ./state { database, State }
 
 // If the role went to whoever joined first, a stranger could take over a new server. If no admin
@@ -31,17 +34,26 @@ pub data Person {
   name: Text,
   email: Text,
   role: Role,
+  standing: Standing,
+  trust: Trust,
+  cleared_posts: Int,
   is_invited: Bool,
   is_disabled: Bool,
   may_change: Bool,
 }
 
+pub Person is fields.Fields
+
 export query list(staff: Staff) -> List<Person> {
+  db = database.state()
   database.members().list().items.map(member => Person {
     id: member.id,
-    name: account.name_of(database.state(), member.id),
+    name: account.name_of(db, member.id),
     email: member.name,
     role: roles.with_rank(member.role),
+    standing: db.standing_of(member.id, member.role),
+    trust: db.trust_in(member.id),
+    cleared_posts: db.cleared_count(member.id),
     is_invited: member.invited,
     is_disabled: member.disabled,
     may_change: member.role < staff.role
@@ -80,11 +92,18 @@ Invitation is backend.Change {
 export mutation withdraw(staff: Staff, edit db: State, edit tx: Tx, id: Text) {
   members.withdraw_invitation(edit tx, id, members.as_staff(staff), database)
   db.names.remove(id)
+  db.trust.remove(id)
 }
 
 export mutation set_role(staff: Staff, edit _db: State, edit tx: Tx, id: Text, role: Role) {
   roles.check_at_least(staff.role, :admin)
   members.set_role(edit tx, id, role.rank(), members.as_staff(staff), database)
+}
+
+// This is for what they write from now on. Their waiting posts need the checks that they did.
+export mutation set_trust(_: Staff, edit db: State, id: Text, trust: Trust) {
+  if not db.names.has(id) { fail calls.not_found("There's no such person.") }
+  db.trust.put(id, trust)
 }
 
 // For someone who has left. They're signed out and can't sign in, and their rows stay.

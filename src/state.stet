@@ -8,7 +8,7 @@ import ./decision { Decision }
 import ./post { Post, PostKey }
 import ./post_rules
 import ./roles { Role }
-import ./standing { Standing, cleared_posts_for_regular, standing_for }
+import ./standing { Standing, Trust, cleared_posts_for_regular, standing_for }
 import ./wording { Version }
 
 pub type UserName = Text
@@ -45,6 +45,7 @@ pub data Visit { thread_id: Int, until: Moment }
 pub type State {
   // By user id. Show these to others, and not email addresses.
   pub names: store.Table<Text, UserName> = store.Table(),
+  pub trust: store.Table<Text, Trust> = store.Table(),  // by user id
   pub threads: store.Table<Int, Thread, store.InMemory, ThreadIndexes> = store.Table(),
   pub posts: store.Table<PostKey, Post, store.InMemory, PostIndexes> = store.Table(),
   pub decisions: store.Table<Int, Decision> = store.Table(),
@@ -64,10 +65,12 @@ pub fn State.cleared_count(self, user_id: Str) -> Int {
   @posts.count_by(it => it.trust_earned_by, user_id)
 }
 
+pub fn State.trust_in(self, user_id: Str) -> Trust { @trust.get(user_id) else :automatic }
+
 pub fn State.standing_of(self, user_id: Str, rank: Int) -> Standing {
   standing_for(
     roles.is_moderator(rank),
-    :automatic,
+    @trust_in(user_id),
     has_enough_cleared: @cleared_count(user_id) >= cleared_posts_for_regular,
   )
 }
@@ -110,11 +113,15 @@ pub State is saved_state.Stored {
   // This runs after every change, whichever mutation, job or sign-up made it. If a rule is broken,
   // nothing is saved.
   fn rules(before: State, after: State, edit tx: saved_state.Tx) {
-    State { names, threads: _, posts, decisions, visits: _, wordings, backlogs: _ } = after
+    State { names, trust, threads: _, posts, decisions, visits: _, wordings, backlogs: _ } = after
     (user_id, is_moderator) = (copy tx.user_id, roles.is_moderator(tx.role))
 
     only_own_name = names.all_changes(before.names, (member_id, _, _) => member_id == user_id)
     tx.guard_rule("only moderators can set someone else's name", only_own_name or is_moderator)
+
+    fair_trust = trust.all_changes(before.trust, (_, _, _) => is_moderator)
+    kept_fair_trust = tx.keeps_rule("only a moderator says who is a regular", fair_trust)
+    proved require kept_fair_trust
 
     own_words = wordings.all_new_values(before.wordings, row => row.owner, id => id == user_id)
       and posts.all_new_values(before.posts, post => post.author_id, id => id == user_id)

@@ -40,6 +40,11 @@ test "only moderators can set someone else's name" {
   expect is_allowed("mo", moderator, db => db.names.put("ann", "Ann"))
 }
 
+test "only a moderator says who is a regular" {
+  expect is_allowed("mo", moderator, db => db.trust.put("ann", :always_regular))
+  expect not is_allowed("ann", db => db.trust.put("ann", :always_regular))
+}
+
 test "nobody writes in another's name" {
   expect is_allowed("ann", db => db.wordings.put((1, 1, 2), words_by("ann")))
   expect not is_allowed("mo", moderator, db => db.wordings.put((1, 1, 2), words_by("ann")))

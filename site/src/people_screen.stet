@@ -1,19 +1,98 @@
-// The staff's list of accounts. For anyone else the query is refused, and they get the error page.
+// The moderators' list of accounts. For anyone else the query is refused, and they get the error
+// page.
+import icons { Icon }
+import extra/data_table { DataTable }
+import widgets/menus { Menu, MenuItem, RadioItem }
 import ../../src/account
 import ../../src/people { Person }
 import ../../src/roles { Role }
+import ../../src/standing { Trust }
 import ./layout { Field, WidePage }
 
 view PeopleScreen() at "/people" in WidePage {
   live everyone = await Server.people.list()
   live is_admin = await Server.account.is_admin()
+  live columns = [
+    data_table.column("name", "Name"),
+    data_table.column("email", "Email"),
+    data_table.column("standing", "Standing", filter: true),
+    data_table.column("cleared_posts", "Cleared posts", numeric: true),
+    data_table.actions_column("Change"),
+  ]
+  live table = data_table.table(@everyone, person => person.id, @columns, default_sort: "name")
 
-  <title>"People"</title>
-  <h1>"People"</h1>
-  <ul class="list">
-    for person in @everyone { <PersonRow person={person} is_admin={@is_admin}/> }
-  </ul>
-  <h2>"Invite someone"</h2>
+  <title>"People · Lantern"</title>
+  <hgroup>
+    <h1>"People"</h1>
+    <p>
+      "A newcomer becomes a regular once five of their posts are cleared, unless you say otherwise."
+    </p>
+  </hgroup>
+  <DataTable table={@table} label="People">
+    view cell(person, field) {
+      match field {
+        "standing" => <StandingCell person={person}/>
+        "actions" => <PersonMenu person={person} is_admin={@is_admin}/>
+        else => "{@table.cell_text(person, field)}"
+      }
+    }
+  </DataTable>
+  <section>
+    <h2>"Invite someone"</h2>
+    <InviteForm is_admin={@is_admin}/>
+  </section>
+}
+
+view StandingCell(person: Person) {
+  <span class="row">
+    match person.standing {
+      :newcomer => <span class="badge hue-3">"Newcomer"</span>
+      :regular => <span class="badge">"Regular"</span>
+      :moderator => <span class="badge primary">"Moderator"</span>
+    }
+    if person.role is :admin { <span class="badge">"Admin"</span> }
+    if person.role is :member and person.trust is not :automatic {
+      <small class="muted">"set by hand"</small>
+    }
+    if person.is_invited { <span class="badge">"Invited"</span> }
+    if person.is_disabled { <span class="badge danger">"Disabled"</span> }
+  </span>
+}
+
+table label_of(trust: Trust) -> Str {
+  :automatic       => "Go by cleared posts"
+  :always_regular  => "Treat as a regular"
+  :always_newcomer => "Treat as a newcomer"
+}
+
+view PersonMenu(person: Person, is_admin: Bool) {
+  if not person.may_change { return }
+  <Menu class="ghost icon small" aria-label="Change {person.email}">
+    view label() { <Icon name={icons.ellipsis}/> }
+    if person.role is :member {
+      for trust in Trust.all {
+        <RadioItem
+          checked={person.trust == trust}
+          on.click={Server.people.set_trust(person.id, trust)}
+        >
+          {label_of(trust)}
+        </RadioItem>
+      }
+      <hr/>
+    }
+    for role in Role.all if is_admin and role != person.role {
+      <MenuItem on.click={Server.people.set_role(person.id, role)}>"Make {role.name}"</MenuItem>
+    }
+    <MenuItem on.click={Server.people.set_disabled(person.id, not person.is_disabled)}>
+      if person.is_disabled { "Enable account" } else { "Disable account" }
+    </MenuItem>
+    if person.is_invited {
+      <MenuItem on.click={Server.people.withdraw(person.id)}>"Withdraw invitation"</MenuItem>
+    }
+  </Menu>
+}
+
+view InviteForm(is_admin: Bool) {
   <form
     class="card"
     on.submit={
@@ -26,51 +105,14 @@ view PeopleScreen() at "/people" in WidePage {
     <label>
       "Their role"
       <select name="role">
-        for role in Role.all.filter(it => @is_admin or it is :member) key role {
+        for role in Role.all.filter(it => is_admin or it is :member) key role {
           <option value={role}>{role.name}</option>
         }
       </select>
     </label>
-    if @is_admin {
+    if is_admin {
       <p class="muted">"An admin can demote or disable any other admin, including you."</p>
     }
     <button class="primary">"Invite"</button>
   </form>
-}
-
-view PersonRow(person: Person, is_admin: Bool) {
-  <li tabindex="-1">
-    <div>
-      "{person.name} ({person.email})"
-      <small>
-        {person.role.name}
-        if person.is_invited { ", invited" }
-      </small>
-    </div>
-    if person.may_change {
-      for role in Role.all.filter(it => is_admin and it != person.role) key role {
-        <button
-          aria-label="Make {person.email} {role.name}"
-          on.click={await Server.people.set_role(person.id, role)}
-        >
-          "Make {role.name}"
-        </button>
-      }
-      verb = if person.is_disabled { "Enable" } else { "Disable" }
-      <button
-        aria-label="{verb} {person.email}"
-        on.click={await Server.people.set_disabled(person.id, not person.is_disabled)}
-      >
-        {verb}
-      </button>
-      if person.is_invited {
-        <button
-          aria-label="Delete {person.email}"
-          on.click={await Server.people.withdraw(person.id)}
-        >
-          "Delete"
-        </button>
-      }
-    }
-  </li>
 }

@@ -1,0 +1,55 @@
+import test_tabs { css }
+import server/scenarios { TestClient }
+import ./account { joined }
+import ./cast { clear_by, hiding_of, moderator, reply_by, thread_by }
+import ./main { play }
+import ./patrol
+import ./people { invited }
+
+with scenarios
+
+fn checks_needed_in(client: TestClient, thread_id: Int) -> List<Int> {
+  client.send(Server.patrol.run(thread_id)).posts.map(post => post.checks_needed)
+}
+
+test "five cleared posts make a regular, and a hidden one stops counting" {
+  play(() => {
+    (mo, pat, ann) = (moderator("mo"), moderator("pat"), joined("ann"))
+    id = thread_by(ann, "Counting", ["1", "2", "3", "4"])
+    clear_by(mo, id)
+    clear_by(pat, id)
+    reply_by(ann, id, "5")
+    expect checks_needed_in(mo, id) == [2]
+
+    clear_by(mo, id)
+    clear_by(pat, id)
+    reply_by(ann, id, "6")
+    _ = mo.send(hiding_of(id, 2))
+    reply_by(ann, id, "7")
+    expect checks_needed_in(mo, id) == [1, 2]
+  })
+}
+
+test "a moderator sets someone's standing, but not for posts that already wait" with test_tabs {
+  play(() => {
+    (mo, (ann, ann_id)) = (moderator("mo"), invited("ann"))
+    expect ann.send(Server.people.set_trust(ann_id, :always_regular)) fails e
+      and e.kind is :forbidden
+    id = thread_by(ann, "Hello", ["I'm new."])
+
+    tab = mo.open_tab("/people")
+    tab.click("Change ann@example.com")
+    tab.click("Treat as a regular")
+    expect tab.texts(css("tbody .badge")) == ["Moderator", "Admin", "Regular", "Moderator"]
+    for _ in 0..5 { reply_by(ann, id, "Thanks!") }
+    expect checks_needed_in(mo, id) == [2, 1, 1, 1, 1, 1]
+
+    clear_by(mo, id)
+    tab.reload()
+    expect tab.texts(css("tbody td:nth-child(4)")) == ["0", "5", "0"]
+    tab.click("Change ann@example.com")
+    tab.click("Treat as a newcomer")
+    reply_by(ann, id, "Oh.")
+    expect checks_needed_in(mo, id) == [2]
+  })
+}
