@@ -29,7 +29,8 @@ fieldset[name=code] { display: contents }
 .post:is(.is-hidden, .is-stale) { border-style: dashed; background: var(--muted); color: var(--muted-foreground); box-shadow: none }
 .hidden-notice { font-style: italic }
 .post-number { margin-inline-start: auto; color: var(--muted-foreground); font-size: .85rem; text-decoration: none }
-.post-body { font-size: 1rem; line-height: 1.55; white-space: pre-wrap }
+.post-body { display: grid; gap: .7rem; font-size: 1rem; line-height: 1.55; white-space: pre-wrap }
+.post-body > * { margin: 0 }
 .changes { font-size: 1rem }
 #run { --gap: .8rem; scroll-margin-top: 6rem }
 h1, .author, .post-title, .post-body { overflow-wrap: anywhere }

@@ -62,3 +62,15 @@ test "the twenty-sixth post begins a second page, and its author is taken there"
     expect tab.is_visible("There's no such thread.")
   })
 }
+
+test "a reply quotes a post, and its web address becomes a link" with test_tabs {
+  play(() => {
+    ann = joined("ann")
+    tab = ann.open_tab("/threads/{ann.send(Server.posting.start_thread("Slugs", "Help"))}")
+    tab.click("Quote post 1")
+    tab.type("Your reply", tab.value("Your reply") + "See https://example.org/slugs.")
+    tab.click("Post reply")
+    expect tab.texts(css("blockquote")) == ["ann wrote: Help"]
+    expect tab.attribute(css(".post-body a"), "href") == "https://example.org/slugs"
+  })
+}

@@ -40,5 +40,10 @@ pub view PostEditor(thread_id: Int, number: Int, wording: Wording, on.close) {
 }
 
 pub view BodyField(label: Str, ...textarea) {
-  <div><label>{label} <textarea required ...></textarea></label></div>
+  <div>
+    <label>
+      {label} <textarea aria-label={label} required ...></textarea>
+      <small>"Begin a line with > to quote. Web addresses become links."</small>
+    </label>
+  </div>
 }

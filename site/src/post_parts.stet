@@ -3,6 +3,7 @@ import avatar { Avatar }
 import widgets/relative_time { RelativeTime }
 import ../../share/paging { page_of }
 import ../../src/standing { Standing }
+import ./post_text
 
 pub fn post_link(thread_id: Int, number: Int) -> Href {
   "/threads/{thread_id}?page={page_of(number)}#post-{number}"
@@ -16,4 +17,24 @@ pub view Byline(author: Str, standing: Standing, posted_at: Moment) {
   <small class="muted"><RelativeTime at={posted_at} is_past={true}/></small>
 }
 
-pub view PostBody(text: Str) { <div class="post-body">{text}</div> }
+pub view PostBody(text: Str) {
+  <div class="post-body">
+    for i, block in post_text.blocks(text) key i {
+      if block.is_quote {
+        <blockquote><Linked text={block.text}/></blockquote>
+      } else {
+        <p><Linked text={block.text}/></p>
+      }
+    }
+  </div>
+}
+
+view Linked(text: Str) {
+  for i, piece in post_text.pieces(text) key i {
+    if piece.is_link and safe_href(piece.text) is some(href) {
+      <a href={href} target="_blank" rel="nofollow ugc noopener noreferrer">{piece.text}</a>
+    } else {
+      {piece.text}
+    }
+  }
+}

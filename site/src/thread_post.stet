@@ -1,15 +1,16 @@
 // One post in a thread, with whatever this person may do to it.
 import calls
 import icons { Icon }
-import ../../src/decision { SeenPost }
 import ../../src/deciding
+import ../../src/decision { SeenPost }
 import ../../src/post { Hiding }
 import ../../src/threads { ShownPost }
 import ./post_forms { PostEditor }
 import ./post_parts { Byline, PostBody, post_link }
+import ./post_text { quotation }
 import ./presses { HideMenu }
 
-pub view ThreadPost(thread_id: Int, post: ShownPost) {
+pub view ThreadPost(thread_id: Int, post: ShownPost, may_quote: Bool, on.quote: Text) {
   var is_editing = false
 
   <article
@@ -38,14 +39,25 @@ pub view ThreadPost(thread_id: Int, post: ShownPost) {
         />
       } else {
         <PostBody text={wording.body}/>
-        <PostButtons thread_id={thread_id} post={post} on.edit_post={@is_editing = true}/>
+        <PostButtons thread_id={thread_id} post={post} on.edit_post={@is_editing = true}>
+          if may_quote and post.hiding is none {
+            <button
+              class="ghost small"
+              aria-label="Quote post {post.number}"
+              on.click={on.quote(quotation(post.author, wording.body))}
+            >
+              <Icon name={icons.text_quote}/>"Quote"
+            </button>
+          }
+        </PostButtons>
       }
     }
   </article>
 }
 
-view PostButtons(thread_id: Int, post: ShownPost, on.edit_post) {
+view PostButtons(thread_id: Int, post: ShownPost, on.edit_post, children: view()) {
   <footer>
+    children()
     if post.may_edit {
       <button class="ghost small" aria-label="Edit post {post.number}" on.click={on.edit_post()}>
         <Icon name={icons.pencil}/>"Edit"

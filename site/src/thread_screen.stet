@@ -8,11 +8,23 @@ view ThreadScreen(id: Int, page: Int = 1) at "/threads/{id}" in ReadingPage {
   live thread = await Server.threads.read(id, page)
   var reply = ""
 
+  fn quote(quotation: Str) {
+    @reply = if @reply.is_blank() { Text(quotation) } else { "{@reply.trim()}\n\n{quotation}" }
+    Window.focus("reply")
+  }
+
   <title>"{@thread.title} · Lantern"</title>
   <header><h1>{@thread.title}</h1></header>
   <PageLinks thread_id={id} page={@thread.page} page_count={@thread.page_count}/>
   <div class="stack">
-    for post in @thread.posts { <ThreadPost thread_id={id} post={post}/> }
+    for post in @thread.posts {
+      <ThreadPost
+        thread_id={id}
+        post={post}
+        may_quote={@thread.reply_refusal is none}
+        on.quote={quote(value)}
+      />
+    }
   </div>
   <PageLinks thread_id={id} page={@thread.page} page_count={@thread.page_count}/>
   if @thread.reply_refusal is some(reason) {
