@@ -20,6 +20,12 @@ pub fn may_read_history(user: User, post: Post) -> Bool {
   roles.is_moderator(user.role) or post.author_id == user.id
 }
 
+pub fn post_with_history(db: State, user: User, key: PostKey) -> Post {
+  post = find_post(db, key)
+  if may_read_history(user, post) { return post }
+  fail calls.forbidden("Only its author and the moderators can read a post's history.")
+}
+
 // This is the only way to a post's words. It gives none if the user may not read them.
 pub fn version(db: State, user: User, key: PostKey, revision: Int) -> Version? {
   claim (result is not none)

@@ -19,6 +19,7 @@ pub data ShownPost {
   is_waiting: Bool,
   may_edit: Bool,
   may_judge: Bool,
+  may_read_history: Bool,
 }
 
 pub data ThreadPage {
@@ -57,5 +58,21 @@ fn shown(db: State, user: User, key: PostKey, post: Post) -> ShownPost {
     is_waiting: access.is_shown_as_waiting(user, post),
     may_edit: access.edit_refusal(user.id, post) is none,
     may_judge: access.may_judge(user, post),
+    may_read_history: access.may_read_history(user, post),
   }
+}
+
+pub data ShownVersion { wording: Wording, written_at: Moment }
+
+// A post's wordings, oldest first.
+export query history(user: User, db: State, thread_id: Int, number: Int) -> List<ShownVersion> {
+  post = access.post_with_history(db, user, (thread_id, number))
+  var versions = List<ShownVersion>()
+  for revision in 1..=post.revision {
+    version =
+      access.version(db, user, (thread_id, number), revision) else panic("no wording is ever lost")
+    versions.push(ShownVersion { wording: version.wording, written_at: version.written_at })
+  }
+
+  versions
 }

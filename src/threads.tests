@@ -1,8 +1,9 @@
 import test_tabs { css }
 import server/scenarios { becomes_true, wait }
-import ./account { joined }
+import ./account { joined, signed_in }
+import ./cast { thread_by }
 import ./main { play }
-import ./posting
+import ./posting { rewording }
 
 with scenarios
 
@@ -72,5 +73,21 @@ test "a reply quotes a post, and its web address becomes a link" with test_tabs 
     tab.click("Post reply")
     expect tab.texts(css("blockquote")) == ["ann wrote: Help"]
     expect tab.attribute(css(".post-body a"), "href") == "https://example.org/slugs"
+  })
+}
+
+test "a post's earlier wordings are for its author and the moderators" with test_tabs {
+  play(() => {
+    (ann, bo) = (joined("ann"), joined("bo"))
+    id = thread_by(ann, "Slugs", ["Help", "Ring me on 555 0100"])
+    _ = ann.send(rewording(id, 2, "Ring me on 555 0100", "Ring me on Sunday"))
+    expect ann.send(Server.threads.history(id, 2)).size == 2
+    expect bo.send(Server.threads.history(id, 2)) fails e and e.kind is :forbidden
+    expect not bo.open_tab("/threads/{id}").is_visible("History of post 2")
+
+    tab = signed_in("admin").open_tab("/threads/{id}")
+    tab.click("History of post 2")
+    expect tab.texts(css("dialog .post-body")) == ["Ring me on 555 0100"]
+    expect tab.has_text(css("dialog ins"), "Sunday")
   })
 }

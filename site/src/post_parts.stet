@@ -1,8 +1,11 @@
 // The parts of a post that the forum and the patrol both draw.
 import avatar { Avatar }
+import extra/diff_view
+import extra/prose_diff { Paragraph, Span }
 import widgets/relative_time { RelativeTime }
 import ../../share/paging { page_of }
 import ../../src/standing { Standing }
+import ../../src/wording { Wording }
 import ./post_text
 
 pub fn post_link(thread_id: Int, number: Int) -> Href {
@@ -37,4 +40,25 @@ view Linked(text: Str) {
       {piece.text}
     }
   }
+}
+
+pub view WholeWording(wording: Wording) {
+  if wording.title is some(title) { <h2 class="post-title">{title}</h2> }
+  <PostBody text={wording.body}/>
+}
+
+// The whole of the later wording is drawn, since that's what a check vouches for.
+pub view Changes(before: Wording, after: Wording) {
+  <diff_view.Prose
+    class="changes"
+    before={paragraphs(before)}
+    after={paragraphs(after)}
+    whole_text={true}
+  />
+}
+
+fn paragraphs(wording: Wording) -> List<Paragraph> {
+  body = prose_diff.from_text(wording.body)
+  title = wording.title else return body
+  [Paragraph { kind: :heading(3), spans: [Span { text: title }] }] + body
 }

@@ -1,11 +1,8 @@
 // One post in a run.
-import extra/diff_view
-import extra/prose_diff { Paragraph, Span }
 import ../../share/reasons { Reason }
 import ../../src/decision { SeenPost }
 import ../../src/patrol { RunPost }
-import ../../src/wording { Wording }
-import ./post_parts { Byline, PostBody, post_link }
+import ./post_parts { Byline, Changes, WholeWording, post_link }
 import ./presses { HideMenu }
 
 pub fn as_seen(post: RunPost) -> SeenPost {
@@ -54,8 +51,7 @@ pub view RunCard(
     if post.cleared_wording is some(cleared) {
       <Changes before={cleared} after={post.wording}/>
     } else {
-      if post.wording.title is some(title) { <h2 class="post-title">{title}</h2> }
-      <PostBody text={post.wording.body}/>
+      <WholeWording wording={post.wording}/>
     }
     if remark_on(post, freshness) is some(remark) { <small class="muted remark">{remark}</small> }
   </article>
@@ -77,20 +73,4 @@ fn remark_on(post: RunPost, freshness: Freshness) -> Text? {
   }
 
   none
-}
-
-// The whole of the later wording is drawn, since that's what a check vouches for.
-pub view Changes(before: Wording, after: Wording) {
-  <diff_view.Prose
-    class="changes"
-    before={paragraphs(before)}
-    after={paragraphs(after)}
-    whole_text={true}
-  />
-}
-
-fn paragraphs(wording: Wording) -> List<Paragraph> {
-  body = prose_diff.from_text(wording.body)
-  title = wording.title else return body
-  [Paragraph { kind: :heading(3), spans: [Span { text: title }] }] + body
 }
