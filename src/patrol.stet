@@ -3,6 +3,7 @@ import calls
 import server/backend { User }
 import ./access
 import ./account
+import ./decision { SeenPost }
 import ./post { Post, PostKey }
 import ./standing { Standing }
 import ./state { State }
@@ -56,11 +57,15 @@ pub data RunPost {
   checks_needed: Int,
 }
 
-// The posts of one thread that a moderator can check. The others that are waiting there are only
-// counted: `more` didn't fit, and `for_teammates` are the moderator's own or have their check.
-pub data Run { title: Text, posts: List<RunPost>, more: Int, for_teammates: Int }
+// What one moderator has to do in a thread.
+pub data Run {
+  title: Text,
+  to_check: List<SeenPost>,
+  posts: List<RunPost>,  // as many of those as fit in one run
+  for_teammates: Int,    // waiting posts that are the moderator's own, or have their check
+}
 
-pub const longest_run = 20
+const longest_run = 20
 
 export query run(user: User, db: State, thread_id: Int) -> Run {
   waiting = access.waiting_posts_in(db, user, thread_id)
@@ -68,8 +73,8 @@ export query run(user: User, db: State, thread_id: Int) -> Run {
   size = min(for_me.size, longest_run)
   Run {
     title: title_of(db, user, thread_id),
+    to_check: for_me.map(((key, post)) => SeenPost { number: key.1, revision: post.revision }),
     posts: for_me[..size].map(((key, post)) => run_post(db, user, key, post)),
-    more: for_me.size - size,
     for_teammates: waiting.size - for_me.size,
   }
 }

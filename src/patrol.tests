@@ -28,7 +28,7 @@ test "a long thread is offered twenty posts at a time" {
     id = thread_by(mo, "Counting", ["0"])
     for number in 1..=23 { reply_by(ann, id, "{number}") }
     offered = mo.send(Server.patrol.run(id))
-    expect (offered.posts.size, offered.more, offered.for_teammates) == (20, 3, 1)
+    expect (offered.posts.size, offered.to_check.size, offered.for_teammates) == (20, 23, 1)
     expect offered.posts[19].wording.body == "20"
     expect ann.send(Server.patrol.run(id)) fails e and e.message == "Only moderators can patrol."
   })

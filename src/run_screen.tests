@@ -99,7 +99,7 @@ test "an unticked post stays unchecked, and a teammate's work shows as it's done
     clear_by(pat, id)
     reply_by(quin, id, "Anyone?")
     wait(2s)
-    expect tab.texts(css(".remark")) == ["A teammate has dealt with this one."]
+    expect tab.texts(css(".remark")) == ["Dealt with since you opened it."]
     press(tab, "Show the latest")
     expect tab.texts(css(".post-body")) == ["Anyone?"]
   })
@@ -128,5 +128,20 @@ test "an edit of a cleared post is shown with its changes marked" {
     )
     tab = open_run(mo, id)
     expect tab.has_text(css(".changes del"), "wool") and tab.has_text(css(".changes ins"), "salt")
+  })
+}
+
+test "a full run stays whole when an earlier post rejoins the patrol" {
+  play(() => {
+    (mo, pat) = (moderator("mo"), moderator("pat"))
+    id = thread_by(pat, "Counting", ["1", "2"])
+    clear_by(mo, id)
+    for number in 3..=22 { reply_by(pat, id, "{number}") }
+    tab = open_run(mo, id)
+    _ = pat.send(rewording(id, 2, "2", "Two"))
+    wait(2s)
+    expect tab.is_visible("Not on your screen yet: 1 new or edited post.")
+    press(tab, "Clear 20 posts")
+    expect offered_to(mo, id) == ["Two"]
   })
 }

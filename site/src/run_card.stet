@@ -12,8 +12,8 @@ pub fn as_seen(post: RunPost) -> SeenPost {
 // What has become of a post since it was drawn.
 pub type Freshness = current | edited | dealt_with
 
-pub fn freshness_of(post: RunPost, latest_run: [RunPost]) -> Freshness {
-  latest = latest_run.first_where(it => it.number == post.number) else return :dealt_with
+pub fn freshness_of(post: RunPost, to_check: [SeenPost]) -> Freshness {
+  latest = to_check.first_where(it => it.number == post.number) else return :dealt_with
   if latest.revision == post.revision { :current } else { :edited }
 }
 
@@ -62,7 +62,7 @@ fn remark_on(post: RunPost, freshness: Freshness) -> Text? {
     return "Edited since you opened it, so your press leaves it out."
   }
 
-  if freshness is :dealt_with { return "A teammate has dealt with this one." }
+  if freshness is :dealt_with { return "Dealt with since you opened it." }
   if post.checked_by.first() is some(name) {
     return "{name} has checked this. Your check clears it."
   }

@@ -28,9 +28,9 @@ view RunScreen(id: Int) at "/patrol/{id}" in PatrolLayout {
   var unticked = Set<Int>()
   var has_settled = false
 
-  live still_open = @shown.filter(post => freshness_of(post, @run.posts) is :current)
+  live still_open = @shown.filter(post => freshness_of(post, @run.to_check) is :current)
   live chosen = @still_open.filter(post => not @unticked.has(post.number)).map(as_seen)
-  live arrivals = @run.posts.size - @still_open.size
+  live arrivals = @run.posts.count(post => not @still_open.any(it => it.number == post.number))
   live may_press = @has_settled and not @chosen.is_empty() and not press.running
 
   task settle {
@@ -73,7 +73,7 @@ view RunScreen(id: Int) at "/patrol/{id}" in PatrolLayout {
       <RunCard
         thread_id={id}
         post={post}
-        freshness={freshness_of(post, @run.posts)}
+        freshness={freshness_of(post, @run.to_check)}
         is_ticked={not @unticked.has(post.number)}
         on.tick={
           if value {
@@ -117,7 +117,8 @@ view RunHeader(thread_id: Int, run: patrol.Run) {
     <h1>{run.title}</h1>
     <p>
       <a href="/threads/{thread_id}">"Read the whole thread"</a>
-      if run.more > 0 { " · {run.more} more after this run" }
+      more = run.to_check.size - run.posts.size
+      if more > 0 { " · {more} more after this run" }
       if run.for_teammates > 0 { " · {posts(run.for_teammates)} left for a teammate" }
     </p>
   </hgroup>
