@@ -145,3 +145,26 @@ test "a full run stays whole when an earlier post rejoins the patrol" {
     expect offered_to(mo, id) == ["Two"]
   })
 }
+
+test "keys clear, hide and skip, but one that's held down acts only once" {
+  play(() => {
+    (mo, pat) = (moderator("mo"), moderator("pat"))
+    for title in ["Slugs", "Seeds", "Pills"] { _ = thread_by(pat, title, ["Help"]) }
+    tab = mo.open_tab("/patrol")
+    press(tab, css(each("header [href='/patrol/1']", ".queue [href='/patrol/1']")))
+    tab.key_down("c")
+    wait(2s)
+    tab.key_repeat("c")
+    tab.key_up("c")
+
+    // A letter that's typed in a menu is only for finding one of its items.
+    tab.click("Hide post 1")
+    tab.press("c")
+    tab.press("escape")
+    tab.press("n")
+    wait(2s)
+    tab.press("h")
+    expect tab.is_visible("Hid 1 post.")
+    expect tab.texts(css(".queued-title")) == ["Seeds"]
+  })
+}

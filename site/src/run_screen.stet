@@ -2,14 +2,15 @@
 //
 // The run holds still while it's read. Replies and edits that arrive meanwhile are announced, but
 // aren't drawn until the moderator asks, so nothing can slip in just ahead of their press.
-import icons { Icon }
 import router
+import widgets/shortcuts
 import ../../share/reasons { Reason }
 import ../../src/decision { SeenPost }
 import ../../src/patrol
 import ../../src/presence
 import ./patrol_layout { PatrolLayout }
 import ./presses { posts }
+import ./run_buttons { RunButtons, RunCommand, run_commands }
 import ./run_card { RunCard, as_seen, freshness_of }
 import ./teammates { Readers, next_stop }
 
@@ -27,6 +28,7 @@ view RunScreen(id: Int) at "/patrol/{id}" in PatrolLayout {
   var shown = @run.posts
   var unticked = Set<Int>()
   var has_settled = false
+  var listener = shortcuts.Listener()
 
   live still_open = @shown.filter(post => freshness_of(post, @run.to_check) is :current)
   live chosen = @still_open.filter(post => not @unticked.has(post.number)).map(as_seen)
@@ -59,13 +61,33 @@ view RunScreen(id: Int) at "/patrol/{id}" in PatrolLayout {
     }
   }
 
-  fn skip_thread() {
-    position = @threads.find_where(thread => thread.id == id) else -1
-    go_to(next_stop(@threads[position + 1..], @readers))
+  fn obey(command: RunCommand) {
+    match command {
+      :clear => if @may_press { press(@chosen, none) }
+      :hide => if @may_press { press(@chosen, @usual_reason) }
+      :next => {
+        position = @threads.find_where(thread => thread.id == id) else -1
+        go_to(next_stop(@threads[position + 1..], @readers))
+      }
+    }
+  }
+
+  fn set_ticked(number: Int, is_ticked: Bool) {
+    if is_ticked { _ = @unticked.swap_remove(number) } else { _ = @unticked.add(number) }
   }
 
   <title>"Patrol: {@run.title} · Lantern"</title>
-  <div class="stack" id="run">
+
+  // A key that's held down mustn't work its way through the queue.
+  <div
+    class="stack"
+    id="run"
+    on.keydown={
+      if not event.repeat and @listener.press(event, run_commands()) is some(command) {
+        obey(command)
+      }
+    }
+  >
     <header class="row">
       <RunHeader thread_id={id} run={@run}/><Readers thread_id={id} teammates={@readers}/>
     </header>
@@ -75,33 +97,19 @@ view RunScreen(id: Int) at "/patrol/{id}" in PatrolLayout {
         post={post}
         freshness={freshness_of(post, @run.to_check)}
         is_ticked={not @unticked.has(post.number)}
-        on.tick={
-          if value {
-            _ = @unticked.swap_remove(post.number)
-          } else {
-            _ = @unticked.add(post.number)
-          }
-        }
+        on.tick={set_ticked(post.number, value)}
         on.hide={press([as_seen(post)], value)}
       />
     }
     if @run.posts.is_empty() {
       <p class="empty">"There's nothing here for you to check."</p>
     }
-    <div class="row">
-      if not @still_open.is_empty() {
-        <button class="primary" disabled={not @may_press} on.click={press(@chosen, none)}>
-          <Icon name={icons.check_check}/>"Clear {posts(@chosen.size)}"
-        </button>
-        <button disabled={not @may_press} on.click={press(@chosen, @usual_reason)}>
-          <Icon name={icons.eye_off}/>"Hide {posts(@chosen.size)}"
-        </button>
-        <ReasonPicker/>
-      }
-      <button class="ghost end" on.click={skip_thread()}>
-        "Next thread"<Icon name={icons.arrow_right}/>
-      </button>
-    </div>
+    <RunButtons
+      count={if @still_open.is_empty() { none } else { @chosen.size }}
+      may_press={@may_press}
+      reason={edit @usual_reason}
+      on.choose={obey(value)}
+    />
     if @arrivals > 0 {
       <Arrivals count={@arrivals} on.show={@shown = @run.posts}/>
     }
@@ -122,14 +130,6 @@ view RunHeader(thread_id: Int, run: patrol.Run) {
       if run.for_teammates > 0 { " · {posts(run.for_teammates)} left for a teammate" }
     </p>
   </hgroup>
-}
-
-view ReasonPicker() {
-  <select aria-label="Reason for hiding" value={edit @usual_reason}>
-    for reason in Reason.all {
-      <option value={reason.name}>"as {reason.label.lower_ascii()}"</option>
-    }
-  </select>
 }
 
 view Arrivals(count: Int, on.show) {
