@@ -13,6 +13,7 @@ main.reading form { max-width: none }
 
 .sign-in { width: 100%; max-width: 24rem; margin-inline: auto }
 .sign-in hgroup svg { width: 2.5rem; height: 2.5rem; color: var(--warning-mark) }
+main > .sign-in { margin-top: 10vh }
 .signed-out { visibility: hidden }
 .sign-in-again { width: 26rem; border: 0; background: none; box-shadow: none }
 .sign-in-again[open] { display: grid; gap: 1rem }
@@ -31,10 +32,15 @@ fieldset[name=code] { display: contents }
 .post-number { margin-inline-start: auto; color: var(--muted-foreground); font-size: .85rem; text-decoration: none }
 .post-body { display: grid; gap: .7rem; font-size: 1rem; line-height: 1.55; white-space: pre-wrap }
 .post-body > * { margin: 0 }
+.post-body blockquote { padding: .3rem .8rem; border-inline-start: 3px solid var(--accent); background: var(--muted) }
+.remark { flex: 1; padding-inline: .5rem }
 .changes { font-size: 1rem }
 #run { --gap: .8rem; scroll-margin-top: 6rem }
 h1, .author, .post-title, .post-body { overflow-wrap: anywhere }
 textarea { min-height: 7rem }
 
+/* The backlog. */
+.stats { grid-template-columns: repeat(3, minmax(0, 1fr)) }
+.stats dd { font-size: clamp(1.3rem, 5vw, 1.9rem) }
 .count-chart { color: light-dark(#e39b1b, #e8ad45) }
 .wait-chart { color: var(--chart-1) }

@@ -4,3 +4,4 @@ li > div { flex: 1; min-width: 0; overflow-wrap: anywhere }
 .thread-title { font: 600 1.1rem/1.35 var(--font-heading); color: inherit; text-decoration: none }
 .thread-title:hover { color: var(--primary-text) }
 .reply-count { white-space: nowrap }
+li small { white-space: normal }

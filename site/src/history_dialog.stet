@@ -15,7 +15,7 @@ pub view HistoryDialog(thread_id: Int, number: Int, on.close) {
       </div>
       if @history is some(versions) {
         for i, version in versions key i {
-          <section class="card post">
+          <div class="card post">
             when = locale.date_time(version.written_at)
             if i == 0 {
               <small class="muted">"Posted {when}"</small>
@@ -24,7 +24,7 @@ pub view HistoryDialog(thread_id: Int, number: Int, on.close) {
               <small class="muted">"Edited {when}"</small>
               <Changes before={versions[i - 1].wording} after={version.wording}/>
             }
-          </section>
+          </div>
         }
       }
     </div>

@@ -41,19 +41,21 @@ pub view RunCard(
       />
       <Byline author={post.author} standing={post.standing} posted_at={post.posted_at}/>
       <a class="post-number" href={post_link(thread_id, post.number)}>"#{post.number}"</a>
-      <HideMenu
-        text="Hide"
-        class="ghost small"
-        aria-label="Hide post {post.number}"
-        on.pick={on.hide(value)}
-      />
     </header>
     if post.cleared_wording is some(cleared) {
       <Changes before={cleared} after={post.wording}/>
     } else {
       <WholeWording wording={post.wording}/>
     }
-    if remark_on(post, freshness) is some(remark) { <small class="muted remark">{remark}</small> }
+    <footer>
+      if remark_on(post, freshness) is some(remark) { <small class="muted remark">{remark}</small> }
+      <HideMenu
+        text="Hide"
+        class="ghost small"
+        aria-label="Hide post {post.number}"
+        on.pick={on.hide(value)}
+      />
+    </footer>
   </article>
 }
 
