@@ -168,3 +168,14 @@ test "keys clear, hide and skip, but one that's held down acts only once" {
     expect tab.texts(css(".queued-title")) == ["Seeds"]
   })
 }
+
+test "a wording that was replaced before anyone checked it can be read from the run" {
+  play(() => {
+    (mo, ann) = (moderator("mo"), joined("ann"))
+    id = thread_by(ann, "Slugs", ["Help", "You fools"])
+    _ = ann.send(rewording(id, 2, "You fools", "Thank you"))
+    tab = open_run(mo, id)
+    tab.click("History of post 2")
+    expect tab.texts(css("dialog .post-body")) == ["You fools"]
+  })
+}

@@ -1,10 +1,22 @@
 // Every wording that a post has had, for its author and the moderators.
+import icons { Icon }
 import locale
 import widgets/dialog
 import ../../src/threads
 import ./post_parts { Changes, WholeWording }
 
-pub view HistoryDialog(thread_id: Int, number: Int, on.close) {
+pub view HistoryButton(thread_id: Int, number: Int) {
+  var is_open = false
+
+  <button class="ghost small" aria-label="History of post {number}" on.click={@is_open = true}>
+    <Icon name={icons.history}/>"History"
+  </button>
+  if @is_open {
+    <HistoryDialog thread_id={thread_id} number={number} on.close={@is_open = false}/>
+  }
+}
+
+view HistoryDialog(thread_id: Int, number: Int, on.close) {
   live history = Server.threads.history(thread_id, number)
 
   <dialog.Dialog aria-label="History" style.width="44rem" on.close={on.close()}>

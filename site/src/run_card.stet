@@ -2,6 +2,7 @@
 import ../../share/reasons { Reason }
 import ../../src/decision { SeenPost }
 import ../../src/patrol { RunPost }
+import ./history_dialog { HistoryButton }
 import ./post_parts { Byline, Changes, WholeWording, post_link }
 import ./presses { HideMenu }
 
@@ -49,6 +50,9 @@ pub view RunCard(
     }
     <footer>
       if remark_on(post, freshness) is some(remark) { <small class="muted remark">{remark}</small> }
+      if post.revision > 1 {
+        <HistoryButton thread_id={thread_id} number={post.number}/>
+      }
       <HideMenu
         text="Hide"
         class="ghost small"

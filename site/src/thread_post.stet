@@ -5,7 +5,7 @@ import ../../src/deciding
 import ../../src/decision { SeenPost }
 import ../../src/post { Hiding }
 import ../../src/threads { ShownPost }
-import ./history_dialog { HistoryDialog }
+import ./history_dialog { HistoryButton }
 import ./post_forms { PostEditor }
 import ./post_parts { Byline, PostBody, post_link }
 import ./post_text { quotation }
@@ -57,21 +57,10 @@ pub view ThreadPost(thread_id: Int, post: ShownPost, may_quote: Bool, on.quote: 
 }
 
 view PostButtons(thread_id: Int, post: ShownPost, on.edit_post, children: view()) {
-  var shows_history = false
-
-  if @shows_history {
-    <HistoryDialog thread_id={thread_id} number={post.number} on.close={@shows_history = false}/>
-  }
   <footer>
     children()
     if post.may_read_history and post.revision > 1 {
-      <button
-        class="ghost small"
-        aria-label="History of post {post.number}"
-        on.click={@shows_history = true}
-      >
-        <Icon name={icons.history}/>"History"
-      </button>
+      <HistoryButton thread_id={thread_id} number={post.number}/>
     }
     if post.may_edit {
       <button class="ghost small" aria-label="Edit post {post.number}" on.click={on.edit_post()}>
