@@ -173,4 +173,15 @@ pub State is saved_state.Stored {
       tx.keeps_rule("a moderator can only add to the log, or mark their own entry undone", true_log)
     proved require kept_true_log
   }
+
+  // This is about the rows themselves, so a new release also tests those that it starts with.
+  fn invariants(before: State, after: State, edit checks: saved_state.Checks) {
+    has_words = after.posts.all_changes(before.posts, (key, was, now) => {
+      post = now else return true
+      was?.revision == post.revision or after.wordings.has((key.0, key.1, post.revision))
+    })
+
+    kept_has_words = checks.keeps_rule("every post has a wording", has_words)
+    proved require kept_has_words
+  }
 }

@@ -30,8 +30,13 @@ fn is_allowed(user_id: Str, role: Int = 0, make_edit: fn(edit State)) -> Bool {
   tx.broken_rule is none
 }
 
-fn may_save(user_id: Str, role: Int, post: Post) -> Bool {
-  is_allowed(user_id, role, db => db.posts.put((1, 1), post))
+// This saves a wording too if the post needs one, so that only the post can break a rule.
+fn may_save(user_id: Str, role: Int, post: Post, number: Int = 1) -> Bool {
+  is_allowed(user_id, role, db => {
+    db.posts.put((1, number), post)
+    key = (1, number, post.revision)
+    if not db.wordings.has(key) { db.wordings.put(key, words_by(user_id)) }
+  })
 }
 
 test "only moderators can set someone else's name" {
@@ -48,7 +53,7 @@ test "only a moderator says who is a regular" {
 test "nobody writes in another's name" {
   expect is_allowed("ann", db => db.wordings.put((1, 1, 2), words_by("ann")))
   expect not is_allowed("mo", moderator, db => db.wordings.put((1, 1, 2), words_by("ann")))
-  expect not is_allowed("bo", db => db.posts.put((1, 2), Post("ann", :newcomer, Moment.epoch())))
+  expect not may_save("bo", 0, Post("ann", :newcomer, Moment.epoch()), number: 2)
 }
 
 test "no wording is lost or rewritten" {
@@ -68,7 +73,7 @@ test "a new wording needs all of its author's checks" {
   expect not may_save("ann", 0, Post { ..anns_post(), revision: 2 })
   expect not may_save("ann", 0, anns_post().edited(:regular, Moment.epoch()))
   expect not may_save("mo", moderator, Post { ..anns_post(), standing: :regular })
-  expect not is_allowed("bo", db => db.posts.put((1, 2), Post("bo", :regular, Moment.epoch())))
+  expect not may_save("bo", 0, Post("bo", :regular, Moment.epoch()), number: 2)
 }
 
 test "a check is given or taken back only by the moderator whose it is" {
@@ -96,4 +101,10 @@ test "a moderator can only add to the log, or mark their own entry undone" {
   }))
 
   expect not is_allowed("mo", moderator, db => db.decisions.remove(1))
+}
+
+test "every post has a wording" {
+  reply = Post("bo", :newcomer, Moment.epoch())
+  expect may_save("bo", 0, reply, number: 2)
+  expect not is_allowed("bo", db => db.posts.put((1, 2), reply))
 }
