@@ -8,6 +8,7 @@ import ./main { play }
 import ./people { invited }
 import ./posting
 import ./wording { Wording }
+import ./reset
 
 // This fails if a user can see or change what's another's, or use what's only for staff. It finds
 // each export by itself, so only what the forum is meant to share is listed.
@@ -49,6 +50,11 @@ test "other members can't tell what a hidden thread said" with scenarios {
       () => ann.post_call(Server.posting.start_thread("Loans", "Easy loans for all")),
     )
     _ = admin.send(hiding_of(1, 1))
+
+    // The test makes up every other call by itself.
+    for outsider in [bo, anonymous()] {
+      _ = outsider.post_call(Server.reset.set_password("Pills", "a-password"))
+    }
   })
 }
 
