@@ -34,3 +34,20 @@ The forum:
 10. Only moderators and its author can read a hidden post, or a post's earlier wordings.
 
 ## Other rules
+- A thread's title is part of its opening post, so changing it puts that post back on the patrol.
+- A title has up to 120 characters, and a post up to 10,000.
+- A moderator's post needs one other moderator, however new they are.
+- Editing a cleared post puts it at the back of the queue. Editing an unchecked one keeps its place, and drops any first check. Saving it unchanged does nothing.
+- Only a post's latest wording needs checking. Moderators can read the others under History.
+- A run has up to 20 posts of one thread. It leaves out the moderator's own, and those that they've checked.
+- An open run doesn't take in new replies or edits until its moderator asks, or finishes it. It can't be cleared or hidden whole in its first 0.7 seconds.
+- Hide leaves out a post that has been edited since it was seen, and then offers to hide it anyway.
+- Everyone sees that a post was hidden, whose it was and why. It can't be edited, and doesn't count toward becoming a regular. What others have quoted from it stays.
+- Hiding an opening post takes the thread off other members' lists, and closes it. Its replies can still be read by their links, and still need checking.
+- A restored post goes back to its old place in the queue, unless it had been cleared.
+- A moderator can undo their own presses, from the latest 200 in the log. That never undoes a teammate's.
+- A check still counts after its moderator has left the team.
+- Members aren't shown what has been checked.
+- "Start patrolling" and "Next thread" pass over threads with nothing for you, and leave one that a teammate is reading until there's no other. The queue's order doesn't change.
+- The charts show the backlog at the end of each hour, so a post that came and was cleared within one hour isn't on them.
+- Posts can't be deleted. Names can't be changed, and two people may have the same one.
