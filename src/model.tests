@@ -70,7 +70,13 @@ fn World.tick(edit self) -> Text {
 
 fn World.write(edit self, author: Person, thread: Int) {
   text = @tick()
-  number = @clients[Int(author)].send(Server.posting.reply(thread, text))
+  call = Server.posting.reply(thread, text)
+  if @posts.any(post => post.thread == thread and post.number == 1 and post.is_hidden) {
+    expect @clients[Int(author)].send(call) fails e and e.kind is :forbidden
+    return
+  }
+
+  number = @clients[Int(author)].send(call)
   @posts.push(ModelPost { thread, number, author, text, since: @time })
 }
 
