@@ -8,7 +8,6 @@ import ./main { play }
 import ./people { invited }
 import ./posting
 import ./wording { Wording }
-import ./reset
 
 // This fails if a user can see or change what's another's, or use what's only for staff. It finds
 // each export by itself, so only what the forum is meant to share is listed.
@@ -42,7 +41,7 @@ test "only moderators can tell what a member's email address is" with scenarios 
 test "other members can't tell what a hidden thread said" with scenarios {
   set_time_limit(5m)
   two_worlds.run(play, worlds => {
-    (admin, ann, bo) = (signed_in("admin"), joined("ann"), joined("bo"))
+    (admin, ann, (bo, _)) = (signed_in("admin"), joined("ann"), invited("bo"))
     _ = worlds.secretly_either(
       owner: ann,
       outsiders: [bo, anonymous()],
@@ -50,11 +49,6 @@ test "other members can't tell what a hidden thread said" with scenarios {
       () => ann.post_call(Server.posting.start_thread("Loans", "Easy loans for all")),
     )
     _ = admin.send(hiding_of(1, 1))
-
-    // The test makes up every other call by itself.
-    for outsider in [bo, anonymous()] {
-      _ = outsider.post_call(Server.reset.set_password("Pills", "a-password"))
-    }
   })
 }
 

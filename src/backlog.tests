@@ -21,7 +21,7 @@ test "the charts follow the backlog through quiet hours, a clearing and a restar
     (mo, pat) = (moderator("mo"), moderator("pat"))
     slugs = thread_by(pat, "Slugs", ["Help", "Beer?", "Wool?"])
     wait(90m)
-    _ = thread_by(pat, "Seeds", ["Swap?"])
+    seeds = thread_by(pat, "Seeds", ["Swap?"])
     wait(1h)
     clear_by(mo, slugs)
     kill()
@@ -36,6 +36,10 @@ test "the charts follow the backlog through quiet hours, a clearing and a restar
     // A scene starts a moment after 9:00, so the waits were 0, 59, 119, 89 and 120 minutes.
     expect tab.texts(css(".wait-chart .ticks span")) == ["2h", "1h", "0"]
     expect last_bars(tab, ".wait-chart") == ["0", "49", "99", "74", "100"]
+
+    clear_by(mo, seeds)
+    wait(3s)
+    expect tab.texts(css(".stats dd")) == ["0", "0m", "1h 59m"]
   })
 }
 

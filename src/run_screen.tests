@@ -179,3 +179,20 @@ test "a wording that was replaced before anyone checked it can be read from the 
     expect tab.texts(css("dialog .post-body")) == ["You fools"]
   })
 }
+
+test "the thread shows a moderator what's hidden, why, and what's still unchecked" {
+  play(() => {
+    (mo, pat) = (moderator("mo"), moderator("pat"))
+    id = thread_by(pat, "Slugs", ["Help"])
+    clear_by(mo, id)
+    reply_by(pat, id, "Who won the match?")
+    tab = open_run(mo, id)
+    tab.type("Reason for hiding", "as off topic")
+    press(tab, "Hide 1 post")
+    reply_by(pat, id, "Sorry.")
+
+    tab.visit("/threads/{id}")
+    expect tab.has_text(css("#post-2"), "Hidden by a moderator: off topic.")
+    expect tab.texts(css(".is-waiting .post-body")) == ["Sorry."]
+  })
+}
