@@ -56,7 +56,7 @@ view LogScreen() at "/log" in WidePage {
 }
 
 view PostLinks(entry: Entry) {
-  <span class="row">
+  <span class="post-links">
     for number in entry.numbers {
       <a href={post_link(entry.thread_id, number)}>"#{number}"</a>
     }
