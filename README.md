@@ -24,8 +24,8 @@ Any admin can demote or disable any other.
 
 It shows these of the functions that decide:
 
-- Clear gives the moderator's check to each waiting post that it names by its current wording, and changes no other post.
-- A cleared post has a check from someone other than its author, and a newcomer's has two from different people. No post needs more.
+- A Clear that succeeds gives the moderator's check to each waiting post that it names by its current wording, and changes no other post.
+- A cleared post has a check from someone other than its author, and a newcomer's has two from different people. No post needs more. This rests on a rule that's checked whenever a post is made or changed: it can't hold its author's check, or the same check twice.
 - Editing an unchecked post doesn't restart its wait.
 - There's one way to read a post's words, and it gives hidden or earlier ones only to their author and the moderators.
 

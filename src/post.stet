@@ -90,7 +90,10 @@ pub fn Post.waits_for(self, moderator_id: Str) -> Bool {
 
 // The post after a moderator has pressed Clear, with `seen_revision` on their screen.
 pub fn Post.checked(self, moderator_id: Str, seen_revision: Int) -> Post {
-  claim if seen_revision != @revision or moderator_id == @author_id { result == self }
+  claim if seen_revision != @revision or moderator_id == @author_id or not @is_waiting() {
+    result == self
+  }
+
   claim if seen_revision == @revision and moderator_id != @author_id and @is_waiting() {
     result.checked_by.has(moderator_id)
   }
