@@ -4,7 +4,7 @@ import calls
 import server/backend { Tx, User }
 import server/private_rows
 import ./decision { Decision }
-import ./post { Post, PostKey }
+import ./post { Hiding, Post, PostKey }
 import ./roles { Role }
 import ./state { State }
 import ./wording { Version }
@@ -107,6 +107,11 @@ pub fn may_judge(user: User, post: Post) -> Bool {
 // Members aren't told what has been checked, or a spammer would know when nobody is looking.
 pub fn is_shown_as_waiting(user: User, post: Post) -> Bool {
   roles.is_moderator(user.role) and post.is_waiting()
+}
+
+// A Hiding has its press's number in the log, from which a member could count the team's checks.
+pub fn hiding_to_restore(user: User, post: Post) -> Hiding? {
+  if may_judge(user, post) { post.hiding } else { none }
 }
 
 pub fn undo_refusal(user_id: Str, decision: Decision) -> Str? {

@@ -3,10 +3,12 @@ import server/access_test { Customer }
 import server/scenarios { anonymous }
 import server/two_worlds
 import ./account { joined, signed_in }
-import ./cast { hiding_of }
+import ./cast { clear_by, hiding_of, moderator, reply_by, seen_by, thread_by }
+import ./deciding
 import ./main { play }
 import ./people { invited }
-import ./posting
+import ./posting { rewording }
+import ./threads
 import ./wording { Wording }
 
 // This fails if a user can see or change what's another's, or use what's only for staff. It finds
@@ -49,6 +51,64 @@ test "other members can't tell what a hidden thread said" with scenarios {
       () => ann.post_call(Server.posting.start_thread("Loans", "Easy loans for all")),
     )
     _ = admin.send(hiding_of(1, 1))
+  })
+}
+
+test "other members can't tell what a hidden reply said" with scenarios {
+  set_time_limit(5m)
+  two_worlds.run(play, worlds => {
+    (admin, ann, (bo, _)) = (signed_in("admin"), joined("ann"), invited("bo"))
+    id = thread_by(bo, "Slugs", ["Help"])  // Starting the thread gives Bo no say over its replies.
+    _ = worlds.secretly_either(
+      owner: ann,
+      outsiders: [copy bo, anonymous()],
+      () => ann.post_call(Server.posting.reply(id, "Pills")),
+      () => ann.post_call(Server.posting.reply(id, "Easy loans for all")),
+    )
+    _ = admin.send(hiding_of(id, 2))
+
+    // An edit says what it replaces, so its refusal could confirm a guess.
+    _ = bo.post_call(rewording(id, 2, "Pills", "Pills"))
+  })
+}
+
+test "other members can't tell what a post or its title said before an edit" with scenarios {
+  set_time_limit(5m)
+  two_worlds.run(play, worlds => {
+    (admin, ann, (bo, _)) = (signed_in("admin"), moderator("ann"), invited("bo"))
+    _ = worlds.secretly_either(
+      owner: ann,
+      outsiders: [bo, anonymous()],
+      () => ann.post_call(Server.posting.start_thread("Phone", "Ring 555 0100")),
+      () => ann.post_call(Server.posting.start_thread("Address", "Come to 12 Elm Row")),
+    )
+    clear_by(admin, 1)  // so that the patrol compares the edit with it
+    first = ann.send(Server.threads.history(1, 1))[0].wording
+    change = Edit.of(first, Wording { title: "Seeds", body: "Ask me on Sunday" })
+    _ = ann.send(Server.posting.reword(1, 1, change))
+  })
+}
+
+test "members can't tell what has been checked, even of their own posts" with scenarios {
+  set_time_limit(5m)
+  two_worlds.run(play, worlds => {
+    (admin, ann, (bo, bo_id)) = (signed_in("admin"), joined("ann"), invited("bo"))
+    admin.send(Server.people.set_trust(bo_id, :always_regular))
+    id = thread_by(bo, "Slugs", ["Help", "Beer?"])
+    reply_by(ann, id, "Wool?")
+
+    // This clears Bo's posts, and gives Ann's the first of its two checks.
+    clearing = Server.deciding.clear(id, seen_by(admin, id))
+    _ = worlds.secretly(
+      owner: admin,
+      outsiders: [copy ann, copy bo],
+      () => admin.post_call(clearing),
+    )
+
+    // Nor may it show in what happens afterward.
+    _ = bo.send(rewording(id, 2, "Beer?", "Salt?"))
+    reply_by(ann, id, "Pills")
+    _ = admin.send(hiding_of(id, 4))
   })
 }
 

@@ -116,7 +116,7 @@ fn World.set_hidden(edit self, who: Person, index: Int, is_hidden: Bool) {
   if is_hidden {
     seen = SeenPost { number: post.number, revision: shown.revision }
     _ = client.send(Server.deciding.hide(post.thread, [seen], :spam))
-  } else if shown.hiding is some(hiding) {
+  } else if shown.hiding_to_restore is some(hiding) {
     client.send(Server.deciding.restore(post.thread, post.number, Seen.of(hiding)))
   }
 

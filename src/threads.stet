@@ -1,6 +1,7 @@
 // Reading a thread.
 import server/backend { User }
 import ../share/paging { page_of, posts_per_page }
+import ../share/reasons { Reason }
 import ./access
 import ./account
 import ./post { Hiding, Post, PostKey }
@@ -15,7 +16,8 @@ pub data ShownPost {
   posted_at: Moment,
   revision: Int,
   wording: Wording?,  // none if it's hidden from this user
-  hiding: Hiding?,
+  hidden_for: Reason?,
+  hiding_to_restore: Hiding?,  // none unless this user may restore it
   is_waiting: Bool,
   may_edit: Bool,
   may_judge: Bool,
@@ -54,7 +56,8 @@ fn shown(db: State, user: User, key: PostKey, post: Post) -> ShownPost {
     posted_at: post.posted_at,
     revision: post.revision,
     wording: access.current_version(db, user, key)?.wording,
-    hiding: post.hiding,
+    hidden_for: post.hiding?.reason,
+    hiding_to_restore: access.hiding_to_restore(user, post),
     is_waiting: access.is_shown_as_waiting(user, post),
     may_edit: access.edit_refusal(user.id, post) is none,
     may_judge: access.may_judge(user, post),

@@ -1,6 +1,7 @@
 // One post in a thread, with whatever this person may do to it.
 import calls
 import icons { Icon }
+import ../../share/reasons { Reason }
 import ../../src/deciding
 import ../../src/decision { SeenPost }
 import ../../src/post { Hiding }
@@ -17,7 +18,7 @@ pub view ThreadPost(thread_id: Int, post: ShownPost, may_quote: Bool, on.quote: 
   <article
     class="card post"
     class.is-waiting={post.is_waiting}
-    class.is-hidden={post.hiding is not none}
+    class.is-hidden={post.hidden_for is not none}
     id="post-{post.number}"
     tabindex="-1"
   >
@@ -27,8 +28,8 @@ pub view ThreadPost(thread_id: Int, post: ShownPost, may_quote: Bool, on.quote: 
       if post.is_waiting { <span class="badge warning">"Unchecked"</span> }
       <a class="post-number" href={post_link(thread_id, post.number)}>"#{post.number}"</a>
     </header>
-    if post.hiding is some(hiding) {
-      <HiddenNotice thread_id={thread_id} post={post} hiding={hiding}/>
+    if post.hidden_for is some(reason) {
+      <HiddenNotice thread_id={thread_id} post={post} reason={reason}/>
     }
     if post.wording is some(wording) {
       if @is_editing {
@@ -41,7 +42,7 @@ pub view ThreadPost(thread_id: Int, post: ShownPost, may_quote: Bool, on.quote: 
       } else {
         <PostBody text={wording.body}/>
         <PostButtons thread_id={thread_id} post={post} on.edit_post={@is_editing = true}>
-          if may_quote and post.hiding is none {
+          if may_quote and post.hidden_for is none {
             <button
               class="ghost small"
               aria-label="Quote post {post.number}"
@@ -67,7 +68,7 @@ view PostButtons(thread_id: Int, post: ShownPost, on.edit_post, children: view()
         <Icon name={icons.pencil}/>"Edit"
       </button>
     }
-    if post.may_judge and post.hiding is none {
+    if post.may_judge and post.hidden_for is none {
       seen = SeenPost { number: post.number, revision: post.revision }
       <HideMenu
         text="Hide"
@@ -79,22 +80,26 @@ view PostButtons(thread_id: Int, post: ShownPost, on.edit_post, children: view()
   </footer>
 }
 
-view HiddenNotice(thread_id: Int, post: ShownPost, hiding: Hiding) {
-  live decision = calls.deciding_on(hiding)
-
+view HiddenNotice(thread_id: Int, post: ShownPost, reason: Reason) {
   <div class="row">
     <p class="hidden-notice">
-      "Hidden by a moderator: {hiding.reason.label.lower_ascii()}."
+      "Hidden by a moderator: {reason.label.lower_ascii()}."
       if post.wording is not none { " Only its author and the moderators can read it." }
     </p>
-    if post.may_judge {
-      <button
-        class="small end"
-        aria-label="Restore post {post.number}"
-        on.click={await Server.deciding.restore(thread_id, post.number, @decision.seen)}
-      >
-        "Restore"
-      </button>
+    if post.hiding_to_restore is some(hiding) {
+      <RestoreButton thread_id={thread_id} number={post.number} hiding={hiding}/>
     }
   </div>
+}
+
+view RestoreButton(thread_id: Int, number: Int, hiding: Hiding) {
+  live decision = calls.deciding_on(hiding)
+
+  <button
+    class="small end"
+    aria-label="Restore post {number}"
+    on.click={await Server.deciding.restore(thread_id, number, @decision.seen)}
+  >
+    "Restore"
+  </button>
 }
