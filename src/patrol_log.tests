@@ -2,10 +2,12 @@ import calls { Seen }
 import test_tabs { css }
 import server/scenarios { wait }
 import ./account { joined }
-import ./cast { clear_by, hiding_of, moderator, offered_to, thread_by }
+import ./cast { clear_by, hiding_of, moderator, offered_to, reply_by, thread_by }
 import ./deciding
 import ./main { play }
+import ./people
 import ./post { Hiding }
+import ./posting { rewording }
 
 with scenarios
 
@@ -50,5 +52,25 @@ test "a late undo doesn't bring back a post that a teammate has hidden since" {
     _ = pat.send(hiding_of(id, 1))
     mo.send(Server.patrol_log.undo(1))
     expect offered_to(mo, id).is_empty()
+  })
+}
+
+test "an undo that comes after an edit leaves a teammate's clearing of an earlier wording" {
+  play(() => {
+    (mo, pat, quin) = (moderator("mo"), moderator("pat"), moderator("quin"))
+    id = thread_by(pat, "Slugs", ["Help"])
+    reply_by(quin, id, "Beer?")
+    clear_by(pat, id)
+    _ = quin.send(rewording(id, 2, "Beer?", "Salt?"))
+    clear_by(mo, id)
+    _ = quin.send(rewording(id, 2, "Salt?", "Wool?"))
+
+    mo.send(Server.patrol_log.undo(2))
+    expect pat.send(Server.patrol.run(id)).posts[0].cleared_wording?.body == "Beer?"
+    expect mo.send(Server.people.list()).sum(person => person.cleared_posts) == 1
+
+    pat.send(Server.patrol_log.undo(1))
+    expect pat.send(Server.patrol.run(id)).posts[0].cleared_wording is none
+    expect mo.send(Server.people.list()).sum(person => person.cleared_posts) == 0
   })
 }

@@ -1,5 +1,7 @@
 // A post, and where it stands with the patrol. What it says is saved apart from this, as a Wording.
+import server/store
 import ../share/reasons { Reason }
+import ./old_post { PostV1 }
 import ./standing { Standing }
 
 // A thread's id, and the post's number in that thread. Both count from 1.
@@ -11,16 +13,21 @@ pub data Hiding { reason: Reason, decision_id: Int }
 pub data Post {
   author_id: Text,
   posted_at: Moment,
-  revision: Int = 1,              // Each edit adds one.
-  standing: Standing,             // the author's, when they wrote this revision
-  checked_by: List<Text> = [],    // the moderators who have checked this revision
-  waiting_since: Moment,          // when the post last joined the patrol
-  cleared_revision: Int? = none,  // the last one before this that was cleared
+  revision: Int = 1,                  // Each edit adds one.
+  standing: Standing,                 // the author's, when they wrote this revision
+  checked_by: List<Text> = [],        // the moderators who have checked this revision
+  waiting_since: Moment,              // when the post last joined the patrol
+  cleared_revisions: List<Int> = [],  // the earlier ones that were cleared, oldest first
   hiding: Hiding? = none,
 }
   where not checked_by.has(author_id)
     and checked_by.size <= standing.checks_needed()
     and (checked_by.size < 2 or checked_by[0] != checked_by[1])
+
+pub Post is store.Row {
+  version = 2
+  fn upgrade(take old: PostV1) -> Post { old.upgraded() }
+}
 
 pub fn Post.new(author_id: Str, standing: Standing, now: Moment) -> Post {
   claim result.is_waiting()
@@ -54,7 +61,7 @@ pub fn Post.is_waiting(self) -> Bool { @hiding is none and not @is_cleared() }
 
 // Whether the post helps its author to become a regular. Editing a cleared post doesn't cost them.
 pub fn Post.earns_trust(self) -> Bool {
-  @hiding is none and (@is_cleared() or @cleared_revision is not none)
+  @hiding is none and (@is_cleared() or not @cleared_revisions.is_empty())
 }
 
 // The post after its author has changed its wording.
@@ -70,7 +77,11 @@ pub fn Post.edited(self, standing: Standing, now: Moment) -> Post {
     standing,
     checked_by: [],
     waiting_since: if @is_cleared() { now } else { @waiting_since },
-    cleared_revision: if @is_cleared() { some(@revision) } else { @cleared_revision },
+    cleared_revisions: if @is_cleared() {
+      @cleared_revisions + [@revision]
+    } else {
+      @cleared_revisions
+    },
   }
 }
 
@@ -106,9 +117,12 @@ pub fn Post.checked(self, moderator_id: Str, seen_revision: Int) -> Post {
 
 // The post after a moderator has taken back their check of `seen_revision`.
 pub fn Post.unchecked(self, moderator_id: Str, seen_revision: Int) -> Post {
-  if @cleared_revision == some(seen_revision) { return Post { ..self, cleared_revision: none } }
-  if @revision != seen_revision { return self }
-  Post { ..self, checked_by: @checked_by.filter(id => id != moderator_id) }
+  if @revision == seen_revision {
+    Post { ..self, checked_by: @checked_by.filter(id => id != moderator_id) }
+  } else {
+    // No wording gets more checks than it needs, so it isn't cleared without this one.
+    Post { ..self, cleared_revisions: @cleared_revisions.filter(it => it != seen_revision) }
+  }
 }
 
 pub fn Post.coverage_of_hiding(self, moderator_id: Str, seen_revision: Int) -> Coverage {

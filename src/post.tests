@@ -33,5 +33,5 @@ test "an edited post keeps its place in the queue, unless it had been cleared" {
 
   back = post.checked("mo", 1).edited(:regular, monday + 1h).edited(:regular, monday + 2h)
   expect back.waiting_since == monday + 1h
-  expect back.cleared_revision == some(1) and back.earns_trust()
+  expect back.cleared_revisions == [1] and back.earns_trust()
 }
