@@ -87,7 +87,7 @@ fn run_post(db: State, user: User, key: PostKey, post: Post) -> RunPost {
     standing: post.standing,
     posted_at: post.posted_at,
     wording: wording_of(db, user, key, post.revision),
-    cleared_wording: post.cleared_revisions.last()
+    cleared_wording: post.cleared_revisions.max()
       .map(revision => wording_of(db, user, key, revision)),
     checked_by: post.checked_by.map(id => account.name_of(db, id)),
     checks_needed: post.standing.checks_needed(),

@@ -17,7 +17,7 @@ pub data Post {
   standing: Standing,                 // the author's, when they wrote this revision
   checked_by: List<Text> = [],        // the moderators who have checked this revision
   waiting_since: Moment,              // when the post last joined the patrol
-  cleared_revisions: List<Int> = [],  // the earlier ones that were cleared, oldest first
+  cleared_revisions: List<Int> = [],  // the earlier ones that were cleared
   hiding: Hiding? = none,
 }
   where not checked_by.has(author_id)

@@ -1,6 +1,7 @@
 // How a saved post may change. `State.rules` asks these of every post that a change touches. `was`
 // is none for a new post, and `now` is none for one that has been removed.
-import ./post { Post }
+import ./decision { Decision, SeenPost }
+import ./post { Post, PostKey }
 import ./standing { Standing }
 
 pub fn only_author_edits(was: Post?, now: Post?, user_id: Str) -> Bool {
@@ -33,4 +34,45 @@ pub fn only_moderator_hides(was: Post?, now: Post?, user_id: Str, is_moderator: 
   post = now else return true
   earlier = was else return post.hiding is none
   post.hiding == earlier.hiding or (is_moderator and post.author_id != user_id)
+}
+
+// A post joins the queue when it's written, and again if it's edited after being cleared. Nothing
+// else moves it, forward or back.
+pub fn keeps_place(was: Post?, now: Post?, time: Moment) -> Bool {
+  post = now else return true
+  earlier = was else return post.posted_at == time and post.waiting_since == time
+  post.posted_at == earlier.posted_at
+    and post.waiting_since == if rejoins(earlier, post) { time } else { earlier.waiting_since }
+}
+
+// An edit remembers the wording that it replaces just if that was cleared, and nothing else adds
+// one.
+pub fn remembers_cleared(was: Post?, now: Post?) -> Bool {
+  post = now else return true
+  earlier = was else return post.cleared_revisions.is_empty()
+  if rejoins(earlier, post) {
+    return post.cleared_revisions == earlier.cleared_revisions + [earlier.revision]
+  }
+
+  post.cleared_revisions.all(revision => earlier.cleared_revisions.has(revision))
+}
+
+// The earlier wordings that no longer count as cleared.
+pub fn forgotten_clearings(was: Post?, now: Post?) -> List<Int> {
+  (some(earlier), some(post)) = (was, now) else return []
+  earlier.cleared_revisions.filter(revision => not post.cleared_revisions.has(revision))
+}
+
+// Whether this change to an entry in the log takes back a check of that wording.
+pub fn undoes_check(was: Decision?, now: Decision?, key: PostKey, revision: Int) -> Bool {
+  (some(earlier), some(entry)) = (was, now) else return false
+  not earlier.is_undone and entry.is_undone and earlier.verdict is :cleared
+    and earlier.thread_id == key.0 and earlier.posts.has(SeenPost { number: key.1, revision })
+}
+
+// Whether a cleared wording has been replaced. This doesn't ask `Post.is_cleared`, as the mutations
+// do, or a slip there would change the rules too.
+fn rejoins(earlier: Post, post: Post) -> Bool {
+  post.revision != earlier.revision
+    and earlier.checked_by.size >= if earlier.standing is :newcomer { 2 } else { 1 }
 }

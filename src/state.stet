@@ -163,6 +163,28 @@ pub State is saved_state.Stored {
       tx.keeps_rule("only a moderator hides or restores a post, and never their own", fair_hiding)
     proved require kept_fair_hiding
 
+    fair_place =
+      posts.all_changes(before.posts, (_, was, now) => post_rules.keeps_place(was, now, tx.now))
+    kept_fair_place =
+      tx.keeps_rule("a post keeps its place, until it's edited after being cleared", fair_place)
+    proved require kept_fair_place
+
+    true_past =
+      posts.all_changes(before.posts, (_, was, now) => post_rules.remembers_cleared(was, now))
+    kept_true_past = tx.keeps_rule("a replaced wording counts as cleared just if it was", true_past)
+    proved require kept_true_past
+
+    clearings_stay = posts.all_changes(before.posts, (key, was, now) => {
+      post_rules.forgotten_clearings(was, now)
+        .all(revision => is_undone(before, after, key, revision))
+    })
+
+    kept_clearings_stay = tx.keeps_rule(
+      "a replaced wording stays cleared, unless a check of it is undone",
+      clearings_stay,
+    )
+    proved require kept_clearings_stay
+
     true_log = decisions.all_changes(before.decisions, (_, was, now) => {
       entry = now else return false
       entry.moderator_id == user_id
@@ -184,4 +206,12 @@ pub State is saved_state.Stored {
     kept_has_words = checks.keeps_rule("every post has a wording", has_words)
     proved require kept_has_words
   }
+}
+
+// Whether some change to the log takes back a check of this wording.
+fn is_undone(before: State, after: State, key: PostKey, revision: Int) -> Bool {
+  not after.decisions.all_changes(
+    before.decisions,
+    (_, was, now) => not post_rules.undoes_check(was, now, key, revision),
+  )
 }

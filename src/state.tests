@@ -1,5 +1,6 @@
 // These tests break each rule in `State.rules` on purpose. The mutations never do, so nothing else
 // would notice if a rule were weakened or removed.
+import ./decision { SeenPost }
 
 // Ann is a newcomer. She has started a thread, and Mo has checked it.
 fn sample_state() -> State {
@@ -22,21 +23,46 @@ fn words_by(author_id: Str, body: Str = "Hello") -> Private<Version> {
 
 const moderator = Role.moderator.rank()
 
-fn is_allowed(user_id: Str, role: Int = 0, make_edit: fn(edit State)) -> Bool {
-  before = sample_state()
-  var after = copy before, tx = saved_state.fake_tx(user_id, Moment.epoch(), role)
+// The rule that a change to `before` breaks, if any.
+fn rule_broken(
+  before: State,
+  user_id: Str,
+  role: Int = 0,
+  now: Moment = Moment.epoch(),
+  make_edit: fn(edit State),
+) -> Text? {
+  var after = copy before, tx = saved_state.fake_tx(user_id, now, role)
   make_edit(edit after)
   saved_state.run_rules(before, after, edit tx)
-  tx.broken_rule is none
+  tx.broken_rule.map(it => "{it}")
+}
+
+fn is_allowed(user_id: Str, role: Int = 0, make_edit: fn(edit State)) -> Bool {
+  rule_broken(sample_state(), user_id, role, make_edit) is none
 }
 
 // This saves a wording too if the post needs one, so that only the post can break a rule.
+fn save(edit db: State, user_id: Str, post: Post, number: Int = 1) {
+  db.posts.put((1, number), post)
+  key = (1, number, post.revision)
+  if not db.wordings.has(key) { db.wordings.put(key, words_by(user_id)) }
+}
+
 fn may_save(user_id: Str, role: Int, post: Post, number: Int = 1) -> Bool {
-  is_allowed(user_id, role, db => {
-    db.posts.put((1, number), post)
-    key = (1, number, post.revision)
-    if not db.wordings.has(key) { db.wordings.put(key, words_by(user_id)) }
-  })
+  is_allowed(user_id, role, db => save(edit db, user_id, post, number))
+}
+
+fn state_with(post: Post) -> State {
+  var sample = sample_state()
+  save(edit sample, "ann", post)
+  sample
+}
+
+const later = Moment.epoch() + 1h
+
+// The rule that Ann breaks, if any, by changing her post an hour after she wrote it.
+fn broken_by_ann(was: Post, now: Post) -> Text? {
+  rule_broken(state_with(was), "ann", now: later, db => save(edit db, "ann", now))
 }
 
 test "only moderators can set someone else's name" {
@@ -89,6 +115,57 @@ test "only a moderator hides or restores a post, and never their own" {
   expect may_save("mo", moderator, hidden)
   expect not may_save("bo", 0, hidden)
   expect not may_save("ann", moderator, hidden)
+}
+
+test "a post keeps its place, until it's edited after being cleared" {
+  rule = "a post keeps its place, until it's edited after being cleared"
+  (waiting, cleared) = (anns_post(), anns_post().checked("pat", 1))
+  (still_waiting, back) = (waiting.edited(:newcomer, later), cleared.edited(:newcomer, later))
+  expect broken_by_ann(waiting, still_waiting) is none and broken_by_ann(cleared, back) is none
+  expect broken_by_ann(waiting, Post { ..still_waiting, waiting_since: later }) == rule
+  expect broken_by_ann(cleared, Post { ..back, waiting_since: later + each(-1h, 1s) }) == rule
+  expect broken_by_ann(cleared, Post { ..back, posted_at: later }) == rule
+  expect broken_by_ann(cleared, Post { ..cleared, waiting_since: later }) == rule
+
+  reply = Post { ..Post("bo", :newcomer, Moment.epoch()), waiting_since: later }
+  expect rule_broken(sample_state(), "bo", db => save(edit db, "bo", reply, number: 2)) == rule
+}
+
+test "a replaced wording counts as cleared just if it was" {
+  rule = "a replaced wording counts as cleared just if it was"
+  (waiting, cleared) = (anns_post(), anns_post().checked("pat", 1))
+  expect broken_by_ann(waiting, Post { ..waiting.edited(:newcomer, later), cleared_revisions: [1] })
+    == rule
+  expect broken_by_ann(cleared, Post { ..cleared.edited(:newcomer, later), cleared_revisions: [] })
+    == rule
+  expect broken_by_ann(cleared, Post { ..cleared.edited(:newcomer, later), cleared_revisions: [2] })
+    == rule
+  expect broken_by_ann(waiting, Post { ..waiting, cleared_revisions: [1] }) == rule
+
+  reply = Post { ..Post("bo", :newcomer, Moment.epoch()), cleared_revisions: [1] }
+  expect rule_broken(sample_state(), "bo", db => save(edit db, "bo", reply, number: 2)) == rule
+}
+
+// The rule that Mo breaks, if any, by forgetting that Ann's first wording was cleared.
+fn broken_by_forgetting(press: Decision, is_undone: Bool = true) -> Text? {
+  edited = anns_post().checked("pat", 1).edited(:newcomer, later)
+  var before = state_with(edited)
+  before.decisions.put(1, press)
+  rule_broken(before, "mo", moderator, db => {
+    db.posts.put((1, 1), Post { ..edited, cleared_revisions: [] })
+    db.decisions.put(1, Decision { ..press, is_undone })
+  })
+}
+
+test "a replaced wording stays cleared, unless a check of it is undone" {
+  rule = "a replaced wording stays cleared, unless a check of it is undone"
+  press = Decision { ..mos_press(), posts: [SeenPost { number: 1, revision: 1 }] }
+  expect broken_by_forgetting(press) is none
+  expect broken_by_forgetting(press, is_undone: false) == rule
+  expect broken_by_forgetting(Decision { ..press, thread_id: 2 }) == rule
+  expect broken_by_forgetting(Decision { ..press, verdict: :hid(:spam) }) == rule
+  expect broken_by_forgetting(Decision { ..press, posts: [SeenPost { number: 1, revision: 2 }] })
+    == rule
 }
 
 test "a moderator can only add to the log, or mark their own entry undone" {
