@@ -2,9 +2,11 @@
 import server/backend { Tx, User }
 import ./access
 import ./account
-import ./decision { Decision, Verdict }
+import ./decision { Decision, SeenPost, Verdict }
 import ./patrol
-import ./post { Post }
+import ./post { Post, PostKey }
+import ./press_specs { is_check_taken_back, is_hiding_taken_back }
+import ./roles { Role }
 import ./state { State }
 
 pub data Entry {
@@ -37,8 +39,24 @@ export query latest(user: User, db: State) -> List<Entry> {
 
 // Takes back one press, and leaves alone whatever anyone has done to its posts since.
 export mutation undo(edit db: State, edit tx: Tx, id: Int) {
+  claim succeeds
+    == (tx.role >= Role.moderator.rank()
+      and old db.decisions.row(id) is some(press)
+      and press.moderator_id == tx.user_id
+      and not press.is_undone
+      and press.verdict is not :restored
+      and every seen in press.posts {
+        old db.posts.row((press.thread_id, seen.number)) is not none
+      })
+
+  claim if succeeds and old db.decisions.row(id) is some(press) {
+    db.decisions.row(id)?.is_undone == true and is_taken_back(old db, db, id, press, press.posts)
+  }
+
   decision = access.decision_to_undo(db, tx, id)
-  for seen in decision.posts {
+  for done, seen in decision.posts {
+    invariant is_taken_back(old db, db, id, decision, decision.posts[..done])
+
     key = (decision.thread_id, seen.number)
     post = access.find_post(db, key)
     if post.author_id == tx.user_id { panic("no press covers its moderator's own post") }
@@ -51,4 +69,21 @@ export mutation undo(edit db: State, edit tx: Tx, id: Int) {
   }
 
   db.decisions.put(id, Decision { ..decision, is_undone: true })
+}
+
+spec fn is_taken_back(
+  before: State,
+  after: State,
+  id: Int,
+  press: Decision,
+  run: [SeenPost],
+) -> Bool {
+  every key: PostKey {
+    (was, now) = (before.posts.row(key), after.posts.row(key))
+    if press.verdict is :cleared {
+      is_check_taken_back(was, now, key, press.moderator_id, press.thread_id, run)
+    } else {
+      is_hiding_taken_back(was, now, key, id, press.thread_id, run)
+    }
+  }
 }

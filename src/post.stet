@@ -117,11 +117,12 @@ pub fn Post.checked(self, moderator_id: Str, seen_revision: Int) -> Post {
 
 // The post after a moderator has taken back their check of `seen_revision`.
 pub fn Post.unchecked(self, moderator_id: Str, seen_revision: Int) -> Post {
-  if @revision == seen_revision {
-    Post { ..self, checked_by: @checked_by.filter(id => id != moderator_id) }
-  } else {
+  Post {
+    ..self,
+    checked_by: @checked_by.filter(id => id != moderator_id or @revision != seen_revision),
+
     // No wording gets more checks than it needs, so it isn't cleared without this one.
-    Post { ..self, cleared_revisions: @cleared_revisions.filter(it => it != seen_revision) }
+    cleared_revisions: @cleared_revisions.filter(it => it != seen_revision),
   }
 }
 

@@ -66,8 +66,11 @@ pub fn forgotten_clearings(was: Post?, now: Post?) -> List<Int> {
 // Whether this change to an entry in the log takes back a check of that wording.
 pub fn undoes_check(was: Decision?, now: Decision?, key: PostKey, revision: Int) -> Bool {
   (some(earlier), some(entry)) = (was, now) else return false
-  not earlier.is_undone and entry.is_undone and earlier.verdict is :cleared
-    and earlier.thread_id == key.0 and earlier.posts.has(SeenPost { number: key.1, revision })
+  not earlier.is_undone
+    and entry.is_undone
+    and earlier.verdict is :cleared
+    and earlier.thread_id == key.0
+    and earlier.posts.has(SeenPost { number: key.1, revision })
 }
 
 // Whether a cleared wording has been replaced. This doesn't ask `Post.is_cleared`, as the mutations
