@@ -5,7 +5,9 @@ import server/backend { Tx }
 import ../share/reasons { Reason }
 import ./access
 import ./decision { Decision, SeenPost, Verdict }
-import ./post { Coverage, Hiding, Post, PostKey }
+import ./post { Coverage, Hiding, Post }
+import ./press_specs { has_cleared, has_hidden, has_logged, is_anothers, may_press }
+import ./roles { Role }
 import ./state { State }
 
 pub data Outcome {
@@ -26,26 +28,20 @@ fn Outcome.count(edit self, seen: SeenPost, coverage: Coverage) {
 }
 
 export mutation clear(edit db: State, edit tx: Tx, thread_id: Int, run: List<SeenPost>) -> Outcome {
-  // A post whose wording is in the run gets the moderator's check, and no other post changes.
+  claim succeeds == may_press(old db, tx, thread_id, run)
   claim if succeeds {
-    every key: PostKey {
-      is_checked_if_seen(old db.posts.row(key), db.posts.row(key), key, tx.user_id, thread_id, run)
-    }
+    has_cleared(old db, db, tx.user_id, thread_id, run, result.covered)
+  }
+
+  claim if succeeds {
+    has_logged(old db, db, tx, :cleared, thread_id, result.covered, result.decision_id)
   }
 
   access.check_moderator(tx.role)
   var outcome = Outcome {}
   for done, seen in run {
-    invariant every key: PostKey {
-      is_checked_if_seen(
-        old db.posts.row(key),
-        db.posts.row(key),
-        key,
-        tx.user_id,
-        thread_id,
-        run[..done],
-      )
-    }
+    invariant may_press(old db, tx, thread_id, run[..done])
+    invariant has_cleared(old db, db, tx.user_id, thread_id, run[..done], outcome.covered)
 
     post = access.find_post(db, (thread_id, seen.number))
     coverage = post.coverage_of_check(tx.user_id, seen.revision)
@@ -61,20 +57,6 @@ export mutation clear(edit db: State, edit tx: Tx, thread_id: Int, run: List<See
   outcome
 }
 
-spec fn is_checked_if_seen(
-  was: Post?,
-  now: Post?,
-  key: PostKey,
-  moderator_id: Str,
-  thread_id: Int,
-  run: [SeenPost],
-) -> Bool {
-  post = was else return now is none
-  was_seen = key.0 == thread_id
-    and any seen in run { seen.number == key.1 and seen.revision == post.revision }
-  now == if was_seen { post.checked(moderator_id, post.revision) } else { post }
-}
-
 // Without `even_if_edited`, a spammer could stay in view by editing faster than anyone can press.
 export mutation hide(
   edit db: State,
@@ -84,10 +66,31 @@ export mutation hide(
   reason: Reason,
   even_if_edited: Bool = false,
 ) -> Outcome {
+  spec this_press = Hiding { reason, decision_id: old db.decisions.size() + 1 }
+  claim succeeds == may_press(old db, tx, thread_id, run)
+  claim if succeeds {
+    has_hidden(old db, db, this_press, thread_id, run, even_if_edited, result.covered)
+  }
+
+  claim if succeeds {
+    has_logged(old db, db, tx, :hid(reason), thread_id, result.covered, result.decision_id)
+  }
+
   access.check_moderator(tx.role)
   hiding = Hiding { reason, decision_id: next_decision_id(db) }
   var outcome = Outcome {}
-  for seen in run {
+  for done, seen in run {
+    invariant may_press(old db, tx, thread_id, run[..done])
+    invariant has_hidden(
+      old db,
+      db,
+      hiding,
+      thread_id,
+      run[..done],
+      even_if_edited,
+      outcome.covered,
+    )
+
     post = access.find_post(db, (thread_id, seen.number))
     revision = if even_if_edited { post.revision } else { seen.revision }
     coverage = post.coverage_of_hiding(tx.user_id, revision)
@@ -109,6 +112,18 @@ export mutation restore(
   number: Int,
   seen: Seen<Hiding>,
 ) {
+  spec was = old db.posts.row((thread_id, number))
+  claim succeeds
+    == (tx.role >= Role.moderator.rank()
+      and is_anothers(was, tx.user_id)
+      and was?.hiding == seen.value)
+  claim db.posts.differs_only_at(old db.posts, (thread_id, number))
+  claim if succeeds and was is some(hidden) {
+    restored = SeenPost { number, revision: hidden.revision }
+    db.posts.row((thread_id, number)) == Post { ..hidden, hiding: none }
+      and has_logged(old db, db, tx, :restored, thread_id, [restored], db.decisions.size())
+  }
+
   access.check_moderator(tx.role)
   post = access.find_post(db, (thread_id, number))
   if post.author_id == tx.user_id { fail access.own_post_refusal() }

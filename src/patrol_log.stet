@@ -2,10 +2,10 @@
 import server/backend { Tx, User }
 import ./access
 import ./account
-import ./decision { Decision, SeenPost, Verdict }
+import ./decision { Decision, Verdict }
 import ./patrol
-import ./post { Post, PostKey }
-import ./press_specs { is_check_taken_back, is_hiding_taken_back }
+import ./post { Post }
+import ./press_specs { has_taken_back }
 import ./roles { Role }
 import ./state { State }
 
@@ -50,12 +50,12 @@ export mutation undo(edit db: State, edit tx: Tx, id: Int) {
       })
 
   claim if succeeds and old db.decisions.row(id) is some(press) {
-    db.decisions.row(id)?.is_undone == true and is_taken_back(old db, db, id, press, press.posts)
+    db.decisions.row(id)?.is_undone == true and has_taken_back(old db, db, id, press, press.posts)
   }
 
   decision = access.decision_to_undo(db, tx, id)
   for done, seen in decision.posts {
-    invariant is_taken_back(old db, db, id, decision, decision.posts[..done])
+    invariant has_taken_back(old db, db, id, decision, decision.posts[..done])
 
     key = (decision.thread_id, seen.number)
     post = access.find_post(db, key)
@@ -69,21 +69,4 @@ export mutation undo(edit db: State, edit tx: Tx, id: Int) {
   }
 
   db.decisions.put(id, Decision { ..decision, is_undone: true })
-}
-
-spec fn is_taken_back(
-  before: State,
-  after: State,
-  id: Int,
-  press: Decision,
-  run: [SeenPost],
-) -> Bool {
-  every key: PostKey {
-    (was, now) = (before.posts.row(key), after.posts.row(key))
-    if press.verdict is :cleared {
-      is_check_taken_back(was, now, key, press.moderator_id, press.thread_id, run)
-    } else {
-      is_hiding_taken_back(was, now, key, id, press.thread_id, run)
-    }
-  }
 }

@@ -1,7 +1,10 @@
 // What each of a moderator's presses does to the posts, for the mutations' claims. This is written
 // from NOTES.md, and calls none of the code that it judges. `was` and `now` are the post at `key`.
-import ./decision { SeenPost }
-import ./post { Post, PostKey }
+import server/backend { Tx }
+import ./decision { Decision, SeenPost, Verdict }
+import ./post { Hiding, Post, PostKey }
+import ./roles { Role }
+import ./state { State }
 
 // Whether a run in this thread names that wording.
 spec fn names(thread_id: Int, run: [SeenPost], key: PostKey, revision: Int) -> Bool {
@@ -16,9 +19,172 @@ pub spec fn is_anothers(post: Post?, moderator_id: Str) -> Bool {
   post is some(found) and found.author_id != moderator_id
 }
 
+// Clear and Hide are refused only to a member, or for a post that's missing or the moderator's own.
+pub spec fn may_press(db: State, tx: Tx, thread_id: Int, run: [SeenPost]) -> Bool {
+  tx.role >= Role.moderator.rank() and every seen in run {
+    is_anothers(db.posts.row((thread_id, seen.number)), tx.user_id)
+  }
+}
+
+// A press that covered something is the log's next entry, which is what Undo goes by.
+pub spec fn has_logged(
+  before: State,
+  after: State,
+  tx: Tx,
+  verdict: Verdict,
+  thread_id: Int,
+  covered: [SeenPost],
+  decision_id: Int?,
+) -> Bool {
+  id = decision_id else return covered.is_empty() and identical(after.decisions, before.decisions)
+  entry = after.decisions.row(id) else return false
+  not covered.is_empty()
+    and id == before.decisions.size() + 1
+    and after.decisions.differs_only_at(before.decisions, id)
+    and entry.moderator_id == tx.user_id
+    and entry.at == tx.now
+    and entry.verdict == verdict
+    and entry.thread_id == thread_id
+    and entry.posts == covered
+    and not entry.is_undone
+}
+
+// ## Clear
+
+// `covered` is what the press reports, and has just the wordings that it checked.
+pub spec fn has_cleared(
+  before: State,
+  after: State,
+  moderator_id: Str,
+  thread_id: Int,
+  run: [SeenPost],
+  covered: [SeenPost],
+) -> Bool {
+  posts_are_right = every key: PostKey {
+    (was, now) = (before.posts.row(key), after.posts.row(key))
+    is_checked_if_seen(was, now, key, moderator_id, thread_id, run)
+  }
+
+  posts_are_right and every seen: SeenPost {
+    was = before.posts.row((thread_id, seen.number))
+    covered.has(seen) == (run.has(seen) and takes_check(was, moderator_id, seen.revision))
+  }
+}
+
+// Whether the post waits for this moderator's check of that wording.
+spec fn takes_check(post: Post?, moderator_id: Str, revision: Int) -> Bool {
+  found = post else return false
+  found.revision == revision
+    and found.hiding is none
+    and found.checked_by.size < (if found.standing is :newcomer { 2 } else { 1 })
+    and not found.checked_by.has(moderator_id)
+}
+
+// A waiting post whose wording is in the run gets this moderator's check. Nothing else changes.
+spec fn is_checked_if_seen(
+  was: Post?,
+  now: Post?,
+  key: PostKey,
+  moderator_id: Str,
+  thread_id: Int,
+  run: [SeenPost],
+) -> Bool {
+  earlier = was else return now is none
+  post = now else return false
+  if names(thread_id, run, key, earlier.revision)
+      and takes_check(was, moderator_id, earlier.revision) {
+    post.checked_by == earlier.checked_by + [Text(moderator_id)]
+      and post.cleared_revisions == earlier.cleared_revisions
+      and is_same_but_for_checks(earlier, post)
+  } else {
+    post == earlier
+  }
+}
+
+// ## Hide
+
+// `covered` is what the press reports, and has just the wordings that it hid.
+pub spec fn has_hidden(
+  before: State,
+  after: State,
+  hiding: Hiding,
+  thread_id: Int,
+  run: [SeenPost],
+  even_if_edited: Bool,
+  covered: [SeenPost],
+) -> Bool {
+  posts_are_right = every key: PostKey {
+    (was, now) = (before.posts.row(key), after.posts.row(key))
+    is_hidden_if_seen(was, now, key, hiding, thread_id, run, even_if_edited)
+  }
+
+  posts_are_right and every seen: SeenPost {
+    key = (thread_id, seen.number)
+    covered.has(seen)
+      == (before.posts.row(key) is some(post)
+        and post.revision == seen.revision
+        and takes_hiding(post, key, thread_id, run, even_if_edited))
+  }
+}
+
+// Whether the post is in view, and the press covers its wording.
+spec fn takes_hiding(
+  post: Post,
+  key: PostKey,
+  thread_id: Int,
+  run: [SeenPost],
+  even_if_edited: Bool,
+) -> Bool {
+  post.hiding is none
+    and if even_if_edited {
+      names_post(thread_id, run, key)
+    } else {
+      names(thread_id, run, key, post.revision)
+    }
+}
+
+// Such a post is hidden. Nothing else changes, so one that's hidden already keeps its reason.
+spec fn is_hidden_if_seen(
+  was: Post?,
+  now: Post?,
+  key: PostKey,
+  hiding: Hiding,
+  thread_id: Int,
+  run: [SeenPost],
+  even_if_edited: Bool,
+) -> Bool {
+  post = was else return now is none
+  now
+    == if takes_hiding(post, key, thread_id, run, even_if_edited) {
+      Post { ..post, hiding }
+    } else {
+      post
+    }
+}
+
+// ## Undo
+
+// `run` is the part of the press that has been taken back.
+pub spec fn has_taken_back(
+  before: State,
+  after: State,
+  id: Int,
+  press: Decision,
+  run: [SeenPost],
+) -> Bool {
+  every key: PostKey {
+    (was, now) = (before.posts.row(key), after.posts.row(key))
+    if press.verdict is :cleared {
+      is_check_taken_back(was, now, key, press.moderator_id, press.thread_id, run)
+    } else {
+      is_hiding_taken_back(was, now, key, id, press.thread_id, run)
+    }
+  }
+}
+
 // The wordings in the run lose this moderator's check, so any that has been replaced no longer
 // counts as cleared. Nothing else changes.
-pub spec fn is_check_taken_back(
+spec fn is_check_taken_back(
   was: Post?,
   now: Post?,
   key: PostKey,
@@ -43,7 +209,7 @@ pub spec fn is_check_taken_back(
 }
 
 // A post in the run comes back if it's still hidden by that very press. Nothing else changes.
-pub spec fn is_hiding_taken_back(
+spec fn is_hiding_taken_back(
   was: Post?,
   now: Post?,
   key: PostKey,
