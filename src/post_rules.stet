@@ -1,8 +1,23 @@
 // How a saved post may change. `State.rules` asks these of every post that a change touches. `was`
 // is none for a new post, and `now` is none for one that has been removed.
+//
+// These are written from NOTES.md. They call none of the mutations' helpers, however alike they
+// look, or a slip in one would change its rule too.
 import ./decision { Decision, SeenPost }
 import ./post { Post, PostKey }
-import ./standing { Standing }
+import ./roles { Role }
+import ./standing { Standing, Trust }
+
+pub fn has_all_checks(post: Post) -> Bool {
+  post.checked_by.size >= if post.standing is :newcomer { 2 } else { 1 }
+}
+
+// The standing that someone's next wording has to take. `trust` is what a moderator has set.
+pub fn due_standing(rank: Int, trust: Trust?, cleared_posts: Int) -> Standing {
+  if rank >= Role.moderator.rank() { return :moderator }
+  has_earned_it = cleared_posts >= 5 and trust is not some(:always_newcomer)
+  if has_earned_it or trust is some(:always_regular) { :regular } else { :newcomer }
+}
 
 pub fn only_author_edits(was: Post?, now: Post?, user_id: Str) -> Bool {
   earlier = was else return true
@@ -73,9 +88,7 @@ pub fn undoes_check(was: Decision?, now: Decision?, key: PostKey, revision: Int)
     and earlier.posts.has(SeenPost { number: key.1, revision })
 }
 
-// Whether a cleared wording has been replaced. This doesn't ask `Post.is_cleared`, as the mutations
-// do, or a slip there would change the rules too.
+// Whether a cleared wording has been replaced.
 fn rejoins(earlier: Post, post: Post) -> Bool {
-  post.revision != earlier.revision
-    and earlier.checked_by.size >= if earlier.standing is :newcomer { 2 } else { 1 }
+  post.revision != earlier.revision and has_all_checks(earlier)
 }

@@ -3,6 +3,7 @@
 import server/backend { Tx }
 import ./decision { Decision, SeenPost, Verdict }
 import ./post { Hiding, Post, PostKey }
+import ./post_rules { has_all_checks }
 import ./roles { Role }
 import ./state { State }
 
@@ -76,7 +77,7 @@ spec fn takes_check(post: Post?, moderator_id: Str, revision: Int) -> Bool {
   found = post else return false
   found.revision == revision
     and found.hiding is none
-    and found.checked_by.size < (if found.standing is :newcomer { 2 } else { 1 })
+    and not has_all_checks(found)
     and not found.checked_by.has(moderator_id)
 }
 

@@ -62,7 +62,21 @@ pub type State {
 pub State is store.Tables
 
 pub fn State.cleared_count(self, user_id: Str) -> Int {
+  // The rules and the mutations both ask this, so only these claims would notice a mistake in it.
+  spec counted = @posts.rows_with(it => it.trust_earned_by, user_id)
+  claim result == min(counted.size(), 1 << 50)  // The store counts no higher.
+  claim every key: PostKey {
+    counted.has(key) == is_cleared_post_of(@posts.row(key), user_id)
+  }
+
   @posts.count_by(it => it.trust_earned_by, user_id)
+}
+
+spec fn is_cleared_post_of(row: Post?, user_id: Str) -> Bool {
+  post = row else return false
+  post.author_id == user_id
+    and post.hiding is none
+    and (post_rules.has_all_checks(post) or post.cleared_revisions.size > 0)
 }
 
 pub fn State.trust_in(self, user_id: Str) -> Trust { @trust.get(user_id) else :automatic }
@@ -139,7 +153,8 @@ pub State is saved_state.Stored {
     kept_own_edits = tx.keeps_rule("a post stays, and only its author can edit it", own_edits)
     proved require kept_own_edits
 
-    standing = before.standing_of(user_id, tx.role)
+    standing =
+      post_rules.due_standing(tx.role, before.trust.get(user_id), before.cleared_count(user_id))
     unchecked = posts.all_changes(
       before.posts,
       (_, was, now) => post_rules.starts_unchecked(was, now, standing),

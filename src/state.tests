@@ -102,6 +102,35 @@ test "a new wording needs all of its author's checks" {
   expect not may_save("bo", 0, Post("bo", :regular, Moment.epoch()), number: 2)
 }
 
+// The standings that the rules let Bo give to a new post, when he has already written these.
+fn standings_open_to_bo(posts: [Post], trust: Trust? = none, role: Int = 0) -> List<Standing> {
+  var before = sample_state()
+  for i, post in posts { save(edit before, "bo", post, number: i + 2) }
+  if trust is some(set_by_hand) { before.trust.put("bo", set_by_hand) }
+  Standing.all.filter(standing => {
+    next = Post("bo", standing, Moment.epoch())
+    rule_broken(before, "bo", role, db => save(edit db, "bo", next, posts.size + 2)) is none
+  })
+}
+
+test "a new wording takes the standing that its author is due, and no other" {
+  half_checked = Post("bo", :newcomer, Moment.epoch()).checked("mo", 1)
+  cleared = half_checked.checked("pat", 1)
+  hidden = Post { ..cleared, hiding: post.Hiding { reason: :spam, decision_id: 1 } }
+  four = List.filled(4, cleared)
+  for fifth in [half_checked, hidden, Post { ..cleared, author_id: "ann" }] {
+    expect standings_open_to_bo(four + [fifth]) == [:newcomer]
+  }
+
+  for fifth in [cleared, cleared.edited(:newcomer, later)] {
+    expect standings_open_to_bo(four + [fifth]) == [:regular]
+  }
+
+  expect standings_open_to_bo(four + [cleared], :always_newcomer) == [:newcomer]
+  expect standings_open_to_bo([], :always_regular) == [:regular]
+  expect standings_open_to_bo([], :always_newcomer, moderator) == [:moderator]
+}
+
 test "a check is given or taken back only by the moderator whose it is" {
   expect may_save("pat", moderator, anns_post().checked("pat", 1))
   expect not may_save("bo", 0, anns_post().checked("bo", 1))
