@@ -51,6 +51,13 @@ pub fn only_moderator_hides(was: Post?, now: Post?, user_id: Str, is_moderator: 
   post.hiding == earlier.hiding or (is_moderator and post.author_id != user_id)
 }
 
+// `opening` is the first post of its thread, as that was before the change.
+pub fn respects_hiding(was: Post?, now: Post?, opening: Post?) -> Bool {
+  post = now else return true
+  earlier = was else return opening?.hiding is none
+  earlier.hiding is none or post.revision == earlier.revision
+}
+
 // A post joins the queue when it's written, and again if it's edited after being cleared. Nothing
 // else moves it, forward or back.
 pub fn keeps_place(was: Post?, now: Post?, time: Moment) -> Bool {

@@ -127,7 +127,7 @@ pub State is saved_state.Stored {
   // This runs after every change, whichever mutation, job or sign-up made it. If a rule is broken,
   // nothing is saved.
   fn rules(before: State, after: State, edit tx: saved_state.Tx) {
-    State { names, trust, threads: _, posts, decisions, visits: _, wordings, backlogs: _ } = after
+    State { names, trust, threads: _, posts, decisions, visits: _, wordings, backlogs } = after
     (user_id, is_moderator) = (copy tx.user_id, roles.is_moderator(tx.role))
 
     only_own_name = names.all_changes(before.names, (member_id, _, _) => member_id == user_id)
@@ -152,6 +152,13 @@ pub State is saved_state.Stored {
     )
     kept_own_edits = tx.keeps_rule("a post stays, and only its author can edit it", own_edits)
     proved require kept_own_edits
+
+    own_posts = wordings.all_changes(
+      before.wordings,
+      (key, _, _) => posts.get((key.0, key.1))?.author_id == user_id,
+    )
+    kept_own_posts = tx.keeps_rule("a wording is only added to its writer's own post", own_posts)
+    proved require kept_own_posts
 
     standing =
       post_rules.due_standing(tx.role, before.trust.get(user_id), before.cleared_count(user_id))
@@ -178,6 +185,14 @@ pub State is saved_state.Stored {
       tx.keeps_rule("only a moderator hides or restores a post, and never their own", fair_hiding)
     proved require kept_fair_hiding
 
+    closed = posts.all_changes(
+      before.posts,
+      (key, was, now) => post_rules.respects_hiding(was, now, before.posts.get((key.0, 1))),
+    )
+    kept_closed =
+      tx.keeps_rule("a hidden post takes no edits, and a hidden thread no replies", closed)
+    proved require kept_closed
+
     fair_place =
       posts.all_changes(before.posts, (_, was, now) => post_rules.keeps_place(was, now, tx.now))
     kept_fair_place =
@@ -202,13 +217,19 @@ pub State is saved_state.Stored {
 
     true_log = decisions.all_changes(before.decisions, (_, was, now) => {
       entry = now else return false
-      entry.moderator_id == user_id
+      is_moderator
+        and entry.moderator_id == user_id
         and (was is not some(earlier) or entry == Decision { ..earlier, is_undone: true })
     })
 
     kept_true_log =
       tx.keeps_rule("a moderator can only add to the log, or mark their own entry undone", true_log)
     proved require kept_true_log
+
+    true_chart =
+      backlogs.all_changes(before.backlogs, (hour, _, _) => hour == tx.now.round_down(1h))
+    kept_true_chart = tx.keeps_rule("the charts change only for the present hour", true_chart)
+    proved require kept_true_chart
   }
 
   // This is about the rows themselves, so a new release also tests those that it starts with.

@@ -1,5 +1,6 @@
 // These tests break each rule in `State.rules` on purpose. The mutations never do, so nothing else
-// would notice if a rule were weakened or removed.
+// would notice if a rule were weakened or removed. Each names its rule, since another one might
+// refuse the same change.
 import ./decision { SeenPost }
 
 // Ann is a newcomer. She has started a thread, and Mo has checked it.
@@ -37,8 +38,8 @@ fn rule_broken(
   tx.broken_rule.map(it => "{it}")
 }
 
-fn is_allowed(user_id: Str, role: Int = 0, make_edit: fn(edit State)) -> Bool {
-  rule_broken(sample_state(), user_id, role, make_edit) is none
+fn broken_by(user_id: Str, role: Int = 0, make_edit: fn(edit State)) -> Text? {
+  rule_broken(sample_state(), user_id, role, make_edit)
 }
 
 // This saves a wording too if the post needs one, so that only the post can break a rule.
@@ -48,8 +49,8 @@ fn save(edit db: State, user_id: Str, post: Post, number: Int = 1) {
   if not db.wordings.has(key) { db.wordings.put(key, words_by(user_id)) }
 }
 
-fn may_save(user_id: Str, role: Int, post: Post, number: Int = 1) -> Bool {
-  is_allowed(user_id, role, db => save(edit db, user_id, post, number))
+fn broken_by_saving(user_id: Str, role: Int, post: Post, number: Int = 1) -> Text? {
+  broken_by(user_id, role, db => save(edit db, user_id, post, number))
 }
 
 fn state_with(post: Post) -> State {
@@ -66,40 +67,51 @@ fn broken_by_ann(was: Post, now: Post) -> Text? {
 }
 
 test "only moderators can set someone else's name" {
-  expect is_allowed("ann", db => db.names.put("ann", "Ann"))
-  expect not is_allowed("bo", db => db.names.put("ann", "Ann"))
-  expect is_allowed("mo", moderator, db => db.names.put("ann", "Ann"))
+  rule = "only moderators can set someone else's name"
+  expect broken_by("ann", db => db.names.put("ann", "Ann")) is none
+  expect broken_by("bo", db => db.names.put("ann", "Ann")) == rule
+  expect broken_by("mo", moderator, db => db.names.put("ann", "Ann")) is none
 }
 
 test "only a moderator says who is a regular" {
-  expect is_allowed("mo", moderator, db => db.trust.put("ann", :always_regular))
-  expect not is_allowed("ann", db => db.trust.put("ann", :always_regular))
+  rule = "only a moderator says who is a regular"
+  expect broken_by("mo", moderator, db => db.trust.put("ann", :always_regular)) is none
+  expect broken_by("ann", db => db.trust.put("ann", :always_regular)) == rule
 }
 
 test "nobody writes in another's name" {
-  expect is_allowed("ann", db => db.wordings.put((1, 1, 2), words_by("ann")))
-  expect not is_allowed("mo", moderator, db => db.wordings.put((1, 1, 2), words_by("ann")))
-  expect not may_save("bo", 0, Post("ann", :newcomer, Moment.epoch()), number: 2)
+  rule = "nobody writes in another's name"
+  expect broken_by("ann", db => db.wordings.put((1, 1, 2), words_by("ann"))) is none
+  expect broken_by("mo", moderator, db => db.wordings.put((1, 1, 2), words_by("ann"))) == rule
+  expect broken_by_saving("bo", 0, Post("ann", :newcomer, Moment.epoch()), number: 2) == rule
 }
 
 test "no wording is lost or rewritten" {
-  expect not is_allowed("ann", db => db.wordings.put((1, 1, 1), words_by("ann", "Goodbye")))
-  expect not is_allowed("ann", db => db.wordings.remove((1, 1, 1)))
+  rule = "no wording is lost or rewritten"
+  expect broken_by("ann", db => db.wordings.put((1, 1, 1), words_by("ann", "Goodbye"))) == rule
+  expect broken_by("ann", db => db.wordings.remove((1, 1, 1))) == rule
 }
 
 test "a post stays, and only its author can edit it" {
+  rule = "a post stays, and only its author can edit it"
   edited = anns_post().edited(:newcomer, Moment.epoch())
-  expect may_save("ann", 0, edited)
-  expect not may_save("bo", 0, edited)
-  expect not may_save("bo", 0, Post { ..edited, author_id: "bo" })
-  expect not is_allowed(each("ann", "mo"), moderator, db => db.posts.remove((1, 1)))
+  expect broken_by_saving("ann", 0, edited) is none
+  expect broken_by_saving("bo", 0, edited) == rule
+  expect broken_by_saving("bo", 0, Post { ..edited, author_id: "bo" }) == rule
+  expect broken_by(each("ann", "mo"), moderator, db => db.posts.remove((1, 1))) == rule
+}
+
+test "a wording is only added to its writer's own post" {
+  rule = "a wording is only added to its writer's own post"
+  expect broken_by("bo", db => db.wordings.put((1, each(1, 2), 2), words_by("bo"))) == rule
 }
 
 test "a new wording needs all of its author's checks" {
-  expect not may_save("ann", 0, Post { ..anns_post(), revision: 2 })
-  expect not may_save("ann", 0, anns_post().edited(:regular, Moment.epoch()))
-  expect not may_save("mo", moderator, Post { ..anns_post(), standing: :regular })
-  expect not may_save("bo", 0, Post("bo", :regular, Moment.epoch()), number: 2)
+  rule = "a new wording needs all of its author's checks"
+  expect broken_by_saving("ann", 0, Post { ..anns_post(), revision: 2 }) == rule
+  expect broken_by_saving("ann", 0, anns_post().edited(:regular, Moment.epoch())) == rule
+  expect broken_by_saving("mo", moderator, Post { ..anns_post(), standing: :regular }) == rule
+  expect broken_by_saving("bo", 0, Post("bo", :regular, Moment.epoch()), number: 2) == rule
 }
 
 // The standings that the rules let Bo give to a new post, when he has already written these.
@@ -131,19 +143,30 @@ test "a new wording takes the standing that its author is due, and no other" {
   expect standings_open_to_bo([], :always_newcomer, moderator) == [:moderator]
 }
 
-test "a check is given or taken back only by the moderator whose it is" {
-  expect may_save("pat", moderator, anns_post().checked("pat", 1))
-  expect not may_save("bo", 0, anns_post().checked("bo", 1))
-  expect not may_save("mo", moderator, anns_post().checked("pat", 1))
-  expect may_save("mo", moderator, Post { ..anns_post(), checked_by: [] })
-  expect not may_save("pat", moderator, Post { ..anns_post(), checked_by: [] })
+test "a moderator gives or takes back only their own check" {
+  rule = "a moderator gives or takes back only their own check"
+  expect broken_by_saving("pat", moderator, anns_post().checked("pat", 1)) is none
+  expect broken_by_saving("bo", 0, anns_post().checked("bo", 1)) == rule
+  expect broken_by_saving("mo", moderator, anns_post().checked("pat", 1)) == rule
+  expect broken_by_saving("mo", moderator, Post { ..anns_post(), checked_by: [] }) is none
+  expect broken_by_saving("pat", moderator, Post { ..anns_post(), checked_by: [] }) == rule
 }
 
 test "only a moderator hides or restores a post, and never their own" {
+  rule = "only a moderator hides or restores a post, and never their own"
   hidden = Post { ..anns_post(), hiding: post.Hiding { reason: :spam, decision_id: 1 } }
-  expect may_save("mo", moderator, hidden)
-  expect not may_save("bo", 0, hidden)
-  expect not may_save("ann", moderator, hidden)
+  expect broken_by_saving("mo", moderator, hidden) is none
+  expect broken_by_saving("bo", 0, hidden) == rule
+  expect broken_by_saving("ann", moderator, hidden) == rule
+}
+
+test "a hidden post takes no edits, and a hidden thread no replies" {
+  rule = "a hidden post takes no edits, and a hidden thread no replies"
+  hidden = Post { ..anns_post(), hiding: post.Hiding { reason: :spam, decision_id: 1 } }
+  expect broken_by_ann(hidden, hidden.edited(:newcomer, later)) == rule
+
+  reply = Post("bo", :newcomer, Moment.epoch())
+  expect rule_broken(state_with(hidden), "bo", db => save(edit db, "bo", reply, number: 2)) == rule
 }
 
 test "a post keeps its place, until it's edited after being cleared" {
@@ -157,7 +180,7 @@ test "a post keeps its place, until it's edited after being cleared" {
   expect broken_by_ann(cleared, Post { ..cleared, waiting_since: later }) == rule
 
   reply = Post { ..Post("bo", :newcomer, Moment.epoch()), waiting_since: later }
-  expect rule_broken(sample_state(), "bo", db => save(edit db, "bo", reply, number: 2)) == rule
+  expect broken_by_saving("bo", 0, reply, number: 2) == rule
 }
 
 test "a replaced wording counts as cleared just if it was" {
@@ -172,7 +195,7 @@ test "a replaced wording counts as cleared just if it was" {
   expect broken_by_ann(waiting, Post { ..waiting, cleared_revisions: [1] }) == rule
 
   reply = Post { ..Post("bo", :newcomer, Moment.epoch()), cleared_revisions: [1] }
-  expect rule_broken(sample_state(), "bo", db => save(edit db, "bo", reply, number: 2)) == rule
+  expect broken_by_saving("bo", 0, reply, number: 2) == rule
 }
 
 // The rule that Mo breaks, if any, by forgetting that Ann's first wording was cleared.
@@ -198,19 +221,33 @@ test "a replaced wording stays cleared, unless a check of it is undone" {
 }
 
 test "a moderator can only add to the log, or mark their own entry undone" {
+  rule = "a moderator can only add to the log, or mark their own entry undone"
   undone = Decision { ..mos_press(), is_undone: true }
-  expect is_allowed("mo", moderator, db => db.decisions.put(each(1, 2), undone))
-  expect not is_allowed("pat", moderator, db => db.decisions.put(each(1, 2), undone))
-  expect not is_allowed("mo", moderator, db => db.decisions.put(1, Decision {
-    ..undone,
-    thread_id: 2,
-  }))
+  expect broken_by("mo", moderator, db => db.decisions.put(each(1, 2), undone)) is none
+  expect broken_by("pat", moderator, db => db.decisions.put(each(1, 2), undone)) == rule
+  expect broken_by("mo", moderator, db => db.decisions.put(1, Decision { ..undone, thread_id: 2 }))
+    == rule
+  expect broken_by("mo", moderator, db => db.decisions.remove(1)) == rule
+  expect broken_by("mo", role: 0, db => db.decisions.put(each(1, 2), undone)) == rule
+}
 
-  expect not is_allowed("mo", moderator, db => db.decisions.remove(1))
+test "the charts change only for the present hour" {
+  rule = "the charts change only for the present hour"
+  for hour in [Moment.epoch(), later, later + 1h] {
+    broken = rule_broken(
+      sample_state(),
+      "mo",
+      moderator,
+      now: later + 5m,
+      db => db.backlogs.put(hour, db.backlog()),
+    )
+    expect if hour == later { broken is none } else { broken == rule }
+  }
 }
 
 test "every post has a wording" {
+  rule = "every post has a wording"
   reply = Post("bo", :newcomer, Moment.epoch())
-  expect may_save("bo", 0, reply, number: 2)
-  expect not is_allowed("bo", db => db.posts.put((1, 2), reply))
+  expect broken_by_saving("bo", 0, reply, number: 2) is none
+  expect broken_by("bo", db => db.posts.put((1, 2), reply)) == rule
 }
