@@ -5,6 +5,7 @@ import server/backend { Tx, User }
 import server/private_rows
 import ./decision { Decision }
 import ./post { Hiding, Post, PostKey }
+import ./post_rules { is_on_patrol }
 import ./roles { Role }
 import ./state { State }
 import ./wording { Version }
@@ -34,6 +35,9 @@ pub fn version(db: State, user: User, key: PostKey, revision: Int) -> Version? {
       and (user.role >= Role.moderator.rank()
         or saved.author_id == user.id
         or (saved.hiding is none and saved.revision == revision)))
+  claim if result is some(found) and db.wordings.row((key.0, key.1, revision)) is some(row) {
+    row.read(private_rows.read_as(row.owner)) == found
+  }
 
   post = try db.posts.get(key)
   is_public = post.hiding is none and revision == post.revision
@@ -86,12 +90,46 @@ pub fn check_moderator(rank: Int) {
 
 // Every unchecked post, beginning with the one that has waited longest.
 pub fn waiting_posts(db: State, user: User) -> List<(PostKey, Post)> {
+  claim succeeds == (user.role >= Role.moderator.rank())
+  claim if succeeds {
+    every row in result { db.posts.row(row.0) == row.1 and is_on_patrol(row.1) }
+  }
+
+  claim if succeeds {
+    every key: PostKey {
+      if db.posts.row(key) is some(post) and is_on_patrol(post) {
+        any row in result { row.0 == key }
+      }
+    }
+  }
+
+  claim if succeeds {
+    every i, later in result {
+      every j in 0..i { result[j].1.waiting_since <= later.1.waiting_since }
+    }
+  }
+
   check_moderator(user.role)
   db.posts.all_by(it => it.waiting).to_list()
 }
 
 // A thread's unchecked posts, in the thread's order.
 pub fn waiting_posts_in(db: State, user: User, thread_id: Int) -> List<(PostKey, Post)> {
+  claim succeeds == (user.role >= Role.moderator.rank())
+  claim if succeeds {
+    every row in result {
+      row.0.0 == thread_id and db.posts.row(row.0) == row.1 and is_on_patrol(row.1)
+    }
+  }
+
+  claim if succeeds {
+    every key: PostKey {
+      if key.0 == thread_id and db.posts.row(key) is some(post) and is_on_patrol(post) {
+        any row in result { row.0 == key }
+      }
+    }
+  }
+
   check_moderator(user.role)
   db.posts.all_with_key(it => it.waiting_in, thread_id).to_list()
 }

@@ -5,6 +5,8 @@ import ./access
 import ./account
 import ./decision { SeenPost }
 import ./post { Post, PostKey }
+import ./post_rules { is_on_patrol }
+import ./press_specs { is_anothers, takes_check }
 import ./standing { Standing }
 import ./state { State }
 import ./wording { Wording }
@@ -20,8 +22,47 @@ pub data QueuedThread {
 
 // The threads that have unchecked posts, beginning with the one whose post has waited longest.
 export query queue(user: User, db: State) -> List<QueuedThread> {
+  // No unchecked post is left off the queue, or has waited longer than its thread is said to.
+  claim if succeeds {
+    every key: PostKey {
+      if db.posts.row(key) is some(post) and is_on_patrol(post) {
+        any thread in result {
+          thread.id == key.0 and thread.waiting_since <= post.waiting_since
+        }
+      }
+    }
+  }
+
+  // Each thread has an unchecked post that has waited that long, and the longest wait is first.
+  claim if succeeds {
+    every thread in result {
+      any key: PostKey {
+        key.0 == thread.id
+          and db.posts.row(key) is some(post)
+          and is_on_patrol(post)
+          and post.waiting_since == thread.waiting_since
+      }
+    }
+  }
+
+  claim if succeeds { is_oldest_first(result) }
+
   var threads = Map<Int, QueuedThread>()
-  for entry in access.waiting_posts(db, user) {
+  waiting = access.waiting_posts(db, user)
+  for done, entry in waiting {
+    invariant every i in 0..done {
+      threads.get(waiting[i].0.0) is some(queued)
+        and queued.waiting_since <= waiting[i].1.waiting_since
+    }
+
+    invariant every thread_id, queued in threads {
+      queued.id == thread_id and any i in 0..done {
+        waiting[i].0.0 == thread_id and waiting[i].1.waiting_since == queued.waiting_since
+      }
+    }
+
+    invariant is_oldest_first(threads.values())
+
     ((id, _), post) = entry
     if not threads.has(id) {
       threads[id] = QueuedThread {
@@ -38,6 +79,10 @@ export query queue(user: User, db: State) -> List<QueuedThread> {
   }
 
   threads.values()
+}
+
+spec fn is_oldest_first(threads: [QueuedThread]) -> Bool {
+  every i in 1..threads.size { threads[i - 1].waiting_since <= threads[i].waiting_since }
 }
 
 // The number beside the link to the patrol.
@@ -68,6 +113,25 @@ pub data Run {
 const longest_run = 20
 
 export query run(user: User, db: State, thread_id: Int) -> Run {
+  // A moderator is asked for just the checks that they can give.
+  claim if succeeds {
+    every seen: SeenPost {
+      post = db.posts.row((thread_id, seen.number))
+      result.to_check.has(seen)
+        == (is_anothers(post, user.id) and takes_check(post, user.id, seen.revision))
+    }
+  }
+
+  // The run is the first of those. Each comes with the words of the revision that a press will
+  // name.
+  claim if succeeds {
+    result.posts.size == min(result.to_check.size, 20) and every i, post in result.posts {
+      result.to_check[i] == SeenPost { number: post.number, revision: post.revision }
+        and access.version(db, user, (thread_id, post.number), post.revision)?.wording
+          == post.wording
+    }
+  }
+
   waiting = access.waiting_posts_in(db, user, thread_id)
   for_me = waiting.filter(((_, post)) => post.waits_for(user.id))
   size = min(for_me.size, longest_run)
@@ -80,6 +144,9 @@ export query run(user: User, db: State, thread_id: Int) -> Run {
 }
 
 fn run_post(db: State, user: User, key: PostKey, post: Post) -> RunPost {
+  claim result.number == key.1 and result.revision == post.revision
+  claim access.version(db, user, key, post.revision)?.wording == result.wording
+
   RunPost {
     number: key.1,
     revision: post.revision,

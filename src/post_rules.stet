@@ -12,6 +12,8 @@ pub fn has_all_checks(post: Post) -> Bool {
   post.checked_by.size >= if post.standing is :newcomer { 2 } else { 1 }
 }
 
+pub fn is_on_patrol(post: Post) -> Bool { post.hiding is none and not has_all_checks(post) }
+
 // The standing that someone's next wording has to take. `trust` is what a moderator has set.
 pub fn due_standing(rank: Int, trust: Trust?, cleared_posts: Int) -> Standing {
   if rank >= Role.moderator.rank() { return :moderator }

@@ -3,7 +3,7 @@
 import server/backend { Tx }
 import ./decision { Decision, SeenPost, Verdict }
 import ./post { Hiding, Post, PostKey }
-import ./post_rules { has_all_checks }
+import ./post_rules { is_on_patrol }
 import ./roles { Role }
 import ./state { State }
 
@@ -73,12 +73,9 @@ pub spec fn has_cleared(
 }
 
 // Whether the post waits for this moderator's check of that wording.
-spec fn takes_check(post: Post?, moderator_id: Str, revision: Int) -> Bool {
+pub spec fn takes_check(post: Post?, moderator_id: Str, revision: Int) -> Bool {
   found = post else return false
-  found.revision == revision
-    and found.hiding is none
-    and not has_all_checks(found)
-    and not found.checked_by.has(moderator_id)
+  found.revision == revision and is_on_patrol(found) and not found.checked_by.has(moderator_id)
 }
 
 // A waiting post whose wording is in the run gets this moderator's check. Nothing else changes.
