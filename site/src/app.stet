@@ -2,17 +2,36 @@
 // import that file here.
 import calls { CallError }
 import site
+import widgets/dialog
+import ../../src/deciding
 import ./account_screen
 import ./forum_screen
 import ./layout { Layout }
 import ./log_screen
 import ./new_thread_screen
+import ./open_run { OpenRun }
 import ./patrol_screen
 import ./people_screen
+import ./presses
 import ./reset_screens
 import ./run_screen
 import ./sign_in { SignInForm }
 import ./thread_screen
+
+// A Clear names only the ticked wordings of an open run, and only the run's screen can send one.
+claim before Server.deciding.clear(thread_id, named) {
+  any OpenRun.chosen(shown) returned _ {
+    thread_id == shown.thread_id and every seen in named { shown.has_ticked(seen) }
+  }
+}
+
+claim never uses deciding.clear except [presses.clear]
+claim never uses presses.clear except [run_screen.RunScreen]
+
+// A wording that the moderator hasn't seen is only hidden once they've agreed to that.
+claim before Server.deciding.hide(_, _, _, even_if_edited) {
+  not even_if_edited or dialog.confirm returned true
+}
 
 // The page's settings, which an ordinary app leaves as they are.
 const config = site.Config {}

@@ -7,9 +7,11 @@ import ../../share/reasons { Reason }
 import ../../src/deciding { Outcome }
 import ../../src/decision { SeenPost }
 import ../../src/patrol_log
+import ./open_run { OpenRun }
 
-pub fn clear(thread_id: Int, run: List<SeenPost>) {
-  outcome = await Server.deciding.clear(thread_id, run)
+// This takes the run itself and not a list of wordings, so that a caller can't name others.
+pub fn clear(shown: OpenRun, to_check: List<SeenPost>) {
+  outcome = await Server.deciding.clear(shown.thread_id, shown.chosen(to_check))
   report(if outcome.still_waiting > 0 { "Checked" } else { "Cleared" }, outcome)
 }
 

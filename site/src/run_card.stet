@@ -1,22 +1,10 @@
 // One post in a run.
 import ../../share/reasons { Reason }
-import ../../src/decision { SeenPost }
 import ../../src/patrol { RunPost }
 import ./history_dialog { HistoryButton }
+import ./open_run { Freshness }
 import ./post_parts { Byline, Changes, WholeWording, post_link }
 import ./presses { HideMenu }
-
-pub fn as_seen(post: RunPost) -> SeenPost {
-  SeenPost { number: post.number, revision: post.revision }
-}
-
-// What has become of a post since it was drawn.
-pub type Freshness = current | edited | dealt_with
-
-pub fn freshness_of(post: RunPost, to_check: [SeenPost]) -> Freshness {
-  latest = to_check.first_where(it => it.number == post.number) else return :dealt_with
-  if latest.revision == post.revision { :current } else { :edited }
-}
 
 pub view RunCard(
   thread_id: Int,

@@ -8,10 +8,11 @@ import ../../share/reasons { Reason }
 import ../../src/decision { SeenPost }
 import ../../src/patrol
 import ../../src/presence
+import ./open_run { OpenRun, as_seen, freshness_of }
 import ./patrol_layout { PatrolLayout }
 import ./presses { posts }
 import ./run_buttons { RunButtons, RunCommand, run_commands }
-import ./run_card { RunCard, as_seen, freshness_of }
+import ./run_card { RunCard }
 import ./teammates { Readers, next_stop }
 
 // How long a run has to be on the screen before it can be cleared. Otherwise the second half of a
@@ -21,59 +22,55 @@ const settling_time = 700ms
 // This is kept from one thread to the next, since spam comes in waves.
 var usual_reason = Reason.against_rules
 
+type Press = clear | hide(List<SeenPost>, Reason)
+
 view RunScreen(id: Int) at "/patrol/{id}" in PatrolLayout {
   live run = await Server.patrol.run(id)
   live threads = await Server.patrol.queue()
   live readers = await Server.presence.teammates()
-  var shown = @run.posts
-  var unticked = Set<Int>()
+  var shown = OpenRun { thread_id: id, posts: @run.posts }
   var has_settled = false
   var listener = shortcuts.Listener()
 
-  live still_open = @shown.filter(post => freshness_of(post, @run.to_check) is :current)
-  live chosen = @still_open.filter(post => not @unticked.has(post.number)).map(as_seen)
+  live still_open = @shown.still_open(@run.to_check)
+  live chosen = @shown.chosen(@run.to_check)
   live arrivals = @run.posts.count(post => not @still_open.any(it => it.number == post.number))
   live may_press = @has_settled and not @chosen.is_empty() and not press.running
 
   task settle {
-    restart on @shown
+    restart on @shown.posts
 
     @has_settled = false
     await sleep(settling_time)
     @has_settled = true
   }
 
-  action press(seen: List<SeenPost>, hide_for: Reason?) {
+  action press(button: Press) {
     skip if running
 
-    if hide_for is some(reason) {
-      await presses.hide(id, seen, reason)
-    } else {
-      await presses.clear(id, seen)
+    match button {
+      :clear => await presses.clear(@shown, @run.to_check)
+      :hide(seen, reason) => await presses.hide(id, seen, reason)
     }
 
     if @run.posts.is_empty() { return go_to(next_stop(@threads, @readers)) }
     if @still_open.is_empty() {
-      @shown = @run.posts
+      @shown.posts = @run.posts
       Window.scroll_to("run")
     } else {
-      @shown = @still_open
+      @shown.posts = @still_open
     }
   }
 
   fn obey(command: RunCommand) {
     match command {
-      :clear => if @may_press { press(@chosen, none) }
-      :hide => if @may_press { press(@chosen, @usual_reason) }
+      :clear => if @may_press { press(:clear) }
+      :hide => if @may_press { press(:hide(@chosen, @usual_reason)) }
       :next => {
         position = @threads.find_where(thread => thread.id == id) else -1
         go_to(next_stop(@threads[position + 1..], @readers))
       }
     }
-  }
-
-  fn set_ticked(number: Int, is_ticked: Bool) {
-    if is_ticked { _ = @unticked.swap_remove(number) } else { _ = @unticked.add(number) }
   }
 
   <title>"Patrol: {@run.title} · Lantern"</title>
@@ -91,14 +88,14 @@ view RunScreen(id: Int) at "/patrol/{id}" in PatrolLayout {
     <header class="row">
       <RunHeader thread_id={id} run={@run}/><Readers thread_id={id} teammates={@readers}/>
     </header>
-    for post in @shown {
+    for post in @shown.posts {
       <RunCard
         thread_id={id}
         post={post}
         freshness={freshness_of(post, @run.to_check)}
-        is_ticked={not @unticked.has(post.number)}
-        on.tick={set_ticked(post.number, value)}
-        on.hide={press([as_seen(post)], value)}
+        is_ticked={@shown.is_ticked(post.number)}
+        on.tick={@shown.set_ticked(post.number, value)}
+        on.hide={press(:hide([as_seen(post)], value))}
       />
     }
     if @run.posts.is_empty() {
@@ -111,7 +108,7 @@ view RunScreen(id: Int) at "/patrol/{id}" in PatrolLayout {
       on.choose={obey(value)}
     />
     if @arrivals > 0 {
-      <Arrivals count={@arrivals} on.show={@shown = @run.posts}/>
+      <Arrivals count={@arrivals} on.show={@shown.posts = @run.posts}/>
     }
   </div>
 }
