@@ -1,9 +1,13 @@
+import calls { Edit }
 import test_tabs { BrowserTab, css }
 import server/scenarios { TestClient, wait }
 import ./account { joined }
 import ./cast { clear_by, moderator, offered_to, reply_by, thread_by }
 import ./main { play }
+import ./patrol
+import ./patrol_log
 import ./posting { rewording }
+import ./wording { Wording }
 
 with scenarios, test_tabs
 
@@ -131,6 +135,33 @@ test "an edit of a cleared post is shown with its changes marked" {
   })
 }
 
+test "a changed title is marked, and drawn with all of a long post" {
+  play(() => {
+    (mo, pat) = (moderator("mo"), moderator("pat"))
+    paragraphs = List.filled_by(40, i => "This is paragraph {i}.")
+    was = Wording { title: "Slugs", body: paragraphs.join("\n\n") }
+    id = thread_by(pat, "Slugs", [was.body])
+    clear_by(mo, id)
+    _ = pat.send(Server.posting.reword(id, 1, Edit.of(was, Wording { ..was, title: "Pills" })))
+    tab = open_run(mo, id)
+    expect tab.has_text(css(".changes ins"), "Pills")
+    expect paragraphs.all(text => tab.has_text(css(".changes"), text))
+  })
+}
+
+test "what has just been brought onto the screen can't be cleared at once" {
+  play(() => {
+    (mo, pat) = (moderator("mo"), moderator("pat"))
+    id = thread_by(pat, "Slugs", ["Help"])
+    tab = open_run(mo, id)
+    reply_by(pat, id, "Anyone?")
+    wait(2s)
+    tab.click("Show the latest")
+    tab.press(each("c", "h"))
+    expect tab.is_disabled("Clear 2 posts") and offered_to(mo, id) == ["Help", "Anyone?"]
+  })
+}
+
 test "a full run stays whole when an earlier post rejoins the patrol" {
   play(() => {
     (mo, pat) = (moderator("mo"), moderator("pat"))
@@ -194,5 +225,93 @@ test "the thread shows a moderator what's hidden, why, and what's still unchecke
     tab.visit("/threads/{id}")
     expect tab.has_text(css("#post-2"), "Hidden by a moderator: off topic.")
     expect tab.texts(css(".is-waiting .post-body")) == ["Sorry."]
+  })
+}
+
+// ## What's drawn is what's cleared
+// No claim can say what a view draws. So this reads the screen before each press, and compares it
+// with what the server then clears.
+
+// `pick` chooses a reply. An edit may also be made while the press is on its way.
+type Event =
+  | reply
+  | reword(pick: u8)
+  | teammate_clears
+  | toggle(pick: u8)
+  | show_latest
+  | clear(overtaken_at: u8?)
+
+// With no more than these, the thread fits in one run.
+type Events = List<Event> where it.size <= 16
+
+// Quin writes the posts, and Mo has their run open. No wording is a part of any other.
+type Sitting {
+  mo: TestClient,
+  quin: TestClient,
+  tab: BrowserTab,
+  bodies: List<Text>,
+  time: Int = 0,
+}
+
+fn Sitting.new_body(edit self) -> Text {
+  @time += 1
+  "w{@time}w"
+}
+
+fn Sitting.reply_number(self, pick: u8) -> Int { 2 + Int(pick) % (@bodies.size - 1) }
+
+fn Sitting.reword(edit self, pick: u8) {
+  (number, body) = (@reply_number(pick), @new_body())
+  _ = @quin.send(rewording(1, number, @bodies[number - 1], body))
+  @bodies[number - 1] = body
+}
+
+fn Sitting.clear(edit self, overtaken_at: u8?) {
+  ticked = @mo.send(Server.patrol.run(1)).posts.filter(post => {
+    @tab.has_text(css("#run"), post.wording.body) and @tab.is_checked("Include post {post.number}")
+  })
+
+  if ticked.is_empty() { return }
+
+  logged_before = @mo.send(Server.patrol_log.latest()).size
+  @tab.set_network(:late_request(2s))
+  @tab.click("Clear {ticked.size.with_noun("post", "posts")}")
+  if overtaken_at is some(pick) { @reword(pick) }
+  @tab.set_network(:ok)
+  wait(5s)
+
+  log = @mo.send(Server.patrol_log.latest())
+  expect log[..log.size - logged_before].flat_map(entry => entry.numbers)
+    == ticked.filter(post => @bodies.has(post.wording.body)).map(post => post.number)
+  if @tab.address() != "/patrol/1" { @tab.visit("/patrol/1") }
+}
+
+test "whatever happens while a run is open, Clear covers just what's drawn and ticked" (
+  events: Events,
+) {
+  set_time_limit(5m)
+  play(() => {
+    (mo, pat, quin) = (moderator("mo"), moderator("pat"), moderator("quin"))
+    tab = open_run(mo, thread_by(quin, "Slugs", ["Help", "Beer", "Wool"]))
+    var sitting = Sitting { mo, quin, tab, bodies: ["Help", "Beer", "Wool"] }
+    for event in events + [Event.clear(none)] {
+      match event {
+        :reply => {
+          body = sitting.new_body()
+          reply_by(quin, 1, body)
+          sitting.bodies.push(body)
+        }
+        :reword(pick) => sitting.reword(pick)
+        :teammate_clears => clear_by(pat, 1)
+        :toggle(pick) => {
+          box = "Include post {sitting.reply_number(pick)}"
+          if tab.is_visible(box) and not tab.is_disabled(box) { tab.click(box) }
+        }
+        :show_latest => if tab.is_visible("Show the latest") { tab.click("Show the latest") }
+        :clear(overtaken_at) => sitting.clear(overtaken_at)
+      }
+
+      wait(2s)
+    }
   })
 }
