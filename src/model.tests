@@ -1,168 +1,272 @@
-// Compares the server with a plain model of the patrol, over generated histories. The model is
-// written from NOTES.md, and shares no code with the server.
-import calls { Edit, Seen }
+// Takes each step of a generated history on the server and in plain_forum.tests, and compares them.
+import calls { Edit, ExportCall, Seen }
 import server/scenarios { TestClient, wait }
-import ./cast { moderator, seen_by }
+import ./account { signed_in }
+import ./backlog
 import ./deciding
 import ./decision { SeenPost }
 import ./main { play }
 import ./patrol
+import ./patrol_log
 import ./people { invited }
+import ./plain_forum { Forum, Person, PlainPost, Treatment }
+import ./post { Hiding }
 import ./posting
+import ./standing { Trust }
 import ./threads
 import ./wording { Wording }
 
-// Mo and Pat moderate, Reg is a regular, and Newt is a newcomer.
-type Person = mo | pat | reg | newt
-type Deed = write | reword | look | clear | look_and_clear | hide | restore
-
-// `pick` chooses the thread or the post.
-type Step { who: Person, deed: Deed, pick: u8 }
-
-type ModelPost {
-  thread: Int,
-  number: Int,
-  author: Person,
-  text: Text,  // No two wordings have the same.
-  since: Int,
-  readers: Set<Person> = Set(),
-  is_hidden: Bool = false,
-}
-
-fn ModelPost.is_unchecked(self) -> Bool {
-  not @is_hidden and @readers.size < if @author is :newt { 2 } else { 1 }
-}
-
-fn ModelPost.is_for(self, who: Person) -> Bool {
-  @is_unchecked() and @author != who and not @readers.has(who)
-}
-
-// What a moderator last looked at. The model goes by `texts`, and the server is sent `run`.
-type Screen { thread: Int = 1, texts: List<Text> = [], run: List<SeenPost> = [] }
-
 type World {
-  clients: List<TestClient>,
-  posts: List<ModelPost> = [],
-  screens: List<Screen> = [Screen {}, Screen {}],
-  time: Int = 0,
+  admin: TestClient,  // who only gives out roles, sets standings and watches
+  accounts: List<(TestClient, Text)>,
+  began_at: Moment,
+  model: Forum = Forum {},
+  screens: Map<Person, List<PlainPost>> = Map(),  // the run that each last looked at
+  patrollers: List<Person> = [:mo, :pat],         // One who has been demoted keeps trying.
 }
 
+// Newt begins with four cleared posts and a fifth that's half checked, so that a few steps can make
+// a regular of him and unmake him again. Reg's opening post has been cleared, edited and cleared.
 fn World.new() -> World {
-  (mo, (reg, reg_id), (newt, newt_id)) = (moderator("mo"), invited("reg"), invited("newt"))
-  mo.send(Server.people.set_trust(reg_id, :always_regular))
-  mo.send(Server.people.set_trust(newt_id, :always_newcomer))
-  var world = World { clients: [mo, moderator("pat"), reg, newt] }
-  for author in [Person.newt, Person.reg] {
-    text = world.tick()
-    thread = world.clients[Int(author)].send(Server.posting.start_thread("A thread", text))
-    world.posts.push(ModelPost { thread, number: 1, author, text, since: world.time })
-  }
-
+  accounts = [
+    invited("mo", :moderator), invited("pat", :moderator), invited("reg"), invited("newt"),
+  ]
+  var world = World { admin: signed_in("admin"), accounts, began_at: Clock.now().round_down(1h) }
+  world.treat(:reg, :as_regular)
+  world.write(:reg, 1, title: "Slugs")
+  world.look_and_clear(:pat, 1)
+  world.reword(0)
+  world.look_and_clear(:mo, 1)
+  world.write(:newt, 2, title: "Seeds")
+  for _ in 0..3 { world.write(:newt, 2) }
+  world.look_and_clear(:pat, 2)
+  world.write(:newt, 2)
+  world.look_and_clear(:mo, 2)
+  world.write(:newt, 1)
+  world.look(:mo, 1)
+  world.look(:pat, 2)
   world
 }
 
-// Moves time on, and gives a wording that hasn't been used.
+// Steps are taken ten seconds into a minute and read back at thirty, so a wait's minutes are exact.
+fn World.wait_for_second(self, second: Int) {
+  wait(@began_at + 1m * @model.minute + 1s * second - Clock.now())
+}
+
+// Moves time on, and gives a text that hasn't been used.
 fn World.tick(edit self) -> Text {
-  wait(1s)
-  @time += 1
-  "Written at {@time}"
+  @model.pass_minutes(1)
+  @wait_for_second(10)
+  "Written at {@model.minute}"
 }
 
-fn World.write(edit self, author: Person, thread: Int) {
-  text = @tick()
-  call = Server.posting.reply(thread, text)
-  if @posts.any(post => post.thread == thread and post.number == 1 and post.is_hidden) {
-    expect @clients[Int(author)].send(call) fails e and e.kind is :forbidden
-    return
+fn World.client(self, who: Person) -> TestClient { @accounts[Int(who)].0 }
+
+fn World.send<T: Owned>(self, who: Person, call: ExportCall<T>, is_allowed: Bool) {
+  expect @client(who).post_call(call).status() == if is_allowed { 200 } else { 403 }
+}
+
+// ## Steps
+
+fn World.write(edit self, author: Person, thread: Int, title: Text? = none) {
+  body = @tick()
+  is_allowed = @model.write(author, thread, title, body)
+  match title {
+    some(text) => @send(author, Server.posting.start_thread(text, body), is_allowed)
+    none => @send(author, Server.posting.reply(thread, body), is_allowed)
   }
-
-  number = @clients[Int(author)].send(call)
-  @posts.push(ModelPost { thread, number, author, text, since: @time })
 }
 
-fn World.reword(edit self, index: Int) {
-  text = @tick()
-  edit post = @posts[index]
-  was = Wording { title: if post.number == 1 { "A thread" } else { none }, body: post.text }
-  call =
-    Server.posting.reword(post.thread, post.number, Edit.of(was, Wording { ..was, body: text }))
-  expect (@clients[Int(post.author)].send(call) fails _) == post.is_hidden
-  if post.is_hidden { return }
-  if not post.is_unchecked() { post.since = @time }
-  post.text = text
-  post.readers = Set()
+fn World.reword(edit self, index: Int, is_title: Bool = false) {
+  (text, post) = (@tick(), copy @model.posts[index])
+  was = Wording { title: post.words.title, body: post.words.body }
+  now = if is_title { Wording { ..was, title: text } } else { Wording { ..was, body: text } }
+  is_allowed = @model.reword(index, now.title, now.body)
+  @send(post.author, Server.posting.reword(post.thread, post.number, Edit.of(was, now)), is_allowed)
 }
 
-fn World.look(edit self, who: Person, thread: Int) {
-  offered = @posts.filter(post => post.thread == thread and post.is_for(who))
-  texts = offered[..min(offered.size, 20)].map(post => post.text)
-  @screens[Int(who)] = Screen { thread, texts, run: seen_by(@clients[Int(who)], thread) }
+fn World.look(edit self, who: Person, thread: Int) { @screens[who] = @model.run(who, thread) }
+fn World.screen(self, who: Person) -> List<PlainPost> { @screens.get(who) else [] }
+
+// What a page that shows these posts would send: their thread, and their wordings.
+fn as_sent(posts: [PlainPost]) -> (Int, List<SeenPost>) {
+  run = posts.map(post => SeenPost { number: post.number, revision: post.earlier.size + 1 })
+  (posts.first()?.thread else 1, run)
 }
 
 fn World.clear(edit self, who: Person) {
-  screen = @screens[Int(who)]
-  _ = @clients[Int(who)].send(Server.deciding.clear(screen.thread, screen.run))
-  for edit post in @posts {
-    if post.is_for(who) and screen.texts.has(post.text) { _ = post.readers.add(who) }
+  seen = @screen(who)
+  ((thread, run), is_allowed) = (as_sent(seen), @model.clear(who, seen))
+  @send(who, Server.deciding.clear(thread, run), is_allowed)
+}
+
+fn World.look_and_clear(edit self, who: Person, thread: Int) {
+  @look(who, thread)
+  @clear(who)
+}
+
+fn World.hide(edit self, who: Person, take seen: List<PlainPost>, insists: Bool = false) {
+  ((thread, run), is_allowed) = (as_sent(seen), @model.hide(who, seen, insists))
+  @send(who, Server.deciding.hide(thread, run, :spam, insists), is_allowed)
+}
+
+fn World.restore(edit self, who: Person, pick: Int) {
+  hidden =
+    List.filled_by(@model.posts.size, i => i).filter(i => @model.posts[i].hidden_by is not none)
+  if hidden.is_empty() { return }
+  index = hidden[pick % hidden.size]
+  post = copy @model.posts[index]
+  seen =
+    Seen.of(Hiding { reason: :spam, decision_id: (post.hidden_by else panic("it's hidden")) + 1 })
+  is_allowed = @model.restore(who, index)
+  @send(who, Server.deciding.restore(post.thread, post.number, seen), is_allowed)
+}
+
+fn World.undo(edit self, who: Person, index: Int) {
+  is_allowed = @model.undo(who, index)
+  @send(who, Server.patrol_log.undo(index + 1), is_allowed)
+}
+
+table trust_for(treatment: Treatment) -> Trust {
+  :by_their_posts => :automatic
+  :as_regular     => :always_regular
+  :as_newcomer    => :always_newcomer
+}
+
+fn World.treat(edit self, who: Person, treatment: Treatment) {
+  @model.treatments[who] = treatment
+  @admin.send(Server.people.set_trust(@accounts[Int(who)].1, trust_for(treatment)))
+}
+
+fn World.swap_role(edit self, who: Person) {
+  id = copy @accounts[Int(who)].1
+  if @model.moderators.has(who) {
+    @model.moderators.retain(it => it != who)
+    @admin.send(Server.people.set_role(id, :member))
+  } else {
+    @model.moderators.push(who)
+    @patrollers.push(who)
+    @admin.send(Server.people.set_role(id, :moderator))
   }
 }
 
-fn World.set_hidden(edit self, who: Person, index: Int, is_hidden: Bool) {
-  edit post = @posts[index]
-  if post.author == who { return }
-  client = @clients[Int(who)]
-  page = client.send(Server.threads.read(post.thread, (post.number + 24) / 25))
-  shown = page.posts[(post.number - 1) % 25]
-  if is_hidden {
-    seen = SeenPost { number: post.number, revision: shown.revision }
-    _ = client.send(Server.deciding.hide(post.thread, [seen], :spam))
-  } else if shown.hiding_to_restore is some(hiding) {
-    client.send(Server.deciding.restore(post.thread, post.number, Seen.of(hiding)))
-  }
+type Deed =
+  | write
+  | reword
+  | retitle
+  | look
+  | clear
+  | look_and_clear
+  | hide_run
+  | insist_on_hiding
+  | hide_post
+  | restore
+  | undo_own
+  | undo_any
+  | treat
+  | swap_role
+  | idle
 
-  post.is_hidden = is_hidden
-}
+// `pick` chooses the thread, the post, the press or the treatment. Small ones are the commonest, so
+// posts and presses count back from the latest.
+type Step { who: Person, deed: Deed, pick: u8 }
 
 fn World.take_step(edit self, step: Step) {
-  (thread, index) = (Int(step.pick) % 2 + 1, Int(step.pick) % @posts.size)
-  on_duty = Person.all[Int(step.who) % 2]
+  pick = Int(step.pick)
+  (thread, on_duty) = (pick % 2 + 1, @patrollers[(Int(step.who) + pick / 2) % @patrollers.size])
+  post_index = @model.posts.size - 1 - pick % @model.posts.size
+  press_index = @model.presses.size - 1 - pick % @model.presses.size
+  _ = @tick()
   match step.deed {
     :write => @write(step.who, thread)
-    :reword => @reword(index)
+    :reword => @reword(post_index)
+    :retitle => @reword(thread - 1, is_title: true)
     :look => @look(on_duty, thread)
     :clear => @clear(on_duty)
-    :look_and_clear => {
-      @look(on_duty, thread)
-      @clear(on_duty)
+    :look_and_clear => @look_and_clear(on_duty, thread)
+    :hide_run => @hide(on_duty, @screen(on_duty))
+    :insist_on_hiding => @hide(on_duty, @screen(on_duty), insists: true)
+    :hide_post => @hide(on_duty, [@model.posts[post_index]])
+    :restore => @restore(on_duty, pick)
+    :undo_own => @undo(@model.presses[press_index].by, press_index)
+    :undo_any => @undo(on_duty, press_index)
+    :treat => @treat(step.who, Treatment.all[pick % 3])
+    :swap_role => @swap_role(step.who)
+    :idle => @model.pass_minutes(40 * (pick % 4 + 1))
+  }
+}
+
+// ## Comparing
+
+fn text_of(wording: Wording) -> Text { "{wording.title else ""}: {wording.body}" }
+
+fn World.compare_patrol(self, who: Person) {
+  queue = @client(who).send(Server.patrol.queue())
+  expect queue.map(row => (row.id, some(row.title), row.waiting, row.for_me, row.from_newcomers))
+    == @model.queue().map(
+      posts => (
+        posts[0].thread,
+        @model.opening(posts[0].thread).words.title,
+        posts.size,
+        posts.count(post => post.is_for(who)),
+        posts.count(post => post.words.needs == 2),
+      )
+    )
+  expect @client(who).send(Server.patrol.count_for_me()) == @model.posts.count(it => it.is_for(who))
+
+  for thread in 1..=2 {
+    (run, plain) = (@client(who).send(Server.patrol.run(thread)).posts, @model.run(who, thread))
+    expect run.map(it => SeenPost { number: it.number, revision: it.revision }) == as_sent(plain).1
+    expect run.map(it => text_of(it.wording)) == plain.map(it => it.words.text())
+    expect run.map(it => it.cleared_wording.map(text_of)) == plain.map(it => it.last_cleared())
+    expect run.map(it => (it.checks_needed, it.checked_by))
+      == plain.map(it => (it.words.needs, it.words.readers.map(reader => Text(reader.name))))
+  }
+}
+
+fn World.compare_thread(self, who: Person, thread: Int) {
+  shown = @client(who).send(Server.threads.read(thread, 1)).posts
+  plain = @model.posts.filter(post => post.thread == thread and post.number <= 25)
+  is_moderator = @model.moderators.has(who)
+  expect shown.map(it => it.is_waiting) == plain.map(it => is_moderator and it.is_unchecked())
+  expect shown.map(it => it.wording.map(text_of)) == plain.map(it => {
+    if it.hidden_by is none or is_moderator or it.author == who {
+      some(it.words.text())
+    } else {
+      none
     }
-    :hide => @set_hidden(on_duty, index, true)
-    :restore => @set_hidden(on_duty, index, false)
-  }
+  })
 }
 
-// Each waiting thread's id, with how many of its posts are unchecked and how many are for `who`.
-fn World.queue_for(self, who: Person) -> List<(Int, Int, Int)> {
-  unchecked = @posts.filter(post => post.is_unchecked()).sorted_by(post => post.since)
-  var queue = List<(Int, Int, Int)>()
-  for oldest in unchecked {
-    if queue.any(row => row.0 == oldest.thread) { continue }
-    in_thread = unchecked.filter(post => post.thread == oldest.thread)
-    queue.push((oldest.thread, in_thread.size, in_thread.count(post => post.is_for(who))))
+fn World.compare(self) {
+  @wait_for_second(30)
+  for who in @model.moderators { @compare_patrol(who) }
+
+  everyone = @admin.send(Server.people.list())
+  for who in Person.all {
+    listed = everyone.first_where(it => it.name == who.name) else panic("everyone is listed")
+    expect listed.standing.name == @model.standing(who)
+    expect listed.cleared_posts == @model.cleared_count(who)
+    for thread in 1..=2 { @compare_thread(who, thread) }
   }
 
-  queue
+  log = @admin.send(Server.patrol_log.latest()).reversed()
+  expect log.map(it => (it.moderator, it.numbers.size, it.is_undone))
+    == @model.presses.map(it => (Text(it.by.name), it.texts.size, it.is_undone))
+
+  chart = @admin.send(Server.backlog.history(:day))
+  expect chart.map(point => (point.waiting, point.longest_wait_minutes)) == @model.day_chart()
 }
 
-test "each moderator's queue agrees with the model" (steps: List<Step>) with scenarios {
-  set_time_limit(5m)
+test "the queue, runs, threads, standings, log and charts agree with the model" (steps: List<Step>)
+    with scenarios {
+  set_time_limit(10m)
   play(() => {
     var world = World()
+    world.compare()
     for step in steps {
       world.take_step(step)
-      for who in [Person.mo, Person.pat] {
-        queue = world.clients[Int(who)].send(Server.patrol.queue())
-        expect queue.map(row => (row.id, row.waiting, row.for_me)) == world.queue_for(who)
-      }
+      world.compare()
     }
   })
 }

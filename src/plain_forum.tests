@@ -1,0 +1,184 @@
+// A plain model of the forum, which model.tests compares with the server. It's written from
+// NOTES.md, and shares no code with the server. It keeps every wording with its readers, and works
+// the rest out from those. Times are whole minutes since the scene began.
+
+pub type Person = mo | pat | reg | newt
+pub type Treatment = by_their_posts | as_regular | as_newcomer
+
+pub data Words { title: Text?, body: Text, needs: Int, readers: List<Person> = [] }
+
+// No two wordings have the same.
+pub fn Words.text(self) -> Text { "{@title else ""}: {@body}" }
+
+fn Words.is_cleared(self) -> Bool { @readers.size >= @needs }
+
+pub data PlainPost {
+  thread: Int,
+  number: Int,
+  author: Person,
+  words: Words,
+  since: Int,
+  earlier: List<Words> = [],
+  hidden_by: Int? = none,  // which press
+}
+
+pub fn PlainPost.is_unchecked(self) -> Bool { @hidden_by is none and not @words.is_cleared() }
+
+pub fn PlainPost.is_for(self, who: Person) -> Bool {
+  @is_unchecked() and @author != who and not @words.readers.has(who)
+}
+
+pub fn PlainPost.last_cleared(self) -> Text? {
+  (@earlier + [@words]).last_where(words => words.is_cleared())?.text()
+}
+
+pub type Button = clear | hide | restore
+pub data Press { by: Person, button: Button, texts: List<Text>, is_undone: Bool = false }
+
+pub data Forum {
+  minute: Int = 0,
+  moderators: List<Person> = [:mo, :pat],
+  treatments: Map<Person, Treatment> = Map(),
+  posts: List<PlainPost> = [],
+  presses: List<Press> = [],
+  hour_ends: List<(Int, Int)> = [],  // the backlog as each hour ended
+}
+
+// ## Reading it
+
+pub fn Forum.cleared_count(self, who: Person) -> Int {
+  @posts.count(
+    post => post.author == who and post.hidden_by is none and post.last_cleared() is not none
+  )
+}
+
+pub fn Forum.standing(self, who: Person) -> Text {
+  if @moderators.has(who) { return "moderator" }
+  match @treatments.get(who) else Treatment.by_their_posts {
+    :as_regular => "regular"
+    :by_their_posts if @cleared_count(who) >= 5 => "regular"
+    else => "newcomer"
+  }
+}
+
+pub fn Forum.opening(self, thread: Int) -> PlainPost {
+  @posts.first_where(post => post.thread == thread) else panic("there's no such thread")
+}
+
+pub fn Forum.run(self, who: Person, thread: Int) -> List<PlainPost> {
+  offered = @posts.filter(post => post.thread == thread and post.is_for(who))
+  offered[..min(offered.size, 20)]
+}
+
+// Each waiting thread's unchecked posts.
+pub fn Forum.queue(self) -> List<List<PlainPost>> {
+  var threads = Map<Int, List<PlainPost>>()
+  for post in @posts.filter(it => it.is_unchecked()).sorted_by(it => it.since) {
+    threads.get_or_insert(post.thread, []).push(post)
+  }
+
+  threads.values()
+}
+
+// How many posts are unchecked, and the longest that one has waited.
+fn Forum.backlog(self) -> (Int, Int) {
+  waits = @posts.filter(post => post.is_unchecked()).map(post => @minute - post.since)
+  (waits.size, waits.max() else 0)
+}
+
+pub fn Forum.day_chart(self) -> List<(Int, Int)> {
+  points = List.filled(24, (0, 0)) + @hour_ends + [@backlog()]
+  points[points.size - 24..]
+}
+
+// ## Changing it
+// Those that return a Bool give false if the server should refuse.
+
+pub fn Forum.pass_minutes(edit self, count: Int) {
+  for _ in 0..count {
+    if @minute % 60 == 59 { @hour_ends.push(@backlog()) }
+    @minute += 1
+  }
+}
+
+fn Forum.words_by(self, author: Person, title: Text?, body: Str) -> Words {
+  Words { title, body, needs: if @standing(author) == "newcomer" { 2 } else { 1 } }
+}
+
+pub fn Forum.write(edit self, author: Person, thread: Int, title: Text?, body: Str) -> Bool {
+  number = @posts.count(post => post.thread == thread) + 1
+  if number > 1 and @opening(thread).hidden_by is not none { return false }
+  words = @words_by(author, title, body)
+  @posts.push(PlainPost { thread, number, author, words, since: @minute })
+  true
+}
+
+pub fn Forum.reword(edit self, index: Int, title: Text?, body: Str) -> Bool {
+  words = @words_by(@posts[index].author, title, body)
+  edit post = @posts[index]
+  if post.hidden_by is not none { return false }
+  if not post.is_unchecked() { post.since = @minute }
+  post.earlier.push(replace(edit post.words, words))
+  true
+}
+
+// `seen` has the posts as they were on the moderator's screen.
+pub fn Forum.clear(edit self, who: Person, seen: [PlainPost]) -> Bool {
+  if not @moderators.has(who) { return false }
+  var covered = List<Text>()
+  for edit post in @posts {
+    if post.is_for(who) and seen.any(it => it.words.text() == post.words.text()) {
+      post.words.readers.push(who)
+      covered.push(post.words.text())
+    }
+  }
+
+  @log(who, :clear, covered)
+  true
+}
+
+pub fn Forum.hide(edit self, who: Person, seen: [PlainPost], insists: Bool) -> Bool {
+  if not @moderators.has(who) or seen.any(post => post.author == who) { return false }
+  var covered = List<Text>()
+  for edit post in @posts {
+    shown =
+      seen.first_where(it => (it.thread, it.number) == (post.thread, post.number)) else continue
+    if post.hidden_by is none and (insists or shown.words.text() == post.words.text()) {
+      post.hidden_by = @presses.size
+      covered.push(post.words.text())
+    }
+  }
+
+  @log(who, :hide, covered)
+  true
+}
+
+pub fn Forum.restore(edit self, who: Person, index: Int) -> Bool {
+  post = copy @posts[index]
+  if not @moderators.has(who) or post.author == who or post.hidden_by is none { return false }
+  @posts[index].hidden_by = none
+  @log(who, :restore, [post.words.text()])
+  true
+}
+
+pub fn Forum.undo(edit self, who: Person, index: Int) -> Bool {
+  press = copy @presses[index]
+  if not @moderators.has(who) or press.by != who { return false }
+  if press.is_undone or press.button is :restore { return false }
+  for edit post in @posts {
+    if post.hidden_by == index { post.hidden_by = none }
+    post.words.take_back(press)
+    for edit words in post.earlier { words.take_back(press) }
+  }
+
+  @presses[index].is_undone = true
+  true
+}
+
+fn Words.take_back(edit self, press: Press) {
+  if press.button is :clear and press.texts.has(@text()) { @readers.retain(it => it != press.by) }
+}
+
+fn Forum.log(edit self, by: Person, button: Button, texts: [Text]) {
+  if not texts.is_empty() { @presses.push(Press { by, button, texts }) }
+}
