@@ -48,7 +48,7 @@ export query read(user: User, db: State, thread_id: Int, wanted_page: Int) -> Th
   }
 }
 
-fn shown(db: State, user: User, key: PostKey, post: Post) -> ShownPost {
+pub fn shown(db: State, user: User, key: PostKey, post: Post) -> ShownPost {
   ShownPost {
     number: key.1,
     author: account.name_of(db, post.author_id),
