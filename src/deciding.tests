@@ -6,6 +6,7 @@ import ./cast { clear_by, hiding_of, moderator, offered_to, reply_by, seen_by, t
 import ./forum
 import ./main { play }
 import ./patrol
+import ./patrol_log
 import ./posting { rewording }
 import ./threads
 
@@ -80,6 +81,25 @@ test "of three moderators who clear a newcomer's post at once, two are counted" 
     })
 
     expect team[0].send(Server.patrol.queue()).is_empty()
+  })
+}
+
+test "an edit that races with a Clear stays unchecked, whichever comes first" {
+  play(() => {
+    (mo, pat) = (moderator("mo"), moderator("pat"))
+    id = thread_by(pat, "Slugs", ["Help", "Beer?"])
+    racing = [
+      mo.new_call(Server.deciding.clear(id, seen_by(mo, id))),
+      pat.new_call(rewording(id, 2, "Beer?", "Salt?")),
+    ]
+    simulate(only: [], () => {
+      expect tasks.map_index(2, i => racing[i].send().status()) == [200, 200]
+    })
+
+    expect offered_to(mo, id) == ["Salt?"]
+    was_cleared_first = mo.send(Server.patrol_log.latest())[0].numbers.has(2)
+    expect (mo.send(Server.patrol.run(id)).posts[0].cleared_wording is not none)
+      == was_cleared_first
   })
 }
 
