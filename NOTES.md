@@ -7,6 +7,7 @@ The brief doesn't settle these. Each says what the app does for now.
 - **What happens to waiting posts when their author's standing changes?** Nothing. A wording needs the checks that it needed when it was written. Otherwise one moderator could promote a newcomer, and then clear their post alone.
 - **Does hiding a newcomer's post take two moderators as well?** No, one is enough, since spam shouldn't stay up until a second comes along.
 - **Do posts wait for the patrol before they appear?** No. They appear at once, as in any forum.
+- **May members see who is a newcomer?** Yes, a post has a Newcomer badge. So when someone's next post or edit has none, members can guess that five of theirs have been cleared. Showing the badge only to moderators would close that.
 - **What if the team is too small?** The rules don't bend. With one moderator, newcomers' posts and that moderator's own stay unchecked, and the patrol screen says why.
 
 ## Rules that always hold
@@ -45,9 +46,9 @@ The forum:
 - Everyone sees that a post was hidden, whose it was and why. It can't be edited, and doesn't count toward becoming a regular. What others have quoted from it stays.
 - Hiding an opening post takes the thread off other members' lists, and closes it. Its replies can still be read by their links, and still need checking.
 - A restored post goes back to its old place in the queue, unless it had been cleared.
-- A moderator can undo their own presses, from the latest 200 in the log. That never undoes a teammate's.
+- A moderator can undo their own presses, from the latest 200 in the log. That never undoes a teammate's. If the post has been edited since, it keeps its new place in the queue, and is compared with the last wording that's still cleared.
 - A check still counts after its moderator has left the team.
-- Members aren't shown what has been checked.
+- Members aren't shown what has been checked, or how many presses the team has made.
 - "Start patrolling" and "Next thread" pass over threads with nothing for you, and leave one that a teammate is reading until there's no other. The queue's order doesn't change.
 - The charts show the backlog at the end of each hour, so a post that came and was cleared within one hour isn't on them.
 - Posts can't be deleted. Names can't be changed, and two people may have the same one.

@@ -13,28 +13,56 @@ Open http://127.0.0.1:8081 and sign in with those. Then invite a second moderato
 Any admin can demote or disable any other.
 
 ## What's proved
-`stet prove` shows these for every mutation, including any that's added later. It takes Stet's store on trust.
+`stet prove` takes Stet's store and page runtime on trust, and says nothing of a call that panics.
 
-- A new or edited post starts with no checks.
+**For every mutation,** including any that's added later (src/state.stet):
+
+- A new or edited post starts with no checks, and with the standing that its author is due by their role, by what a moderator has set, or by five cleared posts that aren't hidden.
 - Only moderators give checks, and each gives or takes back only their own.
-- Only a moderator hides or restores a post, and never their own.
+- A post's wait begins when it's written, and begins again only when it's edited after being cleared.
+- A replaced wording counts as cleared just if it was, and stops only if a check of it is undone.
+- Only a moderator hides or restores a post, and never their own. A hidden post takes no edits, and a hidden thread no replies.
 - Only a moderator sets someone's standing by hand.
 - Nobody posts in another's name or edits another's post, and no post or wording is ever lost or rewritten.
-- An entry in the log never changes, except that its moderator can mark it undone.
+- Only moderators add to the log. An entry never changes, except that its moderator can mark it undone.
+- The charts' saved figures change only for the present hour.
 
-It shows these of the functions that decide:
+These are about changes, so they don't cover rows that an earlier release saved.
 
-- A Clear that succeeds gives the moderator's check to each waiting post that it names by its current wording, and changes no other post.
-- A cleared post has a check from someone other than its author, and a newcomer's has two from different people. No post needs more. This rests on a rule that's checked whenever a post is made or changed: it can't hold its author's check, or the same check twice.
-- Editing an unchecked post doesn't restart its wait.
-- There's one way to read a post's words, and it gives hidden or earlier ones only to their author and the moderators.
+**Of each press** (src/press_specs.stet):
+
+- Clear gives the moderator's check to each waiting post that it names by its current wording.
+- Hide hides each post in view that it names by its current wording, or by any wording if the moderator insists.
+- Restore brings back one post, if that's still hidden by the press that the moderator saw.
+- Each of those logs just the wordings that it covered.
+- Undo takes back that entry's checks, or brings back the posts that it still hides.
+- None of the four changes anything else about any post. Each is accepted whenever the rules allow it, and refused otherwise.
+
+**Of what moderators are sent** (src/patrol.stet and src/post.stet):
+
+- The queue has just the threads with an unchecked post, in the order of their oldest.
+- A run has just the posts that wait for that moderator, up to 20, each with the words of the revision that a press will name.
+- A cleared post has a check from someone other than its author, and a newcomer's has two from different people. No post needs more. This rests on the first check under the next heading.
+
+**Of the page** (site/src/app.stet):
+
+- Only the run's screen sends Clear, and that names only the ticked wordings of a run that the page holds. No proof can say what's drawn, so that this is the run on the screen is only tested.
+- It only insists on hiding an edited post after a yes in a dialog.
+
+**Of what members are sent** (src/access.stet and src/privacy.stet):
+
+- There's one way to read a post's words, and it gives hidden or earlier ones only to their author and the moderators. For anyone else, they make no difference to how any post or title is shown.
+- A post is shown to a member in the same way whatever checks it has had, wherever it is in the queue and whichever press hid it. Its author's standing does show, which NOTES.md asks about. Both proofs stop at a single post, and whole replies are only tested.
+
+## What's checked as it runs
+- A post can't hold its author's check, the same check twice, or more than it needs.
+- Only a moderator sets someone else's name.
 
 ## What's only tested
-- That the page names just the wordings that it has drawn, and everything else about the page.
-- Who counts as a newcomer.
-- The queue's order and counts, which are compared with a plain model in src/model.tests.
-- Which posts Hide and Undo cover, that a fair press isn't refused, the charts, and who is reading what.
-- That no reply gives away a hidden post or an email address, and that members are kept off the patrol screens.
+- That Clear covers all and only the posts that are drawn and ticked, over generated sittings in src/run_screen.tests. The rest of the page has example scenes, including which posts its Hide names.
+- The queue's counts and titles, what an edit is compared with, the charts, and that fair queries, posts and edits aren't refused. src/model.tests compares these with a plain model, over generated histories of posts, edits, stale presses, undos, standings and roles.
+- That no reply gives away a hidden thread or reply, an earlier wording, an email address or a check, and that members are kept off the patrol screens (src/access.tests). Timing isn't compared.
+- Races, crashes, who is reading what, and the upgrade of posts that the first release saved.
 
 Nothing limits how fast a member can post. A moderator can disable their account.
 
@@ -54,3 +82,5 @@ For a hosting service, run `stet release --verify --target x86_64-linux-gnu` and
 - DATA is the folder that it saves in, which has to be on a disk that lasts. After the first start, set DATA_THERE=1, so that it won't start empty if that disk is missing. Back it up with `out/backup --from FOLDER --to NEW_FOLDER`, and never with cp.
 - ADMIN_EMAIL and ADMIN_PASSWORD add an admin. Use an address that's yours, since its mail can reset the password. If no admin can sign in, a new address adds another.
 - SMTP is the mail relay's HOST:PORT, and SMTP_LOGIN is user:password@HOST if it needs a login. MAIL_FROM is the sender's address, and SITE_URL is where a mail's links lead.
+
+This release upgrades the saved posts, so going back to the first one needs a backup from before it.
