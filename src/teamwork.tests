@@ -1,9 +1,15 @@
 // What a moderator's open run does while their teammates work on the same posts.
-import test_tabs { css }
-import server/scenarios { wait }
-import ./cast { hiding_of, moderator, offered_to, thread_by }
+import calls { Seen }
+import test_tabs { BrowserTab, css }
+import server/scenarios { TestClient, wait }
+import ./account { joined }
+import ./cast { clear_by, hiding_of, moderator, offered_to, reply_by, seen_by, thread_by }
+import ./deciding
+import ./decision { SeenPost }
 import ./main { play }
 import ./patrol_log
+import ./posting { rewording }
+import ./threads
 
 with scenarios, test_tabs
 
@@ -20,5 +26,74 @@ test "a post that was shown as dealt with doesn't slip back into the press" {
     wait(300ms)
     tab.press("c")
     expect offered_to(mo, id) == ["Pills"]
+  })
+}
+
+// ## Generated teamwork
+// Ann is a newcomer with two replies, and Mo has their run open. `pick` chooses the teammate who
+// acts, and the reply.
+
+type Deed = check | hide_or_restore | undo | reword | show_latest
+type Step { deed: Deed, pick: u8 }
+type Steps = List<Step> where it.size <= 12
+
+type Team { ann: TestClient, mo: TestClient, teammates: List<TestClient>, tab: BrowserTab }
+
+// The first reply begins as an edit of a cleared wording, and the second as half checked.
+fn Team.new() -> Team {
+  (ann, mo, pat, quin) = (joined("ann"), moderator("mo"), moderator("pat"), moderator("quin"))
+  id = thread_by(ann, "Slugs", ["Help", "Beer"])
+  clear_by(pat, id)
+  clear_by(quin, id)
+  reply_by(ann, id, "Wool")
+  clear_by(quin, id)
+  _ = ann.send(rewording(id, 2, "Beer", "Salt"))
+  tab = mo.open_tab("/patrol/{id}")
+  wait(1s)
+  Team { ann, mo, teammates: [pat, quin], tab }
+}
+
+fn Team.take_step(self, step: Step) {
+  (teammate, number) = (@teammates[step.pick % 2], 2 + Int(step.pick) / 2 % 2)
+  post = copy teammate.send(Server.threads.read(1, 1)).posts[number - 1]
+  seen = SeenPost { number, revision: post.revision }
+  match step.deed {
+    :check => _ = teammate.send(Server.deciding.clear(1, [seen]))
+    :hide_or_restore => match post.hiding_to_restore {
+      some(hiding) => teammate.send(Server.deciding.restore(1, number, Seen.of(hiding)))
+      none => _ = teammate.send(Server.deciding.hide(1, [seen], :spam))
+    }
+    :undo => {
+      latest = copy teammate.send(Server.patrol_log.latest()).first_where(entry => entry.may_undo)
+      if latest is some(entry) { teammate.send(Server.patrol_log.undo(entry.id)) }
+    }
+    :reword => if post.hidden_for is none and post.wording is some(wording) {
+      _ = @ann.send(rewording(1, number, wording.body, "{wording.body}!"))
+    }
+    :show_latest => if @tab.is_visible("Show the latest") { @tab.click("Show the latest") }
+  }
+
+  wait(2s)
+}
+
+fn ticked_in(tab: BrowserTab) -> List<Int> {
+  [1, 2, 3].filter(
+    number => tab.is_visible("Include post {number}") and tab.is_checked("Include post {number}")
+  )
+}
+
+test "nothing that others do puts a post into a moderator's press" (steps: Steps) {
+  set_time_limit(5m)
+  play(() => {
+    team = Team()
+    for step in steps {
+      before = ticked_in(team.tab)
+      team.take_step(step)
+      if step.deed is :show_latest {
+        expect ticked_in(team.tab) == seen_by(team.mo, 1).map(seen => seen.number)
+      } else {
+        expect ticked_in(team.tab).all(number => before.has(number))
+      }
+    }
   })
 }
