@@ -25,7 +25,7 @@ test "a post that was shown as dealt with doesn't slip back into the press" {
     pat.send(Server.patrol_log.undo(1))
     wait(300ms)
     tab.press("c")
-    expect offered_to(mo, id) == ["Pills"]
+    expect offered_to(mo, id) == ["Pills"] and tab.is_disabled("Clear 1 post")
   })
 }
 

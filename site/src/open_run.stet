@@ -6,6 +6,22 @@ pub data OpenRun {
   thread_id: Int,
   posts: List<RunPost>,
   unticked: Set<Int> = Set(),  // by post number
+  dropped: Set<Int> = Set(),  // the posts that have left the press since they were drawn
+  times_shown: Int = 1,
+}
+
+pub fn OpenRun.show(edit self, take posts: List<RunPost>) {
+  @posts = posts
+  @dropped = Set()
+  @times_shown += 1
+}
+
+// A moderator skips a post that's grayed out, so it stays out even if it rejoins the patrol.
+// `to_check` is the server's latest list of what waits for them.
+pub fn OpenRun.drop_stale(edit self, to_check: [SeenPost]) {
+  for post in @posts {
+    if not to_check.has(as_seen(post)) { _ = @dropped.add(post.number) }
+  }
 }
 
 pub fn OpenRun.is_ticked(self, number: Int) -> Bool { not @unticked.has(number) }
@@ -14,9 +30,8 @@ pub fn OpenRun.set_ticked(edit self, number: Int, is_ticked: Bool) {
   if is_ticked { _ = @unticked.swap_remove(number) } else { _ = @unticked.add(number) }
 }
 
-// `to_check` is the server's latest list of what waits for this moderator.
 pub fn OpenRun.still_open(self, to_check: [SeenPost]) -> List<RunPost> {
-  @posts.filter(post => freshness_of(post, to_check) is :current)
+  @posts.filter(post => @freshness_of(post, to_check) is :current)
 }
 
 pub fn OpenRun.chosen(self, to_check: [SeenPost]) -> List<SeenPost> {
@@ -28,7 +43,7 @@ pub fn OpenRun.chosen(self, to_check: [SeenPost]) -> List<SeenPost> {
 
 // Whether the run has this very wording, and it's ticked.
 pub spec fn OpenRun.has_ticked(self, seen: SeenPost) -> Bool {
-  not @unticked.has(seen.number) and any post in @posts {
+  not @unticked.has(seen.number) and not @dropped.has(seen.number) and any post in @posts {
     post.number == seen.number and post.revision == seen.revision
   }
 }
@@ -38,9 +53,10 @@ pub fn as_seen(post: RunPost) -> SeenPost {
 }
 
 // What has become of a post since it was drawn.
-pub type Freshness = current | edited | dealt_with
+pub type Freshness = current | edited | dealt_with | returned
 
-pub fn freshness_of(post: RunPost, to_check: [SeenPost]) -> Freshness {
+pub fn OpenRun.freshness_of(self, post: RunPost, to_check: [SeenPost]) -> Freshness {
   latest = to_check.first_where(it => it.number == post.number) else return :dealt_with
-  if latest.revision == post.revision { :current } else { :edited }
+  if latest.revision != post.revision { return :edited }
+  if @dropped.has(post.number) { :returned } else { :current }
 }

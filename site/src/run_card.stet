@@ -57,6 +57,7 @@ fn remark_on(post: RunPost, freshness: Freshness) -> Text? {
   }
 
   if freshness is :dealt_with { return "Dealt with since you opened it." }
+  if freshness is :returned { return "Back on the patrol, but your press leaves it out." }
   if post.checked_by.first() is some(name) {
     return "{name} has checked this. Your check clears it."
   }

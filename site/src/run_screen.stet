@@ -8,7 +8,7 @@ import ../../share/reasons { Reason }
 import ../../src/decision { SeenPost }
 import ../../src/patrol
 import ../../src/presence
-import ./open_run { OpenRun, as_seen, freshness_of }
+import ./open_run { OpenRun, as_seen }
 import ./patrol_layout { PatrolLayout }
 import ./presses { posts }
 import ./run_buttons { RunButtons, RunCommand, run_commands }
@@ -37,8 +37,14 @@ view RunScreen(id: Int) at "/patrol/{id}" in PatrolLayout {
   live arrivals = @run.posts.count(post => not @still_open.any(it => it.number == post.number))
   live may_press = @has_settled and not @chosen.is_empty() and not press.running
 
+  task drop_stale {
+    restart on @run.to_check
+
+    @shown.drop_stale(@run.to_check)
+  }
+
   task settle {
-    restart on @shown.posts
+    restart on @shown.times_shown
 
     @has_settled = false
     await sleep(settling_time)
@@ -55,10 +61,10 @@ view RunScreen(id: Int) at "/patrol/{id}" in PatrolLayout {
 
     if @run.posts.is_empty() { return go_to(next_stop(@threads, @readers)) }
     if @still_open.is_empty() {
-      @shown.posts = @run.posts
+      @shown.show(@run.posts)
       Window.scroll_to("run")
     } else {
-      @shown.posts = @still_open
+      @shown.show(@still_open)
     }
   }
 
@@ -92,7 +98,7 @@ view RunScreen(id: Int) at "/patrol/{id}" in PatrolLayout {
       <RunCard
         thread_id={id}
         post={post}
-        freshness={freshness_of(post, @run.to_check)}
+        freshness={@shown.freshness_of(post, @run.to_check)}
         is_ticked={@shown.is_ticked(post.number)}
         on.tick={@shown.set_ticked(post.number, value)}
         on.hide={press(:hide([as_seen(post)], value))}
@@ -108,7 +114,7 @@ view RunScreen(id: Int) at "/patrol/{id}" in PatrolLayout {
       on.choose={obey(value)}
     />
     if @arrivals > 0 {
-      <Arrivals count={@arrivals} on.show={@shown.posts = @run.posts}/>
+      <Arrivals count={@arrivals} on.show={@shown.show(@run.posts)}/>
     }
   </div>
 }
