@@ -29,6 +29,18 @@ test "a post that was shown as dealt with doesn't slip back into the press" {
   })
 }
 
+test "a moderator isn't told that theirs is the first check once a teammate has given it" {
+  play(() => {
+    (mo, pat) = (moderator("mo"), moderator("pat"))
+    id = thread_by(joined("ann"), "Hello", ["I'm new."])
+    tab = mo.open_tab("/patrol/{id}")
+    expect tab.texts(css(".remark")) == ["Needs two moderators. Yours is the first check."]
+    clear_by(pat, id)
+    wait(2s)
+    expect tab.texts(css(".remark")) == ["pat has checked this. Your check clears it."]
+  })
+}
+
 // ## Generated teamwork
 // Ann is a newcomer with two replies, and Mo has their run open. `pick` chooses the teammate who
 // acts, and the reply.
