@@ -109,3 +109,24 @@ test "nothing that others do puts a post into a moderator's press" (steps: Steps
     }
   })
 }
+
+// What a card says of a post's checks, and which of its words it marks as changed.
+fn notes_on(tab: BrowserTab, number: Int) -> List<Text> {
+  tab.texts(css(".post:has([aria-label='Include post {number}']) :is(.remark, ins, del)"))
+}
+
+test "each ticked post is described as it would be in a run that had just been opened" (
+  steps: Steps,
+) {
+  set_time_limit(5m)
+  play(() => {
+    team = Team()
+    for step in steps { team.take_step(step) }
+
+    fresh = team.mo.open_tab("/patrol/1")
+    for number in ticked_in(team.tab) {
+      expect not notes_on(fresh, number).is_empty()
+      expect notes_on(team.tab, number) == notes_on(fresh, number)
+    }
+  })
+}
