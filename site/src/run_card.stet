@@ -6,9 +6,12 @@ import ./open_run { Freshness }
 import ./post_parts { Byline, Changes, WholeWording, post_link }
 import ./presses { HideMenu }
 
+// The words come from `post`, which holds still. What the team has done with them comes from
+// `latest`, which is none if the post isn't in the run that the server would give now.
 pub view RunCard(
   thread_id: Int,
   post: RunPost,
+  latest: RunPost?,
   freshness: Freshness,
   is_ticked: Bool,
   on.tick: Bool,
@@ -31,13 +34,14 @@ pub view RunCard(
       <Byline author={post.author} standing={post.standing} posted_at={post.posted_at}/>
       <a class="post-number" href={post_link(thread_id, post.number)}>"#{post.number}"</a>
     </header>
-    if post.cleared_wording is some(cleared) {
+    compared = if freshness is :current { latest?.cleared_wording } else { post.cleared_wording }
+    if compared is some(cleared) {
       <Changes before={cleared} after={post.wording}/>
     } else {
       <WholeWording wording={post.wording}/>
     }
     <footer>
-      if remark_on(post, freshness) is some(remark) { <small class="muted remark">{remark}</small> }
+      if remark_on(latest, freshness) is some(remark) { <small class="muted remark">{remark}</small> }
       if post.revision > 1 {
         <HistoryButton thread_id={thread_id} number={post.number}/>
       }
@@ -51,13 +55,15 @@ pub view RunCard(
   </article>
 }
 
-fn remark_on(post: RunPost, freshness: Freshness) -> Text? {
+fn remark_on(latest: RunPost?, freshness: Freshness) -> Text? {
   if freshness is :edited {
     return "Edited since you opened it, so your press leaves it out."
   }
 
   if freshness is :dealt_with { return "Dealt with since you opened it." }
   if freshness is :returned { return "Back on the patrol, but your press leaves it out." }
+
+  post = try latest
   if post.checked_by.first() is some(name) {
     return "{name} has checked this. Your check clears it."
   }

@@ -98,6 +98,7 @@ view RunScreen(id: Int) at "/patrol/{id}" in PatrolLayout {
       <RunCard
         thread_id={id}
         post={post}
+        latest={@run.posts.first_where(it => it.number == post.number)}
         freshness={@shown.freshness_of(post, @run.to_check)}
         is_ticked={@shown.is_ticked(post.number)}
         on.tick={@shown.set_ticked(post.number, value)}
