@@ -1,11 +1,19 @@
 // The page's ways to hide a post.
-import test_tabs
+import test_tabs { BrowserTab }
 import server/scenarios { wait }
 import ./account { joined }
 import ./cast { moderator, offered_to, thread_by }
 import ./main { play }
+import ./threads
+import ./patrol_log
 
 with scenarios, test_tabs
+
+fn pick_reason(tab: BrowserTab, number: Int, reason: Str) {
+  tab.click("Hide post {number}")
+  tab.click(reason)
+  wait(1s)
+}
 
 test "a post can be hidden while the last press is still on its way" {
   play(() => {
@@ -13,13 +21,26 @@ test "a post can be hidden while the last press is still on its way" {
     id = thread_by(joined("ann"), "Slugs", ["Help", "Pills", "Loans"])
     tab = mo.open_tab("/patrol/{id}")
     tab.set_network(:late_request(3s), only: "deciding")
-    for number in 2..=3 {
-      tab.click("Hide post {number}")
-      tab.click("Spam")
-      wait(1s)
-    }
-
+    for number in 2..=3 { pick_reason(tab, number, "Spam") }
     wait(10s)
     expect offered_to(mo, id) == ["Help"]
+  })
+}
+
+type EarlierPress = clear_run | hide_in_run | hide_in_thread
+
+test "every Hide takes effect, whatever came just before it and whatever the network does" {
+  play(() => {
+    (mo, earlier) = (moderator("mo"), EarlierPress.all[each(0..3)])
+    id = thread_by(joined("ann"), "Slugs", ["Help", "Pills", "You fools"])
+    tab = mo.open_tab(if earlier is :hide_in_thread { "/threads/1" } else { "/patrol/1" })
+    wait(1s)
+    tab.set_network(each(:late_request(5s), :lost_request(3), :lost_reply(3)), only: "deciding")
+    if earlier is :clear_run { tab.press("c") } else { pick_reason(tab, 2, "Spam") }
+    pick_reason(tab, 3, "Abuse")
+    wait(45s)
+    expect mo.send(Server.threads.read(id, 1)).posts[2].hidden_for == :abuse
+    expect mo.send(Server.patrol_log.latest()).size == 2
+    if earlier is :clear_run { expect tab.address() == "/patrol" }
   })
 }
