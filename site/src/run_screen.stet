@@ -51,8 +51,10 @@ view RunScreen(id: Int) at "/patrol/{id}" in PatrolLayout {
     @has_settled = true
   }
 
+  // A post's own Hide works during another press. It can't wait its turn here, since that press may
+  // leave this screen.
   action press(button: Press) {
-    skip if running
+    overlap if running
 
     match button {
       :clear => await presses.clear(@shown, @run.to_check)
