@@ -4,6 +4,7 @@ import server/scenarios { wait }
 import ./account { joined }
 import ./cast { moderator, offered_to, thread_by }
 import ./main { play }
+import ./posting { rewording }
 import ./threads
 import ./patrol_log
 
@@ -42,5 +43,18 @@ test "every Hide takes effect, whatever came just before it and whatever the net
     expect mo.send(Server.threads.read(id, 1)).posts[2].hidden_for == :abuse
     expect mo.send(Server.patrol_log.latest()).size == 2
     if earlier is :clear_run { expect tab.address() == "/patrol" }
+  })
+}
+
+test "a post that's edited while its Hide menu is open isn't hidden unasked" {
+  play(() => {
+    (mo, ann) = (moderator("mo"), joined("ann"))
+    id = thread_by(ann, "Slugs", ["Help", "Ring 555 0100"])
+    tab = mo.open_tab("/threads/{id}")
+    tab.click("Hide post 2")
+    _ = ann.send(rewording(id, 2, "Ring 555 0100", "Ask me on Sunday"))
+    wait(200ms)
+    tab.click("Personal details")
+    expect offered_to(mo, id) == ["Help", "Ask me on Sunday"]
   })
 }
