@@ -58,3 +58,38 @@ test "a post that's edited while its Hide menu is open isn't hidden unasked" {
     expect offered_to(mo, id) == ["Help", "Ask me on Sunday"]
   })
 }
+
+type EditTime = before_menu | in_menu | after_press
+
+test "on either screen, Hide asks about an edit whenever that comes, and obeys the answer" {
+  play(() => {
+    (mo, ann, time) = (moderator("mo"), joined("ann"), EditTime.all[each(0..3)])
+    id = thread_by(ann, "Slugs", ["Help", "Pills"])
+    tab = mo.open_tab(each("/patrol/1", "/threads/1"))
+    for now in EditTime.all {
+      if now is :in_menu { tab.click("Hide post 2") }
+      if now is :after_press {
+        tab.set_network(:late_request(3s), only: "deciding")
+        tab.click("Spam")
+      }
+
+      if now == time { _ = ann.send(rewording(id, 2, "Pills", "Sorry")) }
+      wait(1s)
+    }
+
+    tab.set_network(:ok)
+    wait(5s)
+    expect offered_to(mo, id) == ["Help", "Sorry"]
+    if each(true, false) {
+      tab.click("Hide anyway")
+    } else {
+      tab.click("Read it first")
+      if tab.is_visible("Show the latest") { tab.click("Show the latest") }
+      wait(1s)
+      expect offered_to(mo, id) == ["Help", "Sorry"]
+      pick_reason(tab, 2, "Spam")
+    }
+
+    expect offered_to(mo, id) == ["Help"]
+  })
+}
