@@ -42,7 +42,7 @@ The forum:
 - Only a post's latest wording needs checking. Moderators can read the others under History.
 - A run has up to 20 posts of one thread. It leaves out the moderator's own, and those that they've checked.
 - An open run doesn't take in new replies or edits, or a post that has left the patrol and come back, until its moderator asks or finishes it. It can't be cleared or hidden whole in its first 0.7 seconds.
-- Hide leaves out a post that has been edited since it was seen, and then offers to hide it anyway.
+- Hide leaves out a post that has been edited since it was first drawn, and then offers to hide it anyway.
 - Everyone sees that a post was hidden, whose it was and why. It can't be edited, and doesn't count toward becoming a regular. What others have quoted from it stays.
 - Hiding an opening post takes the thread off other members' lists, and closes it. Its replies can still be read by their links, and still need checking.
 - A restored post goes back to its old place in the queue, unless it had been cleared.

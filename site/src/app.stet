@@ -28,7 +28,7 @@ claim before Server.deciding.clear(thread_id, named) {
 claim never uses deciding.clear except [presses.clear]
 claim never uses presses.clear except [run_screen.RunScreen]
 
-// A wording that the moderator hasn't seen is only hidden once they've agreed to that.
+// A wording that a press doesn't name is only hidden once the moderator has agreed to that.
 claim before Server.deciding.hide(_, _, _, even_if_edited) {
   not even_if_edited or dialog.confirm returned true
 }

@@ -69,15 +69,33 @@ view PostButtons(thread_id: Int, post: ShownPost, on.edit_post, children: view()
       </button>
     }
     if post.may_judge and post.hidden_for is none {
-      seen = SeenPost { number: post.number, revision: post.revision }
-      <HideMenu
-        text="Hide"
-        class="ghost small"
-        aria-label="Hide post {post.number}"
-        on.pick={await presses.hide(thread_id, [seen], value)}
-      />
+      <HideButton thread_id={thread_id} number={post.number} revision={post.revision}/>
     }
   </footer>
+}
+
+// A thread follows edits as they come, so the moderator may have missed one. A press therefore names
+// the wording that was first drawn, or that was there at their last press.
+view HideButton(thread_id: Int, number: Int, revision: Int) {
+  var read_revision = revision
+  var times_pressed = 0
+
+  task catch_up {
+    restart on @times_pressed
+
+    @read_revision = revision
+  }
+
+  <HideMenu
+    text="Hide"
+    class="ghost small"
+    aria-label="Hide post {number}"
+    on.pick={
+      seen = SeenPost { number, revision: @read_revision }
+      await presses.hide(thread_id, [seen], value)
+      @times_pressed += 1
+    }
+  />
 }
 
 view HiddenNotice(thread_id: Int, post: ShownPost, reason: Reason) {
