@@ -1,7 +1,7 @@
 import test_tabs { css }
 import server/scenarios { becomes_true, wait }
 import ./account { joined, signed_in }
-import ./cast { thread_by }
+import ./cast { hiding_of, thread_by }
 import ./main { play }
 import ./posting { rewording }
 
@@ -89,5 +89,18 @@ test "a post's earlier wordings are for its author and the moderators" with test
     tab.click("History of post 2")
     expect tab.texts(css("dialog .post-body")) == ["Ring me on 555 0100"]
     expect tab.has_text(css("dialog ins"), "Sunday")
+  })
+}
+
+test "a half-written reply stays when its thread is hidden" with test_tabs {
+  play(() => {
+    ann = joined("ann")
+    tab = ann.open_tab("/threads/{thread_by(ann, "Slugs", ["Help"])}")
+    tab.type("Your reply", "A long answer")
+    _ = signed_in("admin").send(hiding_of(1, 1))
+    wait(2s)
+    expect tab.is_visible("A moderator has hidden this thread, so it takes no more replies.")
+    expect tab.value("Your reply") == "A long answer"
+    expect not joined("bo").open_tab("/threads/1").is_visible("Your reply")
   })
 }
