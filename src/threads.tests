@@ -104,3 +104,29 @@ test "a half-written reply stays when its thread is hidden" with test_tabs {
     expect not joined("bo").open_tab("/threads/1").is_visible("Your reply")
   })
 }
+
+type Interruption = thread_hidden | post_hidden | edited_elsewhere | page_filled
+
+test "nothing that happens to a thread takes away what a member is typing in it" with test_tabs {
+  play(() => {
+    (ann, admin) = (joined("ann"), signed_in("admin"))
+    tab = ann.open_tab("/threads/{thread_by(ann, "Slugs", ["Help", "Beer?"])}")
+    (button, field) = each(
+      ("Quote post 1", "Your reply"),
+      ("Edit post 1", "Title"),
+      ("Edit post 1", "Your post"),
+      ("Edit post 2", "Your post"),
+    )
+    tab.click(button)
+    tab.type(field, "My own words")
+    match Interruption.all[each(0..4)] {
+      :thread_hidden => _ = admin.send(hiding_of(1, 1))
+      :post_hidden => _ = admin.send(hiding_of(1, 2))
+      :edited_elsewhere => _ = ann.send(rewording(1, 2, "Beer?", "Wool?"))
+      :page_filled => for _ in 0..25 { _ = admin.send(Server.posting.reply(1, "Me too")) }
+    }
+
+    wait(2s)
+    expect tab.value(field) == "My own words"
+  })
+}
