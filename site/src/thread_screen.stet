@@ -27,9 +27,10 @@ view ThreadScreen(id: Int, page: Int = 1) at "/threads/{id}" in ReadingPage {
     }
   </div>
   <PageLinks thread_id={id} page={@thread.page} page_count={@thread.page_count}/>
-  if @thread.reply_refusal is some(reason) {
-    <p class="alert">{reason}</p>
-  } else {
+  if @thread.reply_refusal is some(reason) { <p class="alert">{reason}</p> }
+
+  // A reply that has been begun stays, so that it can be copied.
+  if @thread.reply_refusal is none or not @reply.is_empty() {
     <ReplyForm thread_id={id} body={edit @reply}/>
   }
 }
