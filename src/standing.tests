@@ -53,3 +53,10 @@ test "a moderator sets someone's standing, but not for posts that already wait" 
     expect checks_needed_in(mo, id) == [2]
   })
 }
+
+test "a moderator can't make themselves a regular, ready for when they leave the team" {
+  play(() => {
+    (mo, mo_id) = invited("mo", :moderator)
+    expect mo.send(Server.people.set_trust(mo_id, :always_regular)) fails e and e.kind is :forbidden
+  })
+}
