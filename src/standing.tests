@@ -5,6 +5,7 @@ import ./cast { clear_by, hiding_of, moderator, reply_by, thread_by }
 import ./main { play }
 import ./patrol
 import ./people { invited }
+import ./roles { Role }
 
 with scenarios
 
@@ -58,5 +59,17 @@ test "a moderator can't make themselves a regular, ready for when they leave the
   play(() => {
     (mo, mo_id) = invited("mo", :moderator)
     expect mo.send(Server.people.set_trust(mo_id, :always_regular)) fails e and e.kind is :forbidden
+  })
+}
+
+test "each role can set the standing of just those below it" {
+  play(() => {
+    (role, their_role) = (Role.all[each(0..3)], Role.all[each(0..3)])
+    ((ann, ann_id), (_, bo_id)) = (invited("ann", role), invited("bo", their_role))
+    for trust in Trust.all {
+      expect ann.post_call(Server.people.set_trust(bo_id, trust)).status()
+        == if role.rank() > their_role.rank() { 200 } else { 403 }
+      expect ann.post_call(Server.people.set_trust(ann_id, trust)).status() == 403
+    }
   })
 }

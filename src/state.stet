@@ -137,6 +137,12 @@ pub State is saved_state.Stored {
     kept_fair_trust = tx.keeps_rule("only a moderator says who is a regular", fair_trust)
     proved require kept_fair_trust
 
+    outranks = trust.all_changes(before.trust, (member_id, _, _) => {
+      member_id != user_id and (tx.members.get(member_id)?.role else 0) < tx.role
+    })
+
+    tx.guard_rule("a standing is only set by someone of a higher rank", outranks)
+
     own_words = wordings.all_new_values(before.wordings, row => row.owner, id => id == user_id)
       and posts.all_new_values(before.posts, post => post.author_id, id => id == user_id)
     kept_own_words = tx.keeps_rule("nobody writes in another's name", own_words)

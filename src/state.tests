@@ -79,6 +79,11 @@ test "only a moderator says who is a regular" {
   expect broken_by("ann", db => db.trust.put("ann", :always_regular)) == rule
 }
 
+test "a standing is only set by someone of a higher rank" {
+  rule = "a standing is only set by someone of a higher rank"
+  expect broken_by("mo", moderator, db => db.trust.put("mo", :always_regular)) == rule
+}
+
 test "nobody writes in another's name" {
   rule = "nobody writes in another's name"
   expect broken_by("ann", db => db.wordings.put((1, 1, 2), words_by("ann"))) is none
