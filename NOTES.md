@@ -17,6 +17,7 @@ Who may see and do what:
 - A member reads the forum, starts threads, replies, and edits their own posts.
 - A moderator also patrols: they clear, hide and restore posts, say who is a regular, and invite or disable members.
 - An admin is a moderator who also gives out roles.
+- Nobody sets their own standing, or that of anyone whose role is as high as theirs.
 
 The patrol:
 

@@ -57,6 +57,7 @@ These are about changes, so they don't cover rows that an earlier release saved.
 ## What's checked as it runs
 - A post can't hold its author's check, the same check twice, or more than it needs.
 - Only a moderator sets someone else's name.
+- Nobody sets their own standing, or that of anyone whose role is as high as theirs.
 
 ## What's only tested
 - That Clear covers all and only the posts that are drawn and ticked, over generated sittings in src/run_screen.tests. The rest of the page has example scenes, including which posts its Hide names.

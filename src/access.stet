@@ -88,6 +88,13 @@ pub fn check_moderator(rank: Int) {
   if not roles.is_moderator(rank) { fail calls.forbidden("Only moderators can patrol.") }
 }
 
+pub fn check_outranks(tx: Tx, member_id: Str) {
+  member = tx.members.get(member_id) else fail calls.not_found("There's no such person.")
+  if member_id == tx.user_id or member.role >= tx.role {
+    fail calls.forbidden("You can only do that for someone whose role is below yours.")
+  }
+}
+
 // Every unchecked post, beginning with the one that has waited longest.
 pub fn waiting_posts(db: State, user: User) -> List<(PostKey, Post)> {
   claim succeeds == (user.role >= Role.moderator.rank())

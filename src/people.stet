@@ -9,6 +9,7 @@ import fields
 import server/backend { After, Staff, Tx }
 import server/members
 import server/password_reset
+import ./access
 import ./account
 import ./account { UserName }
 import ./account_mail
@@ -101,8 +102,8 @@ export mutation set_role(staff: Staff, edit _db: State, edit tx: Tx, id: Text, r
 }
 
 // This is for what they write from now on. Their waiting posts need the checks that they did.
-export mutation set_trust(_: Staff, edit db: State, id: Text, trust: Trust) {
-  if not db.names.has(id) { fail calls.not_found("There's no such person.") }
+export mutation set_trust(_: Staff, edit db: State, edit tx: Tx, id: Text, trust: Trust) {
+  access.check_outranks(tx, id)
   db.trust.put(id, trust)
 }
 
