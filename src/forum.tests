@@ -43,3 +43,14 @@ test "older threads are a page away, and a search starts from the top" with test
     expect tab.is_visible("No title has those words.")
   })
 }
+
+test "a search can be as long as a title, and no longer" {
+  play(() => {
+    (ann, title) = (joined("ann"), "é ".repeat(60))
+    _ = ann.send(Server.posting.start_thread(title, "Help"))
+    expect ann.send(Server.forum.list(title, none)).threads.size == 1
+
+    search = "é ".repeat(each(61, 100_000))
+    expect ann.post("/_calls/forum/list", "\{\"search\":\"{search}\"}").status() == 400
+  })
+}
