@@ -6,7 +6,7 @@ pub data OpenRun {
   thread_id: Int,
   posts: List<RunPost>,
   unticked: Set<Int> = Set(),  // by post number
-  dropped: Set<Int> = Set(),  // the posts that have left the press since they were drawn
+  dropped: Set<Int> = Set(),   // the posts that have left the press since they were drawn
   times_shown: Int = 1,
 }
 

@@ -41,7 +41,9 @@ pub view RunCard(
       <WholeWording wording={post.wording}/>
     }
     <footer>
-      if remark_on(latest, freshness) is some(remark) { <small class="muted remark">{remark}</small> }
+      if remark_on(latest, freshness) is some(remark) {
+        <small class="muted remark">{remark}</small>
+      }
       if post.revision > 1 {
         <HistoryButton thread_id={thread_id} number={post.number}/>
       }

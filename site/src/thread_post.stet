@@ -74,8 +74,8 @@ view PostButtons(thread_id: Int, post: ShownPost, on.edit_post, children: view()
   </footer>
 }
 
-// A thread follows edits as they come, so the moderator may have missed one. A press therefore names
-// the wording that was first drawn, or that was there at their last press.
+// A thread follows edits as they come, so the moderator may have missed one. A press therefore
+// names the wording that was first drawn, or that was there at their last press.
 view HideButton(thread_id: Int, number: Int, revision: Int) {
   var read_revision = revision
   var times_pressed = 0
