@@ -20,12 +20,19 @@ pub data ThreadList { threads: List<ListedThread>, next: Text? }
 
 const threads_per_page = 30
 
+// Each word is looked for in every title, so this limits a search's work.
+pub type Search = Text where it.char_count() <= 120, "Search for up to 120 characters."
+
+fn matches(title: Str, search: Search) -> Bool {
+  search.words().all(word => text_search.contains(title, word))
+}
+
 // Gives the threads whose titles have every word of `search`, with the latest activity first.
 export query list(user: User, db: State, search: Text, before: Text?) -> ThreadList {
   latest_first = db.threads.all_by(it => it.activity).reversed()
   page = latest_first.page(before else "", threads_per_page, (id, thread) => {
     title = try access.title(db, user, id)
-    if not search.words().all(word => text_search.contains(title, word)) { return none }
+    if not matches(title, search) { return none }
     listed(db, id, thread, title)
   })
 
