@@ -28,7 +28,7 @@ fn matches(title: Str, search: Search) -> Bool {
 }
 
 // Gives the threads whose titles have every word of `search`, with the latest activity first.
-export query list(user: User, db: State, search: Text, before: Text?) -> ThreadList {
+export query list(user: User, db: State, search: Search, before: Text?) -> ThreadList {
   latest_first = db.threads.all_by(it => it.activity).reversed()
   page = latest_first.page(before else "", threads_per_page, (id, thread) => {
     title = try access.title(db, user, id)

@@ -2,10 +2,10 @@
 import avatar { Avatar }
 import icons { Icon }
 import widgets/relative_time { RelativeTime }
-import ../../src/forum { ListedThread }
+import ../../src/forum { ListedThread, Search }
 import ./layout { ReadingPage }
 
-view ForumScreen(edit search: Text = "", edit before: Text? = none) at "/" in ReadingPage {
+view ForumScreen(edit search: Search = "", edit before: Text? = none) at "/" in ReadingPage {
   live list = await Server.forum.list(@search, @before)
 
   <title>"Forum · Lantern"</title>
@@ -17,6 +17,7 @@ view ForumScreen(edit search: Text = "", edit before: Text? = none) at "/" in Re
     type="search"
     aria-label="Search titles"
     placeholder="Search titles"
+    maxlength="120"
     value={edit @search}
     on.input={@before = none}
   />
