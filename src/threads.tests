@@ -130,3 +130,15 @@ test "nothing that happens to a thread takes away what a member is typing in it"
     expect tab.value(field) == "My own words"
   })
 }
+
+test "a post that has been edited over and over doesn't make its history too large to send" {
+  play(() => {
+    (ann, long) = (joined("ann"), "x".repeat(9_000))
+    id = thread_by(ann, "Slugs", ["Help", "{long} 0"])
+    for i in 0..30 {
+      _ = ann.send(rewording(id, 2, "{long} {i}", "{long} {i + 1}"))
+    }
+
+    expect ann.send(Server.threads.history(id, 2)).sum(it => it.wording.body.size) <= 100_000
+  })
+}
