@@ -69,6 +69,9 @@ pub data ShownVersion { wording: Wording, written_at: Moment }
 
 // A post's wordings, oldest first.
 export query history(user: User, db: State, thread_id: Int, number: Int) -> List<ShownVersion> {
+  // A member chooses how many there are, so a reply mustn't grow with that.
+  claim if succeeds { result.size <= 10 }
+
   post = access.post_with_history(db, user, (thread_id, number))
   var versions = List<ShownVersion>()
   for revision in 1..=post.revision {
