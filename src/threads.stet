@@ -1,6 +1,6 @@
 // Reading a thread.
 import server/backend { User }
-import ../share/paging { page_of, posts_per_page }
+import ../share/paging { history_page_of, page_of, posts_per_page, wordings_per_page }
 import ../share/reasons { Reason }
 import ./access
 import ./account
@@ -65,20 +65,25 @@ pub fn shown(db: State, user: User, key: PostKey, post: Post) -> ShownPost {
   }
 }
 
-pub data ShownVersion { wording: Wording, written_at: Moment }
+pub data ShownVersion { key revision: Int, wording: Wording, written_at: Moment }
 
-// A post's wordings, oldest first.
-export query history(user: User, db: State, thread_id: Int, number: Int) -> List<ShownVersion> {
+// One page of a post's wordings, oldest first.
+export query history(
+  user: User,
+  db: State,
+  thread_id: Int,
+  number: Int,
+  wanted_page: Int = 1,
+) -> List<ShownVersion> {
   // A member chooses how many there are, so a reply mustn't grow with that.
   claim if succeeds { result.size <= 10 }
 
   post = access.post_with_history(db, user, (thread_id, number))
-  var versions = List<ShownVersion>()
-  for revision in 1..=post.revision {
+  skipped = (wanted_page.clamp(1, history_page_of(post.revision)) - 1) * wordings_per_page
+  List.filled_by(min(post.revision - skipped, wordings_per_page), i => {
+    revision = skipped + i + 1
     version =
       access.version(db, user, (thread_id, number), revision) else panic("no wording is ever lost")
-    versions.push(ShownVersion { wording: version.wording, written_at: version.written_at })
-  }
-
-  versions
+    ShownVersion { revision, wording: version.wording, written_at: version.written_at }
+  })
 }

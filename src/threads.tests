@@ -142,3 +142,17 @@ test "a post that has been edited over and over doesn't make its history too lar
     expect ann.send(Server.threads.history(id, 2)).sum(it => it.wording.body.size) <= 100_000
   })
 }
+
+test "each of a post's wordings is on just one page of its history" with test_tabs {
+  play(() => {
+    (ann, bodies) = (joined("ann"), List.filled_by(each(10, 11, 21), i => "w{i}"))
+    id = thread_by(ann, "Slugs", ["Help", bodies[0]])
+    for i in 1..bodies.size { _ = ann.send(rewording(id, 2, bodies[i - 1], bodies[i])) }
+    tab = ann.open_tab("/threads/{id}")
+    tab.click("History of post 2")
+    for page, expected in bodies.chunks(10) {
+      if page > 0 { tab.click("Next page") }
+      expect tab.texts(css("dialog :is(.post-body, ins)")) == expected
+    }
+  })
+}

@@ -1,23 +1,31 @@
 // Every wording that a post has had, for its author and the moderators.
 import icons { Icon }
 import locale
+import extra/data_table/pagination { Pagination }
 import widgets/dialog
+import ../../share/paging { history_page_of }
 import ../../src/threads
 import ./post_parts { Changes, WholeWording }
 
-pub view HistoryButton(thread_id: Int, number: Int) {
+pub view HistoryButton(thread_id: Int, number: Int, revision: Int) {
   var is_open = false
 
   <button class="ghost small" aria-label="History of post {number}" on.click={@is_open = true}>
     <Icon name={icons.history}/>"History"
   </button>
   if @is_open {
-    <HistoryDialog thread_id={thread_id} number={number} on.close={@is_open = false}/>
+    <HistoryDialog
+      thread_id={thread_id}
+      number={number}
+      page_count={history_page_of(revision)}
+      on.close={@is_open = false}
+    />
   }
 }
 
-view HistoryDialog(thread_id: Int, number: Int, on.close) {
-  live history = Server.threads.history(thread_id, number)
+view HistoryDialog(thread_id: Int, number: Int, page_count: Int, on.close) {
+  var page = 1
+  live history = Server.threads.history(thread_id, number, @page)
 
   <dialog.Dialog aria-label="History" style.width="44rem" on.close={on.close()}>
     <div class="stack">
@@ -25,15 +33,17 @@ view HistoryDialog(thread_id: Int, number: Int, on.close) {
         <h2>"History of post #{number}"</h2>
         <button class="small end" on.click={on.close()}>"Close"</button>
       </div>
+      if page_count > 1 {
+        <Pagination page={@page} page_count={page_count} on.change={@page = value}/>
+      }
       if @history is some(versions) {
-        for i, version in versions key i {
+        for i, version in versions {
           <div class="card post">
-            when = locale.date_time(version.written_at)
+            verb = if version.revision == 1 { "Posted" } else { "Edited" }
+            <small class="muted">"{verb} {locale.date_time(version.written_at)}"</small>
             if i == 0 {
-              <small class="muted">"Posted {when}"</small>
               <WholeWording wording={version.wording}/>
             } else {
-              <small class="muted">"Edited {when}"</small>
               <Changes before={versions[i - 1].wording} after={version.wording}/>
             }
           </div>

@@ -45,7 +45,7 @@ pub view RunCard(
         <small class="muted remark">{remark}</small>
       }
       if post.revision > 1 {
-        <HistoryButton thread_id={thread_id} number={post.number}/>
+        <HistoryButton thread_id={thread_id} number={post.number} revision={post.revision}/>
       }
       <HideMenu
         text="Hide"

@@ -61,7 +61,7 @@ view PostButtons(thread_id: Int, post: ShownPost, on.edit_post, children: view()
   <footer>
     children()
     if post.may_read_history and post.revision > 1 {
-      <HistoryButton thread_id={thread_id} number={post.number}/>
+      <HistoryButton thread_id={thread_id} number={post.number} revision={post.revision}/>
     }
     if post.may_edit {
       <button class="ghost small" aria-label="Edit post {post.number}" on.click={on.edit_post()}>
