@@ -2,8 +2,9 @@
 import test_tabs { css }
 import server/scenarios
 import ./account { joined }
-import ./cast { moderator, thread_by }
+import ./cast { clear_by, moderator, thread_by }
 import ./main { play }
+import ./posting { rewording }
 
 with scenarios
 
@@ -11,5 +12,46 @@ test "a post of thousands of short quotes doesn't swamp the patrol" with test_ta
   play(() => {
     id = thread_by(joined("ann"), "Slugs", ["a\n>b\n".repeat(2_000)])
     expect moderator("mo").open_tab("/patrol/{id}").count(css(".post *")) < 2_000
+  })
+}
+
+table Mark | text: Str {
+  word     | "a "
+  line     | "\n"
+  old_line | "\r"
+  quote    | "\n>b\n"
+  link     | "http://c "
+}
+
+type Pattern = List<Mark> where 1 <= it.size <= 6
+
+test "any post or edit is drawn to its last word, with a bounded number of elements" (
+  pattern: Pattern,
+  is_longest: Bool,
+  repeats: u8,
+) with test_tabs {
+  set_time_limit(5m)
+  play(() => {
+    (mo, pat, unit) = (moderator("mo"), moderator("pat"), pattern.map(it => Text(it.text)).join(""))
+    most = 9_990 / unit.size
+    body = "{unit.repeat(if is_longest { most } else { min(most, Int(repeats)) })} Pills"
+    id = thread_by(pat, "Slugs", ["Help", "Beer?"])
+    clear_by(mo, id)
+    _ = pat.send(rewording(id, 2, "Beer?", body))
+    for address in ["/patrol/1", "/threads/1"] {
+      tab = mo.open_tab(address)
+      expect tab.count(css(".post *")) < 2_000 and tab.has_text(css(".post"), "Pills")
+    }
+  })
+}
+
+test "a long queue is drawn a hundred threads at a time" with test_tabs {
+  play(() => {
+    (ann, titles) = (joined("ann"), List.filled_by(120, i => "Pills {i}"))
+    for title in titles { _ = thread_by(ann, title, ["Cheap"]) }
+    tab = moderator("mo").open_tab("/patrol")
+    expect tab.texts(css(".queued-title")) == titles[..100] and tab.is_visible("120 threads")
+    tab.click("Show more")
+    expect tab.texts(css(".queued-title")) == titles and not tab.is_visible("Show more")
   })
 }
