@@ -7,10 +7,13 @@ import ../../src/presence { Teammate }
 import ./layout { Shell }
 import ./teammates { Readers, keep_announcing }
 
+const rows_at_a_time = 100
+
 pub view PatrolLayout(children: view()) in Shell {
   live threads = await Server.patrol.queue()
   live readers = await Server.presence.teammates()
   live open_id = router.segments().get(1)?.to_int()
+  var most_rows = rows_at_a_time
 
   task announce {
     run while tab.visible
@@ -25,10 +28,13 @@ pub view PatrolLayout(children: view()) in Shell {
       <h2>"Oldest first" <small>{@threads.size.with_noun("thread", "threads")}</small></h2>
       if @threads.is_empty() { <p class="empty">"The queue is empty."</p> }
       <ol>
-        for thread in @threads {
+        for thread in @threads[..min(@threads.size, @most_rows)] {
           <QueueRow readers={@readers} thread={thread} is_open={@open_id == thread.id}/>
         }
       </ol>
+      if @threads.size > @most_rows {
+        <button class="ghost" on.click={@most_rows += rows_at_a_time}>"Show more"</button>
+      }
     </aside>
   </main>
 }

@@ -20,13 +20,23 @@ pub view Byline(author: Str, standing: Standing, posted_at: Moment) {
   <small class="muted"><RelativeTime at={posted_at} is_past={true}/></small>
 }
 
+// Each part is an element, and a run of posts with thousands would freeze the page. So a post with
+// more than this is drawn as it was typed.
+const most_parts = 200
+
 pub view PostBody(text: Str) {
+  blocks = post_text.blocks(text)
+
   <div class="post-body">
-    for i, block in post_text.blocks(text) key i {
-      if block.is_quote {
-        <blockquote><Linked text={block.text}/></blockquote>
-      } else {
-        <p><Linked text={block.text}/></p>
+    if blocks.sum(block => post_text.pieces(block.text).size) > most_parts {
+      <p>{text}</p>
+    } else {
+      for i, block in blocks key i {
+        if block.is_quote {
+          <blockquote><Linked text={block.text}/></blockquote>
+        } else {
+          <p><Linked text={block.text}/></p>
+        }
       }
     }
   </div>
@@ -49,12 +59,14 @@ pub view WholeWording(wording: Wording) {
 
 // The whole of the later wording is drawn, since that's what a check vouches for.
 pub view Changes(before: Wording, after: Wording) {
-  <diff_view.Prose
-    class="changes"
-    before={paragraphs(before)}
-    after={paragraphs(after)}
-    whole_text={true}
-  />
+  (was, now) = (paragraphs(before), paragraphs(after))
+
+  if max(was.size, now.size) > most_parts {
+    <small class="muted">"This has too many lines for its changes to be marked."</small>
+    <WholeWording wording={after}/>
+  } else {
+    <diff_view.Prose class="changes" before={was} after={now} whole_text={true}/>
+  }
 }
 
 fn paragraphs(wording: Wording) -> List<Paragraph> {

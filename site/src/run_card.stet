@@ -71,9 +71,7 @@ fn remark_on(latest: RunPost?, freshness: Freshness) -> Text? {
   }
 
   if post.checks_needed > 1 { return "Needs two moderators. Yours is the first check." }
-  if post.cleared_wording is not none {
-    return "Edited since it was cleared. The changes are marked."
-  }
+  if post.cleared_wording is not none { return "Edited since it was cleared." }
 
   none
 }
