@@ -55,3 +55,13 @@ test "a long queue is drawn a hundred threads at a time" with test_tabs {
     expect tab.texts(css(".queued-title")) == titles and not tab.is_visible("Show more")
   })
 }
+
+// ## A day's allowance
+
+test "a member can't go on posting until the server is full" {
+  play(() => {
+    ann = joined("ann")
+    replying = Server.posting.reply(thread_by(ann, "Pills", ["Cheap"]), "Very cheap")
+    expect List.filled_by(400, _ => ann.post_call(replying).status()).last() == 403
+  })
+}
