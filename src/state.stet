@@ -41,6 +41,7 @@ pub PostIndexes is store.Indexes<PostKey, Post> {
 
 pub data Backlog { waiting: Int = 0, oldest_since: Moment? = none }
 pub data Visit { thread_id: Int, until: Moment }
+pub data Tally { day: Moment, wordings: Int }
 
 pub type State {
   // By user id. Show these to others, and not email addresses.
@@ -57,6 +58,9 @@ pub type State {
   // The backlog as each hour left it, by the hour's start. An hour in which it didn't change has
   // none.
   pub backlogs: store.Table<Moment, Backlog> = store.Table(),
+
+  // By user id. This only has to slow a flood, so a restart may forget it.
+  pub tallies: store.Table<Text, Tally, store.Unsaved> = store.Table(),
 }
 
 pub State is store.Tables
@@ -87,6 +91,12 @@ pub fn State.standing_of(self, user_id: Str, rank: Int) -> Standing {
     @trust_in(user_id),
     has_enough_cleared: @cleared_count(user_id) >= cleared_posts_for_regular,
   )
+}
+
+// How many posts and edits they've made since midnight UTC.
+pub fn State.written_today(self, user_id: Str, now: Moment) -> Int {
+  tally = @tallies.get(user_id) else return 0
+  if tally.day == now.round_down(24h) { tally.wordings } else { 0 }
 }
 
 pub fn State.backlog(self) -> Backlog {
@@ -127,7 +137,8 @@ pub State is saved_state.Stored {
   // This runs after every change, whichever mutation, job or sign-up made it. If a rule is broken,
   // nothing is saved.
   fn rules(before: State, after: State, edit tx: saved_state.Tx) {
-    State { names, trust, threads: _, posts, decisions, visits: _, wordings, backlogs } = after
+    State { names, trust, threads: _, posts, decisions, visits: _, wordings, backlogs, tallies } =
+      after
     (user_id, is_moderator) = (copy tx.user_id, roles.is_moderator(tx.role))
 
     only_own_name = names.all_changes(before.names, (member_id, _, _) => member_id == user_id)
@@ -165,6 +176,17 @@ pub State is saved_state.Stored {
     )
     kept_own_posts = tx.keeps_rule("a wording is only added to its writer's own post", own_posts)
     proved require kept_own_posts
+
+    own_tally = tallies.all_changes(before.tallies, (member_id, _, _) => member_id == user_id)
+    kept_own_tally = tx.keeps_rule("nobody changes another's tally", own_tally)
+    proved require kept_own_tally
+
+    (added, written) =
+      (wordings.size() - before.wordings.size(), after.written_today(user_id, tx.now))
+    no_flood = written == before.written_today(user_id, tx.now) + added
+      and (added == 0 or is_moderator or written <= 300)
+    kept_no_flood = tx.keeps_rule("a member adds at most 300 wordings a day", no_flood)
+    proved require kept_no_flood
 
     standing =
       post_rules.due_standing(tx.role, before.trust.get(user_id), before.cleared_count(user_id))

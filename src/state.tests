@@ -46,8 +46,15 @@ fn broken_by(user_id: Str, role: Int = 0, make_edit: fn(edit State)) -> Text? {
 fn save(edit db: State, user_id: Str, post: Post, number: Int = 1) {
   db.posts.put((1, number), post)
   key = (1, number, post.revision)
-  if not db.wordings.has(key) { db.wordings.put(key, words_by(user_id)) }
+  if not db.wordings.has(key) { add_wording(edit db, user_id, key) }
 }
+
+fn add_wording(edit db: State, user_id: Str, key: (Int, Int, Int)) {
+  db.wordings.put(key, words_by(user_id))
+  db.tallies.put(user_id, tally_of(db.written_today(user_id, Moment.epoch()) + 1))
+}
+
+fn tally_of(wordings: Int) -> Tally { Tally { day: Moment.epoch(), wordings } }
 
 fn broken_by_saving(user_id: Str, role: Int, post: Post, number: Int = 1) -> Text? {
   broken_by(user_id, role, db => save(edit db, user_id, post, number))
@@ -86,7 +93,7 @@ test "a standing is only set by someone of a higher rank" {
 
 test "nobody writes in another's name" {
   rule = "nobody writes in another's name"
-  expect broken_by("ann", db => db.wordings.put((1, 1, 2), words_by("ann"))) is none
+  expect broken_by("ann", db => add_wording(edit db, "ann", (1, 1, 2))) is none
   expect broken_by("mo", moderator, db => db.wordings.put((1, 1, 2), words_by("ann"))) == rule
   expect broken_by_saving("bo", 0, Post("ann", :newcomer, Moment.epoch()), number: 2) == rule
 }
@@ -109,6 +116,20 @@ test "a post stays, and only its author can edit it" {
 test "a wording is only added to its writer's own post" {
   rule = "a wording is only added to its writer's own post"
   expect broken_by("bo", db => db.wordings.put((1, each(1, 2), 2), words_by("bo"))) == rule
+}
+
+test "a member adds at most 300 wordings a day" {
+  rule = "a member adds at most 300 wordings a day"
+  var busy = sample_state()
+  busy.tallies.put("ann", tally_of(299))
+  expect rule_broken(busy, "ann", db => add_wording(edit db, "ann", (1, 1, 2))) is none
+  expect rule_broken(busy, "ann", db => db.wordings.put((1, 1, 2), words_by("ann"))) == rule
+  expect rule_broken(busy, "ann", db => db.tallies.remove("ann")) == rule
+  expect rule_broken(busy, "bo", db => db.tallies.remove("ann")) == "nobody changes another's tally"
+
+  busy.tallies.put("ann", tally_of(300))
+  expect rule_broken(busy, "ann", db => add_wording(edit db, "ann", (1, 1, 2))) == rule
+  expect rule_broken(busy, "ann", moderator, db => add_wording(edit db, "ann", (1, 1, 2))) is none
 }
 
 test "a new wording needs all of its author's checks" {
