@@ -8,6 +8,7 @@ The brief doesn't settle these. Each says what the app does for now.
 - **Does hiding a newcomer's post take two moderators as well?** No, one is enough, since spam shouldn't stay up until a second comes along.
 - **Do posts wait for the patrol before they appear?** No. They appear at once, as in any forum.
 - **May members see who is a newcomer?** Yes, a post has a Newcomer badge. So when someone's next post or edit has none, members can guess that five of theirs have been cleared. Showing the badge only to moderators would close that.
+- **How much may one member write?** 300 posts and edits a day, counted from midnight UTC or a restart. Moderators have no limit. That's up to 12 MB for each account, and anyone with many email addresses can have many accounts. Joining by invitation only, in share/joining.stet, would close that.
 - **What if the team is too small?** The rules don't bend. With one moderator, newcomers' posts and that moderator's own stay unchecked, and the patrol screen says why.
 
 ## Rules that always hold

@@ -24,6 +24,7 @@ Any admin can demote or disable any other.
 - Only a moderator hides or restores a post, and never their own. A hidden post takes no edits, and a hidden thread no replies.
 - Only a moderator sets someone's standing by hand.
 - Nobody posts in another's name or edits another's post, and no post or wording is ever lost or rewritten.
+- Each wording is counted against its writer, and no member's count passes 300 in a day. A restart forgets the counts.
 - Only moderators add to the log. An entry never changes, except that its moderator can mark it undone.
 - The charts' saved figures change only for the present hour.
 
@@ -65,7 +66,7 @@ These are about changes, so they don't cover rows that an earlier release saved.
 - That no reply gives away a hidden thread or reply, an earlier wording, an email address or a check, and that members are kept off the patrol screens (src/access.tests). Timing isn't compared.
 - Races, crashes, who is reading what, and the upgrade of posts that the first release saved.
 
-Nothing limits how fast a member can post. A moderator can disable their account.
+The daily limit is for each account, so someone with many email addresses can still fill the server. NOTES.md asks about that.
 
 Run `stet prove --thorough` and `stet test --thorough --scripts` before a change lands.
 

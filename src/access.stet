@@ -58,6 +58,14 @@ pub fn title(db: State, user: User, thread_id: Int) -> Text? {
 
 // ## Writing
 
+// No wording is ever deleted, so without a limit one member could fill the server for good.
+const wordings_a_day = 300
+
+pub fn check_allowance(rank: Int, written_today: Int) {
+  if written_today < wordings_a_day or roles.is_moderator(rank) { return }
+  fail calls.forbidden("You can post or edit {wordings_a_day} times a day. Try again tomorrow.")
+}
+
 pub fn edit_refusal(user_id: Str, post: Post) -> Str? {
   if post.author_id != user_id { return "You can only edit your own posts." }
   if post.hiding is not none {

@@ -1,8 +1,10 @@
 // One member mustn't be able to stop the patrol, or the forum, by what they write.
+import tasks
 import test_tabs { css }
+import server/scenarios { wait }
 import server/scenarios
 import ./account { joined }
-import ./cast { clear_by, moderator, thread_by }
+import ./cast { clear_by, moderator, reply_by, thread_by }
 import ./main { play }
 import ./posting { rewording }
 
@@ -63,5 +65,25 @@ test "a member can't go on posting until the server is full" {
     ann = joined("ann")
     replying = Server.posting.reply(thread_by(ann, "Pills", ["Cheap"]), "Very cheap")
     expect List.filled_by(400, _ => ann.post_call(replying).status()).last() == 403
+  })
+}
+
+test "threads, replies and edits share a member's allowance, even when they're sent at once" {
+  set_time_limit(5m)
+  play(() => {
+    (ann, bo) = (joined("ann"), joined("bo"))
+    id = thread_by(ann, "Pills", ["Cheap"; 299])
+    racing = [
+      ann.new_call(Server.posting.start_thread("Slugs", "Help")),
+      ann.new_call(Server.posting.reply(id, "Cheap")),
+      ann.new_call(rewording(id, 2, "Cheap", "Free")),
+    ]
+    expect tasks.map_index(3, i => racing[i].send().status()).sorted() == [200, 403, 403]
+
+    editing = rewording(id, 3, "Cheap", "Sorry")
+    expect ann.send(editing) fails e and e.message.contains("300 times a day")
+    reply_by(bo, id, "Enough!")
+    wait(15h)
+    expect ann.send(editing).body == "Sorry"
   })
 }

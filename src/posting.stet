@@ -59,6 +59,7 @@ fn add_post(edit db: State, tx: Tx, key: PostKey, wording: Wording) {
 
 fn save_wording(edit db: State, tx: Tx, key: PostKey, revision: Int, wording: Wording) {
   written = db.written_today(tx.user_id, tx.now)
+  access.check_allowance(tx.role, written)
   db.tallies.put(tx.user_id, Tally { day: tx.now.round_down(24h), wordings: written + 1 })
 
   version = Version { wording, written_at: tx.now }
