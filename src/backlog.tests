@@ -67,3 +67,15 @@ test "a lone moderator is told that the patrol needs two" {
     expect not tab.has_text(css("main"), "You're the only moderator.")
   })
 }
+
+test "an earlier hour's figures can be read without a mouse" {
+  play(() => {
+    (mo, ann) = (moderator("mo"), joined("ann"))
+    _ = thread_by(ann, "Slugs", ["Help", "Beer?"])
+    wait(90m)
+    _ = thread_by(ann, "Seeds", ["Swap?"])
+    tab = mo.open_tab("/patrol")
+    tab.press_in("Look at an hour", "left")
+    expect tab.texts(css("output")) == ["Mar 1, 2027, 10:00 AM · 2 unchecked, oldest 59m"]
+  })
+}
