@@ -79,3 +79,22 @@ test "an earlier hour's figures can be read without a mouse" {
     expect tab.texts(css("output")) == ["Mar 1, 2027, 10:00 AM · 2 unchecked, oldest 59m"]
   })
 }
+
+test "the keyboard reaches what each bar's tooltip says, in any period" {
+  play(() => {
+    ann = joined("ann")
+    for title in ["Slugs", "Seeds", "Sheds"] {
+      _ = thread_by(ann, title, ["Help"])
+      wait(7h)
+    }
+
+    tab = moderator("mo").open_tab("/patrol?period={each("day", "week", "month")}")
+    for place in 1..=24 {
+      tip = tab.attribute(css(".count-chart g:nth-last-child({place})"), "data-tip") else ""
+      wait_tip = tab.attribute(css(".wait-chart g:nth-last-child({place})"), "data-tip") else ""
+      ((count, time), (waited, _)) = (tip.cut_text(" · "), wait_tip.cut_text(" · "))
+      expect tab.has_text(css("output"), "{time else "?"} · {count}, oldest {waited}")
+      tab.press_in("Look at an hour", "left")
+    }
+  })
+}
