@@ -44,3 +44,5 @@ textarea { min-height: 7rem }
 .stats dd { font-size: clamp(1.3rem, 5vw, 1.9rem) }
 .count-chart { color: light-dark(#e39b1b, #e8ad45) }
 .wait-chart { color: var(--chart-1) }
+.hour-slider { display: grid; gap: .35rem; margin-inline-start: 3.1rem }
+.hour-slider input { width: 100%; max-width: none }

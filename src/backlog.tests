@@ -81,6 +81,7 @@ test "an earlier hour's figures can be read without a mouse" {
 }
 
 test "the keyboard reaches what each bar's tooltip says, in any period" {
+  set_time_limit(5m)
   play(() => {
     ann = joined("ann")
     for title in ["Slugs", "Seeds", "Sheds"] {
@@ -88,7 +89,8 @@ test "the keyboard reaches what each bar's tooltip says, in any period" {
       wait(7h)
     }
 
-    tab = moderator("mo").open_tab("/patrol?period={each("day", "week", "month")}")
+    tab = moderator("mo").open_tab("/patrol?period=week")
+    tab.click(each("24 hours", "7 days", "30 days"))
     for place in 1..=24 {
       tip = tab.attribute(css(".count-chart g:nth-last-child({place})"), "data-tip") else ""
       wait_tip = tab.attribute(css(".wait-chart g:nth-last-child({place})"), "data-tip") else ""

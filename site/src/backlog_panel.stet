@@ -18,6 +18,7 @@ pub view BacklogPanel(points: List<Point>, edit period: Period) {
   <tabs.Panel id="period" class="stack">
     <CountChart points={points}/>
     <WaitChart points={points}/>
+    <HourSlider points={points} key={points.size}/>
   </tabs.Panel>
 }
 
@@ -72,6 +73,26 @@ view WaitChart(points: List<Point>) {
     ticks={["{top}{unit}", "{top / 2}{unit}", "0"]}
     times={times_of(points)}
   />
+}
+
+// A bar's tooltip needs a mouse.
+view HourSlider(points: List<Point>) {
+  var position = points.size - 1
+
+  point = points.get(@position) else return
+  figures = "{locale.date_time(point.at)} · {point.waiting} unchecked, oldest {wait_text(point)}"
+
+  <div class="hour-slider">
+    <input
+      type="range"
+      aria-label="Look at an hour"
+      aria-valuetext={figures}
+      min="0"
+      max={points.size - 1}
+      value={edit @position}
+    />
+    <output class="muted">{figures}</output>
+  </div>
 }
 
 fn bar(point: Point, value: Int, text: Str) -> Bar {
