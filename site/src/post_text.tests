@@ -18,3 +18,8 @@ test "a quotation is read back as one quote, without the quotes that were in it"
     Block { is_quote: false, text: "Thanks!" },
   ]
 }
+
+test "an address that's drawn backward isn't a link" {
+  // This reads as https://bank.example/#/elpmaxe.live//:sptth
+  expect links_in("See \u{202e}https://evil.example/#/elpmaxe.knab//:sptth").is_empty()
+}
