@@ -23,3 +23,12 @@ test "an address that's drawn backward isn't a link" {
   // This reads as https://bank.example/#/elpmaxe.live//:sptth
   expect links_in("See \u{202e}https://evil.example/#/elpmaxe.knab//:sptth").is_empty()
 }
+
+test "no link is made in text that sets its own direction, wherever it does that" {
+  // These are all the embeddings, overrides and isolates of Unicode's bidirectional algorithm.
+  control = each("\u{202a}", "\u{202b}", "\u{202d}", "\u{202e}", "\u{2066}", "\u{2067}", "\u{2068}")
+  text = "See http://a.example/b c"
+  at = each(0..=text.size)
+  expect links_in("{text[..at]}{control}{text[at..]}").is_empty()
+  expect links_in("שלום\u{200f} {text}") == ["http://a.example/b"]
+}
