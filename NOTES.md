@@ -40,6 +40,7 @@ The forum:
 - A thread's title is part of its opening post, so changing it puts that post back on the patrol.
 - A title or a search has up to 120 characters, and a post up to 10,000.
 - A post with about a hundred quotes or links is drawn as plain text, and the changes to one of over 200 lines aren't marked.
+- Web addresses aren't made links in text that has Unicode's invisible direction controls, which can make one read as another.
 - A moderator's post needs one other moderator, however new they are.
 - Editing a cleared post puts it at the back of the queue. Editing an unchecked one keeps its place, and drops any first check. Saving it unchanged does nothing.
 - Only a post's latest wording needs checking. Moderators can read the others under History.

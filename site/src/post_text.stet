@@ -23,7 +23,14 @@ pub data Piece { is_link: Bool, text: Text }
 const blank = ascii_set(" \t\r\n")
 const closing_punctuation = ascii_set(".,;:!?'\"")
 
+// After one of these, an address may be drawn out of order, and so read as another.
+fn sets_direction(char: Char) -> Bool { char is '\u{202a}'..='\u{202e}' | '\u{2066}'..='\u{2069}' }
+
 pub fn pieces(text: Str) -> List<Piece> {
+  for char in text.chars {
+    if sets_direction(char) { return [Piece { is_link: false, text }] }
+  }
+
   var found = List<Piece>(), plain_from = 0, at = 0
   while at < text.size {
     size = link_size(text.bytes[at..])
