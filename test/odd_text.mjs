@@ -15,39 +15,57 @@ function findTower({ nth, erases }) {
   const element = [...document.querySelectorAll("body *")]
     .filter((it) => it.checkVisibility() && [...it.childNodes].some(hasTower))[nth];
   if (!element) return null;
-  if (erases) element.style.visibility = "hidden";
+  element.style.opacity = erases ? 0 : "";
   const name = `${element.parentElement.className} > ${element.localName} ${element.className}`;
   return { name, top: element.getBoundingClientRect().top };
 }
 
-// The towers whose erasing changes anything that's more than a line above them.
+// Whether erasing a tower changes anything that's more than a line above it. This gives nothing if
+// the page changed by itself meanwhile.
+async function compare(tab, nth) {
+  const pictures = [];
+  let found;
+  for (const erases of [true, false, true, false]) {
+    found = await tab.run(findTower, { nth, erases });
+    const clip = { x: 0, y: 0, width: 1280, height: Math.floor(found.top) - 24, scale: 1 };
+    pictures.push((await tab.send("Page.captureScreenshot", { clip })).data);
+  }
+  if (pictures[0] !== pictures[2] || pictures[1] !== pictures[3]) return null;
+  return { name: found.name, spills: pictures[0] !== pictures[1] };
+}
+
 async function spills(tab, path) {
   await tab.visit(path);
+  await waitFor(`a tower in ${path}`, () => tab.run(findTower, { nth: 0 }));
   const names = [];
-  for (let nth = 0; ; nth++) {
-    const found = await tab.run(findTower, { nth });
-    assert(found || nth > 0, `${path} has no tower`);
-    if (!found) return names;
-
-    const clip = { x: 0, y: 0, width: 1280, height: Math.floor(found.top) - 24, scale: 1 };
-    const before = await tab.send("Page.captureScreenshot", { clip });
-    await tab.run(findTower, { nth, erases: true });
-    const after = await tab.send("Page.captureScreenshot", { clip });
-    if (after.data !== before.data) names.push(`${path}: ${found.name}`);
+  for (let nth = 0; await tab.run(findTower, { nth }); nth++) {
+    const result = await waitFor(`${path} to hold still`, () => compare(tab, nth));
+    if (result.spills) names.push(`${path}: ${result.name}`);
   }
+  return names;
 }
 
 await withServer(async (log) => {
   await moderator("account/sign_in", admin);
-  const account = { name: "Ann", email: "ann@example.com", password: admin.password };
+  const account = { name: tower, email: "ann@example.com", password: admin.password };
   await member("account/join", account);
   const code = await waitFor("a code", () => log().match(/^mail: +(\w+-\w+-\w+)$/m)?.[1]);
   await member("account/join", { ...account, code });
 
-  const thread_id = await member("posting/start_thread", { title: "Slugs", body: "Buy my pills" });
-  await member("posting/reply", { thread_id, body: tower });
+  // The second post is cleared and then edited, so that the log and the marked changes have towers.
+  const { id } = (await moderator("people/list")).find((person) => person.email === account.email);
+  await moderator("people/set_trust", { id, trust: "always_regular" });
+  const thread_id = await member("posting/start_thread", { title: tower, body: `${tower}\n> ${tower}` });
+  const number = await member("posting/reply", { thread_id, body: "Help" });
+  await moderator("deciding/clear", { thread_id, run: [{ number, revision: 1 }] });
+  const change = { was: { body: "Help" }, now: { body: tower } };
+  await member("posting/reword", { thread_id, number, change });
 
   await withTab(moderator.cookie, async (tab) => {
-    assert.deepEqual(await spills(tab, "/patrol/1"), []);
+    const found = [];
+    for (const path of ["/", "/threads/1", "/patrol/1", "/log", "/people"]) {
+      found.push(...(await spills(tab, path)));
+    }
+    assert.deepEqual(found, []);
   });
 });

@@ -51,9 +51,7 @@ function newTab(socket) {
     return (await send("Runtime.evaluate", { expression, returnByValue: true }))?.result.value;
   }
 
-  // The server draws each visit's first screen. With no scripts, that holds still.
   async function visit(path) {
-    await send("Emulation.setScriptExecutionDisabled", { value: true });
     await send("Page.navigate", { url: site + path });
     const isLoaded = (wanted) => location.pathname === wanted && document.readyState === "complete";
     await waitFor(path, () => run(isLoaded, path));
