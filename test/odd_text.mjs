@@ -67,5 +67,10 @@ await withServer(async (log) => {
       found.push(...(await spills(tab, path)));
     }
     assert.deepEqual(found, []);
+
+    await member("posting/start_thread", { title: "\u200b", body: "Help" });
+    await tab.visit("/");
+    const linkWidths = () => [...document.querySelectorAll(".thread-title")].map((link) => link.offsetWidth);
+    assert.deepEqual((await tab.run(linkWidths)).map((width) => width > 0), [true, true]);
   });
 });
