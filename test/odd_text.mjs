@@ -68,9 +68,12 @@ await withServer(async (log) => {
     }
     assert.deepEqual(found, []);
 
-    await member("posting/start_thread", { title: "\u200b", body: "Help" });
+    // Whatever a title draws, its link is large enough to click.
+    const titles = ["\u200b", "\u00ad", "\u2800", "\u3164", "\u202e", "\u0301", "."];
+    for (const title of titles) await member("posting/start_thread", { title, body: "Help" });
     await tab.visit("/");
-    const linkWidths = () => [...document.querySelectorAll(".thread-title")].map((link) => link.offsetWidth);
-    assert.deepEqual((await tab.run(linkWidths)).map((width) => width > 0), [true, true]);
+    const countClickable = () => [...document.querySelectorAll(".thread-title")]
+      .filter((link) => link.offsetWidth >= 24 && link.offsetHeight >= 16).length;
+    assert.equal(await tab.run(countClickable), titles.length + 1);
   });
 });
