@@ -18,7 +18,7 @@ Any admin can demote or disable any other.
 **For every mutation,** including any that's added later (src/state.stet):
 
 - A new or edited post starts with no checks, and with the standing that its author is due by their role, by what a moderator has set, or by five cleared posts that aren't hidden.
-- Only moderators give checks, and each gives or takes back only their own.
+- Only moderators give checks, and each gives or takes back only their own. Each check is logged as a Clear of that very wording.
 - A post's wait begins when it's written, and begins again only when it's edited after being cleared.
 - A replaced wording counts as cleared just if it was, and stops only if a check of it is undone.
 - Only a moderator hides or restores a post, and never their own. A hidden post takes no edits, and a hidden thread no replies.

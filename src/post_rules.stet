@@ -47,6 +47,16 @@ pub fn only_own_check(was: Post?, now: Post?, user_id: Str, is_moderator: Bool) 
     and earlier.checked_by.all(id => post.checked_by.has(id) or (is_moderator and id == user_id))
 }
 
+// `press` is the entry that this change adds to the log, if any.
+pub fn logs_new_checks(was: Post?, now: Post?, key: PostKey, press: Decision?) -> Bool {
+  (some(earlier), some(post)) = (was, now) else return true
+  if post.checked_by.all(id => earlier.checked_by.has(id)) { return true }
+  entry = press else return false
+  entry.verdict is :cleared
+    and entry.thread_id == key.0
+    and entry.posts.has(SeenPost { number: key.1, revision: post.revision })
+}
+
 pub fn only_moderator_hides(was: Post?, now: Post?, user_id: Str, is_moderator: Bool) -> Bool {
   post = now else return true
   earlier = was else return post.hiding is none

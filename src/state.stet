@@ -205,6 +205,15 @@ pub State is saved_state.Stored {
       tx.keeps_rule("a moderator gives or takes back only their own check", own_checks)
     proved require kept_own_checks
 
+    press = decisions.get(before.decisions.size() + 1)
+    logged_checks = posts.all_changes(
+      before.posts,
+      (key, was, now) => post_rules.logs_new_checks(was, now, key, press),
+    )
+    kept_logged_checks =
+      tx.keeps_rule("a check is only given by a logged Clear of that wording", logged_checks)
+    proved require kept_logged_checks
+
     fair_hiding = posts.all_changes(
       before.posts,
       (_, was, now) => post_rules.only_moderator_hides(was, now, user_id, is_moderator),

@@ -169,9 +169,31 @@ test "a new wording takes the standing that its author is due, and no other" {
   expect standings_open_to_bo([], :always_newcomer, moderator) == [:moderator]
 }
 
+fn pats_press() -> Decision {
+  Decision { ..mos_press(), moderator_id: "pat", posts: [SeenPost { number: 1, revision: 1 }] }
+}
+
+// The rule that Pat breaks, if any, by checking Ann's post and logging this.
+fn broken_by_checking(press: Decision?) -> Text? {
+  broken_by("pat", moderator, db => {
+    db.posts.put((1, 1), anns_post().checked("pat", 1))
+    if press is some(entry) { db.decisions.put(2, entry) }
+  })
+}
+
+test "a check is only given by a logged Clear of that wording" {
+  rule = "a check is only given by a logged Clear of that wording"
+  expect broken_by_checking(none) == rule
+  expect broken_by_checking(Decision { ..pats_press(), thread_id: 2 }) == rule
+  expect broken_by_checking(Decision { ..pats_press(), verdict: :restored }) == rule
+  for other in [SeenPost { number: 1, revision: 2 }, SeenPost { number: 2, revision: 1 }] {
+    expect broken_by_checking(Decision { ..pats_press(), posts: [other] }) == rule
+  }
+}
+
 test "a moderator gives or takes back only their own check" {
   rule = "a moderator gives or takes back only their own check"
-  expect broken_by_saving("pat", moderator, anns_post().checked("pat", 1)) is none
+  expect broken_by_checking(pats_press()) is none
   expect broken_by_saving("bo", 0, anns_post().checked("bo", 1)) == rule
   expect broken_by_saving("mo", moderator, anns_post().checked("pat", 1)) == rule
   expect broken_by_saving("mo", moderator, Post { ..anns_post(), checked_by: [] }) is none
