@@ -3,8 +3,11 @@
 ## Open questions
 The brief doesn't settle these. Each says what the app does for now.
 
+- **Is a post "on the screen" before it has been scrolled to?** Yes, all of a run is. Its buttons are at its end, but the keys C and H work from the top, so C can clear posts that were never in view. They could wait until the end has been reached.
 - **When does a newcomer become a regular?** Once five of their posts have been cleared. A moderator can also make someone a regular early, or keep them a newcomer.
-- **What happens to waiting posts when their author's standing changes?** Nothing. A wording needs the checks that it needed when it was written. Otherwise one moderator could promote a newcomer, and then clear their post alone.
+- **What happens to waiting posts when their author's standing changes?** Nothing. A wording needs the checks that it needed when it was written. Otherwise one moderator could promote a newcomer, and then clear their post alone. They still can if its author then edits it, and the log doesn't show the promotion. An edit of a waiting post could go on needing two checks, or a promotion could need two moderators.
+- **Are two accounts two moderators?** Yes. An admin who invites a second address of their own can clear a newcomer's post alone, or their own posts. Only a second admin's approval of each role would stop that.
+- **Should names be patrolled?** They aren't. An abusive name still shows on its owner's hidden posts, and nobody can change it.
 - **Does hiding a newcomer's post take two moderators as well?** No, one is enough, since spam shouldn't stay up until a second comes along.
 - **Do posts wait for the patrol before they appear?** No. They appear at once, as in any forum.
 - **May members see who is a newcomer?** Yes, a post has a Newcomer badge. So when someone's next post or edit has none, members can guess that five of theirs have been cleared. Showing the badge only to moderators would close that.
@@ -50,7 +53,7 @@ The forum:
 - Everyone sees that a post was hidden, whose it was and why. It can't be edited, and doesn't count toward becoming a regular. What others have quoted from it stays.
 - Hiding an opening post takes the thread off other members' lists, and closes it. Its replies can still be read by their links, and still need checking.
 - A restored post goes back to its old place in the queue, unless it had been cleared.
-- A moderator can undo their own presses, from the latest 200 in the log. That never undoes a teammate's. If the post has been edited since, it keeps its new place in the queue, and is compared with the last wording that's still cleared.
+- A moderator can undo their own presses, and the log offers that for the team's latest 200. That never undoes a teammate's. If the post has been edited since, it keeps its new place in the queue, and is compared with the last wording that's still cleared.
 - A check still counts after its moderator has left the team.
 - Members aren't shown what has been checked, or how many presses the team has made.
 - "Start patrolling" and "Next thread" pass over threads with nothing for you, and leave one that a teammate is reading until there's no other. The queue's order doesn't change.

@@ -24,7 +24,7 @@ Any admin can demote or disable any other.
 - Only a moderator hides or restores a post, and never their own. A hidden post takes no edits, and a hidden thread no replies.
 - Only a moderator sets someone's standing by hand.
 - Nobody posts in another's name or edits another's post, and no post or wording is ever lost or rewritten.
-- Each wording is counted against its writer, and no member's count passes 300 in a day. A restart forgets the counts.
+- Each wording is counted against its writer, and a member who has 300 for the day can add no more. Moderators can, and a restart forgets the counts.
 - Only moderators add to the log. An entry never changes, except that its moderator can mark it undone.
 - The charts' saved figures change only for the present hour.
 
@@ -48,11 +48,12 @@ These are about changes, so they don't cover rows that an earlier release saved.
 **Of the page** (site/src/app.stet):
 
 - Only the run's screen sends Clear, and that names only the ticked wordings of a run that the page holds. No proof can say what's drawn, so that this is the run on the screen is only tested.
-- It only insists on hiding an edited post after a yes in a dialog.
+- It only insists on hiding a wording that its press doesn't name after a yes in a dialog.
 
 **Of what members are sent** (src/access.stet and src/privacy.stet):
 
 - There's one way to read a post's words, and it gives hidden or earlier ones only to their author and the moderators. For anyone else, they make no difference to how any post or title is shown.
+- A post's history comes at most ten wordings at a time (src/threads.stet).
 - A post is shown to a member in the same way whatever checks it has had, wherever it is in the queue and whichever press hid it. Its author's standing does show, which NOTES.md asks about. Both proofs stop at a single post, and whole replies are only tested.
 
 ## What's checked as it runs
@@ -62,6 +63,9 @@ These are about changes, so they don't cover rows that an earlier release saved.
 
 ## What's only tested
 - That Clear covers all and only the posts that are drawn and ticked, over generated sittings in src/run_screen.tests. The rest of the page has example scenes, including which posts its Hide names.
+- That a post which drops out of an open run stays out until the moderator asks, and that what the run says of its checks is up to date (src/teamwork.tests).
+- That a member's text can't cover other text, make a link that reads as another, or swamp the page. Marking the changes is still slow for a long post that has been wholly rewritten, at about a second for the worst that was tried.
+- That only admins give out roles.
 - The queue's counts and titles, what an edit is compared with, the charts, and that fair queries, posts and edits aren't refused. src/model.tests compares these with a plain model, over generated histories of posts, edits, stale presses, undos, standings and roles.
 - That no reply gives away a hidden thread or reply, an earlier wording, an email address or a check, and that members are kept off the patrol screens (src/access.tests). Timing isn't compared.
 - Races, crashes, who is reading what, and the upgrade of posts that the first release saved.

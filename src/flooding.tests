@@ -27,7 +27,7 @@ table Mark | text: Str {
 
 type Pattern = List<Mark> where 1 <= it.size <= 6
 
-test "any post or edit is drawn to its last word, with a bounded number of elements" (
+test "any mix of lines, quotes and links is drawn to its last word, in few enough elements" (
   pattern: Pattern,
   is_longest: Bool,
   repeats: u8,

@@ -17,5 +17,5 @@ pub data Wording { title: Title? = none, body: Body }
 // One of a post's wordings, as it's saved.
 pub data Version { wording: Wording, written_at: Moment }
 
-// A title of other kinds of space would leave nothing to click.
+// A title of other kinds of space is blank too.
 expect Title.of("\u{a0}\u{3000}") is none
