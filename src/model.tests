@@ -270,3 +270,15 @@ test "the queue, runs, threads, standings, log and charts agree with the model" 
     }
   })
 }
+
+test "the model agrees about a member's allowance, and the next day's" with scenarios {
+  set_time_limit(5m)
+  play(() => {
+    var world = World()
+    for _ in 0..301 { world.reword(0) }
+    world.compare()
+    world.model.pass_minutes(10 * 60)
+    world.reword(0)
+    world.compare()
+  })
+}

@@ -41,7 +41,8 @@ pub data Forum {
   treatments: Map<Person, Treatment> = Map(),
   posts: List<PlainPost> = [],
   presses: List<Press> = [],
-  hour_ends: List<(Int, Int)> = [],  // the backlog as each hour ended
+  todays_writers: List<Person> = [],  // one for each post or edit
+  hour_ends: List<(Int, Int)> = [],   // the backlog as each hour ended
 }
 
 // ## Reading it
@@ -98,7 +99,17 @@ pub fn Forum.pass_minutes(edit self, count: Int) {
   for _ in 0..count {
     if @minute % 60 == 59 { @hour_ends.push(@backlog()) }
     @minute += 1
+    if (9 * 60 + @minute) % (24 * 60) == 0 { @todays_writers.clear() }  // A scene begins at 9:00.
   }
+}
+
+fn Forum.use_allowance(edit self, author: Person) -> Bool {
+  if not @moderators.has(author) and @todays_writers.count(it => it == author) >= 300 {
+    return false
+  }
+
+  @todays_writers.push(author)
+  true
 }
 
 fn Forum.words_by(self, author: Person, title: Text?, body: Str) -> Words {
@@ -108,15 +119,17 @@ fn Forum.words_by(self, author: Person, title: Text?, body: Str) -> Words {
 pub fn Forum.write(edit self, author: Person, thread: Int, title: Text?, body: Str) -> Bool {
   number = @posts.count(post => post.thread == thread) + 1
   if number > 1 and @opening(thread).hidden_by is not none { return false }
+  if not @use_allowance(author) { return false }
   words = @words_by(author, title, body)
   @posts.push(PlainPost { thread, number, author, words, since: @minute })
   true
 }
 
 pub fn Forum.reword(edit self, index: Int, title: Text?, body: Str) -> Bool {
-  words = @words_by(@posts[index].author, title, body)
+  author = copy @posts[index].author
+  if @posts[index].hidden_by is not none or not @use_allowance(author) { return false }
+  words = @words_by(author, title, body)
   edit post = @posts[index]
-  if post.hidden_by is not none { return false }
   if not post.is_unchecked() { post.since = @minute }
   post.earlier.push(replace(edit post.words, words))
   true
