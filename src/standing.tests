@@ -1,11 +1,13 @@
 import test_tabs { css }
 import server/scenarios { TestClient }
-import ./account { joined }
+import ./account { joined, signed_in }
 import ./cast { clear_by, hiding_of, moderator, reply_by, thread_by }
 import ./main { play }
 import ./patrol
 import ./people { invited }
+import ./posting { rewording }
 import ./roles { Role }
+import ./threads
 
 with scenarios
 
@@ -71,5 +73,36 @@ test "each role can set the standing of just those below it" {
         == if role.rank() > their_role.rank() { 200 } else { 403 }
       expect ann.post_call(Server.people.set_trust(ann_id, trust)).status() == 403
     }
+  })
+}
+
+type Rise = by_hand | by_cleared_posts | to_moderator
+
+test "a newcomer's post needs two moderators, even if its author rises and then edits it" {
+  play(() => {
+    (mo, pat, (ann, ann_id)) = (moderator("mo"), moderator("pat"), invited("ann"))
+    id = thread_by(pat, "Slugs", ["Help"])
+    reply_by(ann, id, "Beer")
+    clear_by(mo, id)
+    match Rise.all[each(0..3)] {
+      :by_hand => mo.send(Server.people.set_trust(ann_id, :always_regular))
+      :by_cleared_posts => {
+        other_id = thread_by(ann, "Counting", ["1", "2", "3", "4", "5"])
+        clear_by(mo, other_id)
+        clear_by(pat, other_id)
+      }
+      :to_moderator => signed_in("admin").send(Server.people.set_role(ann_id, :moderator))
+    }
+
+    _ = ann.send(rewording(id, 2, "Beer", "Beer."))
+    clear_by(mo, id)
+    expect checks_needed_in(pat, id) == [2]
+    clear_by(pat, id)
+    expect not pat.send(Server.threads.read(id, 1)).posts[1].is_waiting
+
+    _ = ann.send(rewording(id, 2, "Beer.", "Beer!"))
+    expect checks_needed_in(mo, id) == [1]
+    clear_by(mo, id)
+    expect not pat.send(Server.threads.read(id, 1)).posts[1].is_waiting
   })
 }
