@@ -128,8 +128,9 @@ pub fn Forum.write(edit self, author: Person, thread: Int, title: Text?, body: S
 pub fn Forum.reword(edit self, index: Int, title: Text?, body: Str) -> Bool {
   author = copy @posts[index].author
   if @posts[index].hidden_by is not none or not @use_allowance(author) { return false }
-  words = @words_by(author, title, body)
+  var words = @words_by(author, title, body)
   edit post = @posts[index]
+  if post.is_unchecked() and post.words.needs == 2 { words.needs = 2 }
   if not post.is_unchecked() { post.since = @minute }
   post.earlier.push(replace(edit post.words, words))
   true

@@ -8,9 +8,11 @@ import ./post { Post, PostKey }
 import ./roles { Role }
 import ./standing { Standing, Trust }
 
-pub fn has_all_checks(post: Post) -> Bool {
-  post.checked_by.size >= if post.standing is :newcomer { 2 } else { 1 }
+fn checks_due(post: Post) -> Int {
+  if post.standing is :newcomer { 2 } else { 1 }
 }
+
+pub fn has_all_checks(post: Post) -> Bool { post.checked_by.size >= checks_due(post) }
 
 pub fn is_on_patrol(post: Post) -> Bool { post.hiding is none and not has_all_checks(post) }
 
@@ -37,6 +39,12 @@ pub fn starts_unchecked(was: Post?, now: Post?, standing: Standing) -> Bool {
   }
 
   post.checked_by.is_empty() and post.standing == standing
+}
+
+// So a newcomer's post is first cleared by two moderators, whatever happens to it or its author.
+pub fn never_gets_easier(was: Post?, now: Post?) -> Bool {
+  (some(earlier), some(post)) = (was, now) else return true
+  earlier.checked_by.size >= 2 or checks_due(post) >= checks_due(earlier)
 }
 
 // While its wording stays, a post gains or loses no check but the acting moderator's own.

@@ -197,6 +197,11 @@ pub State is saved_state.Stored {
     kept_unchecked = tx.keeps_rule("a new wording needs all of its author's checks", unchecked)
     proved require kept_unchecked
 
+    no_easier =
+      posts.all_changes(before.posts, (_, was, now) => post_rules.never_gets_easier(was, now))
+    kept_no_easier = tx.keeps_rule("a post that needs two checks does until it has them", no_easier)
+    proved require kept_no_easier
+
     own_checks = posts.all_changes(
       before.posts,
       (_, was, now) => post_rules.only_own_check(was, now, user_id, is_moderator),

@@ -169,6 +169,14 @@ test "a new wording takes the standing that its author is due, and no other" {
   expect standings_open_to_bo([], :always_newcomer, moderator) == [:moderator]
 }
 
+test "a post that needs two checks does until it has them" {
+  var before = sample_state()
+  before.trust.put("ann", :always_regular)
+  eased = Post { ..Post("ann", :regular, Moment.epoch()), revision: 2 }
+  expect rule_broken(before, "ann", db => save(edit db, "ann", eased))
+    == "a post that needs two checks does until it has them"
+}
+
 fn pats_press() -> Decision {
   Decision { ..mos_press(), moderator_id: "pat", posts: [SeenPost { number: 1, revision: 1 }] }
 }
