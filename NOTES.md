@@ -5,7 +5,6 @@ The brief doesn't settle these. Each says what the app does for now.
 
 - **Is a post "on the screen" before it has been scrolled to?** Yes, all of a run is. Its buttons are at its end, but the keys C and H work from the top, so C can clear posts that were never in view. They could wait until the end has been reached.
 - **When does a newcomer become a regular?** Once five of their posts have been cleared. A moderator can also make someone a regular early, or keep them a newcomer.
-- **What happens to waiting posts when their author's standing changes?** Nothing. A wording needs the checks that it needed when it was written. Otherwise one moderator could promote a newcomer, and then clear their post alone. They still can if its author then edits it, and the log doesn't show the promotion. An edit of a waiting post could go on needing two checks, or a promotion could need two moderators.
 - **Are two accounts two moderators?** Yes. An admin who invites a second address of their own can clear a newcomer's post alone, or their own posts. Only a second admin's approval of each role would stop that.
 - **Should names be patrolled?** They aren't. An abusive name still shows on its owner's hidden posts, and nobody can change it.
 - **Does hiding a newcomer's post take two moderators as well?** No, one is enough, since spam shouldn't stay up until a second comes along.
@@ -27,7 +26,7 @@ The patrol:
 
 1. The team shares one set of marks. What's cleared for one moderator is cleared for them all.
 2. A post stays on the patrol until it's cleared or hidden.
-3. A regular's post needs one moderator. A newcomer's needs two different ones.
+3. A regular's post needs one moderator. A post written by a newcomer is first cleared only by two different ones, whatever edits and promotions come between.
 4. No moderator's check counts on their own post. Nor can they hide or restore it.
 5. Clearing covers only the wording that was on the moderator's screen. Later replies and edits stay unchecked.
 6. A check is only ever given by the moderator whose name is on it.
@@ -45,6 +44,8 @@ The forum:
 - A post with about a hundred quotes or links is drawn as plain text, and the changes to one of over 200 lines aren't marked.
 - Web addresses aren't made links in text that has Unicode's invisible direction controls, which can make one read as another.
 - A moderator's post needs one other moderator, however new they are.
+- When a post that needs two checks is edited before it's cleared, the new wording needs two as well, and the queue still counts it as from a newcomer. Other edits, and new posts, go by the author's present standing.
+- Neither a change of standing nor an undo changes what a wording needs.
 - Editing a cleared post puts it at the back of the queue. Editing an unchecked one keeps its place, and drops any first check. Saving it unchanged does nothing.
 - Only a post's latest wording needs checking. Moderators can read the others under History.
 - A run has up to 20 posts of one thread. It leaves out the moderator's own, and those that they've checked.

@@ -18,6 +18,7 @@ Any admin can demote or disable any other.
 **For every mutation,** including any that's added later (src/state.stet):
 
 - A new or edited post starts with no checks, and with the standing that its author is due by their role, by what a moderator has set, or by five cleared posts that aren't hidden.
+- A post that needs two checks goes on needing two until it has them, through any edits and promotions. Any other wording needs what its standing does, and what a wording needs never changes.
 - Only moderators give checks, and each gives or takes back only their own. Each check is logged as a Clear of that very wording.
 - A post's wait begins when it's written, and begins again only when it's edited after being cleared.
 - A replaced wording counts as cleared just if it was, and stops only if a check of it is undone.

@@ -75,7 +75,7 @@ export query queue(user: User, db: State) -> List<QueuedThread> {
     edit thread = threads[id]
     thread.waiting += 1
     if post.waits_for(user.id) { thread.for_me += 1 }
-    if post.standing is :newcomer { thread.from_newcomers += 1 }
+    if post.checks_needed() == 2 { thread.from_newcomers += 1 }
   }
 
   threads.values()
@@ -157,7 +157,7 @@ fn run_post(db: State, user: User, key: PostKey, post: Post) -> RunPost {
     cleared_wording: post.cleared_revisions.max()
       .map(revision => wording_of(db, user, key, revision)),
     checked_by: post.checked_by.map(id => account.name_of(db, id)),
-    checks_needed: post.standing.checks_needed(),
+    checks_needed: post.checks_needed(),
   }
 }
 

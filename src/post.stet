@@ -19,9 +19,12 @@ pub data Post {
   waiting_since: Moment,              // when the post last joined the patrol
   cleared_revisions: List<Int> = [],  // the earlier ones that were cleared
   hiding: Hiding? = none,
+
+  // Whether this revision replaced one that needed two checks, and hadn't had them.
+  inherits_two_checks: Bool = false,
 }
   where not checked_by.has(author_id)
-    and checked_by.size <= standing.checks_needed()
+    and checked_by.size <= (if inherits_two_checks { 2 } else { standing.checks_needed() })
     and (checked_by.size < 2 or checked_by[0] != checked_by[1])
 
 pub Post is store.Row {
@@ -35,13 +38,19 @@ pub fn Post.new(author_id: Str, standing: Standing, now: Moment) -> Post {
   Post { author_id, standing, posted_at: now, waiting_since: now }
 }
 
+pub fn Post.checks_needed(self) -> Int {
+  if @inherits_two_checks { 2 } else { @standing.checks_needed() }
+}
+
 pub fn Post.is_cleared(self) -> Bool {
+  spec is_newcomers = @standing is :newcomer or @inherits_two_checks
+
   // Nobody vouches for themselves, and no moderator vouches for a newcomer alone.
   claim if result {
     any id in @checked_by { id != @author_id }
   }
 
-  claim if result and @standing is :newcomer {
+  claim if result and is_newcomers {
     any first in @checked_by {
       any second in @checked_by {
         first != second and first != @author_id and second != @author_id
@@ -50,11 +59,9 @@ pub fn Post.is_cleared(self) -> Bool {
   }
 
   // Nor does a post wait for more moderators than that.
-  claim if @checked_by.size >= 2 or (@checked_by.size == 1 and @standing is not :newcomer) {
-    result
-  }
+  claim if @checked_by.size >= 2 or (@checked_by.size == 1 and not is_newcomers) { result }
 
-  @checked_by.size >= @standing.checks_needed()
+  @checked_by.size >= @checks_needed()
 }
 
 pub fn Post.is_waiting(self) -> Bool { @hiding is none and not @is_cleared() }
@@ -75,6 +82,7 @@ pub fn Post.edited(self, standing: Standing, now: Moment) -> Post {
     ..self,
     revision: @revision + 1,
     standing,
+    inherits_two_checks: @checks_needed() == 2 and not @is_cleared(),
     checked_by: [],
     waiting_since: if @is_cleared() { now } else { @waiting_since },
     cleared_revisions: if @is_cleared() {

@@ -35,3 +35,18 @@ test "an edited post keeps its place in the queue, unless it had been cleared" {
   expect back.waiting_since == monday + 1h
   expect back.cleared_revisions == [1] and back.earns_trust()
 }
+
+test "two checks are handed on from edit to edit, until the post is cleared" {
+  waiting = Post("ann", :newcomer, monday).edited(:regular, monday).edited(:moderator, monday)
+  expect waiting.checks_needed() == 2
+
+  cleared = waiting.checked("mo", 3).checked("pat", 3)
+  expect cleared.edited(:regular, monday).checks_needed() == 1
+  expect Post("reg", :regular, monday).edited(:newcomer, monday).checks_needed() == 2
+}
+
+test "an undo doesn't change what a wording needs, but the next edit goes by it" {
+  cleared = Post("ann", :newcomer, monday).checked("mo", 1).checked("pat", 1)
+  expect cleared.edited(:regular, monday).unchecked("pat", 1).checks_needed() == 1
+  expect cleared.unchecked("pat", 1).edited(:regular, monday).checks_needed() == 2
+}

@@ -9,7 +9,7 @@ import ./roles { Role }
 import ./standing { Standing, Trust }
 
 fn checks_due(post: Post) -> Int {
-  if post.standing is :newcomer { 2 } else { 1 }
+  if post.standing is :newcomer or post.inherits_two_checks { 2 } else { 1 }
 }
 
 pub fn has_all_checks(post: Post) -> Bool { post.checked_by.size >= checks_due(post) }
@@ -31,14 +31,17 @@ pub fn only_author_edits(was: Post?, now: Post?, user_id: Str) -> Bool {
       or (post.revision > earlier.revision and post.author_id == user_id))
 }
 
-// A new wording has no checks, and takes its author's standing. That then stays as it is.
+// A new wording has no checks, and takes its author's standing. It needs no more than that does,
+// unless it replaces one that still needed two. What it needs then stays as it is.
 pub fn starts_unchecked(was: Post?, now: Post?, standing: Standing) -> Bool {
   post = now else return true
   if was is some(earlier) and earlier.revision == post.revision {
     return post.standing == earlier.standing
+      and post.inherits_two_checks == earlier.inherits_two_checks
   }
 
-  post.checked_by.is_empty() and post.standing == standing
+  owes_two = was is some(replaced) and checks_due(replaced) == 2 and replaced.checked_by.size < 2
+  post.checked_by.is_empty() and post.standing == standing and (owes_two or not post.inherits_two_checks)
 }
 
 // So a newcomer's post is first cleared by two moderators, whatever happens to it or its author.

@@ -230,6 +230,7 @@ spec fn is_same_but_for_checks(earlier: Post, post: Post) -> Bool {
     waiting_since,
     cleared_revisions: _,
     hiding,
+    inherits_two_checks,
   } = post
 
   author_id == earlier.author_id
@@ -238,4 +239,5 @@ spec fn is_same_but_for_checks(earlier: Post, post: Post) -> Bool {
     and standing == earlier.standing
     and waiting_since == earlier.waiting_since
     and hiding == earlier.hiding
+    and inherits_two_checks == earlier.inherits_two_checks
 }

@@ -138,6 +138,11 @@ test "a new wording needs all of its author's checks" {
   expect broken_by_saving("ann", 0, anns_post().edited(:regular, Moment.epoch())) == rule
   expect broken_by_saving("mo", moderator, Post { ..anns_post(), standing: :regular }) == rule
   expect broken_by_saving("bo", 0, Post("bo", :regular, Moment.epoch()), number: 2) == rule
+
+  cleared = anns_post().checked("pat", 1)
+  for post in [cleared, cleared.edited(:newcomer, later)] {
+    expect broken_by_ann(cleared, Post { ..post, inherits_two_checks: true }) == rule
+  }
 }
 
 // The standings that the rules let Bo give to a new post, when he has already written these.
