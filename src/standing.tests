@@ -106,3 +106,21 @@ test "a newcomer's post needs two moderators, even if its author rises and then 
     expect not pat.send(Server.threads.read(id, 1)).posts[1].is_waiting
   })
 }
+
+test "only moderators see the Newcomer badge, and everyone sees the Moderator badge"
+    with test_tabs {
+  play(() => {
+    (mo, pat, ann, (reg, reg_id)) =
+      (moderator("mo"), moderator("pat"), joined("ann"), invited("reg"))
+    mo.send(Server.people.set_trust(reg_id, :always_regular))
+    id = thread_by(ann, "Slugs", ["Help"])
+    reply_by(reg, id, "Beer?")
+    reply_by(mo, id, "Wool?")
+
+    (address, badges) = ("/threads/{id}", css(".author + .badge"))
+    expect pat.open_tab(address).texts(badges) == ["Newcomer", "Moderator"]
+    for member in [ann, reg] {
+      expect member.open_tab(address).texts(badges) == ["Moderator"]
+    }
+  })
+}
