@@ -112,6 +112,26 @@ test "members can't tell what has been checked, even of their own posts" with sc
   })
 }
 
+test "members can't tell whether anyone is a regular, even themselves" with scenarios {
+  set_time_limit(5m)
+  is_by_hand = each(true, false)
+  two_worlds.run(play, worlds => {
+    (admin, mo, (ann, ann_id), bo) =
+      (signed_in("admin"), moderator("mo"), invited("ann"), joined("bo"))
+    id = thread_by(ann, "Counting", ["1", "2", "3", "4", "5"])
+    clear_by(mo, id)
+    promoting = if is_by_hand {
+      admin.new_call(Server.people.set_trust(ann_id, :always_regular))
+    } else {
+      admin.new_call(Server.deciding.clear(id, seen_by(admin, id)))
+    }
+
+    _ = worlds.secretly(owner: admin, outsiders: [copy ann, bo], () => promoting.send())
+    _ = ann.send(rewording(id, 2, "2", "Two"))
+    reply_by(ann, id, "6")
+  })
+}
+
 const only_for_moderators = ["backlog", "deciding", "patrol", "patrol_log", "people", "presence"]
 
 // List what a lower role may use after `except`, so that a route that's added later is refused too.

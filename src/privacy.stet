@@ -34,8 +34,8 @@ pub fn secret_words_change_nothing(
 }
 
 // A member is shown a post in the same way whatever checks it has had, wherever it is in the queue,
-// and whichever press hid it. Any field that's added to Post is covered too, until it's listed
-// here.
+// whichever press hid it, and whether a newcomer or a regular wrote it. Any field that's added to
+// Post is covered too, until it's listed here.
 pub fn checks_change_nothing(
   edit db: State,
   user: User,
@@ -48,7 +48,7 @@ pub fn checks_change_nothing(
   looks_alike = other.author_id == post.author_id
     and other.posted_at == post.posted_at
     and other.revision == post.revision
-    and other.standing == post.standing
+    and (other.standing is :moderator) == (post.standing is :moderator)
     and other.hiding?.reason == post.hiding?.reason
   if user.role >= Role.moderator.rank() or not looks_alike { return proof_only(true) }
 
