@@ -9,7 +9,6 @@ The brief doesn't settle these. Each says what the app does for now.
 - **Should names be patrolled?** They aren't. An abusive name still shows on its owner's hidden posts, and nobody can change it.
 - **Does hiding a newcomer's post take two moderators as well?** No, one is enough, since spam shouldn't stay up until a second comes along.
 - **Do posts wait for the patrol before they appear?** No. They appear at once, as in any forum.
-- **May members see who is a newcomer?** Yes, a post has a Newcomer badge. So when someone's next post or edit has none, members can guess that five of theirs have been cleared. Showing the badge only to moderators would close that.
 - **How much may one member write?** 300 posts and edits a day, counted from midnight UTC or a restart. Moderators have no limit. That's up to 12 MB for each account, and anyone with many email addresses can have many accounts. Joining by invitation only, in share/joining.stet, would close that.
 - **What if the team is too small?** The rules don't bend. With one moderator, newcomers' posts and that moderator's own stay unchecked, and the patrol screen says why.
 
@@ -37,6 +36,7 @@ The forum:
 8. Nobody posts in another's name, or edits another's post.
 9. No wording is ever lost or rewritten. An edit adds a new one.
 10. Only moderators and its author can read a hidden post, or a post's earlier wordings.
+11. Only moderators see, or are sent, whether someone is a newcomer or a regular. Everyone sees the Moderator badge.
 
 ## Other rules
 - A thread's title is part of its opening post, so changing it puts that post back on the patrol.

@@ -55,7 +55,7 @@ These are about changes, so they don't cover rows that an earlier release saved.
 
 - There's one way to read a post's words, and it gives hidden or earlier ones only to their author and the moderators. For anyone else, they make no difference to how any post or title is shown.
 - A post's history comes at most ten wordings at a time (src/threads.stet).
-- A post is shown to a member in the same way whatever checks it has had, wherever it is in the queue and whichever press hid it. Its author's standing does show, which NOTES.md asks about. Both proofs stop at a single post, and whole replies are only tested.
+- A post is shown to a member in the same way whatever checks it has had, wherever it is in the queue, whichever press hid it, and whether a newcomer or a regular wrote it. Both proofs stop at a single post, and whole replies are only tested.
 
 ## What's checked as it runs
 - A post can't hold its author's check, the same check twice, or more than it needs.
@@ -68,7 +68,7 @@ These are about changes, so they don't cover rows that an earlier release saved.
 - That a member's text can't cover other text, make a link that reads as another, or swamp the page. Marking the changes is still slow for a long post that has been wholly rewritten, at about a second for the worst that was tried.
 - That only admins give out roles.
 - The queue's counts and titles, what an edit is compared with, the charts, and that fair queries, posts and edits aren't refused. src/model.tests compares these with a plain model, over generated histories of posts, edits, stale presses, undos, standings and roles.
-- That no reply gives away a hidden thread or reply, an earlier wording, an email address or a check, and that members are kept off the patrol screens (src/access.tests). Timing isn't compared.
+- That no reply gives away a hidden thread or reply, an earlier wording, an email address, a check or who is a regular, and that members are kept off the patrol screens (src/access.tests). Timing isn't compared.
 - Races, crashes, who is reading what, and the upgrade of posts that the first release saved.
 
 The daily limit is for each account, so someone with many email addresses can still fill the server. NOTES.md asks about that.

@@ -7,6 +7,7 @@ import ./decision { Decision }
 import ./post { Hiding, Post, PostKey }
 import ./post_rules { is_on_patrol }
 import ./roles { Role }
+import ./standing { Standing }
 import ./state { State }
 import ./wording { Version }
 
@@ -160,6 +161,11 @@ pub fn may_judge(user: User, post: Post) -> Bool {
 // Members aren't told what has been checked, or a spammer would know when nobody is looking.
 pub fn is_shown_as_waiting(user: User, post: Post) -> Bool {
   roles.is_moderator(user.role) and post.is_waiting()
+}
+
+// Nor who is a newcomer or a regular, which would show when someone's fifth post was cleared.
+pub fn shown_standing(user: User, post: Post) -> Standing? {
+  if roles.is_moderator(user.role) or post.standing is :moderator { post.standing } else { none }
 }
 
 // A Hiding has its press's number in the log, from which a member could count the team's checks.

@@ -12,7 +12,7 @@ import ./wording { Wording }
 pub data ShownPost {
   key number: Int,
   author: Text,
-  standing: Standing,
+  standing: Standing?,  // none if this user may not know it
   posted_at: Moment,
   revision: Int,
   wording: Wording?,  // none if it's hidden from this user
@@ -52,7 +52,7 @@ pub fn shown(db: State, user: User, key: PostKey, post: Post) -> ShownPost {
   ShownPost {
     number: key.1,
     author: account.name_of(db, post.author_id),
-    standing: post.standing,
+    standing: access.shown_standing(user, post),
     posted_at: post.posted_at,
     revision: post.revision,
     wording: access.current_version(db, user, key)?.wording,
