@@ -1,13 +1,14 @@
 import calls { Seen }
 import test_tabs { css }
-import server/scenarios { wait }
+import server/scenarios { kill, start, wait }
 import ./account { joined }
 import ./cast { clear_by, hiding_of, moderator, offered_to, reply_by, thread_by }
 import ./deciding
 import ./main { play }
-import ./people
+import ./people { invited }
 import ./post { Hiding }
 import ./posting { rewording }
+import ./standing { Trust }
 
 with scenarios
 
@@ -72,5 +73,25 @@ test "an undo that comes after an edit leaves a teammate's clearing of an earlie
     pat.send(Server.patrol_log.undo(1))
     expect pat.send(Server.patrol.run(id)).posts[0].cleared_wording is none
     expect mo.send(Server.people.list()).sum(person => person.cleared_posts) == 0
+  })
+}
+
+test "the log has each standing that's set by hand, with no Undo, and keeps it through a restart"
+    with test_tabs {
+  play(() => {
+    (mo, pat, (_, ann_id)) = (moderator("mo"), moderator("pat"), invited("ann"))
+    for trust in [Trust.automatic, :always_regular, :always_regular, :automatic] {
+      mo.send(Server.people.set_trust(ann_id, trust))
+      wait(1h)
+    }
+
+    kill()
+    start([])
+    for client in [mo, pat] {
+      expect client.open_tab("/log").texts(css("tbody tr")) == [
+        "ann To automatic Set standing mo 1 hour ago",
+        "ann To regular Set standing mo 3 hours ago",
+      ]
+    }
   })
 }
