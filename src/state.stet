@@ -4,6 +4,7 @@ import server/members
 import server/private_rows { Private }
 import server/saved_state
 import server/store
+import ./account_change { AccountChange, Setting }
 import ./decision { Decision }
 import ./post { Post, PostKey }
 import ./post_rules
@@ -50,6 +51,7 @@ pub type State {
   pub threads: store.Table<Int, Thread, store.InMemory, ThreadIndexes> = store.Table(),
   pub posts: store.Table<PostKey, Post, store.InMemory, PostIndexes> = store.Table(),
   pub decisions: store.Table<Int, Decision> = store.Table(),
+  pub account_changes: store.Table<Int, AccountChange> = store.Table(),
   pub visits: store.Table<Text, Visit> = store.Table(),  // by moderator
 
   // By thread, post number and revision. Each is owned by its author, and read through access.stet.
@@ -137,8 +139,19 @@ pub State is saved_state.Stored {
   // This runs after every change, whichever mutation, job or sign-up made it. If a rule is broken,
   // nothing is saved.
   fn rules(before: State, after: State, edit tx: saved_state.Tx) {
-    State { names, trust, threads: _, posts, decisions, visits: _, wordings, backlogs, tallies } =
-      after
+    State {
+      names,
+      trust,
+      threads: _,
+      posts,
+      decisions,
+      account_changes,
+      visits: _,
+      wordings,
+      backlogs,
+      tallies,
+    } = after
+
     (user_id, is_moderator) = (copy tx.user_id, roles.is_moderator(tx.role))
 
     only_own_name = names.all_changes(before.names, (member_id, _, _) => member_id == user_id)
@@ -153,6 +166,23 @@ pub State is saved_state.Stored {
     })
 
     tx.guard_rule("a standing is only set by someone of a higher rank", outranks)
+
+    logged_trust = trust.all_changes(before.trust, (member_id, _, now) => {
+      set_to = now else return not names.has(member_id)  // It goes with a withdrawn invitation.
+      is_logged(before, after, member_id, :standing(set_to))
+    })
+
+    kept_logged_trust = tx.keeps_rule("a standing that's set by hand is logged", logged_trust)
+    proved require kept_logged_trust
+
+    true_changes = account_changes.all_changes(before.account_changes, (_, was, now) => {
+      entry = now else return false
+      was is none and is_moderator and entry.moderator_id == user_id and entry.at == tx.now
+    })
+
+    kept_true_changes =
+      tx.keeps_rule("a change to an account is logged by its moderator, for good", true_changes)
+    proved require kept_true_changes
 
     own_words = wordings.all_new_values(before.wordings, row => row.owner, id => id == user_id)
       and posts.all_new_values(before.posts, post => post.author_id, id => id == user_id)
@@ -284,6 +314,16 @@ pub State is saved_state.Stored {
     kept_has_words = checks.keeps_rule("every post has a wording", has_words)
     proved require kept_has_words
   }
+}
+
+// Whether this change adds an entry to the log, which says that this was set for that member.
+fn is_logged(before: State, after: State, member_id: Str, setting: Setting) -> Bool {
+  id = before.account_changes.size() + 1
+  entry = after.account_changes.get(id) else return false
+  not before.account_changes.has(id)
+    and entry.member_id == member_id
+    and entry.member_name == (before.names.get(member_id) else "")
+    and entry.setting == setting
 }
 
 // Whether some change to the log takes back a check of this wording.

@@ -6,6 +6,7 @@ import ./decision { SeenPost }
 // Ann is a newcomer. She has started a thread, and Mo has checked it.
 fn sample_state() -> State {
   var sample = State {}
+  sample.names.insert("ann", "Ann")
   sample.wordings.insert((1, 1, 1), words_by("ann"))
   sample.posts.insert((1, 1), anns_post())
   sample.decisions.insert(1, mos_press())
@@ -75,20 +76,64 @@ fn broken_by_ann(was: Post, now: Post) -> Text? {
 
 test "only moderators can set someone else's name" {
   rule = "only moderators can set someone else's name"
-  expect broken_by("ann", db => db.names.put("ann", "Ann")) is none
-  expect broken_by("bo", db => db.names.put("ann", "Ann")) == rule
-  expect broken_by("mo", moderator, db => db.names.put("ann", "Ann")) is none
+  expect broken_by("cy", db => db.names.put("cy", "Cy")) is none
+  expect broken_by("bo", db => db.names.put("cy", "Cy")) == rule
+  expect broken_by("mo", moderator, db => db.names.put("cy", "Cy")) is none
+}
+
+fn mos_change(setting: Setting) -> AccountChange {
+  AccountChange {
+    moderator_id: "mo",
+    at: Moment.epoch(),
+    member_id: "ann",
+    member_name: "Ann",
+    setting,
+  }
+}
+
+// The rule that Mo breaks, if any, by making Ann a regular and logging this.
+fn broken_by_promoting(change: AccountChange?) -> Text? {
+  broken_by("mo", moderator, db => {
+    db.trust.put("ann", :always_regular)
+    if change is some(entry) { db.account_changes.put(1, entry) }
+  })
 }
 
 test "only a moderator says who is a regular" {
   rule = "only a moderator says who is a regular"
-  expect broken_by("mo", moderator, db => db.trust.put("ann", :always_regular)) is none
+  expect broken_by_promoting(mos_change(:standing(:always_regular))) is none
   expect broken_by("ann", db => db.trust.put("ann", :always_regular)) == rule
 }
 
 test "a standing is only set by someone of a higher rank" {
   rule = "a standing is only set by someone of a higher rank"
   expect broken_by("mo", moderator, db => db.trust.put("mo", :always_regular)) == rule
+}
+
+test "a standing that's set by hand is logged" {
+  rule = "a standing that's set by hand is logged"
+  change = mos_change(:standing(:always_regular))
+  expect broken_by_promoting(none) == rule
+  expect broken_by_promoting(mos_change(:standing(:automatic))) == rule
+  expect broken_by_promoting(AccountChange { ..change, member_id: "bo" }) == rule
+  expect broken_by_promoting(AccountChange { ..change, member_name: "Bo" }) == rule
+
+  var promoted = sample_state()
+  promoted.trust.put("ann", :always_regular)
+  expect rule_broken(promoted, "mo", moderator, db => db.trust.remove("ann")) == rule
+}
+
+test "a change to an account is logged by its moderator, for good" {
+  rule = "a change to an account is logged by its moderator, for good"
+  change = mos_change(:standing(:always_regular))
+  expect broken_by_promoting(AccountChange { ..change, moderator_id: "pat" }) == rule
+  expect broken_by_promoting(AccountChange { ..change, at: later }) == rule
+  expect broken_by("mo", role: 0, db => db.account_changes.put(1, change)) == rule
+
+  var logged = sample_state()
+  logged.account_changes.put(1, mos_change(:standing(:automatic)))
+  expect rule_broken(logged, "mo", moderator, db => db.account_changes.put(1, change)) == rule
+  expect rule_broken(logged, "mo", moderator, db => db.account_changes.remove(1)) == rule
 }
 
 test "nobody writes in another's name" {
