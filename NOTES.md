@@ -19,7 +19,7 @@ Who may see and do what:
 - A member reads the forum, starts threads, replies, and edits their own posts.
 - A moderator also patrols: they clear, hide and restore posts, say who is a regular, and invite or disable members.
 - An admin is a moderator who also gives out roles.
-- Nobody sets their own standing, or that of anyone whose role is as high as theirs.
+- Every standing that's set by hand is set from a higher role, and is in the Log.
 
 The patrol:
 
@@ -55,6 +55,7 @@ The forum:
 - Hiding an opening post takes the thread off other members' lists, and closes it. Its replies can still be read by their links, and still need checking.
 - A restored post goes back to its old place in the queue, unless it had been cleared.
 - A moderator can undo their own presses, and the log offers that for the team's latest 200. That never undoes a teammate's. If the post has been edited since, it keeps its new place in the queue, and is compared with the last wording that's still cleared.
+- The Log has every standing that has been set, however old: who set it, whose, to what and when. Those entries have no Undo, and saving a standing unchanged logs nothing.
 - A check still counts after its moderator has left the team.
 - Members aren't shown what has been checked, or how many presses the team has made.
 - "Start patrolling" and "Next thread" pass over threads with nothing for you, and leave one that a teammate is reading until there's no other. The queue's order doesn't change.

@@ -3,6 +3,7 @@
 import calls
 import server/backend { Tx, User }
 import server/private_rows
+import ./account_change { AccountChange }
 import ./decision { Decision }
 import ./post { Hiding, Post, PostKey }
 import ./post_rules { is_on_patrol }
@@ -190,4 +191,9 @@ pub fn decision_to_undo(db: State, tx: Tx, id: Int) -> Decision {
 pub fn latest_decisions(db: State, user: User, limit: Int) -> List<(Int, Decision)> {
   check_moderator(user.role)
   db.decisions.all().reversed().limit(limit).to_list()
+}
+
+pub fn account_changes(db: State, user: User) -> List<(Int, AccountChange)> {
+  check_moderator(user.role)
+  db.account_changes.all().reversed().to_list()
 }

@@ -2,6 +2,7 @@
 import server/backend { Tx, User }
 import ./access
 import ./account
+import ./account_change { Setting }
 import ./decision { Decision, Verdict }
 import ./patrol
 import ./post { Post }
@@ -34,6 +35,19 @@ export query latest(user: User, db: State) -> List<Entry> {
     numbers: decision.posts.map(seen => seen.number),
     is_undone: decision.is_undone,
     may_undo: access.undo_refusal(user.id, decision) is none,
+  })
+}
+
+pub data AccountEntry { key id: Int, at: Moment, moderator: Text, member: Text, setting: Setting }
+
+// This gives them all, latest first, so that a moderator can't bury one under later entries.
+export query account_changes(user: User, db: State) -> List<AccountEntry> {
+  access.account_changes(db, user).map(((id, change)) => AccountEntry {
+    id,
+    at: change.at,
+    moderator: account.name_of(db, change.moderator_id),
+    member: db.names.get(change.member_id) else change.member_name,  // An invitee may have gone.
+    setting: change.setting,
   })
 }
 

@@ -95,3 +95,30 @@ test "the log has each standing that's set by hand, with no Undo, and keeps it t
     }
   })
 }
+
+test "the log shows a check between the standings that were set round it" with test_tabs {
+  play(() => {
+    (mo, (ann, ann_id)) = (moderator("mo"), invited("ann"))
+    mo.send(Server.people.set_trust(ann_id, :always_regular))
+    clear_by(mo, thread_by(ann, "Hello", ["I'm new."]))
+    mo.send(Server.people.set_trust(ann_id, :always_newcomer))
+    expect mo.open_tab("/log").texts(css("tbody tr")) == [
+      "ann To newcomer Set standing mo now",
+      "Hello #1 Checked mo now Undo",
+      "ann To regular Set standing mo now",
+    ]
+  })
+}
+
+test "a standing stays in the log, however many entries follow it" with test_tabs {
+  set_time_limit(2m)
+  play(() => {
+    (mo, (_, ann_id), (_, bo_id)) = (moderator("mo"), invited("ann"), invited("bo"))
+    mo.send(Server.people.set_trust(ann_id, :always_regular))
+    for i in 1..=201 { mo.send(Server.people.set_trust(bo_id, Trust.all[i % 3])) }
+    tab = mo.open_tab("/log")
+    tab.type(css("input[type=search]"), "ann")
+    wait(1s)
+    expect tab.texts(css("tbody tr")) == ["ann To regular Set standing mo now"]
+  })
+}

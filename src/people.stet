@@ -12,6 +12,7 @@ import server/password_reset
 import ./access
 import ./account
 import ./account { UserName }
+import ./account_change { AccountChange, Setting }
 import ./account_mail
 import ./roles
 import ./roles { Role }
@@ -104,7 +105,19 @@ export mutation set_role(staff: Staff, edit _db: State, edit tx: Tx, id: Text, r
 // This is for what they write from now on. Their waiting posts need the checks that they did.
 export mutation set_trust(_: Staff, edit db: State, edit tx: Tx, id: Text, trust: Trust) {
   access.check_outranks(tx, id)
+  if trust == db.trust_in(id) { return }
+  record(edit db, tx, id, :standing(trust))
   db.trust.put(id, trust)
+}
+
+fn record(edit db: State, tx: Tx, member_id: Str, setting: Setting) {
+  db.account_changes.insert(db.account_changes.size() + 1, AccountChange {
+    moderator_id: tx.user_id,
+    at: tx.now,
+    member_id,
+    member_name: account.name_of(db, member_id),
+    setting,
+  })
 }
 
 // For someone who has left. They're signed out and can't sign in, and their rows stay.

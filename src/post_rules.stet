@@ -41,7 +41,9 @@ pub fn starts_unchecked(was: Post?, now: Post?, standing: Standing) -> Bool {
   }
 
   owes_two = was is some(replaced) and checks_due(replaced) == 2 and replaced.checked_by.size < 2
-  post.checked_by.is_empty() and post.standing == standing and (owes_two or not post.inherits_two_checks)
+  post.checked_by.is_empty()
+    and post.standing == standing
+    and (owes_two or not post.inherits_two_checks)
 }
 
 // So a newcomer's post is first cleared by two moderators, whatever happens to it or its author.
