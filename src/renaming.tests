@@ -1,9 +1,12 @@
 // Changing someone's name.
 import test_tabs { css }
 import server/scenarios
-import ./account { joined }
+import ./account { joined, signed_in }
 import ./cast { hiding_of, moderator, reply_by, thread_by }
 import ./main { play }
+import ./patrol_log
+import ./people
+import ./roles { Role }
 
 with scenarios
 
@@ -38,5 +41,24 @@ test "a moderator takes the spam out of a disabled account's name" with test_tab
       expect reader.has_text(css("main"), "Removed")
       expect not reader.received_text().contains("buy-pills")
     }
+  })
+}
+
+test "a second invitation renames only someone of a lower role, and logs that" {
+  play(() => {
+    (admin, role) = (signed_in("admin"), Role.all[each(0..3)])
+    for _ in 0..2 {
+      admin.send(Server.people.invite("Ann", "ann@example.com", role))
+    }
+
+    admin.send(Server.people.invite("Amy", "ann@example.com", role))
+
+    invitees = admin.send(Server.people.list()).filter(person => person.is_invited)
+    expect invitees.map(it => it.name) == [if role is :admin { "Ann" } else { "Amy" }]
+
+    // The entry outlasts the invitation.
+    admin.send(Server.people.withdraw(invitees[0].id))
+    logged = admin.send(Server.patrol_log.account_changes()).map(entry => entry.member)
+    expect if role is :admin { logged.is_empty() } else { logged == ["Ann"] }
   })
 }
