@@ -1,7 +1,7 @@
 // The record of something that a moderator has set for someone under People.
 import ./standing { Trust }
 
-pub type Setting = | standing(Trust)
+pub type Setting = standing(Trust) | name(Text)
 
 pub data AccountChange {
   moderator_id: Text,

@@ -38,7 +38,7 @@ export query latest(user: User, db: State) -> List<Entry> {
   })
 }
 
-pub data AccountEntry { key id: Int, at: Moment, moderator: Text, member: Text, setting: Setting }
+pub data AccountEntry { key id: Int, at: Moment, moderator: Text, member: Text, old_name: Text, setting: Setting }
 
 // This gives them all, latest first, so that a moderator can't bury one under later entries.
 export query account_changes(user: User, db: State) -> List<AccountEntry> {
@@ -47,6 +47,7 @@ export query account_changes(user: User, db: State) -> List<AccountEntry> {
     at: change.at,
     moderator: account.name_of(db, change.moderator_id),
     member: db.names.get(change.member_id) else change.member_name,  // An invitee may have gone.
+    old_name: change.member_name,
     setting: change.setting,
   })
 }

@@ -157,15 +157,37 @@ pub State is saved_state.Stored {
     only_own_name = names.all_changes(before.names, (member_id, _, _) => member_id == user_id)
     tx.guard_rule("only moderators can set someone else's name", only_own_name or is_moderator)
 
+    names_stay = names.all_changes(
+      before.names,
+      (member_id, _, now) => now is not none or tx.members.get(member_id) is none,
+    )
+    tx.guard_rule("a name stays as long as its account", names_stay)
+
+    fair_names = names.all_changes(
+      before.names,
+      (member_id, was, now) => was is none or now is none or outranks(tx, member_id),
+    )
+    kept_fair_names =
+      tx.keeps_rule("a name is only changed by someone of a higher rank", fair_names)
+    proved require kept_fair_names
+
+    logged_names = names.all_changes(before.names, (member_id, was, now) => {
+      (some(_), some(name)) = (was, now) else return true
+      is_logged(before, after, member_id, :name(name))
+    })
+
+    kept_logged_names = tx.keeps_rule("a change of name is logged", logged_names)
+    proved require kept_logged_names
+
     fair_trust = trust.all_changes(before.trust, (_, _, _) => is_moderator)
     kept_fair_trust = tx.keeps_rule("only a moderator says who is a regular", fair_trust)
     proved require kept_fair_trust
 
-    outranks = trust.all_changes(before.trust, (member_id, _, _) => {
-      member_id != user_id and (tx.members.get(member_id)?.role else 0) < tx.role
-    })
-
-    tx.guard_rule("a standing is only set by someone of a higher rank", outranks)
+    from_above =
+      trust.all_changes(before.trust, (member_id, _, now) => now is none or outranks(tx, member_id))
+    kept_from_above =
+      tx.keeps_rule("a standing is only set by someone of a higher rank", from_above)
+    proved require kept_from_above
 
     logged_trust = trust.all_changes(before.trust, (member_id, _, now) => {
       set_to = now else return not names.has(member_id)  // It goes with a withdrawn invitation.
@@ -314,6 +336,10 @@ pub State is saved_state.Stored {
     kept_has_words = checks.keeps_rule("every post has a wording", has_words)
     proved require kept_has_words
   }
+}
+
+fn outranks(tx: saved_state.Tx, member_id: Str) -> Bool {
+  member_id != tx.user_id and (tx.members.get(member_id)?.role else 0) < tx.role
 }
 
 // Whether this change adds an entry to the log, which says that this was set for that member.

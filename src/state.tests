@@ -1,6 +1,7 @@
 // These tests break each rule in `State.rules` on purpose. The mutations never do, so nothing else
 // would notice if a rule were weakened or removed. Each names its rule, since another one might
 // refuse the same change.
+import server/password_reset
 import ./decision { SeenPost }
 
 // Ann is a newcomer. She has started a thread, and Mo has checked it.
@@ -91,6 +92,47 @@ fn mos_change(setting: Setting) -> AccountChange {
   }
 }
 
+// The rule that a moderator breaks, if any, by renaming Ann to Amy and logging this.
+fn broken_by_renaming(user_id: Str, change: AccountChange?) -> Text? {
+  broken_by(user_id, moderator, db => {
+    db.names.put("ann", "Amy")
+    if change is some(entry) { db.account_changes.put(1, entry) }
+  })
+}
+
+// The rule that Mo breaks, if any, by doing this to the account of another moderator.
+fn broken_on_teammate(make_edit: fn(edit State, Str)) -> Text? {
+  var before = State {}, tx = saved_state.fake_tx("mo", Moment.epoch(), moderator)
+  pat = password_reset.invite(edit tx, "pat@example.com", members.allowed_by_app(), database)
+  members.set_role(edit tx, pat.id, moderator, members.allowed_by_app(), database)
+  before.names.insert(pat.id, "Pat")
+  var after = copy before
+  make_edit(edit after, pat.id)
+  saved_state.run_rules(before, after, edit tx)
+  tx.broken_rule.map(it => "{it}")
+}
+
+test "a name stays as long as its account" {
+  expect broken_on_teammate((db, id) => db.names.remove(id))
+    == "a name stays as long as its account"
+}
+
+test "a name is only changed by someone of a higher rank" {
+  rule = "a name is only changed by someone of a higher rank"
+  change = mos_change(:name("Amy"))
+  expect broken_by_renaming("mo", change) is none
+  expect broken_by_renaming("ann", AccountChange { ..change, moderator_id: "ann" }) == rule
+  expect broken_on_teammate((db, id) => db.names.put(id, "Amy")) == rule
+}
+
+test "a change of name is logged" {
+  rule = "a change of name is logged"
+  expect broken_by_renaming("mo", none) == rule
+  expect broken_by_renaming("mo", mos_change(:name("Bo"))) == rule
+  expect broken_by_renaming("mo", AccountChange { ..mos_change(:name("Amy")), member_name: "Bo" })
+    == rule
+}
+
 // The rule that Mo breaks, if any, by making Ann a regular and logging this.
 fn broken_by_promoting(change: AccountChange?) -> Text? {
   broken_by("mo", moderator, db => {
@@ -108,6 +150,7 @@ test "only a moderator says who is a regular" {
 test "a standing is only set by someone of a higher rank" {
   rule = "a standing is only set by someone of a higher rank"
   expect broken_by("mo", moderator, db => db.trust.put("mo", :always_regular)) == rule
+  expect broken_on_teammate((db, id) => db.trust.put(id, :always_regular)) == rule
 }
 
 test "a standing that's set by hand is logged" {

@@ -40,6 +40,7 @@ fn press_row(entry: Entry) -> Row {
 fn account_row(entry: AccountEntry) -> Row {
   (verdict, details) = match entry.setting {
     :standing(trust) => ("Set standing", "To {word_for(trust)}")
+    :name(name) => ("Renamed", "From “{entry.old_name}” to “{name}”")
   }
 
   Row {
@@ -78,7 +79,7 @@ view LogScreen() at "/log" in WidePage {
   </hgroup>
   <DataTable table={@table} label="Decisions" empty="Nothing has been cleared or hidden yet.">
     view cell(row, field) {
-      entry = @entries.first_where(it => it.id == row.press_id)
+      entry = copy @entries.first_where(it => it.id == row.press_id)
       match field {
         "details" if entry is some(press) => <PostLinks entry={press}/>
         "verdict" => <span
