@@ -56,6 +56,7 @@ The forum:
 - A restored post goes back to its old place in the queue, unless it had been cleared.
 - A moderator can undo their own presses, and the log offers that for the team's latest 200. That never undoes a teammate's. If the post has been edited since, it keeps its new place in the queue, and is compared with the last wording that's still cleared.
 - The Log has every standing that has been set, however old: who set it, whose, to what and when. Those entries have no Undo, and saving a standing unchanged logs nothing.
+- Inviting someone again under another name is a renaming. So an invited admin gets the new link, and keeps their name.
 - A check still counts after its moderator has left the team.
 - Members aren't shown what has been checked, or how many presses the team has made.
 - "Start patrolling" and "Next thread" pass over threads with nothing for you, and leave one that a teammate is reading until there's no other. The queue's order doesn't change.

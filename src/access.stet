@@ -98,9 +98,13 @@ pub fn check_moderator(rank: Int) {
   if not roles.is_moderator(rank) { fail calls.forbidden("Only moderators can patrol.") }
 }
 
-pub fn check_outranks(tx: Tx, member_id: Str) {
+pub fn outranks(tx: Tx, member_id: Str) -> Bool {
   member = tx.members.get(member_id) else fail calls.not_found("There's no such person.")
-  if member_id == tx.user_id or member.role >= tx.role {
+  member_id != tx.user_id and member.role < tx.role
+}
+
+pub fn check_outranks(tx: Tx, member_id: Str) {
+  if not outranks(tx, member_id) {
     fail calls.forbidden("You can only do that for someone whose role is below yours.")
   }
 }

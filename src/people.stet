@@ -86,7 +86,11 @@ Invitation is backend.Change {
     if @role is not :member { roles.check_at_least(staff.role, :admin) }
     member = password_reset.invite(edit tx, @email, members.as_staff(staff), database)
     members.set_role(edit tx, member.id, @role.rank(), members.as_staff(staff), database)
-    db.names.put(member.id, @name)
+    if not db.names.has(member.id) {
+      db.names.insert(member.id, @name)
+    } else if access.outranks(tx, member.id) {
+      change_name(edit db, tx, member.id, @name)
+    }
   }
 }
 
@@ -108,6 +112,12 @@ export mutation set_trust(_: Staff, edit db: State, edit tx: Tx, id: Text, trust
   if trust == db.trust_in(id) { return }
   record(edit db, tx, id, :standing(trust))
   db.trust.put(id, trust)
+}
+
+fn change_name(edit db: State, tx: Tx, id: Str, name: UserName) {
+  if db.names.get(id) == name { return }
+  record(edit db, tx, id, :name(name))
+  db.names.put(id, name)
 }
 
 fn record(edit db: State, tx: Tx, member_id: Str, setting: Setting) {
