@@ -6,7 +6,6 @@ The brief doesn't settle these. Each says what the app does for now.
 - **Is a post "on the screen" before it has been scrolled to?** Yes, all of a run is. Its buttons are at its end, but the keys C and H work from the top, so C can clear posts that were never in view. They could wait until the end has been reached.
 - **When does a newcomer become a regular?** Once five of their posts have been cleared. A moderator can also make someone a regular early, or keep them a newcomer.
 - **Are two accounts two moderators?** Yes. An admin who invites a second address of their own can clear a newcomer's post alone, or their own posts. Only a second admin's approval of each role would stop that.
-- **Should names be patrolled?** They aren't. An abusive name still shows on its owner's hidden posts, and nobody can change it.
 - **Does hiding a newcomer's post take two moderators as well?** No, one is enough, since spam shouldn't stay up until a second comes along.
 - **Do posts wait for the patrol before they appear?** No. They appear at once, as in any forum.
 - **How much may one member write?** 300 posts and edits a day, counted from midnight UTC or a restart. Moderators have no limit. That's up to 12 MB for each account, and anyone with many email addresses can have many accounts. Joining by invitation only, in share/joining.stet, would close that.
@@ -17,9 +16,9 @@ Who may see and do what:
 
 - A visitor can join or sign in, and sees nothing else.
 - A member reads the forum, starts threads, replies, and edits their own posts.
-- A moderator also patrols: they clear, hide and restore posts, say who is a regular, and invite or disable members.
+- A moderator also patrols: they clear, hide and restore posts, say who is a regular, and invite, rename or disable members.
 - An admin is a moderator who also gives out roles.
-- Every standing that's set by hand is set from a higher role, and is in the Log.
+- Every renaming, and every standing that's set by hand, is done from a higher role and is in the Log. So nobody does either to themselves.
 
 The patrol:
 
@@ -55,10 +54,12 @@ The forum:
 - Hiding an opening post takes the thread off other members' lists, and closes it. Its replies can still be read by their links, and still need checking.
 - A restored post goes back to its old place in the queue, unless it had been cleared.
 - A moderator can undo their own presses, and the log offers that for the team's latest 200. That never undoes a teammate's. If the post has been edited since, it keeps its new place in the queue, and is compared with the last wording that's still cleared.
-- The Log has every standing that has been set, however old: who set it, whose, to what and when. Those entries have no Undo, and saving a standing unchanged logs nothing.
+- The Log has every renaming and every standing that has been set, however old: who did it, to whom, to what and when, and a renaming's old name. Those entries have no Undo, and saving either unchanged logs nothing.
 - Inviting someone again under another name is a renaming. So an invited admin gets the new link, and keeps their name.
 - A check still counts after its moderator has left the team.
 - Members aren't shown what has been checked, or how many presses the team has made.
 - "Start patrolling" and "Next thread" pass over threads with nothing for you, and leave one that a teammate is reading until there's no other. The queue's order doesn't change.
 - The charts show the backlog at the end of each hour, so a post that came and was cleared within one hour isn't on them.
-- Posts can't be deleted. Names can't be changed, and two people may have the same one.
+- Names don't join the queue. A moderator can rename anyone of a lower role, disabled or not. Members then see only the new name, though what others have quoted stays.
+- A name has up to 100 characters and isn't blank. Two people may have the same one.
+- Posts can't be deleted.

@@ -23,7 +23,7 @@ Any admin can demote or disable any other.
 - A post's wait begins when it's written, and begins again only when it's edited after being cleared.
 - A replaced wording counts as cleared just if it was, and stops only if a check of it is undone.
 - Only a moderator hides or restores a post, and never their own. A hidden post takes no edits, and a hidden thread no replies.
-- Only a moderator sets someone's standing by hand, and that's logged with who set it, whose, to what and when. Such an entry never changes.
+- Someone is only renamed, or has their standing set by hand, by a moderator of a higher role. That's logged with who did it, to whom, their name until then, what was set and when. Such an entry never changes.
 - Nobody posts in another's name or edits another's post, and no post or wording is ever lost or rewritten.
 - Each wording is counted against its writer, and a member who has 300 for the day can add no more. Moderators can, and a restart forgets the counts.
 - Only moderators add to the log. An entry never changes, except that its moderator can mark it undone.
@@ -60,7 +60,7 @@ These are about changes, so they don't cover rows that an earlier release saved.
 ## What's checked as it runs
 - A post can't hold its author's check, the same check twice, or more than it needs.
 - Only a moderator sets someone else's name.
-- Nobody sets their own standing, or that of anyone whose role is as high as theirs.
+- A name or a standing is only removed along with its account.
 
 ## What's only tested
 - That Clear covers all and only the posts that are drawn and ticked, over generated sittings in src/run_screen.tests. The rest of the page has example scenes, including which posts its Hide names.

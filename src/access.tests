@@ -8,6 +8,7 @@ import ./deciding
 import ./main { play }
 import ./people { invited }
 import ./posting { rewording }
+import ./renaming { name_change }
 import ./threads
 import ./wording { Wording }
 
@@ -132,12 +133,28 @@ test "members can't tell whether anyone is a regular, even themselves" with scen
   })
 }
 
+test "members can't tell what someone was called before they were renamed" with scenarios {
+  set_time_limit(5m)
+  two_worlds.run(play, worlds => {
+    (admin, (ann, ann_id), bo) = (signed_in("admin"), invited("ann"), joined("bo"))
+    _ = worlds.secretly_either(
+      owner: admin,
+      outsiders: [bo],
+      () => admin.post_call(name_change(ann_id, "ann", "Buy pills")),
+      () => admin.post_call(name_change(ann_id, "ann", "Easy loans for all")),
+    )
+    _ = thread_by(ann, "Slugs", ["Help", "Beer?"])
+    _ = admin.send(name_change(ann_id, ann.send(Server.account.my_name()), "Removed"))
+  })
+}
+
 const only_for_moderators = ["backlog", "deciding", "patrol", "patrol_log", "people", "presence"]
 
 // List what a lower role may use after `except`, so that a route that's added later is refused too.
 const only_for_admins = """
   /_calls/people/* except /_calls/people/list /_calls/people/invite /_calls/people/withdraw
   /_calls/people/set_disabled /_calls/people/set_trust /_calls/people/team_size
+  /_calls/people/rename
   """
 
 // This is called for each of two users, on one server. If the test can't make an export work, it

@@ -38,7 +38,14 @@ export query latest(user: User, db: State) -> List<Entry> {
   })
 }
 
-pub data AccountEntry { key id: Int, at: Moment, moderator: Text, member: Text, old_name: Text, setting: Setting }
+pub data AccountEntry {
+  key id: Int,
+  at: Moment,
+  moderator: Text,
+  member: Text,
+  old_name: Text,
+  setting: Setting,
+}
 
 // This gives them all, latest first, so that a moderator can't bury one under later entries.
 export query account_changes(user: User, db: State) -> List<AccountEntry> {

@@ -4,7 +4,7 @@
 //
 // Nothing here sets a password or an address, since whoever can do that can sign in as anyone, and
 // read what's private to them. People choose their own passwords, by a link that's mailed to them.
-import calls
+import calls { Edit }
 import fields
 import server/backend { After, Staff, Tx }
 import server/members
@@ -42,6 +42,7 @@ pub data Person {
   is_invited: Bool,
   is_disabled: Bool,
   may_change: Bool,
+  may_rename: Bool,
 }
 
 pub Person is fields.Fields
@@ -60,6 +61,7 @@ export query list(staff: Staff) -> List<Person> {
     is_disabled: member.disabled,
     may_change: member.role < staff.role
       or (member.role == staff.role and staff.role >= Role.admin.rank() and member.id != staff.id),
+    may_rename: member.role < staff.role,
   })
 }
 
@@ -112,6 +114,19 @@ export mutation set_trust(_: Staff, edit db: State, edit tx: Tx, id: Text, trust
   if trust == db.trust_in(id) { return }
   record(edit db, tx, id, :standing(trust))
   db.trust.put(id, trust)
+}
+
+export mutation rename(
+  _: Staff,
+  edit db: State,
+  edit tx: Tx,
+  id: Text,
+  change: Edit<UserName>,
+) -> UserName {
+  access.check_outranks(tx, id)
+  name = change.over(db.names.get(id) else panic("every account has a name"))
+  change_name(edit db, tx, id, name)
+  name
 }
 
 fn change_name(edit db: State, tx: Tx, id: Str, name: UserName) {

@@ -1,11 +1,14 @@
 // Changing someone's name.
+import calls { Edit, ExportCall }
+import tasks
 import test_tabs { css }
 import server/scenarios
-import ./account { joined, signed_in }
+import ./account { UserName, joined, signed_in }
+import ./account_change { Setting }
 import ./cast { hiding_of, moderator, reply_by, thread_by }
 import ./main { play }
 import ./patrol_log
-import ./people
+import ./people { invited }
 import ./roles { Role }
 
 with scenarios
@@ -41,6 +44,48 @@ test "a moderator takes the spam out of a disabled account's name" with test_tab
       expect reader.has_text(css("main"), "Removed")
       expect not reader.received_text().contains("buy-pills")
     }
+  })
+}
+
+pub fn name_change(id: Str, from: UserName, to: UserName) -> ExportCall<UserName> {
+  Server.people.rename(id, Edit.of(from, to))
+}
+
+test "each role can rename just those below it, and only a real change is logged" {
+  play(() => {
+    (role, their_role) = (Role.all[each(0..3)], Role.all[each(0..3)])
+    ((ann, ann_id), (bo, bo_id)) = (invited("ann", role), invited("bo", their_role))
+    is_higher = role.rank() > their_role.rank()
+    for call in [name_change(bo_id, "bo", "bo"), name_change(bo_id, "bo", "Bob")] {
+      expect ann.post_call(call).status() == if is_higher { 200 } else { 403 }
+    }
+
+    expect ann.post_call(name_change(ann_id, "ann", "Amy")).status() == 403
+    expect bo.send(Server.account.my_name()) == if is_higher { "Bob" } else { "bo" }
+    expect signed_in("admin").send(Server.patrol_log.account_changes()).size
+      == if is_higher { 1 } else { 0 }
+  })
+}
+
+test "an admin isn't offered to rename another" with test_tabs {
+  play(() => {
+    _ = (invited("ann", :admin), moderator("mo"))
+    (tab, name) = (signed_in("admin").open_tab("/people"), each("ann", "mo"))
+    tab.click("Change {name}@example.com")
+    expect tab.is_visible("Rename") == (name == "mo")
+  })
+}
+
+test "of two moderators who rename someone at once, one is refused and the other is logged" {
+  play(() => {
+    (mo, pat, (ann, id)) = (moderator("mo"), moderator("pat"), invited("ann"))
+    racing = [
+      mo.new_call(name_change(id, "ann", "Amy")),
+      pat.new_call(name_change(id, "ann", "Ada")),
+    ]
+    expect tasks.map_index(2, i => racing[i].send().status()).count(it => it == 200) == 1
+    expect mo.send(Server.patrol_log.account_changes()).map(entry => entry.setting)
+      == [Setting.name(ann.send(Server.account.my_name()))]
   })
 }
 

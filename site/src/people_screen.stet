@@ -1,7 +1,9 @@
 // The moderators' list of accounts. For anyone else the query is refused, and they get the error
 // page.
+import editing { Draft }
 import icons { Icon }
 import extra/data_table { DataTable }
+import widgets/dialog
 import widgets/menus { Menu, MenuItem, RadioItem }
 import ../../src/account
 import ../../src/people { Person }
@@ -12,6 +14,7 @@ import ./layout { Field, WidePage }
 view PeopleScreen() at "/people" in WidePage {
   live everyone = await Server.people.list()
   live is_admin = await Server.account.is_admin()
+  var renaming_id: Text? = none
   live columns = [
     data_table.column("name", "Name"),
     data_table.column("email", "Email"),
@@ -32,7 +35,11 @@ view PeopleScreen() at "/people" in WidePage {
     view cell(person, field) {
       match field {
         "standing" => <StandingCell person={person}/>
-        "actions" => <PersonMenu person={person} is_admin={@is_admin}/>
+        "actions" => <PersonMenu
+          person={person}
+          is_admin={@is_admin}
+          on.rename={@renaming_id = person.id}
+        />
         else => "{@table.cell_text(person, field)}"
       }
     }
@@ -41,6 +48,9 @@ view PeopleScreen() at "/people" in WidePage {
     <h2>"Invite someone"</h2>
     <InviteForm is_admin={@is_admin}/>
   </section>
+  for person in @everyone if person.id == @renaming_id {
+    <RenameDialog person={person} on.close={@renaming_id = none}/>
+  }
 }
 
 view StandingCell(person: Person) {
@@ -65,7 +75,7 @@ table label_of(trust: Trust) -> Str {
   :always_newcomer => "Treat as a newcomer"
 }
 
-view PersonMenu(person: Person, is_admin: Bool) {
+view PersonMenu(person: Person, is_admin: Bool, on.rename) {
   if not person.may_change { return }
   <Menu class="ghost icon small" aria-label="Change {person.email}">
     view label() { <Icon name={icons.ellipsis}/> }
@@ -83,6 +93,7 @@ view PersonMenu(person: Person, is_admin: Bool) {
     for role in Role.all if is_admin and role != person.role {
       <MenuItem on.click={Server.people.set_role(person.id, role)}>"Make {role.name}"</MenuItem>
     }
+    if person.may_rename { <MenuItem on.click={on.rename()}>"Rename"</MenuItem> }
     <MenuItem on.click={Server.people.set_disabled(person.id, not person.is_disabled)}>
       if person.is_disabled { "Enable account" } else { "Disable account" }
     </MenuItem>
@@ -90,6 +101,28 @@ view PersonMenu(person: Person, is_admin: Bool) {
       <MenuItem on.click={Server.people.withdraw(person.id)}>"Withdraw invitation"</MenuItem>
     }
   </Menu>
+}
+
+view RenameDialog(person: Person, on.close) {
+  var draft = Draft<account.UserName>.of(person.name)
+
+  <dialog.Dialog aria-label="Rename" on.close={on.close()}>
+    <form
+      edits={edit @draft}
+      key={person.id}
+      on.submit={
+        await Server.people.rename(person.id, form)
+        on.close()
+      }
+    >
+      <hgroup><h2>"Rename"</h2><p>{person.email}</p></hgroup>
+      <Field label="New name" value={edit @draft} required autofocus autocomplete="off"/>
+      <footer>
+        <button class="primary">"Save"</button>
+        <button type="button" on.click={on.close()}>"Cancel"</button>
+      </footer>
+    </form>
+  </dialog.Dialog>
 }
 
 view InviteForm(is_admin: Bool) {
