@@ -2,9 +2,9 @@
 // Has a member write odd text, and looks at what Chromium draws for a moderator.
 import assert from "node:assert/strict";
 import { withTab } from "./support/chromium.mjs";
-import { admin, newCaller, waitFor, withServer } from "./support/server.mjs";
+import { admin, newCaller, newMember, waitFor, withServer } from "./support/server.mjs";
 
-const [moderator, member] = [newCaller(), newCaller()];
+const moderator = newCaller();
 
 // A browser stacks these accents far above their letter.
 const tower = "a" + "\u0301\u0308".repeat(45);
@@ -47,13 +47,9 @@ async function spills(tab, path) {
 
 await withServer(async (log) => {
   await moderator("account/sign_in", admin);
-  const account = { name: tower, email: "ann@example.com", password: admin.password };
-  await member("account/join", account);
-  const code = await waitFor("a code", () => log().match(/^mail: +(\w+-\w+-\w+)$/m)?.[1]);
-  await member("account/join", { ...account, code });
+  const [member, id] = await newMember(tower, moderator, log);
 
   // The second post is cleared and then edited, so that the log and the marked changes have towers.
-  const { id } = (await moderator("people/list")).find((person) => person.email === account.email);
   await moderator("people/set_trust", { id, trust: "always_regular" });
   const thread_id = await member("posting/start_thread", { title: tower, body: `${tower}\n> ${tower}` });
   const number = await member("posting/reply", { thread_id, body: "Help" });

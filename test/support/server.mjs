@@ -47,3 +47,12 @@ export async function withServer(use) {
     server.kill();
   }
 }
+
+// Has someone join, and gives their caller and their id. `log` comes from withServer.
+export async function newMember(name, moderator, log) {
+  const [call, account] = [newCaller(), { name, email: "ann@example.com", password: admin.password }];
+  await call("account/join", account);
+  const code = await waitFor("a code", () => log().match(/^mail: +(\w+-\w+-\w+)$/m)?.[1]);
+  await call("account/join", { ...account, code });
+  return [call, (await moderator("people/list")).find((person) => person.email === account.email).id];
+}
