@@ -40,6 +40,33 @@ async function openEditedRun(tab, author, newEdit) {
   return { thread_id, bodies: edits.map(([, now]) => now), plainTime, time: await open() };
 }
 
+// Each is how many pieces fill a post, and what they may be.
+const kindsOfText = {
+  "two words": [5_000, ["a ", "b "]],
+  "punctuation": [10_000, [...".,;!?«»§"]],
+  "Chinese": [10_000, [..."一二三四五六七八九十"]],
+  "many lines": [5_000, [...alphabet, ...alphabet].map((letter) => `${letter} `).concat("a\n")],
+};
+
+// However much of such a text has changed, its run opens nearly as soon as after the least edit.
+async function checkAnyEdit(tab, author, kind) {
+  const [size, choices] = kindsOfText[kind];
+  const timeWith = async (changes) => {
+    const run = await openEditedRun(tab, author, () => {
+      const was = draw(size, choices);
+      const now = was.map((piece, i) => (i === 0 ? "X" : i % (size / changes) === 0 ? pick(choices) : piece));
+      return [was.join(""), now.join("")];
+    });
+    return run.time;
+  };
+
+  const limit = Math.max(2_000, 3 * (await timeWith(1)));
+  for (const changes of [100, 500, size]) {
+    const time = await timeWith(changes);
+    assert(time < limit, `${kind}, with ${changes} changes, took ${time} ms`);
+  }
+}
+
 await withServer(async (log) => {
   await moderator("account/sign_in", admin);
   const [reg, id] = await newMember("Reg", moderator, log);
@@ -57,5 +84,8 @@ await withServer(async (log) => {
     const click = () => document.querySelector("[aria-label='History of post 2']").click();
     const historyTime = await timeUntil(tab, "dialog .post", 10, () => tab.run(click));
     assert(historyTime < run.plainTime + 2_000, `the history took ${historyTime} ms`);
+
+    await moderator("people/set_role", { id, role: "moderator" });  // for no daily limit
+    for (const kind in kindsOfText) await checkAnyEdit(tab, reg, kind);
   });
 });
