@@ -40,7 +40,7 @@ The forum:
 ## Other rules
 - A thread's title is part of its opening post, so changing it puts that post back on the patrol.
 - A title or a search has up to 120 characters, and a post up to 10,000.
-- A post with about a hundred quotes or links is drawn as plain text, and the changes to one of over 200 lines aren't marked.
+- A post with about a hundred quotes or links is drawn as plain text.
 - Web addresses aren't made links in text that has Unicode's invisible direction controls, which can make one read as another.
 - A moderator's post needs one other moderator, however new they are.
 - When a post that needs two checks is edited before it's cleared, the new wording needs two as well, and the queue still counts it as from a newcomer. Other edits, and new posts, go by the author's present standing.

@@ -12,6 +12,9 @@ Open http://127.0.0.1:8081 and sign in with those. Then invite a second moderato
 
 Any admin can demote or disable any other.
 
+## Which edits are marked
+In a run and under History, an edit's changes are marked unless more than 250 words were added or removed, where replacing a word does both. A punctuation mark, a line break or an emoji counts as a word, and so does each character of a script such as Chinese. For a larger edit, or a post of over 200 lines, the whole new wording is drawn, with a note that its changes aren't marked.
+
 ## What's proved
 `stet prove` takes Stet's store and page runtime on trust, and says nothing of a call that panics.
 
@@ -65,7 +68,8 @@ These are about changes, so they don't cover rows that an earlier release saved.
 ## What's only tested
 - That Clear covers all and only the posts that are drawn and ticked, over generated sittings in src/run_screen.tests. The rest of the page has example scenes, including which posts its Hide names.
 - That a post which drops out of an open run stays out until the moderator asks, and that what the run says of its checks is up to date (src/teamwork.tests).
-- That a member's text can't cover other text, make a link that reads as another, or swamp the page. Marking the changes is still slow for a long post that has been wholly rewritten, at about a second for the worst that was tried.
+- That a member's text can't cover other text, make a link that reads as another, or swamp the page.
+- Which edits are marked (site/src/edit_size.tests), and that a run of twenty of the longest opens within about two seconds (test/rewritten_posts.mjs). The worst that was tried took three, with every line break moved in posts made of two words.
 - That only admins give out roles.
 - The queue's counts and titles, what an edit is compared with, the charts, and that fair queries, posts and edits aren't refused. src/model.tests compares these with a plain model, over generated histories of posts, edits, stale presses, undos, standings and roles.
 - That no reply gives away a hidden thread or reply, an earlier wording, an email address, a check or who is a regular, and that members are kept off the patrol screens (src/access.tests). Timing isn't compared.

@@ -47,6 +47,24 @@ test "any mix of lines, quotes and links is drawn to its last word, in few enoug
   })
 }
 
+test "a long post's small edit is marked, and its rewriting is drawn whole" with test_tabs {
+  play(() => {
+    (mo, pat, half) = (moderator("mo"), moderator("pat"), "Slugs eat my beans daily. ".repeat(150))
+    (was, edited, rewritten) =
+      ("{half}wool {half}End", "{half}salt {half}End", "Buy pills. ".repeat(700).trim())
+    id = thread_by(pat, "Slugs", ["Help", was])
+    clear_by(mo, id)
+    _ = pat.send(rewording(id, 2, was, edited))
+    tab = mo.open_tab("/patrol/{id}")
+    expect tab.texts(css(".changes :is(del, ins)")) == ["wool", "salt"]
+
+    _ = pat.send(rewording(id, 2, edited, rewritten))
+    tab.reload()
+    expect tab.texts(css(".post-body")) == [Text(rewritten)]
+    expect tab.is_visible("So much of this has changed that its changes aren't marked.")
+  })
+}
+
 test "a long queue is drawn a hundred threads at a time" with test_tabs {
   play(() => {
     (ann, titles) = (joined("ann"), List.filled_by(120, i => "Pills {i}"))

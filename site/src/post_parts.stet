@@ -6,6 +6,7 @@ import widgets/relative_time { RelativeTime }
 import ../../share/paging { page_of }
 import ../../src/standing { Standing }
 import ../../src/wording { Wording }
+import ./edit_size
 import ./post_text
 
 pub fn post_link(thread_id: Int, number: Int) -> Href {
@@ -63,6 +64,9 @@ pub view Changes(before: Wording, after: Wording) {
 
   if max(was.size, now.size) > most_parts {
     <small class="muted">"This has too many lines for its changes to be marked."</small>
+    <WholeWording wording={after}/>
+  } else if not edit_size.is_small(before.body, after.body) {
+    <small class="muted">"So much of this has changed that its changes aren't marked."</small>
     <WholeWording wording={after}/>
   } else {
     <diff_view.Prose class="changes" before={was} after={now} whole_text={true}/>
