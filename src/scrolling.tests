@@ -85,3 +85,30 @@ test "a post that's edited after it was scrolled past has to be in the window ag
     expect offered_to(reading.mo, 1).is_empty()
   })
 }
+
+// The posts whose last line is in the window, and isn't behind the bar or a phone's links.
+fn Reading.ends_in_view(self) -> List<Int> {
+  (bar, links) = (@tab.bounding_box(css(".shell > header")), @tab.bounding_box(css(".shell nav")))
+  (top, ends) = (bar.y + bar.height, @ends())
+  bottom = if links.y > top { links.y } else { @height }
+  List.filled_by(ends.size, i => i + 1).filter(number => top + 20.0 <= ends[number - 1] <= bottom)
+}
+
+test "in any window and from any place, C decides just when every ticked end has been in view" {
+  set_time_limit(5m)
+  play(() => {
+    (width, height) = each((1280, 800), (390, 700), (700, 360))
+    (short, medium, tall) = ("Help", "Beer?\n".repeat(12), "Wool?\n".repeat(45))
+    reading = Reading([short, medium, tall, short, short, medium, tall], width, height)
+    var seen = reading.ends_in_view()
+    reading.scroll(each(0.0, 1_100.0, 9_000.0))
+    loop {
+      seen += reading.ends_in_view()
+      (is_all_seen, before) = (Set.of(seen).size == 7, reading.ends()[0])
+      reading.press("c")
+      expect reading.has_decided() == is_all_seen
+      if is_all_seen { break }
+      expect 0.0 < (before - reading.ends()[0]).abs() <= reading.height
+    }
+  })
+}
