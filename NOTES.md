@@ -1,15 +1,7 @@
 # Notes
 
 ## Open questions
-The brief doesn't settle these. Each says what the app does for now.
-
-- **Is a post "on the screen" before it has been scrolled to?** Yes, all of a run is. Its buttons are at its end, but the keys C and H work from the top, so C can clear posts that were never in view. They could wait until the end has been reached.
-- **When does a newcomer become a regular?** Once five of their posts have been cleared. A moderator can also make someone a regular early, or keep them a newcomer.
-- **Are two accounts two moderators?** Yes. An admin who invites a second address of their own can clear a newcomer's post alone, or their own posts. Only a second admin's approval of each role would stop that.
-- **Does hiding a newcomer's post take two moderators as well?** No, one is enough, since spam shouldn't stay up until a second comes along.
-- **Do posts wait for the patrol before they appear?** No. They appear at once, as in any forum.
-- **How much may one member write?** 300 posts and edits a day, counted from midnight UTC or a restart. Moderators have no limit. That's up to 12 MB for each account, and anyone with many email addresses can have many accounts. Joining by invitation only, in share/joining.stet, would close that.
-- **What if the team is too small?** The rules don't bend. With one moderator, newcomers' posts and that moderator's own stay unchecked, and the patrol screen says why.
+There are none.
 
 ## Rules that always hold
 Who may see and do what:
@@ -26,7 +18,7 @@ The patrol:
 2. A post stays on the patrol until it's cleared or hidden.
 3. A regular's post needs one moderator. A post written by a newcomer is first cleared only by two different ones, whatever edits and promotions come between.
 4. No moderator's check counts on their own post. Nor can they hide or restore it.
-5. Clearing covers only the wording that was on the moderator's screen. Later replies and edits stay unchecked.
+5. Clearing covers only the wording that was on the moderator's screen, and never one whose end hasn't been in their window. Later replies and edits stay unchecked.
 6. A check is only ever given by the moderator whose name is on it.
 7. The thread with the oldest unchecked post comes first.
 
@@ -38,6 +30,12 @@ The forum:
 11. Only moderators see, or are sent, whether someone is a newcomer or a regular. Everyone sees the Moderator badge.
 
 ## Other rules
+- Posts appear at once, without waiting for the patrol.
+- Five cleared posts make a regular. One moderator can also make someone a regular early, or keep them a newcomer.
+- One moderator can hide a post, even a newcomer's.
+- Two accounts are two moderators, since admins are trusted.
+- The rules don't bend for a small team. With one moderator, newcomers' posts and that moderator's own stay unchecked, and the patrol screen says why.
+- Joining is open to anyone. Each member's account has 300 posts and edits a day, counted from midnight UTC or a restart. Moderators have no limit.
 - A thread's title is part of its opening post, so changing it puts that post back on the patrol.
 - A title or a search has up to 120 characters, and a post up to 10,000.
 - A post with about a hundred quotes or links is drawn as plain text.
@@ -49,6 +47,7 @@ The forum:
 - Only a post's latest wording needs checking. Moderators can read the others under History.
 - A run has up to 20 posts of one thread. It leaves out the moderator's own, and those that they've checked.
 - An open run doesn't take in new replies or edits, or a post that has left the patrol and come back, until its moderator asks or finishes it. It can't be cleared or hidden whole in its first 0.7 seconds.
+- A run's Clear and Hide wait until the end of each ticked wording has been in the window. Until then the screen says so, and a press only scrolls toward the first that hasn't, by a windowful at most. No press decides in the 0.7 seconds after that, and a held key acts once. A post's own Hide doesn't wait.
 - Hide leaves out a post that has been edited since it was first drawn, and then offers to hide it anyway.
 - Everyone sees that a post was hidden, whose it was and why. It can't be edited, and doesn't count toward becoming a regular. What others have quoted from it stays.
 - Hiding an opening post takes the thread off other members' lists, and closes it. Its replies can still be read by their links, and still need checking.

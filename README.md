@@ -12,6 +12,15 @@ Open http://127.0.0.1:8081 and sign in with those. Then invite a second moderato
 
 Any admin can demote or disable any other.
 
+## What counts as seen
+A run's Clear and Hide wait until the end of each ticked post has been in the window, and until then a press scrolls. An end counts once its last line has been drawn clear of the page's bars, with no dialog open and the tab showing. There are limits to what the page can tell:
+
+- It can't tell that anyone read the post. One frame is enough, so a fast scroll counts.
+- It only follows ends. A moderator who jumps to the end of a tall post can miss its middle, though paging down with C skips nothing. A marked edit ends after any struck-out words.
+- It doesn't know what a toast, a menu or another window covers, or what a pinch zoom cuts off. With a screen reader, a post counts only if it's scrolled into the window.
+- It forgets what was seen when the run is left or reloaded.
+- The server takes the page's word, so a moderator's own script, or a tab that still has the last release, can clear unseen posts.
+
 ## Which edits are marked
 In a run and under History, an edit's changes are marked unless more than 250 words were added or removed, where replacing a word does both. A punctuation mark, a line break or an emoji counts as a word, and so does each character of a script such as Chinese. For a larger edit, or a post of over 200 lines, the whole new wording is drawn, with a note that its changes aren't marked.
 
@@ -51,7 +60,7 @@ These are about changes, so they don't cover rows that an earlier release saved.
 
 **Of the page** (site/src/app.stet):
 
-- Only the run's screen sends Clear, and that names only the ticked wordings of a run that the page holds. No proof can say what's drawn, so that this is the run on the screen is only tested.
+- Only the run's screen sends Clear, and that names only the ticked wordings of a run that the page holds, whose ends it has noted as seen. No proof can say what's drawn, so that this is the run on the screen, and that those ends were in the window, is only tested.
 - It only insists on hiding a wording that its press doesn't name after a yes in a dialog.
 
 **Of what members are sent** (src/access.stet and src/privacy.stet):
@@ -67,6 +76,7 @@ These are about changes, so they don't cover rows that an earlier release saved.
 
 ## What's only tested
 - That Clear covers all and only the posts that are drawn and ticked, over generated sittings in src/run_screen.tests. The rest of the page has example scenes, including which posts its Hide names.
+- That Clear and Hide scroll until every ticked end has been in the window, and that a held key or a double click doesn't then decide (src/scrolling.tests, which needs Chromium).
 - That a post which drops out of an open run stays out until the moderator asks, and that what the run says of its checks is up to date (src/teamwork.tests).
 - That a member's text can't cover other text, make a link that reads as another, or swamp the page.
 - Which edits are marked (site/src/edit_size.tests), and that a run of twenty of the longest opens within about two seconds (test/rewritten_posts.mjs). The worst that was tried took three, with every line break moved in posts made of two words.
@@ -75,7 +85,7 @@ These are about changes, so they don't cover rows that an earlier release saved.
 - That no reply gives away a hidden thread or reply, an earlier wording, an email address, a check or who is a regular, and that members are kept off the patrol screens (src/access.tests). Timing isn't compared.
 - Races, crashes, who is reading what, and the upgrade of posts that the first release saved.
 
-The daily limit is for each account, so someone with many email addresses can still fill the server. NOTES.md asks about that.
+The daily limit is for each account, so someone with many email addresses can still fill the server.
 
 Run `stet prove --thorough` and `stet test --thorough --scripts` before a change lands.
 
@@ -94,4 +104,4 @@ For a hosting service, run `stet release --verify --target x86_64-linux-gnu` and
 - ADMIN_EMAIL and ADMIN_PASSWORD add an admin. Use an address that's yours, since its mail can reset the password. If no admin can sign in, a new address adds another.
 - SMTP is the mail relay's HOST:PORT, and SMTP_LOGIN is user:password@HOST if it needs a login. MAIL_FROM is the sender's address, and SITE_URL is where a mail's links lead.
 
-This release upgrades the saved posts, so going back to the first one needs a backup from before it.
+This release opens the earlier ones' data, and each wording that they saved needs the checks that it did. Going back to one of them needs a backup from before this.

@@ -35,7 +35,9 @@ fieldset[name=code] { display: contents }
 .post-body blockquote { padding: .3rem .8rem; border-inline-start: 3px solid var(--accent); background: var(--muted) }
 .remark { flex: 1; padding-inline: .5rem }
 .changes { font-size: 1rem }
+.wording { display: grid; grid-template-columns: inherit; gap: inherit }
 #run { --gap: .8rem; scroll-margin-top: 6rem }
+#run-status { position: sticky; top: 3.25rem; z-index: 1; margin: -.4rem -.25rem; padding: .4rem .25rem; background: var(--background); font-size: .85rem }
 h1, .author, .post-title, .post-body { overflow-wrap: anywhere }
 textarea { min-height: 7rem }
 

@@ -1,6 +1,7 @@
 // The people in most scenes, and the calls that they make most often.
 import calls { ExportCall }
 import server/scenarios { TestClient }
+import ../site/src/viewport { Viewport }
 import ./deciding
 import ./decision { SeenPost }
 import ./patrol
@@ -38,4 +39,12 @@ pub fn clear_by(client: TestClient, thread_id: Int) {
 // The call that hides a post, as it was first written, for being spam.
 pub fn hiding_of(thread_id: Int, number: Int) -> ExportCall<deciding.Outcome> {
   Server.deciding.hide(thread_id, [SeenPost { number, revision: 1 }], :spam)
+}
+
+// A window that any run fits in. Scenes that open a run without it have to use Chromium.
+pub data TallWindow {}
+
+pub TallWindow is Viewport {
+  fn shows_end_of(self, _id: Str) -> Bool { true }
+  fn scroll_toward(self, _id: Str) {}
 }

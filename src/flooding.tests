@@ -3,12 +3,13 @@ import tasks
 import test_tabs { css }
 import server/scenarios { wait }
 import server/scenarios
+import ../site/src/viewport { Viewport }
 import ./account { joined }
-import ./cast { clear_by, moderator, reply_by, thread_by }
+import ./cast { TallWindow, clear_by, moderator, reply_by, thread_by }
 import ./main { play }
 import ./posting { rewording }
 
-with scenarios
+with scenarios, Viewport = TallWindow {}
 
 test "a post of thousands of short quotes doesn't swamp the patrol" with test_tabs {
   play(() => {

@@ -1,14 +1,15 @@
 // The page's ways to hide a post.
 import test_tabs { BrowserTab }
 import server/scenarios { wait }
+import ../site/src/viewport { Viewport }
 import ./account { joined }
-import ./cast { moderator, offered_to, thread_by }
+import ./cast { TallWindow, moderator, offered_to, thread_by }
 import ./main { play }
 import ./posting { rewording }
 import ./threads
 import ./patrol_log
 
-with scenarios, test_tabs
+with scenarios, test_tabs, Viewport = TallWindow {}
 
 fn pick_reason(tab: BrowserTab, number: Int, reason: Str) {
   tab.click("Hide post {number}")

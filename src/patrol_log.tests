@@ -1,8 +1,9 @@
 import calls { Seen }
 import test_tabs { css }
 import server/scenarios { kill, start, wait }
+import ../site/src/viewport { Viewport }
 import ./account { joined }
-import ./cast { clear_by, hiding_of, moderator, offered_to, reply_by, thread_by }
+import ./cast { TallWindow, clear_by, hiding_of, moderator, offered_to, reply_by, thread_by }
 import ./deciding
 import ./main { play }
 import ./people { invited }
@@ -10,7 +11,7 @@ import ./post { Hiding }
 import ./posting { rewording }
 import ./standing { Trust }
 
-with scenarios
+with scenarios, Viewport = TallWindow {}
 
 test "a toast takes back the press that it reports" with test_tabs {
   play(() => {

@@ -1,10 +1,11 @@
 import test_tabs { css }
 import server/scenarios { wait }
+import ../site/src/viewport { Viewport }
 import ./account { joined }
-import ./cast { moderator, thread_by }
+import ./cast { TallWindow, moderator, thread_by }
 import ./main { play }
 
-with scenarios, test_tabs
+with scenarios, test_tabs, Viewport = TallWindow {}
 
 test "a second moderator starts past the thread that the first is reading, until they've gone" {
   play(() => {

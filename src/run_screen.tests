@@ -1,15 +1,16 @@
 import calls { Edit }
 import test_tabs { BrowserTab, css }
 import server/scenarios { TestClient, wait }
+import ../site/src/viewport { Viewport }
 import ./account { joined }
-import ./cast { clear_by, moderator, offered_to, reply_by, thread_by }
+import ./cast { TallWindow, clear_by, moderator, offered_to, reply_by, thread_by }
 import ./main { play }
 import ./patrol
 import ./patrol_log
 import ./posting { rewording }
 import ./wording { Wording }
 
-with scenarios, test_tabs
+with scenarios, test_tabs, Viewport = TallWindow {}
 
 fn open_run(client: TestClient, thread_id: Int) -> BrowserTab {
   tab = client.open_tab("/patrol/{thread_id}")

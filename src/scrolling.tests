@@ -1,7 +1,7 @@
 // A run that's longer than the window. These scenes measure the page, so they run in Chromium.
 import test_tabs { BrowserTab, css }
 import server/scenarios { TestClient, wait }
-import ./cast { moderator, offered_to, thread_by }
+import ./cast { moderator, offered_to, seen_by, thread_by }
 import ./main { play }
 import ./patrol_log
 import ./posting { rewording }
@@ -15,6 +15,7 @@ fn Reading.new(bodies: [Str], width: Int = 1280, height: Int = 800) -> Reading {
   (mo, pat) = (moderator("mo"), moderator("pat"))
   tab = mo.open_tab("/account")
   tab.resize(width, height)
+  tab.set_frame_rate(5)
   tab.visit("/patrol/{thread_by(pat, "Slugs", bodies)}")
   wait(2s)
   Reading { mo, pat, tab, height: F64(height) }
@@ -22,13 +23,17 @@ fn Reading.new(bodies: [Str], width: Int = 1280, height: Int = 800) -> Reading {
 
 // How far each post's last line ends below the top of the window.
 fn Reading.ends(self) -> List<F64> {
-  @tab.bounding_boxes(css("#run .post-body")).map(box => box.y + box.height)
+  @tab.bounding_boxes(css("#run .post-body:not(dialog *)")).map(box => box.y + box.height)
 }
 
 fn Reading.shows_end_of(self, number: Int) -> Bool {
   bar = @tab.bounding_box(css(".shell > header"))
   bar.y + bar.height < @ends()[number - 1] <= @height
 }
+
+fn Reading.status(self) -> Text { @tab.texts(css("#run-status"))[0] }
+
+const all_seen = "The end of every ticked post has been in view."
 
 fn Reading.has_decided(self) -> Bool { not @mo.send(Server.patrol_log.latest()).is_empty() }
 
@@ -46,19 +51,23 @@ test "C and H page through a long run, and decide only once its end has been in 
   set_time_limit(3m)
   play(() => {
     (reading, key) = (Reading(["Help"; 20]), each("c", "h"))
+    expect reading.status() == "16 posts not seen to the end, so a press scrolls."
     while not reading.shows_end_of(20) {
+      expect 0.0 < reading.tab.bounding_box(css("#run-status")).y < 800.0
       before = reading.ends()[0]
       reading.press(key)
       expect not reading.has_decided() and offered_to(reading.mo, 1).size == 20
       expect 0.0 < before - reading.ends()[0] <= 800.0
     }
 
+    expect reading.status() == all_seen
     reading.press(key)
     expect offered_to(reading.mo, 1).is_empty()
   })
 }
 
 test "a run that fits the window takes one press" {
+  set_time_limit(3m)
   play(() => {
     reading = Reading(["Help", "Beer?"])
     expect reading.shows_end_of(2)
@@ -83,6 +92,97 @@ test "a post that's edited after it was scrolled past has to be in the window ag
 
     reading.press("c")
     expect offered_to(reading.mo, 1).is_empty()
+  })
+}
+
+type Twice = held_key | held_enter | quick_keys | double_click
+
+test "a held key or a double press scrolls, and doesn't go on to decide" {
+  set_time_limit(3m)
+  play(() => {
+    // The jump to the buttons passes over the fifth post.
+    reading = Reading(["Help"; 11])
+    tab = reading.tab
+    reading.scroll(9_000.0)
+    expect reading.status() != all_seen
+    match Twice.all[each(0..4)] {
+      :held_key => hold(tab, "c")
+      :held_enter => {
+        tab.focus("Hide 11 posts")
+        hold(tab, "enter")
+      }
+      :quick_keys => {
+        tab.press("c")
+        wait(500ms)
+        tab.press("c")
+      }
+      :double_click => tab.double_click("Clear 11 posts")
+    }
+
+    wait(1s)
+    expect reading.status() == all_seen and not reading.has_decided()
+    tab.click("Clear 11 posts")
+    expect offered_to(reading.mo, 1).is_empty()
+  })
+}
+
+fn hold(tab: BrowserTab, key: Str) {
+  tab.key_down(key)
+  wait(1s)
+  tab.key_repeat(key)
+  tab.key_up(key)
+}
+
+test "a press doesn't wait for an unticked post, and nor does a post's own Hide" {
+  set_time_limit(3m)
+  play(() => {
+    reading = Reading(["Pills", "Help", "Wool?\n".repeat(60)])
+    reading.tab.click("Hide post 1")
+    reading.tab.click("Spam")
+    reading.tab.click("Include post 3")
+    wait(1s)
+    reading.press("c")
+    expect seen_by(reading.mo, 1).map(seen => seen.number) == [3]
+  })
+}
+
+test "the run that follows a long one starts unseen, in the same thread or the next" {
+  set_time_limit(3m)
+  play(() => {
+    reading = Reading(List.filled(each(20, 40), "Help"[..]))
+    _ = thread_by(reading.pat, "Seeds", ["Help"; 20])
+    while not reading.has_decided() { reading.press("c") }
+    unseen = 20 - reading.ends_in_view().size
+    expect reading.shows_end_of(1)
+    expect reading.status() == "{unseen} posts not seen to the end, so a press scrolls."
+  })
+}
+
+test "a post that comes into the window behind a dialog isn't seen until that closes" {
+  set_time_limit(3m)
+  play(() => {
+    reading = Reading(["Help"; 6])
+    _ = reading.pat.send(rewording(1, 2, "Help", "Beer?"))
+    reading.tab.reload()
+    wait(1s)
+    reading.tab.click("History of post 2")
+    reading.tab.resize(1280, 1400)
+    wait(1s)
+    expect 800.0 < reading.ends()[5] < 1400.0 and reading.status() != all_seen
+    reading.press("escape")
+    expect reading.status() == all_seen
+  })
+}
+
+test "C gets past a title that fills the window" {
+  set_time_limit(3m)
+  play(() => {
+    reading = Reading(["Help"], width: 320, height: 260)
+    id = thread_by(reading.pat, "Slugs ".repeat(20), ["Help"])
+    reading.tab.visit("/patrol/{id}")
+    wait(1s)
+    while not reading.has_decided() { reading.press("c") }
+    expect offered_to(reading.mo, id).is_empty()
   })
 }
 

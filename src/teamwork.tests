@@ -2,8 +2,11 @@
 import calls { Seen }
 import test_tabs { BrowserTab, css }
 import server/scenarios { TestClient, wait }
+import ../site/src/viewport { Viewport }
 import ./account { joined }
-import ./cast { clear_by, hiding_of, moderator, offered_to, reply_by, seen_by, thread_by }
+import ./cast {
+  TallWindow, clear_by, hiding_of, moderator, offered_to, reply_by, seen_by, thread_by,
+}
 import ./deciding
 import ./decision { SeenPost }
 import ./main { play }
@@ -11,7 +14,7 @@ import ./patrol_log
 import ./posting { rewording }
 import ./threads
 
-with scenarios, test_tabs
+with scenarios, test_tabs, Viewport = TallWindow {}
 
 test "a post that was shown as dealt with doesn't slip back into the press" {
   play(() => {

@@ -17,11 +17,16 @@ import ./reset_screens
 import ./run_screen
 import ./sign_in { SignInForm }
 import ./thread_screen
+import ./viewport { BrowserViewport, Viewport }
 
-// A Clear names only the ticked wordings of an open run, and only the run's screen can send one.
+with Viewport = BrowserViewport {}
+
+// A Clear names only the ticked wordings of an open run whose ends have been in the window, and
+// only the run's screen can send one.
 claim before Server.deciding.clear(thread_id, named) {
-  any OpenRun.chosen(shown) returned _ {
-    thread_id == shown.thread_id and every seen in named { shown.has_ticked(seen) }
+  any OpenRun.named(shown) returned _ {
+    thread_id == shown.thread_id
+      and every seen in named { shown.has_ticked(seen) and shown.ends_seen.has(seen) }
   }
 }
 

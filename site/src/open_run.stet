@@ -5,8 +5,9 @@ import ../../src/patrol { RunPost }
 pub data OpenRun {
   thread_id: Int,
   posts: List<RunPost>,
-  unticked: Set<Int> = Set(),  // by post number
-  dropped: Set<Int> = Set(),   // the posts that have left the press since they were drawn
+  unticked: Set<Int> = Set(),        // by post number
+  dropped: Set<Int> = Set(),         // the posts that have left the press since they were drawn
+  ends_seen: Set<SeenPost> = Set(),  // the wordings whose ends have been in the window
   times_shown: Int = 1,
 }
 
@@ -39,6 +40,18 @@ pub fn OpenRun.chosen(self, to_check: [SeenPost]) -> List<SeenPost> {
   claim every seen in result { @has_ticked(seen) and to_check.has(seen) }
 
   @still_open(to_check).filter(post => @is_ticked(post.number)).map(as_seen)
+}
+
+// The chosen wordings that a press has to wait for.
+pub fn OpenRun.unseen(self, to_check: [SeenPost]) -> List<SeenPost> {
+  @chosen(to_check).filter(seen => not @ends_seen.has(seen))
+}
+
+// The wordings that a press of the run's Clear or Hide names.
+pub fn OpenRun.named(self, to_check: [SeenPost]) -> List<SeenPost> {
+  claim every seen in result { @has_ticked(seen) and @ends_seen.has(seen) }
+
+  @chosen(to_check).filter(seen => @ends_seen.has(seen))
 }
 
 // Whether the run has this very wording, and it's ticked.

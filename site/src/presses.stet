@@ -11,7 +11,7 @@ import ./open_run { OpenRun }
 
 // This takes the run itself and not a list of wordings, so that a caller can't name others.
 pub fn clear(shown: OpenRun, to_check: List<SeenPost>) {
-  outcome = await Server.deciding.clear(shown.thread_id, shown.chosen(to_check))
+  outcome = await Server.deciding.clear(shown.thread_id, shown.named(to_check))
   report(if outcome.still_waiting > 0 { "Checked" } else { "Cleared" }, outcome)
 }
 

@@ -2,9 +2,10 @@
 import ../../share/reasons { Reason }
 import ../../src/patrol { RunPost }
 import ./history_dialog { HistoryButton }
-import ./open_run { Freshness }
+import ./open_run { Freshness, as_seen }
 import ./post_parts { Byline, Changes, WholeWording, post_link }
 import ./presses { HideMenu }
+import ./viewport { wording_id }
 
 // The words come from `post`, which holds still. What the team has done with them comes from
 // `latest`, which is none if the post isn't in the run that the server would give now.
@@ -35,11 +36,13 @@ pub view RunCard(
       <a class="post-number" href={post_link(thread_id, post.number)}>"#{post.number}"</a>
     </header>
     compared = if freshness is :current { latest?.cleared_wording } else { post.cleared_wording }
-    if compared is some(cleared) {
-      <Changes before={cleared} after={post.wording}/>
-    } else {
-      <WholeWording wording={post.wording}/>
-    }
+    <div class="wording" id={wording_id(as_seen(post))}>
+      if compared is some(cleared) {
+        <Changes before={cleared} after={post.wording}/>
+      } else {
+        <WholeWording wording={post.wording}/>
+      }
+    </div>
     <footer>
       if remark_on(latest, freshness) is some(remark) {
         <small class="muted remark">{remark}</small>

@@ -14,9 +14,10 @@ import ./presses { posts }
 import ./run_buttons { RunButtons, RunCommand, run_commands }
 import ./run_card { RunCard }
 import ./teammates { Readers, next_stop }
+import ./viewport { Viewport, wording_id }
 
-// How long a run has to be on the screen before it can be cleared. Otherwise the second half of a
-// double click would clear the next run unread.
+// How long a run can't be cleared for, after it's drawn or a press has scrolled it. Otherwise the
+// second half of a double click would clear what the first had only just brought into view.
 const settling_time = 700ms
 
 // This is kept from one thread to the next, since spam comes in waves.
@@ -34,6 +35,8 @@ view RunScreen(id: Int) at "/patrol/{id}" in PatrolLayout {
 
   live still_open = @shown.still_open(@run.to_check)
   live chosen = @shown.chosen(@run.to_check)
+  live unseen = @shown.unseen(@run.to_check)
+  live to_watch = @shown.posts.map(as_seen).filter(seen => not @shown.ends_seen.has(seen))
   live arrivals = @run.posts.count(post => not @still_open.any(it => it.number == post.number))
   live may_press = @has_settled and not @chosen.is_empty() and not press.running
 
@@ -49,6 +52,26 @@ view RunScreen(id: Int) at "/patrol/{id}" in PatrolLayout {
     @has_settled = false
     await sleep(settling_time)
     @has_settled = true
+  }
+
+  // A post can come into view with no scrolling, as when a dialog closes, so this looks at every
+  // frame. A hidden tab has none.
+  task watch_ends {
+    run while not @to_watch.is_empty()
+
+    loop {
+      _ = await Window.next_frame()
+      for seen in copy @to_watch {
+        if Viewport.shows_end_of(wording_id(seen)) { _ = @shown.ends_seen.add(seen) }
+      }
+    }
+  }
+
+  action page_toward(seen: SeenPost) {
+    restart if running
+
+    Viewport.scroll_toward(wording_id(seen))
+    await sleep(settling_time)
   }
 
   // A post's own Hide works during another press. It can't wait its turn here, since that press may
@@ -70,10 +93,16 @@ view RunScreen(id: Int) at "/patrol/{id}" in PatrolLayout {
     }
   }
 
+  fn scroll_or_press(button: Press) {
+    if not @may_press { return }
+    if @unseen.first() is some(next) { return page_toward(next) }
+    if not page_toward.running { press(button) }
+  }
+
   fn obey(command: RunCommand) {
     match command {
-      :clear => if @may_press { press(:clear) }
-      :hide => if @may_press { press(:hide(@chosen, @usual_reason)) }
+      :clear => scroll_or_press(:clear)
+      :hide => scroll_or_press(:hide(@shown.named(@run.to_check), @usual_reason))
       :next => {
         position = @threads.find_where(thread => thread.id == id) else -1
         go_to(next_stop(@threads[position + 1..], @readers))
@@ -96,6 +125,7 @@ view RunScreen(id: Int) at "/patrol/{id}" in PatrolLayout {
     <header class="row">
       <RunHeader thread_id={id} run={@run}/><Readers thread_id={id} teammates={@readers}/>
     </header>
+    if not @shown.posts.is_empty() { <RunStatus ticked={@chosen.size} unseen={@unseen.size}/> }
     for post in @shown.posts {
       <RunCard
         thread_id={id}
@@ -136,6 +166,19 @@ view RunHeader(thread_id: Int, run: patrol.Run) {
       if run.for_teammates > 0 { " · {posts(run.for_teammates)} left for a teammate" }
     </p>
   </hgroup>
+}
+
+// This stays when there's nothing to wait for, since the posts would jump if it went.
+view RunStatus(ticked: Int, unseen: Int) {
+  <p id="run-status" class={if unseen > 0 { "warning" } else { "muted" }} role="status">
+    if unseen > 0 {
+      "{posts(unseen)} not seen to the end, so a press scrolls."
+    } else if ticked > 0 {
+      "The end of every ticked post has been in view."
+    } else {
+      "No post is ticked."
+    }
+  </p>
 }
 
 view Arrivals(count: Int, on.show) {
