@@ -2,6 +2,7 @@
 import calls { Edit, ExportCall, Seen }
 import server/scenarios { TestClient, wait }
 import ./account { signed_in }
+import ./account_change { Setting }
 import ./backlog
 import ./deciding
 import ./decision { SeenPost }
@@ -134,7 +135,7 @@ table trust_for(treatment: Treatment) -> Trust {
 }
 
 fn World.treat(edit self, who: Person, treatment: Treatment) {
-  @model.treatments[who] = treatment
+  @model.treat(who, treatment)
   @admin.send(Server.people.set_trust(@accounts[Int(who)].1, trust_for(treatment)))
 }
 
@@ -253,6 +254,10 @@ fn World.compare(self) {
   log = @admin.send(Server.patrol_log.latest()).reversed()
   expect log.map(it => (it.moderator, it.numbers.size, it.is_undone))
     == @model.presses.map(it => (Text(it.by.name), it.texts.size, it.is_undone))
+
+  changes = @admin.send(Server.patrol_log.account_changes()).reversed()
+  expect changes.map(it => (it.member, it.setting))
+    == @model.treatment_log.map(it => (Text(it.0.name), Setting.standing(trust_for(it.1))))
 
   chart = @admin.send(Server.backlog.history(:day))
   expect chart.map(point => (point.waiting, point.longest_wait_minutes)) == @model.day_chart()

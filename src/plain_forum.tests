@@ -39,6 +39,7 @@ pub data Forum {
   minute: Int = 0,
   moderators: List<Person> = [:mo, :pat],
   treatments: Map<Person, Treatment> = Map(),
+  treatment_log: List<(Person, Treatment)> = [],
   posts: List<PlainPost> = [],
   presses: List<Press> = [],
   todays_writers: List<Person> = [],  // one for each post or edit
@@ -101,6 +102,14 @@ pub fn Forum.pass_minutes(edit self, count: Int) {
     @minute += 1
     if (9 * 60 + @minute) % (24 * 60) == 0 { @todays_writers.clear() }  // A scene begins at 9:00.
   }
+}
+
+pub fn Forum.treat(edit self, who: Person, treatment: Treatment) {
+  if treatment != (@treatments.get(who) else Treatment.by_their_posts) {
+    @treatment_log.push((who, treatment))
+  }
+
+  @treatments[who] = treatment
 }
 
 fn Forum.use_allowance(edit self, author: Person) -> Bool {
