@@ -48,6 +48,7 @@ async function spills(tab, path) {
 await withServer(async (log) => {
   await moderator("account/sign_in", admin);
   const [member, id] = await newMember(tower, moderator, log);
+  await moderator("people/rename", { id, change: { was: tower, now: `${tower}!` } });
 
   // The second post is cleared and then edited, so that the log and the marked changes have towers.
   await moderator("people/set_trust", { id, trust: "always_regular" });
