@@ -2,7 +2,7 @@
 
 A forum whose moderators share one set of unread marks, so that every post gets looked at and little gets read twice.
 
-Members start threads, reply, quote and edit. Moderators also get a patrol screen, which queues the threads by their oldest unchecked post and charts how far behind the team is. They clear or hide a run of posts with one press, see an edit as a marked-up change, see which thread a teammate is reading, and can undo a slip. NOTES.md has the rules.
+Members start threads, reply, quote and edit. Moderators also get a patrol screen, which queues the threads by their oldest unchecked post and charts how far behind the team is. They clear or hide a run of posts with one press, see an edit as a marked-up change, see which thread a teammate is reading, and can undo a slip. Under People they set standings and change names, which the Log records. NOTES.md has the rules.
 
 ## Starting it
 
@@ -35,7 +35,7 @@ In a run and under History, an edit's changes are marked unless more than 250 wo
 - A post's wait begins when it's written, and begins again only when it's edited after being cleared.
 - A replaced wording counts as cleared just if it was, and stops only if a check of it is undone.
 - Only a moderator hides or restores a post, and never their own. A hidden post takes no edits, and a hidden thread no replies.
-- Someone is only renamed, or has their standing set by hand, by a moderator of a higher role. That's logged with who did it, to whom, their name until then, what was set and when. Such an entry never changes.
+- Someone is only renamed, or has their standing set by hand, by a moderator of a higher role. That's logged with who did it, to whom, their name until then, what was set and when. Such an entry never changes. Removing a name or a standing isn't covered, and is checked as it runs.
 - Nobody posts in another's name or edits another's post, and no post or wording is ever lost or rewritten.
 - Each wording is counted against its writer, and a member who has 300 for the day can add no more. Moderators can, and a restart forgets the counts.
 - Only moderators add to the log. An entry never changes, except that its moderator can mark it undone.
@@ -81,8 +81,9 @@ These are about changes, so they don't cover rows that an earlier release saved.
 - That a member's text can't cover other text, make a link that reads as another, or swamp the page.
 - Which edits are marked (site/src/edit_size.tests), and that a run of twenty of the longest opens within about two seconds (test/rewritten_posts.mjs). The worst that was tried took three, with every line break moved in posts made of two words.
 - That only admins give out roles.
+- That a fair renaming or standing is accepted, that an unchanged one logs nothing, and that the Log screen shows each entry.
 - The queue's counts and titles, what an edit is compared with, the charts, and that fair queries, posts and edits aren't refused. src/model.tests compares these with a plain model, over generated histories of posts, edits, stale presses, undos, standings and roles.
-- That no reply gives away a hidden thread or reply, an earlier wording, an email address, a check or who is a regular, and that members are kept off the patrol screens (src/access.tests). Timing isn't compared.
+- That no reply gives away a hidden thread or reply, an earlier wording or name, an email address, a check or who is a regular, and that members are kept off the patrol screens (src/access.tests). Timing isn't compared.
 - Races, crashes, who is reading what, and the upgrade of posts that the first release saved.
 
 The daily limit is for each account, so someone with many email addresses can still fill the server.
