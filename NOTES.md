@@ -7,20 +7,20 @@ There are none.
 Who may see and do what:
 
 - A visitor can join or sign in, and sees nothing else.
-- A member reads the forum, starts threads, replies, and edits their own posts.
-- A moderator also patrols: they clear, hide and restore posts, say who is a regular, and invite, rename or disable members.
+- A member reads the forum, starts threads, replies, edits their own posts and reports others'.
+- A moderator also patrols: they clear, hide and restore posts, dismiss reports, say who is a regular, and invite, rename or disable members.
 - An admin is a moderator who also gives out roles.
 - Every renaming, and every standing that's set by hand, is done from a higher role and is in the Log. So nobody does either to themselves.
 
 The patrol:
 
 1. The team shares one set of marks. What's cleared for one moderator is cleared for them all.
-2. A post stays on the patrol until it's cleared or hidden.
+2. A post stays on the patrol until it's hidden, or is cleared and has no open report.
 3. A regular's post needs one moderator. A post written by a newcomer is first cleared only by two different ones, whatever edits and promotions come between.
 4. No moderator's check counts on their own post. Nor can they hide or restore it.
 5. Clearing covers only the wording that was on the moderator's screen, and never one whose end hasn't been in their window. Later replies and edits stay unchecked.
 6. A check is only ever given by the moderator whose name is on it.
-7. The thread with the oldest unchecked post comes first.
+7. The thread whose post has waited longest comes first, unless the moderator has chosen Reported only.
 
 The forum:
 
@@ -28,6 +28,12 @@ The forum:
 9. No wording is ever lost or rewritten. An edit adds a new one.
 10. Only moderators and its author can read a hidden post, or a post's earlier wordings.
 11. Only moderators see, or are sent, whether someone is a newcomer or a regular. Everyone sees the Moderator badge.
+
+Reports:
+
+12. A report keeps its post on the patrol, unless that's hidden, until a moderator other than the author dismisses it with that report and the post's current wording on their screen.
+13. Reporting and dismissing never let a wording be cleared with fewer checks than it needs. A report never hides a post, or changes its checks or anyone's standing.
+14. A post's author never learns from the app who reported it, and no member learns of another's report.
 
 ## Other rules
 - Posts appear at once, without waiting for the patrol.
@@ -43,15 +49,15 @@ The forum:
 - A moderator's post needs one other moderator, however new they are.
 - When a post that needs two checks is edited before it's cleared, the new wording needs two as well, and the queue still counts it as from a newcomer. Other edits, and new posts, go by the author's present standing.
 - Neither a change of standing nor an undo changes what a wording needs.
-- Editing a cleared post puts it at the back of the queue. Editing an unchecked one keeps its place, and drops any first check. Saving it unchanged does nothing.
+- Editing a cleared post puts it at the back of the queue, unless it's reported. Editing an unchecked one keeps its place, and drops any first check. Saving it unchanged does nothing.
 - Only a post's latest wording needs checking. Moderators can read the others under History.
-- A run has up to 20 posts of one thread. It leaves out the moderator's own, and those that they've checked.
-- An open run doesn't take in new replies or edits, or a post that has left the patrol and come back, until its moderator asks or finishes it. It can't be cleared or hidden whole in its first 0.7 seconds.
+- A run has up to 20 posts of one thread, drawn in the thread's order. It leaves out the moderator's own, and those that they've checked unless they're reported. If more wait, it takes the reported ones first, and the earliest in the thread of each kind.
+- An open run doesn't take in new replies, edits or reports, or a post that has left the patrol and come back, until its moderator asks or finishes it. It can't be cleared or hidden whole in its first 0.7 seconds.
 - A run's Clear and Hide wait until the end of each ticked wording has been in the window. Until then the screen says so, and a press only scrolls toward the first that hasn't, by a windowful at most. No press decides in the 0.7 seconds after that, and a held key acts once. A post's own Hide doesn't wait.
 - Hide leaves out a post that has been edited since it was first drawn, and then offers to hide it anyway.
 - Everyone sees that a post was hidden, whose it was and why. It can't be edited, and doesn't count toward becoming a regular. What others have quoted from it stays.
 - Hiding an opening post takes the thread off other members' lists, and closes it. Its replies can still be read by their links, and still need checking.
-- A restored post goes back to its old place in the queue, unless it had been cleared.
+- A restored post goes back to its old place in the queue, unless it had been cleared and has no open report.
 - A moderator can undo their own presses, and the log offers that for the team's latest 200. That never undoes a teammate's. If the post has been edited since, it keeps its new place in the queue, and is compared with the last wording that's still cleared.
 - The Log has every renaming and every standing that has been set, however old: who did it, to whom, to what and when, and a renaming's old name. Those entries have no Undo, and saving either unchanged logs nothing.
 - Inviting someone again under another name is a renaming. So an invited admin gets the new link, and keeps their name.
@@ -62,3 +68,24 @@ The forum:
 - Names don't join the queue. A moderator can rename anyone of a lower role, disabled or not. Members then see only the new name, though what others have quoted stays.
 - A name has up to 100 characters and isn't blank. Two people may have the same one.
 - Posts can't be deleted.
+- A saved press brings no warning on leaving the page, or afterward. Its toast offers Undo, and after a reload the Log does.
+
+Reporting:
+
+- Anyone who is signed in can report another's post that isn't hidden, with one of the five reasons for hiding and an optional note of up to 500 characters.
+- A report names the wording that was on the screen when its form was opened, even if that has since been edited.
+- Each person can report a wording once. A repeat changes nothing, even after a dismissal, and is accepted even when the day's reports are used up.
+- A member has 20 reports a day, counted like posts but apart from them. Repeats and refusals use none, and moderators have no limit.
+- A reporter sees "You reported this" on that wording, whether the report is open or dismissed. Members are sent nothing else about any report, and reporting doesn't reveal whether a post was checked.
+- A moderator may see that their own post is reported, but never by whom, why or with what note.
+- Reports stay when their reporter is disabled, and an edit closes none.
+
+Answering reports:
+
+- A reported post has waited since its oldest open report, or since its unchecked wording's wait began if that's earlier. It counts once in the queue and the charts, which count it as unchecked even if it's cleared.
+- The queue shows how many posts in each thread are reported. Reported only lists just those threads, by their oldest open report. "Start patrolling", "Next thread" and the end of a run follow it. It's off again after a reload.
+- Under a post, a run draws its ten oldest open reports: who, when, the reason, the note, and the wording reported if that has been replaced. The last two are plain text. The post's end comes after these, so it has to be seen again if they change.
+- Clear also dismisses the reports that were drawn under each ticked post, for the whole team, and the screen says so before the press. It dismisses nothing of a post that has been edited or hidden since it was drawn.
+- One moderator can dismiss a report, even their own or one of a newcomer's post. That's never an extra check.
+- A hidden post's reports stop waiting, and come back as they were if it's restored or the hiding is undone.
+- The Log shows how many reports a Clear dismissed, and calls one that gave no check "Dismissed". Undo reopens just those, with their old times, and takes back only the checks that this press gave.
