@@ -18,31 +18,58 @@ pub fn clear(shown: OpenRun, to_check: List<SeenPost>) {
 pub fn hide(thread_id: Int, run: List<SeenPost>, reason: Reason) {
   outcome = await Server.deciding.hide(thread_id, run, reason)
   report("Hid", outcome)
-  if not outcome.edited.is_empty() { offer_to_hide_anyway(thread_id, outcome.edited, reason) }
+  if not outcome.edited.is_empty() { @offers.push(Offer { thread_id, edited: outcome.edited, reason }) }
 }
 
-action offer_to_hide_anyway(thread_id: Int, edited: List<SeenPost>, reason: Reason) {
-  queue if running
+// A question or a toast that may lead to a save waits in a task. In an action, the page would take
+// it for a change that hasn't been saved, and warn anyone who left.
 
-  is_wanted = await dialog.confirm(
-    "Hide {edited.size.with_noun("edited post", "edited posts")} anyway?",
-    detail: "The wording has changed since you read it.",
-    accept: "Hide anyway",
-    decline: "Read it first",
-    is_destructive: true,
-  )
-  if is_wanted {
-    report("Hid", await Server.deciding.hide(thread_id, edited, reason, true))
+data Offer { thread_id: Int, edited: List<SeenPost>, reason: Reason }
+
+var offers: List<Offer> = []
+
+task offer_to_hide_anyway {
+  run while not @offers.is_empty()
+
+  while @offers.first() is some(offer) {
+    is_wanted = await dialog.confirm(
+      "Hide {offer.edited.size.with_noun("edited post", "edited posts")} anyway?",
+      detail: "The wording has changed since you read it.",
+      accept: "Hide anyway",
+      decline: "Read it first",
+      is_destructive: true,
+    )
+    if is_wanted { hide_anyway(offer) }
+    _ = @offers.remove(0)
   }
 }
 
-// Only the latest press has a toast. The log can undo the earlier ones.
-action report(verb: Text, outcome: Outcome) {
-  restart if running
+action hide_anyway(offer: Offer) {
+  overlap if running
 
+  report("Hid", await Server.deciding.hide(offer.thread_id, offer.edited, offer.reason, true))
+}
+
+// Only the latest press has a toast. The log can undo the earlier ones.
+var undoable: (Int, Text)? = none
+
+fn report(verb: Str, outcome: Outcome) {
   text = summary(verb, outcome)
-  id = outcome.decision_id else return toasts.show(text)
-  if await toasts.show_with_button(text, "Undo") { await Server.patrol_log.undo(id) }
+  @undoable = outcome.decision_id.map(id => (id, copy text))
+  if @undoable is none { toasts.show(text) }
+}
+
+task offer_undo {
+  restart on @undoable
+
+  (id, text) = @undoable else return
+  if await toasts.show_with_button(text, "Undo") { undo(id) }
+}
+
+action undo(id: Int) {
+  overlap if running
+
+  await Server.patrol_log.undo(id)
 }
 
 fn summary(verb: Str, outcome: Outcome) -> Text {
