@@ -44,6 +44,9 @@ textarea { min-height: 7rem }
 /* A member's stacked accents would otherwise cover whatever is above them. */
 h1, .author, .post-title, .post-body > *, .changes :is(div, p), .remark, .queued-title, .list :is(div, small) { clip-path: inset(-.4em) }
 
+/* On a phone a person is a card, where an address needs a line to itself. */
+.email-cell { flex-basis: 100% }
+
 /* The backlog. */
 .stats { grid-template-columns: repeat(3, minmax(0, 1fr)) }
 .stats dd { font-size: clamp(1.3rem, 5vw, 1.9rem) }

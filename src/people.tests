@@ -1,4 +1,4 @@
-import test_tabs { open_tab }
+import test_tabs { css, open_tab }
 import server/scenarios { TestClient, anonymous, checkpoint }
 import ./account { mailed_code, signed_in }
 import ./main { play }
@@ -57,5 +57,20 @@ test "an admin can disable another, even the first, but not themselves" with sce
     ann.send(Server.people.set_disabled(id_of(ann, "admin"), true))
     expect first.send(Server.people.list()) fails e and e.kind is :signed_out
     expect ann.send(Server.people.set_disabled(ann_id, true)) fails e and e.kind is :forbidden
+  })
+}
+
+test "an address is on one line on a phone, unless it's wider than the screen"
+    with scenarios, test_tabs {
+  set_time_limit(2m)
+  play(() => {
+    for name in ["mo", "margaret.featherstone", "x".repeat(60)] { _ = invited(name) }
+    (tab, width) = (signed_in("admin").open_tab("/people"), each(320, 390))
+    tab.resize(width, 1_000)
+    cells = tab.bounding_boxes(css("td.email-cell"))  // in the order of their names
+
+    // The label has a line too, and each is about 20 pixels high.
+    expect cells.map(cell => cell.height < 50.0) == [true, true, true, false]
+    expect cells.all(cell => cell.x + cell.width <= F64(width))
   })
 }

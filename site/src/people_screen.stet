@@ -17,7 +17,7 @@ view PeopleScreen() at "/people" in WidePage {
   var renaming_id: Text? = none
   live columns = [
     data_table.column("name", "Name"),
-    data_table.column("email", "Email"),
+    data_table.column("email", "Email", cell_class: "email-cell"),
     data_table.column("standing", "Standing", filter: true),
     data_table.column("cleared_posts", "Cleared posts", numeric: true),
     data_table.actions_column("Change"),
