@@ -4,7 +4,7 @@ import calls
 import server/backend { Tx, User }
 import server/private_rows
 import ./account_change { AccountChange }
-import ./decision { Decision }
+import ./decision { Decision, SeenPost }
 import ./post { Hiding, Post, PostKey }
 import ./post_rules { is_on_patrol }
 import ./roles { Role }
@@ -90,6 +90,33 @@ pub fn opening_post(db: State, thread_id: Int) -> Post {
 pub fn reply_refusal(db: State, thread_id: Int) -> Text? {
   if opening_post(db, thread_id).hiding is none { return none }
   "A moderator has hidden this thread, so it takes no more replies."
+}
+
+// ## Reporting
+
+const reports_a_day = 20
+
+pub fn check_report_allowance(rank: Int, reported_today: Int) {
+  if reported_today < reports_a_day or roles.is_moderator(rank) { return }
+  fail calls.forbidden("You can send {reports_a_day} reports a day. Try again tomorrow.")
+}
+
+pub fn report_refusal(user_id: Str, post: Post) -> Str? {
+  if post.author_id == user_id { return "You can't report your own post." }
+  if post.hiding is not none { return "A moderator has hidden this post already." }
+  none
+}
+
+pub fn post_to_report(db: State, user_id: Str, thread_id: Int, seen: SeenPost) -> Post {
+  post = find_post(db, (thread_id, seen.number))
+  if report_refusal(user_id, post) is some(reason) { fail calls.forbidden(reason) }
+  if not (1 <= seen.revision <= post.revision) { fail calls.not_found("There's no such wording.") }
+  post
+}
+
+// This is all that a member may know of any report.
+pub fn has_reported(db: State, user: User, key: PostKey, revision: Int) -> Bool {
+  db.reports.has((key.0, key.1, revision, user.id))
 }
 
 // ## Patrolling

@@ -23,6 +23,7 @@ test "each route keeps users apart" with scenarios {
     :shared("/_calls/threads/read"),
     :shared("/_calls/posting/start_thread"),
     :shared("/_calls/posting/reply"),
+    :shared("/_calls/reporting/file"),
   ])
 }
 

@@ -11,6 +11,7 @@ import ./patrol_log
 import ./people
 import ./posting
 import ./presence
+import ./reporting
 import ./reset
 import ./state { database }
 import ./threads
@@ -32,6 +33,7 @@ pub fn add(edit router: backend.Router) {
   people.add_routes(edit router)
   posting.add_routes(edit router)
   presence.add_routes(edit router)
+  reporting.add_routes(edit router)
   reset.add_routes(edit router)
   threads.add_routes(edit router)
   backend.add_sign_out(edit router, database)

@@ -8,6 +8,8 @@ import ./account_change { AccountChange, Setting }
 import ./decision { Decision }
 import ./post { Post, PostKey }
 import ./post_rules
+import ./report { Report, ReportKey }
+import ./report_rules
 import ./roles { Role }
 import ./standing { Standing, Trust, cleared_posts_for_regular, standing_for }
 import ./wording { Version }
@@ -43,6 +45,7 @@ pub PostIndexes is store.Indexes<PostKey, Post> {
 pub data Backlog { waiting: Int = 0, oldest_since: Moment? = none }
 pub data Visit { thread_id: Int, until: Moment }
 pub data Tally { day: Moment, wordings: Int }
+pub data ReportTally { day: Moment, reports: Int }
 
 pub type State {
   // By user id. Show these to others, and not email addresses.
@@ -50,6 +53,7 @@ pub type State {
   pub trust: store.Table<Text, Trust> = store.Table(),  // by user id
   pub threads: store.Table<Int, Thread, store.InMemory, ThreadIndexes> = store.Table(),
   pub posts: store.Table<PostKey, Post, store.InMemory, PostIndexes> = store.Table(),
+  pub reports: store.Table<ReportKey, Report> = store.Table(),
   pub decisions: store.Table<Int, Decision> = store.Table(),
   pub account_changes: store.Table<Int, AccountChange> = store.Table(),
   pub visits: store.Table<Text, Visit> = store.Table(),  // by moderator
@@ -61,8 +65,9 @@ pub type State {
   // none.
   pub backlogs: store.Table<Moment, Backlog> = store.Table(),
 
-  // By user id. This only has to slow a flood, so a restart may forget it.
+  // By user id. These only have to slow a flood, so a restart may forget them.
   pub tallies: store.Table<Text, Tally, store.Unsaved> = store.Table(),
+  pub report_tallies: store.Table<Text, ReportTally, store.Unsaved> = store.Table(),
 }
 
 pub State is store.Tables
@@ -99,6 +104,11 @@ pub fn State.standing_of(self, user_id: Str, rank: Int) -> Standing {
 pub fn State.written_today(self, user_id: Str, now: Moment) -> Int {
   tally = @tallies.get(user_id) else return 0
   if tally.day == now.round_down(24h) { tally.wordings } else { 0 }
+}
+
+pub fn State.reported_today(self, user_id: Str, now: Moment) -> Int {
+  tally = @report_tallies.get(user_id) else return 0
+  if tally.day == now.round_down(24h) { tally.reports } else { 0 }
 }
 
 pub fn State.backlog(self) -> Backlog {
@@ -144,12 +154,14 @@ pub State is saved_state.Stored {
       trust,
       threads: _,
       posts,
+      reports,
       decisions,
       account_changes,
       visits: _,
       wordings,
       backlogs,
       tallies,
+      report_tallies,
     } = after
 
     (user_id, is_moderator) = (copy tx.user_id, roles.is_moderator(tx.role))
@@ -230,6 +242,10 @@ pub State is saved_state.Stored {
     proved require kept_own_posts
 
     own_tally = tallies.all_changes(before.tallies, (member_id, _, _) => member_id == user_id)
+      and report_tallies.all_changes(
+        before.report_tallies,
+        (member_id, _, _) => member_id == user_id,
+      )
     kept_own_tally = tx.keeps_rule("nobody changes another's tally", own_tally)
     proved require kept_own_tally
 
@@ -308,6 +324,29 @@ pub State is saved_state.Stored {
       clearings_stay,
     )
     proved require kept_clearings_stay
+
+    fair_reports = reports.all_changes(before.reports, (key, was, now) => {
+      (none, some(filed)) = (was, now) else return true
+      report_rules.is_fairly_filed(key, filed, before.posts.get((key.0, key.1)), user_id, tx.now)
+    })
+
+    kept_fair_reports = tx.keeps_rule(
+      "a report is its sender's own, about another's post that's in view",
+      fair_reports,
+    )
+    proved require kept_fair_reports
+
+    reports_stay =
+      reports.all_changes(before.reports, (_, was, now) => report_rules.stays(was, now))
+    kept_reports_stay = tx.keeps_rule("no report is lost or rewritten", reports_stay)
+    proved require kept_reports_stay
+
+    (new_reports, reported) =
+      (reports.size() - before.reports.size(), after.reported_today(user_id, tx.now))
+    few_reports = reported == before.reported_today(user_id, tx.now) + new_reports
+      and (new_reports == 0 or is_moderator or reported <= 20)
+    kept_few_reports = tx.keeps_rule("a member adds at most 20 reports a day", few_reports)
+    proved require kept_few_reports
 
     true_log = decisions.all_changes(before.decisions, (_, was, now) => {
       entry = now else return false

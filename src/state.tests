@@ -400,3 +400,61 @@ test "every post has a wording" {
   expect broken_by_saving("bo", 0, reply, number: 2) is none
   expect broken_by("bo", db => db.posts.put((1, 2), reply)) == rule
 }
+
+// ## Reports
+
+const bos_key: ReportKey = (1, 1, 1, "bo")
+const bos_report = Report { at: Moment.epoch(), reason: :abuse }
+
+fn add_report(edit db: State, user_id: Str, key: ReportKey = bos_key, filed: Report = bos_report) {
+  db.reports.put(key, filed)
+  db.report_tallies.put(user_id, report_tally_of(db.reported_today(user_id, Moment.epoch()) + 1))
+}
+
+fn report_tally_of(reports: Int) -> ReportTally { ReportTally { day: Moment.epoch(), reports } }
+
+// Bo has reported Ann's post.
+fn reported_state() -> State {
+  var sample = sample_state()
+  add_report(edit sample, "bo")
+  sample
+}
+
+test "a report is its sender's own, about another's post that's in view" {
+  rule = "a report is its sender's own, about another's post that's in view"
+  expect broken_by("bo", db => add_report(edit db, "bo")) is none
+  expect broken_by("mo", moderator, db => add_report(edit db, "mo")) == rule
+  expect broken_by("ann", db => add_report(edit db, "ann", (1, 1, 1, "ann"))) == rule
+  expect broken_by("bo", db => add_report(edit db, "bo", filed: Report { ..bos_report, at: later }))
+    == rule
+  for (number, revision) in [(1, 0), (1, 2), (2, 1)] {
+    expect broken_by("bo", db => add_report(edit db, "bo", (1, number, revision, "bo"))) == rule
+  }
+
+  hidden = Post { ..anns_post(), hiding: post.Hiding { reason: :spam, decision_id: 1 } }
+  expect rule_broken(state_with(hidden), "bo", db => add_report(edit db, "bo")) == rule
+}
+
+test "no report is lost or rewritten" {
+  (rule, user_id) = ("no report is lost or rewritten", each("bo", "mo"))
+  expect rule_broken(reported_state(), user_id, moderator, db => db.reports.remove(bos_key)) == rule
+  for other in [Report { ..bos_report, at: later }, Report { ..bos_report, note: "Sorry" }] {
+    expect rule_broken(reported_state(), user_id, moderator, db => db.reports.put(bos_key, other))
+      == rule
+  }
+}
+
+test "a member adds at most 20 reports a day" {
+  rule = "a member adds at most 20 reports a day"
+  var busy = sample_state()
+  busy.report_tallies.put("bo", report_tally_of(19))
+  expect rule_broken(busy, "bo", db => add_report(edit db, "bo")) is none
+  expect rule_broken(busy, "bo", db => db.reports.put(bos_key, bos_report)) == rule
+  expect rule_broken(busy, "bo", db => db.report_tallies.remove("bo")) == rule
+  expect rule_broken(busy, "ann", db => db.report_tallies.remove("bo"))
+    == "nobody changes another's tally"
+
+  busy.report_tallies.put("bo", report_tally_of(20))
+  expect rule_broken(busy, "bo", db => add_report(edit db, "bo")) == rule
+  expect rule_broken(busy, "bo", moderator, db => add_report(edit db, "bo")) is none
+}

@@ -19,6 +19,8 @@ pub data ShownPost {
   hidden_for: Reason?,
   hiding_to_restore: Hiding?,  // none unless this user may restore it
   is_waiting: Bool,
+  is_reported_by_me: Bool,
+  may_report: Bool,
   may_edit: Bool,
   may_judge: Bool,
   may_read_history: Bool,
@@ -59,13 +61,20 @@ pub fn shown(db: State, user: User, key: PostKey, post: Post) -> ShownPost {
     hidden_for: post.hiding?.reason,
     hiding_to_restore: access.hiding_to_restore(user, post),
     is_waiting: access.is_shown_as_waiting(user, post),
+    is_reported_by_me: access.has_reported(db, user, key, post.revision),
+    may_report: access.report_refusal(user.id, post) is none,
     may_edit: access.edit_refusal(user.id, post) is none,
     may_judge: access.may_judge(user, post),
     may_read_history: access.may_read_history(user, post),
   }
 }
 
-pub data ShownVersion { key revision: Int, wording: Wording, written_at: Moment }
+pub data ShownVersion {
+  key revision: Int,
+  wording: Wording,
+  written_at: Moment,
+  is_reported_by_me: Bool,
+}
 
 // One page of a post's wordings, oldest first.
 export query history(
@@ -84,6 +93,11 @@ export query history(
     revision = skipped + i + 1
     version =
       access.version(db, user, (thread_id, number), revision) else panic("no wording is ever lost")
-    ShownVersion { revision, wording: version.wording, written_at: version.written_at }
+    ShownVersion {
+      revision,
+      wording: version.wording,
+      written_at: version.written_at,
+      is_reported_by_me: access.has_reported(db, user, (thread_id, number), revision),
+    }
   })
 }

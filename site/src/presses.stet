@@ -18,7 +18,9 @@ pub fn clear(shown: OpenRun, to_check: List<SeenPost>) {
 pub fn hide(thread_id: Int, run: List<SeenPost>, reason: Reason) {
   outcome = await Server.deciding.hide(thread_id, run, reason)
   report("Hid", outcome)
-  if not outcome.edited.is_empty() { @offers.push(Offer { thread_id, edited: outcome.edited, reason }) }
+  if not outcome.edited.is_empty() {
+    @offers.push(Offer { thread_id, edited: outcome.edited, reason })
+  }
 }
 
 // A question or a toast that may lead to a save waits in a task. In an action, the page would take

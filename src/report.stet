@@ -1,0 +1,10 @@
+// Someone's word to the moderators that a post needs looking at.
+import ../share/reasons { Reason }
+
+// The thread, the post's number, the revision that's reported and the reporter's id. So nobody can
+// report a wording twice.
+pub type ReportKey = (Int, Int, Int, Text)
+
+pub type Note = Text where it.char_count() <= 500, "Write a note of up to 500 characters."
+
+pub data Report { at: Moment, reason: Reason, note: Note? = none }

@@ -1,0 +1,109 @@
+import calls { ExportCall }
+import tasks
+import server/scenarios { TestClient, anonymous, kill, start, wait }
+import ./account { joined }
+import ./cast { hiding_of, moderator, reply_by, thread_by }
+import ./main { play }
+import ./posting { rewording }
+import ./threads
+
+with scenarios
+
+// The call that reports a post for abuse.
+pub fn report_of(
+  thread_id: Int,
+  number: Int,
+  revision: Int = 1,
+  note: Note? = none,
+) -> ExportCall<()> {
+  Server.reporting.file(thread_id, SeenPost { number, revision }, :abuse, note)
+}
+
+// The posts on a thread's first page that are marked as reported by this person.
+fn marked_for(client: TestClient, thread_id: Int) -> List<Int> {
+  posts = client.send(Server.threads.read(thread_id, 1)).posts
+  posts.filter(post => post.is_reported_by_me).map(post => post.number)
+}
+
+test "a report marks just that wording, for just its reporter, and outlasts a restart" {
+  play(() => {
+    (reg, ann, mo) = (joined("reg"), joined("ann"), moderator("mo"))
+    id = thread_by(reg, "Slugs", ["Help", "You idiot", "Fool"])
+    ann.send(report_of(id, 2))
+    kill()
+    start([])
+    expect [ann, reg, mo].map(client => marked_for(client, id)) == [[2], [], []]
+
+    _ = reg.send(rewording(id, 2, "You idiot", "Well said"))
+    mo.send(report_of(id, 2, revision: 1))
+    expect marked_for(ann, id).is_empty() and marked_for(mo, id).is_empty()
+    expect mo.send(Server.threads.history(id, 2)).map(it => it.is_reported_by_me) == [true, false]
+    ann.send(report_of(id, 2, revision: 2))
+    expect marked_for(ann, id) == [2]
+  })
+}
+
+test "a report needs an account, another's wording that's in view, and a short enough note" {
+  play(() => {
+    (reg, ann, mo) = (joined("reg"), joined("ann"), moderator("mo"))
+    id = thread_by(reg, "Slugs", ["Help", "Pills"])
+    _ = mo.send(hiding_of(id, 2))
+    expect anonymous().send(report_of(id, 1)) fails e and e.kind is :signed_out
+    expect reg.send(report_of(id, 1)) fails e and e.message == "You can't report your own post."
+    for client in [copy ann, mo] {
+      expect client.send(report_of(id, 2)) fails e and e.message.contains("hidden this post")
+    }
+
+    for missing in [
+      report_of(id, 1, revision: 0),
+      report_of(id, 1, revision: 2),
+      report_of(id, 3),
+    ] {
+      expect ann.send(missing) fails e and e.kind is :not_found
+    }
+
+    fields = `"thread_id":1,"seen":{"number":1,"revision":1},"reason":"spam"`
+    expect ann.post("/_calls/reporting/file", "\{{fields},\"note\":\"{"🐌".repeat(501)}\"}")
+        .status()
+      == 400
+    expect marked_for(ann, id).is_empty()
+    expect ann.post("/_calls/reporting/file", "\{{fields},\"note\":\"{"🐌".repeat(500)}\"}")
+        .status()
+      == 200
+    expect marked_for(ann, id) == [1]
+  })
+}
+
+test "a member has twenty reports a day, which repeats, refusals and posts don't use" {
+  play(() => {
+    (reg, ann, mo) = (joined("reg"), joined("ann"), moderator("mo"))
+    id = thread_by(reg, "Pills", ["Cheap"; 22])
+    reply_by(ann, id, "Stop it")
+    for number in 1..=20 {
+      expect ann.send(report_of(id, 23)) fails e and e.kind is :forbidden
+      for _ in 0..2 { ann.send(report_of(id, number)) }
+    }
+
+    expect ann.send(report_of(id, 21)) fails e and e.message.contains("20 reports a day")
+    ann.send(report_of(id, 20))
+    reply_by(ann, id, "Please stop it")
+    for number in 1..=22 { mo.send(report_of(id, number)) }
+    expect (marked_for(ann, id).size, marked_for(mo, id).size) == (20, 22)
+
+    wait(14h + 59m)
+    expect ann.send(report_of(id, 21)) fails e and e.message.contains("20 reports a day")
+    wait(1m)
+    ann.send(report_of(id, 21))
+    expect marked_for(ann, id).size == 21
+  })
+}
+
+test "of three reports that race for a member's last of the day, one is taken" {
+  play(() => {
+    ann = joined("ann")
+    id = thread_by(joined("reg"), "Pills", ["Cheap"; 22])
+    for number in 1..=19 { ann.send(report_of(id, number)) }
+    statuses = tasks.map_index(3, i => ann.post_call(report_of(id, 20 + i)).status())
+    expect statuses.sorted() == [200, 403, 403] and marked_for(ann, id).size == 20
+  })
+}
