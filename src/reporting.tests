@@ -1,5 +1,6 @@
 import calls { ExportCall }
 import tasks
+import test_tabs { css }
 import server/scenarios { TestClient, anonymous, kill, start, wait }
 import ./account { joined }
 import ./cast { hiding_of, moderator, reply_by, thread_by }
@@ -105,5 +106,63 @@ test "of three reports that race for a member's last of the day, one is taken" {
     for number in 1..=19 { ann.send(report_of(id, number)) }
     statuses = tasks.map_index(3, i => ann.post_call(report_of(id, 20 + i)).status())
     expect statuses.sorted() == [200, 403, 403] and marked_for(ann, id).size == 20
+  })
+}
+
+// ## The form
+
+test "a member reports another's post from its thread, and then sees that they have"
+    with test_tabs {
+  play(() => {
+    (reg, ann) = (joined("reg"), joined("ann"))
+    id = thread_by(reg, "Slugs", ["Help", "You idiot", "Pills"])
+    reply_by(ann, id, "Steady on")
+    _ = moderator("mo").send(hiding_of(id, 3))
+    tab = ann.open_tab("/threads/{id}")
+    expect [1, 2, 3, 4].filter(number => tab.is_visible("Report post {number}")) == [1, 2]
+
+    tab.click("Report post 2")
+    tab.click("Send report")
+    tab.type("Reason", "Abuse")
+    tab.type("Note", "x".repeat(501))
+    tab.click("Send report")
+    expect tab.is_visible("Write a note of up to 500 characters.")
+      and marked_for(ann, id).is_empty()
+
+    tab.type("Note", each("", "x".repeat(500)))
+    tab.click("Send report")
+    expect tab.texts(css(".reported-mark")) == ["You reported this"]
+    expect tab.has_text(css("#post-2"), "You reported this")
+    expect not tab.is_visible("Report post 2") and not tab.is_visible("Send report")
+  })
+}
+
+test "a report names the wording that was there when its form was opened" with test_tabs {
+  play(() => {
+    reg = joined("reg")
+    tab = moderator("mo").open_tab("/threads/{thread_by(reg, "Slugs", ["Help", "You idiot"])}")
+    tab.click("Report post 2")
+    tab.type("Reason", "Abuse")
+    _ = reg.send(rewording(1, 2, "You idiot", "Well said"))
+    wait(2s)
+    expect tab.has_text(css("dialog"), "Your report is about the wording that you saw.")
+    tab.click("Send report")
+    expect tab.is_visible("Report post 2") and not tab.is_visible("You reported this")
+    tab.click("History of post 2")
+    expect tab.texts(css("dialog .post:has(.reported-mark) .post-body")) == ["You idiot"]
+  })
+}
+
+test "a note stays when its post is hidden, and the report is refused" with test_tabs {
+  play(() => {
+    tab = joined("ann").open_tab("/threads/{thread_by(joined("reg"), "Slugs", ["Help", "Pills"])}")
+    tab.click("Report post 2")
+    tab.type("Reason", "Spam")
+    tab.type("Note", "Third time today")
+    _ = moderator("mo").send(hiding_of(1, 2))
+    wait(2s)
+    tab.click("Send report")
+    expect tab.is_visible("A moderator has hidden this post already.")
+    expect tab.value("Note") == "Third time today"
   })
 }

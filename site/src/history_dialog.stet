@@ -6,6 +6,7 @@ import widgets/dialog
 import ../../share/paging { history_page_of }
 import ../../src/threads
 import ./post_parts { Changes, WholeWording }
+import ./report_dialog { ReportedMark }
 
 pub view HistoryButton(thread_id: Int, number: Int, revision: Int) {
   var is_open = false
@@ -40,7 +41,10 @@ view HistoryDialog(thread_id: Int, number: Int, page_count: Int, on.close) {
         for i, version in versions {
           <div class="card post">
             verb = if version.revision == 1 { "Posted" } else { "Edited" }
-            <small class="muted">"{verb} {locale.date_time(version.written_at)}"</small>
+            <header>
+              <small class="muted">"{verb} {locale.date_time(version.written_at)}"</small>
+              if version.is_reported_by_me { <ReportedMark/> }
+            </header>
             if i == 0 {
               <WholeWording wording={version.wording}/>
             } else {

@@ -11,9 +11,11 @@ import ./post_forms { PostEditor }
 import ./post_parts { Byline, PostBody, post_link }
 import ./post_text { quotation }
 import ./presses { HideMenu }
+import ./report_dialog { ReportDialog, ReportedMark }
 
 pub view ThreadPost(thread_id: Int, post: ShownPost, may_quote: Bool, on.quote: Text) {
   var is_editing = false
+  var reporting: SeenPost? = none
 
   <article
     class="card post"
@@ -26,6 +28,7 @@ pub view ThreadPost(thread_id: Int, post: ShownPost, may_quote: Bool, on.quote: 
       <Byline author={post.author} standing={post.standing} posted_at={post.posted_at}/>
       if post.revision > 1 { <small class="muted">"· edited"</small> }
       if post.is_waiting { <span class="badge warning">"Unchecked"</span> }
+      if post.is_reported_by_me { <ReportedMark/> }
       <a class="post-number" href={post_link(thread_id, post.number)}>"#{post.number}"</a>
     </header>
     if post.hidden_for is some(reason) {
@@ -51,10 +54,27 @@ pub view ThreadPost(thread_id: Int, post: ShownPost, may_quote: Bool, on.quote: 
               <Icon name={icons.text_quote}/>"Quote"
             </button>
           }
+          if post.may_report and not post.is_reported_by_me {
+            <button
+              class="ghost small"
+              aria-label="Report post {post.number}"
+              on.click={@reporting = SeenPost { number: post.number, revision: post.revision }}
+            >
+              <Icon name={icons.flag}/>"Report"
+            </button>
+          }
         </PostButtons>
       }
     }
   </article>
+  if @reporting is some(seen) {
+    <ReportDialog
+      thread_id={thread_id}
+      seen={seen}
+      is_edited={seen.revision != post.revision}
+      on.close={@reporting = none}
+    />
+  }
 }
 
 view PostButtons(thread_id: Int, post: ShownPost, on.edit_post, children: view()) {
