@@ -6,7 +6,7 @@ import server/private_rows
 import ./account_change { AccountChange }
 import ./decision { Decision, SeenPost }
 import ./post { Hiding, Post, PostKey }
-import ./post_rules { is_on_patrol }
+import ./post_rules { is_on_patrol, wait_began }
 import ./roles { Role }
 import ./standing { Standing }
 import ./state { State }
@@ -107,11 +107,10 @@ pub fn report_refusal(user_id: Str, post: Post) -> Str? {
   none
 }
 
-pub fn post_to_report(db: State, user_id: Str, thread_id: Int, seen: SeenPost) -> Post {
+pub fn check_reportable(db: State, user_id: Str, thread_id: Int, seen: SeenPost) {
   post = find_post(db, (thread_id, seen.number))
   if report_refusal(user_id, post) is some(reason) { fail calls.forbidden(reason) }
   if not (1 <= seen.revision <= post.revision) { fail calls.not_found("There's no such wording.") }
-  post
 }
 
 // This is all that a member may know of any report.
@@ -136,7 +135,7 @@ pub fn check_outranks(tx: Tx, member_id: Str) {
   }
 }
 
-// Every unchecked post, beginning with the one that has waited longest.
+// Every post on the patrol, beginning with the one that has waited longest.
 pub fn waiting_posts(db: State, user: User) -> List<(PostKey, Post)> {
   claim succeeds == (user.role >= Role.moderator.rank())
   claim if succeeds {
@@ -153,7 +152,7 @@ pub fn waiting_posts(db: State, user: User) -> List<(PostKey, Post)> {
 
   claim if succeeds {
     every i, later in result {
-      every j in 0..i { result[j].1.waiting_since <= later.1.waiting_since }
+      every j in 0..i { wait_began(result[j].1) <= wait_began(later.1) }
     }
   }
 
@@ -161,7 +160,7 @@ pub fn waiting_posts(db: State, user: User) -> List<(PostKey, Post)> {
   db.posts.all_by(it => it.waiting).to_list()
 }
 
-// A thread's unchecked posts, in the thread's order.
+// A thread's posts that are on the patrol, in the thread's order.
 pub fn waiting_posts_in(db: State, user: User, thread_id: Int) -> List<(PostKey, Post)> {
   claim succeeds == (user.role >= Role.moderator.rank())
   claim if succeeds {

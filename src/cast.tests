@@ -2,6 +2,7 @@
 import calls { ExportCall }
 import server/scenarios { TestClient }
 import ../site/src/viewport { Viewport }
+import ./account { signed_in }
 import ./deciding
 import ./decision { SeenPost }
 import ./patrol
@@ -9,6 +10,12 @@ import ./people { invited }
 import ./posting
 
 pub fn moderator(name: Str) -> TestClient { invited(name, :moderator).0 }
+
+pub fn regular(name: Str) -> TestClient {
+  (client, id) = invited(name)
+  signed_in("admin").send(Server.people.set_trust(id, :always_regular))
+  client
+}
 
 // Starts a thread whose posts have these bodies, and returns its id.
 pub fn thread_by(author: TestClient, title: Str, bodies: [Str]) -> Int {

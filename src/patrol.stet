@@ -5,7 +5,7 @@ import ./access
 import ./account
 import ./decision { SeenPost }
 import ./post { Post, PostKey }
-import ./post_rules { is_on_patrol }
+import ./post_rules { is_on_patrol, wait_began }
 import ./press_specs { is_anothers, takes_check }
 import ./standing { Standing }
 import ./state { State }
@@ -14,33 +14,35 @@ import ./wording { Wording }
 pub data QueuedThread {
   key id: Int,
   title: Text,
-  waiting_since: Moment,  // of its oldest unchecked post
+  waiting_since: Moment,  // of the post that has waited longest
   waiting: Int = 0,
-  for_me: Int = 0,  // how many of those this moderator can check
+  for_me: Int = 0,  // how many of those this moderator can check or answer
   from_newcomers: Int = 0,
+  reported: Int = 0,
+  reported_since: Moment? = none,  // of its oldest open report
 }
 
-// The threads that have unchecked posts, beginning with the one whose post has waited longest.
+// The threads that have posts on the patrol, beginning with the one whose post has waited longest.
 export query queue(user: User, db: State) -> List<QueuedThread> {
-  // No unchecked post is left off the queue, or has waited longer than its thread is said to.
+  // No such post is left off the queue, or has waited longer than its thread is said to.
   claim if succeeds {
     every key: PostKey {
       if db.posts.row(key) is some(post) and is_on_patrol(post) {
         any thread in result {
-          thread.id == key.0 and thread.waiting_since <= post.waiting_since
+          thread.id == key.0 and thread.waiting_since <= wait_began(post)
         }
       }
     }
   }
 
-  // Each thread has an unchecked post that has waited that long, and the longest wait is first.
+  // Each thread has a post that has waited that long, and the longest wait is first.
   claim if succeeds {
     every thread in result {
       any key: PostKey {
         key.0 == thread.id
           and db.posts.row(key) is some(post)
           and is_on_patrol(post)
-          and post.waiting_since == thread.waiting_since
+          and wait_began(post) == thread.waiting_since
       }
     }
   }
@@ -52,12 +54,12 @@ export query queue(user: User, db: State) -> List<QueuedThread> {
   for done, entry in waiting {
     invariant every i in 0..done {
       threads.get(waiting[i].0.0) is some(queued)
-        and queued.waiting_since <= waiting[i].1.waiting_since
+        and queued.waiting_since <= wait_began(waiting[i].1)
     }
 
     invariant every thread_id, queued in threads {
       queued.id == thread_id and any i in 0..done {
-        waiting[i].0.0 == thread_id and waiting[i].1.waiting_since == queued.waiting_since
+        waiting[i].0.0 == thread_id and wait_began(waiting[i].1) == queued.waiting_since
       }
     }
 
@@ -68,7 +70,7 @@ export query queue(user: User, db: State) -> List<QueuedThread> {
       threads[id] = QueuedThread {
         id,
         title: title_of(db, user, id),
-        waiting_since: post.waiting_since,
+        waiting_since: post.queued_since(),
       }
     }
 
@@ -76,6 +78,10 @@ export query queue(user: User, db: State) -> List<QueuedThread> {
     thread.waiting += 1
     if post.waits_for(user.id) { thread.for_me += 1 }
     if post.checks_needed() == 2 { thread.from_newcomers += 1 }
+    if post.reported_since is some(since) {
+      thread.reported += 1
+      thread.reported_since = min(since, thread.reported_since else since)
+    }
   }
 
   threads.values()

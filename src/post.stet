@@ -16,12 +16,15 @@ pub data Post {
   revision: Int = 1,                  // Each edit adds one.
   standing: Standing,                 // the author's, when they wrote this revision
   checked_by: List<Text> = [],        // the moderators who have checked this revision
-  waiting_since: Moment,              // when the post last joined the patrol
+  waiting_since: Moment,              // when the post last began to wait for checks
   cleared_revisions: List<Int> = [],  // the earlier ones that were cleared
   hiding: Hiding? = none,
 
   // Whether this revision replaced one that needed two checks, and hadn't had them.
   inherits_two_checks: Bool = false,
+
+  // The time of its oldest open report. It's copied here so that one index can order the patrol.
+  reported_since: Moment? = none,
 }
   where not checked_by.has(author_id)
     and checked_by.size <= (if inherits_two_checks { 2 } else { standing.checks_needed() })
@@ -64,7 +67,18 @@ pub fn Post.is_cleared(self) -> Bool {
   @checked_by.size >= @checks_needed()
 }
 
+// Whether it waits for a check. A post that doesn't may still be on the patrol, for its reports.
 pub fn Post.is_waiting(self) -> Bool { @hiding is none and not @is_cleared() }
+
+pub fn Post.is_on_patrol(self) -> Bool {
+  @is_waiting() or (@hiding is none and @reported_since is not none)
+}
+
+// How long it has been on the patrol, if it's there.
+pub fn Post.queued_since(self) -> Moment {
+  reported = @reported_since else return @waiting_since
+  if @is_cleared() or reported < @waiting_since { reported } else { @waiting_since }
+}
 
 // Whether the post helps its author to become a regular. Editing a cleared post doesn't cost them.
 pub fn Post.earns_trust(self) -> Bool {
@@ -105,6 +119,14 @@ pub fn Post.coverage_of_check(self, moderator_id: Str, seen_revision: Int) -> Co
 
 pub fn Post.waits_for(self, moderator_id: Str) -> Bool {
   @coverage_of_check(moderator_id, @revision) is :covered
+}
+
+pub fn Post.has_reports_for(self, moderator_id: Str) -> Bool {
+  @hiding is none and @reported_since is not none and @author_id != moderator_id
+}
+
+pub fn Post.is_in_run_of(self, moderator_id: Str) -> Bool {
+  @waits_for(moderator_id) or @has_reports_for(moderator_id)
 }
 
 // The post after a moderator has pressed Clear, with `seen_revision` on their screen.

@@ -14,7 +14,22 @@ fn checks_due(post: Post) -> Int {
 
 pub fn has_all_checks(post: Post) -> Bool { post.checked_by.size >= checks_due(post) }
 
-pub fn is_on_patrol(post: Post) -> Bool { post.hiding is none and not has_all_checks(post) }
+pub fn is_unchecked(post: Post) -> Bool { post.hiding is none and not has_all_checks(post) }
+pub fn is_reported(post: Post) -> Bool { post.hiding is none and post.reported_since is not none }
+pub fn is_on_patrol(post: Post) -> Bool { is_unchecked(post) or is_reported(post) }
+
+// For a post that's on the patrol, this is the earlier of its two waits.
+pub fn wait_began(post: Post) -> Moment {
+  match (has_all_checks(post), post.reported_since) {
+    (_, none) => post.waiting_since
+    (true, some(reported)) => reported
+    (false, some(reported)) => if post.waiting_since <= reported {
+      post.waiting_since
+    } else {
+      reported
+    }
+  }
+}
 
 // The standing that someone's next wording has to take. `trust` is what a moderator has set.
 pub fn due_standing(rank: Int, trust: Trust?, cleared_posts: Int) -> Standing {

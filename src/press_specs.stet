@@ -3,7 +3,7 @@
 import server/backend { Tx }
 import ./decision { Decision, SeenPost, Verdict }
 import ./post { Hiding, Post, PostKey }
-import ./post_rules { is_on_patrol }
+import ./post_rules { is_unchecked }
 import ./roles { Role }
 import ./state { State }
 
@@ -75,7 +75,7 @@ pub spec fn has_cleared(
 // Whether the post waits for this moderator's check of that wording.
 pub spec fn takes_check(post: Post?, moderator_id: Str, revision: Int) -> Bool {
   found = post else return false
-  found.revision == revision and is_on_patrol(found) and not found.checked_by.has(moderator_id)
+  found.revision == revision and is_unchecked(found) and not found.checked_by.has(moderator_id)
 }
 
 // A waiting post whose wording is in the run gets this moderator's check. Nothing else changes.
@@ -231,6 +231,7 @@ spec fn is_same_but_for_checks(earlier: Post, post: Post) -> Bool {
     cleared_revisions: _,
     hiding,
     inherits_two_checks,
+    reported_since,
   } = post
 
   author_id == earlier.author_id
@@ -240,4 +241,5 @@ spec fn is_same_but_for_checks(earlier: Post, post: Post) -> Bool {
     and waiting_since == earlier.waiting_since
     and hiding == earlier.hiding
     and inherits_two_checks == earlier.inherits_two_checks
+    and reported_since == earlier.reported_since
 }

@@ -15,7 +15,7 @@ export mutation file(
   reason: Reason,
   note: Note?,
 ) {
-  _ = access.post_to_report(db, tx.user_id, thread_id, seen)
+  access.check_reportable(db, tx.user_id, thread_id, seen)
   key = (thread_id, seen.number, seen.revision, copy tx.user_id)
   if db.reports.has(key) { return }
 
@@ -23,4 +23,5 @@ export mutation file(
   access.check_report_allowance(tx.role, filed)
   db.report_tallies.put(tx.user_id, ReportTally { day: tx.now.round_down(24h), reports: filed + 1 })
   db.reports.insert(key, Report { at: tx.now, reason, note })
+  db.redate((thread_id, seen.number))
 }

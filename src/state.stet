@@ -33,13 +33,19 @@ pub data PostIndexes {
 
 pub PostIndexes is store.Indexes<PostKey, Post> {
   fn add_keys(edit self, key: PostKey, post: Post) {
-    if post.is_waiting() {
-      @waiting.add(post.waiting_since)
+    if post.is_on_patrol() {
+      @waiting.add(post.queued_since())
       @waiting_in.add(key.0)
     }
 
     if post.earns_trust() { @trust_earned_by.add(post.author_id) }
   }
+}
+
+pub data ReportIndexes { open: store.Index<(Int, Int, Moment)> }  // by post, oldest first
+
+pub ReportIndexes is store.Indexes<ReportKey, Report> {
+  fn add_keys(edit self, key: ReportKey, report: Report) { @open.add((key.0, key.1, report.at)) }
 }
 
 pub data Backlog { waiting: Int = 0, oldest_since: Moment? = none }
@@ -53,7 +59,7 @@ pub type State {
   pub trust: store.Table<Text, Trust> = store.Table(),  // by user id
   pub threads: store.Table<Int, Thread, store.InMemory, ThreadIndexes> = store.Table(),
   pub posts: store.Table<PostKey, Post, store.InMemory, PostIndexes> = store.Table(),
-  pub reports: store.Table<ReportKey, Report> = store.Table(),
+  pub reports: store.Table<ReportKey, Report, store.InMemory, ReportIndexes> = store.Table(),
   pub decisions: store.Table<Int, Decision> = store.Table(),
   pub account_changes: store.Table<Int, AccountChange> = store.Table(),
   pub visits: store.Table<Text, Visit> = store.Table(),  // by moderator
@@ -111,11 +117,22 @@ pub fn State.reported_today(self, user_id: Str, now: Moment) -> Int {
   if tally.day == now.round_down(24h) { tally.reports } else { 0 }
 }
 
+// The time of a post's oldest open report.
+pub fn State.reported_since(self, key: PostKey) -> Moment? {
+  @reports.all_by(it => it.open).under(key).limit(1).values().first()?.at
+}
+
+// Call this for a post whose reports have changed.
+pub fn State.redate(edit self, key: PostKey) {
+  post = @posts.get(key) else panic("a report's post exists")
+  @posts.put(key, Post { ..post, reported_since: @reported_since(key) })
+}
+
 pub fn State.backlog(self) -> Backlog {
   oldest = @posts.all_by(it => it.waiting).limit(1).values()
   Backlog {
     waiting: @posts.all_by(it => it.waiting).count(),
-    oldest_since: oldest.first()?.waiting_since,
+    oldest_since: oldest.first()?.queued_since(),
   }
 }
 
@@ -374,7 +391,21 @@ pub State is saved_state.Stored {
 
     kept_has_words = checks.keeps_rule("every post has a wording", has_words)
     proved require kept_has_words
+
+    is_dated = after.reports.all_changes(
+      before.reports,
+      (key, _, _) => is_dated_right(after, (key.0, key.1)),
+    )
+      and after.posts.all_changes(before.posts, (key, was, now) => {
+        was?.reported_since == now?.reported_since or is_dated_right(after, key)
+      })
+
+    checks.guard_rule("a post is reported since its oldest open report", is_dated)
   }
+}
+
+fn is_dated_right(db: State, key: PostKey) -> Bool {
+  db.posts.get(key)?.reported_since == db.reported_since(key)
 }
 
 fn outranks(tx: saved_state.Tx, member_id: Str) -> Bool {

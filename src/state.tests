@@ -408,6 +408,7 @@ const bos_report = Report { at: Moment.epoch(), reason: :abuse }
 
 fn add_report(edit db: State, user_id: Str, key: ReportKey = bos_key, filed: Report = bos_report) {
   db.reports.put(key, filed)
+  if db.posts.has((key.0, key.1)) { db.redate((key.0, key.1)) }
   db.report_tallies.put(user_id, report_tally_of(db.reported_today(user_id, Moment.epoch()) + 1))
 }
 
@@ -457,4 +458,18 @@ test "a member adds at most 20 reports a day" {
   busy.report_tallies.put("bo", report_tally_of(20))
   expect rule_broken(busy, "bo", db => add_report(edit db, "bo")) == rule
   expect rule_broken(busy, "bo", moderator, db => add_report(edit db, "bo")) is none
+}
+
+test "a post is reported since its oldest open report" {
+  rule = "a post is reported since its oldest open report"
+  expect broken_by_saving("bo", 0, Post { ..anns_post(), reported_since: later }) == rule
+  expect broken_by("bo", db => {
+    add_report(edit db, "bo")
+    db.posts.put((1, 1), anns_post())
+  }) == rule
+
+  for reported_since in [none, some(later)] {
+    moved = Post { ..anns_post(), reported_since }
+    expect rule_broken(reported_state(), "mo", moderator, db => db.posts.put((1, 1), moved)) == rule
+  }
 }
