@@ -7,6 +7,7 @@ import ./account_change { AccountChange }
 import ./decision { Decision, SeenPost }
 import ./post { Hiding, Post, PostKey }
 import ./post_rules { is_on_patrol, wait_began }
+import ./report { Report, ReportKey }
 import ./roles { Role }
 import ./standing { Standing }
 import ./state { State }
@@ -187,6 +188,15 @@ pub fn own_post_refusal() -> calls.CallError {
 
 pub fn may_judge(user: User, post: Post) -> Bool {
   roles.is_moderator(user.role) and post.author_id != user.id
+}
+
+const most_reports_drawn = 10
+
+// This is the only way to who reported a post, and why. It gives the oldest that are open.
+pub fn open_reports(db: State, user: User, key: PostKey) -> List<(ReportKey, Report)> {
+  post = db.posts.get(key) else return []
+  if not may_judge(user, post) { return [] }
+  db.reports.all_by(it => it.open).under(key).limit(most_reports_drawn).to_list()
 }
 
 // Members aren't told what has been checked, or a spammer would know when nobody is looking.

@@ -1,12 +1,14 @@
 // What the moderators still have to look over.
 import calls
 import server/backend { User }
+import ../share/reasons { Reason }
 import ./access
 import ./account
-import ./decision { SeenPost }
+import ./decision { SeenPost, SeenReport }
 import ./post { Post, PostKey }
-import ./post_rules { is_on_patrol, wait_began }
+import ./post_rules { is_on_patrol, is_reported, wait_began }
 import ./press_specs { is_anothers, takes_check }
+import ./report { Report, ReportKey }
 import ./standing { Standing }
 import ./state { State }
 import ./wording { Wording }
@@ -76,7 +78,7 @@ export query queue(user: User, db: State) -> List<QueuedThread> {
 
     edit thread = threads[id]
     thread.waiting += 1
-    if post.waits_for(user.id) { thread.for_me += 1 }
+    if post.is_in_run_of(user.id) { thread.for_me += 1 }
     if post.checks_needed() == 2 { thread.from_newcomers += 1 }
     if post.reported_since is some(since) {
       thread.reported += 1
@@ -93,7 +95,16 @@ spec fn is_oldest_first(threads: [QueuedThread]) -> Bool {
 
 // The number beside the link to the patrol.
 export query count_for_me(user: User, db: State) -> Int {
-  access.waiting_posts(db, user).count(((_, post)) => post.waits_for(user.id))
+  access.waiting_posts(db, user).count(((_, post)) => post.is_in_run_of(user.id))
+}
+
+pub data RunReport {
+  seen: SeenReport,
+  reporter: Text,
+  at: Moment,
+  reason: Reason,
+  note: Text?,
+  replaced_wording: Wording?,  // the one that's reported, unless the post still says that
 }
 
 pub data RunPost {
@@ -103,17 +114,22 @@ pub data RunPost {
   standing: Standing,
   posted_at: Moment,
   wording: Wording,
-  cleared_wording: Wording?,  // what it said when it was last cleared
+  cleared_wording: Wording?,  // what it said when it was last cleared, unless it's cleared now
   checked_by: List<Text>,
   checks_needed: Int,
+  takes_my_check: Bool,
+  reports: List<RunReport>,  // the ten oldest that are open
+  open_reports: Int,
 }
 
 // What one moderator has to do in a thread.
 pub data Run {
   title: Text,
   to_check: List<SeenPost>,
-  posts: List<RunPost>,  // as many of those as fit in one run
-  for_teammates: Int,    // waiting posts that are the moderator's own, or have their check
+  to_answer: List<SeenReport>,  // what would be drawn under each reported post
+  posts: List<RunPost>,         // as many of those posts as fit in one run
+  left_over: Int,
+  for_teammates: Int,  // the moderator's own, and those that only wait for another's check
 }
 
 const longest_run = 20
@@ -128,24 +144,71 @@ export query run(user: User, db: State, thread_id: Int) -> Run {
     }
   }
 
-  // The run is the first of those. Each comes with the words of the revision that a press will
-  // name.
+  // Each post in the run is one of those, or another's that's reported. It comes with the words of
+  // its current revision, which a press will name.
   claim if succeeds {
-    result.posts.size == min(result.to_check.size, 20) and every i, post in result.posts {
-      result.to_check[i] == SeenPost { number: post.number, revision: post.revision }
-        and access.version(db, user, (thread_id, post.number), post.revision)?.wording
-          == post.wording
+    every post in result.posts {
+      key = (thread_id, post.number)
+      is_due(db.posts.row(key), user.id)
+        and db.posts.row(key)?.revision == post.revision
+        and access.version(db, user, key, post.revision)?.wording == post.wording
+    }
+  }
+
+  claim if succeeds {
+    result.posts.size <= 20
+      and every i in 1..result.posts.size { result.posts[i - 1].number < result.posts[i].number }
+  }
+
+  // Such a post is only left out of a run that's full of those that go before it.
+  claim if succeeds {
+    every number: Int {
+      if is_due(db.posts.row((thread_id, number)), user.id)
+          and not result.posts.any(it => it.number == number) {
+        result.posts.size == 20
+          and every post in result.posts { goes_before(db, thread_id, post.number, number) }
+      }
     }
   }
 
   waiting = access.waiting_posts_in(db, user, thread_id)
-  for_me = waiting.filter(((_, post)) => post.waits_for(user.id))
-  size = min(for_me.size, longest_run)
+  for_me = waiting.filter(((_, post)) => post.is_in_run_of(user.id))
+  reported = for_me.filter(((_, post)) => post.reported_since is not none)
+  in_turn = reported + for_me.filter(((_, post)) => post.reported_since is none)
+  drawn = in_turn[..min(in_turn.size, longest_run)].sorted_by(((key, _)) => key.1)
   Run {
     title: title_of(db, user, thread_id),
-    to_check: for_me.map(((key, post)) => SeenPost { number: key.1, revision: post.revision }),
-    posts: for_me[..size].map(((key, post)) => run_post(db, user, key, post)),
+    to_check: for_me
+      .filter(((_, post)) => post.waits_for(user.id))
+      .map(((key, post)) => SeenPost { number: key.1, revision: post.revision }),
+    to_answer: reported.flat_map(
+      ((key, post)) => access.open_reports(db, user, key)
+        .map(((report, _)) => as_seen(report, post))
+    ),
+    posts: drawn.map(((key, post)) => run_post(db, user, key, post)),
+    left_over: for_me.size - drawn.size,
     for_teammates: waiting.size - for_me.size,
+  }
+}
+
+spec fn is_due(row: Post?, moderator_id: Str) -> Bool {
+  post = row else return false
+  is_anothers(row, moderator_id)
+    and (takes_check(row, moderator_id, post.revision) or is_reported(post))
+}
+
+// Reported posts go first, and otherwise the earlier in the thread does.
+spec fn goes_before(db: State, thread_id: Int, first: Int, second: Int) -> Bool {
+  (some(a), some(b)) =
+    (db.posts.row((thread_id, first)), db.posts.row((thread_id, second))) else return false
+  if is_reported(a) == is_reported(b) { first < second } else { is_reported(a) }
+}
+
+fn as_seen(key: ReportKey, post: Post) -> SeenReport {
+  SeenReport {
+    post: SeenPost { number: key.1, revision: post.revision },
+    revision: key.2,
+    reporter_id: key.3,
   }
 }
 
@@ -153,6 +216,7 @@ fn run_post(db: State, user: User, key: PostKey, post: Post) -> RunPost {
   claim result.number == key.1 and result.revision == post.revision
   claim access.version(db, user, key, post.revision)?.wording == result.wording
 
+  compared_with = if post.is_cleared() { none } else { post.cleared_revisions.max() }
   RunPost {
     number: key.1,
     revision: post.revision,
@@ -160,10 +224,29 @@ fn run_post(db: State, user: User, key: PostKey, post: Post) -> RunPost {
     standing: post.standing,
     posted_at: post.posted_at,
     wording: wording_of(db, user, key, post.revision),
-    cleared_wording: post.cleared_revisions.max()
-      .map(revision => wording_of(db, user, key, revision)),
+    cleared_wording: compared_with.map(revision => wording_of(db, user, key, revision)),
     checked_by: post.checked_by.map(id => account.name_of(db, id)),
     checks_needed: post.checks_needed(),
+    takes_my_check: post.waits_for(user.id),
+    reports: access.open_reports(db, user, key)
+      .map(((id, report)) => run_report(db, user, id, report, post)),
+    open_reports: db.reports.all_by(it => it.open).under(key).count(),
+  }
+}
+
+fn run_report(db: State, user: User, key: ReportKey, report: Report, post: Post) -> RunReport {
+  (thread_id, number, revision, reporter_id) = key
+  RunReport {
+    seen: as_seen(key, post),
+    reporter: account.name_of(db, reporter_id),
+    at: report.at,
+    reason: report.reason,
+    note: report.note.map(note => Text(note)),
+    replaced_wording: if revision != post.revision {
+      wording_of(db, user, (thread_id, number), revision)
+    } else {
+      none
+    },
   }
 }
 

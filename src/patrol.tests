@@ -1,7 +1,7 @@
 import server/scenarios { TestClient, wait }
 import ./account { joined }
 import ./backlog
-import ./cast { clear_by, hiding_of, moderator, offered_to, regular, reply_by, thread_by }
+import ./cast { clear_by, hiding_of, moderator, offered_to, regular, reply_by, seen_by, thread_by }
 import ./main { play }
 import ./patrol_log
 import ./posting { rewording }
@@ -71,5 +71,34 @@ test "a post waits since its oldest report or its unchecked wording, and counts 
 
     mo.send(Server.patrol_log.undo(2))
     expect queue_of(mo) == ["Seeds 10:00 1 1", "Slugs 11:00 1 1"]
+  })
+}
+
+test "a reported post is in the run of every moderator but its author" {
+  play(() => {
+    (mo, pat, ann) = (moderator("mo"), moderator("pat"), joined("ann"))
+    id = thread_by(mo, "Rules", ["Be kind."])
+    clear_by(pat, id)
+    ann.send(report_of(id, 1, note: "He isn't"))
+    report = copy pat.send(Server.patrol.run(id)).posts[0].reports[0]
+    expect (report.reporter, report.reason, report.note) == ("ann", :abuse, some("He isn't"))
+    expect report.replaced_wording is none and pat.send(Server.patrol.count_for_me()) == 1
+
+    own = mo.send(Server.patrol.run(id))
+    expect own.posts.is_empty() and own.to_answer.is_empty() and own.for_teammates == 1
+    expect queue_of(mo) == ["Rules 09:00 1 1"] and mo.send(Server.patrol.count_for_me()) == 0
+  })
+}
+
+test "a full run takes the reported posts first, and has them in the thread's order" {
+  play(() => {
+    (mo, pat, ann) = (moderator("mo"), moderator("pat"), joined("ann"))
+    id = thread_by(regular("reg"), "Counting", ["Help"; 30])
+    for number in [28, 25] { ann.send(report_of(id, number)) }
+    expect seen_by(mo, id).map(seen => seen.number) == List.filled_by(18, i => i + 1) + [25, 28]
+    expect mo.send(Server.patrol.run(id)).left_over == 10
+
+    for number in reverse 6..=30 { pat.send(report_of(id, number)) }
+    expect seen_by(mo, id).map(seen => seen.number) == List.filled_by(20, i => i + 6)
   })
 }

@@ -161,8 +161,7 @@ view RunHeader(thread_id: Int, run: patrol.Run) {
     <h1>{run.title}</h1>
     <p>
       <a href="/threads/{thread_id}">"Read the whole thread"</a>
-      more = run.to_check.size - run.posts.size
-      if more > 0 { " · {more} more after this run" }
+      if run.left_over > 0 { " · {run.left_over} more after this run" }
       if run.for_teammates > 0 { " · {posts(run.for_teammates)} left for a teammate" }
     </p>
   </hgroup>
