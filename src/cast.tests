@@ -39,8 +39,14 @@ pub fn seen_by(client: TestClient, thread_id: Int) -> List<SeenPost> {
   posts.map(post => SeenPost { number: post.number, revision: post.revision })
 }
 
+// The Clear of a moderator who opened the thread now.
+pub fn clearing_by(client: TestClient, thread_id: Int) -> ExportCall<deciding.Outcome> {
+  reports = client.send(Server.patrol.run(thread_id)).posts.flat_map(post => post.reports)
+  Server.deciding.clear(thread_id, seen_by(client, thread_id), reports.map(report => report.seen))
+}
+
 pub fn clear_by(client: TestClient, thread_id: Int) {
-  _ = client.send(Server.deciding.clear(thread_id, seen_by(client, thread_id)))
+  _ = client.send(clearing_by(client, thread_id))
 }
 
 // The call that hides a post, as it was first written, for being spam.

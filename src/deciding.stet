@@ -4,18 +4,22 @@ import calls { Seen }
 import server/backend { Tx }
 import ../share/reasons { Reason }
 import ./access
-import ./decision { Decision, SeenPost, Verdict }
+import ./decision { Decision, SeenPost, SeenReport, Verdict }
 import ./post { Coverage, Hiding, Post }
-import ./press_specs { has_cleared, has_hidden, has_logged, is_anothers, may_press }
+import ./press_specs {
+  has_cleared, has_dismissed, has_hidden, has_logged, is_anothers, may_answer, may_press,
+}
+import ./report { Report }
 import ./roles { Role }
 import ./state { State }
 
 pub data Outcome {
   covered: List<SeenPost> = [],
   edited: List<SeenPost> = [],  // since the moderator saw them
+  dismissed: List<SeenReport> = [],
   already_done: Int = 0,
   still_waiting: Int = 0,    // how many of those that were covered need a second moderator
-  decision_id: Int? = none,  // none if nothing was covered
+  decision_id: Int? = none,  // none if nothing was covered or dismissed
 }
 
 fn Outcome.count(edit self, seen: SeenPost, coverage: Coverage) {
@@ -27,17 +31,41 @@ fn Outcome.count(edit self, seen: SeenPost, coverage: Coverage) {
   }
 }
 
-export mutation clear(edit db: State, edit tx: Tx, thread_id: Int, run: List<SeenPost>) -> Outcome {
-  claim succeeds == may_press(old db, tx, thread_id, run)
+// `reports` are those that were drawn under the run's posts.
+export mutation clear(
+  edit db: State,
+  edit tx: Tx,
+  thread_id: Int,
+  run: List<SeenPost>,
+  reports: List<SeenReport> = [],
+) -> Outcome {
+  claim succeeds
+    == (may_press(old db, tx, thread_id, run)
+      and may_answer(old db, tx.user_id, thread_id, reports))
   claim if succeeds {
     has_cleared(old db, db, tx.user_id, thread_id, run, result.covered)
   }
 
   claim if succeeds {
-    has_logged(old db, db, tx, :cleared, thread_id, result.covered, result.decision_id)
+    has_dismissed(old db, db, thread_id, reports, result.dismissed)
+  }
+
+  claim if succeeds {
+    has_logged(
+      old db,
+      db,
+      tx,
+      :cleared,
+      thread_id,
+      result.covered,
+      result.dismissed,
+      result.decision_id,
+    )
   }
 
   access.check_moderator(tx.role)
+  dismissed = dismiss(edit db, tx.user_id, thread_id, reports)
+  answered = Set.of(dismissed.map(report => report.post))
   var outcome = Outcome {}
   for done, seen in run {
     invariant may_press(old db, tx, thread_id, run[..done])
@@ -45,6 +73,7 @@ export mutation clear(edit db: State, edit tx: Tx, thread_id: Int, run: List<See
 
     post = access.find_post(db, (thread_id, seen.number))
     coverage = post.coverage_of_check(tx.user_id, seen.revision)
+    if coverage is :already_done and answered.has(seen) { continue }
     outcome.count(seen, coverage)
     if coverage is not :covered { continue }
 
@@ -53,8 +82,33 @@ export mutation clear(edit db: State, edit tx: Tx, thread_id: Int, run: List<See
     db.posts.put((thread_id, seen.number), checked)
   }
 
-  outcome.decision_id = record(edit db, tx, :cleared, thread_id, outcome.covered)
-  outcome
+  outcome.decision_id = record(edit db, tx, :cleared, thread_id, outcome.covered, dismissed)
+  Outcome { ..outcome, dismissed }
+}
+
+// Returns the reports that it dismissed.
+fn dismiss(
+  edit db: State,
+  moderator_id: Str,
+  thread_id: Int,
+  reports: [SeenReport],
+) -> List<SeenReport> {
+  decision_id = next_decision_id(db)
+  var dismissed = List<SeenReport>()
+  for done, seen in reports {
+    invariant may_answer(old db, moderator_id, thread_id, reports[..done])
+    invariant has_dismissed(old db, db, thread_id, reports[..done], dismissed)
+
+    post = access.find_post(db, (thread_id, seen.post.number))
+    if post.author_id == moderator_id { fail access.own_post_refusal() }
+    report = db.reports.get(seen.key_in(thread_id)) else continue
+    if post.hiding is none and post.revision == seen.post.revision and report.dismissed_by is none {
+      db.save_report(seen.key_in(thread_id), Report { ..report, dismissed_by: decision_id })
+      dismissed.push(seen)
+    }
+  }
+
+  dismissed
 }
 
 // Without `even_if_edited`, a spammer could stay in view by editing faster than anyone can press.
@@ -73,7 +127,7 @@ export mutation hide(
   }
 
   claim if succeeds {
-    has_logged(old db, db, tx, :hid(reason), thread_id, result.covered, result.decision_id)
+    has_logged(old db, db, tx, :hid(reason), thread_id, result.covered, [], result.decision_id)
   }
 
   access.check_moderator(tx.role)
@@ -121,7 +175,7 @@ export mutation restore(
   claim if succeeds and was is some(hidden) {
     restored = SeenPost { number, revision: hidden.revision }
     db.posts.row((thread_id, number)) == Post { ..hidden, hiding: none }
-      and has_logged(old db, db, tx, :restored, thread_id, [restored], db.decisions.size())
+      and has_logged(old db, db, tx, :restored, thread_id, [restored], [], db.decisions.size())
   }
 
   access.check_moderator(tx.role)
@@ -136,8 +190,15 @@ export mutation restore(
 
 fn next_decision_id(db: State) -> Int { db.decisions.size() + 1 }
 
-fn record(edit db: State, tx: Tx, verdict: Verdict, thread_id: Int, posts: [SeenPost]) -> Int? {
-  if posts.is_empty() { return none }
+fn record(
+  edit db: State,
+  tx: Tx,
+  verdict: Verdict,
+  thread_id: Int,
+  posts: [SeenPost],
+  dismissed: [SeenReport] = [],
+) -> Int? {
+  if posts.is_empty() and dismissed.is_empty() { return none }
   id = next_decision_id(db)
   db.decisions.insert(id, Decision {
     moderator_id: tx.user_id,
@@ -145,6 +206,7 @@ fn record(edit db: State, tx: Tx, verdict: Verdict, thread_id: Int, posts: [Seen
     verdict,
     thread_id,
     posts,
+    dismissed,
   })
 
   id

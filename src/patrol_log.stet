@@ -6,7 +6,8 @@ import ./account_change { Setting }
 import ./decision { Decision, Verdict }
 import ./patrol
 import ./post { Post }
-import ./press_specs { has_taken_back }
+import ./press_specs { has_reopened, has_taken_back }
+import ./report { Report }
 import ./roles { Role }
 import ./state { State }
 
@@ -18,6 +19,8 @@ pub data Entry {
   thread_id: Int,
   title: Text,
   numbers: List<Int>,
+  covered: Int,  // A Clear may only have dismissed the reports of the rest.
+  dismissed: Int,
   is_undone: Bool,
   may_undo: Bool,
 }
@@ -32,10 +35,17 @@ export query latest(user: User, db: State) -> List<Entry> {
     verdict: decision.verdict,
     thread_id: decision.thread_id,
     title: patrol.title_of(db, user, decision.thread_id),
-    numbers: decision.posts.map(seen => seen.number),
+    numbers: numbers_in(decision),
+    covered: decision.posts.size,
+    dismissed: decision.dismissed.size,
     is_undone: decision.is_undone,
     may_undo: access.undo_refusal(user.id, decision) is none,
   })
+}
+
+fn numbers_in(decision: Decision) -> List<Int> {
+  posts = decision.posts + decision.dismissed.map(report => report.post)
+  Set.of(posts.map(seen => seen.number)).keys().sorted()
 }
 
 pub data AccountEntry {
@@ -75,6 +85,16 @@ export mutation undo(edit db: State, edit tx: Tx, id: Int) {
     db.decisions.row(id)?.is_undone == true and has_taken_back(old db, db, id, press, press.posts)
   }
 
+  claim if succeeds and old db.decisions.row(id) is some(press) {
+    has_reopened(
+      old db,
+      db,
+      id,
+      press.thread_id,
+      if press.verdict is :cleared { press.dismissed } else { [] },
+    )
+  }
+
   decision = access.decision_to_undo(db, tx, id)
   for done, seen in decision.posts {
     invariant has_taken_back(old db, db, id, decision, decision.posts[..done])
@@ -90,5 +110,16 @@ export mutation undo(edit db: State, edit tx: Tx, id: Int) {
     }
   }
 
+  if decision.verdict is :cleared { reopen(edit db, id, decision) }
   db.decisions.put(id, Decision { ..decision, is_undone: true })
+}
+
+fn reopen(edit db: State, id: Int, decision: Decision) {
+  for done, seen in decision.dismissed {
+    invariant has_reopened(old db, db, id, decision.thread_id, decision.dismissed[..done])
+
+    key = seen.key_in(decision.thread_id)
+    report = db.reports.get(key) else panic("no report is ever lost")
+    if report.dismissed_by == id { db.save_report(key, Report { ..report, dismissed_by: none }) }
+  }
 }

@@ -1,9 +1,10 @@
 // What each of a moderator's presses does to the posts, for the mutations' claims. This is written
 // from NOTES.md, and calls none of the code that it judges. `was` and `now` are the post at `key`.
 import server/backend { Tx }
-import ./decision { Decision, SeenPost, Verdict }
+import ./decision { Decision, SeenPost, SeenReport, Verdict }
 import ./post { Hiding, Post, PostKey }
 import ./post_rules { is_unchecked }
+import ./report { Report, ReportKey }
 import ./roles { Role }
 import ./state { State }
 
@@ -27,7 +28,7 @@ pub spec fn may_press(db: State, tx: Tx, thread_id: Int, run: [SeenPost]) -> Boo
   }
 }
 
-// A press that covered something is the log's next entry, which is what Undo goes by.
+// A press that covered or dismissed something is the log's next entry, which is what Undo goes by.
 pub spec fn has_logged(
   before: State,
   after: State,
@@ -35,11 +36,13 @@ pub spec fn has_logged(
   verdict: Verdict,
   thread_id: Int,
   covered: [SeenPost],
+  dismissed: [SeenReport],
   decision_id: Int?,
 ) -> Bool {
-  id = decision_id else return covered.is_empty() and identical(after.decisions, before.decisions)
+  did_nothing = covered.is_empty() and dismissed.is_empty()
+  id = decision_id else return did_nothing and identical(after.decisions, before.decisions)
   entry = after.decisions.row(id) else return false
-  not covered.is_empty()
+  not did_nothing
     and id == before.decisions.size() + 1
     and after.decisions.differs_only_at(before.decisions, id)
     and entry.moderator_id == tx.user_id
@@ -47,6 +50,7 @@ pub spec fn has_logged(
     and entry.verdict == verdict
     and entry.thread_id == thread_id
     and entry.posts == covered
+    and entry.dismissed == dismissed
     and not entry.is_undone
 }
 
@@ -78,7 +82,7 @@ pub spec fn takes_check(post: Post?, moderator_id: Str, revision: Int) -> Bool {
   found.revision == revision and is_unchecked(found) and not found.checked_by.has(moderator_id)
 }
 
-// A waiting post whose wording is in the run gets this moderator's check. Nothing else changes.
+// A waiting post whose wording is in the run gets this moderator's check. No other check changes.
 spec fn is_checked_if_seen(
   was: Post?,
   now: Post?,
@@ -89,14 +93,63 @@ spec fn is_checked_if_seen(
 ) -> Bool {
   earlier = was else return now is none
   post = now else return false
-  if names(thread_id, run, key, earlier.revision)
+  has_right_checks = if names(thread_id, run, key, earlier.revision)
       and takes_check(was, moderator_id, earlier.revision) {
     post.checked_by == earlier.checked_by + [Text(moderator_id)]
-      and post.cleared_revisions == earlier.cleared_revisions
-      and is_same_but_for_checks(earlier, post)
   } else {
-    post == earlier
+    post.checked_by == earlier.checked_by
   }
+
+  has_right_checks
+    and post.cleared_revisions == earlier.cleared_revisions
+    and is_same_but_for_checks(earlier, post)
+}
+
+pub spec fn may_answer(
+  db: State,
+  moderator_id: Str,
+  thread_id: Int,
+  reports: [SeenReport],
+) -> Bool {
+  every seen in reports {
+    is_anothers(db.posts.row((thread_id, seen.post.number)), moderator_id)
+  }
+}
+
+// Of the reports that a press names, it dismisses those that it can. No other report changes.
+pub spec fn has_dismissed(
+  before: State,
+  after: State,
+  thread_id: Int,
+  reports: [SeenReport],
+  dismissed: [SeenReport],
+) -> Bool {
+  reports_are_right = every key: ReportKey {
+    (was, now) = (before.reports.row(key), after.reports.row(key))
+    if was is some(report) and names_report(thread_id, dismissed, key) {
+      now == Report { ..report, dismissed_by: before.decisions.size() + 1 }
+    } else {
+      now == was
+    }
+  }
+
+  reports_are_right and every seen: SeenReport {
+    dismissed.has(seen) == (reports.has(seen) and takes_dismissal(before, thread_id, seen))
+  }
+}
+
+spec fn names_report(thread_id: Int, reports: [SeenReport], key: ReportKey) -> Bool {
+  key.0 == thread_id and any seen in reports {
+    seen.post.number == key.1 and seen.revision == key.2 and seen.reporter_id == key.3
+  }
+}
+
+// Whether the report is open, and its post is in view with the wording that it was drawn under.
+spec fn takes_dismissal(db: State, thread_id: Int, seen: SeenReport) -> Bool {
+  post = db.posts.row((thread_id, seen.post.number)) else return false
+  report =
+    db.reports.row((thread_id, seen.post.number, seen.revision, seen.reporter_id)) else return false
+  report.dismissed_by is none and post.hiding is none and post.revision == seen.post.revision
 }
 
 // ## Hide
@@ -180,6 +233,24 @@ pub spec fn has_taken_back(
   }
 }
 
+// Those of `reports` that this press had dismissed are open again, as they were. No other changes.
+pub spec fn has_reopened(
+  before: State,
+  after: State,
+  id: Int,
+  thread_id: Int,
+  reports: [SeenReport],
+) -> Bool {
+  every key: ReportKey {
+    (was, now) = (before.reports.row(key), after.reports.row(key))
+    if was is some(report) and report.dismissed_by == id and names_report(thread_id, reports, key) {
+      now == Report { ..report, dismissed_by: none }
+    } else {
+      now == was
+    }
+  }
+}
+
 // The wordings in the run lose this moderator's check, so any that has been replaced no longer
 // counts as cleared. Nothing else changes.
 spec fn is_check_taken_back(
@@ -220,6 +291,7 @@ spec fn is_hiding_taken_back(
   now == if comes_back { Post { ..post, hiding: none } } else { post }
 }
 
+// `reported_since` follows the reports, as State.invariants says.
 spec fn is_same_but_for_checks(earlier: Post, post: Post) -> Bool {
   Post {
     author_id,
@@ -231,7 +303,7 @@ spec fn is_same_but_for_checks(earlier: Post, post: Post) -> Bool {
     cleared_revisions: _,
     hiding,
     inherits_two_checks,
-    reported_since,
+    reported_since: _,
   } = post
 
   author_id == earlier.author_id
@@ -241,5 +313,4 @@ spec fn is_same_but_for_checks(earlier: Post, post: Post) -> Bool {
     and waiting_since == earlier.waiting_since
     and hiding == earlier.hiding
     and inherits_two_checks == earlier.inherits_two_checks
-    and reported_since == earlier.reported_since
 }

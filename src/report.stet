@@ -7,4 +7,5 @@ pub type ReportKey = (Int, Int, Int, Text)
 
 pub type Note = Text where it.char_count() <= 500, "Write a note of up to 500 characters."
 
-pub data Report { at: Moment, reason: Reason, note: Note? = none }
+// `dismissed_by` is a press's number in the log, or none while the report is open.
+pub data Report { at: Moment, reason: Reason, note: Note? = none, dismissed_by: Int? = none }

@@ -22,6 +22,5 @@ export mutation file(
   filed = db.reported_today(tx.user_id, tx.now)
   access.check_report_allowance(tx.role, filed)
   db.report_tallies.put(tx.user_id, ReportTally { day: tx.now.round_down(24h), reports: filed + 1 })
-  db.reports.insert(key, Report { at: tx.now, reason, note })
-  db.redate((thread_id, seen.number))
+  db.save_report(key, Report { at: tx.now, reason, note })
 }

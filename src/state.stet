@@ -45,7 +45,9 @@ pub PostIndexes is store.Indexes<PostKey, Post> {
 pub data ReportIndexes { open: store.Index<(Int, Int, Moment)> }  // by post, oldest first
 
 pub ReportIndexes is store.Indexes<ReportKey, Report> {
-  fn add_keys(edit self, key: ReportKey, report: Report) { @open.add((key.0, key.1, report.at)) }
+  fn add_keys(edit self, key: ReportKey, report: Report) {
+    if report.dismissed_by is none { @open.add((key.0, key.1, report.at)) }
+  }
 }
 
 pub data Backlog { waiting: Int = 0, oldest_since: Moment? = none }
@@ -122,10 +124,12 @@ pub fn State.reported_since(self, key: PostKey) -> Moment? {
   @reports.all_by(it => it.open).under(key).limit(1).values().first()?.at
 }
 
-// Call this for a post whose reports have changed.
-pub fn State.redate(edit self, key: PostKey) {
-  post = @posts.get(key) else panic("a report's post exists")
-  @posts.put(key, Post { ..post, reported_since: @reported_since(key) })
+// This keeps the post's place on the patrol in step with its reports.
+pub fn State.save_report(edit self, key: ReportKey, report: Report) {
+  @reports.put(key, report)
+  post_key = (key.0, key.1)
+  post = @posts.get(post_key) else panic("a report's post exists")
+  @posts.put(post_key, Post { ..post, reported_since: @reported_since(post_key) })
 }
 
 pub fn State.backlog(self) -> Backlog {
@@ -357,6 +361,30 @@ pub State is saved_state.Stored {
       reports.all_changes(before.reports, (_, was, now) => report_rules.stays(was, now))
     kept_reports_stay = tx.keeps_rule("no report is lost or rewritten", reports_stay)
     proved require kept_reports_stay
+
+    fair_dismissals = reports.all_changes(before.reports, (key, was, now) => {
+      (some(earlier), some(id)) = (was, now?.dismissed_by) else return true
+      earlier.dismissed_by == id
+        or (earlier.dismissed_by is none
+          and is_moderator
+          and id == before.decisions.size() + 1
+          and report_rules.may_dismiss(key, before.posts.get((key.0, key.1)), press, user_id))
+    })
+
+    kept_fair_dismissals = tx.keeps_rule(
+      "a report is only dismissed by a logged Clear of it and the current wording, never the author's",
+      fair_dismissals,
+    )
+    proved require kept_fair_dismissals
+
+    fair_reopenings = reports.all_changes(before.reports, (_, was, now) => {
+      (some(id), none) = (was?.dismissed_by, now?.dismissed_by) else return true
+      before.decisions.get(id)?.is_undone == false and decisions.get(id)?.is_undone == true
+    })
+
+    kept_fair_reopenings =
+      tx.keeps_rule("a report is only reopened by undoing its dismissal", fair_reopenings)
+    proved require kept_fair_reopenings
 
     (new_reports, reported) =
       (reports.size() - before.reports.size(), after.reported_today(user_id, tx.now))

@@ -2,7 +2,7 @@
 // would notice if a rule were weakened or removed. Each names its rule, since another one might
 // refuse the same change.
 import server/password_reset
-import ./decision { SeenPost }
+import ./decision { SeenPost, SeenReport }
 
 // Ann is a newcomer. She has started a thread, and Mo has checked it.
 fn sample_state() -> State {
@@ -407,8 +407,7 @@ const bos_key: ReportKey = (1, 1, 1, "bo")
 const bos_report = Report { at: Moment.epoch(), reason: :abuse }
 
 fn add_report(edit db: State, user_id: Str, key: ReportKey = bos_key, filed: Report = bos_report) {
-  db.reports.put(key, filed)
-  if db.posts.has((key.0, key.1)) { db.redate((key.0, key.1)) }
+  if db.posts.has((key.0, key.1)) { db.save_report(key, filed) } else { db.reports.put(key, filed) }
   db.report_tallies.put(user_id, report_tally_of(db.reported_today(user_id, Moment.epoch()) + 1))
 }
 
@@ -471,5 +470,70 @@ test "a post is reported since its oldest open report" {
   for reported_since in [none, some(later)] {
     moved = Post { ..anns_post(), reported_since }
     expect rule_broken(reported_state(), "mo", moderator, db => db.posts.put((1, 1), moved)) == rule
+  }
+}
+
+const bos_report_as_seen = SeenReport {
+  post: SeenPost { number: 1, revision: 1 },
+  revision: 1,
+  reporter_id: "bo",
+}
+
+fn dismissal_by(moderator_id: Str) -> Decision {
+  Decision { ..mos_press(), moderator_id, dismissed: [bos_report_as_seen] }
+}
+
+// The rule that a moderator breaks, if any, by dismissing Bo's report and logging this.
+fn broken_by_dismissing(
+  user_id: Str,
+  press: Decision?,
+  before: State = reported_state(),
+  id: Int = 2,
+) -> Text? {
+  rule_broken(before, user_id, moderator, db => {
+    db.save_report(bos_key, Report { ..bos_report, dismissed_by: id })
+    if press is some(entry) { db.decisions.put(2, entry) }
+  })
+}
+
+test "a report is only dismissed by a logged Clear of it and the current wording, never the author's" {
+  rule =
+    "a report is only dismissed by a logged Clear of it and the current wording, never the author's"
+  press = dismissal_by("mo")
+  expect broken_by_dismissing("mo", press) is none
+  expect broken_by_dismissing("ann", dismissal_by("ann")) == rule
+  expect broken_by_dismissing("mo", none) == rule
+    and broken_by_dismissing("mo", press, id: 1) == rule
+  for other in [
+    Decision { ..press, thread_id: 2 },
+    Decision { ..press, verdict: :hid(:spam) },
+    Decision { ..press, dismissed: [SeenReport { ..bos_report_as_seen, reporter_id: "cy" }] },
+  ] {
+    expect broken_by_dismissing("mo", other) == rule
+  }
+
+  hidden = Post { ..anns_post(), hiding: post.Hiding { reason: :spam, decision_id: 1 } }
+  for changed in [hidden, anns_post().edited(:newcomer, later)] {
+    var before = state_with(changed)
+    add_report(edit before, "bo")
+    expect broken_by_dismissing("mo", press, before) == rule
+  }
+}
+
+test "a report is only reopened by undoing its dismissal" {
+  var before = sample_state()
+  before.save_report(bos_key, Report { ..bos_report, dismissed_by: 2 })
+  before.decisions.put(2, dismissal_by("mo"))
+  for (id, press) in [(1, mos_press()), (2, dismissal_by("mo"))] {
+    broken = rule_broken(before, "mo", moderator, db => {
+      db.save_report(bos_key, bos_report)
+      db.decisions.put(id, Decision { ..press, is_undone: true })
+    })
+
+    expect if id == 2 {
+      broken is none
+    } else {
+      broken == "a report is only reopened by undoing its dismissal"
+    }
   }
 }

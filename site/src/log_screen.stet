@@ -22,7 +22,7 @@ Row is fields.Fields
 
 fn press_row(entry: Entry) -> Row {
   verdict = match entry.verdict {
-    :cleared => "Checked"
+    :cleared => if entry.covered > 0 { "Checked" } else { "Dismissed" }
     :hid(reason) => "Hid as {reason.label.lower_ascii()}"
     :restored => "Restored"
   }
@@ -33,6 +33,11 @@ fn press_row(entry: Entry) -> Row {
     moderator: entry.moderator,
     verdict,
     subject: entry.title,
+    details: if entry.dismissed > 0 {
+      "{entry.dismissed.with_noun("report", "reports")} dismissed"
+    } else {
+      ""
+    },
     press_id: entry.id,
   }
 }
@@ -81,7 +86,10 @@ view LogScreen() at "/log" in WidePage {
     view cell(row, field) {
       entry = copy @entries.first_where(it => it.id == row.press_id)
       match field {
-        "details" if entry is some(press) => <PostLinks entry={press}/>
+        "details" if entry is some(press) => {
+          <PostLinks entry={press}/>
+          {row.details}
+        }
         "verdict" => <span
           class="badge"
           class.success={entry is some(press) and press.verdict is :cleared and not press.is_undone}
