@@ -17,7 +17,7 @@ import ./reporting { report_of }
 with scenarios
 
 // Whose reports are drawn in a moderator's run.
-fn reporters_in(client: TestClient, thread_id: Int) -> List<Text> {
+pub fn reporters_in(client: TestClient, thread_id: Int) -> List<Text> {
   posts = client.send(Server.patrol.run(thread_id)).posts
   posts.flat_map(post => post.reports.map(report => report.reporter))
 }

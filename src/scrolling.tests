@@ -1,10 +1,13 @@
 // A run that's longer than the window. These scenes measure the page, so they run in Chromium.
 import test_tabs { BrowserTab, css }
 import server/scenarios { TestClient, wait }
+import ./account { joined }
 import ./cast { moderator, offered_to, seen_by, thread_by }
 import ./main { play }
 import ./patrol_log
 import ./posting { rewording }
+import ./report { Note }
+import ./reporting { report_of }
 
 with scenarios, test_tabs
 
@@ -210,5 +213,55 @@ test "in any window and from any place, C decides just when every ticked end has
       if is_all_seen { break }
       expect 0.0 < (before - reading.ends()[0]).abs() <= reading.height
     }
+  })
+}
+
+// ## Reports
+
+fn Reading.shows_end_of_notes(self) -> Bool {
+  last = @tab.bounding_boxes(css(".note")).last() else panic("a note is drawn")
+  last.y + last.height <= @height
+}
+
+// Presses C until the last note's end is in the window, which mustn't decide anything.
+fn Reading.page_to_end_of_notes(self) {
+  expect not @shows_end_of_notes()
+  while not @shows_end_of_notes() {
+    @press("c")
+    expect not @has_decided()
+  }
+}
+
+const tall_note: Note = "No\n".repeat(100).trim()
+
+test "C scrolls until the end of a tall note has been in the window, and only then clears" {
+  set_time_limit(3m)
+  play(() => {
+    (reading, ann) = (Reading(["Help"; 30]), joined("ann"))
+    ann.send(report_of(1, 25))
+    ann.send(report_of(1, 28, note: tall_note))
+    reading.tab.reload()
+    wait(2s)
+    expect reading.tab.texts(css(".post-number"))
+      == (List.filled_by(18, i => i + 1) + [25, 28]).map(number => "#{number}")
+    reading.page_to_end_of_notes()
+    reading.press("c")
+    expect seen_by(reading.mo, 1).map(seen => seen.number)
+      == [19, 20, 21, 22, 23, 24, 26, 27, 29, 30]
+  })
+}
+
+test "a post whose end was seen has to be seen again once it's drawn with another report" {
+  set_time_limit(3m)
+  play(() => {
+    reading = Reading(["Help"])
+    expect reading.status() == all_seen
+    joined("ann").send(report_of(1, 1, note: tall_note))
+    wait(2s)
+    reading.tab.click("Show the latest")
+    wait(1s)
+    reading.page_to_end_of_notes()
+    reading.press("c")
+    expect offered_to(reading.mo, 1).is_empty()
   })
 }

@@ -9,7 +9,7 @@ import ./forum_screen
 import ./layout { Layout }
 import ./log_screen
 import ./new_thread_screen
-import ./open_run { OpenRun }
+import ./open_run { OpenRun, end_of }
 import ./patrol_screen
 import ./people_screen
 import ./presses
@@ -21,12 +21,22 @@ import ./viewport { BrowserViewport, Viewport }
 
 with Viewport = BrowserViewport {}
 
-// A Clear names only the ticked wordings of an open run whose ends have been in the window, and
-// only the run's screen can send one.
-claim before Server.deciding.clear(thread_id, named) {
-  any OpenRun.named(shown) returned _ {
+// A Clear names only the ticked wordings of an open run whose ends have been in the window, and the
+// reports that are above those ends. Only the run's screen can send one.
+claim before Server.deciding.clear(thread_id, wordings, reports) {
+  any OpenRun.named(shown) returned named {
     thread_id == shown.thread_id
-      and every seen in named { shown.has_ticked(seen) and shown.ends_seen.has(seen) }
+      and (every post in named { shown.has_ticked(post) and shown.ends_seen.has(end_of(post)) })
+      and (every seen in wordings {
+        any post in named {
+          post.number == seen.number and post.revision == seen.revision
+        }
+      })
+      and every seen in reports {
+        any post in named {
+          any report in post.reports { report.seen == seen }
+        }
+      }
   }
 }
 

@@ -6,6 +6,7 @@ import ../../src/patrol_log { AccountEntry, Entry }
 import ../../src/standing { Trust }
 import ./layout { WidePage }
 import ./post_parts { post_link }
+import ./presses
 
 // An entry, in the words that the table searches and filters by.
 data Row {
@@ -33,11 +34,7 @@ fn press_row(entry: Entry) -> Row {
     moderator: entry.moderator,
     verdict,
     subject: entry.title,
-    details: if entry.dismissed > 0 {
-      "{entry.dismissed.with_noun("report", "reports")} dismissed"
-    } else {
-      ""
-    },
+    details: if entry.dismissed > 0 { "{presses.reports(entry.dismissed)} dismissed" } else { "" },
     press_id: entry.id,
   }
 }

@@ -1,13 +1,13 @@
-// The run that's on a moderator's screen, and which of its wordings their press names.
-import ../../src/decision { SeenPost }
-import ../../src/patrol { RunPost }
+// The run that's on a moderator's screen, and which of its wordings and reports their press names.
+import ../../src/decision { SeenPost, SeenReport }
+import ../../src/patrol { Run, RunPost }
 
 pub data OpenRun {
   thread_id: Int,
   posts: List<RunPost>,
-  unticked: Set<Int> = Set(),        // by post number
-  dropped: Set<Int> = Set(),         // the posts that have left the press since they were drawn
-  ends_seen: Set<SeenPost> = Set(),  // the wordings whose ends have been in the window
+  unticked: Set<Int> = Set(),   // by post number
+  dropped: Set<Int> = Set(),    // the posts that have left the press since they were drawn
+  ends_seen: Set<End> = Set(),  // those that have been in the window
   times_shown: Int = 1,
 }
 
@@ -17,11 +17,18 @@ pub fn OpenRun.show(edit self, take posts: List<RunPost>) {
   @times_shown += 1
 }
 
+// The wordings that wait for this moderator, by the server's latest run. One that's drawn doesn't
+// count if it only waits for reports that aren't, since a press would do nothing to it.
+pub fn OpenRun.due(self, latest: Run) -> List<SeenPost> {
+  (wordings, reports) = (Set.of(@posts.map(as_seen)), Set.of(reports_under(@posts)))
+  answerable = latest.to_answer.filter(it => reports.has(it) or not wordings.has(it.post))
+  latest.to_check + answerable.map(report => report.post)
+}
+
 // A moderator skips a post that's grayed out, so it stays out even if it rejoins the patrol.
-// `to_check` is the server's latest list of what waits for them.
-pub fn OpenRun.drop_stale(edit self, to_check: [SeenPost]) {
+pub fn OpenRun.drop_stale(edit self, due: [SeenPost]) {
   for post in @posts {
-    if not to_check.has(as_seen(post)) { _ = @dropped.add(post.number) }
+    if not due.has(as_seen(post)) { _ = @dropped.add(post.number) }
   }
 }
 
@@ -31,34 +38,43 @@ pub fn OpenRun.set_ticked(edit self, number: Int, is_ticked: Bool) {
   if is_ticked { _ = @unticked.swap_remove(number) } else { _ = @unticked.add(number) }
 }
 
-pub fn OpenRun.still_open(self, to_check: [SeenPost]) -> List<RunPost> {
-  @posts.filter(post => @freshness_of(post, to_check) is :current)
+pub fn OpenRun.still_open(self, due: [SeenPost]) -> List<RunPost> {
+  @posts.filter(post => @freshness_of(post, due) is :current)
 }
 
-pub fn OpenRun.chosen(self, to_check: [SeenPost]) -> List<SeenPost> {
+pub fn OpenRun.chosen(self, due: [SeenPost]) -> List<RunPost> {
   // What the server has heard of since can take a post out of a press, but can't put one in.
-  claim every seen in result { @has_ticked(seen) and to_check.has(seen) }
+  claim every post in result { @has_ticked(post) and due.has(as_seen(post)) }
 
-  @still_open(to_check).filter(post => @is_ticked(post.number)).map(as_seen)
+  @still_open(due).filter(post => @is_ticked(post.number))
 }
 
 // The chosen wordings that a press has to wait for.
-pub fn OpenRun.unseen(self, to_check: [SeenPost]) -> List<SeenPost> {
-  @chosen(to_check).filter(seen => not @ends_seen.has(seen))
+pub fn OpenRun.unseen(self, due: [SeenPost]) -> List<SeenPost> {
+  @chosen(due).filter(post => not @ends_seen.has(end_of(post))).map(as_seen)
 }
 
-// The wordings that a press of the run's Clear or Hide names.
-pub fn OpenRun.named(self, to_check: [SeenPost]) -> List<SeenPost> {
-  claim every seen in result { @has_ticked(seen) and @ends_seen.has(seen) }
+// The posts that a press of the run's Clear or Hide names.
+pub fn OpenRun.named(self, due: [SeenPost]) -> List<RunPost> {
+  claim every post in result { @has_ticked(post) and @ends_seen.has(end_of(post)) }
 
-  @chosen(to_check).filter(seen => @ends_seen.has(seen))
+  @chosen(due).filter(post => @ends_seen.has(end_of(post)))
 }
 
-// Whether the run has this very wording, and it's ticked.
-pub spec fn OpenRun.has_ticked(self, seen: SeenPost) -> Bool {
-  not @unticked.has(seen.number) and not @dropped.has(seen.number) and any post in @posts {
-    post.number == seen.number and post.revision == seen.revision
-  }
+// Whether the run has this very wording with these very reports, and it's ticked.
+pub spec fn OpenRun.has_ticked(self, post: RunPost) -> Bool {
+  not @unticked.has(post.number) and not @dropped.has(post.number) and @posts.has(post)
+}
+
+// A post ends after its reports, so with other reports it has another end.
+pub data End { wording: SeenPost, reports: List<SeenReport> }
+
+pub fn end_of(post: RunPost) -> End {
+  End { wording: as_seen(post), reports: reports_under([post]) }
+}
+
+pub fn reports_under(posts: [RunPost]) -> List<SeenReport> {
+  posts.flat_map(post => post.reports.map(report => report.seen))
 }
 
 pub fn as_seen(post: RunPost) -> SeenPost {
@@ -68,8 +84,8 @@ pub fn as_seen(post: RunPost) -> SeenPost {
 // What has become of a post since it was drawn.
 pub type Freshness = current | edited | dealt_with | returned
 
-pub fn OpenRun.freshness_of(self, post: RunPost, to_check: [SeenPost]) -> Freshness {
-  latest = to_check.first_where(it => it.number == post.number) else return :dealt_with
+pub fn OpenRun.freshness_of(self, post: RunPost, due: [SeenPost]) -> Freshness {
+  latest = due.first_where(it => it.number == post.number) else return :dealt_with
   if latest.revision != post.revision { return :edited }
   if @dropped.has(post.number) { :returned } else { :current }
 }

@@ -7,11 +7,12 @@ import ../../share/reasons { Reason }
 import ../../src/deciding { Outcome }
 import ../../src/decision { SeenPost }
 import ../../src/patrol_log
-import ./open_run { OpenRun }
+import ./open_run { OpenRun, as_seen, reports_under }
 
 // This takes the run itself and not a list of wordings, so that a caller can't name others.
-pub fn clear(shown: OpenRun, to_check: List<SeenPost>) {
-  outcome = await Server.deciding.clear(shown.thread_id, shown.named(to_check))
+pub fn clear(shown: OpenRun, due: List<SeenPost>) {
+  named = shown.named(due)
+  outcome = await Server.deciding.clear(shown.thread_id, named.map(as_seen), reports_under(named))
   report(if outcome.still_waiting > 0 { "Checked" } else { "Cleared" }, outcome)
 }
 
@@ -82,6 +83,10 @@ fn summary(verb: Str, outcome: Outcome) -> Text {
     sentences.push("A second moderator has to see {which}.")
   }
 
+  if not outcome.dismissed.is_empty() {
+    sentences.push("Dismissed {reports(outcome.dismissed.size)}.")
+  }
+
   if not outcome.edited.is_empty() {
     sentences.push("Left out {posts(outcome.edited.size)} that had just been edited.")
   }
@@ -94,6 +99,7 @@ fn summary(verb: Str, outcome: Outcome) -> Text {
 }
 
 pub fn posts(count: Int) -> Text { count.with_noun("post", "posts") }
+pub fn reports(count: Int) -> Text { count.with_noun("report", "reports") }
 
 pub view HideMenu(text: Str, on.pick: Reason, ...Menu) {
   <Menu popup_label="Why hide it?" ...>

@@ -1,14 +1,16 @@
 // One post in a run.
+import icons { Icon }
+import widgets/relative_time { RelativeTime }
 import ../../share/reasons { Reason }
-import ../../src/patrol { RunPost }
+import ../../src/patrol { RunPost, RunReport }
 import ./history_dialog { HistoryButton }
 import ./open_run { Freshness, as_seen }
 import ./post_parts { Byline, Changes, WholeWording, post_link }
 import ./presses { HideMenu }
 import ./viewport { wording_id }
 
-// The words come from `post`, which holds still. What the team has done with them comes from
-// `latest`, which is none if the post isn't in the run that the server would give now.
+// The words and reports come from `post`, which holds still. What the team has done with them comes
+// from `latest`, which is none if the post isn't in the run that the server would give now.
 pub view RunCard(
   thread_id: Int,
   post: RunPost,
@@ -42,6 +44,14 @@ pub view RunCard(
       } else {
         <WholeWording wording={post.wording}/>
       }
+      for report in post.reports key (report.seen.revision, report.seen.reporter_id) {
+        <ReportNotice report={report}/>
+      }
+      if post.open_reports > post.reports.size {
+        <small class="muted more-reports">
+          "These are the oldest of {post.open_reports} reports. Clear leaves the rest open."
+        </small>
+      }
     </div>
     <footer>
       if remark_on(latest, freshness) is some(remark) {
@@ -60,6 +70,25 @@ pub view RunCard(
   </article>
 }
 
+// A run can have two hundred of these, so even the wording is plain text.
+view ReportNotice(report: RunReport) {
+  <div class="report">
+    <div class="row">
+      <span class="badge danger"><Icon name={icons.flag}/>{report.reason.label}</span>
+      <span class="reporter">"Reported by " <bdi>{report.reporter}</bdi></span>
+      <small class="muted"><RelativeTime at={report.at} is_past={true}/></small>
+    </div>
+    if report.note is some(note) { <p class="note">{note}</p> }
+    if report.replaced_wording is some(wording) {
+      <small class="muted">"The wording reported, which has since been replaced:"</small>
+      <blockquote>
+        if wording.title is some(title) { <p><strong>{title}</strong></p> }
+        <p>{wording.body}</p>
+      </blockquote>
+    }
+  </div>
+}
+
 fn remark_on(latest: RunPost?, freshness: Freshness) -> Text? {
   if freshness is :edited {
     return "Edited since you opened it, so your press leaves it out."
@@ -69,6 +98,14 @@ fn remark_on(latest: RunPost?, freshness: Freshness) -> Text? {
   if freshness is :returned { return "Back on the patrol, but your press leaves it out." }
 
   post = try latest
+  if post.checked_by.size >= post.checks_needed {
+    return "Cleared already, so only its reports wait."
+  }
+
+  if not post.takes_my_check {
+    return "You've checked this, and it still needs a second moderator."
+  }
+
   if post.checked_by.first() is some(name) {
     return "{name} has checked this. Your check clears it."
   }

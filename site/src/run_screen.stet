@@ -1,16 +1,17 @@
-// A thread's run of unchecked posts, to clear or hide with one press.
+// A thread's run of unchecked and reported posts, to clear or hide with one press.
 //
-// The run holds still while it's read. Replies and edits that arrive meanwhile are announced, but
-// aren't drawn until the moderator asks, so nothing can slip in just ahead of their press.
+// The run holds still while it's read. Replies, edits and reports that arrive meanwhile are
+// announced, but aren't drawn until the moderator asks, so nothing can slip in just ahead of their
+// press.
 import router
 import widgets/shortcuts
 import ../../share/reasons { Reason }
 import ../../src/decision { SeenPost }
 import ../../src/patrol
 import ../../src/presence
-import ./open_run { OpenRun, as_seen }
+import ./open_run { OpenRun, as_seen, end_of, reports_under }
 import ./patrol_layout { PatrolLayout }
-import ./presses { posts }
+import ./presses { posts, reports }
 import ./run_buttons { RunButtons, RunCommand, run_commands }
 import ./run_card { RunCard }
 import ./teammates { Readers, next_stop }
@@ -33,17 +34,22 @@ view RunScreen(id: Int) at "/patrol/{id}" in PatrolLayout {
   var has_settled = false
   var listener = shortcuts.Listener()
 
-  live still_open = @shown.still_open(@run.to_check)
-  live chosen = @shown.chosen(@run.to_check)
-  live unseen = @shown.unseen(@run.to_check)
-  live to_watch = @shown.posts.map(as_seen).filter(seen => not @shown.ends_seen.has(seen))
-  live arrivals = @run.posts.count(post => not @still_open.any(it => it.number == post.number))
+  live due = @shown.due(@run)
+  live still_open = @shown.still_open(@due)
+  live chosen = @shown.chosen(@due)
+  live unseen = @shown.unseen(@due)
+  live to_watch = @shown.posts.map(end_of).filter(end => not @shown.ends_seen.has(end))
+  live new_posts = @run.posts.count(
+    post => post.takes_my_check and not @still_open.any(it => it.number == post.number)
+  )
+  live drawn_reports = Set.of(reports_under(@still_open))
+  live new_reports = reports_under(@run.posts).count(report => not @drawn_reports.has(report))
   live may_press = @has_settled and not @chosen.is_empty() and not press.running
 
   task drop_stale {
-    restart on @run.to_check
+    restart on @due
 
-    @shown.drop_stale(@run.to_check)
+    @shown.drop_stale(@due)
   }
 
   task settle {
@@ -61,8 +67,8 @@ view RunScreen(id: Int) at "/patrol/{id}" in PatrolLayout {
 
     loop {
       _ = await Window.next_frame()
-      for seen in copy @to_watch {
-        if Viewport.shows_end_of(wording_id(seen)) { _ = @shown.ends_seen.add(seen) }
+      for end in copy @to_watch {
+        if Viewport.shows_end_of(wording_id(end.wording)) { _ = @shown.ends_seen.add(end) }
       }
     }
   }
@@ -80,7 +86,7 @@ view RunScreen(id: Int) at "/patrol/{id}" in PatrolLayout {
     overlap if running
 
     match button {
-      :clear => await presses.clear(@shown, @run.to_check)
+      :clear => await presses.clear(@shown, @due)
       :hide(seen, reason) => await presses.hide(id, seen, reason)
     }
 
@@ -102,7 +108,7 @@ view RunScreen(id: Int) at "/patrol/{id}" in PatrolLayout {
   fn obey(command: RunCommand) {
     match command {
       :clear => scroll_or_press(:clear)
-      :hide => scroll_or_press(:hide(@shown.named(@run.to_check), @usual_reason))
+      :hide => scroll_or_press(:hide(@shown.named(@due).map(as_seen), @usual_reason))
       :next => {
         position = @threads.find_where(thread => thread.id == id) else -1
         go_to(next_stop(@threads[position + 1..], @readers))
@@ -125,13 +131,21 @@ view RunScreen(id: Int) at "/patrol/{id}" in PatrolLayout {
     <header class="row">
       <RunHeader thread_id={id} run={@run}/><Readers thread_id={id} teammates={@readers}/>
     </header>
-    if not @shown.posts.is_empty() { <RunStatus ticked={@chosen.size} unseen={@unseen.size}/> }
+    if not @shown.posts.is_empty() {
+      <RunStatus
+        ticked={@chosen.size}
+        unseen={@unseen.size}
+        to_dismiss={
+          if reports_under(@shown.posts).is_empty() { none } else { reports_under(@chosen).size }
+        }
+      />
+    }
     for post in @shown.posts {
       <RunCard
         thread_id={id}
         post={post}
         latest={@run.posts.first_where(it => it.number == post.number)}
-        freshness={@shown.freshness_of(post, @run.to_check)}
+        freshness={@shown.freshness_of(post, @due)}
         is_ticked={@shown.is_ticked(post.number)}
         on.tick={@shown.set_ticked(post.number, value)}
         on.hide={press(:hide([as_seen(post)], value))}
@@ -146,8 +160,12 @@ view RunScreen(id: Int) at "/patrol/{id}" in PatrolLayout {
       reason={edit @usual_reason}
       on.choose={obey(value)}
     />
-    if @arrivals > 0 {
-      <Arrivals count={@arrivals} on.show={@shown.show(@run.posts)}/>
+    if @new_posts + @new_reports > 0 {
+      <Arrivals
+        new_posts={@new_posts}
+        new_reports={@new_reports}
+        on.show={@shown.show(@run.posts)}
+      />
     }
   </div>
 }
@@ -168,7 +186,8 @@ view RunHeader(thread_id: Int, run: patrol.Run) {
 }
 
 // This stays when there's nothing to wait for, since the posts would jump if it went.
-view RunStatus(ticked: Int, unseen: Int) {
+// `to_dismiss` is none if the run has no reports.
+view RunStatus(ticked: Int, unseen: Int, to_dismiss: Int?) {
   <p id="run-status" class={if unseen > 0 { "warning" } else { "muted" }} role="status">
     if unseen > 0 {
       "{posts(unseen)} not seen to the end, so a press scrolls."
@@ -177,12 +196,23 @@ view RunStatus(ticked: Int, unseen: Int) {
     } else {
       "No post is ticked."
     }
+    if to_dismiss is some(count) {
+      <strong class="to-dismiss">"Clear dismisses {reports(count)}, for the whole team."</strong>
+    }
   </p>
 }
 
-view Arrivals(count: Int, on.show) {
+view Arrivals(new_posts: Int, new_reports: Int, on.show) {
   <div class="alert warning row" role="status">
-    <p>"Not on your screen yet: {count.with_noun("new or edited post", "new or edited posts")}."</p>
+    <p>
+      "Not on your screen yet: "
+      if new_posts > 0 {
+        {new_posts.with_noun("new or edited post", "new or edited posts")}
+      }
+      if new_posts > 0 and new_reports > 0 { " and " }
+      if new_reports > 0 { {reports(new_reports)} }
+      "."
+    </p>
     <button class="small end" on.click={on.show()}>"Show the latest"</button>
   </div>
 }

@@ -8,7 +8,7 @@ pub port Viewport {
   scroll_toward(id: Str)
 }
 
-// The id of the element that has this wording, and nothing after it.
+// The id of the element that has this wording and its reports, and nothing after them.
 pub fn wording_id(seen: SeenPost) -> HtmlName { "wording-{seen.number}-{seen.revision}" }
 
 pub data BrowserViewport {}
