@@ -1,4 +1,4 @@
-// A run's screen, when its posts are reported.
+// The patrol's screens, when posts are reported.
 import test_tabs { BrowserTab, css }
 import server/scenarios { TestClient, wait }
 import ../site/src/viewport { Viewport }
@@ -7,6 +7,7 @@ import ./cast { TallWindow, clear_by, moderator, offered_to, regular, reply_by, 
 import ./dismissing { reporters_in }
 import ./main { play }
 import ./patrol { queue_of }
+import ./people
 import ./posting { rewording }
 import ./reporting { report_of }
 
@@ -117,5 +118,72 @@ test "a post whose drawn reports a teammate has dismissed is dealt with, even if
     expect tab.texts(css(".remark")) == ["Dealt with since you opened it."]
     tab.press("c")
     expect reporters_in(mo, 1) == ["sue"] and tab.is_visible("Not on your screen yet: 1 report.")
+  })
+}
+
+// ## The queue
+
+test "a cleared post that's reported joins the queue, and Reported only goes straight to it" {
+  play(() => {
+    (mo, pat, ann, reg, sue) =
+      (moderator("mo"), moderator("pat"), joined("ann"), regular("reg"), regular("sue"))
+    clear_by(mo, thread_by(reg, "Slugs", ["You idiot"]))
+    wait(1h)
+    _ = thread_by(sue, "Seeds", ["Swap?"])
+    wait(1h)
+    ann.send(report_of(1, 1, note: "He means me"))
+    wait(1h)
+
+    tab = mo.open_tab("/patrol")
+    expect tab.texts(css(".queued-title")) == ["Seeds", "Slugs"]
+    expect tab.texts(css(".queued-age"))
+      == ["1 unchecked, oldest 2 hours ago", "1 waiting, oldest 1 hour ago"]
+    expect tab.texts(css(".queue .badge")) == ["1 for you", "1 reported", "1 for you"]
+    expect tab.texts(css(".stats dd"))[0] == "2" and cleared_posts_of(pat, "reg") == 1
+    press(tab, "Reported only")
+    expect tab.texts(css(".queued-title")) == ["Slugs"]
+    press(tab, "Start patrolling")
+    expect tab.texts(css(".post-body, .report .badge, .reporter, .note"))
+      == ["You idiot", "Abuse", "Reported by ann", "He means me"]
+
+    press(tab, "Clear 1 post")
+    expect tab.address() == "/patrol" and tab.is_visible("No post is reported.")
+    expect not tab.is_visible("Start patrolling")
+    expect queue_of(pat) == ["Seeds 10:00 1 0"] and cleared_posts_of(pat, "reg") == 1
+  })
+}
+
+fn cleared_posts_of(client: TestClient, name: Str) -> Int? {
+  client.send(Server.people.list()).first_where(person => person.name == name)?.cleared_posts
+}
+
+test "Reported only goes by each thread's oldest report, and so do Next thread and a finished run" {
+  play(() => {
+    (mo, reg, ann) = (moderator("mo"), regular("reg"), joined("ann"))
+    for title in ["Slugs", "Seeds", "Sheds", "Spades"] {
+      _ = thread_by(reg, title, ["Help", "Please"])
+    }
+
+    for (thread_id, number) in [(4, 2), (3, 1), (1, 1), (4, 1)] {
+      wait(1h)
+      ann.send(report_of(thread_id, number))
+    }
+
+    tab = mo.open_tab("/patrol")
+    expect tab.texts(css(".queued-title")) == ["Slugs", "Seeds", "Sheds", "Spades"]
+    press(tab, "Reported only")
+    expect tab.texts(css(".queued-title")) == ["Spades", "Sheds", "Slugs"]
+    expect tab.texts(css(".queued-age"))[0] == "2 waiting, oldest report 3 hours ago"
+    expect tab.texts(css(".queue .danger")) == ["2 reported", "1 reported", "1 reported"]
+    for (button, address) in [
+      ("Start patrolling", "/patrol/4"),
+      ("Clear 2 posts", "/patrol/3"),
+      ("Next thread", "/patrol/1"),
+      ("Reported only", "/patrol/1"),
+      ("Next thread", "/patrol/2"),
+    ] {
+      press(tab, button)
+      expect tab.address() == address
+    }
   })
 }

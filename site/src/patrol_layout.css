@@ -13,6 +13,7 @@
 
 h2 { display: flex; justify-content: space-between; align-items: baseline; padding: .5rem .75rem }
 h2 small { font: .85rem var(--font-sans); color: var(--muted-foreground) }
+.filter { padding: 0 .75rem .6rem }
 ol { margin: 0; padding: 0; list-style: none }
 li { margin: 0; border-top: 1px solid var(--border) }
 a { display: grid; gap: .15rem; padding: .7rem .75rem; color: inherit; text-decoration: none; outline-offset: -2px }

@@ -5,12 +5,14 @@ import widgets/relative_time { RelativeTime }
 import ../../src/patrol { QueuedThread }
 import ../../src/presence { Teammate }
 import ./layout { Shell }
+import ./queue_filter { ReportedOnlySwitch, listed }
 import ./teammates { Readers, keep_announcing }
 
 const rows_at_a_time = 100
 
 pub view PatrolLayout(children: view()) in Shell {
-  live threads = await Server.patrol.queue()
+  live queue = await Server.patrol.queue()
+  live threads = listed(@queue, queue_filter.is_reported_only)
   live readers = await Server.presence.teammates()
   live open_id = router.segments().get(1)?.to_int()
   var most_rows = rows_at_a_time
@@ -26,7 +28,12 @@ pub view PatrolLayout(children: view()) in Shell {
     <div class="work stack">children()</div>
     <aside class="queue" aria-label="Queue">
       <h2>"Oldest first" <small>{@threads.size.with_noun("thread", "threads")}</small></h2>
-      if @threads.is_empty() { <p class="empty">"The queue is empty."</p> }
+      <div class="filter"><ReportedOnlySwitch/></div>
+      if @threads.is_empty() {
+        <p class="empty">
+          if @queue.is_empty() { "The queue is empty." } else { "No post is reported." }
+        </p>
+      }
       <ol>
         for thread in @threads[..min(@threads.size, @most_rows)] {
           <QueueRow readers={@readers} thread={thread} is_open={@open_id == thread.id}/>
@@ -48,10 +55,17 @@ view QueueRow(thread: QueuedThread, readers: List<Teammate>, is_open: Bool) {
     >
       <strong class="queued-title">{thread.title}</strong>
       <small class="muted queued-age">
-        "{thread.waiting} unchecked, oldest "
-        <RelativeTime at={thread.waiting_since} is_past={true}/>
+        "{thread.waiting} {if thread.reported > 0 { "waiting" } else { "unchecked" }}, oldest "
+        if queue_filter.is_reported_only and thread.reported_since is some(since) {
+          "report " <RelativeTime at={since} is_past={true}/>
+        } else {
+          <RelativeTime at={thread.waiting_since} is_past={true}/>
+        }
       </small>
       <span class="tags">
+        if thread.reported > 0 {
+          <span class="badge danger">"{thread.reported} reported"</span>
+        }
         if thread.for_me > 0 {
           <span class="badge warning">"{thread.for_me} for you"</span>
         } else {

@@ -7,6 +7,7 @@ import ../../src/presence
 import ./backlog_panel { BacklogPanel }
 import ./patrol_layout { PatrolLayout }
 import ./presses
+import ./queue_filter { listed }
 import ./teammates { next_stop }
 
 view PatrolScreen(edit period: Period = :day) at "/patrol" in PatrolLayout {
@@ -29,7 +30,7 @@ view PatrolScreen(edit period: Period = :day) at "/patrol" in PatrolLayout {
         }
       </p>
     </hgroup>
-    if next_stop(@threads, @readers) is some(id) {
+    if next_stop(listed(@threads, queue_filter.is_reported_only), @readers) is some(id) {
       <a class="button primary end" href="/patrol/{id}">
         "Start patrolling"<Icon name={icons.arrow_right}/>
       </a>

@@ -12,6 +12,7 @@ import ../../src/presence
 import ./open_run { OpenRun, as_seen, end_of, reports_under }
 import ./patrol_layout { PatrolLayout }
 import ./presses { posts, reports }
+import ./queue_filter { listed }
 import ./run_buttons { RunButtons, RunCommand, run_commands }
 import ./run_card { RunCard }
 import ./teammates { Readers, next_stop }
@@ -28,7 +29,8 @@ type Press = clear | hide(List<SeenPost>, Reason)
 
 view RunScreen(id: Int) at "/patrol/{id}" in PatrolLayout {
   live run = await Server.patrol.run(id)
-  live threads = await Server.patrol.queue()
+  live queue = await Server.patrol.queue()
+  live threads = listed(@queue, queue_filter.is_reported_only)
   live readers = await Server.presence.teammates()
   var shown = OpenRun { thread_id: id, posts: @run.posts }
   var has_settled = false
