@@ -36,10 +36,10 @@ fieldset[name=code] { display: contents }
 .remark { flex: 1; padding-inline: .5rem }
 .changes { font-size: 1rem }
 .wording { display: grid; grid-template-columns: inherit; gap: inherit }
-.report { display: grid; grid-template-columns: inherit; gap: .35rem; padding: .6rem .75rem; border-radius: var(--radius); background: var(--danger-soft); overflow-wrap: anywhere }
+.report { display: grid; grid-template-columns: inherit; gap: .35rem; padding: .6rem .75rem; border-radius: var(--radius); background: var(--muted); overflow-wrap: anywhere }
 .report > .row { --gap: .25rem .5rem }
 .report p { margin: 0; white-space: pre-wrap }
-.report blockquote { margin: 0; padding: .3rem .8rem; background: var(--background) }
+.report blockquote { margin: 0; padding: .3rem .8rem; background: var(--background); color: inherit }
 .to-dismiss { display: block; color: var(--foreground) }
 #run { --gap: .8rem; scroll-margin-top: 6rem }
 #run-status { position: sticky; top: 3.25rem; z-index: 1; margin: -.4rem -.25rem; padding: .4rem .25rem; background: var(--background); font-size: .85rem }
