@@ -5,7 +5,7 @@ import ./account { signed_in }
 import ./account_change { Setting }
 import ./backlog
 import ./deciding
-import ./decision { SeenPost }
+import ./decision { SeenPost, SeenReport }
 import ./main { play }
 import ./patrol
 import ./patrol_log
@@ -13,6 +13,7 @@ import ./people { invited }
 import ./plain_forum { Forum, Person, PlainPost, Treatment }
 import ./post { Hiding }
 import ./posting
+import ./reporting { report_of }
 import ./standing { Trust }
 import ./threads
 import ./wording { Wording }
@@ -27,7 +28,8 @@ type World {
 }
 
 // Newt begins with four cleared posts and a fifth that's half checked, so that a few steps can make
-// a regular of him and unmake him again. Reg's opening post has been cleared, edited and cleared.
+// a regular of him and unmake him again. Reg's opening post has been cleared, edited and cleared,
+// and then both its wordings reported.
 fn World.new() -> World {
   accounts = [
     invited("mo", :moderator), invited("pat", :moderator), invited("reg"), invited("newt"),
@@ -43,6 +45,8 @@ fn World.new() -> World {
   world.look_and_clear(:pat, 2)
   world.write(:newt, 2)
   world.look_and_clear(:mo, 2)
+  world.report(:newt, 0, edits_ago: 1)
+  world.report(:pat, 0)
   world.write(:newt, 1)
   world.look(:mo, 1)
   world.look(:pat, 2)
@@ -86,6 +90,14 @@ fn World.reword(edit self, index: Int, is_title: Bool = false) {
   @send(post.author, Server.posting.reword(post.thread, post.number, Edit.of(was, now)), is_allowed)
 }
 
+fn World.report(edit self, who: Person, index: Int, edits_ago: Int = 0) {
+  (_, post) = (@tick(), copy @model.posts[index])
+  wordings = post.earlier + [post.words]
+  revision = max(1, wordings.size - edits_ago)
+  is_allowed = @model.report(who, index, wordings[revision - 1])
+  @send(who, report_of(post.thread, post.number, revision), is_allowed)
+}
+
 fn World.look(edit self, who: Person, thread: Int) { @screens[who] = @model.run(who, thread) }
 fn World.screen(self, who: Person) -> List<PlainPost> { @screens.get(who) else [] }
 
@@ -95,10 +107,21 @@ fn as_sent(posts: [PlainPost]) -> (Int, List<SeenPost>) {
   (posts.first()?.thread else 1, run)
 }
 
+fn World.reports_sent(self, posts: [PlainPost]) -> List<SeenReport> {
+  posts.flat_map(post => {
+    texts = (post.earlier + [post.words]).map(words => words.text())
+    post.drawn_reports().map(report => SeenReport {
+      post: SeenPost { number: post.number, revision: texts.size },
+      revision: (texts.find(report.about) else panic("no wording is lost")) + 1,
+      reporter_id: @accounts[Int(report.by)].1,
+    })
+  })
+}
+
 fn World.clear(edit self, who: Person) {
   seen = @screen(who)
   ((thread, run), is_allowed) = (as_sent(seen), @model.clear(who, seen))
-  @send(who, Server.deciding.clear(thread, run), is_allowed)
+  @send(who, Server.deciding.clear(thread, run, @reports_sent(seen)), is_allowed)
 }
 
 fn World.look_and_clear(edit self, who: Person, thread: Int) {
@@ -155,6 +178,8 @@ type Deed =
   | write
   | reword
   | retitle
+  | report
+  | report_earlier
   | look
   | clear
   | look_and_clear
@@ -182,6 +207,8 @@ fn World.take_step(edit self, step: Step) {
     :write => @write(step.who, thread)
     :reword => @reword(post_index)
     :retitle => @reword(thread - 1, is_title: true)
+    :report => @report(step.who, post_index)
+    :report_earlier => @report(step.who, post_index, edits_ago: 1)
     :look => @look(on_duty, thread)
     :clear => @clear(on_duty)
     :look_and_clear => @look_and_clear(on_duty, thread)
@@ -213,13 +240,30 @@ fn World.compare_patrol(self, who: Person) {
         posts.count(post => post.words.needs == 2),
       )
     )
+  expect queue.map(row => (row.reported, row.reported_since.map(at => (at - @began_at) / 1m)))
+    == @model.queue().map(
+      posts => (
+        posts.count(post => post.is_reported()),
+        posts.flat_map(post => post.waiting_reports()).map(report => report.minute).min(),
+      )
+    )
   expect @client(who).send(Server.patrol.count_for_me()) == @model.posts.count(it => it.is_for(who))
 
   for thread in 1..=2 {
     (run, plain) = (@client(who).send(Server.patrol.run(thread)).posts, @model.run(who, thread))
     expect run.map(it => SeenPost { number: it.number, revision: it.revision }) == as_sent(plain).1
     expect run.map(it => text_of(it.wording)) == plain.map(it => it.words.text())
-    expect run.map(it => it.cleared_wording.map(text_of)) == plain.map(it => it.last_cleared())
+    expect run.map(it => it.cleared_wording.map(text_of)) == plain.map(it => it.compared_with())
+    expect run.flat_map(it => it.reports.map(report => report.seen)) == @reports_sent(plain)
+    expect run.map(it => it.open_reports) == plain.map(it => it.waiting_reports().size)
+    expect run.flat_map(
+      it => it.reports.map(
+        report => (copy report.reporter, text_of(report.replaced_wording else it.wording))
+      )
+    )
+      == plain.flat_map(
+        it => it.drawn_reports().map(report => (Text(report.by.name), copy report.about))
+      )
     expect run.map(it => (it.checks_needed, it.checked_by))
       == plain.map(it => (it.words.needs, it.words.readers.map(reader => Text(reader.name))))
   }
@@ -230,6 +274,7 @@ fn World.compare_thread(self, who: Person, thread: Int) {
   plain = @model.posts.filter(post => post.thread == thread and post.number <= 25)
   is_moderator = @model.moderators.has(who)
   expect shown.map(it => it.is_waiting) == plain.map(it => is_moderator and it.is_unchecked())
+  expect shown.map(it => it.is_reported_by_me) == plain.map(it => it.has_report(who, it.words))
   expect shown.map(it => it.wording.map(text_of)) == plain.map(it => {
     if it.hidden_by is none or is_moderator or it.author == who {
       some(it.words.text())
@@ -252,8 +297,9 @@ fn World.compare(self) {
   }
 
   log = @admin.send(Server.patrol_log.latest()).reversed()
-  expect log.map(it => (it.moderator, it.numbers.size, it.is_undone))
-    == @model.presses.map(it => (Text(it.by.name), it.texts.size, it.is_undone))
+  expect log.all(it => it.dismissed > 0 or it.numbers.size == it.covered)
+  expect log.map(it => (it.moderator, it.covered, it.dismissed, it.is_undone))
+    == @model.presses.map(it => (Text(it.by.name), it.texts.size, it.dismissed, it.is_undone))
 
   changes = @admin.send(Server.patrol_log.account_changes()).reversed()
   expect changes.map(it => (it.member, it.setting))
@@ -284,6 +330,33 @@ test "the model agrees about a member's allowance, and the next day's" with scen
     world.compare()
     world.model.pass_minutes(10 * 60)
     world.reword(0)
+    world.compare()
+  })
+}
+
+test "the model agrees about a flood of reports, and the runs that answer it" with scenarios {
+  set_time_limit(5m)
+  play(() => {
+    var world = World()
+    for _ in 0..24 { world.write(:reg, 1) }
+    for _ in 0..12 {
+      world.reword(0)
+      world.report(:newt, 0)
+    }
+
+    for index in reverse 7..world.model.posts.size {
+      world.report(:newt, index)
+      world.report(:pat, index)
+      if index % 4 == 0 { world.compare() }
+    }
+
+    for who in [Person.mo, :pat, :mo] {
+      world.look_and_clear(who, 1)
+      world.compare()
+    }
+
+    world.model.pass_minutes(15 * 60)
+    world.report(:newt, 7)
     world.compare()
   })
 }

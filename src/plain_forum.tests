@@ -12,6 +12,13 @@ pub fn Words.text(self) -> Text { "{@title else ""}: {@body}" }
 
 fn Words.is_cleared(self) -> Bool { @readers.size >= @needs }
 
+pub data PlainReport {
+  by: Person,
+  about: Text,  // the wording's text
+  minute: Int,
+  dismissed_by: Int? = none,  // which press
+}
+
 pub data PlainPost {
   thread: Int,
   number: Int,
@@ -19,21 +26,60 @@ pub data PlainPost {
   words: Words,
   since: Int,
   earlier: List<Words> = [],
-  hidden_by: Int? = none,  // which press
+  hidden_by: Int? = none,           // which press
+  reports: List<PlainReport> = [],  // oldest first
 }
 
 pub fn PlainPost.is_unchecked(self) -> Bool { @hidden_by is none and not @words.is_cleared() }
 
-pub fn PlainPost.is_for(self, who: Person) -> Bool {
+pub fn PlainPost.waiting_reports(self) -> List<PlainReport> {
+  @reports.filter(report => @hidden_by is none and report.dismissed_by is none)
+}
+
+pub fn PlainPost.is_reported(self) -> Bool { not @waiting_reports().is_empty() }
+
+pub fn PlainPost.drawn_reports(self) -> List<PlainReport> {
+  waiting = @waiting_reports()
+  waiting[..min(waiting.size, 10)]
+}
+
+// This is none if it isn't on the patrol.
+fn PlainPost.waits_since(self) -> Int? {
+  var minutes = @waiting_reports().map(report => report.minute)
+  if @is_unchecked() { minutes.push(@since) }
+  minutes.min()
+}
+
+fn PlainPost.takes_check_by(self, who: Person) -> Bool {
   @is_unchecked() and @author != who and not @words.readers.has(who)
+}
+
+pub fn PlainPost.is_for(self, who: Person) -> Bool {
+  @takes_check_by(who) or (@is_reported() and @author != who)
+}
+
+pub fn PlainPost.has_report(self, who: Person, words: Words) -> Bool {
+  @reports.any(report => report.by == who and report.about == words.text())
 }
 
 pub fn PlainPost.last_cleared(self) -> Text? {
   (@earlier + [@words]).last_where(words => words.is_cleared())?.text()
 }
 
+// What a run marks its changes against.
+pub fn PlainPost.compared_with(self) -> Text? {
+  if @words.is_cleared() { none } else { @last_cleared() }
+}
+
 pub type Button = clear | hide | restore
-pub data Press { by: Person, button: Button, texts: List<Text>, is_undone: Bool = false }
+
+pub data Press {
+  by: Person,
+  button: Button,
+  texts: List<Text>,
+  dismissed: Int,
+  is_undone: Bool = false,
+}
 
 pub data Forum {
   minute: Int = 0,
@@ -43,7 +89,8 @@ pub data Forum {
   posts: List<PlainPost> = [],
   presses: List<Press> = [],
   todays_writers: List<Person> = [],  // one for each post or edit
-  hour_ends: List<(Int, Int)> = [],   // the backlog as each hour ended
+  todays_reporters: List<Person> = [],
+  hour_ends: List<(Int, Int)> = [],  // the backlog as each hour ended
 }
 
 // ## Reading it
@@ -68,23 +115,31 @@ pub fn Forum.opening(self, thread: Int) -> PlainPost {
 }
 
 pub fn Forum.run(self, who: Person, thread: Int) -> List<PlainPost> {
-  offered = @posts.filter(post => post.thread == thread and post.is_for(who))
-  offered[..min(offered.size, 20)]
+  var offered = @posts.filter(post => post.thread == thread and post.is_for(who))
+  while offered.size > 20 {
+    _ = offered.remove(
+      offered.find_last_where(post => not post.is_reported()) else (offered.size - 1)
+    )
+  }
+
+  offered
 }
 
-// Each waiting thread's unchecked posts.
+// Each waiting thread's posts that are on the patrol.
 pub fn Forum.queue(self) -> List<List<PlainPost>> {
   var threads = Map<Int, List<PlainPost>>()
-  for post in @posts.filter(it => it.is_unchecked()).sorted_by(it => it.since) {
+  for post in @posts
+      .filter(it => it.waits_since() is not none)
+      .sorted_by(it => it.waits_since() else 0) {
     threads.get_or_insert(post.thread, []).push(post)
   }
 
   threads.values()
 }
 
-// How many posts are unchecked, and the longest that one has waited.
+// How many posts are on the patrol, and the longest that one has waited.
 fn Forum.backlog(self) -> (Int, Int) {
-  waits = @posts.filter(post => post.is_unchecked()).map(post => @minute - post.since)
+  waits = @posts.filter_map(post => post.waits_since()).map(since => @minute - since)
   (waits.size, waits.max() else 0)
 }
 
@@ -100,7 +155,10 @@ pub fn Forum.pass_minutes(edit self, count: Int) {
   for _ in 0..count {
     if @minute % 60 == 59 { @hour_ends.push(@backlog()) }
     @minute += 1
-    if (9 * 60 + @minute) % (24 * 60) == 0 { @todays_writers.clear() }  // A scene begins at 9:00.
+    if (9 * 60 + @minute) % (24 * 60) == 0 {  // A scene begins at 9:00.
+      @todays_writers.clear()
+      @todays_reporters.clear()
+    }
   }
 }
 
@@ -145,18 +203,37 @@ pub fn Forum.reword(edit self, index: Int, title: Text?, body: Str) -> Bool {
   true
 }
 
+pub fn Forum.report(edit self, who: Person, index: Int, words: Words) -> Bool {
+  post = copy @posts[index]
+  if post.author == who or post.hidden_by is not none { return false }
+  if post.has_report(who, words) { return true }
+  if not @moderators.has(who) and @todays_reporters.count(it => it == who) >= 20 { return false }
+  @todays_reporters.push(who)
+  @posts[index].reports.push(PlainReport { by: who, about: words.text(), minute: @minute })
+  true
+}
+
 // `seen` has the posts as they were on the moderator's screen.
 pub fn Forum.clear(edit self, who: Person, seen: [PlainPost]) -> Bool {
   if not @moderators.has(who) { return false }
-  var covered = List<Text>()
+  var covered = List<Text>(), dismissed = 0
   for edit post in @posts {
-    if post.is_for(who) and seen.any(it => it.words.text() == post.words.text()) {
+    shown = seen.first_where(it => it.words.text() == post.words.text()) else continue
+    if post.takes_check_by(who) {
       post.words.readers.push(who)
       covered.push(post.words.text())
     }
+
+    if post.hidden_by is not none { continue }
+    for edit report in post.reports {
+      if shown.drawn_reports().has(report) {
+        report.dismissed_by = @presses.size
+        dismissed += 1
+      }
+    }
   }
 
-  @log(who, :clear, covered)
+  @log(who, :clear, covered, dismissed)
   true
 }
 
@@ -190,6 +267,10 @@ pub fn Forum.undo(edit self, who: Person, index: Int) -> Bool {
   if press.is_undone or press.button is :restore { return false }
   for edit post in @posts {
     if post.hidden_by == index { post.hidden_by = none }
+    for edit report in post.reports {
+      if report.dismissed_by == index { report.dismissed_by = none }
+    }
+
     post.words.take_back(press)
     for edit words in post.earlier { words.take_back(press) }
   }
@@ -202,6 +283,6 @@ fn Words.take_back(edit self, press: Press) {
   if press.button is :clear and press.texts.has(@text()) { @readers.retain(it => it != press.by) }
 }
 
-fn Forum.log(edit self, by: Person, button: Button, texts: [Text]) {
-  if not texts.is_empty() { @presses.push(Press { by, button, texts }) }
+fn Forum.log(edit self, by: Person, button: Button, texts: [Text], dismissed: Int = 0) {
+  if texts.size + dismissed > 0 { @presses.push(Press { by, button, texts, dismissed }) }
 }
