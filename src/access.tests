@@ -3,12 +3,14 @@ import server/access_test { Customer }
 import server/scenarios { anonymous }
 import server/two_worlds
 import ./account { joined, signed_in }
-import ./cast { clear_by, hiding_of, moderator, reply_by, seen_by, thread_by }
+import ./cast { clear_by, clearing_by, hiding_of, moderator, regular, reply_by, seen_by, thread_by }
 import ./deciding
+import ./decision { SeenPost }
 import ./main { play }
 import ./people { invited }
 import ./posting { rewording }
 import ./renaming { name_change }
+import ./reporting { report_of }
 import ./threads
 import ./wording { Wording }
 
@@ -108,6 +110,7 @@ test "members can't tell what has been checked, even of their own posts" with sc
     )
 
     // Nor may it show in what happens afterward.
+    ann.send(report_of(id, 1))
     _ = bo.send(rewording(id, 2, "Beer?", "Salt?"))
     reply_by(ann, id, "Pills")
     _ = admin.send(hiding_of(id, 4))
@@ -146,6 +149,60 @@ test "members can't tell what someone was called before they were renamed" with 
     )
     _ = thread_by(ann, "Slugs", ["Help", "Beer?"])
     _ = admin.send(name_change(ann_id, ann.send(Server.account.my_name()), "Removed"))
+  })
+}
+
+test "no member can tell that someone else has reported a post, even its author" with scenarios {
+  set_time_limit(5m)
+  two_worlds.run(play, worlds => {
+    (mo, ann, reg, sue) = (moderator("mo"), joined("ann"), regular("reg"), joined("sue"))
+    id = thread_by(reg, "Slugs", ["Help", "You idiot"])
+    clear_by(mo, id)
+    _ = worlds.secretly(
+      owner: mo,
+      outsiders: [copy reg, copy sue],
+      () => ann.post_call(report_of(id, 2, note: "He means me")),
+    )
+    sue.send(report_of(id, 2))
+    _ = reg.send(rewording(id, 2, "You idiot", "Well said"))
+  })
+}
+
+test "a moderator can't tell who reported their post, why, or with what note" with scenarios {
+  set_time_limit(5m)
+  is_dismissed = each(false, true)
+  two_worlds.run(play, worlds => {
+    (mo, pat, ann, sue) = (moderator("mo"), moderator("pat"), joined("ann"), joined("sue"))
+    id = thread_by(mo, "Rules", ["Be kind."])
+    reply_by(sue, id, "Agreed")  // so that Mo has a run there
+    clear_by(pat, id)
+    seen = SeenPost { number: 1, revision: 1 }
+    _ = worlds.secretly_either(
+      owner: pat,
+      outsiders: [copy mo],
+      () => ann.post_call(Server.reporting.file(id, seen, :abuse, "He isn't")),
+      () => sue.post_call(Server.reporting.file(id, seen, :spam, none)),
+    )
+    if is_dismissed { clear_by(pat, id) }
+
+    // The test can't make up this call by itself.
+    mo.send(Server.people.invite("Cy", "cy@example.com", :member))
+    for person in mo.send(Server.people.list()) {
+      if person.is_invited { mo.send(Server.people.withdraw(person.id)) }
+    }
+  })
+}
+
+test "a reporter can't tell whether their report has been dismissed" with scenarios {
+  set_time_limit(5m)
+  two_worlds.run(play, worlds => {
+    (mo, pat, ann) = (moderator("mo"), moderator("pat"), joined("ann"))
+    id = thread_by(mo, "Rules", ["Be kind."])
+    clear_by(pat, id)
+    ann.send(report_of(id, 1))
+    clearing = clearing_by(pat, id)
+    _ = worlds.secretly(owner: pat, outsiders: [copy ann], () => pat.post_call(clearing))
+    ann.send(report_of(id, 1))
   })
 }
 
