@@ -178,6 +178,12 @@ pub fn waiting_posts_in(db: State, user: User, thread_id: Int) -> List<(PostKey,
     }
   }
 
+  claim if succeeds {
+    every i, later in result {
+      every j in 0..i { result[j].0.1 < later.0.1 }
+    }
+  }
+
   check_moderator(user.role)
   db.posts.all_with_key(it => it.waiting_in, thread_id).to_list()
 }
@@ -194,6 +200,29 @@ const most_reports_drawn = 10
 
 // This is the only way to who reported a post, and why. It gives the oldest that are open.
 pub fn open_reports(db: State, user: User, key: PostKey) -> List<(ReportKey, Report)> {
+  claim result.size <= 10
+  claim every row in result {
+    user.role >= Role.moderator.rank()
+      and db.posts.row(key) is some(reported)
+      and reported.author_id != user.id
+      and (row.0.0, row.0.1) == key
+      and db.reports.row(row.0) == row.1
+      and row.1.dismissed_by is none
+  }
+
+  // A moderator who may judge the post only misses a report that has ten before it.
+  claim if db.posts.row(key) is some(reported)
+      and user.role >= Role.moderator.rank()
+      and reported.author_id != user.id {
+    every other: ReportKey {
+      if (other.0, other.1) == key
+          and db.open_since(other) is some(at)
+          and not result.any(row => row.0 == other) {
+        result.size == 10 and every row in result { row.1.at <= at }
+      }
+    }
+  }
+
   post = db.posts.get(key) else return []
   if not may_judge(user, post) { return [] }
   db.reports.all_by(it => it.open).under(key).limit(most_reports_drawn).to_list()

@@ -7,7 +7,8 @@ import ./access
 import ./decision { Decision, SeenPost, SeenReport, Verdict }
 import ./post { Coverage, Hiding, Post }
 import ./press_specs {
-  has_cleared, has_dismissed, has_hidden, has_logged, is_anothers, may_answer, may_press,
+  has_cleared, has_dismissed, has_hidden, has_logged, has_same_posts, is_anothers, may_answer,
+  may_press,
 }
 import ./report { Report }
 import ./roles { Role }
@@ -63,6 +64,8 @@ export mutation clear(
     )
   }
 
+  claim if succeeds and (old db).is_valid() { db.is_valid() }
+
   access.check_moderator(tx.role)
   dismissed = dismiss(edit db, tx.user_id, thread_id, reports)
   answered = Set.of(dismissed.map(report => report.post))
@@ -70,6 +73,7 @@ export mutation clear(
   for done, seen in run {
     invariant may_press(old db, tx, thread_id, run[..done])
     invariant has_cleared(old db, db, tx.user_id, thread_id, run[..done], outcome.covered)
+    invariant if (old db).is_valid() { db.is_valid() }
 
     post = access.find_post(db, (thread_id, seen.number))
     coverage = post.coverage_of_check(tx.user_id, seen.revision)
@@ -98,6 +102,8 @@ fn dismiss(
   for done, seen in reports {
     invariant may_answer(old db, moderator_id, thread_id, reports[..done])
     invariant has_dismissed(old db, db, thread_id, reports[..done], dismissed)
+    invariant has_same_posts(old db, db)
+    invariant if (old db).is_valid() { db.is_valid() }
 
     post = access.find_post(db, (thread_id, seen.post.number))
     if post.author_id == moderator_id { fail access.own_post_refusal() }

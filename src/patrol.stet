@@ -8,7 +8,7 @@ import ./decision { SeenPost, SeenReport }
 import ./post { Post, PostKey }
 import ./post_rules { is_on_patrol, is_reported, wait_began }
 import ./press_specs { is_anothers, takes_check }
-import ./report { Report, ReportKey }
+import ./report { Note, Report, ReportKey }
 import ./standing { Standing }
 import ./state { State }
 import ./wording { Wording }
@@ -33,6 +33,15 @@ export query queue(user: User, db: State) -> List<QueuedThread> {
         any thread in result {
           thread.id == key.0 and thread.waiting_since <= wait_began(post)
         }
+      }
+    }
+  }
+
+  // So no open report is either, unless its post is hidden.
+  claim if succeeds and db.is_valid() {
+    every key: ReportKey {
+      if db.open_since(key) is some(at) and db.posts.row((key.0, key.1))?.hiding is none {
+        any thread in result { thread.id == key.0 and thread.waiting_since <= at }
       }
     }
   }
@@ -103,7 +112,7 @@ pub data RunReport {
   reporter: Text,
   at: Moment,
   reason: Reason,
-  note: Text?,
+  note: Note?,
   replaced_wording: Wording?,  // the one that's reported, unless the post still says that
 }
 
@@ -165,27 +174,55 @@ export query run(user: User, db: State, thread_id: Int) -> Run {
     every number: Int {
       if is_due(db.posts.row((thread_id, number)), user.id)
           and not result.posts.any(it => it.number == number) {
-        result.posts.size == 20
-          and every post in result.posts { goes_before(db, thread_id, post.number, number) }
+        result.posts.size == 20 and every post in result.posts {
+          goes_before(
+            post.number,
+            db.posts.row((thread_id, post.number)),
+            number,
+            db.posts.row((thread_id, number)),
+          )
+        }
       }
+    }
+  }
+
+  // Each report is drawn under its own post, and none that's sent is about the moderator's.
+  claim if succeeds {
+    every post in result.posts { has_own_reports(db, thread_id, post) }
+  }
+
+  claim if succeeds {
+    every seen in result.to_answer {
+      is_anothers(db.posts.row((thread_id, seen.post.number)), user.id)
     }
   }
 
   waiting = access.waiting_posts_in(db, user, thread_id)
   for_me = waiting.filter(((_, post)) => post.is_in_run_of(user.id))
-  reported = for_me.filter(((_, post)) => post.reported_since is not none)
-  in_turn = reported + for_me.filter(((_, post)) => post.reported_since is none)
-  drawn = in_turn[..min(in_turn.size, longest_run)].sorted_by(((key, _)) => key.1)
+  drawn = one_run_of(for_me)
+  posts = drawn.map(((key, post)) => run_post(db, user, key, post))
+  prove every number: Int {
+    if is_due(db.posts.row((thread_id, number)), user.id) {
+      any row in for_me {
+        row.0.1 == number and db.posts.row((thread_id, number)) == row.1
+      }
+    }
+  }
+
+  prove every row in drawn { posts.any(it => it.number == row.0.1) }
+  prove every post in posts {
+    any row in drawn {
+      row.0.1 == post.number and db.posts.row((thread_id, post.number)) == row.1
+    }
+  }
+
   Run {
     title: title_of(db, user, thread_id),
     to_check: for_me
       .filter(((_, post)) => post.waits_for(user.id))
       .map(((key, post)) => SeenPost { number: key.1, revision: post.revision }),
-    to_answer: reported.flat_map(
-      ((key, post)) => access.open_reports(db, user, key)
-        .map(((report, _)) => as_seen(report, post))
-    ),
-    posts: drawn.map(((key, post)) => run_post(db, user, key, post)),
+    to_answer: reports_under(db, user, for_me),
+    posts,
     left_over: for_me.size - drawn.size,
     for_teammates: waiting.size - for_me.size,
   }
@@ -197,11 +234,61 @@ spec fn is_due(row: Post?, moderator_id: Str) -> Bool {
     and (takes_check(row, moderator_id, post.revision) or is_reported(post))
 }
 
+spec fn has_own_reports(db: State, thread_id: Int, post: RunPost) -> Bool {
+  every report in post.reports {
+    report.seen.post.number == post.number
+      and report.seen.post.revision == post.revision
+      and db.reports.row((thread_id, post.number, report.seen.revision, report.seen.reporter_id))
+        is some(saved)
+      and saved.dismissed_by is none
+      and saved.at == report.at
+      and saved.reason == report.reason
+      and saved.note == report.note
+  }
+}
+
 // Reported posts go first, and otherwise the earlier in the thread does.
-spec fn goes_before(db: State, thread_id: Int, first: Int, second: Int) -> Bool {
-  (some(a), some(b)) =
-    (db.posts.row((thread_id, first)), db.posts.row((thread_id, second))) else return false
-  if is_reported(a) == is_reported(b) { first < second } else { is_reported(a) }
+spec fn goes_before(first: Int, a: Post?, second: Int, b: Post?) -> Bool {
+  if (a?.reported_since is none) == (b?.reported_since is none) {
+    first < second
+  } else {
+    b?.reported_since is none
+  }
+}
+
+spec fn is_in_thread_order(rows: [(PostKey, Post)]) -> Bool {
+  every i, later in rows {
+    every j in 0..i { rows[j].0.1 < later.0.1 }
+  }
+}
+
+fn one_run_of(due: [(PostKey, Post)]) -> List<(PostKey, Post)> {
+  proved require is_in_thread_order(due)
+  claim result.size <= 20 and is_in_thread_order(result)
+  claim every row in result { due.has(row) }
+  claim every left in due {
+    if not result.has(left) {
+      result.size == 20 and every row in result { goes_before(row.0.1, row.1, left.0.1, left.1) }
+    }
+  }
+
+  reported = due.filter(((_, post)) => post.reported_since is not none)
+  in_turn = reported + due.filter(((_, post)) => post.reported_since is none)
+  in_turn[..min(in_turn.size, longest_run)].sorted_by(((key, _)) => key.1)
+}
+
+fn reports_under(db: State, user: User, posts: [(PostKey, Post)]) -> List<SeenReport> {
+  claim every seen in result {
+    any row in posts { row.0.1 == seen.post.number }
+  }
+
+  var found = List<SeenReport>()
+  for (key, post) in posts {
+    if post.reported_since is none { continue }
+    for (id, _) in access.open_reports(db, user, key) { found.push(as_seen(id, post)) }
+  }
+
+  found
 }
 
 fn as_seen(key: ReportKey, post: Post) -> SeenReport {
@@ -215,6 +302,7 @@ fn as_seen(key: ReportKey, post: Post) -> SeenReport {
 fn run_post(db: State, user: User, key: PostKey, post: Post) -> RunPost {
   claim result.number == key.1 and result.revision == post.revision
   claim access.version(db, user, key, post.revision)?.wording == result.wording
+  claim has_own_reports(db, key.0, result)
 
   compared_with = if post.is_cleared() { none } else { post.cleared_revisions.max() }
   RunPost {
@@ -241,7 +329,7 @@ fn run_report(db: State, user: User, key: ReportKey, report: Report, post: Post)
     reporter: account.name_of(db, reporter_id),
     at: report.at,
     reason: report.reason,
-    note: report.note.map(note => Text(note)),
+    note: report.note,
     replaced_wording: if revision != post.revision {
       wording_of(db, user, (thread_id, number), revision)
     } else {

@@ -6,7 +6,7 @@ import ./account_change { Setting }
 import ./decision { Decision, Verdict }
 import ./patrol
 import ./post { Post }
-import ./press_specs { has_reopened, has_taken_back }
+import ./press_specs { has_reopened, has_same_posts, has_taken_back }
 import ./report { Report }
 import ./roles { Role }
 import ./state { State }
@@ -95,9 +95,12 @@ export mutation undo(edit db: State, edit tx: Tx, id: Int) {
     )
   }
 
+  claim if succeeds and (old db).is_valid() { db.is_valid() }
+
   decision = access.decision_to_undo(db, tx, id)
   for done, seen in decision.posts {
     invariant has_taken_back(old db, db, id, decision, decision.posts[..done])
+    invariant if (old db).is_valid() { db.is_valid() }
 
     key = (decision.thread_id, seen.number)
     post = access.find_post(db, key)
@@ -117,6 +120,8 @@ export mutation undo(edit db: State, edit tx: Tx, id: Int) {
 fn reopen(edit db: State, id: Int, decision: Decision) {
   for done, seen in decision.dismissed {
     invariant has_reopened(old db, db, id, decision.thread_id, decision.dismissed[..done])
+    invariant has_same_posts(old db, db)
+    invariant if (old db).is_valid() { db.is_valid() }
 
     key = seen.key_in(decision.thread_id)
     report = db.reports.get(key) else panic("no report is ever lost")

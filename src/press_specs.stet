@@ -54,6 +54,18 @@ pub spec fn has_logged(
     and not entry.is_undone
 }
 
+// No post has changed, except in how long it has been reported.
+pub spec fn has_same_posts(before: State, after: State) -> Bool {
+  every key: PostKey {
+    (was, now) = (before.posts.row(key), after.posts.row(key))
+    if was is some(earlier) {
+      now is some(post) and post == Post { ..earlier, reported_since: post.reported_since }
+    } else {
+      now is none
+    }
+  }
+}
+
 // ## Clear
 
 // `covered` is what the press reports, and has just the wordings that it checked.
@@ -291,7 +303,7 @@ spec fn is_hiding_taken_back(
   now == if comes_back { Post { ..post, hiding: none } } else { post }
 }
 
-// `reported_since` follows the reports, as State.invariants says.
+// `reported_since` follows the reports, as `State.is_valid` says.
 spec fn is_same_but_for_checks(earlier: Post, post: Post) -> Bool {
   Post {
     author_id,

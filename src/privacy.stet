@@ -4,6 +4,7 @@ import server/backend { User }
 import server/private_rows { Private }
 import ./access
 import ./post { Post, PostKey }
+import ./report { Report, ReportKey }
 import ./roles { Role }
 import ./state { State }
 import ./threads
@@ -55,4 +56,23 @@ pub fn checks_change_nothing(
   before = threads.shown(db, user, key, post)
   db.posts.put(key, other)
   proof_only(identical(before, threads.shown(db, user, key, other)))
+}
+
+// A post is shown to anyone in the same way whoever else has reported what, and whatever has become
+// of their own reports. `checks_change_nothing` covers the post's own `reported_since`.
+pub fn reports_change_nothing(
+  edit db: State,
+  user: User,
+  secret_key: ReportKey,
+  other: Report,
+  asked_key: PostKey,
+) -> ProofOnly<Bool> fails nothing {
+  claim result
+
+  asked = db.posts.get(asked_key) else return proof_only(true)
+  if secret_key.3 == user.id and not db.reports.has(secret_key) { return proof_only(true) }
+
+  before = threads.shown(db, user, asked_key, asked)
+  db.reports.put(secret_key, other)
+  proof_only(identical(before, threads.shown(db, user, asked_key, asked)))
 }

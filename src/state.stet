@@ -121,11 +121,44 @@ pub fn State.reported_today(self, user_id: Str, now: Moment) -> Int {
 
 // The time of a post's oldest open report.
 pub fn State.reported_since(self, key: PostKey) -> Moment? {
+  // The invariants and the mutations both ask this, so only this claim would notice a mistake in
+  // it.
+  claim @is_oldest_report(key, result)
+
   @reports.all_by(it => it.open).under(key).limit(1).values().first()?.at
 }
 
+pub spec fn State.open_since(self, key: ReportKey) -> Moment? {
+  report = try @reports.row(key)
+  if report.dismissed_by is none { report.at } else { none }
+}
+
+// Whether `since` is the time of the post's oldest open report, or none if it has none.
+pub spec fn State.is_oldest_report(self, post_key: PostKey, since: Moment?) -> Bool {
+  none_is_older = every key: ReportKey {
+    if key.0 == post_key.0 and key.1 == post_key.1 and @open_since(key) is some(at) {
+      since is some(oldest) and oldest <= at
+    }
+  }
+
+  none_is_older
+    and (since is none or any key: ReportKey {
+      key.0 == post_key.0 and key.1 == post_key.1 and @open_since(key) == since
+    })
+}
+
+// Every change keeps this true, and `invariants` tests it of the rows that a release starts with.
+// So a post that's in view is on the patrol while it has an open report.
+pub spec fn State.is_valid(self) -> Bool {
+  every key: PostKey { @is_oldest_report(key, @posts.row(key)?.reported_since) }
+}
+
+pub proof fn new_state_is_valid() { claim State {}.is_valid() }
+
 // This keeps the post's place on the patrol in step with its reports.
 pub fn State.save_report(edit self, key: ReportKey, report: Report) {
+  claim if (old self).is_valid() { @is_valid() }
+
   @reports.put(key, report)
   post_key = (key.0, key.1)
   post = @posts.get(post_key) else panic("a report's post exists")
@@ -408,6 +441,10 @@ pub State is saved_state.Stored {
       backlogs.all_changes(before.backlogs, (hour, _, _) => hour == tx.now.round_down(1h))
     kept_true_chart = tx.keeps_rule("the charts change only for the present hour", true_chart)
     proved require kept_true_chart
+
+    if not tx.skips_proof {
+      proved require if before.is_valid() { after.is_valid() }
+    }
   }
 
   // This is about the rows themselves, so a new release also tests those that it starts with.
@@ -420,19 +457,19 @@ pub State is saved_state.Stored {
     kept_has_words = checks.keeps_rule("every post has a wording", has_words)
     proved require kept_has_words
 
-    is_dated = after.reports.all_changes(
+    are_dated = after.reports.all_changes(
       before.reports,
-      (key, _, _) => is_dated_right(after, (key.0, key.1)),
+      (key, _, _) => is_dated(after, (key.0, key.1)),
     )
       and after.posts.all_changes(before.posts, (key, was, now) => {
-        was?.reported_since == now?.reported_since or is_dated_right(after, key)
+        was?.reported_since == now?.reported_since or is_dated(after, key)
       })
 
-    checks.guard_rule("a post is reported since its oldest open report", is_dated)
+    checks.guard_rule("a post is reported since its oldest open report", are_dated)
   }
 }
 
-fn is_dated_right(db: State, key: PostKey) -> Bool {
+fn is_dated(db: State, key: PostKey) -> Bool {
   db.posts.get(key)?.reported_since == db.reported_since(key)
 }
 

@@ -14,7 +14,9 @@ pub fn listed(threads: [QueuedThread], only_reported: Bool) -> List<QueuedThread
   threads.filter(thread => thread.reported_since is not none).sorted_by(first_reported)
 }
 
-fn first_reported(thread: QueuedThread) -> Int { thread.reported_since?.ms() else 0 }
+fn first_reported(thread: QueuedThread) -> Moment {
+  thread.reported_since else panic("only reported threads are sorted")
+}
 
 pub view ReportedOnlySwitch() {
   <label>
