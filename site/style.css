@@ -38,7 +38,8 @@ fieldset[name=code] { display: contents }
 .wording { display: grid; grid-template-columns: inherit; gap: inherit }
 .report { display: grid; grid-template-columns: inherit; gap: .35rem; padding: .6rem .75rem; border-radius: var(--radius); background: var(--muted); overflow-wrap: anywhere }
 .report > .row { --gap: .25rem .5rem }
-.report p { margin: 0; white-space: pre-wrap }
+.report p { margin: 0; white-space: pre-line }
+.report .run-together { white-space: normal }
 .report blockquote { margin: 0; padding: .3rem .8rem; background: var(--background); color: inherit }
 .to-dismiss { display: block; color: var(--foreground) }
 #run { --gap: .8rem; scroll-margin-top: 6rem }

@@ -58,6 +58,11 @@ await withServer(async (log) => {
   const change = { was: { body: "Help" }, now: { body: tower } };
   await member("posting/reword", { thread_id, number, change });
 
+  // The moderator reports it before another edit, so that the run has a note and a replaced wording.
+  const again = { was: { body: tower }, now: { body: `${tower}!` } };
+  await member("posting/reword", { thread_id, number, change: again });
+  await moderator("reporting/file", { thread_id, seen: { number, revision: 2 }, reason: "abuse", note: tower });
+
   await withTab(moderator.cookie, async (tab) => {
     const found = [];
     for (const path of ["/", "/threads/1", "/patrol/1", "/log", "/people"]) {

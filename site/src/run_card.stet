@@ -70,7 +70,10 @@ pub view RunCard(
   </article>
 }
 
-// A run can have two hundred of these, so even the wording is plain text.
+// A run can have two hundred reports, which mustn't freeze the page. So a reported wording is plain
+// text, and loses its line breaks if it has more lines than this.
+const most_lines = 200
+
 view ReportNotice(report: RunReport) {
   <div class="report">
     <div class="row">
@@ -83,7 +86,7 @@ view ReportNotice(report: RunReport) {
       <small class="muted">"The wording reported, which has since been replaced:"</small>
       <blockquote>
         if wording.title is some(title) { <p><strong>{title}</strong></p> }
-        <p>{wording.body}</p>
+        <p class.run-together={wording.body.lines().size > most_lines}>{wording.body}</p>
       </blockquote>
     }
   </div>

@@ -13,6 +13,7 @@ export async function withTab(cookie, use) {
 
   // Its sandbox doesn't start in most containers, and it only loads our own page.
   const flags = ["--headless", "--no-sandbox", "--disable-background-networking", "--window-size=1280,1400"];
+  flags.push("--disable-partial-raster");  // Redrawing part of a tile changes its curves by a shade.
   const setup = ["--remote-debugging-port=0", "--user-data-dir=profile", "about:blank"];
   const browser = spawn("chromium", [...flags, ...setup], { stdio: "ignore", timeout: 300_000 });
   try {
