@@ -8,6 +8,8 @@ import ./main { play }
 import ./patrol
 import ./patrol_log
 import ./posting { rewording }
+import ./reporting { report_of }
+import ./threads
 import ./wording { Wording }
 
 with scenarios, test_tabs, Viewport = TallWindow {}
@@ -237,6 +239,7 @@ test "the thread shows a moderator what's hidden, why, and what's still unchecke
 type Event =
   | reply
   | reword(pick: u8)
+  | report(pick: u8)
   | teammate_clears
   | toggle(pick: u8)
   | show_latest
@@ -245,7 +248,7 @@ type Event =
 // With no more than these, the thread fits in one run.
 type Events = List<Event> where it.size <= 16
 
-// Quin writes the posts, and Mo has their run open. No wording is a part of any other.
+// Quin writes the posts, and Mo has their run open. No wording or note is a part of any other.
 type Sitting {
   mo: TestClient,
   quin: TestClient,
@@ -267,6 +270,12 @@ fn Sitting.reword(edit self, pick: u8) {
   @bodies[number - 1] = body
 }
 
+fn notes_under(posts: [patrol.RunPost]) -> List<Text> {
+  posts.flat_map(post => post.reports.filter_map(report => report.note.map(note => Text(note))))
+}
+
+fn Sitting.open_notes(self) -> List<Text> { notes_under(@mo.send(Server.patrol.run(1)).posts) }
+
 fn Sitting.clear(edit self, overtaken_at: u8?) {
   ticked = @mo.send(Server.patrol.run(1)).posts.filter(post => {
     @tab.has_text(css("#run"), post.wording.body) and @tab.is_checked("Include post {post.number}")
@@ -274,6 +283,7 @@ fn Sitting.clear(edit self, overtaken_at: u8?) {
 
   if ticked.is_empty() { return }
 
+  is_drawn = Map.of(@open_notes(), note => (copy note, @tab.has_text(css("#run"), note)))
   logged_before = @mo.send(Server.patrol_log.latest()).size
   @tab.set_network(:late_request(2s))
   @tab.click("Clear {ticked.size.with_noun("post", "posts")}")
@@ -282,8 +292,11 @@ fn Sitting.clear(edit self, overtaken_at: u8?) {
   wait(5s)
 
   log = @mo.send(Server.patrol_log.latest())
+  unedited = ticked.filter(post => @bodies.has(post.wording.body))
   expect log[..log.size - logged_before].flat_map(entry => entry.numbers)
-    == ticked.filter(post => @bodies.has(post.wording.body)).map(post => post.number)
+    == unedited.map(post => post.number)
+  dismissed = notes_under(unedited).filter(note => is_drawn[note])
+  expect @open_notes() == is_drawn.keys().filter(note => not dismissed.has(note))
   if @tab.address() != "/patrol/1" { @tab.visit("/patrol/1") }
 }
 
@@ -303,6 +316,11 @@ test "whatever happens while a run is open, Clear covers just what's drawn and t
           sitting.bodies.push(body)
         }
         :reword(pick) => sitting.reword(pick)
+        :report(pick) => {
+          post = copy pat.send(Server.threads.read(1, 1)).posts[sitting.reply_number(pick) - 1]
+          reporter = if pick / 4 % 2 == 0 { copy pat } else { copy sitting.mo }
+          reporter.send(report_of(1, post.number, post.revision, sitting.new_body()))
+        }
         :teammate_clears => clear_by(pat, 1)
         :toggle(pick) => {
           box = "Include post {sitting.reply_number(pick)}"
