@@ -68,7 +68,7 @@ Reports:
 - Names don't join the queue. A moderator can rename anyone of a lower role, disabled or not. Members then see only the new name, though what others have quoted stays.
 - A name has up to 100 characters and isn't blank. Two people may have the same one.
 - Posts can't be deleted.
-- A saved press brings no warning on leaving the page, or afterward. Its toast offers Undo, and after a reload the Log does.
+- A saved press brings no warning on leaving the page, or afterward. Its toast offers Undo, and after a reload the Log does. Leaving while any call that saves is unanswered still warns, and that includes the brief one that tells teammates which thread is open.
 
 Reporting:
 

@@ -2,7 +2,7 @@
 
 A forum whose moderators share one set of unread marks, so that every post gets looked at and little gets read twice.
 
-Members start threads, reply, quote and edit. Moderators also get a patrol screen, which queues the threads by their oldest unchecked post and charts how far behind the team is. They clear or hide a run of posts with one press, see an edit as a marked-up change, see which thread a teammate is reading, and can undo a slip. Under People they set standings and change names, which the Log records. NOTES.md has the rules.
+Members start threads, reply, quote, edit and report posts. Moderators also get a patrol screen, which queues the threads by their oldest unchecked or reported post, or just those that are reported, and charts how far behind the team is. They clear or hide a run of posts with one press, and Clear dismisses the reports that are drawn in it. They see an edit as a marked-up change, see which thread a teammate is reading, and can undo a slip. Under People they set standings and change names, which the Log records. NOTES.md has the rules.
 
 ## Starting it
 
@@ -13,13 +13,13 @@ Open http://127.0.0.1:8081 and sign in with those. Then invite a second moderato
 Any admin can demote or disable any other.
 
 ## What counts as seen
-A run's Clear and Hide wait until the end of each ticked post has been in the window, and until then a press scrolls. An end counts once its last line has been drawn clear of the page's bars, with no dialog open and the tab showing. There are limits to what the page can tell:
+A run's Clear and Hide wait until the end of each ticked post has been in the window, and until then a press scrolls. A post's end comes after its reports. An end counts once its last line has been drawn clear of the page's bars, with no dialog open and the tab showing. There are limits to what the page can tell:
 
 - It can't tell that anyone read the post. One frame is enough, so a fast scroll counts.
 - It only follows ends. A moderator who jumps to the end of a tall post can miss its middle, though paging down with C skips nothing. A marked edit ends after any struck-out words.
 - It doesn't know what a toast, a menu or another window covers, or what a pinch zoom cuts off. With a screen reader, a post counts only if it's scrolled into the window.
 - It forgets what was seen when the run is left or reloaded.
-- The server takes the page's word, so a moderator's own script, or a tab that still has the last release, can clear unseen posts.
+- The server takes the page's word, so a moderator's own script, or a tab that still has the last release, can clear unseen posts. A script can dismiss unseen reports too.
 
 ## Which edits are marked
 In a run and under History, an edit's changes are marked unless more than 250 words were added or removed, where replacing a word does both. A punctuation mark, a line break or an emoji counts as a word, and so does each character of a script such as Chinese. For a larger edit, or a post of over 200 lines, the whole new wording is drawn, with a note that its changes aren't marked.
@@ -32,66 +32,82 @@ In a run and under History, an edit's changes are marked unless more than 250 wo
 - A new or edited post starts with no checks, and with the standing that its author is due by their role, by what a moderator has set, or by five cleared posts that aren't hidden.
 - A post that needs two checks goes on needing two until it has them, through any edits and promotions. Any other wording needs what its standing does, and what a wording needs never changes.
 - Only moderators give checks, and each gives or takes back only their own. Each check is logged as a Clear of that very wording.
-- A post's wait begins when it's written, and begins again only when it's edited after being cleared.
+- A post's wait for checks begins when it's written, and begins again only when it's edited after being cleared.
 - A replaced wording counts as cleared just if it was, and stops only if a check of it is undone.
 - Only a moderator hides or restores a post, and never their own. A hidden post takes no edits, and a hidden thread no replies.
 - Someone is only renamed, or has their standing set by hand, by a moderator of a higher role. That's logged with who did it, to whom, their name until then, what was set and when. Such an entry never changes. Removing a name or a standing isn't covered, and is checked as it runs.
 - Nobody posts in another's name or edits another's post, and no post or wording is ever lost or rewritten.
 - Each wording is counted against its writer, and a member who has 300 for the day can add no more. Moderators can, and a restart forgets the counts.
+- A report is in its sender's name, has the time that it was sent, and names a wording of another's post that isn't hidden. It's never lost or rewritten. A member who has 20 for the day can add no more.
+- A report is only dismissed by a moderator other than the post's author, with a logged Clear that names both it and the post's current wording, while that isn't hidden. Only undoing that Clear reopens it.
+- Each post is reported since its oldest open report, and isn't reported if it has none, provided that was so before the change.
 - Only moderators add to the log. An entry never changes, except that its moderator can mark it undone.
 - The charts' saved figures change only for the present hour.
 
 These are about changes, so they don't cover rows that an earlier release saved.
 
+**Of a report** (src/reporting.stet):
+
+- It's accepted whenever the rules allow it and refused otherwise, whatever checks and other people's reports the post has. A repeat changes nothing.
+- It's saved as it was sent, and changes nothing about any post but how long that has been reported. Nor does it change a standing that was set by hand.
+
 **Of each press** (src/press_specs.stet):
 
 - Clear gives the moderator's check to each waiting post that it names by its current wording.
+- Clear dismisses just the open reports that it names under the current wording of a post in view. That gives no check.
 - Hide hides each post in view that it names by its current wording, or by any wording if the moderator insists.
 - Restore brings back one post, if that's still hidden by the press that the moderator saw.
-- Each of those logs just the wordings that it covered.
-- Undo takes back that entry's checks, or brings back the posts that it still hides.
+- Each of those logs just the wordings that it covered, and the reports that it dismissed.
+- Undo takes back that entry's checks and reopens its reports as they were, or brings back the posts that it still hides.
 - None of the four changes anything else about any post. Each is accepted whenever the rules allow it, and refused otherwise.
 
 **Of what moderators are sent** (src/patrol.stet and src/post.stet):
 
-- The queue has just the threads with an unchecked post, in the order of their oldest.
-- A run has just the posts that wait for that moderator, up to 20, each with the words of the revision that a press will name.
+- The queue has just the threads with an unchecked or reported post in view, in the order of their longest wait. So no open report of such a post is left off it, or has waited longer than its thread is said to.
+- A run has just the posts that wait for that moderator's check, and others' that are reported, in the thread's order. It takes up to 20, the reported ones first, each with the words of the revision that a press will name.
+- Each report in a run is an open one of the post that it's under, with its own time, reason and note, and none is about the moderator's own post. `access.open_reports` gives a post's ten oldest, and none to a member or its author. That a run has all of those is only tested.
 - A cleared post has a check from someone other than its author, and a newcomer's has two from different people. No post needs more. This rests on the first check under the next heading.
 
 **Of the page** (site/src/app.stet):
 
-- Only the run's screen sends Clear, and that names only the ticked wordings of a run that the page holds, whose ends it has noted as seen. No proof can say what's drawn, so that this is the run on the screen, and that those ends were in the window, is only tested.
+- Only the run's screen sends Clear, and that names only the ticked wordings of a run that the page holds, whose ends it has noted as seen, and only the reports that those posts had then. No proof can say what's drawn, so that this is the run on the screen, and that those ends were in the window, is only tested.
+- Reported only lists just the threads that the server says are reported, by the time that it gives (site/src/queue_filter.stet).
 - It only insists on hiding a wording that its press doesn't name after a yes in a dialog.
 
 **Of what members are sent** (src/access.stet and src/privacy.stet):
 
 - There's one way to read a post's words, and it gives hidden or earlier ones only to their author and the moderators. For anyone else, they make no difference to how any post or title is shown.
 - A post's history comes at most ten wordings at a time (src/threads.stet).
-- A post is shown to a member in the same way whatever checks it has had, wherever it is in the queue, whichever press hid it, and whether a newcomer or a regular wrote it. Both proofs stop at a single post, and whole replies are only tested.
+- A post is shown to a member in the same way whatever checks it has had, wherever it is in the queue, whichever press hid it, and whether a newcomer or a regular wrote it.
+- It's also shown in the same way whoever else has reported it, and whether or not the reader's own report has been dismissed. These proofs stop at a single post, and whole replies are only tested.
 
 ## What's checked as it runs
 - A post can't hold its author's check, the same check twice, or more than it needs.
+- Each post is reported since its oldest open report. This is also checked of the rows that a new release starts with.
 - Only a moderator sets someone else's name.
 - A name or a standing is only removed along with its account.
 
 ## What's only tested
-- That Clear covers all and only the posts that are drawn and ticked, over generated sittings in src/run_screen.tests. The rest of the page has example scenes, including which posts its Hide names.
+- That Clear covers all and only the posts that are drawn and ticked, and the reports under them, over generated sittings in src/run_screen.tests. The rest of the page has example scenes, including which posts its Hide names.
 - That Clear and Hide scroll until every ticked end has been in the window, and that a held key or a double click doesn't then decide (src/scrolling.tests, which needs Chromium).
 - That a post which drops out of an open run stays out until the moderator asks, and that what the run says of its checks is up to date (src/teamwork.tests).
+- That a report names the wording that was there when its form was opened (src/reporting.tests), and what the patrol's screens show of reports, including that Start patrolling and Next thread follow Reported only (src/reported_run.tests).
+- That a saved press brings no warning on a reload (src/leaving.tests).
 - That a member's text can't cover other text, make a link that reads as another, or swamp the page.
 - Which edits are marked (site/src/edit_size.tests), and that a run of twenty of the longest opens within about two seconds (test/rewritten_posts.mjs). The worst that was tried took three, with every line break moved in posts made of two words.
+- That the largest run opens, with 200 reports of the longest replaced wordings (test/many_reports.mjs). That took about a second and a half, and four for one made of emoji.
 - That only admins give out roles.
 - That a fair renaming or standing is accepted, that an unchanged one logs nothing, and that the Log screen shows each entry.
-- The queue's counts and titles, what an edit is compared with, the charts, and that fair queries, posts and edits aren't refused. src/model.tests compares these with a plain model, over generated histories of posts, edits, stale presses, undos, standings and roles.
-- That no reply gives away a hidden thread or reply, an earlier wording or name, an email address, a check or who is a regular, and that members are kept off the patrol screens (src/access.tests). Timing isn't compared.
+- The queue's counts, titles and times of reports, who is named as a reporter and which wording, what an edit is compared with, the charts, and that fair queries, posts and edits aren't refused. src/model.tests compares these with a plain model, over generated histories of posts, edits, reports, stale presses, undos, standings and roles.
+- That no reply gives away a hidden thread or reply, an earlier wording or name, an email address, a check, who is a regular, another's report or a dismissal, or tells a moderator who reported their post or why, and that members are kept off the patrol screens (src/access.tests). Timing isn't compared.
 - Races, crashes, who is reading what, and the upgrade of posts that the first release saved.
 
-The daily limit is for each account, so someone with many email addresses can still fill the server.
+The daily limits are for each account, so someone with many email addresses can still fill the server or the patrol.
 
 Run `stet prove --thorough` and `stet test --thorough --scripts` before a change lands.
 
 ## Reading the code
-Begin with src/post.stet, which says when a post is cleared, and src/deciding.stet, which is a moderator's press. src/state.stet has the saved data and its rules, and src/access.stet says who may see and do what. The page starts in site/src/app.stet. After changing a saved type, run `stet accept`.
+Begin with src/post.stet, which says when a post is cleared, and src/deciding.stet, which is a moderator's press. src/reporting.stet takes a report. src/state.stet has the saved data and its rules, and src/access.stet says who may see and do what. The page starts in site/src/app.stet. After changing a saved type, run `stet accept`.
 
 The page uses Stet's look, data_table, diff_view, dialog, menus, shortcuts, tabs, toasts and tooltips. The forum's threads and the patrol's queue are lists and not data tables, since each has one right order and nothing to sort by. Stet has no part for charts, so site/src/bar_chart.stet draws them.
 
@@ -105,4 +121,4 @@ For a hosting service, run `stet release --verify --target x86_64-linux-gnu` and
 - ADMIN_EMAIL and ADMIN_PASSWORD add an admin. Use an address that's yours, since its mail can reset the password. If no admin can sign in, a new address adds another.
 - SMTP is the mail relay's HOST:PORT, and SMTP_LOGIN is user:password@HOST if it needs a login. MAIL_FROM is the sender's address, and SITE_URL is where a mail's links lead.
 
-This release opens the earlier ones' data, and each wording that they saved needs the checks that it did. Going back to one of them needs a backup from before this.
+This release opens the earlier ones' data, and each wording that they saved needs the checks that it did, and has no reports. Going back to one of them needs a backup from before this.
