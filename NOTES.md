@@ -1,7 +1,7 @@
 # Notes
 
 ## Open questions
-There are none.
+- Should a moderator's People count the reports of that moderator's own posts? The ticket for the Reports column counts every report, but then a moderator whose post is reported could see whose figure went up, which breaks rule 14. So those reports are left out for that moderator alone, and two moderators can see different figures for one person. Counting them would mean giving up rule 14 for moderators.
 
 ## Rules that always hold
 Who may see and do what:
@@ -34,6 +34,8 @@ Reports:
 12. A report keeps its post on the patrol, unless that's hidden, until a moderator other than the author dismisses it with that report and the post's current wording on their screen.
 13. Reporting and dismissing never let a wording be cleared with fewer checks than it needs. A report never hides a post, or changes its checks or anyone's standing.
 14. A post's author never learns from the app who reported it, and no member learns of another's report.
+15. A report counts as dismissed or upheld only while it is, and never as both.
+16. Showing how people's reports have turned out changes no post, report, standing or daily limit. Nobody is warned, limited or disabled because of those figures.
 
 ## Other rules
 - Posts appear at once, without waiting for the patrol.
@@ -82,10 +84,17 @@ Reporting:
 
 Answering reports:
 
-- A reported post has waited since its oldest open report, or since its unchecked wording's wait began if that's earlier. It counts once in the queue and the charts. Even if it's cleared, the charts count it as unchecked, and the queue as from a newcomer if it needed two checks.
+- A reported post has waited since its oldest open report, or since its unchecked wording's wait began if that's earlier. It counts once in the queue and the charts. Even if it's cleared, it's among the Patrol screen's "Waiting posts", and the queue counts it as from a newcomer if it needed two checks.
 - The queue shows how many posts in each thread are reported. Reported only lists just those threads, by their oldest open report. "Start patrolling", "Next thread" and the end of a run follow it. It's off again after a reload.
 - Under a post, a run draws its ten oldest open reports: who, when, the reason, the note, and the wording reported if that has been replaced. The last two are plain text, and a wording of over 200 lines is run together. The post's end comes after these, so it has to be seen again if they change.
 - Clear also dismisses the reports that were drawn under each ticked post, for the whole team, and the screen says so before the press. It dismisses nothing of a post that has been edited or hidden since it was drawn.
 - One moderator can dismiss a report, even their own or one of a newcomer's post. That's never an extra check.
 - A hidden post's reports stop waiting, and come back as they were if it's restored or the hiding is undone.
 - The Log shows how many reports a Clear dismissed, and calls one that gave no check "Dismissed". Undo reopens just those, with their old times, and takes back only the checks that this press gave.
+
+How reports have turned out:
+
+- Under People, Reports reads like "5 sent, 3 dismissed, 1 upheld", for moderators and disabled people too. It's empty if there's nothing to count.
+- Sent counts a person's reports, however old, but not repeats or refusals. Dismissed counts those that a Clear has dismissed, unless that's undone. Upheld counts those that aren't dismissed and whose own post is hidden now, for any reason.
+- No figure counts a report of the reader's own post, even once it's dismissed or upheld. The screen always says so.
+- The column sorts by the number dismissed, and then by the number sent. Empty cells come last in both directions, and the search doesn't read it.
