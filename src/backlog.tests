@@ -29,6 +29,7 @@ test "the charts follow the backlog through quiet hours, a clearing and a restar
     wait(1h)
 
     tab = mo.open_tab("/patrol")
+    expect tab.texts(css(".stats dt, figcaption")).count(name => name == "Waiting posts") == 2
     expect tab.texts(css(".stats dd")) == ["1", "2h 0m", "2h 0m"]
     expect tab.texts(css(".count-chart .ticks span")) == ["4", "2", "0"]
     expect last_bars(tab, ".count-chart") == ["0", "75", "100", "25", "25"]
@@ -50,10 +51,10 @@ test "a post that's older than the chart counts in every hour of it" {
     wait(50h)
     tab = mo.open_tab("/patrol")
     expect tab.texts(css(".stats dd")) == ["1", "2d 2h", "2d 2h"]
-    expect tab.count(css(".count-chart g[data-tip^='1 unchecked']")) == 24
+    expect tab.count(css(".count-chart g[data-tip^='1 waiting']")) == 24
     tab.click("7 days")
-    expect tab.count(css(".count-chart g[data-tip^='1 unchecked']")) == 51
-    expect tab.count(css(".count-chart g[data-tip^='0 unchecked']")) == 117
+    expect tab.count(css(".count-chart g[data-tip^='1 waiting']")) == 51
+    expect tab.count(css(".count-chart g[data-tip^='0 waiting']")) == 117
   })
 }
 
@@ -76,7 +77,7 @@ test "an earlier hour's figures can be read without a mouse" {
     _ = thread_by(ann, "Seeds", ["Swap?"])
     tab = mo.open_tab("/patrol")
     tab.press_in("Look at an hour", "left")
-    expect tab.texts(css("output")) == ["Mar 1, 2027, 10:00 AM · 2 unchecked, oldest 59m"]
+    expect tab.texts(css("output")) == ["Mar 1, 2027, 10:00 AM · 2 waiting, oldest 59m"]
   })
 }
 

@@ -32,7 +32,7 @@ view Figures(points: List<Point>) {
   latest = points.last() else return
 
   <dl class="stats">
-    <div><dt>"Unchecked posts"</dt><dd>{latest.waiting.with_commas()}</dd></div>
+    <div><dt>"Waiting posts"</dt><dd>{latest.waiting.with_commas()}</dd></div>
     <div><dt>"Oldest has waited"</dt><dd>{wait_text(latest)}</dd></div>
     if points.max_by(point => point.longest_wait_minutes) is some(worst) {
       <div><dt>"Longest on the chart"</dt><dd>{wait_text(worst)}</dd></div>
@@ -44,9 +44,9 @@ view CountChart(points: List<Point>) {
   top = round_top(points.map(point => point.waiting).max() else 0)
 
   <BarChart
-    name="Unchecked posts"
+    name="Waiting posts"
     class="count-chart"
-    bars={points.map(point => bar(point, point.waiting, "{point.waiting} unchecked"))}
+    bars={points.map(point => bar(point, point.waiting, "{point.waiting} waiting"))}
     top={top}
     ticks={["{top}", "{top / 2}", "0"]}
     times={times_of(points)}
@@ -80,7 +80,7 @@ view HourSlider(points: List<Point>) {
   var position = points.size - 1
 
   point = points.get(@position) else return
-  figures = "{locale.date_time(point.at)} · {point.waiting} unchecked, oldest {wait_text(point)}"
+  figures = "{locale.date_time(point.at)} · {point.waiting} waiting, oldest {wait_text(point)}"
 
   <div class="hour-slider">
     <input
