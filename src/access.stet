@@ -7,7 +7,7 @@ import ./account_change { AccountChange }
 import ./decision { Decision, SeenPost }
 import ./post { Hiding, Post, PostKey }
 import ./post_rules { is_on_patrol, wait_began }
-import ./report { Report, ReportKey }
+import ./report { Report, ReportFigures, ReportKey }
 import ./roles { Role }
 import ./standing { Standing }
 import ./state { State }
@@ -226,6 +226,27 @@ pub fn open_reports(db: State, user: User, key: PostKey) -> List<(ReportKey, Rep
   post = db.posts.get(key) else return []
   if not may_judge(user, post) { return [] }
   db.reports.all_by(it => it.open).under(key).limit(most_reports_drawn).to_list()
+}
+
+// By reporter. This leaves out the reports of the user's own posts, or a moderator could tell who
+// had reported them by whose figures went up.
+pub fn report_figures(db: State, user: User) -> Map<Text, ReportFigures> {
+  check_moderator(user.role)
+  var by_reporter = Map<Text, ReportFigures>()
+  for (key, report) in db.reports.all().to_list() {
+    post = db.posts.get((key.0, key.1)) else panic("a report's post exists")
+    if not may_judge(user, post) { continue }
+
+    edit figures = by_reporter.get_or_insert(key.3, ReportFigures {})
+    figures.sent += 1
+    if report.dismissed_by is not none {
+      figures.dismissed += 1
+    } else if post.hiding is not none {
+      figures.upheld += 1
+    }
+  }
+
+  by_reporter
 }
 
 // Members aren't told what has been checked, or a spammer would know when nobody is looking.

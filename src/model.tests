@@ -284,11 +284,24 @@ fn World.compare_thread(self, who: Person, thread: Int) {
   })
 }
 
+// `reader` is none for the admin, who has no posts.
+fn World.compare_figures(self, everyone: [people.Person], reader: Person?) {
+  for who in Person.all {
+    listed = everyone.first_where(it => it.name == who.name) else panic("everyone is listed")
+    expect listed.reports.map(it => (it.sent, it.dismissed, it.upheld))
+      == @model.report_figures(who, reader)
+  }
+}
+
 fn World.compare(self) {
   @wait_for_second(30)
-  for who in @model.moderators { @compare_patrol(who) }
+  for who in @model.moderators {
+    @compare_patrol(who)
+    @compare_figures(@client(who).send(Server.people.list()), who)
+  }
 
   everyone = @admin.send(Server.people.list())
+  @compare_figures(everyone, none)
   for who in Person.all {
     listed = everyone.first_where(it => it.name == who.name) else panic("everyone is listed")
     expect listed.standing.name == @model.standing(who)
@@ -309,7 +322,7 @@ fn World.compare(self) {
   expect chart.map(point => (point.waiting, point.longest_wait_minutes)) == @model.day_chart()
 }
 
-test "the queue, runs, threads, standings, log and charts agree with the model" (steps: List<Step>)
+test "the queue, runs, threads, People, log and charts agree with the model" (steps: List<Step>)
     with scenarios {
   set_time_limit(10m)
   play(() => {

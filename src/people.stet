@@ -6,7 +6,7 @@
 // read what's private to them. People choose their own passwords, by a link that's mailed to them.
 import calls { Edit }
 import fields
-import server/backend { After, Staff, Tx }
+import server/backend { After, Staff, Tx, User }
 import server/members
 import server/password_reset
 import ./access
@@ -14,6 +14,7 @@ import ./account
 import ./account { UserName }
 import ./account_change { AccountChange, Setting }
 import ./account_mail
+import ./report { ReportFigures }
 import ./roles
 import ./roles { Role }
 import ./standing { Standing, Trust }
@@ -39,6 +40,7 @@ pub data Person {
   standing: Standing,
   trust: Trust,
   cleared_posts: Int,
+  reports: ReportFigures?,  // none if there's nothing to count
   is_invited: Bool,
   is_disabled: Bool,
   may_change: Bool,
@@ -49,6 +51,7 @@ pub Person is fields.Fields
 
 export query list(staff: Staff) -> List<Person> {
   db = database.state()
+  figures = access.report_figures(db, User.of_staff(staff))
   database.members().list().items.map(member => Person {
     id: member.id,
     name: account.name_of(db, member.id),
@@ -57,6 +60,7 @@ export query list(staff: Staff) -> List<Person> {
     standing: db.standing_of(member.id, member.role),
     trust: db.trust_in(member.id),
     cleared_posts: db.cleared_count(member.id),
+    reports: figures.get(member.id),
     is_invited: member.invited,
     is_disabled: member.disabled,
     may_change: member.role < staff.role

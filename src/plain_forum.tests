@@ -110,6 +110,19 @@ pub fn Forum.standing(self, who: Person) -> Text {
   }
 }
 
+// How many of their reports `reader` is told were sent, dismissed and upheld.
+pub fn Forum.report_figures(self, who: Person, reader: Person?) -> (Int, Int, Int)? {
+  posts = @posts.filter(post => post.author != reader)
+  sent = posts.flat_map(post => post.reports).filter(report => report.by == who)
+  of_hidden = posts.filter(post => post.hidden_by is not none).flat_map(post => post.reports)
+  if sent.is_empty() { return none }
+  (
+    sent.size,
+    sent.count(report => report.dismissed_by is not none),
+    of_hidden.count(report => report.by == who and report.dismissed_by is none),
+  )
+}
+
 pub fn Forum.opening(self, thread: Int) -> PlainPost {
   @posts.first_where(post => post.thread == thread) else panic("there's no such thread")
 }
