@@ -50,11 +50,19 @@ textarea { min-height: 7rem }
 /* A member's stacked accents would otherwise cover whatever is above them. */
 h1, .author, .post-title, .post-body > *, .changes :is(div, p), .remark, .reporter, .report p, .queued-title, .list :is(div, small) { clip-path: inset(-.4em) }
 
-/* On a phone a person is a card, where an address needs a line to itself. */
+/* On a phone a person is a card, where an address needs a line to itself. So labels go above. */
+@media (width < 30rem) {
+  .people td { padding-inline-start: 0 }
+  .people td::before { position: static; float: none; display: block; margin: 0 }
+  .people .half-cell { flex: 1 1 40% }
+}
 .email-cell { flex-basis: 100% }
+.report-figures { white-space: normal }
+.report-figures > span { white-space: nowrap }
 
 /* The backlog. */
 .stats { grid-template-columns: repeat(3, minmax(0, 1fr)) }
+.stats > div { display: grid; align-content: space-between }
 .stats dd { font-size: clamp(1.3rem, 5vw, 1.9rem) }
 .count-chart { color: light-dark(#e39b1b, #e8ad45) }
 .wait-chart { color: var(--chart-1) }

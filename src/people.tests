@@ -1,5 +1,5 @@
 import test_tabs { css, open_tab }
-import server/scenarios { TestClient, anonymous, checkpoint }
+import server/scenarios { TestClient, anonymous, becomes_true, checkpoint }
 import ./account { mailed_code, signed_in }
 import ./main { play }
 import ./people
@@ -71,6 +71,20 @@ test "an address is on one line on a phone, unless it's wider than the screen"
 
     // The label has a line too, and each is about 20 pixels high.
     expect cells.map(cell => cell.height < 50.0) == [true, true, true, false]
+    expect cells[1].height == cells[2].height  // A label that's beside it would hide a second line.
     expect cells.all(cell => cell.x + cell.width <= F64(width))
+  })
+}
+
+test "People is searched by address, and filtered by standing" with scenarios, test_tabs {
+  play(() => {
+    _ = (invited("ann"), invited("mo", :moderator))
+    tab = signed_in("admin").open_tab("/people")
+    tab.type("Search", "mo@")
+    expect becomes_true(1s, () => tab.texts(css("td.email-cell")) == ["mo@example.com"])
+    tab.type("Search", "")
+    tab.click("Filter by Standing")
+    tab.click("Newcomer")
+    expect becomes_true(1s, () => tab.texts(css("td.email-cell")) == ["ann@example.com"])
   })
 }

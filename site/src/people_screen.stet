@@ -1,28 +1,50 @@
 // The moderators' list of accounts. For anyone else the query is refused, and they get the error
 // page.
 import editing { Draft }
+import fields
 import icons { Icon }
 import extra/data_table { DataTable }
 import widgets/dialog
 import widgets/menus { Menu, MenuItem, RadioItem }
 import ../../src/account
 import ../../src/people { Person }
+import ../../src/report { ReportFigures }
 import ../../src/roles { Role }
 import ../../src/standing { Trust }
 import ./layout { Field, WidePage }
+
+// A column can only sort by one field, so `report_order` stands for the number dismissed and then
+// the number sent.
+data Row { person: Person, report_order: Int? }
+
+Row is fields.Fields
+
+fn rows_of(everyone: [Person]) -> List<Row> {
+  most_sent = everyone.filter_map(person => person.reports?.sent).max() else 0
+  everyone.map(person => Row {
+    person,
+    report_order: person.reports.map(it => it.dismissed * (most_sent + 1) + it.sent),
+  })
+}
 
 view PeopleScreen() at "/people" in WidePage {
   live everyone = await Server.people.list()
   live is_admin = await Server.account.is_admin()
   var renaming_id: Text? = none
   live columns = [
-    data_table.column("name", "Name"),
-    data_table.column("email", "Email", cell_class: "email-cell"),
-    data_table.column("standing", "Standing", filter: true),
-    data_table.column("cleared_posts", "Cleared posts", numeric: true),
+    data_table.column("person.name", "Name"),
+    data_table.column("person.email", "Email", cell_class: "email-cell"),
+    data_table.column("person.standing", "Standing", filter: true, cell_class: "half-cell"),
+    data_table.column("person.cleared_posts", "Cleared posts", numeric: true, cell_class: "half-cell"),
+    data_table.column("report_order", "Reports", cell_class: "reports-cell", searchable: false),
     data_table.actions_column("Change"),
   ]
-  live table = data_table.table(@everyone, person => person.id, @columns, default_sort: "name")
+  live table = data_table.table(
+    rows_of(@everyone),
+    row => row.person.id,
+    @columns,
+    default_sort: "person.name",
+  )
 
   <title>"People · Lantern"</title>
   <hgroup>
@@ -30,17 +52,22 @@ view PeopleScreen() at "/people" in WidePage {
     <p>
       "A newcomer becomes a regular once five of their posts are cleared, unless you say otherwise."
     </p>
+    <p>"Reports of your own posts aren't counted, so that you can't tell who sent them."</p>
   </hgroup>
-  <DataTable table={@table} label="People">
-    view cell(person, field) {
+  <DataTable table={@table} label="People" class="people">
+    view cell(row, field) {
+      person = row.person
       match field {
-        "standing" => <StandingCell person={person}/>
+        "person.standing" => <StandingCell person={person}/>
+        "report_order" => if person.reports is some(figures) {
+          <ReportsCell figures={figures}/>
+        }
         "actions" => <PersonMenu
           person={person}
           is_admin={@is_admin}
           on.rename={@renaming_id = person.id}
         />
-        else => "{@table.cell_text(person, field)}"
+        else => "{@table.cell_text(row, field)}"
       }
     }
   </DataTable>
@@ -66,6 +93,14 @@ view StandingCell(person: Person) {
     }
     if person.is_invited { <span class="badge">"Invited"</span> }
     if person.is_disabled { <span class="badge danger">"Disabled"</span> }
+  </span>
+}
+
+view ReportsCell(figures: ReportFigures) {
+  <span class="report-figures">
+    <span>"{figures.sent} sent,"</span>" "
+    <span>"{figures.dismissed} dismissed,"</span>" "
+    <span>"{figures.upheld} upheld"</span>
   </span>
 }
 
