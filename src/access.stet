@@ -233,13 +233,14 @@ pub fn open_reports(db: State, user: User, key: PostKey) -> List<(ReportKey, Rep
 pub fn report_figures(db: State, user: User) -> Map<Text, ReportFigures> {
   check_moderator(user.role)
   var by_reporter = Map<Text, ReportFigures>()
-  for (key, report) in db.reports.all().to_list() {
+  for row in db.reports.all() {
+    key = row.key()
     post = db.posts.get((key.0, key.1)) else panic("a report's post exists")
     if not may_judge(user, post) { continue }
 
     edit figures = by_reporter.get_or_insert(key.3, ReportFigures {})
     figures.sent += 1
-    if report.dismissed_by is not none {
+    if row.read(report => report.dismissed_by is not none) {
       figures.dismissed += 1
     } else if post.hiding is not none {
       figures.upheld += 1

@@ -1,0 +1,35 @@
+#!/usr/bin/env node
+// Gives the built server 20,000 reports with the longest notes, and reads People.
+import assert from "node:assert/strict";
+import { admin, newCaller, newMember, withServer } from "./support/server.mjs";
+
+const moderator = newCaller();
+const [threadCount, note] = [1_000, "🐌".repeat(500)];
+
+// Adds twenty reported posts. Of every four threads, one's are then dismissed and one's hidden.
+async function addReportedThread(author, index) {
+  const thread_id = await author("posting/start_thread", { title: "Slugs", body: "Help" });
+  const run = Array.from({ length: 20 }, (_, i) => ({ number: i + 1, revision: 1 }));
+  await Promise.all(run.slice(1).map(() => author("posting/reply", { thread_id, body: "Help" })));
+  await Promise.all(run.map((seen) => moderator("reporting/file", { thread_id, seen, reason: "spam", note })));
+  if (index % 4 === 0) {
+    const reports = (await moderator("patrol/run", { thread_id })).to_answer;
+    await moderator("deciding/clear", { thread_id, run, reports });
+  } else if (index % 4 === 1) {
+    await moderator("deciding/hide", { thread_id, run, reason: "spam" });
+  }
+}
+
+await withServer(async (log) => {
+  await moderator("account/sign_in", admin);
+  const [reg, id] = await newMember("Reg", moderator, log);
+  await moderator("people/set_role", { id, role: "moderator" });  // for no daily limit
+  for (let index = 0; index < threadCount; index++) await addReportedThread(reg, index);
+
+  const began = performance.now();
+  const everyone = await moderator("people/list");
+  const time = Math.round(performance.now() - began);
+  assert.deepEqual(everyone[0].reports, { sent: 20_000, dismissed: 5_000, upheld: 5_000 });
+  assert(time < 1_000, `People took ${time} ms`);
+  assert((await reg("people/list")).every((person) => !person.reports));
+});
