@@ -5,6 +5,7 @@ import server/backend { Tx, User }
 import server/private_rows
 import ./account_change { AccountChange }
 import ./decision { Decision, SeenPost }
+import ./figure_specs { are_figures_of }
 import ./post { Hiding, Post, PostKey }
 import ./post_rules { is_on_patrol, wait_began }
 import ./report { Report, ReportFigures, ReportKey }
@@ -198,7 +199,7 @@ pub fn may_judge(user: User, post: Post) -> Bool {
 
 const most_reports_drawn = 10
 
-// This is the only way to who reported a post, and why. It gives the oldest that are open.
+// This is the only way to who reported a given post, and why. It gives the oldest that are open.
 pub fn open_reports(db: State, user: User, key: PostKey) -> List<(ReportKey, Report)> {
   claim result.size <= 10
   claim every row in result {
@@ -231,16 +232,33 @@ pub fn open_reports(db: State, user: User, key: PostKey) -> List<(ReportKey, Rep
 // By reporter. This leaves out the reports of the user's own posts, or a moderator could tell who
 // had reported them by whose figures went up.
 pub fn report_figures(db: State, user: User) -> Map<Text, ReportFigures> {
+  spec all_keys = db.reports.entries().map(row => row.0)
+  claim succeeds == (user.role >= Role.moderator.rank())
+  claim if succeeds {
+    every id: Text { are_figures_of(db, all_keys, id, user.id, result.get(id)) }
+  }
+
+  // No report counts twice, and nobody is listed with nothing to count.
+  claim if succeeds {
+    every _, it in result { it.sent > 0 and it.dismissed + it.upheld <= it.sent }
+  }
+
   check_moderator(user.role)
   var by_reporter = Map<Text, ReportFigures>()
-  for row in db.reports.all() {
-    key = row.key()
+  keys = db.reports.all().keys()
+  for done, key in keys {
+    invariant every id: Text {
+      are_figures_of(db, keys[..done], id, user.id, by_reporter.get(id))
+    }
+
+    invariant every _, it in by_reporter { it.sent > 0 and it.dismissed + it.upheld <= it.sent }
+
     post = db.posts.get((key.0, key.1)) else panic("a report's post exists")
     if not may_judge(user, post) { continue }
 
     edit figures = by_reporter.get_or_insert(key.3, ReportFigures {})
     figures.sent += 1
-    if row.read(report => report.dismissed_by is not none) {
+    if db.reports.read(key, report => report.dismissed_by is not none) == true {
       figures.dismissed += 1
     } else if post.hiding is not none {
       figures.upheld += 1

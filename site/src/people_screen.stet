@@ -35,7 +35,12 @@ view PeopleScreen() at "/people" in WidePage {
     data_table.column("person.name", "Name"),
     data_table.column("person.email", "Email", cell_class: "email-cell"),
     data_table.column("person.standing", "Standing", filter: true, cell_class: "half-cell"),
-    data_table.column("person.cleared_posts", "Cleared posts", numeric: true, cell_class: "half-cell"),
+    data_table.column(
+      "person.cleared_posts",
+      "Cleared posts",
+      numeric: true,
+      cell_class: "half-cell",
+    ),
     data_table.column("report_order", "Reports", cell_class: "reports-cell", searchable: false),
     data_table.actions_column("Change"),
   ]
