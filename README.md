@@ -2,7 +2,7 @@
 
 A forum whose moderators share one set of unread marks, so that every post gets looked at and little gets read twice.
 
-Members start threads, reply, quote, edit and report posts. Moderators also get a patrol screen, which queues the threads by their oldest unchecked or reported post, or just those that are reported, and charts how far behind the team is. They clear or hide a run of posts with one press, and Clear dismisses the reports that are drawn in it. They see an edit as a marked-up change, see which thread a teammate is reading, and can undo a slip. Under People they set standings and change names, which the Log records. NOTES.md has the rules.
+Members start threads, reply, quote, edit and report posts. Moderators also get a patrol screen, which queues the threads by their oldest unchecked or reported post, or just those that are reported, and charts how far behind the team is. They clear or hide a run of posts with one press, and Clear dismisses the reports that are drawn in it. They see an edit as a marked-up change, see which thread a teammate is reading, and can undo a slip. Under People they see how each person's reports have turned out, and set standings and change names, which the Log records. NOTES.md has the rules.
 
 ## Starting it
 
@@ -61,11 +61,12 @@ These are about changes, so they don't cover rows that an earlier release saved.
 - Undo takes back that entry's checks and reopens its reports as they were, or brings back the posts that it still hides.
 - None of the four changes anything else about any post. Each is accepted whenever the rules allow it, and refused otherwise.
 
-**Of what moderators are sent** (src/patrol.stet and src/post.stet):
+**Of what moderators are sent** (src/patrol.stet, src/post.stet and src/access.stet):
 
 - The queue has just the threads with an unchecked or reported post in view, in the order of their longest wait. So no open report of such a post is left off it, or has waited longer than its thread is said to.
 - A run has just the posts that wait for that moderator's check, and others' that are reported, in the thread's order. It takes up to 20, the reported ones first, each with the words of the revision that a press will name.
 - Each report in a run is an open one of the post that it's under, with its own time, reason and note, and none is about the moderator's own post. `access.open_reports` gives a post's ten oldest, and none to a member or its author. That a run has all of those is only tested.
+- `access.report_figures` counts each person's reports exactly, apart from those of the reader's own posts, which make no difference to it. A report counts as dismissed just while it is, and as upheld just while it isn't dismissed and its post is hidden, so never as both. Members are refused. That People shows each person those figures is only tested.
 - A cleared post has a check from someone other than its author, and a newcomer's has two from different people. No post needs more. This rests on the first check under the next heading.
 
 **Of the page** (site/src/app.stet):
@@ -96,9 +97,10 @@ These are about changes, so they don't cover rows that an earlier release saved.
 - That a member's text can't cover other text, make a link that reads as another, or swamp the page.
 - Which edits are marked (site/src/edit_size.tests), and that a run of twenty of the longest opens within about two seconds (test/rewritten_posts.mjs). The worst that was tried took three, with every line break moved in posts made of two words.
 - That the largest run opens, with 200 reports of the longest replaced wordings (test/many_reports.mjs). That took about a second and a half, and four for one made of emoji.
+- How the Reports column reads, sorts, follows changes and fits on a phone, and that its figures cost nobody their standing or their daily reports (src/report_figures.tests). People counts every report each time it's read, which took about 35 ms for 20,000 (test/report_figures.mjs).
 - That only admins give out roles.
 - That a fair renaming or standing is accepted, that an unchanged one logs nothing, and that the Log screen shows each entry.
-- The queue's counts, titles and times of reports, who is named as a reporter and which wording, what an edit is compared with, the charts, and that fair queries, posts and edits aren't refused. src/model.tests compares these with a plain model, over generated histories of posts, edits, reports, stale presses, undos, standings and roles.
+- The queue's counts, titles and times of reports, who is named as a reporter and which wording, what an edit is compared with, the charts, the figures that People is sent, and that fair queries, posts and edits aren't refused. src/model.tests compares these with a plain model, over generated histories of posts, edits, reports, stale presses, undos, standings and roles.
 - That no reply gives away a hidden thread or reply, an earlier wording or name, an email address, a check, who is a regular, another's report or a dismissal, or tells a moderator who reported their post or why, and that members are kept off the patrol screens (src/access.tests). Timing isn't compared.
 - Races, crashes, who is reading what, and the upgrade of posts that the first release saved.
 
