@@ -97,7 +97,7 @@ These are about changes, so they don't cover rows that an earlier release saved.
 - That a member's text can't cover other text, make a link that reads as another, or swamp the page.
 - Which edits are marked (site/src/edit_size.tests), and that a run of twenty of the longest opens within about two seconds (test/rewritten_posts.mjs). The worst that was tried took three, with every line break moved in posts made of two words.
 - That the largest run opens, with 200 reports of the longest replaced wordings (test/many_reports.mjs). That took about a second and a half, and four for one made of emoji.
-- How the Reports column reads, sorts, follows changes and fits on a phone, and that its figures cost nobody their standing or their daily reports (src/report_figures.tests). People counts every report each time it's read, which took about 35 ms for 20,000 (test/report_figures.mjs).
+- How the Reports column reads, sorts, follows changes and fits on a phone, and that its figures cost nobody their standing or their daily reports (src/report_figures.tests). People counts every report each time it's read, which took about 35 ms for 20,000 (test/report_figures.mjs, with REPORTS=20000).
 - That only admins give out roles.
 - That a fair renaming or standing is accepted, that an unchanged one logs nothing, and that the Log screen shows each entry.
 - The queue's counts, titles and times of reports, who is named as a reporter and which wording, what an edit is compared with, the charts, the figures that People is sent, and that fair queries, posts and edits aren't refused. src/model.tests compares these with a plain model, over generated histories of posts, edits, reports, stale presses, undos, standings and roles.

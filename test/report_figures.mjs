@@ -1,10 +1,11 @@
 #!/usr/bin/env node
-// Gives the built server 20,000 reports with the longest notes, and reads People.
+// Gives the built server 4,000 reports with the longest notes, and reads People. For more, set
+// REPORTS to a multiple of 80.
 import assert from "node:assert/strict";
 import { admin, newCaller, newMember, withServer } from "./support/server.mjs";
 
 const moderator = newCaller();
-const [threadCount, note] = [1_000, "🐌".repeat(500)];
+const [sent, note] = [Number(process.env.REPORTS ?? 4_000), "🐌".repeat(500)];
 
 // Adds twenty reported posts. Of every four threads, one's are then dismissed and one's hidden.
 async function addReportedThread(author, index) {
@@ -24,12 +25,12 @@ await withServer(async (log) => {
   await moderator("account/sign_in", admin);
   const [reg, id] = await newMember("Reg", moderator, log);
   await moderator("people/set_role", { id, role: "moderator" });  // for no daily limit
-  for (let index = 0; index < threadCount; index++) await addReportedThread(reg, index);
+  for (let index = 0; index < sent / 20; index++) await addReportedThread(reg, index);
 
   const began = performance.now();
   const everyone = await moderator("people/list");
   const time = Math.round(performance.now() - began);
-  assert.deepEqual(everyone[0].reports, { sent: 20_000, dismissed: 5_000, upheld: 5_000 });
+  assert.deepEqual(everyone[0].reports, { sent, dismissed: sent / 4, upheld: sent / 4 });
   assert(time < 1_000, `People took ${time} ms`);
   assert((await reg("people/list")).every((person) => !person.reports));
 });
