@@ -25,62 +25,61 @@ A run's Clear and Hide wait until the end of each ticked post has been in the wi
 In a run and under History, an edit's changes are marked unless more than 250 words were added or removed, where replacing a word does both. A punctuation mark, a line break or an emoji counts as a word, and so does each character of a script such as Chinese. For a larger edit, or a post of over 200 lines, the whole new wording is drawn, with a note that its changes aren't marked.
 
 ## What's proved
-`stet prove` takes Stet's store and page runtime on trust, and says nothing of a call that panics.
+The proofs take Stet's store, its accounts and its page runtime on trust, and say nothing of a call that panics. A *wording* is one version of a post, and a *press* is one Clear, Hide or Restore.
 
-**For every mutation,** including any that's added later (src/state.stet):
+**Every change to the saved data keeps these rules,** even one that's added later (src/state.stet). They limit what a change may do. They don't say that a fair one is accepted, or cover what an earlier release saved.
 
-- A new or edited post starts with no checks, and with the standing that its author is due by their role, by what a moderator has set, or by five cleared posts that aren't hidden.
-- A post that needs two checks goes on needing two until it has them, through any edits and promotions. Any other wording needs what its standing does, and what a wording needs never changes.
+- A new or edited post starts with no checks. It takes its author's standing, which goes by their role, by what a moderator has set, or by whether they have five cleared posts that aren't hidden.
+- A newcomer's wording needs two checks, and any other needs one. But a post that needs two goes on needing two until it has them, through any edits and promotions.
+- What a wording needs never changes. So undoing a check after the post was edited doesn't make the new wording need more.
 - Only moderators give checks, and each gives or takes back only their own. Each check is logged as a Clear of that very wording.
-- A post's wait for checks begins when it's written, and begins again only when it's edited after being cleared.
-- A replaced wording counts as cleared just if it was, and stops only if a check of it is undone.
+- A post's wait for checks begins when it's written, and begins again only if it's edited after being cleared.
+- An earlier wording counts as cleared only if it was cleared, and stays so unless a check of it is undone.
 - Only a moderator hides or restores a post, and never their own. A hidden post takes no edits, and a hidden thread no replies.
-- Someone is only renamed, or has their standing set by hand, by a moderator of a higher role. That's logged with who did it, to whom, their name until then, what was set and when. Such an entry never changes. Removing a name or a standing isn't covered, and is checked as it runs.
+- Only someone of a higher role renames a person or sets their standing. That's logged for good, with who did it, to whom, their name until then, what was set and when.
 - Nobody posts in another's name or edits another's post, and no post or wording is ever lost or rewritten.
-- Each wording is counted against its writer, and a member who has 300 for the day can add no more. Moderators can, and a restart forgets the counts.
-- A report is in its sender's name, has the time that it was sent, and names a wording of another's post that isn't hidden. It's never lost or rewritten. A member who has 20 for the day can add no more.
-- A report is only dismissed by a moderator other than the post's author, with a logged Clear that names both it and the post's current wording, while that isn't hidden. Only undoing that Clear reopens it.
-- Each post is reported since its oldest open report, and isn't reported if it has none, provided that was so before the change.
-- Only moderators add to the log. An entry never changes, except that its moderator can mark it undone.
+- A member whose count has reached 300 posts and edits can add no more, and the same goes for 20 reports. That the counts start again at midnight UTC is only tested, and a restart forgets them.
+- A report has its sender's name and the time that it was sent, and is about another's post that wasn't hidden then. It's never lost or rewritten.
+- A report is only dismissed by a moderator other than the post's author, and not while the post is hidden. That takes a logged Clear of both the report and the post's current wording. Only undoing that Clear reopens it.
+- A post counts as reported just while it has an open report, and since the oldest of those.
+- Only moderators add to the Log. An entry never changes, except that its moderator can mark a press undone.
 - The charts' saved figures change only for the present hour.
 
-These are about changes, so they don't cover rows that an earlier release saved.
+**Reporting a post** (src/reporting.stet):
 
-**Of a report** (src/reporting.stet):
+- A report is accepted whenever the rules allow it and refused otherwise, whatever checks and other people's reports the post has. A repeat changes nothing.
+- It's saved as it was sent. It changes nothing about any post but how long that has been reported, and no standing that was set by hand.
 
-- It's accepted whenever the rules allow it and refused otherwise, whatever checks and other people's reports the post has. A repeat changes nothing.
-- It's saved as it was sent, and changes nothing about any post but how long that has been reported. Nor does it change a standing that was set by hand.
+**A moderator's presses, and Undo** (src/press_specs.stet):
 
-**Of each press** (src/press_specs.stet):
-
-- Clear gives the moderator's check to each waiting post that it names by its current wording.
-- Clear dismisses just the open reports that it names under the current wording of a post in view. That gives no check.
-- Hide hides each post in view that it names by its current wording, or by any wording if the moderator insists.
+- Clear gives the moderator's check to each post that waits for it, if the press names that post's current wording.
+- Clear dismisses just the open reports that it names, unless their post is hidden or has been edited since. Dismissing gives no check.
+- Hide hides each post whose current wording it names. If the moderator insists, it also hides those that have been edited since.
 - Restore brings back one post, if that's still hidden by the press that the moderator saw.
-- Each of those logs just the wordings that it covered, and the reports that it dismissed.
-- Undo takes back that entry's checks and reopens its reports as they were, or brings back the posts that it still hides.
-- None of the four changes anything else about any post. Each is accepted whenever the rules allow it, and refused otherwise.
+- Each press logs just the wordings that it covered, and the reports that it dismissed.
+- Undoing a Clear takes back its checks and reopens its reports. Undoing a Hide brings back the posts that it still hides. A Restore can't be undone.
+- None of these changes anything else about any post. Each is accepted whenever the rules allow it, and refused otherwise.
+- A cleared post has a check from someone other than its author, and one that needs two has them from two different moderators (src/post.stet). This relies on a post never holding its author's check or the same check twice, which is checked as it runs.
 
-**Of what moderators are sent** (src/patrol.stet, src/post.stet and src/access.stet):
+**What moderators are sent** (src/patrol.stet and src/access.stet). That the screens draw it correctly is only tested.
 
-- The queue has just the threads with an unchecked or reported post in view, in the order of their longest wait. So no open report of such a post is left off it, or has waited longer than its thread is said to.
-- A run has just the posts that wait for that moderator's check, and others' that are reported, in the thread's order. It takes up to 20, the reported ones first, each with the words of the revision that a press will name.
-- Each report in a run is an open one of the post that it's under, with its own time, reason and note, and none is about the moderator's own post. `access.open_reports` gives a post's ten oldest, and none to a member or its author. That a run has all of those is only tested.
-- `access.report_figures` counts each person's reports exactly, apart from those of the reader's own posts, which make no difference to it. A report counts as dismissed just while it is, and as upheld just while it isn't dismissed and its post is hidden, so never as both. Members are refused. That People shows each person those figures is only tested.
-- A cleared post has a check from someone other than its author, and a newcomer's has two from different people. No post needs more. This rests on the first check under the next heading.
+- The queue has just the threads with an unchecked or reported post that isn't hidden, with the longest wait first. No open report of such a post has waited longer than the queue says its thread has.
+- A run has just the posts that wait for that moderator's check, and other people's reported posts that aren't hidden. It takes up to 20, choosing the reported ones first, and lists them in the thread's order with their current wordings.
+- Each report in a run is an open report of the post that it's under, with its own time, reason and note. None is about the moderator's own post. That the run has all of a post's ten oldest is only tested.
+- Each person's reports are counted exactly, leaving out those of the reader's own posts. A report counts as dismissed just while it is, and as upheld just while its post is hidden and it isn't dismissed, so never as both. Members are refused the figures. That People gives each person their own figures is only tested.
 
-**Of the page** (site/src/app.stet):
+**What members are sent of a post** (src/access.stet, src/privacy.stet and src/threads.stet). These proofs cover one post or title at a time. That no whole reply gives these things away is only tested, and so is that nothing leaks from the Log or from a standing that's set by hand.
 
-- Only the run's screen sends Clear, and that names only the ticked wordings of a run that the page holds, whose ends it has noted as seen, and only the reports that those posts had then. No proof can say what's drawn, so that this is the run on the screen, and that those ends were in the window, is only tested.
-- Reported only lists just the threads that the server says are reported, by the time that it gives (site/src/queue_filter.stet).
-- It only insists on hiding a wording that its press doesn't name after a yes in a dialog.
+- Only its author and the moderators can read a hidden post or an earlier wording. For anyone else, those words make no difference to any post or title.
+- A member is sent the same post whatever checks it has had, wherever it is in the queue, whichever press hid it, and whether it was written as a newcomer or as a regular.
+- It's also the same whoever else has reported it, and whether or not the reader's own report has been dismissed.
+- A post's history comes at most ten wordings at a time.
 
-**Of what members are sent** (src/access.stet and src/privacy.stet):
+**The page** (site/src/app.stet and site/src/queue_filter.stet):
 
-- There's one way to read a post's words, and it gives hidden or earlier ones only to their author and the moderators. For anyone else, they make no difference to how any post or title is shown.
-- A post's history comes at most ten wordings at a time (src/threads.stet).
-- A post is shown to a member in the same way whatever checks it has had, wherever it is in the queue, whichever press hid it, and whether a newcomer or a regular wrote it.
-- It's also shown in the same way whoever else has reported it, and whether or not the reader's own report has been dismissed. These proofs stop at a single post, and whole replies are only tested.
+- Only a run's screen sends Clear. It names only ticked wordings whose ends the page has noted as seen, and only the reports that the page holds under them. That those are the ones on the screen, and that their ends really were in the window, is only tested.
+- The page doesn't insist on hiding an edited post until the moderator has said yes in a dialog. That it asks each time, and about the right posts, is only tested.
+- The Reported only filter keeps just the threads that the server says are reported. That the screens use it, and list the oldest report first, is only tested.
 
 ## What's checked as it runs
 - A post can't hold its author's check, the same check twice, or more than it needs.
@@ -103,6 +102,8 @@ These are about changes, so they don't cover rows that an earlier release saved.
 - The queue's counts, titles and times of reports, who is named as a reporter and which wording, what an edit is compared with, the charts, the figures that People is sent, and that fair queries, posts and edits aren't refused. src/model.tests compares these with a plain model, over generated histories of posts, edits, reports, stale presses, undos, standings and roles.
 - That no reply gives away a hidden thread or reply, an earlier wording or name, an email address, a check, who is a regular, another's report or a dismissal, or tells a moderator who reported their post or why, and that members are kept off the patrol screens (src/access.tests). Timing isn't compared.
 - Races, crashes, who is reading what, and the upgrade of posts that the first release saved.
+
+REVIEWS.md has cases that these tests miss: links that read as another, text that swamps a run, and small edits that aren't marked.
 
 The daily limits are for each account, so someone with many email addresses can still fill the server or the patrol.
 
