@@ -67,3 +67,100 @@ test "it stays unticked through a reload and an edit, until its run is opened fr
     expect tab.is_checked("Include post 2")
   })
 }
+
+// ## Any way of looking elsewhere
+
+type Move =
+  | toggle(pick: u8)
+  | reword(pick: u8)
+  | read_thread
+  | open_afresh
+  | back
+  | forward
+  | reload
+
+type Moves = List<Move> where it.size <= 14
+
+// Mo's tab, and what he has done in it. Each stop in its history has the ticks that he should find
+// there, or none if it isn't the run.
+type Browsing { tab: BrowserTab, stops: List<List<Bool>?>, position: Int = 0 }
+
+fn Browsing.ticks_due(self) -> List<Bool>? { @stops[@position] }
+
+fn Browsing.follow(edit self, link: Str, ticks_due: List<Bool>?) {
+  press(@tab, link)
+  @position += 1
+  @stops.truncate(@position)
+  @stops.push(ticks_due)
+}
+
+fn Browsing.open_afresh(edit self) {
+  if @tab.address() != "/patrol" { @follow(css("nav [href='/patrol']"), none) }
+  @follow(css(queue_row), [true, true, true])
+}
+
+// His choice holds wherever he comes back to a run that he had opened by then.
+fn Browsing.toggle(edit self, index: Int) {
+  due = @ticks_due() else return
+  @tab.click("Include post {index + 1}")
+  for edit stop in @stops {
+    if edit stop is some(boxes) { boxes[index] = not due[index] }
+  }
+}
+
+fn Browsing.go_back(edit self) {
+  if @position == 0 { return }
+  @tab.back()
+  @position -= 1
+}
+
+fn Browsing.go_forward(edit self) {
+  if @position == @stops.size - 1 { return }
+  @tab.forward()
+  @position += 1
+}
+
+test "however a moderator comes back to a run, a press leaves out just what they unticked" (
+  moves: Moves,
+  hides: Bool,
+) {
+  set_time_limit(5m)
+  play(() => {
+    (mo, reg, sue) = (moderator("mo"), regular("reg"), joined("sue"))
+    var bodies: List<Text> = ["Help", "Beer", "Wool"]
+    id = thread_by(reg, "Slugs", bodies)
+    for number in 1..=3 { sue.send(report_of(id, number)) }
+    var browsing = Browsing { tab: mo.open_tab("/patrol/1"), stops: [[true, true, true]] }
+    tab = copy browsing.tab
+    for move in [Move.toggle(0)] + moves + [Move.read_thread] {
+      match move {
+        :toggle(pick) => browsing.toggle(pick % 3)
+        :reword(pick) => if browsing.ticks_due() is none {
+          index = 1 + Int(pick) % 2
+          bodies[index] = reg.send(rewording(id, index + 1, bodies[index], "{bodies[index]}!")).body
+        }
+        :read_thread => if browsing.ticks_due() is not none {
+          browsing.follow("Read the whole thread", none)
+        }
+        :open_afresh => browsing.open_afresh()
+        :back => browsing.go_back()
+        :forward => browsing.go_forward()
+        :reload => tab.reload()
+      }
+
+      wait(2s)
+      if browsing.ticks_due() is some(due) { expect ticks(tab) == due }
+    }
+
+    while browsing.ticks_due() is none { browsing.go_back() }
+    wait(2s)
+    due = browsing.ticks_due() else panic("he's back at the run")
+    count = due.count(it => it).with_noun("post", "posts")
+    if due.has(true) {
+      press(tab, if hides { "Hide {count}" } else { "Clear {count}" })
+    }
+
+    left_out = [0, 1, 2].filter(index => not due[index]).map(index => copy bodies[index])
+    expect offered_to(mo, id) == left_out and reporters_in(mo, id).size == left_out.size
+  })
+}
