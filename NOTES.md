@@ -18,7 +18,7 @@ The patrol:
 2. A post stays on the patrol until it's hidden, or is cleared and has no open report.
 3. A regular's post needs one moderator. A post written by a newcomer is first cleared only by two different ones, whatever edits and promotions come between.
 4. No moderator's check counts on their own post. Nor can they hide or restore it.
-5. Clearing covers only the wording that was on the moderator's screen, and never one whose end hasn't been in their window. Later replies and edits stay unchecked.
+5. Clearing covers only the wording that was on the moderator's screen, and never one whose end hasn't been in their window. Later replies and edits stay unchecked. A post that the moderator has unticked is never cleared or hidden with its run, nor are its reports dismissed, because they looked elsewhere and came back.
 6. A check is only ever given by the moderator whose name is on it.
 7. The thread whose post has waited longest comes first, unless the moderator has chosen Reported only.
 
@@ -56,6 +56,7 @@ Reports:
 - A run has up to 20 posts of one thread, drawn in the thread's order. It leaves out the moderator's own, and those that they've checked unless they're reported. If more wait, it takes the reported ones first, and the earliest in the thread of each kind.
 - An open run doesn't take in new replies, edits or reports, or a post that has left the patrol and come back, until its moderator asks or finishes it. It can't be cleared or hidden whole in its first 0.7 seconds.
 - A run's Clear and Hide wait until the end of each ticked wording has been in the window. Until then the screen says so, and a press only scrolls toward the first that hasn't, by a windowful at most. No press decides in the 0.7 seconds after that, and a held key acts once. A post's own Hide doesn't wait.
+- What a moderator has unticked stays unticked after Back, Forward or a reload, even if it has been edited. That's for their account and that tab alone. A run that's opened afresh has every post ticked, even from its own row in the queue beside it, and Back then finds the earlier one's posts still unticked.
 - Hide leaves out a post that has been edited since it was first drawn, and then offers to hide it anyway.
 - Everyone sees that a post was hidden, whose it was and why. It can't be edited, and doesn't count toward becoming a regular. What others have quoted from it stays.
 - Hiding an opening post takes the thread off other members' lists, and closes it. Its replies can still be read by their links, and still need checking.

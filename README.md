@@ -89,6 +89,7 @@ The proofs take Stet's store, its accounts and its page runtime on trust, and sa
 
 ## What's only tested
 - That Clear covers all and only the posts that are drawn and ticked, and the reports under them, over generated sittings in src/run_screen.tests. The rest of the page has example scenes, including which posts its Hide names.
+- That an unticked post stays out of a press, over generated mixes of links, Back, Forward, reloads and edits (src/unticking.tests). The ticks are kept in the tab's storage, so a browser that refuses the page any can't keep them.
 - That Clear and Hide scroll until every ticked end has been in the window, and that a held key or a double click doesn't then decide (src/scrolling.tests, which needs Chromium).
 - That a post which drops out of an open run stays out until the moderator asks, and that what the run says of its checks is up to date (src/teamwork.tests).
 - That a report names the wording that was there when its form was opened (src/reporting.tests), and what the patrol's screens show of reports, including that Start patrolling and Next thread follow Reported only (src/reported_run.tests).

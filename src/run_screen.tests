@@ -297,7 +297,7 @@ fn Sitting.clear(edit self, overtaken_at: u8?) {
     == unedited.map(post => post.number)
   dismissed = notes_under(unedited).filter(note => is_drawn[note])
   expect @open_notes() == is_drawn.keys().filter(note => not dismissed.has(note))
-  if @tab.address() != "/patrol/1" { @tab.visit("/patrol/1") }
+  if not @tab.address().starts_with("/patrol/1") { @tab.visit("/patrol/1") }
 }
 
 test "whatever happens while a run is open, Clear covers just what's drawn and ticked" (

@@ -164,3 +164,13 @@ test "however a moderator comes back to a run, a press leaves out just what they
     expect offered_to(mo, id) == left_out and reporters_in(mo, id).size == left_out.size
   })
 }
+
+test "a post can be unticked when the browser's storage is full" {
+  play(() => {
+    tab = moderator("mo").open_tab("/patrol/{thread_by(regular("reg"), "Slugs", ["A", "B", "C"])}")
+    tab.set_storage_full(true)
+    press(tab, "Include post 1")
+    press(tab, "Include post 3")
+    expect ticks(tab) == [false, true, false]
+  })
+}

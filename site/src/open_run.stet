@@ -38,6 +38,12 @@ pub fn OpenRun.set_ticked(edit self, number: Int, is_ticked: Bool) {
   if is_ticked { _ = @unticked.swap_remove(number) } else { _ = @unticked.add(number) }
 }
 
+// Other ticks make it another run, which has to settle as a new one does.
+pub fn OpenRun.restore_ticks(edit self, take unticked: Set<Int>) {
+  if unticked != @unticked { @times_shown += 1 }
+  @unticked = unticked
+}
+
 pub fn OpenRun.still_open(self, due: [SeenPost]) -> List<RunPost> {
   @posts.filter(post => @freshness_of(post, due) is :current)
 }

@@ -4,11 +4,13 @@
 // announced, but aren't drawn until the moderator asks, so nothing can slip in just ahead of their
 // press.
 import router
+import storage
 import widgets/shortcuts
 import ../../share/reasons { Reason }
 import ../../src/decision { SeenPost }
 import ../../src/patrol
 import ../../src/presence
+import ./kept_ticks { Click, KeptTicks }
 import ./open_run { OpenRun, as_seen, end_of, reports_under }
 import ./patrol_layout { PatrolLayout }
 import ./presses { posts, reports }
@@ -27,12 +29,18 @@ var usual_reason = Reason.against_rules
 
 type Press = clear | hide(List<SeenPost>, Reason)
 
-view RunScreen(id: Int) at "/patrol/{id}" in PatrolLayout {
+view RunScreen(id: Int, edit since: Size? = none) at "/patrol/{id}" in PatrolLayout {
   live run = await Server.patrol.run(id)
   live queue = await Server.patrol.queue()
   live threads = listed(@queue, queue_filter.is_reported_only)
   live readers = await Server.presence.teammates()
-  var shown = OpenRun { thread_id: id, posts: @run.posts }
+  live kept = storage.slot("ticks/{id}", KeptTicks {}, area: :session)
+  live start = @kept.value.start(@since, router.arrival)
+  var shown = OpenRun {
+    thread_id: id,
+    posts: @run.posts,
+    unticked: @kept.value.unticked_since(@start),
+  }
   var has_settled = false
   var listener = shortcuts.Listener()
 
@@ -52,6 +60,14 @@ view RunScreen(id: Int) at "/patrol/{id}" in PatrolLayout {
     restart on @due
 
     @shown.drop_stale(@due)
+  }
+
+  // The screen stays when only `since` changes, as at a click on its own row in the queue.
+  task follow_address {
+    restart on @since
+
+    @shown.restore_ticks(@kept.value.unticked_since(@start))
+    @since = if @kept.value.clicks.is_empty() { none } else { @start }
   }
 
   task settle {
@@ -99,6 +115,12 @@ view RunScreen(id: Int) at "/patrol/{id}" in PatrolLayout {
     } else {
       @shown.show(@still_open)
     }
+  }
+
+  fn tick(number: Int, is_ticked: Bool) {
+    @since = @start
+    @shown.set_ticked(number, is_ticked)
+    @kept.change(it => it.clicks.push(Click { number, is_ticked }))
   }
 
   fn scroll_or_press(button: Press) {
@@ -149,7 +171,7 @@ view RunScreen(id: Int) at "/patrol/{id}" in PatrolLayout {
         latest={@run.posts.first_where(it => it.number == post.number)}
         freshness={@shown.freshness_of(post, @due)}
         is_ticked={@shown.is_ticked(post.number)}
-        on.tick={@shown.set_ticked(post.number, value)}
+        on.tick={tick(post.number, value)}
         on.hide={press(:hide([as_seen(post)], value))}
       />
     }
