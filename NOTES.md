@@ -1,7 +1,7 @@
 # Notes
 
 ## Open questions
-- Should a moderator's People count the reports of that moderator's own posts? The ticket for the Reports column counts every report, but then a moderator whose post is reported could see whose figure went up, which breaks rule 14. So those reports are left out for that moderator alone, and two moderators can see different figures for one person. Counting them would mean giving up rule 14 for moderators.
+None.
 
 ## Rules that always hold
 Who may see and do what:
@@ -97,5 +97,5 @@ How reports have turned out:
 
 - Under People, Reports reads like "5 sent, 3 dismissed, 1 upheld", for moderators and disabled people too. It's empty if there's nothing to count.
 - Sent counts a person's reports, however old, but not repeats or refusals. Dismissed counts those that a Clear has dismissed, unless that's undone. Upheld counts those that aren't dismissed and whose own post is hidden now, for any reason.
-- No figure counts a report of the reader's own post, even once it's dismissed or upheld. The screen always says so.
+- No figure counts a report of the reader's own post, even once it's dismissed or upheld, since that would break rule 14. So two moderators can see different figures for one person. The screen always says that those are left out.
 - The column sorts by the number dismissed, and then by the number sent. Empty cells come last in both directions, and the search doesn't read it.
