@@ -1,0 +1,56 @@
+// An edit's marks mustn't keep a moderator from reading what members read.
+import calls { Edit }
+import test_tabs { BrowserTab, css }
+import server/scenarios
+import ../site/src/viewport { Viewport }
+import ./cast { TallWindow, clear_by, moderator, regular, thread_by }
+import ./main { play }
+import ./posting
+import ./wording { Wording }
+
+with scenarios, test_tabs, Viewport = TallWindow {}
+
+const thanks = Wording { title: "Gardens", body: "Thanks for the photos of your garden." }
+
+// Mo's run of a post that was cleared as `thanks`, with its History open.
+fn run_after(edited: Wording) -> BrowserTab {
+  (mo, reg) = (moderator("mo"), regular("reg"))
+  clear_by(mo, thread_by(reg, "Gardens", [thanks.body]))
+  _ = reg.send(Server.posting.reword(1, 1, Edit.of(thanks, edited)))
+  tab = mo.open_tab("/patrol/1")
+  tab.click("History of post 1")
+  tab
+}
+
+test "an edit that's written backward is drawn whole, as the thread draws it" {
+  play(() => {
+    threat = " \u{202e}evil uoy erehw wonk I"
+    edited = if each(false, true) {
+      Wording { ..thanks, title: "Gardens{threat}" }
+    } else {
+      Wording { ..thanks, body: "{thanks.body}{threat}" }
+    }
+
+    tab = run_after(edited)
+    expect tab.count(css(".changes")) == 0
+    for place in [".wording", "dialog .post:last-child"] {
+      expect tab.has_text(css(place), threat) and tab.has_text(css(place), "changes aren't marked")
+    }
+  })
+}
+
+test "an ordinary edit is marked, in any script" {
+  play(() => {
+    addition = each(
+      " They're lovely.",
+      " شكرا على 12 صورة.",
+      " תודה",
+      " می\u{200c}خواهم",
+      " ขอบคุณ",
+      " 谢谢",
+      " ❤\u{fe0f} 👩\u{200d}🌾 1\u{fe0f}\u{20e3}",
+    )
+    tab = run_after(Wording { ..thanks, body: "{thanks.body}{addition}" })
+    expect tab.texts(css(".changes ins")) == [Text(addition.trim()), Text(addition.trim())]
+  })
+}
