@@ -1,0 +1,96 @@
+#!/usr/bin/env node
+// Edits cleared posts in mixed directions, and compares what Chromium draws for a moderator with
+// what it draws in the thread, letter by letter and from left to right.
+import assert from "node:assert/strict";
+import { withTab } from "./support/chromium.mjs";
+import { admin, newCaller, newMember, waitFor, withServer } from "./support/server.mjs";
+
+const moderator = newCaller();
+
+let seed = 1;
+const below = (count) => (seed = (seed * 48_271) % 2_147_483_647) % count;
+const pick = (choices) => choices[below(choices.length)];
+
+const words = ["I ", "know ", "you ", "שם ", "גן ", "بيت ", "ورد ", "園", "\n", "\t"];
+const figures = ["1", "23", "٤", "-", "/", ":", "%", "$", ".", " ", "(", ")"];
+const invisible = [..."\u202a\u202b\u202c\u202d\u202e\u2066\u2067\u2068\u2069\u200e\u200f\u061c\u200b\u200c\u200d\u00ad\ufe0f\r\u2029"];
+
+// A short text, and the same with some of its parts replaced, added or removed.
+function newEdit() {
+  const choices = [...words, ...figures, ...figures, ...(below(3) ? [] : invisible)];
+  const was = [pick(["so ", "אז "]), ...Array.from({ length: 10 }, () => pick(choices))];
+  const now = was.map((part, i) => (i === 0 || below(4) ? part : pick(["", pick(choices), part + pick(choices)])));
+  return [was.join(""), `${now.join("")} x`];
+}
+
+// The letters in each match, as they lie on the screen. This runs in the page.
+function read(selector) {
+  return [...document.querySelectorAll(selector)].map((element) => {
+    const [letters, texts] = [[], document.createTreeWalker(element, NodeFilter.SHOW_TEXT)];
+    for (let text; (text = texts.nextNode()); ) {
+      const remark = text.parentElement.closest("del, small, .prose-note, .prose-toolbar, .report");
+      if (remark && element.contains(remark)) continue;
+      for (const { 0: letter, index } of text.data.matchAll(/[^\p{C}\p{M}\p{Z}¶]/gu)) {
+        const range = new Range();
+        range.setStart(text, index);
+        range.setEnd(text, index + letter.length);
+        const { x, y, width, height } = range.getBoundingClientRect();
+        letters.push({ letter, x: x + width / 2, y: y + height / 2 });
+      }
+    }
+    letters.sort((a, b) => (Math.abs(a.y - b.y) > 10 ? a.y - b.y : a.x - b.x));
+    return letters.map((it) => it.letter).join("");
+  });
+}
+
+// The first edit is of the thread's title, and each of the others is of a reply.
+async function checkThread(tab, author, edits) {
+  const wordingOf = (text, i) => (i === 0 ? { title: text, body: "Help" } : { body: text });
+  const [before, after] = [0, 1].map((side) => edits.map((edit, i) => wordingOf(edit[side], i)));
+  const thread_id = await author("posting/start_thread", before[0]);
+  const readAll = (selector, count) => waitFor(selector, async () => {
+    const found = await tab.run(read, selector);
+    return found.length === count && found.every(Boolean) && found;
+  });
+  const readThread = async () => {
+    await tab.visit(`/threads/${thread_id}`);
+    const [title, ...bodies] = await readAll("h1, .post-body", edits.length + 1);
+    return bodies.with(0, title + bodies[0]);
+  };
+  const compare = (place, drawn, due) => drawn.forEach((text, i) =>
+    assert.equal(text, due[i], `${place} reads ${text} for ${due[i]}, after ${escape(edits[i].join(" => "))}`));
+
+  for (const { body } of before.slice(1)) await author("posting/reply", { thread_id, body });
+  const run = edits.map((_, i) => ({ number: i + 1, revision: 1 }));
+  await moderator("deciding/clear", { thread_id, run });
+  const membersRead = await readThread();
+  for (const [i, seen] of run.entries()) {
+    await moderator("reporting/file", { thread_id, seen, reason: "abuse" });
+    await author("posting/reword", { thread_id, number: seen.number, change: { was: before[i], now: after[i] } });
+  }
+
+  const membersNowRead = await readThread();
+  await tab.visit(`/patrol/${thread_id}`);
+  compare("the run", await readAll(".wording", edits.length), membersNowRead);
+  compare("the report", await readAll(".report blockquote", edits.length), membersRead);
+  await tab.run(() => document.querySelector("[aria-label='History of post 1']").click());
+  compare("History", await readAll("dialog .post:last-child", 1), membersNowRead);
+  return tab.run(() => document.querySelectorAll(".wording .changes").length);
+}
+
+await withServer(async (log) => {
+  await moderator("account/sign_in", admin);
+  const [reg, id] = await newMember("Reg", moderator, log);
+  await moderator("people/set_role", { id, role: "moderator" });  // for no daily limit
+
+  await withTab(moderator.cookie, async (tab) => {
+    const threat = ["Thanks.", "Thanks. \u202eevil uoy erehw wonk I"];
+    await checkThread(tab, reg, [threat, threat, ["שם גן 1:x:23 so", "שם גן 1:23 so"], ["\u202e\rI know", "So"]]);
+    assert.deepEqual(await tab.run(read, ".wording"), ["Thanks.IknowwhereyouliveHelp", "Thanks.Iknowwhereyoulive", "1:23ןגםשso", "So"]);
+
+    const threads = Number(process.env.THREADS ?? 15);
+    let marked = 0;
+    for (let i = 0; i < threads; i++) marked += await checkThread(tab, reg, Array.from({ length: 20 }, newEdit));
+    assert(marked > threads * 10, `only ${marked} edits were marked`);
+  });
+});
