@@ -21,7 +21,11 @@ pub fn KeptTicks.start(self, in_address: Size?, arrival: Arrival) -> Size {
 pub fn KeptTicks.unticked_since(self, start: Size) -> Set<Int> {
   var unticked = Set<Int>()
   for click in @clicks[start..] {
-    if click.is_ticked { _ = unticked.swap_remove(click.number) } else { _ = unticked.add(click.number) }
+    if click.is_ticked {
+      _ = unticked.swap_remove(click.number)
+    } else {
+      _ = unticked.add(click.number)
+    }
   }
 
   unticked

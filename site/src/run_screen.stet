@@ -41,6 +41,7 @@ view RunScreen(id: Int, edit since: Size? = none) at "/patrol/{id}" in PatrolLay
     posts: @run.posts,
     unticked: @kept.value.unticked_since(@start),
   }
+
   var has_settled = false
   var listener = shortcuts.Listener()
 
