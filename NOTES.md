@@ -37,6 +37,10 @@ Reports:
 15. A report counts as dismissed or upheld only while it is, and never as both.
 16. Showing how people's reports have turned out changes no post, report, standing or daily limit. Nobody is warned, limited or disabled because of those figures.
 
+What's drawn:
+
+17. A run and History show the words that members read, in the same order, title included.
+
 ## Other rules
 - Posts appear at once, without waiting for the patrol.
 - Five cleared posts make a regular. One moderator can also make someone a regular early, or keep them a newcomer.

@@ -24,6 +24,8 @@ A run's Clear and Hide wait until the end of each ticked post has been in the wi
 ## Which edits are marked
 In a run and under History, an edit's changes are marked unless more than 250 words were added or removed, where replacing a word does both. A punctuation mark, a line break or an emoji counts as a word, and so does each character of a script such as Chinese. For a larger edit, or a post of over 200 lines, the whole new wording is drawn, with a note that its changes aren't marked.
 
+So it is wherever marks could read differently from the thread. That's if the edit adds an invisible character, other than the joiners that emoji and some scripts are written with, or if the new wording has one of Unicode's direction controls. It's also if a line has right-to-left letters, and what's struck out has a tab or may be inside a number.
+
 ## What's proved
 The proofs take Stet's store, its accounts and its page runtime on trust, and say nothing of a call that panics. A *wording* is one version of a post, and a *press* is one Clear, Hide or Restore.
 
@@ -95,6 +97,7 @@ The proofs take Stet's store, its accounts and its page runtime on trust, and sa
 - That a report names the wording that was there when its form was opened (src/reporting.tests), and what the patrol's screens show of reports, including that Start patrolling and Next thread follow Reported only (src/reported_run.tests).
 - That a saved press brings no warning on a reload (src/leaving.tests).
 - That a member's text can't cover other text, make a link that reads as another, or swamp the page.
+- That a run, a reported wording and History draw letters in the same order as the thread, over 300 generated edits (test/reading_order.mjs).
 - Which edits are marked (site/src/edit_size.tests), and that a run of twenty of the longest opens within about two seconds (test/rewritten_posts.mjs). The worst that was tried took three, with every line break moved in posts made of two words.
 - That the largest run opens, with 200 reports of the longest replaced wordings (test/many_reports.mjs). That took about a second and a half, and four for one made of emoji.
 - How the Reports column reads, sorts, follows changes and fits on a phone, and that its figures cost nobody their standing or their daily reports (src/report_figures.tests). People counts every report each time it's read, which took about 35 ms for 20,000 (test/report_figures.mjs, with REPORTS=20000).

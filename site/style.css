@@ -38,7 +38,8 @@ fieldset[name=code] { display: contents }
 .wording { display: grid; grid-template-columns: inherit; gap: inherit }
 .report { display: grid; grid-template-columns: inherit; gap: .35rem; padding: .6rem .75rem; border-radius: var(--radius); background: var(--muted); overflow-wrap: anywhere }
 .report > .row { --gap: .25rem .5rem }
-.report p { margin: 0; white-space: pre-line }
+.report p { margin: 0; white-space: pre-wrap }
+.report .note { white-space: pre-line }
 .report .run-together { white-space: normal }
 .report blockquote { margin: 0; padding: .3rem .8rem; background: var(--background); color: inherit }
 .to-dismiss { display: block; color: var(--foreground) }
@@ -46,6 +47,11 @@ fieldset[name=code] { display: contents }
 #run-status { position: sticky; top: 3.25rem; z-index: 1; margin: -.4rem -.25rem; padding: .4rem .25rem; background: var(--background); font-size: .85rem }
 h1, .author, .post-title, .post-body { overflow-wrap: anywhere }
 textarea { min-height: 7rem }
+
+/* A wording's letters are in the thread's order wherever it's drawn, and a title is one line. */
+.changes [dir] { direction: ltr }
+.changes del { unicode-bidi: isolate }
+.changes h4, .report strong { white-space: normal }
 
 /* A member's stacked accents would otherwise cover whatever is above them. */
 h1, .author, .post-title, .post-body > *, .changes :is(div, p), .remark, .reporter, .report p, .queued-title, .list :is(div, small) { clip-path: inset(-.4em) }

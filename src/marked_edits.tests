@@ -12,11 +12,11 @@ with scenarios, test_tabs, Viewport = TallWindow {}
 
 const thanks = Wording { title: "Gardens", body: "Thanks for the photos of your garden." }
 
-// Mo's run of a post that was cleared as `thanks`, with its History open.
-fn run_after(edited: Wording) -> BrowserTab {
+// Mo's run of a post that was cleared and then edited, with its History open.
+fn run_after(edited: Wording, was: Wording = thanks) -> BrowserTab {
   (mo, reg) = (moderator("mo"), regular("reg"))
-  clear_by(mo, thread_by(reg, "Gardens", [thanks.body]))
-  _ = reg.send(Server.posting.reword(1, 1, Edit.of(thanks, edited)))
+  clear_by(mo, thread_by(reg, "Gardens", [was.body]))
+  _ = reg.send(Server.posting.reword(1, 1, Edit.of(was, edited)))
   tab = mo.open_tab("/patrol/1")
   tab.click("History of post 1")
   tab
@@ -52,5 +52,13 @@ test "an ordinary edit is marked, in any script" {
     )
     tab = run_after(Wording { ..thanks, body: "{thanks.body}{addition}" })
     expect tab.texts(css(".changes ins")) == [Text(addition.trim()), Text(addition.trim())]
+  })
+}
+
+test "so is a word or a number that's replaced in a right-to-left line" {
+  play(() => {
+    was = Wording { ..thanks, body: "شكرا على 12 صورة من حديقتك." }
+    tab = run_after(Wording { ..was, body: "شكرا على 13 صورة من بيتك." }, was: was)
+    expect tab.texts(css(".wording :is(del, ins)")) == ["12", "13", "حديقتك", "بيتك"]
   })
 }

@@ -88,9 +88,10 @@ await withServer(async (log) => {
     await checkThread(tab, reg, [threat, threat, ["שם גן 1:x:23 so", "שם גן 1:23 so"], ["\u202e\rI know", "So"]]);
     assert.deepEqual(await tab.run(read, ".wording"), ["Thanks.IknowwhereyouliveHelp", "Thanks.Iknowwhereyoulive", "1:23ןגםשso", "So"]);
 
-    const threads = Number(process.env.THREADS ?? 15);
     let marked = 0;
-    for (let i = 0; i < threads; i++) marked += await checkThread(tab, reg, Array.from({ length: 20 }, newEdit));
-    assert(marked > threads * 10, `only ${marked} edits were marked`);
+    for (let i = 0; i < 15; i++) marked += await checkThread(tab, reg, Array.from({ length: 20 }, newEdit));
+
+    // Most of these are too tangled to mark, but the rest have to put the marks to the test.
+    assert(marked > 100, `only ${marked} of 300 edits were marked`);
   });
 });

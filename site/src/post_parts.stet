@@ -1,11 +1,12 @@
 // The parts of a post that the forum and the patrol both draw.
 import avatar { Avatar }
 import extra/diff_view
-import extra/prose_diff { Paragraph, Span }
+import extra/prose_diff { Paragraph, Row, Span }
 import widgets/relative_time { RelativeTime }
 import ../../share/paging { page_of }
 import ../../src/standing { Standing }
 import ../../src/wording { Wording }
+import ./edit_reading { reads_the_same }
 import ./edit_size
 import ./post_text
 
@@ -60,17 +61,33 @@ pub view WholeWording(wording: Wording) {
 
 // The whole of the later wording is drawn, since that's what a check vouches for.
 pub view Changes(before: Wording, after: Wording) {
-  (was, now) = (paragraphs(before), paragraphs(after))
-
-  if max(was.size, now.size) > most_parts {
-    <small class="muted">"This has too many lines for its changes to be marked."</small>
-    <WholeWording wording={after}/>
-  } else if not edit_size.is_small(before.body, after.body) {
-    <small class="muted">"So much of this has changed that its changes aren't marked."</small>
-    <WholeWording wording={after}/>
-  } else {
-    <diff_view.Prose class="changes" before={was} after={now} whole_text={true}/>
+  match marking(before, after) {
+    :marked(rows) => <diff_view.ProseRows class="changes" rows={rows} whole_text={true}/>
+    :unmarked(why) => {
+      <small class="muted">{why}</small>
+      <WholeWording wording={after}/>
+    }
   }
+}
+
+type Marking = marked(List<Row>) | unmarked(why: Text)
+
+fn marking(before: Wording, after: Wording) -> Marking {
+  (was, now) = (paragraphs(before), paragraphs(after))
+  if max(was.size, now.size) > most_parts {
+    return :unmarked("This has too many lines for its changes to be marked.")
+  }
+
+  if not edit_size.is_small(before.body, after.body) {
+    return :unmarked("So much of this has changed that its changes aren't marked.")
+  }
+
+  rows = prose_diff.compare(was, now)
+  if not rows.all(reads_the_same) {
+    return :unmarked("Marks could change how this reads, so its changes aren't marked.")
+  }
+
+  :marked(rows)
 }
 
 fn paragraphs(wording: Wording) -> List<Paragraph> {

@@ -24,7 +24,9 @@ const blank = ascii_set(" \t\r\n")
 const closing_punctuation = ascii_set(".,;:!?'\"")
 
 // After one of these, an address may be drawn out of order, and so read as another.
-fn sets_direction(char: Char) -> Bool { char is '\u{202a}'..='\u{202e}' | '\u{2066}'..='\u{2069}' }
+pub fn sets_direction(char: Char) -> Bool {
+  char is '\u{202a}'..='\u{202e}' | '\u{2066}'..='\u{2069}'
+}
 
 pub fn pieces(text: Str) -> List<Piece> {
   for char in text.chars {
