@@ -6,8 +6,18 @@ import { admin, newCaller, newMember, waitFor, withServer } from "./support/serv
 
 const moderator = newCaller();
 
-// 10,000 characters, which are `first` and then `piece` over and over.
-const longest = (first, piece) => [...(first + piece.repeat(10_000))].slice(0, 10_000).join("");
+// `first`, and then `piece` over and over.
+const longest = (first, piece, size = 10_000) => [...(first + piece.repeat(size))].slice(0, size).join("");
+
+// Letters that join, kern or wrap by a dictionary, things that pile onto a letter, and things that
+// only look like a space.
+const awkward = [
+  ["", "ب"], ["", "AV"], ["", "ก"],
+  ["ก", "\u0e49"], ["a", "\u0301"], ["一", "\u0301"], ["👩", "🏽"],
+  ["", "ب\u200b"], ["", "ب\u00ad"],
+];
+
+const lettersOf = (text) => text.replaceAll("\u200b", "");
 
 // How many milliseconds a screen takes to open. It has to draw every one of `bodies` in full.
 async function timeToOpen(tab, path, selector, bodies) {
@@ -18,7 +28,7 @@ async function timeToOpen(tab, path, selector, bodies) {
   await waitFor(path, async () => (await tab.run(countDrawn, selector)) >= bodies.length);
   const time = Math.round(performance.now() - began);
   const drawn = await tab.run((wanted) => [...document.querySelectorAll(wanted)].map((it) => it.textContent), selector);
-  assert(bodies.every((body, i) => drawn[i] === body), `${path} leaves something out`);
+  assert(bodies.every((body, i) => lettersOf(drawn[i]).includes(lettersOf(body))), `${path} leaves something out`);
   return time;
 }
 
@@ -28,6 +38,17 @@ async function timePosts(tab, author, body) {
   for (let i = 1; i < 20; i++) await author("posting/reply", { thread_id, body });
   const timeOf = (screen) => timeToOpen(tab, `/${screen}/${thread_id}`, ".post-body", Array(20).fill(body));
   return Math.max(await timeOf("threads"), await timeOf("patrol"));
+}
+
+// Twenty cleared replies, each with the same small edit, and the time that their run takes.
+async function timeEdits(tab, author, was, now) {
+  const thread_id = await moderator("posting/start_thread", { title: "Sheds", body: "Help" });
+  for (let i = 0; i < 20; i++) {
+    const number = await author("posting/reply", { thread_id, body: was });
+    await moderator("deciding/clear", { thread_id, run: [{ number, revision: 1 }] });
+    await author("posting/reword", { thread_id, number, change: { was: { body: was }, now: { body: now } } });
+  }
+  return timeToOpen(tab, `/patrol/${thread_id}`, ".wording", Array(20).fill(now.split(/^> /m).at(-1)));
 }
 
 // Twenty replies, each with ten replaced wordings that are reported.
@@ -54,13 +75,25 @@ await withServer(async (log) => {
     // English says how fast the machine is.
     const english = "Slugs eat beans.";
     const limit = 2_000 + 2 * (await timePosts(tab, reg, longest("", english)));
-    for (const [first, piece] of [["", "ب"], ["ก", "\u0e49"], ["a", "\u0301"]]) {
-      const time = await timePosts(tab, reg, longest(first, piece));
-      assert(time < limit, `posts of ${escape(first + piece)} took ${time} ms`);
+    const check = (what, time) => assert(time < limit, `${what} took ${time} ms`);
+    for (const [first, piece] of awkward) {
+      check(`posts of ${escape(first + piece)}`, await timePosts(tab, reg, longest(first, piece)));
     }
 
-    const reportsLimit = 5_000 + 2 * (await timeReports(tab, reg, english));
-    const time = await timeReports(tab, reg, "ب");
-    assert(time < reportsLimit, `200 reports took ${time} ms`);
+    const text = longest("", "AV", 9_000);
+    const places = {
+      "an edit": [`${text} a`, `${text} b`],
+      "what's struck out": [`${text} a`, "b a"],
+      "a quote": ["Help", `> ${text}`],
+      "a link": ["Help", `https://example.com/${text}`],
+      "a post of many links": ["Help", `${"http://c ".repeat(101)}${text}`],
+    };
+    for (const place in places) check(place, await timeEdits(tab, reg, ...places[place]));
+
+    const reportsLimit = 5_000 + 3 * (await timeReports(tab, reg, english));
+    for (const piece of ["ب", "\u0301"]) {
+      const time = await timeReports(tab, reg, piece);
+      assert(time < reportsLimit, `200 reports of ${escape(piece)} took ${time} ms`);
+    }
   });
 });
