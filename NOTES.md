@@ -40,6 +40,7 @@ Reports:
 What's drawn:
 
 17. A run and History show the words that members read, in the same order, title included.
+18. Nothing that a member writes can freeze a run or a thread, and no letter is left out to that end.
 
 ## Other rules
 - Posts appear at once, without waiting for the patrol.

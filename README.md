@@ -21,8 +21,13 @@ A run's Clear and Hide wait until the end of each ticked post has been in the wi
 - It forgets what was seen when the run is left or reloaded.
 - The server takes the page's word, so a moderator's own script, or a tab that still has the last release, can clear unseen posts. A script can dismiss unseen reports too.
 
+## How a post is drawn
+None of this changes the text that's saved.
+
+- **Long unbroken text** gets an invisible place to wrap after every 500 characters that have no space. A Thai letter counts as a quarter, and Chinese, Japanese, Korean and emoji wrap by themselves. A letter keeps its accents unless it has over 30, and a joined letter or emoji can wrap after every ten parts.
+
 ## Which edits are marked
-In a run and under History, an edit's changes are marked unless more than 250 words were added or removed, where replacing a word does both. A punctuation mark, a line break or an emoji counts as a word, and so does each character of a script such as Chinese. For a larger edit, or a post of over 200 lines, the whole new wording is drawn, with a note that its changes aren't marked.
+In a run and under History, an edit's changes are marked unless more than 250 words were added or removed, where replacing a word does both. A punctuation mark, a line break or an emoji counts as a word, and so does each character of a script such as Chinese. For a larger edit, or if either wording has over 200 lines or long unbroken text, the whole new wording is drawn, with a note that its changes aren't marked.
 
 So it is wherever marks could read differently from the thread. That's if the edit adds an invisible character, other than the joiners that emoji and some scripts are written with, or if the new wording has one of Unicode's direction controls. It's also if a line has right-to-left letters, and what's struck out has a tab or may be inside a number.
 
@@ -99,7 +104,8 @@ The proofs take Stet's store, its accounts and its page runtime on trust, and sa
 - That a member's text can't cover other text, make a link that reads as another, or swamp the page.
 - That a run, a reported wording and History draw letters in the same order as the thread, over 300 generated edits (test/reading_order.mjs).
 - Which edits are marked (site/src/edit_size.tests), and that a run of twenty of the longest opens within about two seconds (test/rewritten_posts.mjs). The worst that was tried took three, with every line break moved in posts made of two words.
-- That the largest run opens, with 200 reports of the longest replaced wordings (test/many_reports.mjs). That took about a second and a half, and four for one made of emoji.
+- That the largest run opens, with 200 reports of the longest replaced wordings (test/many_reports.mjs). That took about a second. A long one is only laid out when it comes near the window.
+- That twenty posts of long unbroken text open in about a second, and with 200 such reported wordings in about three (test/unbroken_text.mjs). The worst that was tried changes direction at every letter, and took three seconds and six.
 - How the Reports column reads, sorts, follows changes and fits on a phone, and that its figures cost nobody their standing or their daily reports (src/report_figures.tests). People counts every report each time it's read, which took about 35 ms for 20,000 (test/report_figures.mjs, with REPORTS=20000).
 - That only admins give out roles.
 - That a fair renaming or standing is accepted, that an unchanged one logs nothing, and that the Log screen shows each entry.

@@ -48,6 +48,10 @@ fieldset[name=code] { display: contents }
 h1, .author, .post-title, .post-body { overflow-wrap: anywhere }
 textarea { min-height: 7rem }
 
+/* A run's 200 reported wordings can take too long to lay out, so long ones wait until they're near
+   the window. A post's last report never does, since that has the end that a press waits for. */
+.report:has(+ .report) .is-long { content-visibility: auto; contain-intrinsic-block-size: auto 100vh }
+
 /* A wording's letters are in the thread's order wherever it's drawn, and a title is one line. */
 .changes [dir] { direction: ltr }
 .changes del { unicode-bidi: isolate }

@@ -265,3 +265,32 @@ test "a post whose end was seen has to be seen again once it's drawn with anothe
     expect offered_to(reading.mo, 1).is_empty()
   })
 }
+
+test "C pages through long reported wordings, which are only laid out as they come near" {
+  set_time_limit(3m)
+  play(() => {
+    bodies = List.filled_by(5, i => "Wording {i} of mine\n".repeat(70) + "End")
+    (reading, ann) = (Reading(["Help", bodies[0]]), joined("ann"))
+    for revision in 1..bodies.size {
+      ann.send(report_of(1, 2, revision))
+      _ = reading.pat.send(rewording(1, 2, bodies[revision - 1], bodies[revision]))
+    }
+
+    reading.tab.reload()
+    wait(2s)
+    while reading.status().contains("not seen to the end") {
+      before = reading.ends()[0]
+      reading.press("c")
+      expect not reading.has_decided() and 0.0 < before - reading.ends()[0] <= 800.0
+
+      // Whatever has reached the window has its full height.
+      boxes = reading.tab.bounding_boxes(css(".report"))
+      expect boxes.all(box => box.y > 800.0 or box.height > 1_200.0)
+    }
+
+    last = reading.tab.bounding_boxes(css(".report"))[3]
+    expect last.y + last.height <= 800.0
+    reading.press("c")
+    expect offered_to(reading.mo, 1).is_empty()
+  })
+}

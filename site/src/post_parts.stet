@@ -8,6 +8,7 @@ import ../../src/standing { Standing }
 import ../../src/wording { Wording }
 import ./edit_reading { reads_the_same }
 import ./edit_size
+import ./long_text { needs_cutting, stretches }
 import ./post_text
 
 pub fn post_link(thread_id: Int, number: Int) -> Href {
@@ -31,7 +32,7 @@ pub view PostBody(text: Str) {
 
   <div class="post-body">
     if blocks.sum(block => post_text.pieces(block.text).size) > most_parts {
-      <p>{text}</p>
+      <p><LongText text={text}/></p>
     } else {
       for i, block in blocks key i {
         if block.is_quote {
@@ -47,10 +48,20 @@ pub view PostBody(text: Str) {
 view Linked(text: Str) {
   for i, piece in post_text.pieces(text) key i {
     if piece.is_link and safe_href(piece.text) is some(href) {
-      <a href={href} target="_blank" rel="nofollow ugc noopener noreferrer">{piece.text}</a>
+      <a href={href} target="_blank" rel="nofollow ugc noopener noreferrer">
+        <LongText text={piece.text}/>
+      </a>
     } else {
-      {piece.text}
+      <LongText text={piece.text}/>
     }
+  }
+}
+
+// Any text of a member's that can be longer than a title is drawn through this.
+pub view LongText(text: Str) {
+  for i, stretch in stretches(text) key i {
+    if i > 0 { <wbr/> }
+    {stretch}
   }
 }
 
@@ -76,6 +87,10 @@ fn marking(before: Wording, after: Wording) -> Marking {
   (was, now) = (paragraphs(before), paragraphs(after))
   if max(was.size, now.size) > most_parts {
     return :unmarked("This has too many lines for its changes to be marked.")
+  }
+
+  if needs_cutting(before.body) or needs_cutting(after.body) {
+    return :unmarked("This has too much unbroken text for its changes to be marked.")
   }
 
   if not edit_size.is_small(before.body, after.body) {
