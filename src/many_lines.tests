@@ -2,8 +2,10 @@
 import test_tabs { BrowserTab, css }
 import server/scenarios { TestClient, wait }
 import ./account { joined }
-import ./cast { moderator, offered_to, regular, thread_by }
+import ./cast { clear_by, moderator, offered_to, regular, reply_by, thread_by }
 import ./main { play }
+import ./posting { rewording }
+import ./reporting { report_of }
 
 with scenarios, test_tabs
 
@@ -57,4 +59,37 @@ test "200 lines are kept, and more are run together, even if they're quoted" {
     found = heights(tab, ".post-body")
     expect found[0] > 200.0 * 24.0 and found[1] < 10.0 * 24.0 and found[2] < 100.0 * 24.0
   })
+}
+
+test "any mix of many short lines fits the window and says so, wherever it's drawn" {
+  set_time_limit(5m)
+  play(() => {
+    (mo, reg) = (moderator("mo"), regular("reg"))
+    lines = ["\n", "\r\n", "a\n", "> b\n", ">\n"]
+    units = lines.flat_map(first => ["\n", "a\n", "> b\n"].map(second => "{first}{second}\n"))
+    bodies = (units + ["a\n> b\n\n> b\na\n", "http://c\n\n\n"]).map(unit => unit.repeat(70) + "End")
+    id = thread_by(reg, "Slugs", ["Help"])
+    for body in bodies { reply_by(reg, id, body) }
+    clear_by(mo, id)
+    for i, body in bodies {
+      mo.send(report_of(id, i + 2, note: "No{"\n".repeat(250)}!"))
+      _ = reg.send(rewording(id, i + 2, body, "{body}!"))
+    }
+
+    (thread, run) = (open(mo, "/threads/1"), open(mo, "/patrol/1"))
+    expect_run_together(thread, ".post:not(#post-1) .post-body", bodies.size)
+    for part in [".post-body", ".note", ".report blockquote"] {
+      expect_run_together(run, part, bodies.size)
+    }
+
+    expect run.count(css("small", text: notice)) == 3 * bodies.size
+    thread.click("History of post 5")
+    expect_run_together(thread, "dialog .post-body", 2)
+    expect thread.count(css("small", text: notice)) == bodies.size + 2
+  })
+}
+
+fn expect_run_together(tab: BrowserTab, selector: Str, count: Int) {
+  found = heights(tab, selector)
+  expect found.size == count and found.all(height => height < 700.0)
 }
