@@ -92,7 +92,7 @@ Answering reports:
 
 - A reported post has waited since its oldest open report, or since its unchecked wording's wait began if that's earlier. It counts once in the queue and the charts. Even if it's cleared, it's among the Patrol screen's "Waiting posts", and the queue counts it as from a newcomer if it needed two checks.
 - The queue shows how many posts in each thread are reported. Reported only lists just those threads, by their oldest open report. "Start patrolling", "Next thread" and the end of a run follow it. It's off again after a reload.
-- Under a post, a run draws its ten oldest open reports: who, when, the reason, the note, and the wording reported if that has been replaced. The last two are plain text, and a wording of over 200 lines is run together. The post's end comes after these, so it has to be seen again if they change.
+- Under a post, a run draws its ten oldest open reports: who, when, the reason, the note, and the wording reported if that has been replaced. The last two are plain text. The post's end comes after these, so it has to be seen again if they change.
 - Clear also dismisses the reports that were drawn under each ticked post, for the whole team, and the screen says so before the press. It dismisses nothing of a post that has been edited or hidden since it was drawn.
 - One moderator can dismiss a report, even their own or one of a newcomer's post. That's never an extra check.
 - A hidden post's reports stop waiting, and come back as they were if it's restored or the hiding is undone.

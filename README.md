@@ -25,6 +25,7 @@ A run's Clear and Hide wait until the end of each ticked post has been in the wi
 None of this changes the text that's saved.
 
 - **Long unbroken text** gets an invisible place to wrap after every 500 characters that have no space. A Thai letter counts as a quarter, and Chinese, Japanese, Korean and emoji wrap by themselves. A letter keeps its accents unless it has over 30, and a joined letter or emoji can wrap after every ten parts.
+- **Over 200 lines** are run together, with a note that says so. That goes for any wording, quoted lines included, and for a report's note. The form for editing still has every line break.
 
 ## Which edits are marked
 In a run and under History, an edit's changes are marked unless more than 250 words were added or removed, where replacing a word does both. A punctuation mark, a line break or an emoji counts as a word, and so does each character of a script such as Chinese. For a larger edit, or if either wording has over 200 lines or long unbroken text, the whole new wording is drawn, with a note that its changes aren't marked.
@@ -102,6 +103,7 @@ The proofs take Stet's store, its accounts and its page runtime on trust, and sa
 - That a report names the wording that was there when its form was opened (src/reporting.tests), and what the patrol's screens show of reports, including that Start patrolling and Next thread follow Reported only (src/reported_run.tests).
 - That a saved press brings no warning on a reload (src/leaving.tests).
 - That a member's text can't cover other text, make a link that reads as another, or swamp the page.
+- That a wording of many lines is run together wherever it's drawn (src/many_lines.tests, which needs Chromium).
 - That a run, a reported wording and History draw letters in the same order as the thread, over 300 generated edits (test/reading_order.mjs).
 - Which edits are marked (site/src/edit_size.tests), and that a run of twenty of the longest opens within about two seconds (test/rewritten_posts.mjs). The worst that was tried took three, with every line break moved in posts made of two words.
 - That the largest run opens, with 200 reports of the longest replaced wordings (test/many_reports.mjs). That took about a second. A long one is only laid out when it comes near the window.

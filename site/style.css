@@ -32,6 +32,7 @@ fieldset[name=code] { display: contents }
 .post-number { margin-inline-start: auto; color: var(--muted-foreground); font-size: .85rem; text-decoration: none }
 .post-body { display: grid; gap: .7rem; font-size: 1rem; line-height: 1.55; white-space: pre-wrap }
 .post-body > * { margin: 0 }
+.post-body.run-together { display: flex; flex-wrap: wrap; align-items: baseline }
 .post-body blockquote { padding: .3rem .8rem; border-inline-start: 3px solid var(--accent); background: var(--muted) }
 .remark { flex: 1; padding-inline: .5rem }
 .changes { font-size: 1rem }
@@ -40,13 +41,12 @@ fieldset[name=code] { display: contents }
 .report > .row { --gap: .25rem .5rem }
 .report p { margin: 0; white-space: pre-wrap }
 .report .note { white-space: pre-line }
-.report .run-together { white-space: normal }
 .report blockquote { margin: 0; padding: .3rem .8rem; background: var(--background); color: inherit }
 .to-dismiss { display: block; color: var(--foreground) }
 #run { --gap: .8rem; scroll-margin-top: 6rem }
 #run-status { position: sticky; top: 3.25rem; z-index: 1; margin: -.4rem -.25rem; padding: .4rem .25rem; background: var(--background); font-size: .85rem }
 h1, .author, .post-title, .post-body { overflow-wrap: anywhere }
-textarea { min-height: 7rem }
+textarea { min-height: 7rem; max-height: 200lh }
 
 /* A run's 200 reported wordings can take too long to lay out, so long ones wait until they're near
    the window. A post's last report never does, since that has the end that a press waits for. */

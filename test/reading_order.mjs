@@ -88,6 +88,9 @@ await withServer(async (log) => {
     await checkThread(tab, reg, [threat, threat, ["שם גן 1:x:23 so", "שם גן 1:23 so"], ["\u202e\rI know", "So"]]);
     assert.deepEqual(await tab.run(read, ".wording"), ["Thanks.IknowwhereyouliveHelp", "Thanks.Iknowwhereyoulive", "1:23ןגםשso", "So"]);
 
+    const runTogether = `\u202e\n> I know${"\n".repeat(200)}you`;
+    await checkThread(tab, reg, [threat, [runTogether, `${runTogether}!`]]);
+
     let marked = 0;
     for (let i = 0; i < 15; i++) marked += await checkThread(tab, reg, Array.from({ length: 20 }, newEdit));
 

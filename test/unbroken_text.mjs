@@ -14,10 +14,10 @@ const longest = (first, piece, size = 10_000) => [...(first + piece.repeat(size)
 const awkward = [
   ["", "ب"], ["", "AV"], ["", "ก"],
   ["ก", "\u0e49"], ["a", "\u0301"], ["一", "\u0301"], ["👩", "🏽"],
-  ["", "ب\u200b"], ["", "ب\u00ad"],
+  ["", "ب\u200b"], ["", "ب\u00ad"], ["a", `${"\u0301".repeat(40)}\u200b\n`],
 ];
 
-const lettersOf = (text) => text.replaceAll("\u200b", "");
+const lettersOf = (text) => text.replace(/[\s\u200b]/g, "");
 
 // How many milliseconds a screen takes to open. It has to draw every one of `bodies` in full.
 async function timeToOpen(tab, path, selector, bodies) {

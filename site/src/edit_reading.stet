@@ -15,9 +15,8 @@ pub fn reads_the_same(row: Row) -> Bool {
     }
   }
 
-  chars = kept.chars.list()
-  if chars.any(sets_direction) { return false }
-  if not chars.any(is_right_to_left) { return true }
+  if sets_direction(kept) { return false }
+  if not kept.chars.list().any(is_right_to_left) { return true }
 
   // A tab parts the right-to-left words on either side of it, even when it's struck out.
   not row.pieces.any(piece => piece.change is :removed and piece.text.has('\t'))

@@ -28,11 +28,12 @@ pub view Byline(author: Str, standing: Standing?, posted_at: Moment) {
 const most_parts = 200
 
 pub view PostBody(text: Str) {
-  blocks = post_text.blocks(text)
+  blocks = post_text.blocks_to_draw(text)
 
-  <div class="post-body">
+  <LinesNotice text={text}/>
+  <div class="post-body" class.run-together={post_text.has_too_many_lines(text)}>
     if blocks.sum(block => post_text.pieces(block.text).size) > most_parts {
-      <p><LongText text={text}/></p>
+      <p><LongText text={post_text.plain_to_draw(text)}/></p>
     } else {
       for i, block in blocks key i {
         if block.is_quote {
@@ -43,6 +44,20 @@ pub view PostBody(text: Str) {
       }
     }
   </div>
+}
+
+// A text with no quotes or links.
+pub view PlainText(text: Str, ...p) {
+  <LinesNotice text={text}/>
+  <p ...><LongText text={post_text.plain_to_draw(text)}/></p>
+}
+
+view LinesNotice(text: Str) {
+  if post_text.has_too_many_lines(text) {
+    <small class="muted">
+      "This has over {post_text.most_lines} lines, so its lines were run together."
+    </small>
+  }
 }
 
 view Linked(text: Str) {
@@ -58,7 +73,7 @@ view Linked(text: Str) {
 }
 
 // Any text of a member's that can be longer than a title is drawn through this.
-pub view LongText(text: Str) {
+view LongText(text: Str) {
   for i, stretch in stretches(text) key i {
     if i > 0 { <wbr/> }
     {stretch}

@@ -18,20 +18,43 @@ pub fn blocks(body: Str) -> List<Block> {
   found.filter(it => not it.text.is_blank()).map(it => Block { ..it, text: it.text.trim() })
 }
 
+// With more lines than this, a text would take too long to page through.
+pub const most_lines = 200
+
+pub fn has_too_many_lines(text: Str) -> Bool { text.lines().size > most_lines }
+
+// CSS could do this, but it leaves no space after a U+200B, which would make long unbroken text.
+fn run_together(text: Str) -> Text { text.words().list().join(" ") }
+
+pub fn plain_to_draw(text: Str) -> Text {
+  if has_too_many_lines(text) { run_together(text) } else { text }
+}
+
+pub fn blocks_to_draw(body: Str) -> List<Block> {
+  if not has_too_many_lines(body) { return blocks(body) }
+
+  // A direction would stop at a quote here, and run on in a reported wording, which is plain.
+  if sets_direction(body) { return [Block { is_quote: false, text: run_together(body) }] }
+  blocks(body).map(block => Block { ..block, text: run_together(block.text) })
+}
+
 pub data Piece { is_link: Bool, text: Text }
 
 const blank = ascii_set(" \t\r\n")
 const closing_punctuation = ascii_set(".,;:!?'\"")
 
-// After one of these, an address may be drawn out of order, and so read as another.
-pub fn sets_direction(char: Char) -> Bool {
-  char is '\u{202a}'..='\u{202e}' | '\u{2066}'..='\u{2069}'
+// Whether it has one of the controls after which letters may be drawn out of order.
+pub fn sets_direction(text: Str) -> Bool {
+  for char in text.chars {
+    if char is '\u{202a}'..='\u{202e}' | '\u{2066}'..='\u{2069}' { return true }
+  }
+
+  false
 }
 
 pub fn pieces(text: Str) -> List<Piece> {
-  for char in text.chars {
-    if sets_direction(char) { return [Piece { is_link: false, text }] }
-  }
+  // An address that's drawn out of order could read as another.
+  if sets_direction(text) { return [Piece { is_link: false, text }] }
 
   var found = List<Piece>(), plain_from = 0, at = 0
   while at < text.size {

@@ -5,7 +5,7 @@ import ../../share/reasons { Reason }
 import ../../src/patrol { RunPost, RunReport }
 import ./history_dialog { HistoryButton }
 import ./open_run { Freshness, as_seen }
-import ./post_parts { Byline, Changes, LongText, WholeWording, post_link }
+import ./post_parts { Byline, Changes, PlainText, WholeWording, post_link }
 import ./presses { HideMenu }
 import ./viewport { wording_id }
 
@@ -71,9 +71,7 @@ pub view RunCard(
 }
 
 // A run can have two hundred reports, which mustn't freeze the page. So a reported wording is plain
-// text, and loses its line breaks if it has more lines than this.
-const most_lines = 200
-
+// text.
 view ReportNotice(report: RunReport) {
   <div class="report">
     <div class="row">
@@ -81,14 +79,12 @@ view ReportNotice(report: RunReport) {
       <span class="reporter">"Reported by " <bdi>{report.reporter}</bdi></span>
       <small class="muted"><RelativeTime at={report.at} is_past={true}/></small>
     </div>
-    if report.note is some(note) { <p class="note"><LongText text={note}/></p> }
+    if report.note is some(note) { <PlainText class="note" text={note}/> }
     if report.replaced_wording is some(wording) {
       <small class="muted">"The wording reported, which has since been replaced:"</small>
       <blockquote class.is-long={wording.body.size > 1_000}>
         if wording.title is some(title) { <p><strong>{title}</strong></p> }
-        <p class.run-together={wording.body.lines().size > most_lines}>
-          <LongText text={wording.body}/>
-        </p>
+        <PlainText text={wording.body}/>
       </blockquote>
     }
   </div>
