@@ -41,6 +41,7 @@ What's drawn:
 
 17. A run and History show the words that members read, in the same order, title included.
 18. Nothing that a member writes can freeze a run or a thread, and no letter is left out to that end.
+19. A link leads to the site that it names.
 
 ## Other rules
 - Posts appear at once, without waiting for the patrol.

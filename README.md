@@ -26,6 +26,7 @@ None of this changes the text that's saved.
 
 - **Long unbroken text** gets an invisible place to wrap after every 500 characters that have no space. A Thai letter counts as a quarter, and Chinese, Japanese, Korean and emoji wrap by themselves. A letter keeps its accents unless it has over 30, and a joined letter or emoji can wrap after every ten parts.
 - **Over 200 lines** are run together, with a note that says so. That goes for any wording, quoted lines included, and for a report's note. The form for editing still has every line break.
+- **A web address is a link** only if its site's name has nothing but ASCII letters, digits, hyphens and full stops, with or without a port. Any other is plain text, all of it. What follows the site's name may be in any script.
 
 ## Which edits are marked
 In a run and under History, an edit's changes are marked unless more than 250 words were added or removed, where replacing a word does both. A punctuation mark, a line break or an emoji counts as a word, and so does each character of a script such as Chinese. For a larger edit, or if either wording has over 200 lines or long unbroken text, the whole new wording is drawn, with a note that its changes aren't marked.
