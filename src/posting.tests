@@ -1,7 +1,8 @@
 import calls { ExportCall }
 import tasks
+import test_tabs
 import server/scenarios { anonymous, kill, start }
-import ./account { joined, signed_in }
+import ./account { UserName, joined, signed_in }
 import ./main { play }
 
 with scenarios
@@ -60,5 +61,36 @@ test "a thread keeps a title, a reply gets none, and both have to exist" {
     expect ann.send(Server.posting.reply(9, "Hi")) fails e
       and e.message == "There's no such thread."
     expect ann.send(rewording(id, 3, "Hi", "Ho")) fails e and e.message == "There's no such post."
+  })
+}
+
+// ## Blank titles
+
+test "a title is refused just if it would be blank as a name" {
+  play(() => {
+    (ann, was) = (joined("ann"), Wording { title: "Slugs", body: "Help" })
+    id = ann.send(Server.posting.start_thread("Slugs", "Help"))
+    title =
+      each("\u{200b}", " \u{200c}\u{200d}\n", "\u{2060}\u{feff}\u{a0}", "Slugs\u{200b}", "\u{ad}")
+    status = if UserName.of(title) is none { 400 } else { 200 }
+    expect ann.post_call(Server.posting.start_thread(title, "Help")).status() == status
+    editing = Server.posting.reword(id, 1, Edit.of(was, Wording { ..was, title }))
+    expect ann.post_call(editing).status() == status
+  })
+}
+
+test "each form refuses a title of a zero-width space as it does one of spaces" with test_tabs {
+  play(() => {
+    (ann, is_edit) = (joined("ann"), each(false, true))
+    _ = ann.send(Server.posting.start_thread("Slugs", "Help"))
+    screens = ["  ", "\u{200b}"].map(title => {
+      tab = ann.open_tab(if is_edit { "/threads/1" } else { "/new" })
+      if is_edit { tab.click("Edit post 1") } else { tab.type("Your post", "Help") }
+      tab.type("Title", title)
+      tab.click(if is_edit { "Save" } else { "Start thread" })
+      tab.screen().replace("\u{200b}", " ")
+    })
+
+    expect screens[0].contains(" a title") and screens[1] == screens[0]
   })
 }
