@@ -52,6 +52,7 @@ What's drawn:
 - Joining is open to anyone. Each member's account has 300 posts and edits a day, counted from midnight UTC or a restart. Moderators have no limit.
 - A thread's title is part of its opening post, so changing it puts that post back on the patrol.
 - A title or a search has up to 120 characters, and a post up to 10,000.
+- A new thread or an edit is refused if its title would be blank as a name, as one of zero-width spaces is. A thread that already has such a title still opens, but an edit of its opening post has to give it another.
 - A post with about a hundred quotes or links is drawn as plain text.
 - Web addresses aren't made links in text that has Unicode's invisible direction controls, which can make one read as another.
 - A moderator's post needs one other moderator, however new they are.

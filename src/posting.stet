@@ -10,7 +10,9 @@ import ./wording { Body, Title, Version, Wording }
 // Returns the new thread's id.
 export mutation start_thread(edit db: State, edit tx: Tx, title: Title, body: Body) -> Int {
   thread_id = db.threads.size() + 1
-  add_post(edit db, tx, (thread_id, 1), Wording { title, body })
+  wording = Wording { title, body }
+  check_title(wording, is_opening: true)
+  add_post(edit db, tx, (thread_id, 1), wording)
   thread_id
 }
 
@@ -48,6 +50,11 @@ export mutation reword(
 fn check_title(wording: Wording, is_opening: Bool) {
   if is_opening and wording.title is none { fail calls.invalid("A thread needs a title.") }
   if not is_opening and wording.title is not none { fail calls.invalid("A reply has no title.") }
+
+  // Title can't refuse this, since some that are saved have nothing but zero-width spaces.
+  if wording.title is some(title) and title.is_blank() {
+    fail calls.invalid("Enter a title of up to 120 characters.", field: "title")
+  }
 }
 
 fn add_post(edit db: State, tx: Tx, key: PostKey, wording: Wording) {

@@ -3,6 +3,7 @@ import tasks
 import test_tabs
 import server/scenarios { anonymous, kill, start }
 import ./account { UserName, joined, signed_in }
+import ./forum
 import ./main { play }
 
 with scenarios
@@ -79,18 +80,20 @@ test "a title is refused just if it would be blank as a name" {
   })
 }
 
-test "each form refuses a title of a zero-width space as it does one of spaces" with test_tabs {
+test "each form refuses a title of a zero-width space, as it does one of spaces" with test_tabs {
   play(() => {
-    (ann, is_edit) = (joined("ann"), each(false, true))
+    (ann, is_edit, title) = (joined("ann"), each(false, true), each("  ", "\u{200b}"))
     _ = ann.send(Server.posting.start_thread("Slugs", "Help"))
-    screens = ["  ", "\u{200b}"].map(title => {
-      tab = ann.open_tab(if is_edit { "/threads/1" } else { "/new" })
-      if is_edit { tab.click("Edit post 1") } else { tab.type("Your post", "Help") }
-      tab.type("Title", title)
-      tab.click(if is_edit { "Save" } else { "Start thread" })
-      tab.screen().replace("\u{200b}", " ")
-    })
+    tab = ann.open_tab(if is_edit { "/threads/1" } else { "/new" })
+    if is_edit { tab.click("Edit post 1") } else { tab.type("Your post", "Help") }
+    tab.type("Title", title)
+    tab.click(if is_edit { "Save" } else { "Start thread" })
 
-    expect screens[0].contains(" a title") and screens[1] == screens[0]
+    // The edit's form sends spaces as no title at all.
+    is_missing = is_edit and title == "  "
+    expect tab.is_visible(
+      if is_missing { "A thread needs a title." } else { "Enter a title of up to 120 characters." }
+    )
+    expect ann.send(Server.forum.list("", none)).threads.map(it => it.title) == ["Slugs"]
   })
 }

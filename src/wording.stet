@@ -19,3 +19,6 @@ pub data Version { wording: Wording, written_at: Moment }
 
 // A title of other kinds of space is blank too.
 expect Title.of("\u{a0}\u{3000}") is none
+
+// Earlier releases saved titles like this, and their threads have to open.
+expect Title.of("\u{200b}") is not none

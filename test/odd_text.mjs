@@ -71,7 +71,7 @@ await withServer(async (log) => {
     assert.deepEqual(found, []);
 
     // Whatever a title draws, its link is large enough to click.
-    const titles = ["\u200b", "\u00ad", "\u2800", "\u3164", "\u202e", "\u0301", "."];
+    const titles = ["\u200e", "\u00ad", "\u2800", "\u3164", "\u202e", "\u0301", "."];
     for (const title of titles) await member("posting/start_thread", { title, body: "Help" });
     await tab.visit("/");
     const countClickable = () => [...document.querySelectorAll(".thread-title")]
