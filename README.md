@@ -16,7 +16,7 @@ Any admin can demote or disable any other.
 A run's Clear and Hide wait until the end of each ticked post has been in the window, and until then a press scrolls. A post's end comes after its reports. An end counts once its last line has been drawn clear of the page's bars, with no dialog open and the tab showing. There are limits to what the page can tell:
 
 - It can't tell that anyone read the post. One frame is enough, so a fast scroll counts.
-- It only follows ends. A moderator who jumps to the end of a tall post can miss its middle, though paging down with C skips nothing. A marked edit ends after any struck-out words.
+- It only follows ends. A moderator who jumps to the end of a tall post can miss its middle, though paging down with C skips nothing, except in a tiny window. A marked edit ends after any struck-out words.
 - It doesn't know what a toast, a menu or another window covers, or what a pinch zoom cuts off. With a screen reader, a post counts only if it's scrolled into the window.
 - It forgets what was seen when the run is left or reloaded.
 - The server takes the page's word, so a moderator's own script, or a tab that still has the last release, can clear unseen posts. A script can dismiss unseen reports too.
@@ -116,14 +116,14 @@ The proofs take Stet's store, its accounts and its page runtime on trust, and sa
 - That no reply gives away a hidden thread or reply, an earlier wording or name, an email address, a check, who is a regular, another's report or a dismissal, or tells a moderator who reported their post or why, and that members are kept off the patrol screens (src/access.tests). Timing isn't compared.
 - Races, crashes, who is reading what, and the upgrade of posts that the first release saved.
 
-REVIEWS.md has cases that these tests miss: links that read as another, text that swamps a run, and small edits that aren't marked.
+REVIEWS.md has cases that these tests miss, such as small edits that aren't marked, and lines that C skips at 400% zoom.
 
 The daily limits are for each account, so someone with many email addresses can still fill the server or the patrol.
 
 Run `stet prove --thorough` and `stet test --thorough --scripts` before a change lands.
 
 ## Reading the code
-Begin with src/post.stet, which says when a post is cleared, and src/deciding.stet, which is a moderator's press. src/reporting.stet takes a report. src/state.stet has the saved data and its rules, and src/access.stet says who may see and do what. The page starts in site/src/app.stet. After changing a saved type, run `stet accept`.
+Begin with src/post.stet, which says when a post is cleared, and src/deciding.stet, which is a moderator's press. src/reporting.stet takes a report. src/state.stet has the saved data and its rules, and src/access.stet says who may see and do what. The page starts in site/src/app.stet, and site/src/post_parts.stet draws what members write. After changing a saved type, run `stet accept`.
 
 The page uses Stet's look, data_table, diff_view, dialog, menus, shortcuts, tabs, toasts and tooltips. The forum's threads and the patrol's queue are lists and not data tables, since each has one right order and nothing to sort by. Stet has no part for charts, so site/src/bar_chart.stet draws them.
 

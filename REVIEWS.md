@@ -1,5 +1,7 @@
 # Reviews
 
+Since these were written, bugs 1 to 3 of the first review and 1 and 2 of the second have been fixed. A title of U+200B is now refused, and the owner has settled that two moderators may see different figures.
+
 ## 2027-01-08, of ff914ae
 I read the server and the page, and tried the built program by its calls and in Chromium at 1280 by 800. I found no lost data, no panic, no way round the rules for checks and reports, and nothing sent to someone who may not see it. The six bugs below are all in how the page draws what members write.
 
