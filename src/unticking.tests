@@ -174,3 +174,25 @@ test "a post can be unticked when the browser's storage is full" {
     expect ticks(tab) == [false, true, false]
   })
 }
+
+test "a run keeps its ticks while the next screen is slow to come, and takes more" {
+  play(() => {
+    reg = regular("reg")
+    for title in ["Slugs", "Seeds"] { _ = thread_by(reg, title, ["A", "B", "C"]) }
+    (tab, goes_on) = (moderator("mo").open_tab("/patrol/1"), each(false, true))
+    press(tab, "Include post 1")
+    tab.set_network(:late_reply(3s), only: if goes_on { "patrol/run" } else { "threads/read" })
+    tab.click(if goes_on { "Next thread" } else { "Read the whole thread" })
+    wait(1s)
+    tab.click("Include post 2")
+    expect ticks(tab) == [false, false, true]
+
+    tab.set_network(:ok)
+    wait(10s)
+    expect tab.address() == (if goes_on { "/patrol/2" } else { "/threads/1" })
+    if goes_on { expect ticks(tab) == [true, true, true] }
+    tab.back()
+    wait(2s)
+    expect ticks(tab) == [false, false, true]
+  })
+}
