@@ -18,7 +18,7 @@ pub fn stretches(text: Str) -> List<Text> {
       width = unicode.char_width(char)
 
       // A line can wrap at any wide letter, as in Chinese, or at an emoji.
-      if position == 0 and (width == 2 or char is ' ' | '\t' | '\n') { length = 0 }
+      if (position == 0 and width == 2) or char is ' ' | '\t' | '\n' { length = 0 }
       if length >= longest_stretch and (position == 0 or position > most_accents) {
         found.push(replace(edit stretch, ""))
         length = 0

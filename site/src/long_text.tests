@@ -1,6 +1,6 @@
 test "text is cut after 500 characters with no space" {
-  letter = each("a", "ب")
-  expect not needs_cutting("{letter.repeat(499)} {letter.repeat(499)}\n{letter.repeat(499)}")
+  (letter, space) = (each("a", "ب"), each(" ", "\t", "\n", "\r\n"))
+  expect not needs_cutting("{letter.repeat(499)}{space}{letter.repeat(499)}")
   expect stretches(letter.repeat(1_001)) == [letter.repeat(500), letter.repeat(500), Text(letter)]
 }
 
