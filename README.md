@@ -107,8 +107,8 @@ The proofs take Stet's store, its accounts and its page runtime on trust, and sa
 - That a wording of many lines is run together wherever it's drawn (src/many_lines.tests, which needs Chromium).
 - That a run, a reported wording and History draw letters in the same order as the thread, over 300 generated edits (test/reading_order.mjs).
 - Which edits are marked (site/src/edit_size.tests), and that a run of twenty of the longest opens within about two seconds (test/rewritten_posts.mjs). The worst that was tried took three, with every line break moved in posts made of two words.
-- That the largest run opens, with 200 reports of the longest replaced wordings (test/many_reports.mjs). That took about a second. A long one is only laid out when it comes near the window.
-- That twenty posts of long unbroken text open in about a second, and with 200 such reported wordings in about three (test/unbroken_text.mjs). The worst that was tried changes direction at every letter, and took three seconds and six.
+- That the largest run opens, with 200 reports of the longest replaced wordings (test/many_reports.mjs). That took about a second, and two for one made of emoji. A long one is only laid out when it comes near the window.
+- That twenty posts of long unbroken text open in about a second, and with 200 such reported wordings in about three (test/unbroken_text.mjs). The worst that was tried changes direction at every letter, and took three seconds, or six to nine with the reports.
 - How the Reports column reads, sorts, follows changes and fits on a phone, and that its figures cost nobody their standing or their daily reports (src/report_figures.tests). People counts every report each time it's read, which took about 35 ms for 20,000 (test/report_figures.mjs, with REPORTS=20000).
 - That only admins give out roles.
 - That a fair renaming or standing is accepted, that an unchanged one logs nothing, and that the Log screen shows each entry.
