@@ -3,14 +3,16 @@ import server/access_test { Customer }
 import server/scenarios { anonymous }
 import server/two_worlds
 import ./account { joined, signed_in }
-import ./cast { clear_by, clearing_by, hiding_of, moderator, regular, reply_by, seen_by, thread_by }
+import ./cast {
+  clear_by, clearing_by, hiding_of, moderator, name_change, regular, reply_by, report_of, rewording,
+  seen_by, thread_by,
+}
 import ./deciding
 import ./decision { SeenPost }
 import ./main { play }
 import ./people { invited }
-import ./posting { rewording }
-import ./renaming { name_change }
-import ./reporting { report_of }
+import ./posting
+import ./reporting
 import ./threads
 import ./wording { Wording }
 

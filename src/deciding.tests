@@ -2,12 +2,14 @@ import tasks
 import test_tabs { css }
 import server/scenarios { kill, start, wait }
 import ./account { joined }
-import ./cast { clear_by, hiding_of, moderator, offered_to, reply_by, seen_by, thread_by }
+import ./cast {
+  clear_by, hiding_of, moderator, offered_to, reply_by, rewording, seen_by, thread_by,
+}
 import ./forum
 import ./main { play }
 import ./patrol
 import ./patrol_log
-import ./posting { rewording }
+import ./posting
 import ./threads
 
 with scenarios

@@ -4,23 +4,18 @@ import tasks
 import test_tabs { css }
 import server/scenarios { TestClient, kill, start, wait }
 import ./account { joined, signed_in }
-import ./cast { clear_by, clearing_by, moderator, offered_to, regular, seen_by, thread_by }
+import ./cast {
+  clear_by, clearing_by, moderator, offered_to, queue_of, regular, report_of, reporters_in,
+  rewording, seen_by, thread_by,
+}
 import ./deciding
 import ./main { play }
-import ./patrol { queue_of }
+import ./patrol
 import ./patrol_log
 import ./people { invited }
 import ./post { Hiding }
-import ./posting { rewording }
-import ./reporting { report_of }
 
 with scenarios
-
-// Whose reports are drawn in a moderator's run.
-pub fn reporters_in(client: TestClient, thread_id: Int) -> List<Text> {
-  posts = client.send(Server.patrol.run(thread_id)).posts
-  posts.flat_map(post => post.reports.map(report => report.reporter))
-}
 
 test "undoing a dismissal reopens the report as it was, and leaves an earlier check"
     with test_tabs {

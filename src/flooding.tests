@@ -5,9 +5,9 @@ import server/scenarios { wait }
 import server/scenarios
 import ../site/src/viewport { Viewport }
 import ./account { joined }
-import ./cast { TallWindow, clear_by, moderator, reply_by, thread_by }
+import ./cast { TallWindow, clear_by, moderator, reply_by, rewording, thread_by }
 import ./main { play }
-import ./posting { rewording }
+import ./posting
 
 with scenarios, Viewport = TallWindow {}
 

@@ -3,9 +3,8 @@ import test_tabs { BrowserTab }
 import server/scenarios { wait }
 import ../site/src/viewport { Viewport }
 import ./account { joined }
-import ./cast { TallWindow, moderator, offered_to, thread_by }
+import ./cast { TallWindow, moderator, offered_to, rewording, thread_by }
 import ./main { play }
-import ./posting { rewording }
 
 with scenarios, test_tabs, Viewport = TallWindow {}
 

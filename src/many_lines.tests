@@ -2,23 +2,14 @@
 import test_tabs { BrowserTab, css }
 import server/scenarios { TestClient, wait }
 import ./account { joined }
-import ./cast { clear_by, moderator, offered_to, regular, reply_by, thread_by }
+import ./cast {
+  clear_by, moderator, offered_to, open_window, regular, reply_by, report_of, rewording, thread_by,
+}
 import ./main { play }
-import ./posting { rewording }
-import ./reporting { report_of }
 
 with scenarios, test_tabs
 
 const notice = "This has over 200 lines, so its lines were run together."
-
-fn open(client: TestClient, address: Str) -> BrowserTab {
-  tab = client.open_tab("/account")
-  tab.resize(1280, 800)
-  tab.set_frame_rate(5)
-  tab.visit(address)
-  wait(1s)
-  tab
-}
 
 fn heights(tab: BrowserTab, selector: Str) -> List<F64> {
   tab.bounding_boxes(css(selector)).map(box => box.height)
@@ -29,12 +20,12 @@ test "a post of blank lines fits the window, keeps its text, and takes one press
   play(() => {
     (mo, ann, body) = (moderator("mo"), joined("ann"), "Buy pills{"\n".repeat(9_990)}.")
     id = thread_by(ann, "Pills", [body])
-    (thread, run) = (open(regular("sue"), "/threads/1"), open(mo, "/patrol/1"))
+    (thread, run) = (open_window(regular("sue"), "/threads/1"), open_window(mo, "/patrol/1"))
     for tab in [copy thread, copy run] {
       expect heights(tab, ".post")[0] < 300.0 and tab.is_visible(notice)
     }
 
-    editing = open(ann, "/threads/1")
+    editing = open_window(ann, "/threads/1")
     editing.click("Edit post 1")
     expect editing.value("Your post") == body
 
@@ -53,7 +44,7 @@ test "200 lines are kept, and more are run together, even if they're quoted" {
       "Hi\n".repeat(200) + "Hi",
       "> Hi\n".repeat(2_000),
     ])
-    tab = open(ann, "/threads/1")
+    tab = open_window(ann, "/threads/1")
     expect [1, 2, 3].map(number => tab.has_text(css("#post-{number}"), notice))
       == [false, true, true]
     found = heights(tab, ".post-body")
@@ -76,7 +67,7 @@ test "any mix of many short lines fits the window and says so, wherever it's dra
       _ = reg.send(rewording(id, i + 2, body, "{body}!"))
     }
 
-    (thread, run) = (open(mo, "/threads/1"), open(mo, "/patrol/1"))
+    (thread, run) = (open_window(mo, "/threads/1"), open_window(mo, "/patrol/1"))
     expect_run_together(thread, ".post:not(#post-1) .post-body", bodies.size)
     for part in [".post-body", ".note", ".report blockquote"] {
       expect_run_together(run, part, bodies.size)

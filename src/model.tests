@@ -4,6 +4,7 @@ import server/scenarios { TestClient, wait }
 import ./account { signed_in }
 import ./account_change { Setting }
 import ./backlog
+import ./cast { report_of }
 import ./deciding
 import ./decision { SeenPost, SeenReport }
 import ./main { play }
@@ -13,7 +14,6 @@ import ./people { invited }
 import ./plain_forum { Forum, Person, PlainPost, Treatment }
 import ./post { Hiding }
 import ./posting
-import ./reporting { report_of }
 import ./standing { Trust }
 import ./threads
 import ./wording { Wording }

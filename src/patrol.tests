@@ -1,11 +1,12 @@
 import server/scenarios { TestClient, wait }
 import ./account { joined }
 import ./backlog
-import ./cast { clear_by, hiding_of, moderator, offered_to, regular, reply_by, seen_by, thread_by }
+import ./cast {
+  clear_by, hiding_of, moderator, offered_to, queue_of, regular, reply_by, report_of, rewording,
+  seen_by, thread_by,
+}
 import ./main { play }
 import ./patrol_log
-import ./posting { rewording }
-import ./reporting { report_of }
 
 with scenarios
 
@@ -39,14 +40,6 @@ test "a long thread is offered twenty posts at a time" {
 }
 
 // ## Reports
-
-fn hour_and_minute(at: Moment) -> Text { "{at}"[11..16] }
-
-// Each thread's title, when its wait began, and how many of its posts wait and are reported.
-pub fn queue_of(client: TestClient) -> List<Text> {
-  client.send(Server.patrol.queue())
-    .map(it => "{it.title} {hour_and_minute(it.waiting_since)} {it.waiting} {it.reported}")
-}
 
 test "a post waits since its oldest report or its unchecked wording, and counts once" {
   play(() => {

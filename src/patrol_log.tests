@@ -3,12 +3,13 @@ import test_tabs { css }
 import server/scenarios { kill, start, wait }
 import ../site/src/viewport { Viewport }
 import ./account { joined }
-import ./cast { TallWindow, clear_by, hiding_of, moderator, offered_to, reply_by, thread_by }
+import ./cast {
+  TallWindow, clear_by, hiding_of, moderator, offered_to, reply_by, rewording, thread_by,
+}
 import ./deciding
 import ./main { play }
 import ./people { invited }
 import ./post { Hiding }
-import ./posting { rewording }
 import ./standing { Trust }
 
 with scenarios, Viewport = TallWindow {}

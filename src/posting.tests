@@ -3,6 +3,7 @@ import tasks
 import test_tabs
 import server/scenarios { anonymous, kill, start }
 import ./account { UserName, joined, signed_in }
+import ./cast { rewording }
 import ./forum
 import ./main { play }
 
@@ -20,10 +21,6 @@ test "a thread is started once, even if it's sent again after the server is kill
     expect ann.send(starting) == 2
     expect anonymous().send(starting) fails e and e.kind is :signed_out
   })
-}
-
-pub fn rewording(thread_id: Int, number: Int, from: Str, to: Str) -> ExportCall<Wording> {
-  Server.posting.reword(thread_id, number, Edit.of(Wording { body: from }, Wording { body: to }))
 }
 
 test "replies that are sent at once each get a number of their own" {

@@ -5,7 +5,7 @@ import test_tabs { css }
 import server/scenarios
 import ./account { UserName, joined, signed_in }
 import ./account_change { Setting }
-import ./cast { hiding_of, moderator, reply_by, thread_by }
+import ./cast { hiding_of, moderator, name_change, reply_by, thread_by }
 import ./main { play }
 import ./patrol_log
 import ./people { invited }
@@ -45,10 +45,6 @@ test "a moderator takes the spam out of a disabled account's name" with test_tab
       expect not reader.received_text().contains("buy-pills")
     }
   })
-}
-
-pub fn name_change(id: Str, from: UserName, to: UserName) -> ExportCall<UserName> {
-  Server.people.rename(id, Edit.of(from, to))
 }
 
 test "each role can rename just those below it, and only a real change is logged" {

@@ -4,15 +4,14 @@ import test_tabs { BrowserTab, css }
 import server/scenarios { TestClient, kill, start, wait }
 import ../share/reasons { Reason }
 import ./account { joined }
-import ./cast { clear_by, hiding_of, moderator, regular, reply_by, thread_by }
+import ./cast { clear_by, hiding_of, moderator, regular, reply_by, report_of, rewording, thread_by }
 import ./deciding
 import ./decision { SeenPost }
 import ./main { play }
 import ./patrol_log
 import ./people { invited }
 import ./post { Hiding }
-import ./posting { rewording }
-import ./reporting { report_of }
+import ./reporting
 
 with scenarios, test_tabs
 

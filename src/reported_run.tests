@@ -3,26 +3,14 @@ import test_tabs { BrowserTab, css }
 import server/scenarios { TestClient, wait }
 import ../site/src/viewport { Viewport }
 import ./account { joined }
-import ./cast { TallWindow, clear_by, moderator, offered_to, regular, reply_by, thread_by }
-import ./dismissing { reporters_in }
+import ./cast {
+  TallWindow, clear_by, moderator, offered_to, open_run, press, queue_of, regular, reply_by,
+  report_of, reporters_in, rewording, thread_by,
+}
 import ./main { play }
-import ./patrol { queue_of }
 import ./people
-import ./posting { rewording }
-import ./reporting { report_of }
 
 with scenarios, test_tabs, Viewport = TallWindow {}
-
-fn open_run(client: TestClient) -> BrowserTab {
-  tab = client.open_tab("/patrol/1")
-  wait(1s)
-  tab
-}
-
-fn press(tab: BrowserTab, label: Str) {
-  tab.click(label)
-  wait(2s)
-}
 
 fn drawn_reporters(tab: BrowserTab) -> List<Text> { tab.texts(css(".reporter bdi")) }
 
@@ -33,7 +21,7 @@ test "a report is drawn under its post, and Clear says that it will dismiss it i
     ann.send(report_of(1, 1, note: "<b>Me</b> https://example.org\n> too"))
     ann.send(report_of(1, 2))
     wait(1h)
-    tab = open_run(mo)
+    tab = open_run(mo, 1)
     expect tab.texts(css(".report .badge")) == ["Abuse", "Abuse"]
       and drawn_reporters(tab) == ["ann", "ann"]
     expect tab.has_text(css(".report"), "1 hour ago")
@@ -55,7 +43,7 @@ test "a report that arrives while a run is open stays off the screen until the r
   play(() => {
     (mo, reg, sue) = (moderator("mo"), regular("reg"), joined("sue"))
     joined("ann").send(report_of(thread_by(reg, "Slugs", ["You idiot"]), 1))
-    tab = open_run(mo)
+    tab = open_run(mo, 1)
     wait(5m)
     sue.send(report_of(1, 1))
     wait(2s)
@@ -77,7 +65,7 @@ test "of twelve reports, a run draws the first ten, and then the last two" {
     clear_by(mo, thread_by(regular("reg"), "Slugs", ["You idiot"]))
     members = names.map(name => regular(name))
     for member in reverse members { member.send(report_of(1, 1)) }
-    tab = open_run(mo)
+    tab = open_run(mo, 1)
     expect drawn_reporters(tab) == names.reversed()[..10]
     expect tab.is_visible("These are the oldest of 12 reports. Clear leaves the rest open.")
     press(tab, "Clear 1 post")
@@ -92,7 +80,7 @@ test "a reported post that's edited leaves the press, and is then drawn with the
     (mo, reg) = (moderator("mo"), regular("reg"))
     clear_by(mo, thread_by(reg, "Slugs", ["Help", "You idiot"]))
     joined("ann").send(report_of(1, 2))
-    tab = open_run(mo)
+    tab = open_run(mo, 1)
     expect tab.count(css(".report blockquote")) == 0
     _ = reg.send(rewording(1, 2, "You idiot", "Well said"))
     wait(2s)
@@ -109,7 +97,7 @@ test "a post whose drawn reports a teammate has dismissed is dealt with, even if
     (mo, pat, sue) = (moderator("mo"), moderator("pat"), joined("sue"))
     clear_by(mo, thread_by(joined("ann"), "Hello", ["I'm new."]))
     regular("reg").send(report_of(1, 1))
-    tab = open_run(mo)
+    tab = open_run(mo, 1)
     expect tab.texts(css(".remark"))
       == ["You've checked this, and it still needs a second moderator."]
     clear_by(pat, 1)

@@ -3,22 +3,11 @@ import tasks
 import test_tabs { css }
 import server/scenarios { TestClient, anonymous, kill, start, wait }
 import ./account { joined }
-import ./cast { hiding_of, moderator, reply_by, thread_by }
+import ./cast { hiding_of, moderator, reply_by, report_of, rewording, thread_by }
 import ./main { play }
-import ./posting { rewording }
 import ./threads
 
 with scenarios
-
-// The call that reports a post for abuse.
-pub fn report_of(
-  thread_id: Int,
-  number: Int,
-  revision: Int = 1,
-  note: Note? = none,
-) -> ExportCall<()> {
-  Server.reporting.file(thread_id, SeenPost { number, revision }, :abuse, note)
-}
 
 // The posts on a thread's first page that are marked as reported by this person.
 fn marked_for(client: TestClient, thread_id: Int) -> List<Int> {

@@ -3,28 +3,18 @@ import test_tabs { BrowserTab, css }
 import server/scenarios { TestClient, wait }
 import ../site/src/viewport { Viewport }
 import ./account { joined }
-import ./cast { TallWindow, clear_by, moderator, offered_to, reply_by, thread_by }
+import ./cast {
+  TallWindow, clear_by, moderator, offered_to, open_run, press, reply_by, report_of, rewording,
+  thread_by,
+}
 import ./main { play }
 import ./patrol
 import ./patrol_log
-import ./posting { rewording }
-import ./reporting { report_of }
+import ./posting
 import ./threads
 import ./wording { Wording }
 
 with scenarios, test_tabs, Viewport = TallWindow {}
-
-fn open_run(client: TestClient, thread_id: Int) -> BrowserTab {
-  tab = client.open_tab("/patrol/{thread_id}")
-  wait(1s)
-  tab
-}
-
-// Gives the page time to settle afterward, as someone who reads it would.
-fn press(tab: BrowserTab, label: Str) {
-  tab.click(label)
-  wait(2s)
-}
 
 test "a moderator works through the queue, oldest thread first" {
   play(() => {

@@ -2,12 +2,10 @@
 import test_tabs { BrowserTab, css }
 import server/scenarios { TestClient, wait }
 import ./account { joined }
-import ./cast { moderator, offered_to, seen_by, thread_by }
+import ./cast { moderator, offered_to, open_window, report_of, rewording, seen_by, thread_by }
 import ./main { play }
 import ./patrol_log
-import ./posting { rewording }
 import ./report { Note }
-import ./reporting { report_of }
 
 with scenarios, test_tabs
 
@@ -16,11 +14,7 @@ type Reading { mo: TestClient, pat: TestClient, tab: BrowserTab, height: F64 }
 
 fn Reading.new(bodies: [Str], width: Int = 1280, height: Int = 800) -> Reading {
   (mo, pat) = (moderator("mo"), moderator("pat"))
-  tab = mo.open_tab("/account")
-  tab.resize(width, height)
-  tab.set_frame_rate(5)
-  tab.visit("/patrol/{thread_by(pat, "Slugs", bodies)}")
-  wait(2s)
+  tab = open_window(mo, "/patrol/{thread_by(pat, "Slugs", bodies)}", width, height)
   Reading { mo, pat, tab, height: F64(height) }
 }
 

@@ -1,11 +1,10 @@
 import test_tabs { css }
 import server/scenarios { TestClient }
 import ./account { joined, signed_in }
-import ./cast { clear_by, hiding_of, moderator, reply_by, thread_by }
+import ./cast { clear_by, hiding_of, moderator, reply_by, rewording, thread_by }
 import ./main { play }
 import ./patrol
 import ./people { invited }
-import ./posting { rewording }
 import ./roles { Role }
 import ./threads
 

@@ -5,13 +5,12 @@ import server/scenarios { TestClient, wait }
 import ../site/src/viewport { Viewport }
 import ./account { joined }
 import ./cast {
-  TallWindow, clear_by, hiding_of, moderator, offered_to, reply_by, seen_by, thread_by,
+  TallWindow, clear_by, hiding_of, moderator, offered_to, reply_by, rewording, seen_by, thread_by,
 }
 import ./deciding
 import ./decision { SeenPost }
 import ./main { play }
 import ./patrol_log
-import ./posting { rewording }
 import ./threads
 
 with scenarios, test_tabs, Viewport = TallWindow {}

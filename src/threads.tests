@@ -1,9 +1,9 @@
 import test_tabs { css }
 import server/scenarios { becomes_true, wait }
 import ./account { joined, signed_in }
-import ./cast { hiding_of, thread_by }
+import ./cast { hiding_of, rewording, thread_by }
 import ./main { play }
-import ./posting { rewording }
+import ./posting
 
 with scenarios
 

@@ -3,21 +3,15 @@ import test_tabs { BrowserTab, css }
 import server/scenarios { wait }
 import ../site/src/viewport { Viewport }
 import ./account { joined }
-import ./cast { TallWindow, moderator, offered_to, regular, reply_by, thread_by }
-import ./dismissing { reporters_in }
+import ./cast {
+  TallWindow, moderator, offered_to, press, regular, reply_by, report_of, reporters_in, rewording,
+  thread_by,
+}
 import ./main { play }
-import ./posting { rewording }
-import ./reporting { report_of }
 
 with scenarios, test_tabs, Viewport = TallWindow {}
 
 const queue_row = ".queue [href='/patrol/1']"
-
-// Gives the page time to settle afterward, as someone who reads it would.
-fn press(tab: BrowserTab, label: Str) {
-  tab.click(label)
-  wait(2s)
-}
 
 fn ticks(tab: BrowserTab) -> List<Bool> {
   [1, 2, 3].map(number => tab.is_checked("Include post {number}"))
