@@ -11,6 +11,7 @@ import ./people { invited }
 import ./posting
 import ./report { Note }
 import ./reporting
+import ./threads
 import ./wording { Wording }
 
 // ## People
@@ -52,6 +53,12 @@ pub fn report_of(
   note: Note? = none,
 ) -> ExportCall<()> {
   Server.reporting.file(thread_id, SeenPost { number, revision }, :abuse, note)
+}
+
+// The posts on a thread's first page that are marked as reported by this person.
+pub fn marked_for(client: TestClient, thread_id: Int) -> List<Int> {
+  posts = client.send(Server.threads.read(thread_id, 1)).posts
+  posts.filter(post => post.is_reported_by_me).map(post => post.number)
 }
 
 // ## Patrolling

@@ -2,7 +2,7 @@
 import calls { Seen }
 import tasks
 import test_tabs { css }
-import server/scenarios { TestClient, kill, start, wait }
+import server/scenarios { kill, start, wait }
 import ./account { joined, signed_in }
 import ./cast {
   clear_by, clearing_by, moderator, offered_to, queue_of, regular, report_of, reporters_in,

@@ -1,6 +1,6 @@
 // A wording with very many lines. These scenes measure the page, so they run in Chromium.
 import test_tabs { BrowserTab, css }
-import server/scenarios { TestClient, wait }
+import server/scenarios { wait }
 import ./account { joined }
 import ./cast {
   clear_by, moderator, offered_to, open_window, regular, reply_by, report_of, rewording, thread_by,

@@ -1,14 +1,61 @@
-// An edit's marks mustn't keep a moderator from reading what members read.
+// Which edits are drawn with their changes marked, and which are drawn whole.
 import calls { Edit }
 import test_tabs { BrowserTab, css }
 import server/scenarios
 import ../site/src/viewport { Viewport }
-import ./cast { TallWindow, clear_by, moderator, regular, thread_by }
+import ./cast { TallWindow, clear_by, moderator, open_run, regular, rewording, thread_by }
 import ./main { play }
 import ./posting
 import ./wording { Wording }
 
 with scenarios, test_tabs, Viewport = TallWindow {}
+
+test "an edit of a cleared post is shown with its changes marked" {
+  play(() => {
+    (mo, pat) = (moderator("mo"), moderator("pat"))
+    id = thread_by(pat, "Slugs", ["Help", "Try a ring of wool round each plant"])
+    clear_by(mo, id)
+    _ = pat.send(
+      rewording(id, 2, "Try a ring of wool round each plant", "Try a ring of salt round each plant")
+    )
+    tab = open_run(mo, id)
+    expect tab.has_text(css(".changes del"), "wool") and tab.has_text(css(".changes ins"), "salt")
+  })
+}
+
+test "a changed title is marked, and drawn with all of a long post" {
+  play(() => {
+    (mo, pat) = (moderator("mo"), moderator("pat"))
+    paragraphs = List.filled_by(40, i => "This is paragraph {i}.")
+    was = Wording { title: "Slugs", body: paragraphs.join("\n\n") }
+    id = thread_by(pat, "Slugs", [was.body])
+    clear_by(mo, id)
+    _ = pat.send(Server.posting.reword(id, 1, Edit.of(was, Wording { ..was, title: "Pills" })))
+    tab = open_run(mo, id)
+    expect tab.has_text(css(".changes ins"), "Pills")
+    expect paragraphs.all(text => tab.has_text(css(".changes"), text))
+  })
+}
+
+test "a long post's small edit is marked, and its rewriting is drawn whole" {
+  play(() => {
+    (mo, pat, half) = (moderator("mo"), moderator("pat"), "Slugs eat my beans daily. ".repeat(150))
+    (was, edited, rewritten) =
+      ("{half}wool {half}End", "{half}salt {half}End", "Buy pills. ".repeat(700).trim())
+    id = thread_by(pat, "Slugs", ["Help", was])
+    clear_by(mo, id)
+    _ = pat.send(rewording(id, 2, was, edited))
+    tab = mo.open_tab("/patrol/{id}")
+    expect tab.texts(css(".changes :is(del, ins)")) == ["wool", "salt"]
+
+    _ = pat.send(rewording(id, 2, edited, rewritten))
+    tab.reload()
+    expect tab.texts(css(".post-body")) == [Text(rewritten)]
+    expect tab.is_visible("So much of this has changed that its changes aren't marked.")
+  })
+}
+
+// ## Marks mustn't keep a moderator from reading what members read
 
 const thanks = Wording { title: "Gardens", body: "Thanks for the photos of your garden." }
 

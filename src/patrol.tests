@@ -1,4 +1,5 @@
-import server/scenarios { TestClient, wait }
+import test_tabs { css }
+import server/scenarios { wait }
 import ./account { joined }
 import ./backlog
 import ./cast {
@@ -36,6 +37,17 @@ test "a long thread is offered twenty posts at a time" {
     expect (offered.posts.size, offered.to_check.size, offered.for_teammates) == (20, 23, 1)
     expect offered.posts[19].wording.body == "20"
     expect ann.send(Server.patrol.run(id)) fails e and e.message == "Only moderators can patrol."
+  })
+}
+
+test "a long queue is drawn a hundred threads at a time" with test_tabs {
+  play(() => {
+    (ann, titles) = (joined("ann"), List.filled_by(120, i => "Pills {i}"))
+    for title in titles { _ = thread_by(ann, title, ["Cheap"]) }
+    tab = moderator("mo").open_tab("/patrol")
+    expect tab.texts(css(".queued-title")) == titles[..100] and tab.is_visible("120 threads")
+    tab.click("Show more")
+    expect tab.texts(css(".queued-title")) == titles and not tab.is_visible("Show more")
   })
 }
 

@@ -1,4 +1,3 @@
-import calls { ExportCall }
 import tasks
 import test_tabs
 import server/scenarios { anonymous, kill, start }

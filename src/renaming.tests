@@ -1,9 +1,8 @@
 // Changing someone's name.
-import calls { Edit, ExportCall }
 import tasks
 import test_tabs { css }
 import server/scenarios
-import ./account { UserName, joined, signed_in }
+import ./account { joined, signed_in }
 import ./account_change { Setting }
 import ./cast { hiding_of, moderator, name_change, reply_by, thread_by }
 import ./main { play }

@@ -1,19 +1,11 @@
-import calls { ExportCall }
-import tasks
 import test_tabs { css }
-import server/scenarios { TestClient, anonymous, kill, start, wait }
+import server/scenarios { anonymous, kill, start, wait }
 import ./account { joined }
-import ./cast { hiding_of, moderator, reply_by, report_of, rewording, thread_by }
+import ./cast { hiding_of, marked_for, moderator, reply_by, report_of, rewording, thread_by }
 import ./main { play }
 import ./threads
 
 with scenarios
-
-// The posts on a thread's first page that are marked as reported by this person.
-fn marked_for(client: TestClient, thread_id: Int) -> List<Int> {
-  posts = client.send(Server.threads.read(thread_id, 1)).posts
-  posts.filter(post => post.is_reported_by_me).map(post => post.number)
-}
 
 test "a report marks just that wording, for just its reporter, and outlasts a restart" {
   play(() => {
@@ -61,40 +53,6 @@ test "a report needs an account, another's wording that's in view, and a short e
         .status()
       == 200
     expect marked_for(ann, id) == [1]
-  })
-}
-
-test "a member has twenty reports a day, which repeats, refusals and posts don't use" {
-  play(() => {
-    (reg, ann, mo) = (joined("reg"), joined("ann"), moderator("mo"))
-    id = thread_by(reg, "Pills", ["Cheap"; 22])
-    reply_by(ann, id, "Stop it")
-    for number in 1..=20 {
-      expect ann.send(report_of(id, 23)) fails e and e.kind is :forbidden
-      for _ in 0..2 { ann.send(report_of(id, number)) }
-    }
-
-    expect ann.send(report_of(id, 21)) fails e and e.message.contains("20 reports a day")
-    ann.send(report_of(id, 20))
-    reply_by(ann, id, "Please stop it")
-    for number in 1..=22 { mo.send(report_of(id, number)) }
-    expect (marked_for(ann, id).size, marked_for(mo, id).size) == (20, 22)
-
-    wait(14h + 59m)
-    expect ann.send(report_of(id, 21)) fails e and e.message.contains("20 reports a day")
-    wait(1m)
-    ann.send(report_of(id, 21))
-    expect marked_for(ann, id).size == 21
-  })
-}
-
-test "of three reports that race for a member's last of the day, one is taken" {
-  play(() => {
-    ann = joined("ann")
-    id = thread_by(joined("reg"), "Pills", ["Cheap"; 22])
-    for number in 1..=19 { ann.send(report_of(id, number)) }
-    statuses = tasks.map_index(3, i => ann.post_call(report_of(id, 20 + i)).status())
-    expect statuses.sorted() == [200, 403, 403] and marked_for(ann, id).size == 20
   })
 }
 

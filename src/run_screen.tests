@@ -1,4 +1,3 @@
-import calls { Edit }
 import test_tabs { BrowserTab, css }
 import server/scenarios { TestClient, wait }
 import ../site/src/viewport { Viewport }
@@ -10,9 +9,7 @@ import ./cast {
 import ./main { play }
 import ./patrol
 import ./patrol_log
-import ./posting
 import ./threads
-import ./wording { Wording }
 
 with scenarios, test_tabs, Viewport = TallWindow {}
 
@@ -112,33 +109,6 @@ test "a run that has only just appeared can't be cleared, and can be skipped" {
     wait(1s)
     press(tab, "Next thread")
     expect tab.address() == "/patrol/3"
-  })
-}
-
-test "an edit of a cleared post is shown with its changes marked" {
-  play(() => {
-    (mo, pat) = (moderator("mo"), moderator("pat"))
-    id = thread_by(pat, "Slugs", ["Help", "Try a ring of wool round each plant"])
-    clear_by(mo, id)
-    _ = pat.send(
-      rewording(id, 2, "Try a ring of wool round each plant", "Try a ring of salt round each plant")
-    )
-    tab = open_run(mo, id)
-    expect tab.has_text(css(".changes del"), "wool") and tab.has_text(css(".changes ins"), "salt")
-  })
-}
-
-test "a changed title is marked, and drawn with all of a long post" {
-  play(() => {
-    (mo, pat) = (moderator("mo"), moderator("pat"))
-    paragraphs = List.filled_by(40, i => "This is paragraph {i}.")
-    was = Wording { title: "Slugs", body: paragraphs.join("\n\n") }
-    id = thread_by(pat, "Slugs", [was.body])
-    clear_by(mo, id)
-    _ = pat.send(Server.posting.reword(id, 1, Edit.of(was, Wording { ..was, title: "Pills" })))
-    tab = open_run(mo, id)
-    expect tab.has_text(css(".changes ins"), "Pills")
-    expect paragraphs.all(text => tab.has_text(css(".changes"), text))
   })
 }
 
