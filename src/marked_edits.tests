@@ -55,6 +55,45 @@ test "a long post's small edit is marked, and its rewriting is drawn whole" {
   })
 }
 
+const too_many_lines = "This has too many lines for its changes to be marked."
+
+test "an edit that's drawn whole gives only the first reason that it isn't marked" {
+  play(() => {
+    (unbroken, words, invisible) = (" {"a".repeat(600)}", " word".repeat(251), " \u{200b}!")
+    run_together = "This has over 200 lines, so its lines were run together."
+    cases: List<(Text, List<Text>)> = [
+      (unbroken + "\nHi".repeat(201), [too_many_lines, run_together]),
+      (unbroken + words, ["This has too much unbroken text for its changes to be marked."]),
+      (words + invisible, ["So much of this has changed that its changes aren't marked."]),
+      (invisible, ["Marks could change how this reads, so its changes aren't marked."]),
+    ]
+    (addition, notes) = cases[each(0..4)]
+    (mo, reg) = (moderator("mo"), regular("reg"))
+    id = thread_by(reg, "Slugs", ["Help", "Hello."])
+    clear_by(mo, id)
+    _ = reg.send(rewording(id, 2, "Hello.", "Hello.{addition}"))
+    tab = open_run(mo, id)
+    expect tab.texts(css(".wording small")) == notes and tab.count(css(".changes")) == 0
+    expect tab.has_text(css(".post-body"), "Hello.")
+  })
+}
+
+test "a title counts as a line for marking, but not for running lines together" {
+  play(() => {
+    (mo, reg) = (moderator("mo"), regular("reg"))
+    (was, now) = ("Hi\n".repeat(199) + "Hi", "Hi\n".repeat(199) + "Bye")
+    id = thread_by(reg, "Slugs", [was, was])
+    clear_by(mo, id)
+    opening = Wording { title: "Slugs", body: was }
+    _ = reg.send(Server.posting.reword(id, 1, Edit.of(opening, Wording { ..opening, body: now })))
+    _ = reg.send(rewording(id, 2, was, now))
+    tab = open_run(mo, id)
+    expect tab.texts(css("#wording-1-2 small")) == [too_many_lines]
+    expect tab.texts(css("#wording-2-2 :is(del, ins)")) == ["Hi", "Bye"]
+    expect tab.count(css(".changes")) == 1 and tab.count(css(".run-together")) == 0
+  })
+}
+
 // ## Marks mustn't keep a moderator from reading what members read
 
 const thanks = Wording { title: "Gardens", body: "Thanks for the photos of your garden." }

@@ -59,3 +59,13 @@ test "an address that could be read as another is drawn whole, and no part of it
     expect tab.texts(css(".post-body a")) == true_ones.map(it => Text(it))
   })
 }
+
+test "a post has up to 99 links, and one with more is drawn whole with none" {
+  play(() => {
+    (count, links) = each((99, 99), (100, 0))
+    body = "https://example.com ".repeat(count).trim()
+    id = thread_by(joined("ann"), "Links", [body])
+    tab = moderator("mo").open_tab(each("/threads/{id}", "/patrol/{id}"))
+    expect tab.texts(css(".post-body")) == [Text(body)] and tab.count(css(".post-body a")) == links
+  })
+}

@@ -3,8 +3,8 @@ import server/scenarios { TestClient, wait }
 import ../site/src/viewport { Viewport }
 import ./account { joined }
 import ./cast {
-  TallWindow, clear_by, moderator, offered_to, open_run, press, reply_by, report_of, rewording,
-  thread_by,
+  TallWindow, clear_by, moderator, offered_to, open_run, press, regular, reply_by, report_of,
+  rewording, thread_by,
 }
 import ./main { play }
 import ./patrol
@@ -188,6 +188,32 @@ test "the thread shows a moderator what's hidden, why, and what's still unchecke
     tab.visit("/threads/{id}")
     expect tab.has_text(css("#post-2"), "Hidden by a moderator: off topic.")
     expect tab.texts(css(".is-waiting .post-body")) == ["Sorry."]
+  })
+}
+
+test "a run says how many posts come after it, and how many are left for a teammate" {
+  play(() => {
+    mo = moderator("mo")
+    id = thread_by(regular("reg"), "Slugs", ["Help"; 23])
+    for body in ["Beer?", "Wool?"] { reply_by(mo, id, body) }
+    tab = open_run(mo, id)
+    expect tab.count(css(".post")) == 20
+    expect tab.texts(css("#run hgroup p"))
+      == ["Read the whole thread · 3 more after this run · 2 posts left for a teammate"]
+  })
+}
+
+test "the reason for hiding is kept for the next thread, until a reload" {
+  play(() => {
+    reg = regular("reg")
+    for title in ["Slugs", "Seeds"] { _ = thread_by(reg, title, ["Help"]) }
+    tab = open_run(moderator("mo"), 1)
+    expect tab.value("Reason for hiding") == "against_rules"
+    tab.type("Reason for hiding", "as spam")
+    press(tab, "Next thread")
+    expect tab.address() == "/patrol/2" and tab.value("Reason for hiding") == "spam"
+    tab.reload()
+    expect tab.value("Reason for hiding") == "against_rules"
   })
 }
 

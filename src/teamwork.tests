@@ -3,14 +3,16 @@ import calls { Seen }
 import test_tabs { BrowserTab, css }
 import server/scenarios { TestClient, wait }
 import ../site/src/viewport { Viewport }
-import ./account { joined }
+import ./account { joined, signed_in }
 import ./cast {
-  TallWindow, clear_by, hiding_of, moderator, offered_to, reply_by, rewording, seen_by, thread_by,
+  TallWindow, clear_by, hiding_of, moderator, offered_to, open_run, press, queue_of, regular,
+  reply_by, rewording, seen_by, thread_by,
 }
 import ./deciding
 import ./decision { SeenPost }
 import ./main { play }
 import ./patrol_log
+import ./people { invited }
 import ./threads
 
 with scenarios, test_tabs, Viewport = TallWindow {}
@@ -40,6 +42,36 @@ test "a moderator isn't told that theirs is the first check once a teammate has 
     clear_by(pat, id)
     wait(2s)
     expect tab.texts(css(".remark")) == ["pat has checked this. Your check clears it."]
+  })
+}
+
+test "a post whose Clear a teammate undoes is back on the patrol, but out of the press" {
+  play(() => {
+    (mo, pat) = (moderator("mo"), moderator("pat"))
+    id = thread_by(regular("reg"), "Slugs", ["Help", "Beer?"])
+    tab = open_run(mo, id)
+    _ = pat.send(Server.deciding.clear(id, [SeenPost { number: 2, revision: 1 }]))
+    wait(2s)
+    expect tab.texts(css(".remark")) == ["Dealt with since you opened it."]
+
+    pat.send(Server.patrol_log.undo(1))
+    wait(2s)
+    expect tab.texts(css(".remark")) == ["Back on the patrol, but your press leaves it out."]
+    press(tab, "Clear 1 post")
+    expect offered_to(mo, id) == ["Beer?"]
+  })
+}
+
+test "a check still counts once its moderator has been disabled" {
+  play(() => {
+    (mo, (pat, pat_id)) = (moderator("mo"), invited("pat", :moderator))
+    id = thread_by(joined("ann"), "Hello", ["I'm new."])
+    clear_by(pat, id)
+    signed_in("admin").send(Server.people.set_disabled(pat_id, true))
+    tab = open_run(mo, id)
+    expect tab.texts(css(".remark")) == ["pat has checked this. Your check clears it."]
+    press(tab, "Clear 1 post")
+    expect queue_of(mo).is_empty()
   })
 }
 

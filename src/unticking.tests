@@ -2,12 +2,13 @@
 import test_tabs { BrowserTab, css }
 import server/scenarios { wait }
 import ../site/src/viewport { Viewport }
-import ./account { joined }
+import ./account { joined, sign_in_by_form, signed_in }
 import ./cast {
-  TallWindow, moderator, offered_to, press, regular, reply_by, report_of, reporters_in, rewording,
-  thread_by,
+  TallWindow, moderator, offered_to, open_run, press, regular, reply_by, report_of, reporters_in,
+  rewording, thread_by,
 }
 import ./main { play }
+import ./people { invited }
 
 with scenarios, test_tabs, Viewport = TallWindow {}
 
@@ -15,6 +16,23 @@ const queue_row = ".queue [href='/patrol/1']"
 
 fn ticks(tab: BrowserTab) -> List<Bool> {
   [1, 2, 3].map(number => tab.is_checked("Include post {number}"))
+}
+
+test "with no post ticked, neither the buttons nor their keys do anything" {
+  play(() => {
+    mo = moderator("mo")
+    id = thread_by(regular("reg"), "Slugs", ["Help"])
+    tab = open_run(mo, id)
+    press(tab, "Include post 1")
+    expect tab.is_visible("No post is ticked.")
+    expect tab.is_disabled("Clear 0 posts") and tab.is_disabled("Hide 0 posts")
+    for key in ["c", "h"] {
+      tab.press(key)
+      wait(2s)
+    }
+
+    expect offered_to(mo, id) == ["Help"]
+  })
 }
 
 test "a post is still unticked after Back, for that moderator alone" {
@@ -59,6 +77,40 @@ test "it stays unticked through a reload and an edit, until its run is opened fr
     if each(false, true) { press(tab, css("nav [href='/patrol']")) }
     press(tab, css(queue_row))
     expect tab.is_checked("Include post 2")
+  })
+}
+
+test "a run has to settle again if its address brings other ticks, but not after a tick" {
+  play(() => {
+    tab = open_run(moderator("mo"), thread_by(regular("reg"), "Slugs", ["A", "B", "C"]))
+    tab.click("Include post 1")
+    expect tab.address() == "/patrol/1?since=0" and not tab.is_disabled("Clear 2 posts")
+
+    tab.click(css(queue_row))
+    expect tab.address() == "/patrol/1?since=1" and tab.is_disabled("Clear 3 posts")
+    wait(1s)
+    tab.click(css(queue_row))
+    expect not tab.is_disabled("Clear 3 posts")
+  })
+}
+
+test "a run keeps its ticks when its moderator has to sign in again" {
+  play(() => {
+    (admin, (mo, mo_id)) = (signed_in("admin"), invited("mo", :moderator))
+    id = thread_by(regular("reg"), "Slugs", ["A", "B", "C"])
+    tab = open_run(mo, id)
+    for target in [css("[aria-label='Include post 1']"), css(queue_row)] { press(tab, target) }
+    press(tab, "Include post 2")
+    for is_disabled in [true, false] {
+      admin.send(Server.people.set_disabled(mo_id, is_disabled))
+      wait(1m)
+    }
+
+    sign_in_by_form(tab, "mo", "a-password")
+    wait(2s)
+    expect ticks(tab) == [true, false, true]
+    press(tab, "Clear 2 posts")
+    expect offered_to(signed_in("mo"), id) == ["B"]
   })
 }
 
