@@ -1,4 +1,4 @@
-// Why a post was hidden. Every member is told.
+// Why a post is reported or hidden. Every member is told why one was hidden.
 pub table Reason   | label: Str {
   spam             | "Spam"
   abuse            | "Abuse"

@@ -138,7 +138,7 @@ pub fn check_outranks(tx: Tx, member_id: Str) {
 }
 
 // Every post on the patrol, beginning with the one that has waited longest.
-pub fn waiting_posts(db: State, user: User) -> List<(PostKey, Post)> {
+pub fn posts_on_patrol(db: State, user: User) -> List<(PostKey, Post)> {
   claim succeeds == (user.role >= Role.moderator.rank())
   claim if succeeds {
     every row in result { db.posts.row(row.0) == row.1 and is_on_patrol(row.1) }
@@ -159,11 +159,11 @@ pub fn waiting_posts(db: State, user: User) -> List<(PostKey, Post)> {
   }
 
   check_moderator(user.role)
-  db.posts.all_by(it => it.waiting).to_list()
+  db.posts.all_by(it => it.on_patrol).to_list()
 }
 
 // A thread's posts that are on the patrol, in the thread's order.
-pub fn waiting_posts_in(db: State, user: User, thread_id: Int) -> List<(PostKey, Post)> {
+pub fn posts_on_patrol_in(db: State, user: User, thread_id: Int) -> List<(PostKey, Post)> {
   claim succeeds == (user.role >= Role.moderator.rank())
   claim if succeeds {
     every row in result {
@@ -186,7 +186,7 @@ pub fn waiting_posts_in(db: State, user: User, thread_id: Int) -> List<(PostKey,
   }
 
   check_moderator(user.role)
-  db.posts.all_with_key(it => it.waiting_in, thread_id).to_list()
+  db.posts.all_with_key(it => it.on_patrol_in, thread_id).to_list()
 }
 
 pub fn own_post_refusal() -> calls.CallError {
@@ -269,8 +269,8 @@ pub fn report_figures(db: State, user: User) -> Map<Text, ReportFigures> {
 }
 
 // Members aren't told what has been checked, or a spammer would know when nobody is looking.
-pub fn is_shown_as_waiting(user: User, post: Post) -> Bool {
-  roles.is_moderator(user.role) and post.is_waiting()
+pub fn is_shown_as_unchecked(user: User, post: Post) -> Bool {
+  roles.is_moderator(user.role) and post.is_unchecked()
 }
 
 // Nor who is a newcomer or a regular, which would show when someone's fifth post was cleared.

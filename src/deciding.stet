@@ -82,7 +82,7 @@ export mutation clear(
     if coverage is not :covered { continue }
 
     checked = post.checked(tx.user_id, seen.revision)
-    if checked.is_waiting() { outcome.still_waiting += 1 }
+    if checked.is_unchecked() { outcome.still_waiting += 1 }
     db.posts.put((thread_id, seen.number), checked)
   }
 

@@ -61,7 +61,7 @@ export query queue(user: User, db: State) -> List<QueuedThread> {
   claim if succeeds { is_oldest_first(result) }
 
   var threads = Map<Int, QueuedThread>()
-  waiting = access.waiting_posts(db, user)
+  waiting = access.posts_on_patrol(db, user)
   for done, entry in waiting {
     invariant every i in 0..done {
       threads.get(waiting[i].0.0) is some(queued)
@@ -104,7 +104,7 @@ spec fn is_oldest_first(threads: [QueuedThread]) -> Bool {
 
 // The number beside the link to the patrol.
 export query count_for_me(user: User, db: State) -> Int {
-  access.waiting_posts(db, user).count(((_, post)) => post.is_in_run_of(user.id))
+  access.posts_on_patrol(db, user).count(((_, post)) => post.is_in_run_of(user.id))
 }
 
 pub data RunReport {
@@ -197,7 +197,7 @@ export query run(user: User, db: State, thread_id: Int) -> Run {
     }
   }
 
-  waiting = access.waiting_posts_in(db, user, thread_id)
+  waiting = access.posts_on_patrol_in(db, user, thread_id)
   for_me = waiting.filter(((_, post)) => post.is_in_run_of(user.id))
   drawn = one_run_of(for_me)
   posts = drawn.map(((key, post)) => run_post(db, user, key, post))
@@ -219,7 +219,7 @@ export query run(user: User, db: State, thread_id: Int) -> Run {
   Run {
     title: title_of(db, user, thread_id),
     to_check: for_me
-      .filter(((_, post)) => post.waits_for(user.id))
+      .filter(((_, post)) => post.takes_check_from(user.id))
       .map(((key, post)) => SeenPost { number: key.1, revision: post.revision }),
     to_answer: reports_under(db, user, for_me),
     posts,
@@ -315,7 +315,7 @@ fn run_post(db: State, user: User, key: PostKey, post: Post) -> RunPost {
     cleared_wording: compared_with.map(revision => wording_of(db, user, key, revision)),
     checked_by: post.checked_by.map(id => account.name_of(db, id)),
     checks_needed: post.checks_needed(),
-    takes_my_check: post.waits_for(user.id),
+    takes_my_check: post.takes_check_from(user.id),
     reports: access.open_reports(db, user, key)
       .map(((id, report)) => run_report(db, user, id, report, post)),
     open_reports: db.reports.all_by(it => it.open).under(key).count(),

@@ -107,7 +107,7 @@ export mutation undo(edit db: State, edit tx: Tx, id: Int) {
     if post.author_id == tx.user_id { panic("no press covers its moderator's own post") }
 
     if decision.verdict is :cleared {
-      db.posts.put(key, post.unchecked(tx.user_id, seen.revision))
+      db.posts.put(key, post.without_check(tx.user_id, seen.revision))
     } else if post.hiding?.decision_id == id {
       db.posts.put(key, Post { ..post, hiding: none })
     }

@@ -112,7 +112,7 @@ export mutation set_role(staff: Staff, edit _db: State, edit tx: Tx, id: Text, r
   members.set_role(edit tx, id, role.rank(), members.as_staff(staff), database)
 }
 
-// This is for what they write from now on. Their waiting posts need the checks that they did.
+// This is for what they write from now on. Their unchecked posts need the checks that they did.
 export mutation set_trust(_: Staff, edit db: State, edit tx: Tx, id: Text, trust: Trust) {
   access.check_outranks(tx, id)
   if trust == db.trust_in(id) { return }

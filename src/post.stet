@@ -36,7 +36,7 @@ pub Post is store.Row {
 }
 
 pub fn Post.new(author_id: Str, standing: Standing, now: Moment) -> Post {
-  claim result.is_waiting()
+  claim result.is_unchecked()
 
   Post { author_id, standing, posted_at: now, waiting_since: now }
 }
@@ -67,11 +67,11 @@ pub fn Post.is_cleared(self) -> Bool {
   @checked_by.size >= @checks_needed()
 }
 
-// Whether it waits for a check. A post that doesn't may still be on the patrol, for its reports.
-pub fn Post.is_waiting(self) -> Bool { @hiding is none and not @is_cleared() }
+// A post that isn't may still be on the patrol, for its reports.
+pub fn Post.is_unchecked(self) -> Bool { @hiding is none and not @is_cleared() }
 
 pub fn Post.is_on_patrol(self) -> Bool {
-  @is_waiting() or (@hiding is none and @reported_since is not none)
+  @is_unchecked() or (@hiding is none and @reported_since is not none)
 }
 
 // How long it has been on the patrol, if it's there.
@@ -90,7 +90,7 @@ pub fn Post.edited(self, standing: Standing, now: Moment) -> Post {
   claim result.revision > @revision and result.checked_by.is_empty() and not result.is_cleared()
 
   // Nobody can send their post to the back of the queue by editing it.
-  claim if @is_waiting() { result.waiting_since == @waiting_since }
+  claim if @is_unchecked() { result.waiting_since == @waiting_since }
 
   Post {
     ..self,
@@ -113,11 +113,11 @@ pub type Coverage = covered | edited | own_post | already_done
 pub fn Post.coverage_of_check(self, moderator_id: Str, seen_revision: Int) -> Coverage {
   if @author_id == moderator_id { return :own_post }
   if @revision != seen_revision { return :edited }
-  if not @is_waiting() or @checked_by.has(moderator_id) { return :already_done }
+  if not @is_unchecked() or @checked_by.has(moderator_id) { return :already_done }
   :covered
 }
 
-pub fn Post.waits_for(self, moderator_id: Str) -> Bool {
+pub fn Post.takes_check_from(self, moderator_id: Str) -> Bool {
   @coverage_of_check(moderator_id, @revision) is :covered
 }
 
@@ -126,16 +126,16 @@ pub fn Post.has_reports_for(self, moderator_id: Str) -> Bool {
 }
 
 pub fn Post.is_in_run_of(self, moderator_id: Str) -> Bool {
-  @waits_for(moderator_id) or @has_reports_for(moderator_id)
+  @takes_check_from(moderator_id) or @has_reports_for(moderator_id)
 }
 
 // The post after a moderator has pressed Clear, with `seen_revision` on their screen.
 pub fn Post.checked(self, moderator_id: Str, seen_revision: Int) -> Post {
-  claim if seen_revision != @revision or moderator_id == @author_id or not @is_waiting() {
+  claim if seen_revision != @revision or moderator_id == @author_id or not @is_unchecked() {
     result == self
   }
 
-  claim if seen_revision == @revision and moderator_id != @author_id and @is_waiting() {
+  claim if seen_revision == @revision and moderator_id != @author_id and @is_unchecked() {
     result.checked_by.has(moderator_id)
   }
 
@@ -146,7 +146,7 @@ pub fn Post.checked(self, moderator_id: Str, seen_revision: Int) -> Post {
 }
 
 // The post after a moderator has taken back their check of `seen_revision`.
-pub fn Post.unchecked(self, moderator_id: Str, seen_revision: Int) -> Post {
+pub fn Post.without_check(self, moderator_id: Str, seen_revision: Int) -> Post {
   Post {
     ..self,
     checked_by: @checked_by.filter(id => id != moderator_id or @revision != seen_revision),

@@ -94,7 +94,7 @@ pub spec fn takes_check(post: Post?, moderator_id: Str, revision: Int) -> Bool {
   found.revision == revision and is_unchecked(found) and not found.checked_by.has(moderator_id)
 }
 
-// A waiting post whose wording is in the run gets this moderator's check. No other check changes.
+// Each unchecked post whose wording is in the run gets this moderator's check. No others change.
 spec fn is_checked_if_seen(
   was: Post?,
   now: Post?,

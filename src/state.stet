@@ -26,16 +26,16 @@ pub ThreadIndexes is store.Indexes<Int, Thread> {
 }
 
 pub data PostIndexes {
-  waiting: store.Index<Moment>,  // the team's unread marks, oldest first
-  waiting_in: store.Index<Int>,  // the same, by thread
+  on_patrol: store.Index<Moment>,  // unchecked or reported, with the longest wait first
+  on_patrol_in: store.Index<Int>,  // the same, by thread
   trust_earned_by: store.Index<Text>,
 }
 
 pub PostIndexes is store.Indexes<PostKey, Post> {
   fn add_keys(edit self, key: PostKey, post: Post) {
     if post.is_on_patrol() {
-      @waiting.add(post.queued_since())
-      @waiting_in.add(key.0)
+      @on_patrol.add(post.queued_since())
+      @on_patrol_in.add(key.0)
     }
 
     if post.earns_trust() { @trust_earned_by.add(post.author_id) }
@@ -166,9 +166,9 @@ pub fn State.save_report(edit self, key: ReportKey, report: Report) {
 }
 
 pub fn State.backlog(self) -> Backlog {
-  oldest = @posts.all_by(it => it.waiting).limit(1).values()
+  oldest = @posts.all_by(it => it.on_patrol).limit(1).values()
   Backlog {
-    waiting: @posts.all_by(it => it.waiting).count(),
+    waiting: @posts.all_by(it => it.on_patrol).count(),
     oldest_since: oldest.first()?.queued_since(),
   }
 }

@@ -18,7 +18,7 @@ pub data ShownPost {
   wording: Wording?,  // none if it's hidden from this user
   hidden_for: Reason?,
   hiding_to_restore: Hiding?,  // none unless this user may restore it
-  is_waiting: Bool,
+  is_waiting: Bool,            // for a check, so a report doesn't count
   is_reported_by_me: Bool,
   may_report: Bool,
   may_edit: Bool,
@@ -60,7 +60,7 @@ pub fn shown(db: State, user: User, key: PostKey, post: Post) -> ShownPost {
     wording: access.current_version(db, user, key)?.wording,
     hidden_for: post.hiding?.reason,
     hiding_to_restore: access.hiding_to_restore(user, post),
-    is_waiting: access.is_shown_as_waiting(user, post),
+    is_waiting: access.is_shown_as_unchecked(user, post),
     is_reported_by_me: access.has_reported(db, user, key, post.revision),
     may_report: access.report_refusal(user.id, post) is none,
     may_edit: access.edit_refusal(user.id, post) is none,

@@ -4,9 +4,9 @@ import extra/data_table { DataTable }
 import widgets/relative_time { RelativeTime }
 import ../../src/patrol_log { AccountEntry, Entry }
 import ../../src/standing { Trust }
+import ./counts { reports_text }
 import ./layout { WidePage }
 import ./post_parts { post_link }
-import ./presses
 
 // An entry, in the words that the table searches and filters by.
 data Row {
@@ -34,7 +34,7 @@ fn press_row(entry: Entry) -> Row {
     moderator: entry.moderator,
     verdict,
     subject: entry.title,
-    details: if entry.dismissed > 0 { "{presses.reports(entry.dismissed)} dismissed" } else { "" },
+    details: if entry.dismissed > 0 { "{reports_text(entry.dismissed)} dismissed" } else { "" },
     press_id: entry.id,
   }
 }

@@ -5,8 +5,8 @@ import ../../src/patrol
 import ../../src/people
 import ../../src/presence
 import ./backlog_panel { BacklogPanel }
+import ./counts { posts_text }
 import ./patrol_layout { PatrolLayout }
-import ./presses
 import ./queue_filter { listed }
 import ./teammates { next_stop }
 
@@ -26,7 +26,7 @@ view PatrolScreen(edit period: Period = :day) at "/patrol" in PatrolLayout {
         } else if @for_me == 0 {
           "You've done your part. What's left needs a teammate."
         } else {
-          "You can check {presses.posts(@for_me)}."
+          "You can check {posts_text(@for_me)}."
         }
       </p>
     </hgroup>

@@ -7,18 +7,19 @@ import ../../share/reasons { Reason }
 import ../../src/deciding { Outcome }
 import ../../src/decision { SeenPost }
 import ../../src/patrol_log
+import ./counts { posts_text, reports_text }
 import ./open_run { OpenRun, as_seen, reports_under }
 
 // This takes the run itself and not a list of wordings, so that a caller can't name others.
 pub fn clear(shown: OpenRun, due: List<SeenPost>) {
   named = shown.named(due)
   outcome = await Server.deciding.clear(shown.thread_id, named.map(as_seen), reports_under(named))
-  report(if outcome.still_waiting > 0 { "Checked" } else { "Cleared" }, outcome)
+  show_outcome(if outcome.still_waiting > 0 { "Checked" } else { "Cleared" }, outcome)
 }
 
 pub fn hide(thread_id: Int, run: List<SeenPost>, reason: Reason) {
   outcome = await Server.deciding.hide(thread_id, run, reason)
-  report("Hid", outcome)
+  show_outcome("Hid", outcome)
   if not outcome.edited.is_empty() {
     @offers.push(Offer { thread_id, edited: outcome.edited, reason })
   }
@@ -50,13 +51,13 @@ task offer_to_hide_anyway {
 action hide_anyway(offer: Offer) {
   overlap if running
 
-  report("Hid", await Server.deciding.hide(offer.thread_id, offer.edited, offer.reason, true))
+  show_outcome("Hid", await Server.deciding.hide(offer.thread_id, offer.edited, offer.reason, true))
 }
 
 // Only the latest press has a toast. The log can undo the earlier ones.
 var undoable: (Int, Text)? = none
 
-fn report(verb: Str, outcome: Outcome) {
+fn show_outcome(verb: Str, outcome: Outcome) {
   text = summary(verb, outcome)
   @undoable = outcome.decision_id.map(id => (id, copy text))
   if @undoable is none { toasts.show(text) }
@@ -77,29 +78,26 @@ action undo(id: Int) {
 
 fn summary(verb: Str, outcome: Outcome) -> Text {
   var sentences = List<Text>()
-  if not outcome.covered.is_empty() { sentences.push("{verb} {posts(outcome.covered.size)}.") }
+  if not outcome.covered.is_empty() { sentences.push("{verb} {posts_text(outcome.covered.size)}.") }
   if outcome.still_waiting > 0 {
     which = if outcome.covered.size == 1 { "it" } else { "{outcome.still_waiting} of them" }
     sentences.push("A second moderator has to see {which}.")
   }
 
   if not outcome.dismissed.is_empty() {
-    sentences.push("Dismissed {reports(outcome.dismissed.size)}.")
+    sentences.push("Dismissed {reports_text(outcome.dismissed.size)}.")
   }
 
   if not outcome.edited.is_empty() {
-    sentences.push("Left out {posts(outcome.edited.size)} that had just been edited.")
+    sentences.push("Left out {posts_text(outcome.edited.size)} that had just been edited.")
   }
 
   if outcome.already_done > 0 {
-    sentences.push("{posts(outcome.already_done)} had been dealt with already.")
+    sentences.push("{posts_text(outcome.already_done)} had been dealt with already.")
   }
 
   sentences.join(" ")
 }
-
-pub fn posts(count: Int) -> Text { count.with_noun("post", "posts") }
-pub fn reports(count: Int) -> Text { count.with_noun("report", "reports") }
 
 pub view HideMenu(text: Str, on.pick: Reason, ...Menu) {
   <Menu popup_label="Why hide it?" ...>

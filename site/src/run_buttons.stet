@@ -2,7 +2,7 @@
 import icons { Icon }
 import widgets/shortcuts { Command, KeyCaps }
 import ../../share/reasons { Reason }
-import ./presses { posts }
+import ./counts { posts_text }
 
 pub type RunCommand = clear | hide | next
 
@@ -19,10 +19,10 @@ pub view RunButtons(count: Int?, may_press: Bool, edit reason: Reason, on.choose
   <div class="row">
     if count is some(ticked) {
       <button class="primary" disabled={not may_press} on.click={on.choose(:clear)}>
-        <Icon name={icons.check_check}/>"Clear {posts(ticked)}"
+        <Icon name={icons.check_check}/>"Clear {posts_text(ticked)}"
       </button>
       <button disabled={not may_press} on.click={on.choose(:hide)}>
-        <Icon name={icons.eye_off}/>"Hide {posts(ticked)}"
+        <Icon name={icons.eye_off}/>"Hide {posts_text(ticked)}"
       </button>
       <select
         aria-label="Reason for hiding"

@@ -10,10 +10,11 @@ import ../../share/reasons { Reason }
 import ../../src/decision { SeenPost }
 import ../../src/patrol
 import ../../src/presence
+import ./counts { posts_text, reports_text }
 import ./kept_ticks { Click, KeptTicks }
 import ./open_run { OpenRun, as_seen, end_of, reports_under }
 import ./patrol_layout { PatrolLayout }
-import ./presses { posts, reports }
+import ./presses
 import ./queue_filter { listed }
 import ./run_buttons { RunButtons, RunCommand, run_commands }
 import ./run_card { RunCard }
@@ -205,7 +206,7 @@ view RunHeader(thread_id: Int, run: patrol.Run) {
     <p>
       <a href="/threads/{thread_id}">"Read the whole thread"</a>
       if run.left_over > 0 { " · {run.left_over} more after this run" }
-      if run.for_teammates > 0 { " · {posts(run.for_teammates)} left for a teammate" }
+      if run.for_teammates > 0 { " · {posts_text(run.for_teammates)} left for a teammate" }
     </p>
   </hgroup>
 }
@@ -215,14 +216,16 @@ view RunHeader(thread_id: Int, run: patrol.Run) {
 view RunStatus(ticked: Int, unseen: Int, to_dismiss: Int?) {
   <p id="run-status" class={if unseen > 0 { "warning" } else { "muted" }} role="status">
     if unseen > 0 {
-      "{posts(unseen)} not seen to the end, so a press scrolls."
+      "{posts_text(unseen)} not seen to the end, so a press scrolls."
     } else if ticked > 0 {
       "The end of every ticked post has been in view."
     } else {
       "No post is ticked."
     }
     if to_dismiss is some(count) {
-      <strong class="to-dismiss">"Clear dismisses {reports(count)}, for the whole team."</strong>
+      <strong class="to-dismiss">
+        "Clear dismisses {reports_text(count)}, for the whole team."
+      </strong>
     }
   </p>
 }
@@ -235,7 +238,7 @@ view Arrivals(new_posts: Int, new_reports: Int, on.show) {
         {new_posts.with_noun("new or edited post", "new or edited posts")}
       }
       if new_posts > 0 and new_reports > 0 { " and " }
-      if new_reports > 0 { {reports(new_reports)} }
+      if new_reports > 0 { {reports_text(new_reports)} }
       "."
     </p>
     <button class="small end" on.click={on.show()}>"Show the latest"</button>
