@@ -1,7 +1,7 @@
-// Who may see and do what. Queries and mutations get their rows from these functions, and don't
-// test the user themselves.
+// Who may see and do what. Queries and mutations ask these functions, and don't decide that
+// themselves. The one exception is which posts a press covers, which is post.stet's `Coverage`.
 import calls
-import server/backend { Tx, User }
+import server/backend { Staff, Tx, User }
 import server/private_rows
 import ./account_change { AccountChange }
 import ./decision { Decision, SeenPost }
@@ -126,17 +126,6 @@ pub fn check_moderator(rank: Int) {
   if not roles.is_moderator(rank) { fail calls.forbidden("Only moderators can patrol.") }
 }
 
-pub fn outranks(tx: Tx, member_id: Str) -> Bool {
-  member = tx.members.get(member_id) else fail calls.not_found("There's no such person.")
-  member_id != tx.user_id and member.role < tx.role
-}
-
-pub fn check_outranks(tx: Tx, member_id: Str) {
-  if not outranks(tx, member_id) {
-    fail calls.forbidden("You can only do that for someone whose role is below yours.")
-  }
-}
-
 // Every post on the patrol, beginning with the one that has waited longest.
 pub fn posts_on_patrol(db: State, user: User) -> List<(PostKey, Post)> {
   claim succeeds == (user.role >= Role.moderator.rank())
@@ -191,6 +180,10 @@ pub fn posts_on_patrol_in(db: State, user: User, thread_id: Int) -> List<(PostKe
 
 pub fn own_post_refusal() -> calls.CallError {
   calls.forbidden("Your own post is for another moderator to judge.")
+}
+
+pub fn check_not_own(user_id: Str, post: Post) {
+  if post.author_id == user_id { fail own_post_refusal() }
 }
 
 pub fn may_judge(user: User, post: Post) -> Bool {
@@ -305,4 +298,27 @@ pub fn latest_decisions(db: State, user: User, limit: Int) -> List<(Int, Decisio
 pub fn account_changes(db: State, user: User) -> List<(Int, AccountChange)> {
   check_moderator(user.role)
   db.account_changes.all().reversed().to_list()
+}
+
+// ## Other people's accounts
+
+pub fn check_admin(rank: Int) { roles.check_at_least(rank, :admin) }
+
+pub fn outranks(tx: Tx, member_id: Str) -> Bool {
+  member = tx.members.get(member_id) else fail calls.not_found("There's no such person.")
+  member_id != tx.user_id and member.role < tx.role
+}
+
+pub fn check_outranks(tx: Tx, member_id: Str) {
+  if not outranks(tx, member_id) {
+    fail calls.forbidden("You can only do that for someone whose role is below yours.")
+  }
+}
+
+// These two say which controls People offers for a member of that rank.
+pub fn may_rename(staff: Staff, member_rank: Int) -> Bool { member_rank < staff.role }
+
+pub fn may_change_account(staff: Staff, member_id: Str, member_rank: Int) -> Bool {
+  member_rank < staff.role
+    or (member_rank == staff.role and staff.role >= Role.admin.rank() and member_id != staff.id)
 }

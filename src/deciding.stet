@@ -106,7 +106,7 @@ fn dismiss(
     invariant if (old db).is_valid() { db.is_valid() }
 
     post = access.find_post(db, (thread_id, seen.post.number))
-    if post.author_id == moderator_id { fail access.own_post_refusal() }
+    access.check_not_own(moderator_id, post)
     report = db.reports.get(seen.key_in(thread_id)) else continue
     if post.hiding is none and post.revision == seen.post.revision and report.dismissed_by is none {
       db.save_report(seen.key_in(thread_id), Report { ..report, dismissed_by: decision_id })
@@ -186,7 +186,7 @@ export mutation restore(
 
   access.check_moderator(tx.role)
   post = access.find_post(db, (thread_id, number))
-  if post.author_id == tx.user_id { fail access.own_post_refusal() }
+  access.check_not_own(tx.user_id, post)
   hiding = post.hiding else fail calls.invalid("That post has been restored already.")
   seen.check_unchanged(hiding, message: "That post has been hidden again since you saw it.")
 

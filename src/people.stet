@@ -63,9 +63,8 @@ export query list(staff: Staff) -> List<Person> {
     reports: figures.get(member.id),
     is_invited: member.invited,
     is_disabled: member.disabled,
-    may_change: member.role < staff.role
-      or (member.role == staff.role and staff.role >= Role.admin.rank() and member.id != staff.id),
-    may_rename: member.role < staff.role,
+    may_change: access.may_change_account(staff, member.id, member.role),
+    may_rename: access.may_rename(staff, member.role),
   })
 }
 
@@ -89,7 +88,7 @@ data Invitation { name: UserName, email: Text, role: Role }
 
 Invitation is backend.Change {
   fn save(self, staff: Staff, edit db: State, edit tx: Tx) {
-    if @role is not :member { roles.check_at_least(staff.role, :admin) }
+    if @role is not :member { access.check_admin(staff.role) }
     member = password_reset.invite(edit tx, @email, members.as_staff(staff), database)
     members.set_role(edit tx, member.id, @role.rank(), members.as_staff(staff), database)
     if not db.names.has(member.id) {
@@ -108,7 +107,7 @@ export mutation withdraw(staff: Staff, edit db: State, edit tx: Tx, id: Text) {
 }
 
 export mutation set_role(staff: Staff, edit _db: State, edit tx: Tx, id: Text, role: Role) {
-  roles.check_at_least(staff.role, :admin)
+  access.check_admin(staff.role)
   members.set_role(edit tx, id, role.rank(), members.as_staff(staff), database)
 }
 
