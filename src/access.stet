@@ -4,6 +4,7 @@ import calls
 import server/backend { Staff, Tx, User }
 import server/private_rows
 import ./account_change { AccountChange }
+import ./allowance { Allowance }
 import ./decision { Decision, SeenPost }
 import ./figure_specs { are_figures_of }
 import ./post { Hiding, Post, PostKey }
@@ -62,12 +63,12 @@ pub fn title(db: State, user: User, thread_id: Int) -> Text? {
 
 // ## Writing
 
-// No wording is ever deleted, so without a limit one member could fill the server for good.
-const wordings_a_day = 300
-
-pub fn check_allowance(rank: Int, written_today: Int) {
-  if written_today < wordings_a_day or roles.is_moderator(rank) { return }
-  fail calls.forbidden("You can post or edit {wordings_a_day} times a day. Try again tomorrow.")
+pub fn check_allowance(rank: Int, allowance: Allowance, used_today: Int) {
+  if used_today < allowance.a_day or roles.is_moderator(rank) { return }
+  fail calls.forbidden(match allowance {
+    :wordings => "You can post or edit {allowance.a_day} times a day. Try again tomorrow."
+    :reports => "You can send {allowance.a_day} reports a day. Try again tomorrow."
+  })
 }
 
 pub fn edit_refusal(user_id: Str, post: Post) -> Str? {
@@ -95,13 +96,6 @@ pub fn reply_refusal(db: State, thread_id: Int) -> Text? {
 }
 
 // ## Reporting
-
-const reports_a_day = 20
-
-pub fn check_report_allowance(rank: Int, reported_today: Int) {
-  if reported_today < reports_a_day or roles.is_moderator(rank) { return }
-  fail calls.forbidden("You can send {reports_a_day} reports a day. Try again tomorrow.")
-}
 
 pub fn report_refusal(user_id: Str, post: Post) -> Str? {
   if post.author_id == user_id { return "You can't report your own post." }

@@ -3,8 +3,9 @@ import calls { Edit }
 import server/backend { Tx, User }
 import server/private_rows { Private }
 import ./access
+import ./allowance
 import ./post { Post, PostKey }
-import ./state { State, Tally, Thread }
+import ./state { State, Thread }
 import ./wording { Body, Title, Version, Wording }
 
 // Returns the new thread's id.
@@ -65,10 +66,7 @@ fn add_post(edit db: State, tx: Tx, key: PostKey, wording: Wording) {
 }
 
 fn save_wording(edit db: State, tx: Tx, key: PostKey, revision: Int, wording: Wording) {
-  written = db.written_today(tx.user_id, tx.now)
-  access.check_allowance(tx.role, written)
-  db.tallies.put(tx.user_id, Tally { day: tx.now.round_down(24h), wordings: written + 1 })
-
+  allowance.use_one(edit db, tx, :wordings)
   version = Version { wording, written_at: tx.now }
   db.wordings.insert((key.0, key.1, revision), Private(tx.user_id, version))
 }

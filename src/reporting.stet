@@ -3,11 +3,12 @@
 import server/backend { Tx }
 import ../share/reasons { Reason }
 import ./access
+import ./allowance
 import ./decision { SeenPost }
 import ./press_specs { has_same_posts }
 import ./report { Note, Report }
 import ./roles { Role }
-import ./state { ReportTally, State }
+import ./state { State }
 
 export mutation file(
   edit db: State,
@@ -26,7 +27,7 @@ export mutation file(
       and 1 <= seen.revision <= post.revision
       and (is_repeat
         or tx.role >= Role.moderator.rank()
-        or (old db).reported_today(tx.user_id, tx.now) < 20))
+        or allowance.used_today(old db, tx.user_id, :reports, tx.now) < 20))
   claim if is_repeat { identical(db, old db) }
   claim if succeeds and not is_repeat {
     db.reports.row(report_key) == Report { at: tx.now, reason, note }
@@ -40,8 +41,6 @@ export mutation file(
   key = (thread_id, seen.number, seen.revision, copy tx.user_id)
   if db.reports.has(key) { return }
 
-  filed = db.reported_today(tx.user_id, tx.now)
-  access.check_report_allowance(tx.role, filed)
-  db.report_tallies.put(tx.user_id, ReportTally { day: tx.now.round_down(24h), reports: filed + 1 })
+  allowance.use_one(edit db, tx, :reports)
   db.save_report(key, Report { at: tx.now, reason, note })
 }

@@ -5,6 +5,7 @@ import server/private_rows { Private }
 import server/saved_state
 import server/store
 import ./account_change { AccountChange, Setting }
+import ./allowance { Tally, used_today }
 import ./decision { Decision }
 import ./post { Post, PostKey }
 import ./post_rules
@@ -52,8 +53,6 @@ pub ReportIndexes is store.Indexes<ReportKey, Report> {
 
 pub data Backlog { waiting: Int = 0, oldest_since: Moment? = none }
 pub data Visit { thread_id: Int, until: Moment }
-pub data Tally { day: Moment, wordings: Int }
-pub data ReportTally { day: Moment, reports: Int }
 
 pub type State {
   // By user id. Show these to others, and not email addresses.
@@ -73,9 +72,8 @@ pub type State {
   // none.
   pub backlogs: store.Table<Moment, Backlog> = store.Table(),
 
-  // By user id. These only have to slow a flood, so a restart may forget them.
-  pub tallies: store.Table<Text, Tally, store.Unsaved> = store.Table(),
-  pub report_tallies: store.Table<Text, ReportTally, store.Unsaved> = store.Table(),
+  // By user id and allowance. These only have to slow a flood, so a restart may forget them.
+  pub tallies: store.Table<(Text, Int), Tally, store.Unsaved> = store.Table(),
 }
 
 pub State is store.Tables
@@ -106,17 +104,6 @@ pub fn State.standing_of(self, user_id: Str, rank: Int) -> Standing {
     @trust_in(user_id),
     has_enough_cleared: @cleared_count(user_id) >= cleared_posts_for_regular,
   )
-}
-
-// How many posts and edits they've made since midnight UTC.
-pub fn State.written_today(self, user_id: Str, now: Moment) -> Int {
-  tally = @tallies.get(user_id) else return 0
-  if tally.day == now.round_down(24h) { tally.wordings } else { 0 }
-}
-
-pub fn State.reported_today(self, user_id: Str, now: Moment) -> Int {
-  tally = @report_tallies.get(user_id) else return 0
-  if tally.day == now.round_down(24h) { tally.reports } else { 0 }
 }
 
 // The time of a post's oldest open report.
@@ -215,7 +202,6 @@ pub State is saved_state.Stored {
       wordings,
       backlogs,
       tallies,
-      report_tallies,
     } = after
 
     (user_id, is_moderator) = (copy tx.user_id, roles.is_moderator(tx.role))
@@ -295,17 +281,13 @@ pub State is saved_state.Stored {
     kept_own_posts = tx.keeps_rule("a wording is only added to its writer's own post", own_posts)
     proved require kept_own_posts
 
-    own_tally = tallies.all_changes(before.tallies, (member_id, _, _) => member_id == user_id)
-      and report_tallies.all_changes(
-        before.report_tallies,
-        (member_id, _, _) => member_id == user_id,
-      )
+    own_tally = tallies.all_changes(before.tallies, (key, _, _) => key.0 == user_id)
     kept_own_tally = tx.keeps_rule("nobody changes another's tally", own_tally)
     proved require kept_own_tally
 
     (added, written) =
-      (wordings.size() - before.wordings.size(), after.written_today(user_id, tx.now))
-    no_flood = written == before.written_today(user_id, tx.now) + added
+      (wordings.size() - before.wordings.size(), used_today(after, user_id, :wordings, tx.now))
+    no_flood = written == used_today(before, user_id, :wordings, tx.now) + added
       and (added == 0 or is_moderator or written <= 300)
     kept_no_flood = tx.keeps_rule("a member adds at most 300 wordings a day", no_flood)
     proved require kept_no_flood
@@ -420,8 +402,8 @@ pub State is saved_state.Stored {
     proved require kept_fair_reopenings
 
     (new_reports, reported) =
-      (reports.size() - before.reports.size(), after.reported_today(user_id, tx.now))
-    few_reports = reported == before.reported_today(user_id, tx.now) + new_reports
+      (reports.size() - before.reports.size(), used_today(after, user_id, :reports, tx.now))
+    few_reports = reported == used_today(before, user_id, :reports, tx.now) + new_reports
       and (new_reports == 0 or is_moderator or reported <= 20)
     kept_few_reports = tx.keeps_rule("a member adds at most 20 reports a day", few_reports)
     proved require kept_few_reports

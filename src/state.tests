@@ -2,6 +2,7 @@
 // would notice if a rule were weakened or removed. Each names its rule, since another one might
 // refuse the same change.
 import server/password_reset
+import ./allowance { Allowance, tally_key }
 import ./decision { SeenPost, SeenReport }
 
 // Ann is a newcomer. She has started a thread, and Mo has checked it.
@@ -53,10 +54,12 @@ fn save(edit db: State, user_id: Str, post: Post, number: Int = 1) {
 
 fn add_wording(edit db: State, user_id: Str, key: (Int, Int, Int)) {
   db.wordings.put(key, words_by(user_id))
-  db.tallies.put(user_id, tally_of(db.written_today(user_id, Moment.epoch()) + 1))
+  set_tally(edit db, user_id, :wordings, used_today(db, user_id, :wordings, Moment.epoch()) + 1)
 }
 
-fn tally_of(wordings: Int) -> Tally { Tally { day: Moment.epoch(), wordings } }
+fn set_tally(edit db: State, user_id: Str, kind: Allowance, used: Int) {
+  db.tallies.put(tally_key(user_id, kind), Tally { day: Moment.epoch(), used })
+}
 
 fn broken_by_saving(user_id: Str, role: Int, post: Post, number: Int = 1) -> Text? {
   broken_by(user_id, role, db => save(edit db, user_id, post, number))
@@ -209,13 +212,14 @@ test "a wording is only added to its writer's own post" {
 test "a member adds at most 300 wordings a day" {
   rule = "a member adds at most 300 wordings a day"
   var busy = sample_state()
-  busy.tallies.put("ann", tally_of(299))
+  set_tally(edit busy, "ann", :wordings, 299)
   expect rule_broken(busy, "ann", db => add_wording(edit db, "ann", (1, 1, 2))) is none
   expect rule_broken(busy, "ann", db => db.wordings.put((1, 1, 2), words_by("ann"))) == rule
-  expect rule_broken(busy, "ann", db => db.tallies.remove("ann")) == rule
-  expect rule_broken(busy, "bo", db => db.tallies.remove("ann")) == "nobody changes another's tally"
+  expect rule_broken(busy, "ann", db => db.tallies.remove(tally_key("ann", :wordings))) == rule
+  expect rule_broken(busy, "bo", db => db.tallies.remove(tally_key("ann", :wordings)))
+    == "nobody changes another's tally"
 
-  busy.tallies.put("ann", tally_of(300))
+  set_tally(edit busy, "ann", :wordings, 300)
   expect rule_broken(busy, "ann", db => add_wording(edit db, "ann", (1, 1, 2))) == rule
   expect rule_broken(busy, "ann", moderator, db => add_wording(edit db, "ann", (1, 1, 2))) is none
 }
@@ -408,10 +412,8 @@ const bos_report = Report { at: Moment.epoch(), reason: :abuse }
 
 fn add_report(edit db: State, user_id: Str, key: ReportKey = bos_key, filed: Report = bos_report) {
   if db.posts.has((key.0, key.1)) { db.save_report(key, filed) } else { db.reports.put(key, filed) }
-  db.report_tallies.put(user_id, report_tally_of(db.reported_today(user_id, Moment.epoch()) + 1))
+  set_tally(edit db, user_id, :reports, used_today(db, user_id, :reports, Moment.epoch()) + 1)
 }
-
-fn report_tally_of(reports: Int) -> ReportTally { ReportTally { day: Moment.epoch(), reports } }
 
 // Bo has reported Ann's post.
 fn reported_state() -> State {
@@ -447,14 +449,14 @@ test "no report is lost or rewritten" {
 test "a member adds at most 20 reports a day" {
   rule = "a member adds at most 20 reports a day"
   var busy = sample_state()
-  busy.report_tallies.put("bo", report_tally_of(19))
+  set_tally(edit busy, "bo", :reports, 19)
   expect rule_broken(busy, "bo", db => add_report(edit db, "bo")) is none
   expect rule_broken(busy, "bo", db => db.reports.put(bos_key, bos_report)) == rule
-  expect rule_broken(busy, "bo", db => db.report_tallies.remove("bo")) == rule
-  expect rule_broken(busy, "ann", db => db.report_tallies.remove("bo"))
+  expect rule_broken(busy, "bo", db => db.tallies.remove(tally_key("bo", :reports))) == rule
+  expect rule_broken(busy, "ann", db => db.tallies.remove(tally_key("bo", :reports)))
     == "nobody changes another's tally"
 
-  busy.report_tallies.put("bo", report_tally_of(20))
+  set_tally(edit busy, "bo", :reports, 20)
   expect rule_broken(busy, "bo", db => add_report(edit db, "bo")) == rule
   expect rule_broken(busy, "bo", moderator, db => add_report(edit db, "bo")) is none
 }
