@@ -1,12 +1,33 @@
-// How a saved post may change. `State.rules` asks these of every post that a change touches. `was`
-// is none for a new post, and `now` is none for one that has been removed.
+// The part of `State.rules` that says how a post and its wordings may change. `was` is none for a
+// new post, and `now` is none for one that has been removed.
 //
 // These are written from NOTES.md. They call none of the mutations' helpers, however alike they
 // look, or a slip in one would change its rule too.
+import server/saved_state { Checks, Tx }
 import ./decision { Decision, SeenPost }
 import ./post { Post, PostKey }
 import ./roles { Role }
 import ./standing { Standing, Trust }
+import ./state { State }
+
+pub fn keep(before: State, after: State, edit tx: Tx) {
+  keep_wordings(before, after, edit tx)
+  keep_checks(before, after, edit tx)
+  keep_hiding(before, after, edit tx)
+  keep_history(before, after, edit tx)
+}
+
+pub fn keep_invariants(before: State, after: State, edit checks: Checks) {
+  has_words = after.posts.all_changes(before.posts, (key, was, now) => {
+    post = now else return true
+    was?.revision == post.revision or after.wordings.has((key.0, key.1, post.revision))
+  })
+
+  kept_has_words = checks.keeps_rule("every post has a wording", has_words)
+  proved require kept_has_words
+}
+
+// ## Where a post stands, which the claims ask too
 
 fn checks_due(post: Post) -> Int {
   if post.standing is :newcomer or post.inherits_two_checks { 2 } else { 1 }
@@ -31,14 +52,34 @@ pub fn wait_began(post: Post) -> Moment {
   }
 }
 
-// The standing that someone's next wording has to take. `trust` is what a moderator has set.
-pub fn due_standing(rank: Int, trust: Trust?, cleared_posts: Int) -> Standing {
-  if rank >= Role.moderator.rank() { return :moderator }
-  has_earned_it = cleared_posts >= 5 and trust is not some(:always_newcomer)
-  if has_earned_it or trust is some(:always_regular) { :regular } else { :newcomer }
+// ## Who writes a post
+
+fn keep_wordings(before: State, after: State, edit tx: Tx) {
+  user_id = copy tx.user_id
+
+  own_words = after.wordings.all_new_values(before.wordings, row => row.owner, id => id == user_id)
+    and after.posts.all_new_values(before.posts, post => post.author_id, id => id == user_id)
+  kept_own_words = tx.keeps_rule("nobody writes in another's name", own_words)
+  proved require kept_own_words
+
+  words_stay = after.wordings.all_old_rows(before.wordings, _ => false)
+  kept_words_stay = tx.keeps_rule("no wording is lost or rewritten", words_stay)
+  proved require kept_words_stay
+
+  own_edits =
+    after.posts.all_changes(before.posts, (_, was, now) => only_author_edits(was, now, user_id))
+  kept_own_edits = tx.keeps_rule("a post stays, and only its author can edit it", own_edits)
+  proved require kept_own_edits
+
+  own_posts = after.wordings.all_changes(
+    before.wordings,
+    (key, _, _) => after.posts.get((key.0, key.1))?.author_id == user_id,
+  )
+  kept_own_posts = tx.keeps_rule("a wording is only added to its writer's own post", own_posts)
+  proved require kept_own_posts
 }
 
-pub fn only_author_edits(was: Post?, now: Post?, user_id: Str) -> Bool {
+fn only_author_edits(was: Post?, now: Post?, user_id: Str) -> Bool {
   earlier = was else return true
   post = now else return false
   post.author_id == earlier.author_id
@@ -46,9 +87,47 @@ pub fn only_author_edits(was: Post?, now: Post?, user_id: Str) -> Bool {
       or (post.revision > earlier.revision and post.author_id == user_id))
 }
 
+// ## Its checks
+
+fn keep_checks(before: State, after: State, edit tx: Tx) {
+  (user_id, is_moderator) = (copy tx.user_id, roles.is_moderator(tx.role))
+
+  standing = due_standing(tx.role, before.trust.get(user_id), before.cleared_count(user_id))
+  unchecked =
+    after.posts.all_changes(before.posts, (_, was, now) => starts_unchecked(was, now, standing))
+  kept_unchecked = tx.keeps_rule("a new wording needs all of its author's checks", unchecked)
+  proved require kept_unchecked
+
+  no_easier = after.posts.all_changes(before.posts, (_, was, now) => never_gets_easier(was, now))
+  kept_no_easier = tx.keeps_rule("a post that needs two checks does until it has them", no_easier)
+  proved require kept_no_easier
+
+  own_checks = after.posts.all_changes(
+    before.posts,
+    (_, was, now) => only_own_check(was, now, user_id, is_moderator),
+  )
+  kept_own_checks =
+    tx.keeps_rule("a moderator gives or takes back only their own check", own_checks)
+  proved require kept_own_checks
+
+  press = after.decisions.get(before.decisions.size() + 1)
+  logged_checks =
+    after.posts.all_changes(before.posts, (key, was, now) => logs_new_checks(was, now, key, press))
+  kept_logged_checks =
+    tx.keeps_rule("a check is only given by a logged Clear of that wording", logged_checks)
+  proved require kept_logged_checks
+}
+
+// The standing that someone's next wording has to take. `trust` is what a moderator has set.
+fn due_standing(rank: Int, trust: Trust?, cleared_posts: Int) -> Standing {
+  if rank >= Role.moderator.rank() { return :moderator }
+  has_earned_it = cleared_posts >= 5 and trust is not some(:always_newcomer)
+  if has_earned_it or trust is some(:always_regular) { :regular } else { :newcomer }
+}
+
 // A new wording has no checks, and takes its author's standing. It needs no more than that does,
 // unless it replaces one that still needed two. What it needs then stays as it is.
-pub fn starts_unchecked(was: Post?, now: Post?, standing: Standing) -> Bool {
+fn starts_unchecked(was: Post?, now: Post?, standing: Standing) -> Bool {
   post = now else return true
   if was is some(earlier) and earlier.revision == post.revision {
     return post.standing == earlier.standing
@@ -62,13 +141,13 @@ pub fn starts_unchecked(was: Post?, now: Post?, standing: Standing) -> Bool {
 }
 
 // So a newcomer's post is first cleared by two moderators, whatever happens to it or its author.
-pub fn never_gets_easier(was: Post?, now: Post?) -> Bool {
+fn never_gets_easier(was: Post?, now: Post?) -> Bool {
   (some(earlier), some(post)) = (was, now) else return true
   earlier.checked_by.size >= 2 or checks_due(post) >= checks_due(earlier)
 }
 
 // While its wording stays, a post gains or loses no check but the acting moderator's own.
-pub fn only_own_check(was: Post?, now: Post?, user_id: Str, is_moderator: Bool) -> Bool {
+fn only_own_check(was: Post?, now: Post?, user_id: Str, is_moderator: Bool) -> Bool {
   (some(earlier), some(post)) = (was, now) else return true
   if post.revision != earlier.revision { return true }
   post.checked_by.all(id => earlier.checked_by.has(id) or (is_moderator and id == user_id))
@@ -76,7 +155,7 @@ pub fn only_own_check(was: Post?, now: Post?, user_id: Str, is_moderator: Bool) 
 }
 
 // `press` is the entry that this change adds to the log, if any.
-pub fn logs_new_checks(was: Post?, now: Post?, key: PostKey, press: Decision?) -> Bool {
+fn logs_new_checks(was: Post?, now: Post?, key: PostKey, press: Decision?) -> Bool {
   (some(earlier), some(post)) = (was, now) else return true
   if post.checked_by.all(id => earlier.checked_by.has(id)) { return true }
   entry = press else return false
@@ -85,22 +164,67 @@ pub fn logs_new_checks(was: Post?, now: Post?, key: PostKey, press: Decision?) -
     and entry.posts.has(SeenPost { number: key.1, revision: post.revision })
 }
 
-pub fn only_moderator_hides(was: Post?, now: Post?, user_id: Str, is_moderator: Bool) -> Bool {
+// ## Hiding it
+
+fn keep_hiding(before: State, after: State, edit tx: Tx) {
+  (user_id, is_moderator) = (copy tx.user_id, roles.is_moderator(tx.role))
+
+  fair_hiding = after.posts.all_changes(
+    before.posts,
+    (_, was, now) => only_moderator_hides(was, now, user_id, is_moderator),
+  )
+  kept_fair_hiding =
+    tx.keeps_rule("only a moderator hides or restores a post, and never their own", fair_hiding)
+  proved require kept_fair_hiding
+
+  closed = after.posts.all_changes(
+    before.posts,
+    (key, was, now) => respects_hiding(was, now, before.posts.get((key.0, 1))),
+  )
+  kept_closed =
+    tx.keeps_rule("a hidden post takes no edits, and a hidden thread no replies", closed)
+  proved require kept_closed
+}
+
+fn only_moderator_hides(was: Post?, now: Post?, user_id: Str, is_moderator: Bool) -> Bool {
   post = now else return true
   earlier = was else return post.hiding is none
   post.hiding == earlier.hiding or (is_moderator and post.author_id != user_id)
 }
 
 // `opening` is the first post of its thread, as that was before the change.
-pub fn respects_hiding(was: Post?, now: Post?, opening: Post?) -> Bool {
+fn respects_hiding(was: Post?, now: Post?, opening: Post?) -> Bool {
   post = now else return true
   earlier = was else return opening?.hiding is none
   earlier.hiding is none or post.revision == earlier.revision
 }
 
+// ## Its place in the queue, and its earlier wordings
+
+fn keep_history(before: State, after: State, edit tx: Tx) {
+  fair_place = after.posts.all_changes(before.posts, (_, was, now) => keeps_place(was, now, tx.now))
+  kept_fair_place =
+    tx.keeps_rule("a post keeps its place, until it's edited after being cleared", fair_place)
+  proved require kept_fair_place
+
+  true_past = after.posts.all_changes(before.posts, (_, was, now) => remembers_cleared(was, now))
+  kept_true_past = tx.keeps_rule("a replaced wording counts as cleared just if it was", true_past)
+  proved require kept_true_past
+
+  clearings_stay = after.posts.all_changes(before.posts, (key, was, now) => {
+    forgotten_clearings(was, now).all(revision => is_undone(before, after, key, revision))
+  })
+
+  kept_clearings_stay = tx.keeps_rule(
+    "a replaced wording stays cleared, unless a check of it is undone",
+    clearings_stay,
+  )
+  proved require kept_clearings_stay
+}
+
 // A post joins the queue when it's written, and again if it's edited after being cleared. Nothing
 // else moves it, forward or back.
-pub fn keeps_place(was: Post?, now: Post?, time: Moment) -> Bool {
+fn keeps_place(was: Post?, now: Post?, time: Moment) -> Bool {
   post = now else return true
   earlier = was else return post.posted_at == time and post.waiting_since == time
   post.posted_at == earlier.posted_at
@@ -109,7 +233,7 @@ pub fn keeps_place(was: Post?, now: Post?, time: Moment) -> Bool {
 
 // An edit remembers the wording that it replaces just if that was cleared, and nothing else adds
 // one.
-pub fn remembers_cleared(was: Post?, now: Post?) -> Bool {
+fn remembers_cleared(was: Post?, now: Post?) -> Bool {
   post = now else return true
   earlier = was else return post.cleared_revisions.is_empty()
   if rejoins(earlier, post) {
@@ -120,13 +244,21 @@ pub fn remembers_cleared(was: Post?, now: Post?) -> Bool {
 }
 
 // The earlier wordings that no longer count as cleared.
-pub fn forgotten_clearings(was: Post?, now: Post?) -> List<Int> {
+fn forgotten_clearings(was: Post?, now: Post?) -> List<Int> {
   (some(earlier), some(post)) = (was, now) else return []
   earlier.cleared_revisions.filter(revision => not post.cleared_revisions.has(revision))
 }
 
+// Whether some change to the log takes back a check of this wording.
+fn is_undone(before: State, after: State, key: PostKey, revision: Int) -> Bool {
+  not after.decisions.all_changes(
+    before.decisions,
+    (_, was, now) => not undoes_check(was, now, key, revision),
+  )
+}
+
 // Whether this change to an entry in the log takes back a check of that wording.
-pub fn undoes_check(was: Decision?, now: Decision?, key: PostKey, revision: Int) -> Bool {
+fn undoes_check(was: Decision?, now: Decision?, key: PostKey, revision: Int) -> Bool {
   (some(earlier), some(entry)) = (was, now) else return false
   not earlier.is_undone
     and entry.is_undone

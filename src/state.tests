@@ -2,7 +2,8 @@
 // would notice if a rule were weakened or removed. Each names its rule, since another one might
 // refuse the same change.
 import server/password_reset
-import ./allowance { Allowance, tally_key }
+import ./account_change { Setting }
+import ./allowance { Allowance, tally_key, used_today }
 import ./decision { SeenPost, SeenReport }
 
 // Ann is a newcomer. She has started a thread, and Mo has checked it.
