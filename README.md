@@ -106,7 +106,7 @@ The proofs take Stet's store, its accounts and its page runtime on trust, and sa
 - That a member's text can't cover other text, make a link that reads as another, or swamp the page.
 - That a wording of many lines is run together wherever it's drawn (src/many_lines.tests, which needs Chromium).
 - That a run, a reported wording and History draw letters in the same order as the thread, over 300 generated edits (test/reading_order.mjs).
-- Which edits are marked (site/src/edit_size.tests), and that a run of twenty of the longest opens within about two seconds (test/rewritten_posts.mjs). The worst that was tried took three, with every line break moved in posts made of two words.
+- Which edits are marked (site/src/member_text/edit_size.tests), and that a run of twenty of the longest opens within about two seconds (test/rewritten_posts.mjs). The worst that was tried took three, with every line break moved in posts made of two words.
 - That the largest run opens, with 200 reports of the longest replaced wordings (test/many_reports.mjs). That took about a second, and two for one made of emoji. A long one is only laid out when it comes near the window.
 - That twenty posts of long unbroken text open in about a second, and with 200 such reported wordings in about three (test/unbroken_text.mjs). The worst that was tried changes direction at every letter, and took three seconds, or six to nine with the reports.
 - How the Reports column reads, sorts, follows changes and fits on a phone, and that its figures cost nobody their standing or their daily reports (src/report_figures.tests). People counts every report each time it's read, which took about 35 ms for 20,000 (test/report_figures.mjs, with REPORTS=20000).
@@ -123,7 +123,7 @@ The daily limits are for each account, so someone with many email addresses can 
 Run `stet prove --thorough` and `stet test --thorough --scripts` before a change lands.
 
 ## Reading the code
-Begin with src/post.stet, which says when a post is cleared, and src/deciding.stet, which is a moderator's press. src/reporting.stet takes a report. src/state.stet has the saved data and its rules, and src/access.stet says who may see and do what. The page starts in site/src/app.stet, and site/src/post_parts.stet draws what members write. After changing a saved type, run `stet accept`.
+Begin with src/post.stet, which says when a post is cleared, and src/deciding.stet, which is a moderator's press. src/reporting.stet takes a report. src/state.stet has the saved data and its rules, and src/access.stet says who may see and do what. The page starts in site/src/app.stet, and site/src/member_text/drawing.stet draws what members write. After changing a saved type, run `stet accept`.
 
 The page uses Stet's look, data_table, diff_view, dialog, menus, shortcuts, tabs, toasts and tooltips. The forum's threads and the patrol's queue are lists and not data tables, since each has one right order and nothing to sort by. Stet has no part for charts, so site/src/bar_chart.stet draws them.
 

@@ -5,7 +5,7 @@ import extra/data_table/pagination { Pagination }
 import widgets/dialog
 import ../../share/paging { history_page_of }
 import ../../src/threads
-import ./post_parts { Changes, WholeWording }
+import ./member_text/drawing { Changes, WholeWording }
 import ./report_dialog { ReportedMark }
 
 pub view HistoryButton(thread_id: Int, number: Int, revision: Int) {

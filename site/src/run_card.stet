@@ -4,8 +4,9 @@ import widgets/relative_time { RelativeTime }
 import ../../share/reasons { Reason }
 import ../../src/patrol { RunPost, RunReport }
 import ./history_dialog { HistoryButton }
+import ./member_text/drawing { Changes, PlainText, ReportedWording, WholeWording }
 import ./open_run { Freshness, as_seen }
-import ./post_parts { Byline, Changes, PlainText, WholeWording, post_link }
+import ./post_parts { Byline, post_link }
 import ./presses { HideMenu }
 import ./viewport { wording_id }
 
@@ -70,8 +71,6 @@ pub view RunCard(
   </article>
 }
 
-// A run can have two hundred reports, which mustn't freeze the page. So a reported wording is plain
-// text.
 view ReportNotice(report: RunReport) {
   <div class="report">
     <div class="row">
@@ -82,10 +81,7 @@ view ReportNotice(report: RunReport) {
     if report.note is some(note) { <PlainText class="note" text={note}/> }
     if report.replaced_wording is some(wording) {
       <small class="muted">"The wording reported, which has since been replaced:"</small>
-      <blockquote class.is-long={wording.body.size > 1_000}>
-        if wording.title is some(title) { <p><strong>{title}</strong></p> }
-        <PlainText text={wording.body}/>
-      </blockquote>
+      <ReportedWording wording={wording}/>
     }
   </div>
 }

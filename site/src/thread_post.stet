@@ -7,9 +7,10 @@ import ../../src/decision { SeenPost }
 import ../../src/post { Hiding }
 import ../../src/threads { ShownPost }
 import ./history_dialog { HistoryButton }
+import ./member_text/drawing { PostBody }
+import ./member_text/quotes { quotation }
 import ./post_forms { PostEditor }
-import ./post_parts { Byline, PostBody, post_link }
-import ./post_text { quotation }
+import ./post_parts { Byline, post_link }
 import ./presses { HideMenu }
 import ./report_dialog { ReportDialog, ReportedMark }
 

@@ -2,7 +2,7 @@
 // which gives marked lines the thread's direction, and sets struck-out words apart from the rest.
 import unicode
 import extra/prose_diff { Row }
-import ./post_text { sets_direction }
+import ./direction { is_right_to_left, sets_direction }
 
 pub fn reads_the_same(row: Row) -> Bool {
   var kept = "", struck_at = List<Int>()
@@ -51,12 +51,6 @@ fn modifies(char: Char, previous: Char) -> Bool {
     _ if previous <= '\u{a0}' or is_invisible(previous) => false
     else => char is '\u{200c}' | '\u{200d}' | '\u{fe0e}' | '\u{fe0f}'
   }
-}
-
-// These are Unicode's blocks for such scripts, and its right-to-left mark.
-fn is_right_to_left(char: Char) -> Bool {
-  char is '\u{590}'..='\u{8ff}' | '\u{200f}' | '\u{fb1d}'..='\u{fdff}' | '\u{fe70}'..='\u{feff}'
-    | '\u{10800}'..='\u{10fff}' | '\u{1e800}'..='\u{1efff}'
 }
 
 // Among right-to-left words, the halves of a number such as 1:30 swap if anything comes between.

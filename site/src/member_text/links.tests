@@ -12,13 +12,6 @@ test "finding the links loses none of the text" (parts: List<Text>) {
   expect pieces(text).map(it => it.text).join("") == text
 }
 
-test "a quotation is read back as one quote, without the quotes that were in it" {
-  expect blocks(quotation("Bo", "> Ann wrote:\n> Help\n\nBeer.\nOr wool.") + "Thanks!") == [
-    Block { is_quote: true, text: "Bo wrote:\nBeer.\nOr wool." },
-    Block { is_quote: false, text: "Thanks!" },
-  ]
-}
-
 test "an address that's drawn backward isn't a link" {
   // This reads as https://bank.example/#/elpmaxe.live//:sptth
   expect links_in("See \u{202e}https://evil.example/#/elpmaxe.knab//:sptth").is_empty()

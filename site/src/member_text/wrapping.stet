@@ -8,7 +8,7 @@ const longest_stretch = 4 * 500
 // What Unicode calls one letter can be any length, and a line can't wrap inside it. No real one has
 // more accents than this, or more parts that take up room, as a joined emoji's do.
 const most_accents = 30
-const most_parts = 10
+const most_joined_parts = 10
 
 pub fn stretches(text: Str) -> List<Text> {
   var found = List<Text>(), stretch = "", length = 0
@@ -25,7 +25,7 @@ pub fn stretches(text: Str) -> List<Text> {
       }
 
       if width > 0 {
-        if parts > 0 and parts % most_parts == 0 { stretch.push_char('\u{200b}') }
+        if parts > 0 and parts % most_joined_parts == 0 { stretch.push_char('\u{200b}') }
         parts += 1
       }
 
