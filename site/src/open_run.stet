@@ -8,13 +8,11 @@ pub data OpenRun {
   unticked: Set<Int> = Set(),   // by post number
   dropped: Set<Int> = Set(),    // the posts that have left the press since they were drawn
   ends_seen: Set<End> = Set(),  // those that have been in the window
-  times_shown: Int = 1,
 }
 
 pub fn OpenRun.show(edit self, take posts: List<RunPost>) {
   @posts = posts
   @dropped = Set()
-  @times_shown += 1
 }
 
 // The wordings that wait for this moderator, by the server's latest run. One that's drawn doesn't
@@ -36,12 +34,6 @@ pub fn OpenRun.is_ticked(self, number: Int) -> Bool { not @unticked.has(number) 
 
 pub fn OpenRun.set_ticked(edit self, number: Int, is_ticked: Bool) {
   if is_ticked { _ = @unticked.swap_remove(number) } else { _ = @unticked.add(number) }
-}
-
-// Other ticks make it another run, which has to settle as a new one does.
-pub fn OpenRun.restore_ticks(edit self, take unticked: Set<Int>) {
-  if unticked != @unticked { @times_shown += 1 }
-  @unticked = unticked
 }
 
 pub fn OpenRun.still_open(self, due: [SeenPost]) -> List<RunPost> {

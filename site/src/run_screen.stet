@@ -8,11 +8,12 @@ import storage
 import widgets/shortcuts
 import ../../share/reasons { Reason }
 import ../../src/decision { SeenPost }
-import ../../src/patrol
+import ../../src/patrol { RunPost }
 import ../../src/presence
 import ./counts { posts_text, reports_text }
 import ./kept_ticks { Click, KeptTicks }
 import ./open_run { OpenRun, as_seen, end_of, reports_under }
+import ./pacing { pacing }
 import ./patrol_layout { PatrolLayout }
 import ./presses
 import ./queue_filter { listed }
@@ -20,10 +21,6 @@ import ./run_buttons { RunButtons, RunCommand, run_commands }
 import ./run_card { RunCard }
 import ./teammates { Readers, next_stop }
 import ./viewport { Viewport, wording_id }
-
-// How long a run can't be cleared for, after it's drawn or a press has scrolled it. Otherwise the
-// second half of a double click would clear what the first had only just brought into view.
-const settling_time = 700ms
 
 // This is kept from one thread to the next, since spam comes in waves.
 var usual_reason = Reason.against_rules
@@ -43,7 +40,7 @@ view RunScreen(id: Int, edit since: Size? = none) at "/patrol/{id}" in PatrolLay
     unticked: @kept.value.unticked_since(@start),
   }
 
-  var has_settled = false
+  live pace = pacing()
   var listener = shortcuts.Listener()
 
   live due = @shown.due(@run)
@@ -56,7 +53,7 @@ view RunScreen(id: Int, edit since: Size? = none) at "/patrol/{id}" in PatrolLay
   )
   live drawn_reports = Set.of(reports_under(@still_open))
   live new_reports = reports_under(@run.posts).count(report => not @drawn_reports.has(report))
-  live may_press = @has_settled and not @chosen.is_empty() and not press.running
+  live may_press = @pace.has_settled and not @chosen.is_empty() and not press.running
 
   task drop_stale {
     restart on @due
@@ -68,16 +65,10 @@ view RunScreen(id: Int, edit since: Size? = none) at "/patrol/{id}" in PatrolLay
   task follow_address {
     restart on @since
 
-    @shown.restore_ticks(@kept.value.unticked_since(@start))
+    unticked = @kept.value.unticked_since(@start)
+    if unticked != @shown.unticked { @pace.settle_again() }
+    @shown.unticked = unticked
     @since = if @kept.value.clicks.is_empty() { none } else { @start }
-  }
-
-  task settle {
-    restart on @shown.times_shown
-
-    @has_settled = false
-    await sleep(settling_time)
-    @has_settled = true
   }
 
   // A post can come into view with no scrolling, as when a dialog closes, so this looks at every
@@ -93,13 +84,6 @@ view RunScreen(id: Int, edit since: Size? = none) at "/patrol/{id}" in PatrolLay
     }
   }
 
-  action page_toward(seen: SeenPost) {
-    restart if running
-
-    Viewport.scroll_toward(wording_id(seen))
-    await sleep(settling_time)
-  }
-
   // A post's own Hide works during another press. It can't wait its turn here, since that press may
   // leave this screen.
   action press(button: Press) {
@@ -112,11 +96,16 @@ view RunScreen(id: Int, edit since: Size? = none) at "/patrol/{id}" in PatrolLay
 
     if @run.posts.is_empty() { return go_to(next_stop(@threads, @readers)) }
     if @still_open.is_empty() {
-      @shown.show(@run.posts)
+      show(@run.posts)
       Window.scroll_to("run")
     } else {
-      @shown.show(@still_open)
+      show(@still_open)
     }
+  }
+
+  fn show(posts: List<RunPost>) {
+    @shown.show(posts)
+    @pace.settle_again()
   }
 
   fn tick(number: Int, is_ticked: Bool) {
@@ -127,8 +116,8 @@ view RunScreen(id: Int, edit since: Size? = none) at "/patrol/{id}" in PatrolLay
 
   fn scroll_or_press(button: Press) {
     if not @may_press { return }
-    if @unseen.first() is some(next) { return page_toward(next) }
-    if not page_toward.running { press(button) }
+    if @unseen.first() is some(next) { return @pace.page_toward(next) }
+    if not @pace.is_paging { press(button) }
   }
 
   fn obey(command: RunCommand) {
@@ -187,11 +176,7 @@ view RunScreen(id: Int, edit since: Size? = none) at "/patrol/{id}" in PatrolLay
       on.choose={obey(value)}
     />
     if @new_posts + @new_reports > 0 {
-      <Arrivals
-        new_posts={@new_posts}
-        new_reports={@new_reports}
-        on.show={@shown.show(@run.posts)}
-      />
+      <Arrivals new_posts={@new_posts} new_reports={@new_reports} on.show={show(@run.posts)}/>
     }
   </div>
 }
