@@ -4,13 +4,7 @@ import ./account_change { Setting }
 import ./roles
 import ./state { State }
 
-pub fn keep(before: State, after: State, edit tx: Tx) {
-  keep_names(before, after, edit tx)
-  keep_standings(before, after, edit tx)
-  keep_account_changes(before, after, edit tx)
-}
-
-fn keep_names(before: State, after: State, edit tx: Tx) {
+pub fn keep_names(before: State, after: State, edit tx: Tx) {
   (user_id, is_moderator) = (copy tx.user_id, roles.is_moderator(tx.role))
 
   only_own_name = after.names.all_changes(before.names, (member_id, _, _) => member_id == user_id)
@@ -38,7 +32,7 @@ fn keep_names(before: State, after: State, edit tx: Tx) {
   proved require kept_logged_names
 }
 
-fn keep_standings(before: State, after: State, edit tx: Tx) {
+pub fn keep_standings(before: State, after: State, edit tx: Tx) {
   is_moderator = roles.is_moderator(tx.role)
 
   fair_trust = after.trust.all_changes(before.trust, (_, _, _) => is_moderator)
@@ -61,7 +55,7 @@ fn keep_standings(before: State, after: State, edit tx: Tx) {
   proved require kept_logged_trust
 }
 
-fn keep_account_changes(before: State, after: State, edit tx: Tx) {
+pub fn keep_account_changes(before: State, after: State, edit tx: Tx) {
   (user_id, is_moderator) = (copy tx.user_id, roles.is_moderator(tx.role))
 
   true_changes = after.account_changes.all_changes(before.account_changes, (_, was, now) => {

@@ -5,7 +5,7 @@ import ./allowance { Allowance, used_today }
 import ./roles
 import ./state { State }
 
-pub fn keep(before: State, after: State, edit tx: Tx) {
+pub fn keep_tallies(before: State, after: State, edit tx: Tx) {
   user_id = copy tx.user_id
 
   own_tally = after.tallies.all_changes(before.tallies, (key, _, _) => key.0 == user_id)

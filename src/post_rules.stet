@@ -3,29 +3,12 @@
 //
 // These are written from NOTES.md. They call none of the mutations' helpers, however alike they
 // look, or a slip in one would change its rule too.
-import server/saved_state { Checks, Tx }
+import server/saved_state { Tx }
 import ./decision { Decision, SeenPost }
 import ./post { Post, PostKey }
 import ./roles { Role }
 import ./standing { Standing, Trust }
 import ./state { State }
-
-pub fn keep(before: State, after: State, edit tx: Tx) {
-  keep_wordings(before, after, edit tx)
-  keep_checks(before, after, edit tx)
-  keep_hiding(before, after, edit tx)
-  keep_history(before, after, edit tx)
-}
-
-pub fn keep_invariants(before: State, after: State, edit checks: Checks) {
-  has_words = after.posts.all_changes(before.posts, (key, was, now) => {
-    post = now else return true
-    was?.revision == post.revision or after.wordings.has((key.0, key.1, post.revision))
-  })
-
-  kept_has_words = checks.keeps_rule("every post has a wording", has_words)
-  proved require kept_has_words
-}
 
 // ## Where a post stands, which the claims ask too
 
@@ -54,7 +37,7 @@ pub fn wait_began(post: Post) -> Moment {
 
 // ## Who writes a post
 
-fn keep_wordings(before: State, after: State, edit tx: Tx) {
+pub fn keep_wordings(before: State, after: State, edit tx: Tx) {
   user_id = copy tx.user_id
 
   own_words = after.wordings.all_new_values(before.wordings, row => row.owner, id => id == user_id)
@@ -87,9 +70,17 @@ fn only_author_edits(was: Post?, now: Post?, user_id: Str) -> Bool {
       or (post.revision > earlier.revision and post.author_id == user_id))
 }
 
+// This is one of `State.invariants`.
+pub fn have_wordings(before: State, after: State) -> Bool {
+  after.posts.all_changes(before.posts, (key, was, now) => {
+    post = now else return true
+    was?.revision == post.revision or after.wordings.has((key.0, key.1, post.revision))
+  })
+}
+
 // ## Its checks
 
-fn keep_checks(before: State, after: State, edit tx: Tx) {
+pub fn keep_checks(before: State, after: State, edit tx: Tx) {
   (user_id, is_moderator) = (copy tx.user_id, roles.is_moderator(tx.role))
 
   standing = due_standing(tx.role, before.trust.get(user_id), before.cleared_count(user_id))
@@ -166,7 +157,7 @@ fn logs_new_checks(was: Post?, now: Post?, key: PostKey, press: Decision?) -> Bo
 
 // ## Hiding it
 
-fn keep_hiding(before: State, after: State, edit tx: Tx) {
+pub fn keep_hiding(before: State, after: State, edit tx: Tx) {
   (user_id, is_moderator) = (copy tx.user_id, roles.is_moderator(tx.role))
 
   fair_hiding = after.posts.all_changes(
@@ -201,7 +192,7 @@ fn respects_hiding(was: Post?, now: Post?, opening: Post?) -> Bool {
 
 // ## Its place in the queue, and its earlier wordings
 
-fn keep_history(before: State, after: State, edit tx: Tx) {
+pub fn keep_history(before: State, after: State, edit tx: Tx) {
   fair_place = after.posts.all_changes(before.posts, (_, was, now) => keeps_place(was, now, tx.now))
   kept_fair_place =
     tx.keeps_rule("a post keeps its place, until it's edited after being cleared", fair_place)

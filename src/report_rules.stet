@@ -1,37 +1,16 @@
 // The part of `State.rules` that says how a report may change. Like post_rules.stet, this is
 // written from NOTES.md and calls none of the mutations' helpers. `post` is the one that's
 // reported, as it was before the change.
-import server/saved_state { Checks, Tx }
+import server/saved_state { Tx }
 import ./decision { Decision, SeenPost, SeenReport }
 import ./post { Post, PostKey }
 import ./report { Report, ReportKey }
 import ./roles
 import ./state { State }
 
-pub fn keep(before: State, after: State, edit tx: Tx) {
-  keep_filing(before, after, edit tx)
-  keep_dismissals(before, after, edit tx)
-}
-
-pub fn keep_invariants(before: State, after: State, edit checks: Checks) {
-  are_dated = after.reports.all_changes(
-    before.reports,
-    (key, _, _) => is_dated(after, (key.0, key.1)),
-  )
-    and after.posts.all_changes(before.posts, (key, was, now) => {
-      was?.reported_since == now?.reported_since or is_dated(after, key)
-    })
-
-  checks.guard_rule("a post is reported since its oldest open report", are_dated)
-}
-
-fn is_dated(db: State, key: PostKey) -> Bool {
-  db.posts.get(key)?.reported_since == db.reported_since(key)
-}
-
 // ## Sending a report
 
-fn keep_filing(before: State, after: State, edit tx: Tx) {
+pub fn keep_filing(before: State, after: State, edit tx: Tx) {
   user_id = copy tx.user_id
 
   fair_reports = after.reports.all_changes(before.reports, (key, was, now) => {
@@ -72,7 +51,7 @@ fn stays(was: Report?, now: Report?) -> Bool {
 
 // ## Dismissing and reopening it
 
-fn keep_dismissals(before: State, after: State, edit tx: Tx) {
+pub fn keep_dismissals(before: State, after: State, edit tx: Tx) {
   (user_id, is_moderator) = (copy tx.user_id, roles.is_moderator(tx.role))
 
   press = after.decisions.get(before.decisions.size() + 1)
@@ -110,4 +89,18 @@ fn may_dismiss(key: ReportKey, post: Post?, press: Decision?, user_id: Str) -> B
     and entry.verdict is :cleared
     and entry.thread_id == key.0
     and entry.dismissed.has(SeenReport { post: current, revision: key.2, reporter_id: key.3 })
+}
+
+// ## How long a post has been reported
+
+// This is one of `State.invariants`.
+pub fn are_dated(before: State, after: State) -> Bool {
+  after.reports.all_changes(before.reports, (key, _, _) => is_dated(after, (key.0, key.1)))
+    and after.posts.all_changes(before.posts, (key, was, now) => {
+      was?.reported_since == now?.reported_since or is_dated(after, key)
+    })
+}
+
+fn is_dated(db: State, key: PostKey) -> Bool {
+  db.posts.get(key)?.reported_since == db.reported_since(key)
 }

@@ -208,11 +208,19 @@ pub State is saved_state.Stored {
       tallies: _,
     } = after
 
-    account_rules.keep(before, after, edit tx)
-    post_rules.keep(before, after, edit tx)
-    report_rules.keep(before, after, edit tx)
-    allowance_rules.keep(before, after, edit tx)
-    log_rules.keep(before, after, edit tx)
+    // Call each group from here. A function in between would have to prove its rules of any State.
+    account_rules.keep_names(before, after, edit tx)
+    account_rules.keep_standings(before, after, edit tx)
+    account_rules.keep_account_changes(before, after, edit tx)
+    post_rules.keep_wordings(before, after, edit tx)
+    post_rules.keep_checks(before, after, edit tx)
+    post_rules.keep_hiding(before, after, edit tx)
+    post_rules.keep_history(before, after, edit tx)
+    report_rules.keep_filing(before, after, edit tx)
+    report_rules.keep_dismissals(before, after, edit tx)
+    allowance_rules.keep_tallies(before, after, edit tx)
+    log_rules.keep_presses(before, after, edit tx)
+    log_rules.keep_charts(before, after, edit tx)
 
     if not tx.skips_proof {
       proved require if before.is_valid() { after.is_valid() }
@@ -221,7 +229,11 @@ pub State is saved_state.Stored {
 
   // This is about the rows themselves, so a new release also tests those that it starts with.
   fn invariants(before: State, after: State, edit checks: saved_state.Checks) {
-    post_rules.keep_invariants(before, after, edit checks)
-    report_rules.keep_invariants(before, after, edit checks)
+    has_words = post_rules.have_wordings(before, after)
+    kept_has_words = checks.keeps_rule("every post has a wording", has_words)
+    proved require kept_has_words
+
+    are_dated = report_rules.are_dated(before, after)
+    checks.guard_rule("a post is reported since its oldest open report", are_dated)
   }
 }
