@@ -221,6 +221,16 @@ test "a post can be unticked when the browser's storage is full" {
   })
 }
 
+test "an open run keeps its ticks if the browser erases its storage, and takes more" {
+  play(() => {
+    tab = open_run(moderator("mo"), thread_by(regular("reg"), "Slugs", ["A", "B", "C"]))
+    press(tab, "Include post 1")
+    for key in tab.stored_keys(:session) { tab.store(:session, key, none) }
+    press(tab, "Include post 3")
+    expect ticks(tab) == [false, true, false]
+  })
+}
+
 test "a run keeps its ticks while the next screen is slow to come, and takes more" {
   play(() => {
     reg = regular("reg")

@@ -5,14 +5,9 @@ import ../../src/patrol { Run, RunPost }
 pub data OpenRun {
   thread_id: Int,
   posts: List<RunPost>,
-  unticked: Set<Int> = Set(),   // by post number
-  dropped: Set<Int> = Set(),    // the posts that have left the press since they were drawn
-  ends_seen: Set<End> = Set(),  // those that have been in the window
-}
-
-pub fn OpenRun.show(edit self, take posts: List<RunPost>) {
-  @posts = posts
-  @dropped = Set()
+  unticked: Set<Int>,   // by post number
+  dropped: Set<Int>,    // the posts that have left the press since they were drawn
+  ends_seen: Set<End>,  // those that have been in the window
 }
 
 // The wordings that wait for this moderator, by the server's latest run. One that's drawn doesn't
@@ -23,18 +18,7 @@ pub fn OpenRun.due(self, latest: Run) -> List<SeenPost> {
   latest.to_check + answerable.map(report => report.post)
 }
 
-// A moderator skips a post that's grayed out, so it stays out even if it rejoins the patrol.
-pub fn OpenRun.drop_stale(edit self, due: [SeenPost]) {
-  for post in @posts {
-    if not due.has(as_seen(post)) { _ = @dropped.add(post.number) }
-  }
-}
-
 pub fn OpenRun.is_ticked(self, number: Int) -> Bool { not @unticked.has(number) }
-
-pub fn OpenRun.set_ticked(edit self, number: Int, is_ticked: Bool) {
-  if is_ticked { _ = @unticked.swap_remove(number) } else { _ = @unticked.add(number) }
-}
 
 pub fn OpenRun.still_open(self, due: [SeenPost]) -> List<RunPost> {
   @posts.filter(post => @freshness_of(post, due) is :current)

@@ -1,18 +1,14 @@
 // A thread's run of unchecked and reported posts, to clear or hide with one press.
-//
-// The run holds still while it's read. Replies, edits and reports that arrive meanwhile are
-// announced, but aren't drawn until the moderator asks, so nothing can slip in just ahead of their
-// press.
 import router
-import storage
 import widgets/shortcuts
 import ../../share/reasons { Reason }
 import ../../src/decision { SeenPost }
 import ../../src/patrol { RunPost }
 import ../../src/presence
 import ./counts { posts_text, reports_text }
-import ./kept_ticks { Click, KeptTicks }
-import ./open_run { OpenRun, as_seen, end_of, reports_under }
+import ./held_run { held_run }
+import ./kept_ticks { kept_ticks }
+import ./open_run { as_seen, reports_under }
 import ./pacing { pacing }
 import ./patrol_layout { PatrolLayout }
 import ./presses
@@ -20,7 +16,6 @@ import ./queue_filter { listed }
 import ./run_buttons { RunButtons, RunCommand, run_commands }
 import ./run_card { RunCard }
 import ./teammates { Readers, next_stop }
-import ./viewport { Viewport, wording_id }
 
 // This is kept from one thread to the next, since spam comes in waves.
 var usual_reason = Reason.against_rules
@@ -32,57 +27,15 @@ view RunScreen(id: Int, edit since: Size? = none) at "/patrol/{id}" in PatrolLay
   live queue = await Server.patrol.queue()
   live threads = listed(@queue, queue_filter.is_reported_only)
   live readers = await Server.presence.teammates()
-  live kept = storage.slot("ticks/{id}", KeptTicks {}, area: :session)
-  live start = @kept.value.start(@since, router.arrival)
-  var shown = OpenRun {
-    thread_id: id,
-    posts: @run.posts,
-    unticked: @kept.value.unticked_since(@start),
-  }
-
   live pace = pacing()
+  live ticks =
+    kept_ticks(id, @since, on.address: @since = value, on.other_ticks: @pace.settle_again())
+  live held = held_run(id, @run, @ticks.unticked, on.show: @pace.settle_again())
   var listener = shortcuts.Listener()
 
-  live due = @shown.due(@run)
-  live still_open = @shown.still_open(@due)
-  live chosen = @shown.chosen(@due)
-  live unseen = @shown.unseen(@due)
-  live to_watch = @shown.posts.map(end_of).filter(end => not @shown.ends_seen.has(end))
-  live new_posts = @run.posts.count(
-    post => post.takes_my_check and not @still_open.any(it => it.number == post.number)
-  )
-  live drawn_reports = Set.of(reports_under(@still_open))
-  live new_reports = reports_under(@run.posts).count(report => not @drawn_reports.has(report))
+  live chosen = @held.shown.chosen(@held.due)
+  live unseen = @held.shown.unseen(@held.due)
   live may_press = @pace.has_settled and not @chosen.is_empty() and not press.running
-
-  task drop_stale {
-    restart on @due
-
-    @shown.drop_stale(@due)
-  }
-
-  // The screen stays when only `since` changes, as at a click on its own row in the queue.
-  task follow_address {
-    restart on @since
-
-    unticked = @kept.value.unticked_since(@start)
-    if unticked != @shown.unticked { @pace.settle_again() }
-    @shown.unticked = unticked
-    @since = if @kept.value.clicks.is_empty() { none } else { @start }
-  }
-
-  // A post can come into view with no scrolling, as when a dialog closes, so this looks at every
-  // frame. A hidden tab has none.
-  task watch_ends {
-    run while not @to_watch.is_empty()
-
-    loop {
-      _ = await Window.next_frame()
-      for end in copy @to_watch {
-        if Viewport.shows_end_of(wording_id(end.wording)) { _ = @shown.ends_seen.add(end) }
-      }
-    }
-  }
 
   // A post's own Hide works during another press. It can't wait its turn here, since that press may
   // leave this screen.
@@ -90,28 +43,17 @@ view RunScreen(id: Int, edit since: Size? = none) at "/patrol/{id}" in PatrolLay
     overlap if running
 
     match button {
-      :clear => await presses.clear(@shown, @due)
+      :clear => await presses.clear(@held.shown, @held.due)
       :hide(seen, reason) => await presses.hide(id, seen, reason)
     }
 
     if @run.posts.is_empty() { return go_to(next_stop(@threads, @readers)) }
-    if @still_open.is_empty() {
-      show(@run.posts)
+    if @held.still_open.is_empty() {
+      @held.show(@run.posts)
       Window.scroll_to("run")
     } else {
-      show(@still_open)
+      @held.show(@held.still_open)
     }
-  }
-
-  fn show(posts: List<RunPost>) {
-    @shown.show(posts)
-    @pace.settle_again()
-  }
-
-  fn tick(number: Int, is_ticked: Bool) {
-    @since = @start
-    @shown.set_ticked(number, is_ticked)
-    @kept.change(it => it.clicks.push(Click { number, is_ticked }))
   }
 
   fn scroll_or_press(button: Press) {
@@ -123,7 +65,7 @@ view RunScreen(id: Int, edit since: Size? = none) at "/patrol/{id}" in PatrolLay
   fn obey(command: RunCommand) {
     match command {
       :clear => scroll_or_press(:clear)
-      :hide => scroll_or_press(:hide(@shown.named(@due).map(as_seen), @usual_reason))
+      :hide => scroll_or_press(:hide(@held.shown.named(@held.due).map(as_seen), @usual_reason))
       :next => {
         position = @threads.find_where(thread => thread.id == id) else -1
         go_to(next_stop(@threads[position + 1..], @readers))
@@ -146,23 +88,17 @@ view RunScreen(id: Int, edit since: Size? = none) at "/patrol/{id}" in PatrolLay
     <header class="row">
       <RunHeader thread_id={id} run={@run}/><Readers thread_id={id} teammates={@readers}/>
     </header>
-    if not @shown.posts.is_empty() {
-      <RunStatus
-        ticked={@chosen.size}
-        unseen={@unseen.size}
-        to_dismiss={
-          if reports_under(@shown.posts).is_empty() { none } else { reports_under(@chosen).size }
-        }
-      />
+    if not @held.posts.is_empty() {
+      <RunStatus drawn={@held.posts} chosen={@chosen} unseen={@unseen.size}/>
     }
-    for post in @shown.posts {
+    for post in @held.posts {
       <RunCard
         thread_id={id}
         post={post}
         latest={@run.posts.first_where(it => it.number == post.number)}
-        freshness={@shown.freshness_of(post, @due)}
-        is_ticked={@shown.is_ticked(post.number)}
-        on.tick={tick(post.number, value)}
+        freshness={@held.shown.freshness_of(post, @held.due)}
+        is_ticked={@held.shown.is_ticked(post.number)}
+        on.tick={@ticks.tick(post.number, value)}
         on.hide={press(:hide([as_seen(post)], value))}
       />
     }
@@ -170,14 +106,12 @@ view RunScreen(id: Int, edit since: Size? = none) at "/patrol/{id}" in PatrolLay
       <p class="empty">"There's nothing here for you to check."</p>
     }
     <RunButtons
-      count={if @still_open.is_empty() { none } else { @chosen.size }}
+      count={if @held.still_open.is_empty() { none } else { @chosen.size }}
       may_press={@may_press}
       reason={edit @usual_reason}
       on.choose={obey(value)}
     />
-    if @new_posts + @new_reports > 0 {
-      <Arrivals new_posts={@new_posts} new_reports={@new_reports} on.show={show(@run.posts)}/>
-    }
+    <Arrivals latest={@run.posts} drawn={@held.still_open} on.show={@held.show(@run.posts)}/>
   </div>
 }
 
@@ -197,25 +131,32 @@ view RunHeader(thread_id: Int, run: patrol.Run) {
 }
 
 // This stays when there's nothing to wait for, since the posts would jump if it went.
-// `to_dismiss` is none if the run has no reports.
-view RunStatus(ticked: Int, unseen: Int, to_dismiss: Int?) {
+view RunStatus(drawn: [RunPost], chosen: [RunPost], unseen: Int) {
   <p id="run-status" class={if unseen > 0 { "warning" } else { "muted" }} role="status">
     if unseen > 0 {
       "{posts_text(unseen)} not seen to the end, so a press scrolls."
-    } else if ticked > 0 {
+    } else if not chosen.is_empty() {
       "The end of every ticked post has been in view."
     } else {
       "No post is ticked."
     }
-    if to_dismiss is some(count) {
+    if not reports_under(drawn).is_empty() {
       <strong class="to-dismiss">
-        "Clear dismisses {reports_text(count)}, for the whole team."
+        "Clear dismisses {reports_text(reports_under(chosen).size)}, for the whole team."
       </strong>
     }
   </p>
 }
 
-view Arrivals(new_posts: Int, new_reports: Int, on.show) {
+// Announces what the server's latest run has, and the screen hasn't.
+view Arrivals(latest: [RunPost], drawn: [RunPost], on.show) {
+  new_posts =
+    latest.count(post => post.takes_my_check and not drawn.any(it => it.number == post.number))
+  drawn_reports = Set.of(reports_under(drawn))
+  new_reports = reports_under(latest).count(report => not drawn_reports.has(report))
+
+  if new_posts + new_reports == 0 { return }
+
   <div class="alert warning row" role="status">
     <p>
       "Not on your screen yet: "
