@@ -1,26 +1,8 @@
 #!/usr/bin/env node
 // Gives the built server a post with 500 reports, and Chromium the largest run that there can be.
 import assert from "node:assert/strict";
-import { withTab } from "./support/chromium.mjs";
-import { admin, newCaller, newMember, waitFor, withServer } from "./support/server.mjs";
-
-const moderator = newCaller();
-
-// Adds a reply that has each of these wordings in turn, and reports all but the last.
-async function addReportedPost(author, thread_id, bodies, note) {
-  const number = await author("posting/reply", { thread_id, body: bodies[0] });
-  for (let revision = 1; revision < bodies.length; revision++) {
-    const change = { was: { body: bodies[revision - 1] }, now: { body: bodies[revision] } };
-    await author("posting/reword", { thread_id, number, change });
-    await moderator("reporting/file", { thread_id, seen: { number, revision }, reason: "abuse", note });
-  }
-}
-
-function clear(thread_id, { posts }) {
-  const run = posts.map(({ number, revision }) => ({ number, revision }));
-  const reports = posts.flatMap((post) => post.reports.map((report) => report.seen));
-  return moderator("deciding/clear", { thread_id, run, reports });
-}
+import { timeToOpen, withTab } from "./support/chromium.mjs";
+import { addReportedPost, clearRun, moderator, newAuthor, withForum } from "./support/forum.mjs";
 
 async function checkManyReports(author) {
   const thread_id = await moderator("posting/start_thread", { title: "Slugs", body: "Help" });
@@ -30,7 +12,7 @@ async function checkManyReports(author) {
     const expected = Array.from({ length: 10 }, (_, i) => `${oldest + i}`);
     assert.deepEqual(run.posts[0].reports.map((report) => report.replaced_wording.body), expected);
     assert.equal(run.posts[0].open_reports, 501 - oldest);
-    await clear(thread_id, run);
+    await clearRun(thread_id);
   }
 }
 
@@ -42,25 +24,19 @@ async function checkLargestRun(author, tab, piece) {
   const bodies = Array.from({ length: 11 }, (_, i) => `${1_000 + i}${textOf(9_996)}`);
   for (let i = 0; i < 20; i++) await addReportedPost(author, thread_id, bodies, textOf(500));
 
-  const began = performance.now();
-  await tab.visit(`/patrol/${thread_id}`);
-  const countDrawn = () => [...document.querySelectorAll(".report")].filter((it) => it.offsetHeight).length;
-  await waitFor("the reports", async () => (await tab.run(countDrawn)) === 200);
-  const time = Math.round(performance.now() - began);
+  const time = await timeToOpen(tab, `/patrol/${thread_id}`, ".report", 200);
   assert((await tab.run(() => document.querySelectorAll(".report *").length)) < 200 * 20);
   await tab.visit("/account");
 
-  const outcome = await clear(thread_id, await moderator("patrol/run", { thread_id }));
+  const outcome = await clearRun(thread_id);
   assert.equal(outcome.dismissed.length, 200);
   await moderator("patrol_log/undo", { id: outcome.decision_id });
   assert.equal((await moderator("patrol/queue")).find((row) => row.id === thread_id).reported, 20);
   return time;
 }
 
-await withServer(async (log) => {
-  await moderator("account/sign_in", admin);
-  const [reg, id] = await newMember("Reg", moderator, log);
-  await moderator("people/set_role", { id, role: "moderator" });  // for no daily limit
+await withForum(async () => {
+  const reg = await newAuthor();
   await checkManyReports(reg);
   await withTab(moderator.cookie, async (tab) => {
     const usualTime = await checkLargestRun(reg, tab, "a ");

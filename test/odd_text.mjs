@@ -2,9 +2,8 @@
 // Has a member write odd text, and looks at what Chromium draws for a moderator.
 import assert from "node:assert/strict";
 import { withTab } from "./support/chromium.mjs";
-import { admin, newCaller, newMember, waitFor, withServer } from "./support/server.mjs";
-
-const moderator = newCaller();
+import { addEditedPost, makeRegular, moderator, newMember, report, reword, withForum } from "./support/forum.mjs";
+import { waitFor } from "./support/server.mjs";
 
 // A browser stacks these accents far above their letter.
 const tower = "a" + "\u0301\u0308".repeat(45);
@@ -45,23 +44,18 @@ async function spills(tab, path) {
   return names;
 }
 
-await withServer(async (log) => {
-  await moderator("account/sign_in", admin);
-  const [member, id] = await newMember(tower, moderator, log);
-  await moderator("people/rename", { id, change: { was: tower, now: `${tower}!` } });
+await withForum(async () => {
+  const member = await newMember(tower);
+  await moderator("people/rename", { id: member.id, change: { was: tower, now: `${tower}!` } });
 
   // The second post is cleared and then edited, so that the log and the marked changes have towers.
-  await moderator("people/set_trust", { id, trust: "always_regular" });
+  await makeRegular(member);
   const thread_id = await member("posting/start_thread", { title: tower, body: `${tower}\n> ${tower}` });
-  const number = await member("posting/reply", { thread_id, body: "Help" });
-  await moderator("deciding/clear", { thread_id, run: [{ number, revision: 1 }] });
-  const change = { was: { body: "Help" }, now: { body: tower } };
-  await member("posting/reword", { thread_id, number, change });
+  const number = await addEditedPost(member, thread_id, "Help", tower);
 
   // The moderator reports it before another edit, so that the run has a note and a replaced wording.
-  const again = { was: { body: tower }, now: { body: `${tower}!` } };
-  await member("posting/reword", { thread_id, number, change: again });
-  await moderator("reporting/file", { thread_id, seen: { number, revision: 2 }, reason: "abuse", note: tower });
+  await reword(member, thread_id, number, tower, `${tower}!`);
+  await report(thread_id, { number, revision: 2 }, tower);
 
   await withTab(moderator.cookie, async (tab) => {
     const found = [];

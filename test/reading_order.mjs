@@ -3,13 +3,9 @@
 // what it draws in the thread, letter by letter and from left to right.
 import assert from "node:assert/strict";
 import { withTab } from "./support/chromium.mjs";
-import { admin, newCaller, newMember, waitFor, withServer } from "./support/server.mjs";
-
-const moderator = newCaller();
-
-let seed = 1;
-const below = (count) => (seed = (seed * 48_271) % 2_147_483_647) % count;
-const pick = (choices) => choices[below(choices.length)];
+import { clearRun, moderator, newAuthor, report, reword, withForum } from "./support/forum.mjs";
+import { below, draw, pick } from "./support/random.mjs";
+import { waitFor } from "./support/server.mjs";
 
 const words = ["I ", "know ", "you ", "שם ", "גן ", "بيت ", "ورد ", "園", "\n", "\t"];
 const figures = ["1", "23", "٤", "-", "/", ":", "%", "$", ".", " ", "(", ")"];
@@ -18,7 +14,7 @@ const invisible = [..."\u202a\u202b\u202c\u202d\u202e\u2066\u2067\u2068\u2069\u2
 // A short text, and the same with some of its parts replaced, added or removed.
 function newEdit() {
   const choices = [...words, ...figures, ...figures, ...(below(3) ? [] : invisible)];
-  const was = [pick(["so ", "אז "]), ...Array.from({ length: 10 }, () => pick(choices))];
+  const was = [pick(["so ", "אז "]), ...draw(10, choices)];
   const now = was.map((part, i) => (i === 0 || below(4) ? part : pick(["", pick(choices), part + pick(choices)])));
   return [was.join(""), `${now.join("")} x`];
 }
@@ -61,12 +57,11 @@ async function checkThread(tab, author, edits) {
     assert.equal(text, due[i], `${place} reads ${text} for ${due[i]}, after ${escape(edits[i].join(" => "))}`));
 
   for (const { body } of before.slice(1)) await author("posting/reply", { thread_id, body });
-  const run = edits.map((_, i) => ({ number: i + 1, revision: 1 }));
-  await moderator("deciding/clear", { thread_id, run });
+  await clearRun(thread_id);
   const membersRead = await readThread();
-  for (const [i, seen] of run.entries()) {
-    await moderator("reporting/file", { thread_id, seen, reason: "abuse" });
-    await author("posting/reword", { thread_id, number: seen.number, change: { was: before[i], now: after[i] } });
+  for (const i of edits.keys()) {
+    await report(thread_id, { number: i + 1, revision: 1 });
+    await reword(author, thread_id, i + 1, before[i], after[i]);
   }
 
   const membersNowRead = await readThread();
@@ -78,10 +73,8 @@ async function checkThread(tab, author, edits) {
   return tab.run(() => document.querySelectorAll(".wording .changes").length);
 }
 
-await withServer(async (log) => {
-  await moderator("account/sign_in", admin);
-  const [reg, id] = await newMember("Reg", moderator, log);
-  await moderator("people/set_role", { id, role: "moderator" });  // for no daily limit
+await withForum(async () => {
+  const reg = await newAuthor();
 
   await withTab(moderator.cookie, async (tab) => {
     const threat = ["Thanks.", "Thanks. \u202eevil uoy erehw wonk I"];

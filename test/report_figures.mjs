@@ -2,9 +2,8 @@
 // Gives the built server 4,000 reports with the longest notes, and reads People. For more, set
 // REPORTS to a multiple of 80.
 import assert from "node:assert/strict";
-import { admin, newCaller, newMember, withServer } from "./support/server.mjs";
+import { clearRun, moderator, newAuthor, report, withForum } from "./support/forum.mjs";
 
-const moderator = newCaller();
 const [sent, note] = [Number(process.env.REPORTS ?? 4_000), "🐌".repeat(500)];
 
 // Adds twenty reported posts. Of every four threads, one's are then dismissed and one's hidden.
@@ -12,19 +11,16 @@ async function addReportedThread(author, index) {
   const thread_id = await author("posting/start_thread", { title: "Slugs", body: "Help" });
   const run = Array.from({ length: 20 }, (_, i) => ({ number: i + 1, revision: 1 }));
   await Promise.all(run.slice(1).map(() => author("posting/reply", { thread_id, body: "Help" })));
-  await Promise.all(run.map((seen) => moderator("reporting/file", { thread_id, seen, reason: "spam", note })));
+  await Promise.all(run.map((seen) => report(thread_id, seen, note)));
   if (index % 4 === 0) {
-    const reports = (await moderator("patrol/run", { thread_id })).to_answer;
-    await moderator("deciding/clear", { thread_id, run, reports });
+    await clearRun(thread_id);
   } else if (index % 4 === 1) {
     await moderator("deciding/hide", { thread_id, run, reason: "spam" });
   }
 }
 
-await withServer(async (log) => {
-  await moderator("account/sign_in", admin);
-  const [reg, id] = await newMember("Reg", moderator, log);
-  await moderator("people/set_role", { id, role: "moderator" });  // for no daily limit
+await withForum(async () => {
+  const reg = await newAuthor();
   for (let index = 0; index < sent / 20; index++) await addReportedThread(reg, index);
 
   const began = performance.now();

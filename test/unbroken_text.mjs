@@ -1,10 +1,8 @@
 #!/usr/bin/env node
 // Times Chromium as it opens runs and threads that are full of long text with no spaces.
 import assert from "node:assert/strict";
-import { withTab } from "./support/chromium.mjs";
-import { admin, newCaller, newMember, waitFor, withServer } from "./support/server.mjs";
-
-const moderator = newCaller();
+import { timeToOpen, withTab } from "./support/chromium.mjs";
+import { addEditedPost, addReportedPost, moderator, newAuthor, withForum } from "./support/forum.mjs";
 
 // `first`, and then `piece` over and over.
 const longest = (first, piece, size = 10_000) => [...(first + piece.repeat(size))].slice(0, size).join("");
@@ -20,13 +18,8 @@ const awkward = [
 const lettersOf = (text) => text.replace(/[\s\u200b]/g, "");
 
 // How many milliseconds a screen takes to open. It has to draw every one of `bodies` in full.
-async function timeToOpen(tab, path, selector, bodies) {
-  await tab.visit("/account");
-  const began = performance.now();
-  await tab.visit(path);
-  const countDrawn = (wanted) => [...document.querySelectorAll(wanted)].filter((it) => it.offsetHeight).length;
-  await waitFor(path, async () => (await tab.run(countDrawn, selector)) >= bodies.length);
-  const time = Math.round(performance.now() - began);
+async function timeToDraw(tab, path, selector, bodies) {
+  const time = await timeToOpen(tab, path, selector, bodies.length);
   const drawn = await tab.run((wanted) => [...document.querySelectorAll(wanted)].map((it) => it.textContent), selector);
   assert(bodies.every((body, i) => lettersOf(drawn[i]).includes(lettersOf(body))), `${path} leaves something out`);
   return time;
@@ -36,40 +29,27 @@ async function timeToOpen(tab, path, selector, bodies) {
 async function timePosts(tab, author, body) {
   const thread_id = await author("posting/start_thread", { title: "Slugs", body });
   for (let i = 1; i < 20; i++) await author("posting/reply", { thread_id, body });
-  const timeOf = (screen) => timeToOpen(tab, `/${screen}/${thread_id}`, ".post-body", Array(20).fill(body));
+  const timeOf = (screen) => timeToDraw(tab, `/${screen}/${thread_id}`, ".post-body", Array(20).fill(body));
   return Math.max(await timeOf("threads"), await timeOf("patrol"));
 }
 
 // Twenty cleared replies, each with the same small edit, and the time that their run takes.
 async function timeEdits(tab, author, was, now) {
   const thread_id = await moderator("posting/start_thread", { title: "Sheds", body: "Help" });
-  for (let i = 0; i < 20; i++) {
-    const number = await author("posting/reply", { thread_id, body: was });
-    await moderator("deciding/clear", { thread_id, run: [{ number, revision: 1 }] });
-    await author("posting/reword", { thread_id, number, change: { was: { body: was }, now: { body: now } } });
-  }
-  return timeToOpen(tab, `/patrol/${thread_id}`, ".wording", Array(20).fill(now.split(/^> /m).at(-1)));
+  for (let i = 0; i < 20; i++) await addEditedPost(author, thread_id, was, now);
+  return timeToDraw(tab, `/patrol/${thread_id}`, ".wording", Array(20).fill(now.split(/^> /m).at(-1)));
 }
 
 // Twenty replies, each with ten replaced wordings that are reported.
 async function timeReports(tab, author, piece) {
   const thread_id = await moderator("posting/start_thread", { title: "Seeds", body: "Help" });
   const bodies = [..."اتثجحخدذرزس"].map((letter) => longest(letter, piece));
-  for (let i = 0; i < 20; i++) {
-    const number = await author("posting/reply", { thread_id, body: bodies[0] });
-    for (let revision = 1; revision <= 10; revision++) {
-      await moderator("reporting/file", { thread_id, seen: { number, revision }, reason: "abuse" });
-      const change = { was: { body: bodies[revision - 1] }, now: { body: bodies[revision] } };
-      await author("posting/reword", { thread_id, number, change });
-    }
-  }
-  return timeToOpen(tab, `/patrol/${thread_id}`, ".report blockquote", Array(20).fill(bodies.slice(0, 10)).flat());
+  for (let i = 0; i < 20; i++) await addReportedPost(author, thread_id, bodies);
+  return timeToDraw(tab, `/patrol/${thread_id}`, ".report blockquote", Array(20).fill(bodies.slice(0, 10)).flat());
 }
 
-await withServer(async (log) => {
-  await moderator("account/sign_in", admin);
-  const [reg, id] = await newMember("Reg", moderator, log);
-  await moderator("people/set_role", { id, role: "moderator" });  // for no daily limit
+await withForum(async () => {
+  const reg = await newAuthor();
 
   await withTab(moderator.cookie, async (tab) => {
     // English says how fast the machine is.

@@ -60,3 +60,18 @@ function newTab(socket) {
 
   return { send, run, visit };
 }
+
+// How many milliseconds pass from calling `begin` until `count` of these have been laid out.
+export async function timeUntil(tab, selector, count, begin) {
+  const began = performance.now();
+  await begin();
+  const countDrawn = (wanted) => [...document.querySelectorAll(wanted)].filter((it) => it.offsetHeight).length;
+  await waitFor(`${count} of ${selector}`, async () => (await tab.run(countDrawn, selector)) === count);
+  return Math.round(performance.now() - began);
+}
+
+// The same, for opening `path` from a screen that has nothing to do with it.
+export async function timeToOpen(tab, path, selector, count) {
+  await tab.visit("/account");
+  return timeUntil(tab, selector, count, () => tab.visit(path));
+}

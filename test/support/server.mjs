@@ -32,27 +32,25 @@ export function newCaller() {
   return call;
 }
 
-// `use` is given a function that returns the end of the server's log, where its mail goes.
+// The end of what the server has printed, which includes its mail.
+let log = "";
+
 export async function withServer(use) {
   const env = { ...process.env, ADMIN_EMAIL: admin.email, ADMIN_PASSWORD: admin.password, SMTP: "log" };
   const server = spawn(process.env.PROGRAM, { env, timeout: 300_000 });
-  let log = "";
   for (const stream of [server.stdout, server.stderr]) {
     stream.on("data", (text) => (log = (log + text).slice(-10_000)));
   }
   try {
     await waitFor("the server", () => fetch(`${site}/healthz`).then(({ ok }) => ok, () => false));
-    await use(() => log);
+    await use();
   } finally {
     server.kill();
   }
 }
 
-// Has someone join, and gives their caller and their id. `log` comes from withServer.
-export async function newMember(name, moderator, log) {
-  const [call, account] = [newCaller(), { name, email: "ann@example.com", password: admin.password }];
-  await call("account/join", account);
-  const code = await waitFor("a code", () => log().match(/^mail: +(\w+-\w+-\w+)$/m)?.[1]);
-  await call("account/join", { ...account, code });
-  return [call, (await moderator("people/list")).find((person) => person.email === account.email).id];
+// The code in the mail that the server has printed for this address.
+export function mailedCode(email) {
+  const codeIn = (mail) => mail?.match(/mail: +(\w+-\w+-\w+)$/m)?.[1];
+  return waitFor(`a code for ${email}`, () => codeIn(log.split(`to "${email}"`)[1]));
 }
