@@ -1,131 +1,83 @@
 # Lantern
 
-A forum whose moderators share one set of unread marks, so that every post gets looked at and little gets read twice.
+Lantern is a forum whose moderators share one set of unread marks, so that every post gets looked at and little gets read twice.
 
-Members start threads, reply, quote, edit and report posts. Moderators also get a patrol screen, which queues the threads by their oldest unchecked or reported post, or just those that are reported, and charts how far behind the team is. They clear or hide a run of posts with one press, and Clear dismisses the reports that are drawn in it. They see an edit as a marked-up change, see which thread a teammate is reading, and can undo a slip. Under People they see how each person's reports have turned out, and set standings and change names, which the Log records. NOTES.md has the rules.
+Members post, quote, edit and report posts, and what they write appears at once. Moderators also get a patrol screen, which queues the threads that have unchecked or reported posts, and charts how far behind the team is. A moderator opens a *run* of a thread's posts, and clears or hides it with one press. A regular's post needs one moderator, and a newcomer's needs two. NOTES.md has the detailed rules.
 
-## Starting it
+## Trying it
+You need Stet, and Node 22.15 or later. Run this in the project's folder. It starts a server with an empty folder of data, which prints its mail instead of sending it.
 
-    ADMIN_EMAIL=you@example.com ADMIN_PASSWORD=… stet run --watch
+    DATA=$(mktemp -d) ADMIN_EMAIL=admin@example.com ADMIN_PASSWORD=slugs-eat-lettuce stet run
 
-Open http://127.0.0.1:8081 and sign in with those. Then invite a second moderator under People, since a newcomer's post needs two. Anyone can join as a member, with a code that's mailed to them, and `stet run` prints the mail. It needs Node 22.15 or later.
+When it prints "ready 8080", open http://127.0.0.1:8080. You can use that password for all three people below.
 
-Any admin can demote or disable any other.
+1. **Ann joins and posts.** Press Create an account, enter ann@example.com, the name Ann and a password, and press Join. Enter the code that the server prints, and press Join again. Press New thread, write a title and a post, and press Start thread. Then sign out.
+2. **The admin invites a second moderator.** Sign in as admin@example.com. Under People, invite Pat at pat@example.com, with the role of moderator.
+3. **The admin gives the first check.** Open Patrol, press Start patrolling, and then press Clear 1 post. The page says "Checked 1 post. A second moderator has to see it." Sign out.
+4. **Pat gives the second.** Open the link that the server printed for Pat, set a password, and sign in as pat@example.com. Open Patrol, and press Start patrolling. The run says "Admin has checked this. Your check clears it." Press Clear 1 post, and the patrol says "Every post has been looked at."
 
-## What counts as seen
-A run's Clear and Hide wait until the end of each ticked post has been in the window, and until then a press scrolls. A post's end comes after its reports. An end counts once its last line has been drawn clear of the page's bars, with no dialog open and the tab showing. There are limits to what the page can tell:
-
-- It can't tell that anyone read the post. One frame is enough, so a fast scroll counts.
-- It only follows ends. A moderator who jumps to the end of a tall post can miss its middle, though paging down with C skips nothing, except in a tiny window. A marked edit ends after any struck-out words.
-- It doesn't know what a toast, a menu or another window covers, or what a pinch zoom cuts off. With a screen reader, a post counts only if it's scrolled into the window.
-- It forgets what was seen when the run is left or reloaded.
-- The server takes the page's word, so a moderator's own script, or a tab that still has the last release, can clear unseen posts. A script can dismiss unseen reports too.
-
-## How a post is drawn
-None of this changes the text that's saved.
-
-- **Long unbroken text** gets an invisible place to wrap after every 500 characters that have no space. A Thai letter counts as a quarter, and Chinese, Japanese, Korean and emoji wrap by themselves. A letter keeps its accents unless it has over 30, and a joined letter or emoji can wrap after every ten parts.
-- **Over 200 lines** are run together, with a note that says so. That goes for any wording, quoted lines included, and for a report's note. The form for editing still has every line break.
-- **A web address is a link** only if its site's name has nothing but ASCII letters, digits, hyphens and full stops, with or without a port. Any other is plain text, all of it. What follows the site's name may be in any script.
-
-## Which edits are marked
-In a run and under History, an edit's changes are marked unless more than 250 words were added or removed, where replacing a word does both. A punctuation mark, a line break or an emoji counts as a word, and so does each character of a script such as Chinese. For a larger edit, or if either wording has over 200 lines or long unbroken text, the whole new wording is drawn, with a note that its changes aren't marked.
-
-So it is wherever marks could read differently from the thread. That's if the edit adds an invisible character, other than the joiners that emoji and some scripts are written with, or if the new wording has one of Unicode's direction controls. It's also if a line has right-to-left letters, and what's struck out has a tab or may be inside a number.
+Stop the server with Ctrl+C. If you leave out `DATA=$(mktemp -d)`, it keeps the forum in data/ from one start to the next.
 
 ## What's proved
-The proofs take Stet's store, its accounts and its page runtime on trust, and say nothing of a call that panics. A *wording* is one version of a post, and a *press* is one Clear, Hide or Restore.
+A *wording* is one version of a post. The proofs trust Stet's store, accounts and page runtime, and say nothing of a call that panics.
 
-**Every change to the saved data keeps these rules,** even one that's added later (src/state.stet). They limit what a change may do. They don't say that a fair one is accepted, or cover what an earlier release saved.
+**No change to the saved data can break these rules,** even one that's added later. They don't cover what an earlier release saved.
 
-- A new or edited post starts with no checks. It takes its author's standing, which goes by their role, by what a moderator has set, or by whether they have five cleared posts that aren't hidden.
-- A newcomer's wording needs two checks, and any other needs one. But a post that needs two goes on needing two until it has them, through any edits and promotions.
-- What a wording needs never changes. So undoing a check after the post was edited doesn't make the new wording need more.
-- Only moderators give checks, and each gives or takes back only their own. Each check is logged as a Clear of that very wording.
-- A post's wait for checks begins when it's written, and begins again only if it's edited after being cleared.
-- An earlier wording counts as cleared only if it was cleared, and stays so unless a check of it is undone.
-- Only a moderator hides or restores a post, and never their own. A hidden post takes no edits, and a hidden thread no replies.
-- Only someone of a higher role renames a person or sets their standing. That's logged for good, with who did it, to whom, their name until then, what was set and when.
-- Nobody posts in another's name or edits another's post, and no post or wording is ever lost or rewritten.
-- A member whose count has reached 300 posts and edits can add no more, and the same goes for 20 reports. That the counts start again at midnight UTC is only tested, and a restart forgets them.
-- A report has its sender's name and the time that it was sent, and is about another's post that wasn't hidden then. It's never lost or rewritten.
-- A report is only dismissed by a moderator other than the post's author, and not while the post is hidden. That takes a logged Clear of both the report and the post's current wording. Only undoing that Clear reopens it.
-- A post counts as reported just while it has an open report, and since the oldest of those.
-- Only moderators add to the Log. An entry never changes, except that its moderator can mark a press undone.
-- The charts' saved figures change only for the present hour.
+- A new or edited post starts with no checks. It needs two if its author is a newcomer, or if it replaces a wording that still needed two, and otherwise one. What a wording needs never changes.
+- Only moderators give checks, and each gives or takes back only their own. Every check is logged as a Clear of that very wording.
+- A post's wait for checks begins again only if it's edited after being cleared.
+- Only a moderator hides or restores a post, and never their own. A hidden post takes no edits, and a hidden thread takes no replies.
+- Nobody posts or reports in another's name, or edits another's post. No post, wording or report is ever lost or rewritten.
+- A report is only dismissed by a moderator other than the post's author, in a logged Clear of the report and the post's current wording. Only undoing that Clear reopens it.
+- A member whose count for the day has reached 300 posts and edits, or 20 reports, can add no more of those.
+- Only someone of a higher role renames a person or sets their standing, and that's logged. An entry in the Log never changes, except to mark a press undone. Nor do the charts' saved figures for past hours.
 
-**Reporting a post** (src/reporting.stet):
+**These are proved of what the program does:**
 
-- A report is accepted whenever the rules allow it and refused otherwise, whatever checks and other people's reports the post has. A repeat changes nothing.
-- It's saved as it was sent. It changes nothing about any post but how long that has been reported, and no standing that was set by hand.
-
-**A moderator's presses, and Undo** (src/press_specs.stet):
-
-- Clear gives the moderator's check to each post that waits for it, if the press names that post's current wording.
-- Clear dismisses just the open reports that it names, unless their post is hidden or has been edited since. Dismissing gives no check.
-- Hide hides each post whose current wording it names. If the moderator insists, it also hides those that have been edited since.
-- Restore brings back one post, if that's still hidden by the press that the moderator saw.
-- Each press logs just the wordings that it covered, and the reports that it dismissed.
-- Undoing a Clear takes back its checks and reopens its reports. Undoing a Hide brings back the posts that it still hides. A Restore can't be undone.
-- None of these changes anything else about any post. Each is accepted whenever the rules allow it, and refused otherwise.
-- A cleared post has a check from someone other than its author, and one that needs two has them from two different moderators (src/post.stet). This relies on a post never holding its author's check or the same check twice, which is checked as it runs.
-
-**What moderators are sent** (src/patrol.stet and src/access.stet). That the screens draw it correctly is only tested.
-
-- The queue has just the threads with an unchecked or reported post that isn't hidden, with the longest wait first. No open report of such a post has waited longer than the queue says its thread has.
-- A run has just the posts that wait for that moderator's check, and other people's reported posts that aren't hidden. It takes up to 20, choosing the reported ones first, and lists them in the thread's order with their current wordings.
-- Each report in a run is an open report of the post that it's under, with its own time, reason and note. None is about the moderator's own post. That the run has all of a post's ten oldest is only tested.
-- Each person's reports are counted exactly, leaving out those of the reader's own posts. A report counts as dismissed just while it is, and as upheld just while its post is hidden and it isn't dismissed, so never as both. Members are refused the figures. That People gives each person their own figures is only tested.
-
-**What members are sent of a post** (src/access.stet, src/privacy.stet and src/threads.stet). These proofs cover one post or title at a time. That no whole reply gives these things away is only tested, and so is that nothing leaks from the Log or from a standing that's set by hand.
-
-- Only its author and the moderators can read a hidden post or an earlier wording. For anyone else, those words make no difference to any post or title.
-- A member is sent the same post whatever checks it has had, wherever it is in the queue, whichever press hid it, and whether it was written as a newcomer or as a regular.
-- It's also the same whoever else has reported it, and whether or not the reader's own report has been dismissed.
-- A post's history comes at most ten wordings at a time.
-
-**The page** (site/src/app.stet and site/src/queue_filter.stet):
-
-- Only a run's screen sends Clear. It names only ticked wordings whose ends the page has noted as seen, and only the reports that the page holds under them. That those are the ones on the screen, and that their ends really were in the window, is only tested.
-- The page doesn't insist on hiding an edited post until the moderator has said yes in a dialog. That it asks each time, and about the right posts, is only tested.
-- The Reported only filter keeps just the threads that the server says are reported. That the screens use it, and list the oldest report first, is only tested.
-
-## What's checked as it runs
-- A post can't hold its author's check, the same check twice, or more than it needs.
-- Each post is reported since its oldest open report. This is also checked of the rows that a new release starts with.
-- Only a moderator sets someone else's name.
-- A name or a standing is only removed along with its account.
+- A cleared post has a check from someone other than its author, and one that needs two has them from two different moderators. This relies on a post never holding its author's check or the same check twice, which is checked as the program runs.
+- Clear, Hide, Restore, Undo and reporting are accepted just when the rules allow. Clear covers only the wordings and reports that it names, so a later edit stays unchecked. A report never hides a post or changes its checks.
+- The server's queue has just the threads with an unchecked or reported post that isn't hidden, and the longest wait is first. A run has the posts that wait for that moderator. If there are over 20, it takes 20, and the reported ones first.
+- The server counts each person's sent, dismissed and upheld reports exactly, leaving out those of the reader's own posts.
+- Only its author and the moderators can read a hidden post or an earlier wording. A post is sent to a member in the same way whatever checks it has had, and whoever else has reported it.
+- The page's Clear names only the wordings that it has noted as ticked and seen to the end. It doesn't insist on hiding an edited post until the moderator has agreed.
 
 ## What's only tested
-- That Clear covers all and only the posts that are drawn and ticked, and the reports under them, over generated sittings in src/run_screen.tests. The rest of the page has example scenes, including which posts its Hide names.
-- That an unticked post stays out of a press, over generated mixes of links, Back, Forward, reloads and edits (src/unticking.tests). The ticks are kept in the tab's storage, so a browser that refuses the page any can't keep them.
-- That Clear and Hide scroll until every ticked end has been in the window, and that a held key or a double click doesn't then decide (src/scrolling.tests, which needs Chromium).
-- That a post which drops out of an open run stays out until the moderator asks, and that what the run says of its checks is up to date (src/teamwork.tests).
-- That a report names the wording that was there when its form was opened (src/reporting.tests), and what the patrol's screens show of reports, including that Start patrolling and Next thread follow Reported only (src/reported_run.tests).
-- That a saved press brings no warning on a reload (src/leaving.tests).
-- That a member's text can't cover other text, make a link that reads as another, or swamp the page.
-- That a wording of many lines is run together wherever it's drawn (src/many_lines.tests, which needs Chromium).
-- That a run, a reported wording and History draw letters in the same order as the thread, over 300 generated edits (test/reading_order.mjs).
-- Which edits are marked (site/src/member_text/edit_size.tests), and that a run of twenty of the longest opens within about two seconds (test/rewritten_posts.mjs). The worst that was tried took three, with every line break moved in posts made of two words.
-- That the largest run opens, with 200 reports of the longest replaced wordings (test/many_reports.mjs). That took about a second, and two for one made of emoji. A long one is only laid out when it comes near the window.
-- That twenty posts of long unbroken text open in about a second, and with 200 such reported wordings in about three (test/unbroken_text.mjs). The worst that was tried changes direction at every letter, and took three seconds, or six to nine with the reports.
-- How the Reports column reads, sorts, follows changes and fits on a phone, and that its figures cost nobody their standing or their daily reports (src/report_figures.tests). People counts every report each time it's read, which took about 35 ms for 20,000 (test/report_figures.mjs, with REPORTS=20000).
-- That only admins give out roles.
-- That a fair renaming or standing is accepted, that an unchanged one logs nothing, and that the Log screen shows each entry.
-- The queue's counts, titles and times of reports, who is named as a reporter and which wording, what an edit is compared with, the charts, the figures that People is sent, and that fair queries, posts and edits aren't refused. src/model.tests compares these with a plain model, over generated histories of posts, edits, reports, stale presses, undos, standings and roles.
-- That no reply gives away a hidden thread or reply, an earlier wording or name, an email address, a check, who is a regular, another's report or a dismissal, or tells a moderator who reported their post or why, and that members are kept off the patrol screens (src/access.tests). Timing isn't compared.
-- Races, crashes, who is reading what, and the upgrade of posts that the first release saved.
+- Everything that the screens draw is only tested. That includes whether a Clear names what's really on the screen, whether an unticked post stays out of it, and whether each post's end was in the window.
+- The privacy proofs cover one post at a time, so tests check that no whole reply gives away a hidden post, a check, a standing or a report.
+- The queue's counts, the charts, the figures under People, and that fair posts and edits are accepted, are compared with a plain model over generated histories.
+- Scripts in Chromium try awkward text, and the largest runs, which usually open in one to four seconds.
+- Tests also cover joining and roles, the daily counts starting again at midnight, races, crashes and the upgrade of old posts.
 
-REVIEWS.md has cases that these tests miss, such as small edits that aren't marked, and lines that C skips at 400% zoom.
+## Known limits
+**A check can mean less than it seems.**
 
-The daily limits are for each account, so someone with many email addresses can still fill the server or the patrol.
+- The page only knows that a post's end was drawn in the window, for one frame. A moderator can jump past the middle of a tall post, and a toast can cover a post that counts as seen. On a phone, its Undo can also cover Next thread.
+- At 400% zoom, paging down with C can skip lines, or there's no room for the posts at all.
+- The server takes the page's word for what was seen, so a moderator's own script can clear posts and dismiss reports unseen.
+- Undoing a check doesn't make a later edit need more. So a newcomer who was promoted in between can have their words cleared by one moderator.
+- Abuse that's edited in and then out again is drawn as "No changes", and is only under History.
+- A run can go on offering to dismiss a report that a teammate has dismissed.
+- Disabling, enabling and changes of role aren't in the Log.
 
-Run `stet prove --thorough` and `stet test --thorough --scripts` before a change lands.
+**Members can still do harm.**
 
-## Reading the code
-Begin with src/post.stet, which says when a post is cleared, and src/deciding.stet, which is a moderator's press. src/reporting.stet takes a report. src/state.stet has the saved data and its rules, and src/access.stet says who may see and do what. The page starts in site/src/app.stet, and site/src/member_text/drawing.stet draws what members write. After changing a saved type, run `stet accept`.
+- The daily limits are for each account, and a restart resets them. One mailbox can make many accounts, which can fill the server for good, since posts can't be deleted.
+- A name with line breaks can put words in the mouth of whoever quotes its owner. A name or a title of U+2800 looks blank.
+- Text that changes direction at every letter is slow to draw. Twenty such posts take about three seconds, or up to nine with 200 reports. Quote takes about three seconds on an emoji with thousands of skin tones.
 
-The page uses Stet's look, data_table, diff_view, dialog, menus, shortcuts, tabs, toasts and tooltips. The forum's threads and the patrol's queue are lists and not data tables, since each has one right order and nothing to sort by. Stet has no part for charts, so site/src/bar_chart.stet draws them.
+**Some things are drawn or handled wrongly.**
+
+- A link takes in some punctuation after it, such as a curly quote or a dash, and so leads to the wrong address. An address with no path that touches one isn't a link at all.
+- Right-to-left names can swap or reverse who started a thread and who replied, in the forum's list.
+- History doesn't mark the edit at the top of each page after the first. In Hindi, an edit of a hundred words can count as too large to mark.
+- A half-written edit vanishes if its author looks at another page of the thread.
+- The keys C, H and N can stop working after a click on Reported only or on the open thread's row, or after a reason for hiding is chosen.
+- Long names and titles can push controls out of view.
+
+## Working on it
+AGENTS.md has a map of the code. Run `stet prove --thorough` and `stet test --thorough --scripts` before a change lands.
+
+The page uses Stet's look, data_table, diff_view, dialog, menus, shortcuts, tabs, toasts and tooltips. The forum's threads and the patrol's queue are lists and not data tables, since each has one right order. Stet has no part for charts, so site/src/bar_chart.stet draws them.
 
 ## Putting it online
 Stet's pages are experimental, and `stet doc KNOWN.pages` lists their known bugs.
@@ -137,4 +89,4 @@ For a hosting service, run `stet release --verify --target x86_64-linux-gnu` and
 - ADMIN_EMAIL and ADMIN_PASSWORD add an admin. Use an address that's yours, since its mail can reset the password. If no admin can sign in, a new address adds another.
 - SMTP is the mail relay's HOST:PORT, and SMTP_LOGIN is user:password@HOST if it needs a login. MAIL_FROM is the sender's address, and SITE_URL is where a mail's links lead.
 
-This release opens the earlier ones' data, and each wording that they saved needs the checks that it did, and has no reports. Going back to one of them needs a backup from before this.
+This release opens the data of every earlier one. Take a backup before you upgrade, since going back may need it.
